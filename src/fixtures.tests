@@ -1,0 +1,18 @@
+// Files and locks that several modules' tests use.
+import ./locks { ByteRange, FileId, Lock, Mode, Offset, whole_file }
+
+pub const register = FileId { device: 1, inode: 10 }
+pub const lock_a = FileId { device: 1, inode: 11 }
+
+pub fn flock(file: FileId = register, mode: Mode = :exclusive) -> Lock {
+  Lock { file, kind: :flock, mode, range: whole_file }
+}
+
+pub fn fcntl(
+  first: Offset,
+  last: Offset,
+  mode: Mode = :exclusive,
+  file: FileId = register,
+) -> Lock {
+  Lock { file, kind: :fcntl, mode, range: ByteRange { first, last } }
+}
