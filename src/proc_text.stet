@@ -3,6 +3,10 @@ import ./locks { ByteRange, FileId, Kind, Lock, Mode, Offset, Pid, end_of_file }
 
 pub data Malformed {}
 
+pub Malformed is Shown {
+  fn text(self) -> LogLine { "/proc has text in an unknown format" }
+}
+
 // A line of /proc/locks, or a `lock:` line of a descriptor's fdinfo.
 pub data LockLine {
   lock: Lock,

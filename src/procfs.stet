@@ -1,0 +1,138 @@
+// Looks at running processes through /proc. Their files are never opened, only asked for their
+// metadata.
+import file_details
+import io
+import system
+import unix { Metadata }
+import ./locks { FileId, Pid }
+import ./proc_text { LockLine, Stat }
+import ./samples { Descriptor, Sample }
+
+// One process, as opposed to any later one that's given the same pid.
+pub data Process { pid: Pid, start_time: Int }
+
+pub type Refusal = not_running | thread_of(Pid)
+
+data InodeMismatch {}
+
+// One mismatch is a race, but this many in a row mean that the file system numbers its inodes in
+// two ways.
+const max_inode_mismatches = 20
+
+pub fn find_process(pid: Pid) -> Process {
+  stat = read_stat(pid) else fail Refusal.not_running
+  group = proc_text.parse_thread_group(io.read("/proc/{pid}/status"))
+  if group != pid { fail Refusal.thread_of(group) }
+
+  process = Process { pid, start_time: stat.start_time }
+  if process.live_thread() is none { fail Refusal.not_running }
+  process
+}
+
+// Returns none if there's no such process or thread.
+fn read_stat(id: Pid) -> Stat? {
+  text = io.read("/proc/{id}/stat") catch e {
+    // An exit between the open and the read gives ESRCH, which has no reason of its own.
+    if e.reason is :missing or not io.exists("/proc/{id}") { return none }
+    fail e
+  }
+
+  proc_text.parse_stat(text)
+}
+
+// Returns a thread whose folder shows the process's descriptors, or none once it has exited. The
+// main thread's folder is empty if that thread ends before the others.
+fn Process.live_thread(self) -> Pid? {
+  main_thread = try read_stat(@pid)
+  if main_thread.start_time != @start_time { return none }
+  if not main_thread.is_exiting { return @pid }
+
+  for name in io.list_names("/proc/{@pid}/task") catch io.Error { reason: :missing, .. } { [] } {
+    thread = Pid.of(name.to_int() else continue) else continue
+    if read_stat(thread) is some(stat) and not stat.is_exiting { return thread }
+  }
+
+  none
+}
+
+// Returns every blocked lock request on the machine. A process's own fdinfo doesn't list these.
+pub fn read_waiting() -> List<LockLine> { proc_text.parse_waiting(io.read("/proc/locks")) }
+
+// Returns none if the process has exited.
+pub fn Process.sample(self, waiting: [LockLine]) -> Sample? {
+  {
+    var sample = read_descriptors(try @live_thread())
+
+    // The pid may have passed to another process while we were reading.
+    _ = try @live_thread()
+
+    for request in waiting {
+      if request.pid != @pid { continue }
+      edit descriptor =
+        sample.descriptors.first_where(each => each.file == request.lock.file) else continue
+      descriptor.locks.push(request.lock)
+    }
+
+    sample
+  } catch e {
+    Sample { problem: "{e}" }
+  }
+}
+
+fn read_descriptors(thread: Pid) -> Sample {
+  numbers = io.list_names("/proc/{thread}/fd") catch e { return Sample { problem: "{e}" } }
+
+  var sample = Sample {}
+  for number in numbers {
+    found = read_descriptor(thread, number) catch e {
+      // A missing descriptor was closed after we listed it.
+      if e is not io.Error { reason: :missing, .. } { sample.problem = "descriptor {number}: {e}" }
+      continue
+    }
+
+    if found is some(descriptor) { sample.descriptors.push(descriptor) }
+  }
+
+  sample
+}
+
+InodeMismatch is Shown {
+  fn text(self) -> LogLine { "its file system gives two different inode numbers for it" }
+}
+
+fn file_id(metadata: Metadata) -> FileId {
+  FileId { device: metadata.device, inode: metadata.inode }
+}
+
+// Returns none for a pipe, a socket or a device, and for a descriptor that's closed meanwhile.
+//
+// The process keeps running, and may reuse the number between any two of our calls. To keep one
+// file's locks from being credited to another, all the readings have to name the same file.
+fn read_descriptor(thread: Pid, number: Str) -> Descriptor? {
+  entry: Path = "/proc/{thread}/fd/{number}"
+  link = entry.any_links()  // It leads to the open file, wherever that is, even if it's deleted.
+
+  for _ in 0..max_inode_mismatches {
+    before = try file_details.metadata(link, follow: true)
+    if before.kind is not :file | :folder { return none }
+
+    info = proc_text.parse_fdinfo(io.read("/proc/{thread}/fdinfo/{number}"))
+    name = system.decode_file_name(file_details.link_target(link))
+    after = try file_details.metadata(link, follow: true)
+    if info.access is :path_only or not before.is_same_file(after) { return none }
+
+    if info.inode is some(inode) and inode != before.inode { continue }
+    if info.locks.any(line => line.lock.file.inode != before.inode) { continue }
+
+    // On btrfs and overlayfs, the device in a lock's line isn't the one that identifies the file.
+    file = file_id(before)
+    return Descriptor {
+      file,
+      name,
+      writes: info.access is :writes,
+      locks: info.locks.map(line => locks.Lock { ..line.lock, file }),
+    }
+  }
+
+  fail InodeMismatch {}
+}

@@ -1,0 +1,92 @@
+import system { FakeDisk }
+import ./fake_proc { create, lock_line, open, set_stat, start_process, write_flock, write_range }
+import ./fixtures { fcntl, flock }
+
+with Fs, Disk, FileInfo, FileControl = FakeDisk.new()
+
+// Starts process 7, which has the register open as descriptor 3.
+fn start_writer(locks: [(Str, Str)] = []) -> Process {
+  create("register")
+  start_process(7)
+  open(7, 3, "register", locks)
+  find_process(7)
+}
+
+fn look_at(process: Process) -> Sample {
+  process.sample(read_waiting()) else panic("it should still be running")
+}
+
+test "a sample has each descriptor's file, name, access and locks" {
+  process = start_writer([write_range("0 9")])
+  file_details.make_hard_link("/office/register", "/office/alias")
+  open(7, 4, "alias", flags: "00")
+  open(7, 5, "register", flags: "010000000")
+
+  sample = look_at(process)
+  file = sample.descriptors[0].file
+  expect sample == Sample {
+    descriptors: [
+      Descriptor { file, name: "/office/register", writes: true, locks: [fcntl(0, 9, file: file)] },
+      Descriptor { file, name: "/office/alias", writes: false, locks: [] },
+    ],
+  }
+}
+
+test "a blocked request counts for the process that made it" {
+  process = start_writer()
+  ours = lock_line(write_flock, 7, "register")
+  theirs = lock_line(write_range("0 9"), 8, "register")
+  io.save("/proc/locks", "1: -> {ours}2: -> {theirs}")
+
+  descriptor = look_at(process).descriptors[0]
+  expect descriptor.locks == [flock(descriptor.file)]
+}
+
+test "one file's locks aren't credited to another" {
+  process = start_writer()
+  create("other")
+  io.save("/proc/7/fdinfo/3", "flags:\t02\nlock:\t1: {lock_line(write_flock, 7, "other")}")
+
+  expect look_at(process)
+    == Sample { problem: "descriptor 3: its file system gives two different inode numbers for it" }
+}
+
+test "a descriptor that closes meanwhile is no problem, but one that can't be read is" {
+  process = start_writer()
+  open(7, 4, "register")
+  io.remove("/proc/7/fdinfo/3")
+  expect look_at(process).problem is none
+
+  io.save("/proc/7/fdinfo/3", "nonsense")
+  expect look_at(process).problem == "descriptor 3: /proc has text in an unknown format"
+  expect look_at(process).descriptors.size == 1
+}
+
+test "a process that's gone, is a zombie or has passed on its pid has exited" {
+  process = start_writer()
+  match each(0..3) {
+    0 => io.remove_tree("/proc/7")
+    1 => set_stat(7, is_exiting: true)
+    else => set_stat(7, start_time: 101)
+  }
+
+  expect process.sample([]) is none
+}
+
+test "a process outlives its main thread" {
+  process = start_writer()
+  set_stat(7, is_exiting: true)
+  start_process(8)
+  io.make_folders("/proc/7/task/8")
+  open(8, 3, "register", [write_flock])
+
+  expect look_at(process).descriptors[0].locks.size == 1
+}
+
+test "only a running process can be watched" {
+  expect find_process(8) fails Refusal.not_running
+
+  start_process(8)
+  io.save("/proc/8/status", "Tgid:\t7\n")
+  expect find_process(8) fails Refusal.thread_of(7)
+}
