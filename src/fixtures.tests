@@ -1,5 +1,6 @@
 // Files and locks that several modules' tests use.
 import ./locks { ByteRange, FileId, Lock, Mode, Offset, whole_file }
+import ./samples { Descriptor, History, Sample }
 
 pub const register = FileId { device: 1, inode: 10 }
 pub const lock_a = FileId { device: 1, inode: 11 }
@@ -15,4 +16,14 @@ pub fn fcntl(
   file: FileId = register,
 ) -> Lock {
   Lock { file, kind: :fcntl, mode, range: ByteRange { first, last } }
+}
+
+pub fn opened(file: FileId, locks: [Lock] = [], writes: Bool = true) -> Descriptor {
+  Descriptor { file, name: "/office/{file.inode}", writes, locks }
+}
+
+pub fn history_of(samples: [List<Descriptor>]) -> History {
+  var history = History()
+  for descriptors in samples { history.record(Sample { descriptors }) }
+  history
 }
