@@ -1,4 +1,5 @@
 // Files and locks that several modules' tests use.
+import ./conventions { Convention }
 import ./locks { ByteRange, FileId, Lock, Mode, Offset, whole_file }
 import ./samples { Descriptor, History, Sample }
 
@@ -27,3 +28,6 @@ pub fn history_of(samples: [List<Descriptor>]) -> History {
   for descriptors in samples { history.record(Sample { descriptors }) }
   history
 }
+
+pub fn writer(locks: [Lock]) -> Convention { Convention { writes: true, locks } }
+pub fn reader(locks: [Lock]) -> Convention { Convention { locks } }

@@ -1,0 +1,56 @@
+// Decides whether two processes' conventions for one file keep each other out.
+import ./conventions { Convention }
+import ./locks { Lock }
+
+pub type Cause = none_exclusive | different_ranges | different_kinds | different_files
+
+pub type Verdict =
+  | both_read   // Neither writes, so they needn't exclude each other.
+  | unobserved  // At least one was never seen locking.
+  | compatible
+  | incompatible(Cause)
+
+// Whether any of one process's locks conflicts with any of another's.
+pub fn can_exclude(ours: [Lock], theirs: [Lock]) -> Bool {
+  ours.any(our => theirs.any(their => our.conflicts_with(their)))
+}
+
+pub fn judge(a: Convention, b: Convention) -> Verdict {
+  spec has_writer = a.writes or b.writes
+  spec both_lock = a.locks.size > 0 and b.locks.size > 0
+  spec has_conflict = any x in a.locks {
+    any y in b.locks { x.conflicts_with(y) }
+  }
+
+  claim (result is :incompatible(_)) == (has_writer and both_lock and not has_conflict)
+  claim (result is :unobserved) == (has_writer and not both_lock)
+
+  // A writer is never cleared by locks that the kernel would grant to both at once.
+  claim if has_writer and result is :compatible | :both_read {
+    any x in a.locks {
+      any y in b.locks {
+        x.file == y.file
+          and x.kind == y.kind
+          and (x.mode is :exclusive or y.mode is :exclusive)
+          and x.range.first <= y.range.last
+          and y.range.first <= x.range.last
+      }
+    }
+  }
+
+  if not a.writes and not b.writes { return :both_read }
+  if a.locks.is_empty() or b.locks.is_empty() { return :unobserved }
+  if not can_exclude(a.locks, b.locks) { return :incompatible(cause(a.locks, b.locks)) }
+  :compatible
+}
+
+// Explains the nearest miss between locks that don't conflict.
+fn cause(ours: [Lock], theirs: [Lock]) -> Cause {
+  if ours.any(x => theirs.any(y => x.overlaps(y))) { return :none_exclusive }
+  if ours.any(x => theirs.any(y => x.file == y.file and x.kind == y.kind)) {
+    return :different_ranges
+  }
+
+  if ours.any(x => theirs.any(y => x.file == y.file)) { return :different_kinds }
+  :different_files
+}
