@@ -14,13 +14,19 @@ pub fn set_stat(pid: Int, start_time: Int = 100, is_exiting: Bool = false) {
   )
 }
 
-pub fn start_process(pid: Int) {
+pub fn start_process(pid: Int, program: Str = "intake") {
   io.make_folders("/proc/{pid}/fd")
   io.make_folders("/proc/{pid}/fdinfo")
   io.make_folders("/proc/{pid}/task/{pid}")
   put("/proc/{pid}/status", "Name:\tx\nTgid:\t{pid}\n")
   put("/proc/locks", "")
   set_stat(pid)
+
+  io.make_folders("/bin")
+  if not io.exists("/bin/{program}") { put("/bin/{program}", "") }
+  file_details.make_symlink(system.any_path("/bin/{program}"), system.any_path("/proc/{pid}/exe"))
+  file_details.make_symlink("/office", system.any_path("/proc/{pid}/cwd"))
+  put("/proc/{pid}/cmdline", "{program}\0--desk\0{pid}\0")
 }
 
 // Creates /office/NAME.

@@ -6,12 +6,13 @@ import system
 import unix { Metadata }
 import ./locks { FileId, Pid }
 import ./proc_text { LockLine, Stat }
+import ./programs { Launch }
 import ./samples { Descriptor, Sample }
 
 // One process, as opposed to any later one that's given the same pid.
 pub data Process { pid: Pid, start_time: Int }
 
-pub type Refusal = not_running | thread_of(Pid)
+pub type Refusal = not_running | no_executable | thread_of(Pid)
 
 data InodeMismatch {}
 
@@ -54,6 +55,25 @@ fn Process.live_thread(self) -> Pid? {
 
   none
 }
+
+pub fn Process.launch(self) -> Launch {
+  thread = @live_thread() else fail Refusal.not_running
+  link = magic_link("/proc/{thread}/exe")
+  executable = file_details.metadata(link, follow: true) else fail Refusal.no_executable
+  command_line = system.decode_file_name(io.read("/proc/{thread}/cmdline"))
+  words = command_line.trim_suffix("\0").split('\0').map(word => "{word}")
+  Launch {
+    executable: file_id(executable),
+    executable_path: link_text(link),
+    working_folder: link_text(magic_link("/proc/{thread}/cwd")),
+    arguments: words[1..],
+  }
+}
+
+// A link in /proc/PID leads to the file that's in use, wherever that is, even if it's deleted.
+fn magic_link(path: Path) -> Path { path.any_links() }
+
+fn link_text(link: Path) -> Text { system.decode_file_name(file_details.link_target(link)) }
 
 // Returns every blocked lock request on the machine. A process's own fdinfo doesn't list these.
 pub fn read_waiting() -> List<LockLine> { proc_text.parse_waiting(io.read("/proc/locks")) }
@@ -109,15 +129,13 @@ fn file_id(metadata: Metadata) -> FileId {
 // The process keeps running, and may reuse the number between any two of our calls. To keep one
 // file's locks from being credited to another, all the readings have to name the same file.
 fn read_descriptor(thread: Pid, number: Str) -> Descriptor? {
-  entry: Path = "/proc/{thread}/fd/{number}"
-  link = entry.any_links()  // It leads to the open file, wherever that is, even if it's deleted.
-
+  link = magic_link("/proc/{thread}/fd/{number}")
   for _ in 0..max_inode_mismatches {
     before = try file_details.metadata(link, follow: true)
     if before.kind is not :file | :folder { return none }
 
     info = proc_text.parse_fdinfo(io.read("/proc/{thread}/fdinfo/{number}"))
-    name = system.decode_file_name(file_details.link_target(link))
+    name = link_text(link)
     after = try file_details.metadata(link, follow: true)
     if info.access is :path_only or not before.is_same_file(after) { return none }
 

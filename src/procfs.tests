@@ -90,3 +90,9 @@ test "only a running process can be watched" {
   io.save("/proc/8/status", "Tgid:\t7\n")
   expect find_process(8) fails Refusal.thread_of(7)
 }
+
+test "a launch has the executable, the working folder and the arguments" {
+  launch = start_writer().launch()
+  expect launch.executable_path == "/bin/intake" and launch.working_folder == "/office"
+  expect launch.arguments == ["--desk", "7"]
+}
