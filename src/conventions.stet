@@ -10,6 +10,8 @@ pub data Convention {
   locked_samples: Int = 0,
 }
 
+pub fn Convention.is_unobserved_writer(self) -> Bool { @writes and @locks.is_empty() }
+
 // Returns a convention for each file that the process was seen to have open.
 pub fn infer(history: History) -> Map<FileId, Convention> {
   var conventions = Map<FileId, Convention>()

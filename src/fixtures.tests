@@ -1,7 +1,9 @@
 // Files and locks that several modules' tests use.
 import ./conventions { Convention }
 import ./locks { ByteRange, FileId, Lock, Mode, Offset, whole_file }
+import ./programs { Program }
 import ./samples { Descriptor, History, Sample }
+import ./survey { Subject, Survey }
 
 pub const register = FileId { device: 1, inode: 10 }
 pub const lock_a = FileId { device: 1, inode: 11 }
@@ -31,3 +33,14 @@ pub fn history_of(samples: [List<Descriptor>]) -> History {
 
 pub fn writer(locks: [Lock]) -> Convention { Convention { writes: true, locks } }
 pub fn reader(locks: [Lock]) -> Convention { Convention { locks } }
+
+// Takes one sample of each process. They're numbered from 1, and each is a program of its own.
+pub fn survey_of(processes: [List<Descriptor>]) -> Survey {
+  var seen = Survey { subjects: [] }
+  for index, descriptors in processes {
+    seen.subjects.push(Subject { pid: index + 1, program: Program { name: "p{index + 1}" } })
+    seen.record(index, Sample { descriptors })
+  }
+
+  seen
+}

@@ -46,6 +46,8 @@ pub fn History.record(edit self, sample: Sample) {
   for descriptor in sample.descriptors { alike.locks.extend(descriptor.locks) }
 }
 
+pub fn History.has_gaps(self) -> Bool { @samples_taken == 0 or @incomplete_samples > 0 }
+
 fn Sample.open_files(self) -> List<OpenFile> {
   var files = Map<FileId, OpenFile>()
   for descriptor in @descriptors {

@@ -1,0 +1,81 @@
+// Works out what there is to report about each shared file.
+import ./locks { FileId, Pid }
+import ./survey { Sharer, Survey }
+import ./verdicts { Verdict, judge }
+
+// Two of a file's sharers, by their positions.
+pub data Pair { first: Size, second: Size, verdict: Verdict }
+
+pub data Finding {
+  file: FileId,
+  sharers: List<Sharer>,
+  pairs: List<Pair>,
+  unobserved: List<Sharer>,
+}
+
+pub table Outcome | exit_code: u8 {
+  clear           | 0
+  incompatible    | 1
+  inconclusive    | 3
+}
+
+pub fn find(seen: Survey) -> List<Finding> {
+  var findings = List<Finding>()
+  for file, sharers in seen.sharers_by_file() {
+    if is_shared(sharers) { findings.push(examine(file, sharers)) }
+  }
+
+  findings.sorted_by(finding => seen.catalog.name(finding.file))
+}
+
+fn is_shared(sharers: [Sharer]) -> Bool {
+  sharers.size >= 2 and sharers.any(sharer => sharer.convention.writes)
+}
+
+fn examine(file: FileId, sharers: [Sharer]) -> Finding {
+  claim every sharer in sharers {
+    result.unobserved.has(sharer)
+      == (sharer.convention.writes and sharer.convention.locks.size == 0)
+  }
+
+  unobserved = sharers.filter(sharer => sharer.convention.is_unobserved_writer())
+  Finding { file, sharers, pairs: suspect_pairs(sharers), unobserved }
+}
+
+fn suspect_pairs(sharers: [Sharer]) -> List<Pair> {
+  // No incompatible pair is left out.
+  claim every i in 0..sharers.size {
+    every j in i + 1..sharers.size {
+      if judge(sharers[i].convention, sharers[j].convention) is :incompatible(_) {
+        any pair in result { pair.first == i and pair.second == j }
+      }
+    }
+  }
+
+  // Each pair has its own verdict.
+  claim every pair in result {
+    pair.first < pair.second < sharers.size
+      and pair.verdict == judge(sharers[pair.first].convention, sharers[pair.second].convention)
+  }
+
+  var pairs = List<Pair>()
+  for first in 0..sharers.size {
+    for second in first + 1..sharers.size {
+      verdict = judge(sharers[first].convention, sharers[second].convention)
+      if verdict is :incompatible(_) { pairs.push(Pair { first, second, verdict }) }
+    }
+  }
+
+  pairs
+}
+
+pub fn Finding.incompatible_count(self) -> Int {
+  @pairs.count(pair => pair.verdict is :incompatible(_))
+}
+
+pub fn outcome(seen: Survey, findings: [Finding]) -> Outcome {
+  if findings.any(finding => finding.incompatible_count() > 0) { return :incompatible }
+  if findings.any(finding => not finding.unobserved.is_empty()) { return :inconclusive }
+  if seen.subjects.any(subject => subject.history.has_gaps()) { return :inconclusive }
+  :clear
+}

@@ -1,0 +1,42 @@
+import ./fixtures { fcntl, flock, opened, register, survey_of }
+import ./samples { Descriptor, Sample }
+
+fn outcome_of(seen: Survey) -> Outcome { outcome(seen, find(seen)) }
+
+test "one file under two names is shared" {
+  alias = Descriptor { ..opened(register, [fcntl(0, 9)]), name: "/elsewhere/alias" }
+  seen = survey_of([[opened(register, [flock()])], [alias]])
+  expect find(seen).map(finding => finding.pairs)
+    == [[Pair { first: 0, second: 1, verdict: :incompatible(:different_kinds) }]]
+  expect outcome_of(seen) == :incompatible
+}
+
+test "two files with one name and inode, on different devices, aren't shared" {
+  namesake = FileId { ..register, device: 2 }
+  expect find(survey_of([[opened(register)], [opened(namesake)]])).is_empty()
+}
+
+test "a file that's only read, or that one process opens twice, isn't reported" {
+  reading = opened(register, writes: false)
+  expect find(survey_of([[reading], [reading]])).is_empty()
+  expect find(survey_of([[opened(register), opened(register)]])).is_empty()
+}
+
+test "a writer with no locks is unobserved, and a reader with none isn't" {
+  seen = survey_of([
+    [opened(register, [flock()])],
+    [opened(register)],
+    [opened(register, writes: false)],
+  ])
+  [finding] = find(seen) else panic("there's one file")
+  expect finding.pairs.is_empty()
+  expect finding.unobserved.map(sharer => (sharer.pid, sharer.samples_taken)) == [(2, 1)]
+  expect outcome_of(seen) == :inconclusive
+}
+
+test "an incomplete sample spoils a clear result" {
+  var seen = survey_of([[opened(register, [flock()])], [opened(register, [flock()])]])
+  expect outcome_of(seen) == :clear
+  seen.record(0, Sample { problem: "denied" })
+  expect outcome_of(seen) == :inconclusive
+}

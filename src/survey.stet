@@ -1,0 +1,40 @@
+// Everything that a watch has seen.
+import ./catalog { Catalog }
+import ./conventions { Convention }
+import ./locks { FileId, Pid }
+import ./programs { Program }
+import ./samples { History, Sample }
+
+// A process that's being watched.
+pub data Subject {
+  pid: Pid,
+  program: Program,
+  history: History = History(),
+  has_exited: Bool = false,
+}
+
+pub data Survey { subjects: List<Subject>, catalog: Catalog = Catalog() }
+
+// A process that had a certain file open.
+pub data Sharer { pid: Pid, program: Program, samples_taken: Int, convention: Convention }
+
+pub fn Survey.record(edit self, subject: Size, sample: Sample) {
+  require subject < @subjects.size
+
+  @subjects[subject].history.record(sample)
+  @catalog.record(sample)
+}
+
+// The processes needn't have had a file open at the same time.
+pub fn Survey.sharers_by_file(self) -> Map<FileId, List<Sharer>> {
+  var by_file = Map<FileId, List<Sharer>>()
+  for subject in @subjects {
+    Subject { pid, program, history, .. } = subject
+    for file, convention in conventions.infer(history) {
+      sharer = Sharer { pid, program, samples_taken: history.samples_taken, convention }
+      by_file.get_or_insert(file, []).push(sharer)
+    }
+  }
+
+  by_file
+}
