@@ -1,0 +1,124 @@
+// Words the findings.
+import printf
+import ./catalog { Catalog }
+import ./findings { Finding, Pair }
+import ./locks { ByteRange, FileId, Lock, Pid, end_of_file, whole_file }
+import ./programs { Program }
+import ./survey { Sharer, Subject, Survey }
+import ./verdicts { Cause }
+
+// A program that locks a record at a time may be seen with thousands of ranges.
+const max_ranges_shown = 5
+
+pub fn render(seen: Survey, found: [Finding]) -> Text {
+  var lines = List<Text>()
+  for finding in found {
+    lines += finding_lines(finding, seen.catalog)
+    lines.push("")
+  }
+
+  for subject in seen.subjects { lines += subject_notes(subject) }
+  lines.push(summary(seen, found))
+
+  // Other users choose the names of files and programs, which could forge a line of the report.
+  lines.map(line => printf.replace_control_chars(line) + "\n").join("")
+}
+
+fn label(program: Program, pid: Pid) -> Text { "{program.name}[{pid}]" }
+
+fn sample_count(count: Int) -> Text { count.with_noun("sample", "samples") }
+
+fn finding_lines(finding: Finding, files: Catalog) -> List<Text> {
+  file = finding.file
+  var lines: List<Text> = [
+    "{files.name(file)} (device {file.device}, inode {u64.wrap(file.inode)})",
+  ]
+  for sharer in finding.sharers { lines += sharer_lines(sharer, file, files) }
+  for pair in finding.pairs { lines.push(pair_line(pair, finding.sharers)) }
+  for sharer in finding.unobserved {
+    taken = sample_count(sharer.samples_taken)
+    lines.push("  UNOBSERVED {label(sharer.program, sharer.pid)}: never seen locking in {taken}")
+  }
+
+  lines
+}
+
+fn sharer_lines(sharer: Sharer, file: FileId, files: Catalog) -> List<Text> {
+  convention = sharer.convention
+  role = if convention.writes { "writer" } else { "reader" }
+  counts = "open in {convention.open_samples} of {sample_count(sharer.samples_taken)}"
+  var lines: List<Text> = [
+    "  {label(sharer.program, sharer.pid)}: {role}, {counts}, locking in {convention.locked_samples}",
+  ]
+
+  for alike in convention.locks.chunks_by(lock => (lock.file, lock.kind, lock.mode)) {
+    lines.push("    {describe_locks(alike, file, files)}")
+  }
+
+  lines
+}
+
+// Describes locks that are taken to protect `file`, and differ only in their ranges.
+fn describe_locks(alike: [Lock], file: FileId, files: Catalog) -> Text {
+  require alike.size > 0
+
+  lock = alike[0]
+  target = if lock.file == file { "the file" } else { "lock file {files.name(lock.file)}" }
+  if alike.size == 1 and lock.range == whole_file { return "{lock.mode} {lock.kind} on {target}" }
+
+  var ranges = alike.first_items(max_ranges_shown).map(each => range_text(each.range)).join(", ")
+  if alike.size > max_ranges_shown {
+    ranges.add(" and {(alike.size - max_ranges_shown).with_noun("more range", "more ranges")}")
+  }
+
+  "{lock.mode} {lock.kind} on bytes {ranges} of {target}"
+}
+
+fn range_text(range: ByteRange) -> Text {
+  if range.last == end_of_file { "{range.first}-EOF" } else { "{range.first}-{range.last}" }
+}
+
+table explain(cause: Cause) -> Str {
+  :none_exclusive   => "both take shared locks where they overlap"
+  :different_ranges => "their byte ranges never overlap"
+  :different_kinds  => "flock and fcntl locks ignore each other"
+  :different_files  => "they lock different files"
+}
+
+fn pair_line(pair: Pair, sharers: [Sharer]) -> Text {
+  names =
+    [pair.first, pair.second].map(at => label(sharers[at].program, sharers[at].pid)).join(" and ")
+  match pair.verdict {
+    :incompatible(cause) => "  INCOMPATIBLE {names}: {explain(cause)}"
+    :both_read | :unobserved | :compatible => panic("only suspect pairs are listed")
+  }
+}
+
+fn subject_notes(subject: Subject) -> List<Text> {
+  name = label(subject.program, subject.pid)
+  history = subject.history
+  taken = sample_count(history.samples_taken)
+
+  var notes = List<Text>()
+  if subject.has_exited { notes.push("{name} exited after {taken}.") }
+  if history.last_problem is some(problem) {
+    notes.push(
+      "{name} couldn't be read in full in {history.incomplete_samples} of {taken}: {problem}"
+    )
+  }
+
+  notes
+}
+
+fn summary(seen: Survey, found: [Finding]) -> Text {
+  pairs = found.sum(finding => finding.incompatible_count())
+  writers = found.sum(finding => finding.unobserved.size)
+  counts = [
+    seen.subjects.size.with_noun("process", "processes"),
+    found.size.with_noun("file", "files"),
+    pairs.with_noun("incompatible pair", "incompatible pairs"),
+    writers.with_noun("unobserved writer", "unobserved writers"),
+  ]
+
+  "{counts.join(", ")}."
+}
