@@ -11,7 +11,7 @@ pub fn Catalog.new() -> Catalog { Catalog {} }
 pub fn Catalog.record(edit self, sample: Sample) {
   for descriptor in sample.descriptors {
     edit entry = @entries.get_or_insert(descriptor.file, Entry {})
-    entry.name_counts.increment(descriptor.name)
+    if descriptor.name is some(name) { entry.name_counts.increment(name) }
   }
 }
 
@@ -22,5 +22,5 @@ fn Catalog.entry(self, file: FileId) -> read Entry {
 // The name that was seen most often. A rare one may be another file's, read in a race.
 pub fn Catalog.name(self, file: FileId) -> Text {
   names = @entry(file).name_counts.entry_list()
-  names.max_by(name => name.value)?.key else panic("every entry has a name")
+  names.max_by(name => name.value)?.key else "(deleted)"
 }

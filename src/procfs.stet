@@ -1,5 +1,5 @@
-// Looks at running processes through /proc. Their files are never opened, only asked for their
-// metadata.
+// Looks at running processes through /proc. Their files' contents are never read, only their
+// names and metadata.
 import file_details
 import io
 import system
@@ -13,6 +13,16 @@ import ./samples { Descriptor, Sample }
 pub data Process { pid: Pid, start_time: Int }
 
 pub type Refusal = not_running | no_executable | thread_of(Pid)
+
+pub Refusal is Shown {
+  fn text(self) -> LogLine {
+    match self {
+      :not_running => "it isn't running"
+      :no_executable => "it has no executable, so it may be part of the kernel"
+      :thread_of(pid) => "it's a thread of process {pid}"
+    }
+  }
+}
 
 data InodeMismatch {}
 
@@ -64,8 +74,8 @@ pub fn Process.launch(self) -> Launch {
   words = command_line.trim_suffix("\0").split('\0').map(word => "{word}")
   Launch {
     executable: file_id(executable),
-    executable_path: link_text(link),
-    working_folder: link_text(magic_link("/proc/{thread}/cwd")),
+    executable_path: target_name(link) else words[0],  // An upgrade may have replaced it.
+    working_folder: target_name(magic_link("/proc/{thread}/cwd")) else "(deleted)",
     arguments: words[1..],
   }
 }
@@ -73,7 +83,10 @@ pub fn Process.launch(self) -> Launch {
 // A link in /proc/PID leads to the file that's in use, wherever that is, even if it's deleted.
 fn magic_link(path: Path) -> Path { path.any_links() }
 
-fn link_text(link: Path) -> Text { system.decode_file_name(file_details.link_target(link)) }
+// Returns none if the name has been deleted. `file_details.link_target` doesn't work in /proc.
+fn target_name(link: Path) -> Text? {
+  io.real_path(link) catch io.Error { reason: :missing, .. } { return none }
+}
 
 // Returns every blocked lock request on the machine. A process's own fdinfo doesn't list these.
 pub fn read_waiting() -> List<LockLine> { proc_text.parse_waiting(io.read("/proc/locks")) }
@@ -135,7 +148,7 @@ fn read_descriptor(thread: Pid, number: Str) -> Descriptor? {
     if before.kind is not :file | :folder { return none }
 
     info = proc_text.parse_fdinfo(io.read("/proc/{thread}/fdinfo/{number}"))
-    name = link_text(link)
+    name = target_name(link)
     after = try file_details.metadata(link, follow: true)
     if info.access is :path_only or not before.is_same_file(after) { return none }
 

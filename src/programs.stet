@@ -32,9 +32,7 @@ fn is_interpreter(name: Str) -> Bool {
 
 pub fn identify(launch: Launch) -> Program {
   executable = launch.executable
-
-  // The kernel marks an executable that has been replaced, as by an upgrade.
-  name = base_name(launch.executable_path).trim_suffix(" (deleted)")
+  name = base_name(launch.executable_path)
   if not is_interpreter(name) { return Program { name, executable } }
 
   if launch.arguments.first() is some(script) and not script.starts_with("-") {

@@ -4,7 +4,7 @@ import ./locks { FileId, Lock }
 // An open descriptor of a regular file or a folder.
 pub data Descriptor {
   file: FileId,
-  name: Text,
+  name: Text?,        // A deleted file has none.
   writes: Bool,       // It's open for writing.
   locks: List<Lock>,  // These are held through it, or being waited for.
 }

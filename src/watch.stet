@@ -1,0 +1,58 @@
+// Samples the chosen processes over a period of time.
+import sockets
+import ./locks { Pid }
+import ./procfs { Process, Refusal }
+import ./programs { Program }
+import ./survey { Subject, Survey }
+
+pub data Target { pid: Pid, program_name: Text? }
+
+pub data CannotWatch { pid: Pid, why: Text }
+
+fn attach(target: Target) -> (Process, Subject) {
+  process = procfs.find_process(target.pid)
+
+  // This also fails early if we aren't allowed to look at the process.
+  launch = process.launch()
+  program = if target.program_name is some(name) {
+    Program { name }
+  } else {
+    programs.identify(launch)
+  }
+
+  (process, Subject { pid: target.pid, program })
+}
+
+// Stops early if every process exits, or at a signal such as Ctrl-C.
+pub fn run(targets: [Target], sample_count: Int, interval: Duration) -> Survey {
+  var processes = List<Process>(), seen = Survey { subjects: [] }
+  for target in targets {
+    (process, subject) = attach(target) catch e { fail CannotWatch { pid: target.pid, why: "{e}" } }
+    processes.push(process)
+    seen.subjects.push(subject)
+  }
+
+  sockets.receive_signals([:int, :term], signals => {
+    for round in 1..=sample_count {
+      sample_each(processes, edit seen)
+      if round == sample_count or seen.subjects.all(subject => subject.has_exited) { break }
+      if signals.next(wait: jittered(interval)) is not none { break }
+    }
+  })
+
+  seen
+}
+
+fn sample_each(processes: [Process], edit seen: Survey) {
+  waiting = procfs.read_waiting()
+  for index, process in processes {
+    if seen.subjects[index].has_exited { continue }
+    match process.sample(waiting) {
+      some(sample) => seen.record(index, sample)
+      none => seen.subjects[index].has_exited = true
+    }
+  }
+}
+
+// At a fixed rate, we could miss every lock of a program that also runs on a timer.
+fn jittered(interval: Duration) -> Duration { interval * (500 + Random.below(1001)) / 1000 }
