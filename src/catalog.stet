@@ -2,7 +2,7 @@
 import ./locks { FileId }
 import ./samples { Sample }
 
-type Entry { name_counts: Map<Text, Int> = Map() }
+type Entry { name_counts: Map<Text, Int> = Map(), has_had_data: Bool = false }
 
 pub type Catalog { entries: Map<FileId, Entry> = Map() }
 
@@ -12,6 +12,7 @@ pub fn Catalog.record(edit self, sample: Sample) {
   for descriptor in sample.descriptors {
     edit entry = @entries.get_or_insert(descriptor.file, Entry {})
     if descriptor.name is some(name) { entry.name_counts.increment(name) }
+    if descriptor.has_data { entry.has_had_data = true }
   }
 }
 
@@ -24,3 +25,36 @@ pub fn Catalog.name(self, file: FileId) -> Text {
   names = @entry(file).name_counts.entry_list()
   names.max_by(name => name.value)?.key else "(deleted)"
 }
+
+// What a file is for. One that's empty could be either a lock file or a new register.
+pub type Role = holds_data | lock_file | either
+
+const lock_suffixes: List<Text> = [".lock", ".lck", "-lock", "_lock", "/lock", "lockfile"]
+
+fn guess_role(path: Str, has_had_data: Bool) -> Role {
+  name = path.lower_ascii()
+
+  // A daemon locks its pid file for life, which would make every file that it opens look locked.
+  if name.ends_with(".pid") { return :holds_data }
+  if name.starts_with("/run/lock/") or lock_suffixes.any(suffix => name.ends_with(suffix)) {
+    return :lock_file
+  }
+
+  if has_had_data { :holds_data } else { :either }
+}
+
+test guess_role {
+  "/office/register", true     => :holds_data
+  "/office/timeclock", true    => :holds_data
+  "/office/mutex", false       => :either
+  "/office/REGISTER.LCK", true => :lock_file
+  "/run/lock/register", true   => :lock_file
+  "/run/intake.pid", false     => :holds_data
+}
+
+pub fn Catalog.role(self, file: FileId) -> Role {
+  guess_role(@name(file), @entry(file).has_had_data)
+}
+
+// A lock on one register is never taken as protecting another.
+pub fn Catalog.may_be_lock_file(self, file: FileId) -> Bool { @role(file) is not :holds_data }

@@ -1,35 +1,79 @@
 // Infers from a process's samples how it locks each of its files.
 import ./locks { FileId, Lock }
-import ./samples { History }
+import ./samples { History, OpenFile }
 
 // How one process uses one file.
 pub data Convention {
   writes: Bool = false,
-  locks: List<Lock> = [],  // every lock that it was seen to take for this file
+  locks: List<Lock> = [],  // all that it was seen to take, on the file or on lock files for it
   open_samples: Int = 0,
   locked_samples: Int = 0,
 }
 
 pub fn Convention.is_unobserved_writer(self) -> Bool { @writes and @locks.is_empty() }
 
+// A possible lock file that a process held while it had a certain file open.
+data Companion {
+  locks: List<Lock> = [],
+  samples_with_own_lock: Int = 0,  // how often the open file was itself locked too
+}
+
+// What the samples say about one file.
+data Evidence {
+  own: Convention = Convention {},  // This counts only the locks on the file itself.
+  companions: Map<FileId, Companion> = Map(),
+  samples_with_companion: Int = 0,
+}
+
 // Returns a convention for each file that the process was seen to have open.
-pub fn infer(history: History) -> Map<FileId, Convention> {
-  var conventions = Map<FileId, Convention>()
+pub fn infer(history: History, may_be_lock_file: fn(FileId) -> Bool) -> Map<FileId, Convention> {
+  var by_file = Map<FileId, Evidence>()
   for files, sightings in history.sightings {
-    for open in files {
-      edit convention = conventions.get_or_insert(open.file, Convention {})
-      if open.writes { convention.writes = true }
-      convention.open_samples += sightings.count
-      if open.is_locked { convention.locked_samples += sightings.count }
+    var on_lock_files = Map<FileId, List<Lock>>()
+    for lock in sightings.locks {
+      by_file.get_or_insert(lock.file, Evidence {}).own.locks.push(lock)
+      if may_be_lock_file(lock.file) { on_lock_files.get_or_insert(lock.file, []).push(lock) }
     }
 
-    for lock in sightings.locks {
-      conventions.get_or_insert(lock.file, Convention {}).locks.push(lock)
+    for open in files {
+      by_file.get_or_insert(open.file, Evidence {}).add(open, on_lock_files, sightings.count)
     }
   }
 
-  for _, edit convention in conventions { tidy(edit convention.locks) }
+  var conventions = Map<FileId, Convention>()
+  for file, evidence in by_file { conventions[file] = evidence.convention() }
   conventions
+}
+
+fn Evidence.add(edit self, open: OpenFile, on_lock_files: Map<FileId, List<Lock>>, count: Int) {
+  if open.writes { @own.writes = true }
+  @own.open_samples += count
+  if open.is_locked { @own.locked_samples += count }
+  if on_lock_files.any((file, _) => file != open.file) { @samples_with_companion += count }
+
+  for file, held in on_lock_files {
+    if file == open.file { continue }
+    edit companion = @companions.get_or_insert(file, Companion {})
+    companion.locks.extend(held)
+    if open.is_locked { companion.samples_with_own_lock += count }
+  }
+}
+
+fn Evidence.convention(self) -> Convention {
+  var convention = @own
+  if @own.locks.is_empty() { convention.locked_samples = @samples_with_companion }
+  for _, companion in @companions {
+    if companion.is_part_of(@own) { convention.locks.extend(companion.locks) }
+  }
+
+  tidy(edit convention.locks)
+  convention
+}
+
+// If a process locks the file itself, a lock file that it holds only some of that time is for
+// something else. We ask for nine times in ten and not always, since a sample isn't instantaneous.
+fn Companion.is_part_of(self, own: Convention) -> Bool {
+  own.locks.is_empty() or 10 * @samples_with_own_lock >= 9 * own.locked_samples
 }
 
 // Sorts the locks so that those which differ only in range are together, and drops any repeats.

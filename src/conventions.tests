@@ -1,8 +1,9 @@
-import ./fixtures { fcntl, flock, history_of, opened, register }
+import ./fixtures { fcntl, flock, history_of, lock_a, lock_b, opened, register }
 import ./samples { Descriptor }
 
 fn for_register(samples: [List<Descriptor>]) -> Convention {
-  infer(history_of(samples)).get(register) else panic("the register was open")
+  infer(history_of(samples), file => file == lock_a).get(register)
+    else panic("the register was open")
 }
 
 test "a convention has each lock that any sample saw, once" {
@@ -29,4 +30,25 @@ test "a process may lock through one descriptor and write through another" {
 test "a process that was never seen locking has no locks" {
   expect for_register([[opened(register)], [opened(register)]])
     == Convention { writes: true, open_samples: 2 }
+}
+
+test "a lock file counts if it's held while the file is open" {
+  expect for_register([[opened(register), opened(lock_a, [flock(lock_a)])], [opened(register)]])
+    == Convention { writes: true, locks: [flock(lock_a)], open_samples: 2, locked_samples: 1 }
+  expect for_register([[opened(register)], [opened(lock_a, [flock(lock_a)])]]).locks.is_empty()
+}
+
+test "a lock on something that isn't a lock file protects only that" {
+  expect for_register([[opened(register), opened(lock_b, [flock(lock_b)])]]).locks.is_empty()
+}
+
+test "beside a lock on the file itself, a lock file has to be a habit" {
+  times = each(8, 9)
+  var samples = List<List<Descriptor>>()
+  for at in 0..10 {
+    samples.push([opened(register, [flock()])])
+    if at < times { samples[at].push(opened(lock_a, [flock(lock_a)])) }
+  }
+
+  expect for_register(samples).locks.has(flock(lock_a)) == (times == 9)
 }

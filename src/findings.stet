@@ -25,7 +25,30 @@ pub fn find(seen: Survey) -> List<Finding> {
     if is_shared(sharers) { findings.push(examine(file, sharers)) }
   }
 
+  // A lock file is shared too, but is only worth a finding of its own if that says something new.
+  on_data = findings.filter(finding => seen.catalog.role(finding.file) is not :lock_file)
+  findings.retain(finding => {
+    seen.catalog.role(finding.file) is not :lock_file
+      or not on_data.any(other => other.covers(finding))
+  })
+
   findings.sorted_by(finding => seen.catalog.name(finding.file))
+}
+
+// Whether this finding involves the lock file, and already has all of that file's problems.
+fn Finding.covers(self, lock_file: Finding) -> Bool {
+  @sharers.any(sharer => sharer.convention.locks.any(lock => lock.file == lock_file.file))
+    and @problems().has_all(lock_file.problems())
+}
+
+fn Finding.problems(self) -> Set<(List<Pid>, Verdict)> {
+  var problems = Set<(List<Pid>, Verdict)>()
+  for pair in @pairs {
+    problems.add(([@sharers[pair.first].pid, @sharers[pair.second].pid], pair.verdict))
+  }
+
+  for sharer in @unobserved { problems.add(([sharer.pid], :unobserved)) }
+  problems
 }
 
 fn is_shared(sharers: [Sharer]) -> Bool {

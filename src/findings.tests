@@ -1,4 +1,4 @@
-import ./fixtures { fcntl, flock, opened, register, survey_of }
+import ./fixtures { fcntl, flock, lock_a, lock_b, opened, register, survey_of }
 import ./samples { Descriptor, Sample }
 
 fn outcome_of(seen: Survey) -> Outcome { outcome(seen, find(seen)) }
@@ -39,4 +39,26 @@ test "an incomplete sample spoils a clear result" {
   expect outcome_of(seen) == :clear
   seen.record(0, Sample { problem: "denied" })
   expect outcome_of(seen) == :inconclusive
+}
+
+test "different lock files are incompatible" {
+  seen = survey_of([
+    [opened(register), opened(lock_a, [flock(lock_a)])],
+    [opened(register), opened(lock_b, [flock(lock_b)])],
+  ])
+
+  expect find(seen)[0].pairs[0].verdict == :incompatible(:different_files)
+}
+
+test "a lock file is reported only if the register's finding doesn't show its problem" {
+  by_flock = Descriptor { ..opened(lock_a, [flock(lock_a)]), name: "/office/a.lock" }
+  by_fcntl = Descriptor { ..by_flock, locks: [fcntl(0, 9, file: lock_a)] }
+
+  repeated = survey_of([[opened(register), by_flock], [opened(register), by_fcntl]])
+  expect find(repeated).map(finding => finding.file) == [register]
+
+  locked = opened(register, [flock()])
+  separate = survey_of([[locked, by_flock], [locked, by_fcntl]])
+  expect find(separate).map(finding => (finding.file, finding.pairs.size))
+    == [(register, 0), (lock_a, 1)]
 }

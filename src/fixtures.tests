@@ -7,6 +7,7 @@ import ./survey { Subject, Survey }
 
 pub const register = FileId { device: 1, inode: 10 }
 pub const lock_a = FileId { device: 1, inode: 11 }
+pub const lock_b = FileId { device: 1, inode: 12 }
 
 pub fn flock(file: FileId = register, mode: Mode = :exclusive) -> Lock {
   Lock { file, kind: :flock, mode, range: whole_file }
@@ -22,7 +23,7 @@ pub fn fcntl(
 }
 
 pub fn opened(file: FileId, locks: [Lock] = [], writes: Bool = true) -> Descriptor {
-  Descriptor { file, name: "/office/{file.inode}", writes, locks }
+  Descriptor { file, name: "/office/{file.inode}", has_data: file == register, writes, locks }
 }
 
 pub fn history_of(samples: [List<Descriptor>]) -> History {

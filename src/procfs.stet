@@ -160,6 +160,7 @@ fn read_descriptor(thread: Pid, number: Str) -> Descriptor? {
     return Descriptor {
       file,
       name,
+      has_data: after.kind is :file and after.size > 0,
       writes: info.access is :writes,
       locks: info.locks.map(line => locks.Lock { ..line.lock, file }),
     }

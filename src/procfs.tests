@@ -26,8 +26,14 @@ test "a sample has each descriptor's file, name, access and locks" {
   file = sample.descriptors[0].file
   expect sample == Sample {
     descriptors: [
-      Descriptor { file, name: "/office/register", writes: true, locks: [fcntl(0, 9, file: file)] },
-      Descriptor { file, name: "/office/alias", writes: false, locks: [] },
+      Descriptor {
+        file,
+        name: "/office/register",
+        has_data: true,
+        writes: true,
+        locks: [fcntl(0, 9, file: file)],
+      },
+      Descriptor { file, name: "/office/alias", has_data: true, writes: false, locks: [] },
     ],
   }
 }

@@ -26,13 +26,16 @@ pub fn render(seen: Survey, found: [Finding]) -> Text {
 
 fn label(program: Program, pid: Pid) -> Text { "{program.name}[{pid}]" }
 
+// A name isn't enough, since a lock file that's been replaced has the same one as its successor.
+fn file_label(file: FileId, files: Catalog) -> Text {
+  "{files.name(file)} (device {file.device}, inode {u64.wrap(file.inode)})"
+}
+
 fn sample_count(count: Int) -> Text { count.with_noun("sample", "samples") }
 
 fn finding_lines(finding: Finding, files: Catalog) -> List<Text> {
   file = finding.file
-  var lines: List<Text> = [
-    "{files.name(file)} (device {file.device}, inode {u64.wrap(file.inode)})",
-  ]
+  var lines: List<Text> = [file_label(file, files)]
   for sharer in finding.sharers { lines += sharer_lines(sharer, file, files) }
   for pair in finding.pairs { lines.push(pair_line(pair, finding.sharers)) }
   for sharer in finding.unobserved {
@@ -63,7 +66,7 @@ fn describe_locks(alike: [Lock], file: FileId, files: Catalog) -> Text {
   require alike.size > 0
 
   lock = alike[0]
-  target = if lock.file == file { "the file" } else { "lock file {files.name(lock.file)}" }
+  target = if lock.file == file { "the file" } else { "lock file {file_label(lock.file, files)}" }
   if alike.size == 1 and lock.range == whole_file { return "{lock.mode} {lock.kind} on {target}" }
 
   var ranges = alike.first_items(max_ranges_shown).map(each => range_text(each.range)).join(", ")

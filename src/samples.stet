@@ -5,6 +5,7 @@ import ./locks { FileId, Lock }
 pub data Descriptor {
   file: FileId,
   name: Text?,        // A deleted file has none.
+  has_data: Bool,     // It's a regular file, and isn't empty.
   writes: Bool,       // It's open for writing.
   locks: List<Lock>,  // These are held through it, or being waited for.
 }

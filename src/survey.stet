@@ -30,7 +30,7 @@ pub fn Survey.sharers_by_file(self) -> Map<FileId, List<Sharer>> {
   var by_file = Map<FileId, List<Sharer>>()
   for subject in @subjects {
     Subject { pid, program, history, .. } = subject
-    for file, convention in conventions.infer(history) {
+    for file, convention in conventions.infer(history, each => @catalog.may_be_lock_file(each)) {
       sharer = Sharer { pid, program, samples_taken: history.samples_taken, convention }
       by_file.get_or_insert(file, []).push(sharer)
     }
