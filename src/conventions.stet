@@ -12,6 +12,10 @@ pub data Convention {
 
 pub fn Convention.is_unobserved_writer(self) -> Bool { @writes and @locks.is_empty() }
 
+pub fn Convention.locks_on(self, file: FileId) -> List<Lock> {
+  @locks.filter(lock => lock.file == file)
+}
+
 // A possible lock file that a process held while it had a certain file open.
 data Companion {
   locks: List<Lock> = [],

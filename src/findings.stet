@@ -62,14 +62,14 @@ fn examine(file: FileId, sharers: [Sharer]) -> Finding {
   }
 
   unobserved = sharers.filter(sharer => sharer.convention.is_unobserved_writer())
-  Finding { file, sharers, pairs: suspect_pairs(sharers), unobserved }
+  Finding { file, sharers, pairs: suspect_pairs(file, sharers), unobserved }
 }
 
-fn suspect_pairs(sharers: [Sharer]) -> List<Pair> {
+fn suspect_pairs(file: FileId, sharers: [Sharer]) -> List<Pair> {
   // No incompatible pair is left out.
   claim every i in 0..sharers.size {
     every j in i + 1..sharers.size {
-      if judge(sharers[i].convention, sharers[j].convention) is :incompatible(_) {
+      if judge(file, sharers[i].convention, sharers[j].convention) is :incompatible(_) {
         any pair in result { pair.first == i and pair.second == j }
       }
     }
@@ -78,14 +78,15 @@ fn suspect_pairs(sharers: [Sharer]) -> List<Pair> {
   // Each pair has its own verdict.
   claim every pair in result {
     pair.first < pair.second < sharers.size
-      and pair.verdict == judge(sharers[pair.first].convention, sharers[pair.second].convention)
+      and pair.verdict
+        == judge(file, sharers[pair.first].convention, sharers[pair.second].convention)
   }
 
   var pairs = List<Pair>()
   for first in 0..sharers.size {
     for second in first + 1..sharers.size {
-      verdict = judge(sharers[first].convention, sharers[second].convention)
-      if verdict is :incompatible(_) { pairs.push(Pair { first, second, verdict }) }
+      verdict = judge(file, sharers[first].convention, sharers[second].convention)
+      if verdict is :incompatible(_) | :uncertain { pairs.push(Pair { first, second, verdict }) }
     }
   }
 
@@ -98,7 +99,10 @@ pub fn Finding.incompatible_count(self) -> Int {
 
 pub fn outcome(seen: Survey, findings: [Finding]) -> Outcome {
   if findings.any(finding => finding.incompatible_count() > 0) { return :incompatible }
-  if findings.any(finding => not finding.unobserved.is_empty()) { return :inconclusive }
+  if findings.any(finding => finding.pairs.size > 0 or finding.unobserved.size > 0) {
+    return :inconclusive
+  }
+
   if seen.subjects.any(subject => subject.history.has_gaps()) { return :inconclusive }
   :clear
 }

@@ -84,3 +84,18 @@ test "a bad command line exits with 2" with scenarios {
     }
   })
 }
+
+test "an uncertain pair exits with 3" with scenarios {
+  in_office(() => {
+    for name in ["a.lock", "b.lock"] { create(name) }
+    for pid in [7, 8] {
+      open(pid, 3, "register")
+      open(pid, 4, "a.lock", [write_flock])
+    }
+
+    open(8, 5, "b.lock", [write_flock])
+    result = run_command("-n 1 7 8")
+    expect result.exit_code == 3
+    expect result.stdout.contains("UNCERTAIN intake[7] and archive[8]")
+  })
+}

@@ -93,6 +93,7 @@ fn pair_line(pair: Pair, sharers: [Sharer]) -> Text {
     [pair.first, pair.second].map(at => label(sharers[at].program, sharers[at].pid)).join(" and ")
   match pair.verdict {
     :incompatible(cause) => "  INCOMPATIBLE {names}: {explain(cause)}"
+    :uncertain => "  UNCERTAIN {names}: they agree on one lock file, but not on another"
     :both_read | :unobserved | :compatible => panic("only suspect pairs are listed")
   }
 }

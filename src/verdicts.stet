@@ -1,6 +1,6 @@
 // Decides whether two processes' conventions for one file keep each other out.
 import ./conventions { Convention }
-import ./locks { Lock }
+import ./locks { FileId, Lock }
 
 pub type Cause = none_exclusive | different_ranges | different_kinds | different_files
 
@@ -8,6 +8,7 @@ pub type Verdict =
   | both_read   // Neither writes, so they needn't exclude each other.
   | unobserved  // At least one was never seen locking.
   | compatible
+  | uncertain  // Only a lock file keeps them apart, and it may be meant for another file.
   | incompatible(Cause)
 
 // Whether any of one process's locks conflicts with any of another's.
@@ -15,7 +16,7 @@ pub fn can_exclude(ours: [Lock], theirs: [Lock]) -> Bool {
   ours.any(our => theirs.any(their => our.conflicts_with(their)))
 }
 
-pub fn judge(a: Convention, b: Convention) -> Verdict {
+pub fn judge(file: FileId, a: Convention, b: Convention) -> Verdict {
   spec has_writer = a.writes or b.writes
   spec both_lock = a.locks.size > 0 and b.locks.size > 0
   spec has_conflict = any x in a.locks {
@@ -41,7 +42,18 @@ pub fn judge(a: Convention, b: Convention) -> Verdict {
   if not a.writes and not b.writes { return :both_read }
   if a.locks.is_empty() or b.locks.is_empty() { return :unobserved }
   if not can_exclude(a.locks, b.locks) { return :incompatible(cause(a.locks, b.locks)) }
+  if can_exclude(a.locks_on(file), b.locks) { return :compatible }
+  if has_stray_lock_file(file, a, b) or has_stray_lock_file(file, b, a) { return :uncertain }
   :compatible
+}
+
+// Whether we use a lock file that doesn't keep them out. Samples can't show which of a process's
+// lock files goes with which of its open files, so that may be the one that we rely on.
+fn has_stray_lock_file(file: FileId, ours: Convention, theirs: Convention) -> Bool {
+  locked_files = Set.of(ours.locks.map(lock => lock.file))
+  locked_files.any(
+    locked => locked != file and not can_exclude(ours.locks_on(locked), theirs.locks)
+  )
 }
 
 // Explains the nearest miss between locks that don't conflict.
