@@ -1,19 +1,21 @@
 // Infers from a process's samples how it locks each of its files.
-import ./locks { FileId, Lock }
+import ./locks { FileId, FlockId, Lock }
 import ./samples { History, OpenFile }
 
 // How one process uses one file.
 pub data Convention {
   writes: Bool = false,
   locks: List<Lock> = [],  // all that it was seen to take, on the file or on lock files for it
+  joint_flocks: List<FlockId> = [],  // those that another process held along with it
   open_samples: Int = 0,
   locked_samples: Int = 0,
 }
 
 pub fn Convention.is_unobserved_writer(self) -> Bool { @writes and @locks.is_empty() }
 
-pub fn Convention.locks_on(self, file: FileId) -> List<Lock> {
-  @locks.filter(lock => lock.file == file)
+// Leaves out the locks on other files.
+pub fn Convention.only_on(self, file: FileId) -> Convention {
+  Convention { ..self, locks: @locks.filter(lock => lock.file == file) }
 }
 
 // A possible lock file that a process held while it had a certain file open.

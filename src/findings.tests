@@ -62,3 +62,12 @@ test "a lock file is reported only if the register's finding doesn't show its pr
   expect find(separate).map(finding => (finding.file, finding.pairs.size))
     == [(register, 0), (lock_a, 1)]
 }
+
+test "an inherited flock keeps out others, but not those who inherited it" {
+  by_taker = [1, 1, 3].map(taken_by => {
+    Descriptor { ..opened(register, [flock()]), flock: locks.FlockId { file: register, taken_by } }
+  })
+
+  expect find(survey_of([[by_taker[0]], [by_taker[1]], [by_taker[2]]]))[0].pairs
+    == [Pair { first: 0, second: 1, verdict: :incompatible(:joint_flock) }]
+}

@@ -50,6 +50,10 @@ pub fn Lock.overlaps(self, other: Lock) -> Bool {
   @file == other.file and @kind == other.kind and @range.overlaps(other.range)
 }
 
+// Tells one flock from another on the same file. An flock belongs to a descriptor, so processes
+// that inherit that descriptor all hold the same lock, whichever of them took it.
+pub data FlockId { file: FileId, taken_by: Pid }
+
 pub proof fn conflict_is_mutual(a: Lock, b: Lock) {
   claim a.conflicts_with(b) == b.conflicts_with(a)
 }

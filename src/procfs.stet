@@ -4,7 +4,7 @@ import file_details
 import io
 import system
 import unix { Metadata }
-import ./locks { FileId, Pid }
+import ./locks { FileId, FlockId, Pid }
 import ./proc_text { LockLine, Stat }
 import ./programs { Launch }
 import ./samples { Descriptor, Sample }
@@ -157,12 +157,14 @@ fn read_descriptor(thread: Pid, number: Str) -> Descriptor? {
 
     // On btrfs and overlayfs, the device in a lock's line isn't the one that identifies the file.
     file = file_id(before)
+    flock_taker = info.locks.first_where(line => line.lock.kind is :flock)?.pid
     return Descriptor {
       file,
       name,
       has_data: after.kind is :file and after.size > 0,
       writes: info.access is :writes,
       locks: info.locks.map(line => locks.Lock { ..line.lock, file }),
+      flock: flock_taker.map(taken_by => FlockId { file, taken_by }),
     }
   }
 

@@ -82,6 +82,7 @@ fn range_text(range: ByteRange) -> Text {
 }
 
 table explain(cause: Cause) -> Str {
+  :joint_flock      => "they flock one inherited descriptor, so both hold the lock at once"
   :none_exclusive   => "both take shared locks where they overlap"
   :different_ranges => "their byte ranges never overlap"
   :different_kinds  => "flock and fcntl locks ignore each other"

@@ -1,5 +1,5 @@
 // What was seen of a process.
-import ./locks { FileId, Lock }
+import ./locks { FileId, FlockId, Lock }
 
 // An open descriptor of a regular file or a folder.
 pub data Descriptor {
@@ -8,6 +8,7 @@ pub data Descriptor {
   has_data: Bool,     // It's a regular file, and isn't empty.
   writes: Bool,       // It's open for writing.
   locks: List<Lock>,  // These are held through it, or being waited for.
+  flock: FlockId? = none,
 }
 
 // One look at a process.

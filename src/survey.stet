@@ -1,7 +1,7 @@
 // Everything that a watch has seen.
 import ./catalog { Catalog }
 import ./conventions { Convention }
-import ./locks { FileId, Pid }
+import ./locks { FileId, FlockId, Pid }
 import ./programs { Program }
 import ./samples { History, Sample }
 
@@ -11,6 +11,8 @@ pub data Subject {
   program: Program,
   history: History = History(),
   has_exited: Bool = false,
+  latest_flocks: Set<FlockId> = Set(),
+  joint_flocks: Set<FlockId> = Set(),  // those that another subject held along with it
 }
 
 pub data Survey { subjects: List<Subject>, catalog: Catalog = Catalog() }
@@ -23,6 +25,17 @@ pub fn Survey.record(edit self, subject: Size, sample: Sample) {
 
   @subjects[subject].history.record(sample)
   @catalog.record(sample)
+
+  // Only the latest samples are compared, since in time another process gets the taker's pid.
+  flocks = Set.of(sample.descriptors.filter_map(descriptor => descriptor.flock))
+  for other in 0..@subjects.size {
+    if other == subject or @subjects[other].has_exited { continue }
+    joint = flocks.intersection(@subjects[other].latest_flocks)
+    @subjects[subject].joint_flocks.add_all(joint)
+    @subjects[other].joint_flocks.add_all(joint)
+  }
+
+  @subjects[subject].latest_flocks = flocks
 }
 
 // The processes needn't have had a file open at the same time.
@@ -30,7 +43,8 @@ pub fn Survey.sharers_by_file(self) -> Map<FileId, List<Sharer>> {
   var by_file = Map<FileId, List<Sharer>>()
   for subject in @subjects {
     Subject { pid, program, history, .. } = subject
-    for file, convention in conventions.infer(history, each => @catalog.may_be_lock_file(each)) {
+    for file, inferred in conventions.infer(history, each => @catalog.may_be_lock_file(each)) {
+      convention = Convention { ..inferred, joint_flocks: subject.joint_flocks.keys() }
       sharer = Sharer { pid, program, samples_taken: history.samples_taken, convention }
       by_file.get_or_insert(file, []).push(sharer)
     }

@@ -2,7 +2,7 @@
 import ./conventions { Convention }
 import ./locks { FileId, Lock }
 
-pub type Cause = none_exclusive | different_ranges | different_kinds | different_files
+pub type Cause = joint_flock | none_exclusive | different_ranges | different_kinds | different_files
 
 pub type Verdict =
   | both_read   // Neither writes, so they needn't exclude each other.
@@ -11,16 +11,21 @@ pub type Verdict =
   | uncertain  // Only a lock file keeps them apart, and it may be meant for another file.
   | incompatible(Cause)
 
-// Whether any of one process's locks conflicts with any of another's.
-pub fn can_exclude(ours: [Lock], theirs: [Lock]) -> Bool {
-  ours.any(our => theirs.any(their => our.conflicts_with(their)))
+// Whether `lock` is an flock that both processes take through one inherited descriptor.
+fn is_joint(lock: Lock, a: Convention, b: Convention) -> Bool {
+  lock.kind is :flock and a.joint_flocks.any(id => id.file == lock.file and b.joint_flocks.has(id))
+}
+
+// Whether any of one process's locks keeps out any of the other's.
+pub fn can_exclude(a: Convention, b: Convention) -> Bool {
+  a.locks.any(x => not is_joint(x, a, b) and b.locks.any(y => x.conflicts_with(y)))
 }
 
 pub fn judge(file: FileId, a: Convention, b: Convention) -> Verdict {
   spec has_writer = a.writes or b.writes
   spec both_lock = a.locks.size > 0 and b.locks.size > 0
   spec has_conflict = any x in a.locks {
-    any y in b.locks { x.conflicts_with(y) }
+    any y in b.locks { x.conflicts_with(y) and not is_joint(x, a, b) }
   }
 
   claim (result is :incompatible(_)) == (has_writer and both_lock and not has_conflict)
@@ -41,8 +46,8 @@ pub fn judge(file: FileId, a: Convention, b: Convention) -> Verdict {
 
   if not a.writes and not b.writes { return :both_read }
   if a.locks.is_empty() or b.locks.is_empty() { return :unobserved }
-  if not can_exclude(a.locks, b.locks) { return :incompatible(cause(a.locks, b.locks)) }
-  if can_exclude(a.locks_on(file), b.locks) { return :compatible }
+  if not can_exclude(a, b) { return :incompatible(cause(a.locks, b.locks)) }
+  if can_exclude(a.only_on(file), b) { return :compatible }
   if has_stray_lock_file(file, a, b) or has_stray_lock_file(file, b, a) { return :uncertain }
   :compatible
 }
@@ -51,13 +56,12 @@ pub fn judge(file: FileId, a: Convention, b: Convention) -> Verdict {
 // lock files goes with which of its open files, so that may be the one that we rely on.
 fn has_stray_lock_file(file: FileId, ours: Convention, theirs: Convention) -> Bool {
   locked_files = Set.of(ours.locks.map(lock => lock.file))
-  locked_files.any(
-    locked => locked != file and not can_exclude(ours.locks_on(locked), theirs.locks)
-  )
+  locked_files.any(locked => locked != file and not can_exclude(ours.only_on(locked), theirs))
 }
 
-// Explains the nearest miss between locks that don't conflict.
+// Explains the nearest miss between two processes that can't exclude each other.
 fn cause(ours: [Lock], theirs: [Lock]) -> Cause {
+  if ours.any(x => theirs.any(y => x.conflicts_with(y))) { return :joint_flock }
   if ours.any(x => theirs.any(y => x.overlaps(y))) { return :none_exclusive }
   if ours.any(x => theirs.any(y => x.file == y.file and x.kind == y.kind)) {
     return :different_ranges
