@@ -1,4 +1,5 @@
 // Works out what there is to report about each shared file.
+import ./advice { Advice, advise }
 import ./locks { FileId, Pid }
 import ./survey { Sharer, Survey }
 import ./verdicts { Verdict, judge }
@@ -11,6 +12,7 @@ pub data Finding {
   sharers: List<Sharer>,
   pairs: List<Pair>,
   unobserved: List<Sharer>,
+  advice: Advice? = none,  // There's advice only if some pair is incompatible.
 }
 
 pub table Outcome | exit_code: u8 {
@@ -62,7 +64,9 @@ fn examine(file: FileId, sharers: [Sharer]) -> Finding {
   }
 
   unobserved = sharers.filter(sharer => sharer.convention.is_unobserved_writer())
-  Finding { file, sharers, pairs: suspect_pairs(file, sharers), unobserved }
+  var finding = Finding { file, sharers, pairs: suspect_pairs(file, sharers), unobserved }
+  if finding.incompatible_count() > 0 { finding.advice = advise(file, sharers) }
+  finding
 }
 
 fn suspect_pairs(file: FileId, sharers: [Sharer]) -> List<Pair> {

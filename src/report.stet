@@ -1,5 +1,6 @@
 // Words the findings.
 import printf
+import ./advice { Advice }
 import ./catalog { Catalog }
 import ./findings { Finding, Pair }
 import ./locks { ByteRange, FileId, Lock, Pid, end_of_file, whole_file }
@@ -43,7 +44,28 @@ fn finding_lines(finding: Finding, files: Catalog) -> List<Text> {
     lines.push("  UNOBSERVED {label(sharer.program, sharer.pid)}: never seen locking in {taken}")
   }
 
+  if finding.advice is some(advice) { lines += advice_lines(advice, finding, files) }
   lines
+}
+
+fn advice_lines(advice: Advice, finding: Finding, files: Catalog) -> List<Text> {
+  var lines: List<Text> = ["  ADVICE {describe_locks([advice.lock], finding.file, files)}"]
+  lines.push("    change {program_list(advice.to_change, finding.sharers)}")
+  if not advice.to_keep.is_empty() {
+    lines.push("    keep {program_list(advice.to_keep, finding.sharers)}")
+  }
+
+  lines
+}
+
+// The pids tell apart programs that have the same name.
+fn program_list(chosen: [Program], sharers: [Sharer]) -> Text {
+  labels = chosen.map(program => {
+    pids = sharers.filter(sharer => sharer.program == program).map(sharer => "{sharer.pid}")
+    "{program.name}[{pids.join(",")}]"
+  })
+
+  "{chosen.size.with_noun("program")}: {labels.join(", ")}"
 }
 
 fn sharer_lines(sharer: Sharer, file: FileId, files: Catalog) -> List<Text> {

@@ -20,6 +20,9 @@ test "a report has each convention, pair and unobserved writer" {
       p3[3]: writer, open in 1 of 1 sample, locking in 0
       INCOMPATIBLE p1[1] and p2[2]: flock and fcntl locks ignore each other
       UNOBSERVED p3[3]: never seen locking in 1 sample
+      ADVICE exclusive fcntl on bytes 5-EOF of the file
+        change 1 program: p1[1]
+        keep 1 program: p2[2]
 
     3 processes, 1 file, 1 incompatible pair, 1 unobserved writer.
 
