@@ -2,11 +2,22 @@
 import ./locks { FileId }
 import ./samples { Sample }
 
-type Entry { name_counts: Map<Text, Int> = Map(), has_had_data: Bool = false }
+type Entry {
+  name_counts: Map<Text, Int> = Map(),
+  has_had_data: Bool = false,
+  declared_role: Role? = none,
+}
 
 pub type Catalog { entries: Map<FileId, Entry> = Map() }
 
 pub fn Catalog.new() -> Catalog { Catalog {} }
+
+// Records what the user says a file is for, which overrides our guess.
+pub fn Catalog.declare(edit self, file: FileId, name: Str, role: Role) {
+  edit entry = @entries.get_or_insert(file, Entry {})
+  entry.name_counts.increment(name)
+  entry.declared_role = role
+}
 
 pub fn Catalog.record(edit self, sample: Sample) {
   for descriptor in sample.descriptors {
@@ -17,7 +28,7 @@ pub fn Catalog.record(edit self, sample: Sample) {
 }
 
 fn Catalog.entry(self, file: FileId) -> read Entry {
-  @entries.get(file) else panic("every file comes from a recorded sample")
+  @entries.get(file) else panic("every file was declared or sampled")
 }
 
 // The name that was seen most often. A rare one may be another file's, read in a race.
@@ -53,7 +64,7 @@ test guess_role {
 }
 
 pub fn Catalog.role(self, file: FileId) -> Role {
-  guess_role(@name(file), @entry(file).has_had_data)
+  @entry(file).declared_role else guess_role(@name(file), @entry(file).has_had_data)
 }
 
 // A lock on one register is never taken as protecting another.

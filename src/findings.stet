@@ -53,6 +53,12 @@ fn Finding.problems(self) -> Set<(List<Pid>, Verdict)> {
   problems
 }
 
+// Has a finding for each of the chosen files, even if it wasn't seen to be shared.
+pub fn find_chosen(seen: Survey, chosen: Set<FileId>) -> List<Finding> {
+  by_file = seen.sharers_by_file()
+  chosen.map(file => examine(file, by_file.get(file) else []))
+}
+
 fn is_shared(sharers: [Sharer]) -> Bool {
   sharers.size >= 2 and sharers.any(sharer => sharer.convention.writes)
 }
@@ -101,12 +107,12 @@ pub fn Finding.incompatible_count(self) -> Int {
   @pairs.count(pair => pair.verdict is :incompatible(_))
 }
 
+fn Finding.is_clear(self) -> Bool {
+  not @sharers.is_empty() and @pairs.is_empty() and @unobserved.is_empty()
+}
+
 pub fn outcome(seen: Survey, findings: [Finding]) -> Outcome {
   if findings.any(finding => finding.incompatible_count() > 0) { return :incompatible }
-  if findings.any(finding => finding.pairs.size > 0 or finding.unobserved.size > 0) {
-    return :inconclusive
-  }
-
   if seen.subjects.any(subject => subject.history.has_gaps()) { return :inconclusive }
-  :clear
+  if findings.all(finding => finding.is_clear()) { :clear } else { :inconclusive }
 }

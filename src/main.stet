@@ -2,8 +2,10 @@
 import cli
 import io
 import system
+import ./catalog { Catalog, Role }
 import ./findings
-import ./locks { Pid }
+import ./locks { FileId, Pid }
+import ./procfs
 import ./report
 import ./watch { Target }
 
@@ -16,6 +18,8 @@ data Options {
   processes: Processes,
   samples: SampleCount = 200,  // how many times to look at each process
   interval: Interval = 25ms,   // the average pause between samples
+  files: List<cli.File>,       // report on just this file
+  lock_files: List<cli.File>,  // treat this as a lock file
 }
 
 type Processes = List<Text> where it.size > 0
@@ -23,7 +27,11 @@ type SampleCount = Int where it >= 1
 type Interval = Duration where it >= 0s, "can't be negative"
 
 Options is cli.Cli {
-  processes as "PID", samples as "-n --samples", interval as "-i --interval"
+  processes as "PID",
+  samples as "-n --samples",
+  interval as "-i --interval",
+  files as "-f --file FILE",
+  lock_files as "-l --lock-file FILE"
 }
 
 const error_code: u8 = 2
@@ -50,9 +58,24 @@ fn parse_targets(words: [Text]) -> List<Target> {
   targets.values()
 }
 
+fn declare(edit declared: Catalog, paths: [cli.File], role: Role) -> Set<FileId> {
+  var files = Set<FileId>()
+  for path in paths {
+    (file, name) = procfs.locate(path.path())
+    declared.declare(file, name, role)
+    files.add(file)
+  }
+
+  files
+}
+
 fn run(options: Options) -> findings.Outcome {
-  seen = watch.run(parse_targets(options.processes), options.samples, options.interval)
-  found = findings.find(seen)
+  var declared = Catalog()
+  chosen = declare(edit declared, options.files, :holds_data)
+  _ = declare(edit declared, options.lock_files, :lock_file)
+
+  seen = watch.run(parse_targets(options.processes), declared, options.samples, options.interval)
+  found = if chosen.is_empty() { findings.find(seen) } else { findings.find_chosen(seen, chosen) }
   io.write_stdout(report.render(seen, found))
   findings.outcome(seen, found)
 }

@@ -99,3 +99,23 @@ test "an uncertain pair exits with 3" with scenarios {
     expect result.stdout.contains("UNCERTAIN intake[7] and archive[8]")
   })
 }
+
+test "--file limits the report, and a file that nobody opened isn't cleared" with scenarios {
+  in_office(() => {
+    create("index")
+    result = run_command("-n 1 --file /office/index 7 8")
+    expect result.exit_code == 3
+    expect result.stdout.contains("No process was seen to have it open.")
+    expect not result.stdout.contains("register")
+    expect run_command("--file /none 7") == refusal("\"/none\": no such file or folder")
+  })
+}
+
+test "--lock-file names a lock file that doesn't look like one" with scenarios {
+  in_office(() => {
+    create("index")
+    for pid in [7, 8] { open(pid, 4, "index") }
+    expect run_command("-n 1 7 8").exit_code == 3
+    expect run_command("-n 1 --lock-file /office/register 7 8").exit_code == 0
+  })
+}

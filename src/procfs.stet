@@ -88,6 +88,12 @@ fn target_name(link: Path) -> Text? {
   io.real_path(link) catch io.Error { reason: :missing, .. } { return none }
 }
 
+// Returns the identity and the full name of the file that's at `path` now.
+pub fn locate(path: Path) -> (FileId, Text) {
+  metadata = file_details.metadata(path, follow: true) else fail io.error(path, :missing)
+  (file_id(metadata), io.real_path(path))
+}
+
 // Returns every blocked lock request on the machine. A process's own fdinfo doesn't list these.
 pub fn read_waiting() -> List<LockLine> { proc_text.parse_waiting(io.read("/proc/locks")) }
 

@@ -37,6 +37,7 @@ fn sample_count(count: Int) -> Text { count.with_noun("sample", "samples") }
 fn finding_lines(finding: Finding, files: Catalog) -> List<Text> {
   file = finding.file
   var lines: List<Text> = [file_label(file, files)]
+  if finding.sharers.is_empty() { lines.push("  No process was seen to have it open.") }
   for sharer in finding.sharers { lines += sharer_lines(sharer, file, files) }
   for pair in finding.pairs { lines.push(pair_line(pair, finding.sharers)) }
   for sharer in finding.unobserved {

@@ -1,5 +1,6 @@
 // Samples the chosen processes over a period of time.
 import sockets
+import ./catalog { Catalog }
 import ./locks { Pid }
 import ./procfs { Process, Refusal }
 import ./programs { Program }
@@ -24,8 +25,13 @@ fn attach(target: Target) -> (Process, Subject) {
 }
 
 // Stops early if every process exits, or at a signal such as Ctrl-C.
-pub fn run(targets: [Target], sample_count: Int, interval: Duration) -> Survey {
-  var processes = List<Process>(), seen = Survey { subjects: [] }
+pub fn run(
+  targets: [Target],
+  take declared: Catalog,
+  sample_count: Int,
+  interval: Duration,
+) -> Survey {
+  var processes = List<Process>(), seen = Survey { subjects: [], catalog: declared }
   for target in targets {
     (process, subject) = attach(target) catch e { fail CannotWatch { pid: target.pid, why: "{e}" } }
     processes.push(process)
