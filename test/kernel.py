@@ -1,0 +1,166 @@
+#!/usr/bin/env python3
+"""Has the built program, $PROGRAM, watch real processes that take real locks."""
+import itertools
+import os
+import subprocess
+import sys
+import tempfile
+import time
+import unittest
+from pathlib import Path
+
+# A clerk evaluates each line that it's sent, and exits when its input ends.
+CLERK = """
+import fcntl, os, struct, sys, threading
+
+def opened(name):
+    return os.open(name, os.O_RDWR | os.O_CREAT)
+
+def lock(fd, kind, exclusive=True, start=0, size=0, wait=False):
+    try:
+        if kind == "flock":
+            mode = fcntl.LOCK_EX if exclusive else fcntl.LOCK_SH
+            fcntl.flock(fd, mode if wait else mode | fcntl.LOCK_NB)
+        else:
+            mode = fcntl.F_WRLCK if exclusive else fcntl.F_RDLCK
+            posix = fcntl.F_SETLKW if wait else fcntl.F_SETLK
+            command = fcntl.F_OFD_SETLK if kind == "ofd" else posix
+            fcntl.fcntl(fd, command, struct.pack("hhqqi", mode, 0, start, size, 0))
+        return True
+    except BlockingIOError:
+        return False
+
+def alternate(*uses):
+    while True:
+        for name, kind in uses:
+            fd = opened(name)
+            lock(fd, kind)
+            sum(range(2000))
+            os.close(fd)
+
+def in_background(work):
+    threading.Thread(target=work, daemon=True).start()
+
+for line in sys.stdin:
+    print(eval(line), flush=True)
+"""
+
+
+class Clerk(subprocess.Popen):
+    def do(self, code):
+        print(code, file=self.stdin, flush=True)
+        return eval(self.stdout.readline())
+
+
+class Office(unittest.TestCase):
+    def setUp(self):
+        folder = tempfile.TemporaryDirectory()
+        self.addCleanup(folder.cleanup)
+        os.chdir(folder.name)
+        Path("register").write_text("entry\n")
+
+    def clerk(self, name, code="None", **options):
+        Path(name).write_text(CLERK)
+        pipes = dict(stdin=subprocess.PIPE, stdout=subprocess.PIPE, stderr=subprocess.STDOUT)
+        clerk = Clerk([sys.executable, name], text=True, **pipes, **options)
+        self.addCleanup(clerk.communicate)
+        self.addCleanup(clerk.kill)
+        clerk.do(code)
+        return clerk
+
+    def start_watching(self, clerks, samples):
+        pids = [str(clerk.pid) for clerk in clerks]
+        with open("report", "w") as report:
+            command = [os.environ["PROGRAM"], "-n", str(samples), "-i", "2ms", *pids]
+            return subprocess.Popen(command, stdout=report)
+
+    def expect(self, clerks, exit_code, *texts, samples=3):
+        code = self.start_watching(clerks, samples).wait()
+        report = Path("report").read_text()
+        self.assertEqual(code, exit_code, report)
+        for text in texts:
+            self.assertIn(text, report)
+        return report
+
+    def test_verdicts_match_the_kernel(self):
+        ranges = [(0, 10), (9, 1), (10, 0)]
+        shapes = [("flock", 0, 0)] + [(kind, *each) for kind in ("posix", "ofd") for each in ranges]
+        locks = [(kind, exclusive, *rest) for kind, *rest in shapes for exclusive in (True, False)]
+        pairs = list(itertools.product(locks, locks))
+        for number in range(len(pairs)):
+            Path(str(number)).write_text("entry\n")
+        clerks = [self.clerk("intake"), self.clerk("archive")]
+
+        def lock_all(side):
+            clerks[side].do(f"(fds := [opened(str(n)) for n in range({len(pairs)})])")
+            wanted = [pair[side] for pair in pairs]
+            return clerks[side].do(f"[lock(fd, *each) for fd, each in zip(fds, {wanted})]")
+
+        def close_all(side):
+            clerks[side].do("[os.close(fd) for fd in fds]")
+
+        lock_all(0)
+        granted_to_both = dict(enumerate(lock_all(1)))
+        close_all(0)
+        close_all(1)
+
+        # They take turns, so that each of their locks can be seen.
+        tool = self.start_watching(clerks, samples=300)
+        while tool.poll() is None:
+            for side in (0, 1):
+                lock_all(side)
+                time.sleep(0.05)
+                close_all(side)
+
+        sections = Path("report").read_text().split("\n\n")[:-1]
+        flagged = {int(Path(each.split(" (")[0]).name): "INCOMPATIBLE" in each for each in sections}
+        self.assertEqual(flagged, granted_to_both)
+
+    def test_links_and_deletion_dont_hide_a_file(self):
+        os.link("register", "hard")
+        os.symlink("register", "soft")
+        intake = self.clerk("intake", "lock(opened('hard'), 'flock')")
+        archive = self.clerk("archive", "lock(opened('soft'), 'posix')")
+        self.expect([intake, archive], 1, f"change 1 program: intake[{intake.pid}]")
+        os.remove("register")
+        os.remove("hard")
+        self.expect([intake, archive], 1, "(deleted)", "ignore each other")
+
+    def test_a_replaced_lock_file_is_another_file(self):
+        code = "opened('register'), lock(opened('a.lock'), 'flock')"
+        intake = self.clerk("intake", code)
+        os.remove("a.lock")
+        self.expect([intake, self.clerk("archive", code)], 1, "they lock different files")
+
+    def test_a_blocked_request_shows_the_convention(self):
+        for kind in ("flock", "posix"):
+            code = f"lock(opened('register'), '{kind}', wait=True)"
+            holder = self.clerk("intake", code)
+            waiter = self.clerk("archive", f"in_background(lambda: {code})")
+            while f" {waiter.pid} " not in Path("/proc/locks").read_text():
+                time.sleep(0.01)
+            self.expect([holder, waiter], 0, "1 file, 0 incompatible pairs", samples=20)
+
+    def test_an_inherited_flock_excludes_nobody(self):
+        with open("register", "a") as register:
+            fd = register.fileno()
+            clerks = [self.clerk("intake", f"lock({fd}, 'flock')", pass_fds=[fd]) for _ in range(2)]
+        self.expect(clerks, 1, "one inherited descriptor", "change 1 program")
+
+    def test_a_reused_descriptor_doesnt_lend_its_locks(self):
+        Path("index").write_text("entry\n")
+        uses = "('register', 'flock'), ('index', 'posix')"
+        intake = self.clerk("intake", f"in_background(lambda: alternate({uses}))")
+        archive = self.clerk("archive", "lock(opened('register'), 'posix')")
+        report = self.expect([intake, archive], 1, "ignore each other", samples=2000)
+        self.assertNotIn("couldn't be read", report)
+
+    def test_a_large_office(self):
+        for number in range(500):
+            Path(str(number)).write_text("entry\n")
+        code = "[lock(opened(str(n)), 'posix', True, {}, 1) for n in range(500)]"
+        clerks = [self.clerk(f"desk{desk}", code.format(desk)) for desk in range(20)]
+        self.expect(clerks, 1, "20 processes, 500 files, 95,000 incompatible pairs")
+
+
+unittest.main()
