@@ -66,6 +66,3 @@ test guess_role {
 pub fn Catalog.role(self, file: FileId) -> Role {
   @entry(file).declared_role else guess_role(@name(file), @entry(file).has_had_data)
 }
-
-// A lock on one register is never taken as protecting another.
-pub fn Catalog.may_be_lock_file(self, file: FileId) -> Bool { @role(file) is not :holds_data }

@@ -1,4 +1,5 @@
 // Infers from a process's samples how it locks each of its files.
+import ./catalog { Role }
 import ./locks { FileId, FlockId, Lock }
 import ./samples { History, OpenFile }
 
@@ -32,17 +33,29 @@ data Evidence {
 }
 
 // Returns a convention for each file that the process was seen to have open.
-pub fn infer(history: History, may_be_lock_file: fn(FileId) -> Bool) -> Map<FileId, Convention> {
+pub fn infer(history: History, role: fn(FileId) -> Role) -> Map<FileId, Convention> {
   var by_file = Map<FileId, Evidence>()
-  for files, sightings in history.sightings {
-    var on_lock_files = Map<FileId, List<Lock>>()
+  for _, sightings in history.sightings {
     for lock in sightings.locks {
       by_file.get_or_insert(lock.file, Evidence {}).own.locks.push(lock)
-      if may_be_lock_file(lock.file) { on_lock_files.get_or_insert(lock.file, []).push(lock) }
     }
+  }
+
+  for files, sightings in history.sightings {
+    possible = sightings.locks.keys().filter(lock => role(lock.file) is not :holds_data)
+    on_possible_lock_files = possible.group_by(lock => lock.file)
+    on_sure_lock_files =
+      possible.filter(lock => role(lock.file) is :lock_file).group_by(lock => lock.file)
 
     for open in files {
-      by_file.get_or_insert(open.file, Evidence {}).add(open, on_lock_files, sightings.count)
+      edit evidence = by_file.get_or_insert(open.file, Evidence {})
+
+      // A file that's merely empty may be another register, so it's only a last resort.
+      if evidence.own.locks.is_empty() {
+        evidence.add(open, on_possible_lock_files, sightings.count)
+      } else {
+        evidence.add(open, on_sure_lock_files, sightings.count)
+      }
     }
   }
 

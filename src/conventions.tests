@@ -2,7 +2,8 @@ import ./fixtures { fcntl, flock, history_of, lock_a, lock_b, opened, register }
 import ./samples { Descriptor }
 
 fn for_register(samples: [List<Descriptor>]) -> Convention {
-  infer(history_of(samples), file => file == lock_a).get(register)
+  infer(history_of(samples), file => if file == lock_a { :lock_file } else { :holds_data })
+      .get(register)
     else panic("the register was open")
 }
 

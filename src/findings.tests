@@ -71,3 +71,9 @@ test "an inherited flock keeps out others, but not those who inherited it" {
   expect find(survey_of([[by_taker[0]], [by_taker[1]], [by_taker[2]]]))[0].pairs
     == [Pair { first: 0, second: 1, verdict: :incompatible(:joint_flock) }]
 }
+
+test "agreeing on an empty register doesn't hide a disagreement on another" {
+  empty = opened(lock_a, [flock(lock_a)])
+  seen = survey_of([[opened(register, [flock()]), empty], [opened(register, [fcntl(0, 9)]), empty]])
+  expect outcome_of(seen) == :incompatible
+}

@@ -43,7 +43,7 @@ pub fn Survey.sharers_by_file(self) -> Map<FileId, List<Sharer>> {
   var by_file = Map<FileId, List<Sharer>>()
   for subject in @subjects {
     Subject { pid, program, history, .. } = subject
-    for file, inferred in conventions.infer(history, each => @catalog.may_be_lock_file(each)) {
+    for file, inferred in conventions.infer(history, each => @catalog.role(each)) {
       convention = Convention { ..inferred, joint_flocks: subject.joint_flocks.keys() }
       sharer = Sharer { pid, program, samples_taken: history.samples_taken, convention }
       by_file.get_or_insert(file, []).push(sharer)
