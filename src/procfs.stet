@@ -4,7 +4,7 @@ import file_details
 import io
 import system
 import unix { Metadata }
-import ./locks { FileId, FlockId, Pid }
+import ./locks { FileId, FlockId, Lock, Pid }
 import ./proc_text { LockLine, Stat }
 import ./programs { Launch }
 import ./samples { Descriptor, Sample }
@@ -106,16 +106,23 @@ pub fn Process.sample(self, waiting: [LockLine]) -> Sample? {
     _ = try @live_thread()
 
     for request in waiting {
-      if request.pid != @pid { continue }
-      edit descriptor =
-        sample.descriptors.first_where(each => each.file == request.lock.file) else continue
-      descriptor.locks.push(request.lock)
+      if request.pid == @pid { add_request(edit sample.descriptors, request.lock) }
     }
 
     sample
   } catch e {
     Sample { problem: "{e}" }
   }
+}
+
+// On btrfs and overlayfs, the request's device may not be the one that identifies the file. But the
+// process has to have the file open to wait for it, so the inode is enough if only one file has it.
+fn add_request(edit descriptors: [Descriptor], request: Lock) {
+  files = Set.of(descriptors.map(each => each.file)).keys()
+  matches = files.filter(each => each.inode == request.file.inode)
+  file = if matches is [only] { only } else { request.file }
+  edit descriptor = descriptors.first_where(each => each.file == file) else return
+  descriptor.locks.push(Lock { ..request, file })
 }
 
 fn read_descriptors(thread: Pid) -> Sample {
@@ -169,7 +176,7 @@ fn read_descriptor(thread: Pid, number: Str) -> Descriptor? {
       name,
       has_data: after.kind is :file and after.size > 0,
       writes: info.access is :writes,
-      locks: info.locks.map(line => locks.Lock { ..line.lock, file }),
+      locks: info.locks.map(line => Lock { ..line.lock, file }),
       flock: flock_taker.map(taken_by => FlockId { file, taken_by }),
     }
   }

@@ -102,3 +102,10 @@ test "a launch has the executable, the working folder and the arguments" {
   expect launch.executable_path == "/bin/intake" and launch.working_folder == "/office"
   expect launch.arguments == ["--desk", "7"]
 }
+
+test "a blocked request finds its file where the kernel lists another device for it" {
+  process = start_writer()
+  file = look_at(process).descriptors[0].file
+  io.save("/proc/locks", "1: -> FLOCK ADVISORY WRITE 7 abc:de:{file.inode} 0 EOF\n")
+  expect look_at(process).descriptors[0].locks == [flock(file)]
+}
