@@ -76,10 +76,11 @@ fn examine(file: FileId, sharers: [Sharer]) -> Finding {
 }
 
 fn suspect_pairs(file: FileId, sharers: [Sharer]) -> List<Pair> {
-  // No incompatible pair is left out.
+  // No incompatible or uncertain pair is left out.
   claim every i in 0..sharers.size {
     every j in i + 1..sharers.size {
-      if judge(file, sharers[i].convention, sharers[j].convention) is :incompatible(_) {
+      if judge(file, sharers[i].convention, sharers[j].convention) is :incompatible(_)
+          | :uncertain {
         any pair in result { pair.first == i and pair.second == j }
       }
     }
@@ -112,6 +113,16 @@ fn Finding.is_clear(self) -> Bool {
 }
 
 pub fn outcome(seen: Survey, findings: [Finding]) -> Outcome {
+  claim (result.exit_code == 1) == any finding in findings {
+    any pair in finding.pairs { pair.verdict is :incompatible(_) }
+  }
+
+  // What wasn't seen is never taken to be safe.
+  claim if result.exit_code == 0 {
+    (every finding in findings { finding.pairs.size == 0 and finding.unobserved.size == 0 })
+      and every subject in seen.subjects { subject.history.incomplete_samples <= 0 }
+  }
+
   if findings.any(finding => finding.incompatible_count() > 0) { return :incompatible }
   if seen.subjects.any(subject => subject.history.has_gaps()) { return :inconclusive }
   if findings.all(finding => finding.is_clear()) { :clear } else { :inconclusive }
