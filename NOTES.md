@@ -1,5 +1,10 @@
 # Notes
 
+## Open questions
+- **Which lock file protects which file?** The kernel doesn't know, so it's a guess (see "Lock files"). Two programs that both hold an unrelated lock file while a register is open are taken to be protecting the register with it.
+- **Is one conflict enough?** The spec asks for locks that "cannot exclude each other", so a pair is compatible if any lock seen of one conflicts with any seen of the other. That doesn't show that they lock for every write. And two programs that rightly lock one record at a time are incompatible until they've been seen to lock a common byte.
+- **What about network disks?** NFS and SMB can make flock and fcntl locks conflict. Every file is judged as on a local disk, so such a pair is still reported.
+
 ## Rules that must always hold
 1. Two byte ranges conflict only if they share at least one byte and one lock is exclusive.
 2. I'm never told that two programs exclude each other when their locks are of different kinds, or on different bytes or different files.
@@ -7,3 +12,34 @@
 4. A writer that was never seen locking is called unobserved, with the number of samples taken. It's never called safe or incompatible.
 5. If I follow the advice, no incompatible pair is left, and no other convention would have had me change fewer programs.
 6. Watching does no harm: the tool never writes to a file, takes a lock or signals a process.
+
+## Other rules
+Watching
+- Only the given processes are watched, and not their children. A pid that's given twice is watched once.
+- A pid that isn't running, is a thread's or can't be looked at is an error at the start. A process that exits later keeps the samples that it had, and a new owner of its pid isn't watched.
+- Each pause is random, from half the interval to one and a half times it. SIGTERM acts as Ctrl-C does, and the watch also ends when every process has exited.
+- Only regular files and folders count. Leases, O_PATH descriptors and files that are mapped but no longer open don't.
+- A writer is a process that had the file open for writing in any sample.
+- There are two kinds of lock: flock, and fcntl, which includes lockf and OFD locks.
+- A blocked request counts as a lock that was seen, except for an OFD one, for which the kernel names no process.
+
+Lock files
+- A file is a lock file if it's in /run/lock, is named `lock`, or its name ends in `.lock`, `.lck`, `-lock`, `_lock` or `lockfile`, in either case.
+- A folder, or a file that was always empty, may be one too, but only for a file that the process never locks directly.
+- A `.pid` file or a `--file` isn't one. `--lock-file` overrides all of these.
+- A lock file counts for each file that the process had open while holding it. If the process also locks that file directly, it has to hold the lock file in nine of every ten such samples.
+
+Findings
+- Without `--file`, a file is reported if two processes had it open, not necessarily together, and one is a writer. A lock file is left out if the finding for a file that it protects already has its problems.
+- `--file` and `--lock-file` mean the file that has that name at the start.
+- Two readers are never incompatible. A reader that was never seen locking is listed, but isn't a problem.
+- A pair is uncertain if only a lock file keeps them apart, and one of them also uses a lock file that doesn't.
+- Processes that flock one inherited descriptor don't exclude each other by it. /proc doesn't show the same mistake with OFD locks.
+- A file is shown by the name that was seen most often, or as "(deleted)" if it had none. At most five ranges are shown on a line, though all are judged.
+
+Advice
+- Each file with an incompatible pair gets its own advice: one kind of lock on one file. The programs that already exclude each other that way are kept.
+- The others should take it exclusively, on a descriptor of their own. It covers the kept programs' range if they all use the same one, and otherwise the whole file.
+- A tie goes to a lock on the file itself, and then to fcntl.
+- Processes that were never seen locking are neither kept nor changed.
+- Unless they're given names, processes are one program if they had the same executable at the start. For a well-known interpreter the script has to match too, or all the arguments if the first is an option.
