@@ -48,6 +48,7 @@ pub fn lock_line(lock: (Str, Str), pid: Int, name: Str) -> Text {
 pub const write_flock = ("FLOCK ADVISORY WRITE", "0 EOF")
 
 pub fn write_range(bytes: Str) -> (Str, Str) { ("POSIX ADVISORY WRITE", bytes) }
+pub fn read_range(bytes: Str) -> (Str, Str) { ("POSIX ADVISORY READ", bytes) }
 
 // Has the process open /office/NAME as descriptor `number`, in place of any file that it had there.
 pub fn open(pid: Int, number: Int, name: Str, locks: [(Str, Str)] = [], flags: Str = "02") {

@@ -1,6 +1,6 @@
 // These tests run the real main on a simulated machine, with a fake /proc.
 import server/scenarios { CommandResult, run_command, start_command, wait }
-import ./fake_proc { create, open, set_stat, start_process, write_flock, write_range }
+import ./fake_proc { create, open, read_range, set_stat, start_process, write_flock, write_range }
 
 // Starts with intake[7] and archive[8], which both flock the register.
 fn in_office(scene: fn()) {
@@ -117,5 +117,71 @@ test "--lock-file names a lock file that doesn't look like one" with scenarios {
     for pid in [7, 8] { open(pid, 4, "index") }
     expect run_command("-n 1 7 8").exit_code == 3
     expect run_command("-n 1 --lock-file /office/register 7 8").exit_code == 0
+  })
+}
+
+const intake_records: List<Text> = ["0 9", "20 29", "40 49"]
+const archive_records: List<Text> = ["60 69", "80 89", "100 109"]
+
+fn lock_records(pid: Int, records: [Text]) {
+  open(pid, 3, "register", records.map(record => write_range(record)))
+}
+
+test "programs that lock a record at a time are uncertain" with scenarios {
+  in_office(() => {
+    lock_records(7, intake_records)
+    lock_records(8, archive_records)
+    result = run_command("-n 3 7 8")
+    expect result.exit_code == 3
+    expect result.stdout.ends_with("""
+        UNCERTAIN intake[7] and archive[8]: both lock a record at a time, and no two of their locks were seen to conflict
+
+      2 processes, 1 file, 0 incompatible pairs, 0 unobserved writers.
+
+      """)
+  })
+}
+
+test "two ranges don't show that a program locks a record at a time" with scenarios {
+  in_office(() => {
+    lock_records(7, intake_records)
+    lock_records(8, archive_records[..2])
+    result = run_command("-n 3 7 8")
+    expect result.exit_code == 1
+    expect result.stdout.contains(
+      "INCOMPATIBLE intake[7] and archive[8]: their byte ranges never overlap\n"
+    )
+  })
+}
+
+test "record locks that are all shared are incompatible" with scenarios {
+  in_office(() => {
+    open(7, 3, "register", intake_records.map(record => read_range(record)))
+    open(8, 3, "register", archive_records.map(record => read_range(record)))
+    result = run_command("-n 3 7 8")
+    expect result.exit_code == 1
+    expect result.stdout.contains("INCOMPATIBLE intake[7] and archive[8]")
+  })
+}
+
+test "the advice keeps both programs that lock a record at a time" with scenarios {
+  in_office(() => {
+    lock_records(7, intake_records)
+    lock_records(8, archive_records)
+    start_process(9, "fees")
+    open(9, 3, "register", [write_flock])
+    result = run_command("-n 3 7 8 9")
+    expect result.exit_code == 1
+    expect result.stdout.ends_with("""
+        UNCERTAIN intake[7] and archive[8]: both lock a record at a time, and no two of their locks were seen to conflict
+        INCOMPATIBLE intake[7] and fees[9]: flock and fcntl locks ignore each other
+        INCOMPATIBLE archive[8] and fees[9]: flock and fcntl locks ignore each other
+        ADVICE exclusive fcntl on the file
+          change 1 program: fees[9]
+          keep 2 programs: intake[7], archive[8]
+
+      3 processes, 1 file, 2 incompatible pairs, 0 unobserved writers.
+
+      """)
   })
 }

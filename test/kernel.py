@@ -11,7 +11,7 @@ from pathlib import Path
 
 # A clerk evaluates each line that it's sent, and exits when its input ends.
 CLERK = """
-import fcntl, os, struct, sys, threading
+import fcntl, itertools, os, struct, sys, threading, time
 
 def opened(name):
     return os.open(name, os.O_RDWR | os.O_CREAT)
@@ -37,6 +37,13 @@ def alternate(*uses):
             lock(fd, kind)
             sum(range(2000))
             os.close(fd)
+
+def update_records(records):
+    for record in itertools.cycle(records):
+        fd = opened("register")
+        lock(fd, "posix", True, 100 * record, 100)
+        time.sleep(0.005)
+        os.close(fd)
 
 def in_background(work):
     threading.Thread(target=work, daemon=True).start()
@@ -154,6 +161,12 @@ class Office(unittest.TestCase):
         archive = self.clerk("archive", "lock(opened('register'), 'posix')")
         report = self.expect([intake, archive], 1, "ignore each other", samples=2000)
         self.assertNotIn("couldn't be read", report)
+
+    def test_copies_that_lock_a_record_at_a_time_arent_told_to_change(self):
+        code = "in_background(lambda: update_records(range({}, 100_000, 2)))"
+        clerks = [self.clerk("intake", code.format(first)) for first in (0, 1)]
+        report = self.expect(clerks, 3, "both lock a record at a time", samples=500)
+        self.assertNotIn("ADVICE", report)
 
     def test_a_large_office(self):
         for number in range(500):
