@@ -47,8 +47,19 @@ test "a tie goes to fcntl on the file itself, and an unobserved writer isn't cou
   expect advice.lock == fcntl(0, 9) and advice.changes() == ["a", "b"]
 }
 
-// Processes of up to four programs, named 0 to 3, whose ranges lie in the first four bytes.
-fn random_office(seed: Int) -> List<(Text, Convention)> {
+const byte_count = 12
+
+// A few records of one byte each, which may repeat.
+fn random_records(edit rng: random.Rng) -> List<Lock> {
+  file = if rng.below(4) == 0 { lock_a } else { register }
+  List.filled_by(2 + rng.below(3), _ => {
+    byte = rng.below(byte_count)
+    fcntl(byte, byte, if rng.below(3) == 0 { :exclusive } else { :shared }, file)
+  })
+}
+
+// Processes of up to four programs, named 0 to 3, whose ranges lie in the first `byte_count` bytes.
+fn random_office(seed: Int, has_records: Bool) -> List<(Text, Convention)> {
   var rng = random.new(seed), office = List<(Text, Convention)>()
   for _ in 0..2 + rng.below(5) {
     var convention = Convention { writes: rng.below(4) > 0 }
@@ -66,6 +77,11 @@ fn random_office(seed: Int) -> List<(Text, Convention)> {
       )
     }
 
+    if has_records and rng.below(4) > 0 {
+      convention.locks.truncate(rng.below(2))
+      convention.locks += random_records(edit rng)
+    }
+
     office.push(("{rng.below(4)}", convention))
   }
 
@@ -73,13 +89,13 @@ fn random_office(seed: Int) -> List<(Text, Convention)> {
 }
 
 // A model that looks at one byte at a time, and shares no code with the program.
-fn all_exclude(office: [Convention], file: FileId, kind: Kind) -> Bool {
+fn all_agree(office: [Convention], file: FileId, kind: Kind) -> Bool {
   // For each process and byte: 0 if free, 1 if shared, 2 if exclusive.
-  var held = List<List<Int>>()
+  var held = List<List<Int>>(), range_counts = List<Int>()
   for convention in office {
-    var bytes = List.filled(4, 0)
+    var bytes = List.filled(byte_count, 0)
     for lock in convention.locks {
-      for byte in 0..4 {
+      for byte in 0..byte_count {
         if lock.file == file and lock.kind == kind and lock.range.first <= byte <= lock.range.last {
           bytes[byte] = max(bytes[byte], if lock.mode is :exclusive { 2 } else { 1 })
         }
@@ -87,6 +103,8 @@ fn all_exclude(office: [Convention], file: FileId, kind: Kind) -> Bool {
     }
 
     held.push(bytes)
+    in_scheme = convention.locks.filter(lock => lock.file == file and lock.kind == kind)
+    range_counts.push(Set.of(in_scheme.map(lock => lock.range)).size)
   }
 
   for i, a in office {
@@ -94,8 +112,10 @@ fn all_exclude(office: [Convention], file: FileId, kind: Kind) -> Bool {
     for j, b in office[..i] {
       is_joint =
         kind is :flock and file == register and a.joint_flocks.size + b.joint_flocks.size == 2
-      excludes = not is_joint and [0, 1, 2, 3].any(byte => held[i][byte] + held[j][byte] >= 3)
-      if (a.writes or b.writes) and not excludes { return false }
+      sums = List.filled_by(byte_count, byte => held[i][byte] + held[j][byte])
+      excludes = not is_joint and sums.any(sum => sum >= 3)
+      by_record = min(range_counts[i], range_counts[j]) >= 3 and (held[i].has(2) or held[j].has(2))
+      if (a.writes or b.writes) and not excludes and not by_record { return false }
     }
   }
 
@@ -103,8 +123,9 @@ fn all_exclude(office: [Convention], file: FileId, kind: Kind) -> Bool {
 }
 
 test "the advice works, and no way of changing fewer programs does" {
+  has_records = each(false, true)
   for seed in 0..2000 {
-    office = random_office(seed)
+    office = random_office(seed, has_records)
     advice = advice_for(office)
     changed = office.map(((name, convention)) => {
       if advice.changes().has(name) {
@@ -114,13 +135,13 @@ test "the advice works, and no way of changing fewer programs does" {
       }
     })
 
-    expect all_exclude(changed, advice.lock.file, advice.lock.kind)
+    expect all_agree(changed, advice.lock.file, advice.lock.kind)
 
     for subset in 0..16 {
       dropped = [0, 1, 2, 3].filter(number => (subset >> number) % 2 == 1).map(number => "{number}")
       if dropped.size >= advice.to_change.size { continue }
       kept = office.filter(process => not dropped.has(process.0)).map(process => process.1)
-      expect not [register, lock_a].any(file => Kind.all.any(kind => all_exclude(kept, file, kind)))
+      expect not [register, lock_a].any(file => Kind.all.any(kind => all_agree(kept, file, kind)))
     }
   }
 }

@@ -21,6 +21,29 @@ pub fn can_exclude(a: Convention, b: Convention) -> Bool {
   a.locks.any(x => not is_joint(x, a, b) and b.locks.any(y => x.conflicts_with(y)))
 }
 
+spec fn shows_three_ranges(held: [Lock], file: FileId) -> Bool {
+  any x in held {
+    any y in held {
+      any z in held {
+        x.file == file and y.file == file and z.file == file
+          and x.kind is :fcntl and y.kind is :fcntl and z.kind is :fcntl
+          and x.range != y.range and x.range != z.range and y.range != z.range
+      }
+    }
+  }
+}
+
+// Whether both move from record to record of some file, where we lock one exclusively. We may then
+// keep them out of it, without any sample having shown that.
+spec fn may_meet_on_a_record(ours: [Lock], theirs: [Lock]) -> Bool {
+  any lock in ours {
+    lock.kind is :fcntl
+      and lock.mode is :exclusive
+      and shows_three_ranges(ours, lock.file)
+      and shows_three_ranges(theirs, lock.file)
+  }
+}
+
 pub fn judge(file: FileId, a: Convention, b: Convention) -> Verdict {
   spec has_writer = a.writes or b.writes
   spec both_lock = a.locks.size > 0 and b.locks.size > 0
@@ -28,7 +51,10 @@ pub fn judge(file: FileId, a: Convention, b: Convention) -> Verdict {
     any y in b.locks { x.conflicts_with(y) and not is_joint(x, a, b) }
   }
 
-  claim (result is :incompatible(_)) == (has_writer and both_lock and not has_conflict)
+  spec may_meet = may_meet_on_a_record(a.locks, b.locks) or may_meet_on_a_record(b.locks, a.locks)
+
+  claim (result is :incompatible(_))
+    == (has_writer and both_lock and not has_conflict and not may_meet)
   claim (result is :unobserved) == (has_writer and not both_lock)
 
   // A writer is never cleared by locks that the kernel would grant to both at once.
