@@ -2,12 +2,12 @@
 
 ## Open questions
 - **Which lock file protects which file?** The kernel doesn't know, so it's a guess (see "Lock files"). Two programs that both hold an unrelated lock file while a register is open are taken to be protecting the register with it.
-- **Is one conflict enough?** The spec asks for locks that "cannot exclude each other", so a pair is compatible if any lock seen of one conflicts with any seen of the other. That doesn't show that they lock for every write. And two programs that rightly lock one record at a time are incompatible until they've been seen to lock a common byte.
+- **Is one conflict enough?** The spec asks for locks that "cannot exclude each other", so a pair is compatible if any lock seen of one conflicts with any seen of the other. That doesn't show that they lock for every write.
 - **What about network disks?** NFS and SMB can make flock and fcntl locks conflict. Every file is judged as on a local disk, so such a pair is still reported.
 
 ## Rules that must always hold
 1. Two byte ranges conflict only if they share at least one byte and one lock is exclusive.
-2. I'm never told that two programs exclude each other when their locks are of different kinds, or on different bytes or different files.
+2. I'm told that two programs exclude each other only if two of their locks were seen that conflict: never when their locks are of different kinds, or on different bytes or different files.
 3. A file is the same file under any name, and two files are never confused because of a name.
 4. A writer that was never seen locking is called unobserved, with the number of samples taken. It's never called safe or incompatible.
 5. If I follow the advice, no incompatible pair is left, and no other convention would have had me change fewer programs.
@@ -34,11 +34,12 @@ Findings
 - `--file` and `--lock-file` mean the file that has that name at the start.
 - Two readers are never incompatible. A reader that was never seen locking is listed, but isn't a problem.
 - A pair is uncertain if only a lock file keeps them apart, and one of them also uses a lock file that doesn't.
+- The three-range rule in README.md counts each process's ranges by themselves. A range that was seen both shared and exclusive counts once.
 - Processes that flock one inherited descriptor don't exclude each other by it. /proc doesn't show the same mistake with OFD locks.
 - A file is shown by the name that was seen most often, or as "(deleted)" if it had none. At most five ranges are shown on a line, though all are judged.
 
 Advice
-- Each file with an incompatible pair gets its own advice: one kind of lock on one file. The programs that already exclude each other that way are kept.
+- Each file with an incompatible pair gets its own advice: one kind of lock on one file. The programs that already exclude each other that way are kept. Advice for fcntl may also keep those that lock that file a record at a time.
 - The others should take it exclusively, on a descriptor of their own. It covers the kept programs' range if they all use the same one, and otherwise the whole file.
 - A tie goes to a lock on the file itself, and then to fcntl.
 - Processes that were never seen locking are neither kept nor changed.

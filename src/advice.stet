@@ -4,7 +4,7 @@ import ./groups { Clashes }
 import ./locks { FileId, Kind, Lock, whole_file }
 import ./programs { Program }
 import ./survey { Sharer }
-import ./verdicts { can_exclude }
+import ./verdicts { both_lock_records, can_exclude }
 
 // Each program in `to_change` should take `lock`, through a descriptor that it opens itself.
 pub data Advice { lock: Lock, to_change: List<Program>, to_keep: List<Program> }
@@ -27,7 +27,7 @@ pub fn advise(file: FileId, sharers: [Sharer]) -> Advice? {
   options.min_by(each => (each.to_change.size, each.lock.file != file, each.lock.kind is :flock))
 }
 
-// Keeps as many programs as already exclude each other by this scheme.
+// Keeps as many programs as already exclude each other by this scheme, or lock a record at a time.
 fn adopt(scheme: Scheme, lockers: [Sharer]) -> Advice {
   narrowed =
     lockers.map(locker => Sharer { ..locker, convention: scheme.part_of(locker.convention) })
@@ -62,7 +62,7 @@ fn find_clashes(sharers: [Sharer], all: [Program]) -> Clashes {
     if a.locks.is_empty() { clashes.pairs.add((numbers[first], numbers[first])) }
     for second in first + 1..sharers.size {
       b = sharers[second].convention
-      if (a.writes or b.writes) and not can_exclude(a, b) {
+      if (a.writes or b.writes) and not can_exclude(a, b) and not both_lock_records(a, b) {
         clashes.pairs.add((numbers[first], numbers[second]))
       }
     }

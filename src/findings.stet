@@ -80,7 +80,7 @@ fn suspect_pairs(file: FileId, sharers: [Sharer]) -> List<Pair> {
   claim every i in 0..sharers.size {
     every j in i + 1..sharers.size {
       if judge(file, sharers[i].convention, sharers[j].convention) is :incompatible(_)
-          | :uncertain {
+          | :uncertain(_) {
         any pair in result { pair.first == i and pair.second == j }
       }
     }
@@ -97,7 +97,7 @@ fn suspect_pairs(file: FileId, sharers: [Sharer]) -> List<Pair> {
   for first in 0..sharers.size {
     for second in first + 1..sharers.size {
       verdict = judge(file, sharers[first].convention, sharers[second].convention)
-      if verdict is :incompatible(_) | :uncertain { pairs.push(Pair { first, second, verdict }) }
+      if verdict is :incompatible(_) | :uncertain(_) { pairs.push(Pair { first, second, verdict }) }
     }
   }
 

@@ -50,6 +50,8 @@ pub fn Lock.overlaps(self, other: Lock) -> Bool {
   @file == other.file and @kind == other.kind and @range.overlaps(other.range)
 }
 
+pub fn Lock.is_fcntl_on(self, file: FileId) -> Bool { @kind is :fcntl and @file == file }
+
 // Tells one flock from another on the same file. An flock belongs to a descriptor, so processes
 // that inherit that descriptor all hold the same lock, whichever of them took it.
 pub data FlockId { file: FileId, taken_by: Pid }

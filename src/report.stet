@@ -6,7 +6,7 @@ import ./findings { Finding, Pair }
 import ./locks { ByteRange, FileId, Lock, Pid, end_of_file, whole_file }
 import ./programs { Program }
 import ./survey { Sharer, Subject, Survey }
-import ./verdicts { Cause }
+import ./verdicts { Cause, Doubt }
 
 // A program that locks a record at a time may be seen with thousands of ranges.
 const max_ranges_shown = 5
@@ -112,12 +112,17 @@ table explain(cause: Cause) -> Str {
   :different_files  => "they lock different files"
 }
 
+table explain_doubt(doubt: Doubt) -> Str {
+  :stray_lock_file => "they agree on one lock file, but not on another"
+  :record_locks    => "both lock a record at a time, and no two of their locks were seen to conflict"
+}
+
 fn pair_line(pair: Pair, sharers: [Sharer]) -> Text {
   names =
     [pair.first, pair.second].map(at => label(sharers[at].program, sharers[at].pid)).join(" and ")
   match pair.verdict {
     :incompatible(cause) => "  INCOMPATIBLE {names}: {explain(cause)}"
-    :uncertain => "  UNCERTAIN {names}: they agree on one lock file, but not on another"
+    :uncertain(doubt) => "  UNCERTAIN {names}: {explain_doubt(doubt)}"
     :both_read | :unobserved | :compatible => panic("only suspect pairs are listed")
   }
 }

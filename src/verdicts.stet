@@ -4,11 +4,16 @@ import ./locks { FileId, Lock }
 
 pub type Cause = joint_flock | none_exclusive | different_ranges | different_kinds | different_files
 
+// Why samples can't settle a pair.
+pub type Doubt =
+  | stray_lock_file  // Only a lock file keeps them apart, and it may be meant for another file.
+  | record_locks     // Both lock a record at a time, and weren't seen to want the same one.
+
 pub type Verdict =
   | both_read   // Neither writes, so they needn't exclude each other.
   | unobserved  // At least one was never seen locking.
   | compatible
-  | uncertain  // Only a lock file keeps them apart, and it may be meant for another file.
+  | uncertain(Doubt)
   | incompatible(Cause)
 
 // Whether `lock` is an flock that both processes take through one inherited descriptor.
@@ -25,9 +30,15 @@ spec fn shows_three_ranges(held: [Lock], file: FileId) -> Bool {
   any x in held {
     any y in held {
       any z in held {
-        x.file == file and y.file == file and z.file == file
-          and x.kind is :fcntl and y.kind is :fcntl and z.kind is :fcntl
-          and x.range != y.range and x.range != z.range and y.range != z.range
+        x.file == file
+          and y.file == file
+          and z.file == file
+          and x.kind is :fcntl
+          and y.kind is :fcntl
+          and z.kind is :fcntl
+          and x.range != y.range
+          and x.range != z.range
+          and y.range != z.range
       }
     }
   }
@@ -44,6 +55,32 @@ spec fn may_meet_on_a_record(ours: [Lock], theirs: [Lock]) -> Bool {
   }
 }
 
+pub fn both_lock_records(a: Convention, b: Convention) -> Bool {
+  claim result == (may_meet_on_a_record(a.locks, b.locks) or may_meet_on_a_record(b.locks, a.locks))
+
+  a.locks.any(lock => is_exclusive_record_lock(lock, a, b))
+    or b.locks.any(lock => is_exclusive_record_lock(lock, b, a))
+}
+
+fn is_exclusive_record_lock(lock: Lock, ours: Convention, theirs: Convention) -> Bool {
+  lock.kind is :fcntl
+    and lock.mode is :exclusive
+    and has_three_ranges(theirs.locks, lock.file)
+    and has_three_ranges(ours.locks, lock.file)
+}
+
+// One or two ranges may be fixed ones, such as a header. Three are taken to be records.
+fn has_three_ranges(held: [Lock], file: FileId) -> Bool {
+  claim result == shows_three_ranges(held, file)
+
+  first = held.first_where(lock => lock.is_fcntl_on(file)) else return false
+  second =
+    held.first_where(lock => lock.is_fcntl_on(file) and lock.range != first.range) else return false
+  held.any(
+    lock => lock.is_fcntl_on(file) and lock.range != first.range and lock.range != second.range
+  )
+}
+
 pub fn judge(file: FileId, a: Convention, b: Convention) -> Verdict {
   spec has_writer = a.writes or b.writes
   spec both_lock = a.locks.size > 0 and b.locks.size > 0
@@ -55,6 +92,7 @@ pub fn judge(file: FileId, a: Convention, b: Convention) -> Verdict {
 
   claim (result is :incompatible(_))
     == (has_writer and both_lock and not has_conflict and not may_meet)
+  claim (result is :uncertain(:record_locks)) == (has_writer and not has_conflict and may_meet)
   claim (result is :unobserved) == (has_writer and not both_lock)
 
   // A writer is never cleared by locks that the kernel would grant to both at once.
@@ -72,9 +110,16 @@ pub fn judge(file: FileId, a: Convention, b: Convention) -> Verdict {
 
   if not a.writes and not b.writes { return :both_read }
   if a.locks.is_empty() or b.locks.is_empty() { return :unobserved }
-  if not can_exclude(a, b) { return :incompatible(cause(a.locks, b.locks)) }
+  if not can_exclude(a, b) {
+    if both_lock_records(a, b) { return :uncertain(:record_locks) }
+    return :incompatible(cause(a.locks, b.locks))
+  }
+
   if can_exclude(a.only_on(file), b) { return :compatible }
-  if has_stray_lock_file(file, a, b) or has_stray_lock_file(file, b, a) { return :uncertain }
+  if has_stray_lock_file(file, a, b) or has_stray_lock_file(file, b, a) {
+    return :uncertain(:stray_lock_file)
+  }
+
   :compatible
 }
 

@@ -42,6 +42,39 @@ test "a common lock file is uncertain beside one that isn't common" {
   two = writer([flock(lock_a), flock(lock_b)])
   expect judge(register, one, one) == :compatible
   expect judge(register, two, two) == :compatible
-  expect judge(register, one, two) == :uncertain
+  expect judge(register, one, two) == :uncertain(:stray_lock_file)
   expect judge(register, writer([flock()]), writer([flock(), flock(lock_b)])) == :compatible
+}
+
+fn records(
+  bytes: [locks.Offset],
+  mode: locks.Mode = :exclusive,
+  file: FileId = register,
+) -> List<Lock> {
+  bytes.map(byte => fcntl(byte, byte, mode, file))
+}
+
+test "one exclusive record lock makes a pair uncertain, on the file or on a lock file" {
+  file = each(register, lock_a)
+  updater = writer(records([0, 1], :shared, file) + records([2], :exclusive, file))
+  expect judge(register, updater, reader(records([3, 4, 5], :shared, file)))
+    == :uncertain(:record_locks)
+  expect judge(register, updater, reader(records([2, 4, 5], :shared, file))) == :compatible
+}
+
+test "the three ranges have to be different, and all be fcntl locks on the one file" {
+  third = each(fcntl(4, 4, :shared), flock(), fcntl(5, 5, file: lock_a))
+  expect judge(register, writer(records([0, 1, 2])), writer(records([3, 4]) + [third]))
+    == :incompatible(:different_ranges)
+  expect judge(register, writer(records([0, 1, 2])), writer(records([3, 4, 5], file: lock_a)))
+    == :incompatible(:different_files)
+}
+
+test "the exclusive lock has to be one of the record locks" {
+  other = each(flock(), fcntl(0, 0, file: lock_a))
+  expect judge(
+    register,
+    writer(records([0, 1, 2], :shared) + [other]),
+    writer(records([3, 4, 5], :shared)),
+  ) == :incompatible(:different_ranges)
 }
