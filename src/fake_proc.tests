@@ -60,3 +60,7 @@ pub fn open(pid: Int, number: Int, name: Str, locks: [(Str, Str)] = [], flags: S
   for lock in locks { info.add("lock:\t1: {lock_line(lock, pid, name)}") }
   put("/proc/{pid}/fdinfo/{number}", info)
 }
+
+pub fn close(pid: Int, number: Int) {
+  for folder in ["fd", "fdinfo"] { io.remove(system.any_path("/proc/{pid}/{folder}/{number}")) }
+}

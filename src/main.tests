@@ -1,6 +1,8 @@
 // These tests run the real main on a simulated machine, with a fake /proc.
 import server/scenarios { CommandResult, run_command, start_command, wait }
-import ./fake_proc { create, open, read_range, set_stat, start_process, write_flock, write_range }
+import ./fake_proc {
+  close, create, open, read_range, set_stat, start_process, write_flock, write_range,
+}
 
 // Starts with intake[7] and archive[8], which both flock the register.
 fn in_office(scene: fn()) {
@@ -181,6 +183,55 @@ test "the advice keeps both programs that lock a record at a time" with scenario
           keep 2 programs: intake[7], archive[8]
 
       3 processes, 1 file, 2 incompatible pairs, 0 unobserved writers.
+
+      """)
+  })
+}
+
+test "seeing no file open isn't all clear" with scenarios {
+  in_office(() => {
+    for pid in [7, 8] { close(pid, 3) }
+    expect run_command("-n 3 7 8") == CommandResult {
+      exit_code: 3,
+      stdout: """
+        intake[7] was never seen using a reported file in 3 samples.
+        archive[8] was never seen using a reported file in 3 samples.
+        2 processes, 0 files, 0 incompatible pairs, 0 unobserved writers.
+
+        """,
+    }
+  })
+}
+
+test "a process that wasn't seen with the --file open isn't cleared" with scenarios {
+  in_office(() => {
+    close(8, 3)
+    result = run_command("-n 3 --file /office/register 7 8")
+    expect result.exit_code == 3
+    expect result.stdout.ends_with("""
+          exclusive flock on the file
+
+      archive[8] was never seen using a reported file in 3 samples.
+      2 processes, 1 file, 0 incompatible pairs, 0 unobserved writers.
+
+      """)
+  })
+}
+
+test "an unseen process's line follows its other notes, and an incompatible pair still gives 1"
+    with scenarios {
+  in_office(() => {
+    open(8, 3, "register", [write_range("0 EOF")])
+    start_process(9, "fees")
+    tool = start_command("-n 3 -i 10s 7 8 9")
+    wait(1s)
+    set_stat(9, start_time: 200)
+
+    expect tool.wait_for_exit(1m) == 1
+    expect tool.stdout().ends_with("""
+      fees[9] exited after 1 sample.
+      fees[9] was never seen using a reported file in 1 sample.
+      3 processes, 1 file, 1 incompatible pair, 0 unobserved writers.
 
       """)
   })
