@@ -123,6 +123,14 @@ pub fn outcome(seen: Survey, findings: [Finding]) -> Outcome {
       and every subject in seen.subjects { subject.history.incomplete_samples <= 0 }
   }
 
+  claim if result.exit_code == 0 {
+    every subject in seen.subjects {
+      any finding in findings {
+        any sharer in finding.sharers { sharer.pid == subject.pid }
+      }
+    }
+  }
+
   if findings.any(finding => finding.incompatible_count() > 0) { return :incompatible }
   if seen.subjects.any(subject => subject.history.has_gaps()) { return :inconclusive }
   if findings.all(finding => finding.is_clear()) { :clear } else { :inconclusive }

@@ -1,4 +1,4 @@
-import ./fixtures { fcntl, flock, opened, register, survey_of }
+import ./fixtures { fcntl, flock, lock_a, lock_b, opened, register, survey_of }
 import ./samples { Descriptor }
 
 fn report_of(processes: [List<Descriptor>]) -> Text {
@@ -38,4 +38,34 @@ test "a long list of ranges is cut short" {
 test "a file's name can't forge a line" {
   forged = Descriptor { ..opened(register), name: "a\nb" }
   expect report_of([[forged], [forged]]).starts_with("a\u{fffd}b (device")
+}
+
+// What a process may have open.
+fn uses_of_files() -> List<List<Descriptor>> {
+  lock_file = Descriptor { ..opened(lock_a, [flock(lock_a)]), name: "/office/a.lock" }
+  [
+    [],
+    [opened(register, [flock()])],
+    [opened(register, writes: false)],
+    [opened(register), lock_file],
+    [lock_file],
+    [opened(lock_b, [flock(lock_b)])],
+  ]
+}
+
+test "just the processes with no reported file open get a note, and it's never all clear then" {
+  processes = List.filled_by(3, _ => each(uses_of_files()))
+  seen = survey_of(processes)
+  found = if each(false, true) {
+    findings.find_chosen(seen, Set.of([register]))
+  } else {
+    findings.find(seen)
+  }
+
+  text = render(seen, found)
+  for at, descriptors in processes {
+    was_seen = descriptors.any(open => found.any(finding => finding.file == open.file))
+    expect text.contains("[{at + 1}] was never seen using a reported file") == not was_seen
+    expect was_seen or findings.outcome(seen, found).exit_code != 0
+  }
 }
