@@ -12,6 +12,7 @@
 4. A writer that was never seen locking is called unobserved, with the number of samples taken. It's never called safe or incompatible.
 5. If I follow the advice, no incompatible pair is left, and no other convention would have had me change fewer programs.
 6. Watching does no harm: the tool never writes to a file, takes a lock or signals a process.
+7. I never get exit 0 while a process that I named wasn't seen using a reported file.
 
 ## Other rules
 Watching
@@ -31,6 +32,7 @@ Lock files
 
 Findings
 - Without `--file`, a file is reported if two processes had it open, not necessarily together, and one is a writer. A lock file is left out if the finding for a file that it protects already has its problems.
+- A reported file is one with a section of its own. So a process that only had a left-out lock file open was never seen using a reported file.
 - `--file` and `--lock-file` mean the file that has that name at the start.
 - Two readers are never incompatible. A reader that was never seen locking is listed, but isn't a problem.
 - A pair is uncertain if only a lock file keeps them apart, and one of them also uses a lock file that doesn't.

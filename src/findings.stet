@@ -112,6 +112,11 @@ fn Finding.is_clear(self) -> Bool {
   not @sharers.is_empty() and @pairs.is_empty() and @unobserved.is_empty()
 }
 
+// Whether the process was seen to have any of these files open.
+pub fn is_reported(pid: Pid, findings: [Finding]) -> Bool {
+  findings.any(finding => finding.sharers.any(sharer => sharer.pid == pid))
+}
+
 pub fn outcome(seen: Survey, findings: [Finding]) -> Outcome {
   claim (result.exit_code == 1) == any finding in findings {
     any pair in finding.pairs { pair.verdict is :incompatible(_) }
@@ -133,5 +138,6 @@ pub fn outcome(seen: Survey, findings: [Finding]) -> Outcome {
 
   if findings.any(finding => finding.incompatible_count() > 0) { return :incompatible }
   if seen.subjects.any(subject => subject.history.has_gaps()) { return :inconclusive }
+  if seen.subjects.any(subject => not is_reported(subject.pid, findings)) { return :inconclusive }
   if findings.all(finding => finding.is_clear()) { :clear } else { :inconclusive }
 }

@@ -47,8 +47,11 @@ test "an unobserved writer exits with 3" with scenarios {
 
 test "a process that's given twice isn't compared with itself" with scenarios {
   in_office(() => {
-    expect run_command("-n 1 7 7").stdout
-      == "1 process, 0 files, 0 incompatible pairs, 0 unobserved writers.\n"
+    expect run_command("-n 1 7 7").stdout == """
+      intake[7] was never seen using a reported file in 1 sample.
+      1 process, 0 files, 0 incompatible pairs, 0 unobserved writers.
+
+      """
   })
 }
 

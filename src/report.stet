@@ -18,7 +18,7 @@ pub fn render(seen: Survey, found: [Finding]) -> Text {
     lines.push("")
   }
 
-  for subject in seen.subjects { lines += subject_notes(subject) }
+  for subject in seen.subjects { lines += subject_notes(subject, found) }
   lines.push(summary(seen, found))
 
   // Other users choose the names of files and programs, which could forge a line of the report.
@@ -127,7 +127,7 @@ fn pair_line(pair: Pair, sharers: [Sharer]) -> Text {
   }
 }
 
-fn subject_notes(subject: Subject) -> List<Text> {
+fn subject_notes(subject: Subject, found: [Finding]) -> List<Text> {
   name = label(subject.program, subject.pid)
   history = subject.history
   taken = sample_count(history.samples_taken)
@@ -138,6 +138,10 @@ fn subject_notes(subject: Subject) -> List<Text> {
     notes.push(
       "{name} couldn't be read in full in {history.incomplete_samples} of {taken}: {problem}"
     )
+  }
+
+  if not findings.is_reported(subject.pid, found) {
+    notes.push("{name} was never seen using a reported file in {taken}.")
   }
 
   notes

@@ -55,8 +55,9 @@ fn uses_of_files() -> List<List<Descriptor>> {
 
 test "just the processes with no reported file open get a note, and it's never all clear then" {
   processes = List.filled_by(3, _ => each(uses_of_files()))
-  seen = survey_of(processes)
+  var seen = survey_of(processes)
   found = if each(false, true) {
+    seen.catalog.declare(register, "/office/register", :holds_data)
     findings.find_chosen(seen, Set.of([register]))
   } else {
     findings.find(seen)
