@@ -46,6 +46,7 @@ pub fn lock_line(lock: (Str, Str), pid: Int, name: Str) -> Text {
 }
 
 pub const write_flock = ("FLOCK ADVISORY WRITE", "0 EOF")
+pub const read_flock = ("FLOCK ADVISORY READ", "0 EOF")
 
 pub fn write_range(bytes: Str) -> (Str, Str) { ("POSIX ADVISORY WRITE", bytes) }
 pub fn read_range(bytes: Str) -> (Str, Str) { ("POSIX ADVISORY READ", bytes) }

@@ -1,7 +1,7 @@
 // These tests run the real main on a simulated machine, with a fake /proc.
 import server/scenarios { CommandResult, run_command, start_command, wait }
 import ./fake_proc {
-  close, create, open, read_range, set_stat, start_process, write_flock, write_range,
+  close, create, open, read_flock, read_range, set_stat, start_process, write_flock, write_range,
 }
 
 // Starts with intake[7] and archive[8], which both flock the register.
@@ -235,6 +235,44 @@ test "an unseen process's line follows its other notes, and an incompatible pair
       fees[9] exited after 1 sample.
       fees[9] was never seen using a reported file in 1 sample.
       3 processes, 1 file, 1 incompatible pair, 0 unobserved writers.
+
+      """)
+  })
+}
+
+// Starts report[9], which has the register open read-only under a shared flock.
+fn start_reader() {
+  start_process(9, "report")
+  open(9, 3, "register", [read_flock], flags: "00")
+}
+
+test "a reader is told when a shared lock is enough" with scenarios {
+  in_office(() => {
+    open(7, 3, "register", [write_range("0 EOF")])
+    start_reader()
+    result = run_command("-n 3 7 9")
+    expect result.exit_code == 1
+    expect result.stdout.contains("""
+        ADVICE exclusive fcntl on the file
+          change 1 program: report[9]
+          shared is enough for 1 program: report[9]
+          keep 1 program: intake[7]
+
+      """)
+  })
+}
+
+test "a reader is told when it needs write access" with scenarios {
+  in_office(() => {
+    open(7, 3, "register", [read_range("0 EOF")])
+    start_reader()
+    result = run_command("-n 3 7 9")
+    expect result.exit_code == 1
+    expect result.stdout.contains("""
+        ADVICE exclusive fcntl on the file
+          change 1 program: report[9]
+          needs write access for 1 program: report[9]
+          keep 1 program: intake[7]
 
       """)
   })

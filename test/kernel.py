@@ -168,6 +168,15 @@ class Office(unittest.TestCase):
         report = self.expect(clerks, 3, "both lock a record at a time", samples=500)
         self.assertNotIn("ADVICE", report)
 
+    def test_a_reader_can_follow_its_advice(self):
+        intake = self.clerk("intake", "lock(opened('register'), 'posix')")
+        reader = self.clerk("reader", "lock(fd := os.open('register', os.O_RDONLY), 'flock', False)")
+        shared = f"shared is enough for 1 program: reader[{reader.pid}]"
+        self.expect([intake, reader], 1, "ADVICE exclusive fcntl on the file", shared)
+
+        # The kernel accepts the request, and intake's lock keeps the reader out.
+        self.assertIs(reader.do("lock(fd, 'posix', False)"), False)
+
     def test_a_large_office(self):
         for number in range(500):
             Path(str(number)).write_text("entry\n")
