@@ -1,6 +1,7 @@
 // Files and locks that several modules' tests use.
+import random
 import ./conventions { Convention }
-import ./locks { ByteRange, FileId, Lock, Mode, Offset, whole_file }
+import ./locks { ByteRange, FileId, FlockId, Lock, Mode, Offset, whole_file }
 import ./programs { Program }
 import ./samples { Descriptor, History, Sample }
 import ./survey { Subject, Survey }
@@ -44,4 +45,45 @@ pub fn survey_of(processes: [List<Descriptor>]) -> Survey {
   }
 
   seen
+}
+
+pub const byte_count = 12
+
+// A few records of one byte each, which may repeat.
+fn random_records(edit rng: random.Rng) -> List<Lock> {
+  file = if rng.below(4) == 0 { lock_a } else { register }
+  List.filled_by(2 + rng.below(3), _ => {
+    byte = rng.below(byte_count)
+    fcntl(byte, byte, if rng.below(3) == 0 { :exclusive } else { :shared }, file)
+  })
+}
+
+// Processes of up to four programs, named 0 to 3, whose ranges lie in the first `byte_count` bytes.
+pub fn random_office(seed: Int, has_records: Bool) -> List<(Text, Convention)> {
+  var rng = random.new(seed), office = List<(Text, Convention)>()
+  for _ in 0..2 + rng.below(5) {
+    var convention = Convention { writes: rng.below(4) > 0 }
+    if rng.below(4) == 0 {
+      convention.joint_flocks = [FlockId { file: register, taken_by: 1 }]
+    }
+
+    for _ in 0..=rng.below(3) {
+      file = if rng.below(4) == 0 { lock_a } else { register }
+      mode: Mode = if rng.below(3) == 0 { :shared } else { :exclusive }
+      first = rng.below(4)
+      last = first + rng.below(4 - first)
+      convention.locks.push(
+        if rng.below(3) == 0 { flock(file, mode) } else { fcntl(first, last, mode, file) }
+      )
+    }
+
+    if has_records and rng.below(4) > 0 {
+      convention.locks.truncate(rng.below(2))
+      convention.locks += random_records(edit rng)
+    }
+
+    office.push(("{rng.below(4)}", convention))
+  }
+
+  office
 }

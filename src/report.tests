@@ -1,4 +1,5 @@
-import ./fixtures { fcntl, flock, lock_a, lock_b, opened, register, survey_of }
+import ./conventions { Convention }
+import ./fixtures { fcntl, flock, lock_a, lock_b, opened, random_office, register, survey_of }
 import ./samples { Descriptor }
 
 fn report_of(processes: [List<Descriptor>]) -> Text {
@@ -68,5 +69,63 @@ test "just the processes with no reported file open get a note, and it's never a
     was_seen = descriptors.any(open => found.any(finding => finding.file == open.file))
     expect text.contains("[{at + 1}] was never seen using a reported file") == not was_seen
     expect was_seen or findings.outcome(seen, found).exit_code != 0
+  }
+}
+
+fn survey_of_office(office: [(Text, Convention)]) -> Survey {
+  var seen = survey_of(office.map(((_, convention)) => {
+    var descriptors: List<Descriptor> = [
+      opened(register, convention.only_on(register).locks, convention.writes),
+    ]
+    on_lock_file = convention.only_on(lock_a).locks
+    if not on_lock_file.is_empty() {
+      descriptors.push(Descriptor { ..opened(lock_a, on_lock_file), name: "/office/a.lock" })
+    }
+
+    descriptors
+  }))
+
+  for at, (name, convention) in office {
+    seen.subjects[at].program = Program { name }
+    seen.subjects[at].joint_flocks = Set.of(convention.joint_flocks)
+  }
+
+  seen
+}
+
+fn on_register(seen: Survey) -> Finding { findings.find_chosen(seen, Set.of([register]))[0] }
+
+// The programs to change take the advised lock and no other. Those in `sharing` take it shared.
+fn follow(advice: Advice, office: [(Text, Convention)], sharing: [Program]) -> Survey {
+  survey_of_office(office.map(((name, convention)) => {
+    program = Program { name }
+    if not advice.to_change.has(program) { return (name, convention) }
+    lock = if sharing.has(program) { Lock { ..advice.lock, mode: :shared } } else { advice.lock }
+    (name, Convention { writes: convention.writes, locks: [lock] })
+  }))
+}
+
+test "readers are told to share just when that works, and otherwise what the kernel will want" {
+  has_records = each(false, true)
+  for seed in 0..500 {
+    var office = random_office(seed, has_records)
+    if seed % 3 == 0 { office.push(("0", Convention { writes: true })) }
+    seen = survey_of_office(office)
+    finding = on_register(seen)
+    advice = finding.advice else continue
+
+    readers = advice.to_change.filter(program => {
+      not office.any(((name, convention)) => name == program.name and convention.writes)
+    })
+
+    sharing_works = on_register(follow(advice, office, readers)).incompatible_count() == 0
+    var expected: List<Text> = ["    change {program_list(advice.to_change, finding.sharers)}"]
+    if not readers.is_empty() and (sharing_works or advice.lock.kind is :fcntl) {
+      words = if sharing_works { "shared is enough" } else { "needs write access" }
+      expected.push("    {words} for {program_list(readers, finding.sharers)}")
+    }
+
+    expected.push(if advice.to_keep.is_empty() { "\n" } else { "    keep " })
+    expect render(seen, [finding]).contains(expected.join("\n"))
   }
 }
