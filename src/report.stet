@@ -52,6 +52,16 @@ fn finding_lines(finding: Finding, files: Catalog) -> List<Text> {
 fn advice_lines(advice: Advice, finding: Finding, files: Catalog) -> List<Text> {
   var lines: List<Text> = ["  ADVICE {describe_locks([advice.lock], finding.file, files)}"]
   lines.push("    change {program_list(advice.to_change, finding.sharers)}")
+  if not advice.readers.is_empty() {
+    readers = program_list(advice.readers, finding.sharers)
+    if advice.is_shared_enough {
+      lines.push("    shared is enough for {readers}")
+    } else if advice.lock.kind is :fcntl {
+      // The kernel grants an exclusive flock on a read-only descriptor, but not an fcntl lock.
+      lines.push("    needs write access for {readers}")
+    }
+  }
+
   if not advice.to_keep.is_empty() {
     lines.push("    keep {program_list(advice.to_keep, finding.sharers)}")
   }
