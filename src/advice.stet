@@ -69,12 +69,6 @@ fn adopt(scheme: Scheme, sharers: [Sharer]) -> Advice {
 
   prove every locker in lockers {
     if to_keep.has(locker.program) {
-      kept.has(Sharer { ..locker, convention: scheme.part_of(locker.convention) })
-    }
-  }
-
-  prove every locker in lockers {
-    if to_keep.has(locker.program) {
       every held in scheme.part_of(locker.convention).locks {
         held.overlaps(lock) and locker.convention.locks.has(held)
       }
