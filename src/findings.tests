@@ -77,3 +77,18 @@ test "agreeing on an empty register doesn't hide a disagreement on another" {
   seen = survey_of([[opened(register, [flock()]), empty], [opened(register, [fcntl(0, 9)]), empty]])
   expect outcome_of(seen) == :incompatible
 }
+
+test "the register's readers may share a lock file, even if they open that for writing" {
+  by_writer = Descriptor { ..opened(lock_a, [flock(lock_a)]), name: "/office/a.lock" }
+  by_reader = Descriptor { ..by_writer, locks: [flock(lock_a, :shared)] }
+  reading = opened(register, writes: false)
+  expect outcome_of(survey_of([
+    [opened(register), by_writer],
+    [reading, by_reader],
+    [reading, by_reader],
+  ])) == :clear
+
+  // The third process wasn't seen to be one of the register's readers.
+  expect outcome_of(survey_of([[opened(register), by_writer], [reading, by_reader], [by_reader]]))
+    == :incompatible
+}
