@@ -129,3 +129,16 @@ test "readers are told to share just when that works, and otherwise what the ker
     expect render(seen, [finding]).contains(expected.join("\n"))
   }
 }
+
+test "following the advice leaves no incompatible pair, even on the lock file" {
+  has_records = each(false, true)
+  for seed in 0..500 {
+    office = random_office(seed, has_records)
+    [finding] = findings.find(survey_of_office(office)) else continue
+    advice = finding.advice else continue
+    if finding.file != register { continue }
+
+    later = follow(advice, office, if advice.is_shared_enough { advice.readers } else { [] })
+    expect findings.find(later).all(each => each.incompatible_count() == 0)
+  }
+}
