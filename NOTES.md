@@ -31,7 +31,7 @@ Lock files
 - A lock file counts for each file that the process had open while holding it. If the process also locks that file directly, it has to hold the lock file in nine of every ten such samples.
 
 Findings
-- Without `--file`, a file is reported if two processes had it open, not necessarily together, and one is a writer. A lock file is left out if the finding for a file that it protects already has its problems.
+- Without `--file`, a file is reported if two processes had it open, not necessarily together, and one is a writer. A lock file is left out if the finding for a file that it protects already has its problems. Two of that file's readers taking it shared isn't one of them.
 - A reported file is one with a section of its own. So a process that only had a left-out lock file open was never seen using a reported file.
 - `--file` and `--lock-file` mean the file that has that name at the start.
 - Two readers are never incompatible. A reader that was never seen locking is listed, but isn't a problem.

@@ -37,10 +37,17 @@ pub fn find(seen: Survey) -> List<Finding> {
   findings.sorted_by(finding => seen.catalog.name(finding.file))
 }
 
-// Whether this finding involves the lock file, and already has all of that file's problems.
+// Whether this finding involves the lock file, and already has all of that file's problems. It's no
+// problem that our readers share it, though they may have opened it for writing.
 fn Finding.covers(self, lock_file: Finding) -> Bool {
-  @sharers.any(sharer => sharer.convention.locks.any(lock => lock.file == lock_file.file))
-    and @problems().has_all(lock_file.problems())
+  users =
+    @sharers.filter(sharer => sharer.convention.locks.any(lock => lock.file == lock_file.file))
+  if users.is_empty() { return false }
+
+  readers = users.filter(user => not user.convention.writes).map(user => user.pid)
+  lock_file.problems().difference(@problems()).all(((pids, verdict)) => {
+    verdict is :incompatible(:none_exclusive) and pids.all(pid => readers.has(pid))
+  })
 }
 
 fn Finding.problems(self) -> Set<(List<Pid>, Verdict)> {
