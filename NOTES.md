@@ -1,9 +1,9 @@
 # Notes
 
 ## Open questions
-- **Which lock file protects which file?** The kernel doesn't know, so it's a guess (see "Lock files"). Two programs that both hold an unrelated lock file while a register is open are taken to be protecting the register with it.
-- **Is one conflict enough?** The spec asks for locks that "cannot exclude each other", so a pair is compatible if any lock seen of one conflicts with any seen of the other. That doesn't show that they lock for every write.
-- **What about network disks?** NFS and SMB can make flock and fcntl locks conflict. Every file is judged as on a local disk, so such a pair is still reported.
+- **Is an unobserved writer in a kept program a "kept process that writes"?** It's taken not to be, though its pid is on the `keep` line. So it doesn't stop the advice from saying that shared is enough.
+- **What should the read-only processes of a program that also writes be told?** Such a program gets no line after `change`, though they too need write access for an exclusive fcntl lock.
+- **Should opening a lock file for writing make a process its writer?** It does wherever the lock file has a section of its own, so a register's readers who share it are called incompatible there. That happens if it has another problem, or is merely an empty file that `--lock-file` doesn't name. `--file` avoids it.
 
 ## Rules that must always hold
 1. Two byte ranges conflict only if they share at least one byte and one lock is exclusive.
