@@ -3,7 +3,6 @@
 ## Open questions
 - **Is an unobserved writer in a kept program a "kept process that writes"?** It's taken not to be, though its pid is on the `keep` line. So it doesn't stop the advice from saying that shared is enough.
 - **What should the read-only processes of a program that also writes be told?** Such a program gets no line after `change`, though they too need write access for an exclusive fcntl lock.
-- **Should opening a lock file for writing make a process its writer?** It does wherever the lock file has a section of its own, so a register's readers who share it are called incompatible there. That happens if it has another problem, or is merely an empty file that `--lock-file` doesn't name. `--file` avoids it.
 
 ## Rules that must always hold
 1. Two byte ranges conflict only if they share at least one byte and one lock is exclusive.
@@ -31,7 +30,8 @@ Lock files
 - A lock file counts for each file that the process had open while holding it. If the process also locks that file directly, it has to hold the lock file in nine of every ten such samples.
 
 Findings
-- Without `--file`, a file is reported if two processes had it open, not necessarily together, and one is a writer. A lock file is left out if the finding for a file that it protects already has its problems. Two of that file's readers taking it shared isn't one of them.
+- Without `--file`, a file is reported if two processes had it open, not necessarily together, and one is a writer. A lock file is left out if the finding for a file that it protects already has its problems.
+- Two readers of a shared file who take the same lock shared on its lock file aren't incompatible on the lock file, even if they open that for writing. If the lock file is merely empty, one of the shared file's writers has to lock it too, or it's taken for a new register.
 - A reported file is one with a section of its own. So a process that only had a left-out lock file open was never seen using a reported file.
 - `--file` and `--lock-file` mean the file that has that name at the start.
 - Two readers are never incompatible. A reader that was never seen locking is listed, but isn't a problem.

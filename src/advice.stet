@@ -4,7 +4,7 @@ import ./groups { Clashes }
 import ./locks { ByteRange, FileId, Kind, Lock, whole_file }
 import ./programs { Program }
 import ./survey { Sharer }
-import ./verdicts { both_lock_records, can_exclude }
+import ./verdicts { both_lock_records, can_exclude, share_as_readers }
 
 // Each program in `to_change` should take `lock`, through a descriptor that it opens itself.
 pub data Advice {
@@ -133,11 +133,16 @@ fn find_clashes(sharers: [Sharer], all: [Program]) -> Clashes {
     if a.locks.is_empty() { clashes.pairs.add((numbers[first], numbers[first])) }
     for second in first + 1..sharers.size {
       b = sharers[second].convention
-      if (a.writes or b.writes) and not can_exclude(a, b) and not both_lock_records(a, b) {
-        clashes.pairs.add((numbers[first], numbers[second]))
-      }
+      if not can_both_stay(a, b) { clashes.pairs.add((numbers[first], numbers[second])) }
     }
   }
 
   clashes
+}
+
+fn can_both_stay(a: Convention, b: Convention) -> Bool {
+  not (a.writes or b.writes)
+    or can_exclude(a, b)
+    or both_lock_records(a, b)
+    or share_as_readers(a, b)
 }

@@ -3,11 +3,15 @@ import ./catalog { Role }
 import ./locks { FileId, FlockId, Lock }
 import ./samples { History, OpenFile }
 
+// A shared file that a process has open under a lock file.
+pub data Protected { file: FileId, writes: Bool }
+
 // How one process uses one file.
 pub data Convention {
   writes: Bool = false,
   locks: List<Lock> = [],  // all that it was seen to take, on the file or on lock files for it
   joint_flocks: List<FlockId> = [],  // those that another process held along with it
+  protects: List<Protected> = [],  // the files for which it takes this one as a lock file
   open_samples: Int = 0,
   locked_samples: Int = 0,
 }
@@ -17,6 +21,11 @@ pub fn Convention.is_unobserved_writer(self) -> Bool { @writes and @locks.is_emp
 // Leaves out the locks on other files.
 pub fn Convention.only_on(self, file: FileId) -> Convention {
   Convention { ..self, locks: @locks.filter(lock => lock.file == file) }
+}
+
+// The other files that it locks in order to use `file`.
+pub fn Convention.lock_files(self, file: FileId) -> Set<FileId> {
+  Set.of(@locks.filter_map(lock => if lock.file == file { none } else { lock.file }))
 }
 
 // A possible lock file that a process held while it had a certain file open.

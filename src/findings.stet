@@ -1,7 +1,7 @@
 // Works out what there is to report about each shared file.
 import ./advice { Advice, advise }
 import ./locks { FileId, Pid }
-import ./survey { Sharer, Survey }
+import ./survey { Sharer, Survey, is_shared }
 import ./verdicts { Verdict, judge }
 
 // Two of a file's sharers, by their positions.
@@ -37,17 +37,10 @@ pub fn find(seen: Survey) -> List<Finding> {
   findings.sorted_by(finding => seen.catalog.name(finding.file))
 }
 
-// Whether this finding involves the lock file, and already has all of that file's problems. It's no
-// problem that our readers share it, though they may have opened it for writing.
+// Whether this finding involves the lock file, and already has all of that file's problems.
 fn Finding.covers(self, lock_file: Finding) -> Bool {
-  users =
-    @sharers.filter(sharer => sharer.convention.locks.any(lock => lock.file == lock_file.file))
-  if users.is_empty() { return false }
-
-  readers = users.filter(user => not user.convention.writes).map(user => user.pid)
-  lock_file.problems().difference(@problems()).all(((pids, verdict)) => {
-    verdict is :incompatible(:none_exclusive) and pids.all(pid => readers.has(pid))
-  })
+  @sharers.any(sharer => sharer.convention.locks.any(lock => lock.file == lock_file.file))
+    and @problems().has_all(lock_file.problems())
 }
 
 fn Finding.problems(self) -> Set<(List<Pid>, Verdict)> {
@@ -64,10 +57,6 @@ fn Finding.problems(self) -> Set<(List<Pid>, Verdict)> {
 pub fn find_chosen(seen: Survey, chosen: Set<FileId>) -> List<Finding> {
   by_file = seen.sharers_by_file()
   chosen.map(file => examine(file, by_file.get(file) else []))
-}
-
-fn is_shared(sharers: [Sharer]) -> Bool {
-  sharers.size >= 2 and sharers.any(sharer => sharer.convention.writes)
 }
 
 fn examine(file: FileId, sharers: [Sharer]) -> Finding {

@@ -92,3 +92,43 @@ test "the register's readers may share a lock file, even if they open that for w
   expect outcome_of(survey_of([[opened(register), by_writer], [reading, by_reader], [by_reader]]))
     == :incompatible
 }
+
+fn pairs_by_file(processes: [List<Descriptor>]) -> List<(FileId, List<(Int, Int)>)> {
+  find(survey_of(processes)).map(finding => {
+    (finding.file, finding.pairs.map(pair => (Int(pair.first), Int(pair.second))))
+  })
+}
+
+test "a lock file's own problem doesn't drag in the readers who share it" {
+  by_writer = Descriptor { ..opened(lock_a, [flock(lock_a)]), name: "/office/a.lock" }
+  reading = [
+    opened(register, writes: false),
+    Descriptor { ..by_writer, locks: [flock(lock_a, :shared)] },
+  ]
+  processes: List<List<Descriptor>> = [
+    [opened(register), by_writer],
+    reading,
+    reading,
+    [Descriptor { ..by_writer, locks: [fcntl(0, 9, file: lock_a)] }],
+  ]
+
+  expect pairs_by_file(processes) == [(register, []), (lock_a, [(0, 3), (1, 3), (2, 3)])]
+  advice = find(survey_of(processes))[1].advice else panic("there's an incompatible pair")
+  expect advice.to_change.map(program => program.name) == ["p4"]
+}
+
+test "an empty file is a new register if the other file's writer doesn't lock it" {
+  sharing = [opened(register, writes: false), opened(lock_a, [flock(lock_a, :shared)])]
+  expect pairs_by_file([sharing, sharing, [opened(register)]])
+    == [(register, []), (lock_a, [(0, 1)])]
+  expect pairs_by_file([sharing, sharing]) == [(lock_a, [(0, 1)])]
+}
+
+test "readers are let off only for sharing the same lock" {
+  reading = opened(register, writes: false)
+  expect pairs_by_file([
+    [reading, opened(lock_a, [flock(lock_a, :shared)])],
+    [reading, opened(lock_a, [fcntl(0, 9, :shared, lock_a)])],
+    [opened(register), opened(lock_a, [flock(lock_a), fcntl(0, 9, file: lock_a)])],
+  ]) == [(register, []), (lock_a, [(0, 1)])]
+}

@@ -277,3 +277,42 @@ test "a reader is told when it needs write access" with scenarios {
       """)
   })
 }
+
+// intake[7], archive[8] and fees[9] write the register under an flock on reg.sem, which is empty.
+// report[10] and audit[11] read it under a shared flock on the register itself.
+fn in_office_with_semaphore(scene: fn()) {
+  in_office(() => {
+    create("reg.sem", "")
+    start_process(9, "fees")
+    for pid in [7, 8, 9] {
+      open(pid, 3, "register")
+      open(pid, 4, "reg.sem", [write_flock])
+    }
+
+    start_process(10, "report")
+    start_process(11, "audit")
+    for pid in [10, 11] { open(pid, 3, "register", [read_flock], flags: "00") }
+    scene()
+  })
+}
+
+test "readers may share an empty lock file as advised, though they open it for writing"
+    with scenarios {
+  in_office_with_semaphore(() => {
+    advised = run_command("-n 3 7 8 9 10 11").stdout
+    expect advised.contains("ADVICE exclusive flock on lock file /office/reg.sem")
+    expect advised.contains("shared is enough for 2 programs: report[10], audit[11]\n")
+
+    for pid in [10, 11] {
+      open(pid, 3, "register", flags: "00")
+      open(pid, 4, "reg.sem", [read_flock])
+    }
+
+    result = run_command("-n 3 7 8 9 10 11")
+    expect result.exit_code == 0
+    expect result.stdout.ends_with("2 files, 0 incompatible pairs, 0 unobserved writers.\n")
+
+    // If it's said to hold data, then they're its writers.
+    expect run_command("-n 3 --file /office/reg.sem 7 8 9 10 11").exit_code == 1
+  })
+}

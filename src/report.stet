@@ -133,7 +133,8 @@ fn pair_line(pair: Pair, sharers: [Sharer]) -> Text {
   match pair.verdict {
     :incompatible(cause) => "  INCOMPATIBLE {names}: {explain(cause)}"
     :uncertain(doubt) => "  UNCERTAIN {names}: {explain_doubt(doubt)}"
-    :both_read | :unobserved | :compatible => panic("only suspect pairs are listed")
+    :both_read | :readers_share | :unobserved | :compatible =>
+      panic("only suspect pairs are listed")
   }
 }
 

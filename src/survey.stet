@@ -1,6 +1,6 @@
 // Everything that a watch has seen.
 import ./catalog { Catalog }
-import ./conventions { Convention }
+import ./conventions { Convention, Protected }
 import ./locks { FileId, FlockId, Pid }
 import ./programs { Program }
 import ./samples { History, Sample }
@@ -38,6 +38,10 @@ pub fn Survey.record(edit self, subject: Size, sample: Sample) {
   @subjects[subject].latest_flocks = flocks
 }
 
+pub fn is_shared(sharers: [Sharer]) -> Bool {
+  sharers.size >= 2 and sharers.any(sharer => sharer.convention.writes)
+}
+
 // The processes needn't have had a file open at the same time.
 pub fn Survey.sharers_by_file(self) -> Map<FileId, List<Sharer>> {
   var by_file = Map<FileId, List<Sharer>>()
@@ -50,5 +54,40 @@ pub fn Survey.sharers_by_file(self) -> Map<FileId, List<Sharer>> {
     }
   }
 
+  protected = protected_files(by_file, @catalog)
+  for file, edit sharers in by_file {
+    for edit sharer in sharers {
+      sharer.convention.protects = protected.get((file, sharer.pid)) else []
+    }
+  }
+
   by_file
+}
+
+// Says what each lock file is for, in each process that takes it.
+fn protected_files(
+  by_file: Map<FileId, List<Sharer>>,
+  catalog: Catalog,
+) -> Map<(FileId, Pid), List<Protected>> {
+  var protected = Map<(FileId, Pid), List<Protected>>()
+  for file, sharers in by_file {
+    if not is_shared(sharers) or catalog.role(file) is :lock_file { continue }
+
+    var taken_by_writers = Set<FileId>()
+    for sharer in sharers {
+      if sharer.convention.writes { taken_by_writers.add_all(sharer.convention.lock_files(file)) }
+    }
+
+    for sharer in sharers {
+      for lock_file in sharer.convention.lock_files(file) {
+        // An empty file that only the readers lock is more likely to be a new register.
+        if taken_by_writers.has(lock_file) or catalog.role(lock_file) is :lock_file {
+          use = Protected { file, writes: sharer.convention.writes }
+          protected.get_or_insert((lock_file, sharer.pid), []).push(use)
+        }
+      }
+    }
+  }
+
+  protected
 }

@@ -10,8 +10,9 @@ pub type Doubt =
   | record_locks     // Both lock a record at a time, and weren't seen to want the same one.
 
 pub type Verdict =
-  | both_read   // Neither writes, so they needn't exclude each other.
-  | unobserved  // At least one was never seen locking.
+  | both_read      // Neither writes, so they needn't exclude each other.
+  | readers_share  // It's a lock file, which both take shared in order to read another file.
+  | unobserved     // At least one was never seen locking.
   | compatible
   | uncertain(Doubt)
   | incompatible(Cause)
@@ -81,6 +82,15 @@ fn has_three_ranges(held: [Lock], file: FileId) -> Bool {
   )
 }
 
+// Whether two processes share a lock file as readers of a file that it protects. They may have
+// opened the lock file for writing, but they aren't meant to keep each other out.
+pub fn share_as_readers(a: Convention, b: Convention) -> Bool {
+  a.protects.any(each => not each.writes and b.protects.has(each))
+    and a.locks.any(
+      x => x.mode is :shared and b.locks.any(y => y.mode is :shared and x.overlaps(y))
+    )
+}
+
 pub fn judge(file: FileId, a: Convention, b: Convention) -> Verdict {
   spec has_writer = a.writes or b.writes
   spec both_lock = a.locks.size > 0 and b.locks.size > 0
@@ -91,9 +101,22 @@ pub fn judge(file: FileId, a: Convention, b: Convention) -> Verdict {
   spec may_meet = may_meet_on_a_record(a.locks, b.locks) or may_meet_on_a_record(b.locks, a.locks)
 
   claim (result is :incompatible(_))
-    == (has_writer and both_lock and not has_conflict and not may_meet)
+    == (has_writer
+      and both_lock
+      and not has_conflict
+      and not may_meet
+      and not share_as_readers(a, b))
   claim (result is :uncertain(:record_locks)) == (has_writer and not has_conflict and may_meet)
   claim (result is :unobserved) == (has_writer and not both_lock)
+
+  // Only those who both just read some file that this one protects are let off.
+  claim if result is :readers_share {
+    any ours in a.protects {
+      any theirs in b.protects {
+        ours.file == theirs.file and not ours.writes and not theirs.writes
+      }
+    }
+  }
 
   // A writer is never cleared by locks that the kernel would grant to both at once.
   claim if has_writer and result is :compatible | :both_read {
@@ -112,6 +135,7 @@ pub fn judge(file: FileId, a: Convention, b: Convention) -> Verdict {
   if a.locks.is_empty() or b.locks.is_empty() { return :unobserved }
   if not can_exclude(a, b) {
     if both_lock_records(a, b) { return :uncertain(:record_locks) }
+    if share_as_readers(a, b) { return :readers_share }
     return :incompatible(cause(a.locks, b.locks))
   }
 
