@@ -1,6 +1,7 @@
 # Notes
 
 ## Open questions
+- **Should a register's advice count the processes that use its lock file, but were never seen with the register open?** It doesn't, since each file's advice is about that file's own processes. So rule 5 can fail on the lock file: a program that's told to start taking it may be incompatible there with such a process, and only the next run says so. Counting them would put programs on the `change` line that aren't in the section.
 - **Is an unobserved writer in a kept program a "kept process that writes"?** It's taken not to be, though its pid is on the `keep` line. So it doesn't stop the advice from saying that shared is enough.
 - **What should the read-only processes of a program that also writes be told?** Such a program gets no line after `change`, though they too need write access for an exclusive fcntl lock.
 
@@ -44,6 +45,8 @@ Advice
 - Each file with an incompatible pair gets its own advice: one kind of lock on one file. The programs that already exclude each other that way are kept. Advice for fcntl may also keep those that lock that file a record at a time.
 - The others should take it exclusively, on a descriptor of their own. It covers the kept programs' range if they all use the same one, and otherwise the whole file.
 - Programs to change with no process that writes the file get one more line. It says `shared is enough` if every kept process that writes was seen with an exclusive lock of the advised kind on the advised file, or none is kept that writes. Otherwise it says `needs write access` for fcntl, and is left out for flock. An unobserved writer keeps its program off that line.
+- In a lock file's own section, shared is never enough for a program that writes a file which the lock file protects, even if it opens the lock file read-only. A kept one needs an exclusive lock, as any kept writer does.
+- A register and its lock file may both have advice. A program then does both: it keeps the lock that the register's advice calls for, and takes the lock file's advised lock beside it.
 - A tie goes to a lock on the file itself, and then to fcntl.
 - Processes that were never seen locking are neither kept nor changed.
 - Unless they're given names, processes are one program if they had the same executable at the start. For a well-known interpreter the script has to match too, or all the arguments if the first is an option.

@@ -39,6 +39,13 @@ fn adopt(scheme: Scheme, sharers: [Sharer]) -> Advice {
     if sharer.convention.writes { not result.readers.has(sharer.program) }
   }
 
+  // Nor is one that takes this lock file in order to write another file.
+  claim every sharer in sharers {
+    if result.is_shared_enough and result.readers.has(sharer.program) {
+      every protected in sharer.convention.protects { not protected.writes }
+    }
+  }
+
   // Where it's said to be enough, it conflicts with a lock of each kept writer.
   claim if result.is_shared_enough {
     every sharer in sharers {
@@ -75,7 +82,9 @@ fn adopt(scheme: Scheme, sharers: [Sharer]) -> Advice {
     }
   }
 
+  readers = to_change.filter(program => only_reads(program, sharers))
   is_shared_enough = kept.all(each => is_safe_beside_shared_lock(each.convention))
+    and not sharers.any(each => readers.has(each.program) and each.convention.locks_to_write())
   prove every locker in lockers {
     if is_shared_enough and to_keep.has(locker.program) and locker.convention.writes {
       any held in scheme.part_of(locker.convention).locks { held.mode is :exclusive }
@@ -88,13 +97,7 @@ fn adopt(scheme: Scheme, sharers: [Sharer]) -> Advice {
     }
   }
 
-  Advice {
-    lock,
-    to_change,
-    to_keep,
-    readers: to_change.filter(program => only_reads(program, sharers)),
-    is_shared_enough,
-  }
+  Advice { lock, to_change, to_keep, readers, is_shared_enough }
 }
 
 // The new lock has to cover every byte that the kept programs may lock.
@@ -116,7 +119,7 @@ fn only_reads(program: Program, sharers: [Sharer]) -> Bool {
 }
 
 fn is_safe_beside_shared_lock(kept: Convention) -> Bool {
-  not kept.writes or kept.locks.any(lock => lock.mode is :exclusive)
+  not kept.locks_to_write() or kept.locks.any(lock => lock.mode is :exclusive)
 }
 
 fn Scheme.part_of(self, convention: Convention) -> Convention {

@@ -18,6 +18,9 @@ pub data Convention {
 
 pub fn Convention.is_unobserved_writer(self) -> Bool { @writes and @locks.is_empty() }
 
+// A lock file that's opened read-only may still be what keeps a register's writers apart.
+pub fn Convention.locks_to_write(self) -> Bool { @writes or @protects.any(each => each.writes) }
+
 // Leaves out the locks on other files.
 pub fn Convention.only_on(self, file: FileId) -> Convention {
   Convention { ..self, locks: @locks.filter(lock => lock.file == file) }

@@ -72,14 +72,21 @@ test "just the processes with no reported file open get a note, and it's never a
   }
 }
 
-fn survey_of_office(office: [(Text, Convention)]) -> Survey {
+data Habits {
+  lock_file_name: Text = "/office/a.lock",
+  opens_read_only: Bool = false,  // The lock file is opened for writing only if the kernel insists.
+}
+
+fn survey_of_office(office: [(Text, Convention)], habits: Habits = Habits {}) -> Survey {
   var seen = survey_of(office.map(((_, convention)) => {
     var descriptors: List<Descriptor> = [
       opened(register, convention.only_on(register).locks, convention.writes),
     ]
-    on_lock_file = convention.only_on(lock_a).locks
-    if not on_lock_file.is_empty() {
-      descriptors.push(Descriptor { ..opened(lock_a, on_lock_file), name: "/office/a.lock" })
+    held = convention.only_on(lock_a).locks
+    if not held.is_empty() {
+      writes = not habits.opens_read_only
+        or held.any(lock => lock.kind is :fcntl and lock.mode is :exclusive)
+      descriptors.push(Descriptor { ..opened(lock_a, held, writes), name: habits.lock_file_name })
     }
 
     descriptors
@@ -130,15 +137,75 @@ test "readers are told to share just when that works, and otherwise what the ker
   }
 }
 
+fn advice_on(file: FileId, found: [Finding]) -> Advice? {
+  try found.first_where(finding => finding.file == file)?.advice
+}
+
+fn advised_lock(program: Program, advice: Advice) -> Lock {
+  may_share = advice.is_shared_enough and advice.readers.has(program)
+  if may_share { Lock { ..advice.lock, mode: :shared } } else { advice.lock }
+}
+
+// A program to change gives up its locks for that section's file, though on the lock file it keeps
+// those that the register's advice calls for.
+fn follow_all(found: [Finding], program: Program, convention: Convention) -> Convention {
+  var next = convention
+  for_register = advice_on(register, found)
+  if for_register is some(advice) and advice.to_change.has(program) {
+    next = Convention { writes: convention.writes, locks: [advised_lock(program, advice)] }
+  }
+
+  if advice_on(lock_a, found) is some(advice) and advice.to_change.has(program) {
+    called_for = for_register.map(other => (other.lock.file, other.lock.kind))
+    next.locks.retain(lock => lock.file != lock_a or called_for == (lock.file, lock.kind))
+    next.locks.push(advised_lock(program, advice))
+  }
+
+  next
+}
+
 test "following the advice leaves no incompatible pair, even on the lock file" {
   has_records = each(false, true)
-  for seed in 0..500 {
-    office = random_office(seed, has_records)
-    [finding] = findings.find(survey_of_office(office)) else continue
-    advice = finding.advice else continue
-    if finding.file != register { continue }
-
-    later = follow(advice, office, if advice.is_shared_enough { advice.readers } else { [] })
-    expect findings.find(later).all(each => each.incompatible_count() == 0)
+  habits = Habits {
+    lock_file_name: each("/office/a.lock", "/office/reg.sem"),
+    opens_read_only: each(false, true),
   }
+
+  var advised_twice = 0
+  for seed in 0..2000 {
+    office = random_office(seed, has_records)
+    found = findings.find(survey_of_office(office, habits))
+    if found.count(finding => finding.advice is not none) == 2 { advised_twice += 1 }
+
+    later =
+      office.map(((name, convention)) => (name, follow_all(found, Program { name }, convention)))
+    expect findings.find(survey_of_office(later, habits))
+      .all(each => each.incompatible_count() == 0)
+  }
+
+  expect advised_twice >= 20
+}
+
+test "a lock file's advice doesn't offer a shared lock to the register's writers" {
+  by_flock = [opened(register), opened(lock_a, [flock(lock_a)], writes: false)]
+  by_fcntl = [opened(register), opened(lock_a, [fcntl(0, end_of_file, file: lock_a)])]
+  text = report_of([by_flock, by_flock, by_fcntl, by_fcntl, by_fcntl])
+  expect not text.contains("shared is enough")
+  expect text.contains("""
+      ADVICE exclusive fcntl on the file
+        change 2 programs: p1[1], p2[2]
+        needs write access for 2 programs: p1[1], p2[2]
+
+    """)
+}
+
+// This is an open question in NOTES.md.
+test "a process that was seen with only the lock file open shows up after the advice is followed" {
+  writing = [opened(register), opened(lock_a, [flock(lock_a)])]
+  reading = opened(register, writes: false)
+  sharing = opened(lock_a, [flock(lock_a, :shared)])
+  expect report_of([writing, writing, [Descriptor { ..reading, locks: [flock()] }], [sharing]])
+    .contains("shared is enough for 1 program: p3[3]\n")
+  expect report_of([writing, writing, [reading, sharing], [sharing]])
+    .contains("INCOMPATIBLE p3[3] and p4[4]: both take shared locks where they overlap\n")
 }
