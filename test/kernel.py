@@ -1,5 +1,6 @@
 #!/usr/bin/env python3
 """Has the built program, $PROGRAM, watch real processes that take real locks."""
+import ctypes
 import itertools
 import os
 import subprocess
@@ -11,7 +12,7 @@ from pathlib import Path
 
 # A clerk evaluates each line that it's sent, and exits when its input ends.
 CLERK = """
-import fcntl, itertools, os, struct, sys, threading, time
+import ctypes, fcntl, itertools, os, struct, sys, threading, time
 
 def opened(name):
     return os.open(name, os.O_RDWR | os.O_CREAT)
@@ -45,12 +46,22 @@ def update_records(records):
         time.sleep(0.005)
         os.close(fd)
 
+def hide():
+    PR_SET_DUMPABLE = 4
+    return ctypes.CDLL(None).prctl(PR_SET_DUMPABLE, 0, 0, 0, 0)
+
 def in_background(work):
     threading.Thread(target=work, daemon=True).start()
 
 for line in sys.stdin:
     print(eval(line), flush=True)
 """
+
+
+def give_up_tracing():
+    """Lets a hidden process stay hidden from this child, even if the tests run as root."""
+    PR_CAPBSET_DROP, CAP_SYS_PTRACE = 24, 19
+    ctypes.CDLL(None).prctl(PR_CAPBSET_DROP, CAP_SYS_PTRACE, 0, 0, 0)
 
 
 class Clerk(subprocess.Popen):
@@ -75,11 +86,11 @@ class Office(unittest.TestCase):
         clerk.do(code)
         return clerk
 
-    def start_watching(self, clerks, samples):
+    def start_watching(self, clerks, samples, **options):
         pids = [str(clerk.pid) for clerk in clerks]
         with open("report", "w") as report:
             command = [os.environ["PROGRAM"], "-n", str(samples), "-i", "2ms", *pids]
-            return subprocess.Popen(command, stdout=report)
+            return subprocess.Popen(command, stdout=report, **options)
 
     def expect(self, clerks, exit_code, *texts, samples=3):
         code = self.start_watching(clerks, samples).wait()
@@ -176,6 +187,55 @@ class Office(unittest.TestCase):
 
         # The kernel accepts the request, and intake's lock keeps the reader out.
         self.assertIs(reader.do("lock(fd, 'posix', False)"), False)
+
+    def agreeing_clerks(self):
+        """Both flock the register, and have no more rights than a tool that gave up tracing."""
+        code = "lock(opened('register'), 'flock', wait=True)"
+        holder = self.clerk("intake", code, preexec_fn=give_up_tracing)
+        waiter = self.clerk("archive", f"in_background(lambda: {code})", preexec_fn=give_up_tracing)
+        while f" {waiter.pid} " not in Path("/proc/locks").read_text():
+            time.sleep(0.01)
+        return holder, waiter
+
+    def test_a_process_that_cant_be_looked_at_is_an_error(self):
+        intake, archive = clerks = self.agreeing_clerks()
+        options = dict(preexec_fn=give_up_tracing, stderr=subprocess.PIPE, text=True)
+
+        def watch():
+            tool = self.start_watching(clerks, 20, **options)
+            return tool.communicate()[1], tool.returncode
+
+        self.assertEqual(watch(), ("", 0))
+        self.assertEqual(archive.do("hide()"), 0)
+        message, code = watch()
+        self.assertEqual((code, Path("report").read_text()), (2, ""), message)
+        self.assertRegex(message, f"^lockcheck: can't watch process {archive.pid}: .*denied\\n$")
+
+    def test_a_process_that_hides_partway_isnt_cleared(self):
+        intake, archive = clerks = self.agreeing_clerks()
+        tool = self.start_watching(clerks, 100_000, preexec_fn=give_up_tracing)
+        self.addCleanup(tool.kill)
+
+        def wait_for_samples():
+            def reads():
+                return int(Path(f"/proc/{tool.pid}/io").read_text().split("syscr:")[1].split()[0])
+
+            # A round of samples takes far fewer reads than this.
+            enough = reads() + 500
+            while reads() < enough and tool.poll() is None:
+                time.sleep(0.01)
+
+        wait_for_samples()
+        self.assertEqual(archive.do("hide()"), 0)
+        wait_for_samples()
+        tool.terminate()
+        code = tool.wait()
+        report = Path("report").read_text()
+        self.assertEqual(code, 3, report)
+        self.assertRegex(report, rf"archive\[{archive.pid}\] couldn't be read in full in .*denied")
+        self.assertNotIn(f"intake[{intake.pid}] couldn't", report)
+        self.assertNotIn("exited", report)
+        self.assertIn("1 file, 0 incompatible pairs, 0 unobserved writers", report)
 
     def test_a_large_office(self):
         for number in range(500):
