@@ -1,4 +1,7 @@
-import ./fixtures { fcntl, flock, history_of, lock_a, lock_b, opened, register }
+import random
+import ./fixtures {
+  fcntl, files, flock, history_of, lock_a, lock_b, opened, random_samples, register,
+}
 import ./samples { Descriptor }
 
 fn for_register(samples: [List<Descriptor>]) -> Convention {
@@ -52,4 +55,54 @@ test "beside a lock on the file itself, a lock file has to be a habit" {
   }
 
   expect for_register(samples).locks.has(flock(lock_a)) == (times == 9)
+}
+
+fn locks_on(file: FileId, sample: [Descriptor]) -> List<Lock> {
+  sample.filter(open => open.file == file).flat_map(open => open.locks)
+}
+
+// The rules in NOTES.md, applied to the samples themselves. It shares no code with the program.
+fn model(file: FileId, samples: [List<Descriptor>], role: fn(FileId) -> Role) -> Convention? {
+  while_open = samples.filter(sample => sample.any(open => open.file == file))
+  if while_open.is_empty() { return none }
+
+  while_locked = while_open.filter(sample => not locks_on(file, sample).is_empty())
+  lock_files = files.filter(other => {
+    if other == file or role(other) is :holds_data { return false }
+    if while_locked.is_empty() { return true }
+    together = while_locked.count(sample => not locks_on(other, sample).is_empty())
+    role(other) is :lock_file and 10 * together >= 9 * while_locked.size
+  })
+
+  Convention {
+    writes: samples.any(sample => sample.any(open => open.file == file and open.writes)),
+    locks: while_open.flat_map(sample => {
+      locks_on(file, sample) + lock_files.flat_map(other => locks_on(other, sample))
+    }),
+    open_samples: while_open.size,
+    locked_samples: if while_locked.is_empty() {
+      while_open.count(sample => lock_files.any(other => not locks_on(other, sample).is_empty()))
+    } else {
+      while_locked.size
+    },
+  }
+}
+
+test "inference agrees with a model that reads every sample" {
+  for seed in 0..2000 {
+    var rng = random.new(seed)
+    roles = Map.of(files, file => (file, Role.all[rng.below(3)]))
+    samples = random_samples(edit rng)
+    inferred = infer(history_of(samples), file => roles[file])
+
+    for file in files {
+      expected = model(file, samples, other => roles[other])
+      expect inferred.has(file) == (expected is not none)
+      if inferred.get(file) is some(got) and expected is some(wanted) {
+        expect Convention { ..got, locks: wanted.locks } == wanted
+        expect Set.of(got.locks) == Set.of(wanted.locks)
+        expect got.locks.size == Set.of(wanted.locks).size
+      }
+    }
+  }
 }

@@ -87,3 +87,33 @@ pub fn random_office(seed: Int, has_records: Bool) -> List<(Text, Convention)> {
 
   office
 }
+
+// The last one has the register's inode number, on another device.
+pub const files: List<FileId> = [register, lock_a, lock_b, FileId { ..register, device: 2 }]
+
+fn random_descriptor(edit rng: random.Rng) -> Descriptor {
+  file = files[rng.below(files.size)]
+  held = List.filled_by(rng.below(3), _ => {
+    mode: Mode = if rng.below(3) == 0 { :shared } else { :exclusive }
+    first = rng.below(3)
+    if rng.below(2) == 0 {
+      flock(file, mode)
+    } else {
+      fcntl(first, first + rng.below(2), mode, file)
+    }
+  })
+
+  opened(file, held, writes: rng.below(2) == 0)
+}
+
+// One process's samples. Some repeat many times, so that a habit can have rare exceptions.
+pub fn random_samples(edit rng: random.Rng) -> List<List<Descriptor>> {
+  var samples = List<List<Descriptor>>()
+  for _ in 0..rng.below(4) {
+    descriptors = List.filled_by(rng.below(5), _ => random_descriptor(edit rng))
+    times = if rng.below(3) == 0 { 7 + rng.below(5) } else { 1 }
+    for _ in 0..times { samples.insert(rng.below(samples.size + 1), descriptors) }
+  }
+
+  samples
+}

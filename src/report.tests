@@ -1,6 +1,9 @@
+import random
 import ./conventions { Convention }
-import ./fixtures { fcntl, flock, lock_a, lock_b, opened, random_office, register, survey_of }
-import ./samples { Descriptor }
+import ./fixtures {
+  fcntl, flock, lock_a, lock_b, opened, random_office, random_samples, register, survey_of,
+}
+import ./samples { Descriptor, Sample }
 
 fn report_of(processes: [List<Descriptor>]) -> Text {
   seen = survey_of(processes)
@@ -70,6 +73,64 @@ test "just the processes with no reported file open get a note, and it's never a
     expect text.contains("[{at + 1}] was never seen using a reported file") == not was_seen
     expect was_seen or findings.outcome(seen, found).exit_code != 0
   }
+}
+
+// The processes take turns, as in a watch, and some have fewer samples than others.
+fn survey_over_time(processes: [List<List<Descriptor>>], name: fn(FileId) -> Text?) -> Survey {
+  var seen = Survey {
+    subjects: List.filled_by(processes.size, at => Subject {
+      pid: at + 1,
+      program: Program { name: "p{at + 1}" },
+    }),
+  }
+
+  for round in 0..(processes.map(samples => samples.size).max() else 0) {
+    for at, samples in processes {
+      descriptors = samples.get(round) else continue
+      seen.record(at, Sample {
+        descriptors: descriptors.map(open => Descriptor { ..open, name: name(open.file) }),
+      })
+    }
+  }
+
+  seen
+}
+
+test "findings don't depend on names that say nothing about lock files" {
+  names: List<Text?> = ["/office/register", "/elsewhere/alias", none]
+  for seed in 0..300 {
+    var rng = random.new(seed)
+    processes = List.filled_by(3, _ => random_samples(edit rng))
+    distinct = findings.find(survey_over_time(processes, file => "/{file.device}/{file.inode}"))
+    muddled = findings.find(survey_over_time(processes, _ => names[rng.below(names.size)]))
+    expect muddled.size == distinct.size and muddled.all(finding => distinct.has(finding))
+  }
+}
+
+test "each unobserved writer's line has the number of samples taken of that process" {
+  var line_count = 0
+  for seed in 0..300 {
+    var rng = random.new(seed)
+    processes = List.filled_by(3, _ => random_samples(edit rng))
+    var seen = survey_over_time(processes, _ => "/office/register")
+    for file in fixtures.files { seen.catalog.declare(file, "/office/register", :holds_data) }
+
+    var expected = List<Text>()
+    for at, samples in processes {
+      uses = samples.flat_map(descriptors => descriptors.filter(open => open.file == register))
+      if uses.any(open => open.writes) and uses.all(open => open.locks.is_empty()) {
+        taken = if samples.size == 1 { "1 sample" } else { "{samples.size} samples" }
+        expected.push("  UNOBSERVED p{at + 1}[{at + 1}]: never seen locking in {taken}")
+      }
+    }
+
+    text = render(seen, [on_register(seen)])
+    expect text.lines().filter(line => line.contains("UNOBSERVED")).join("\n")
+      == expected.join("\n")
+    line_count += expected.size
+  }
+
+  expect line_count >= 20
 }
 
 data Habits {
