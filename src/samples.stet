@@ -17,6 +17,18 @@ pub data Sample {
   problem: Text? = none,  // why some descriptors may be missing
 }
 
+pub spec fn Sample.shows_open(self, file: FileId) -> Bool {
+  any descriptor in @descriptors { descriptor.file == file }
+}
+
+pub spec fn Sample.shows_writing(self, file: FileId) -> Bool {
+  any descriptor in @descriptors { descriptor.file == file and descriptor.writes }
+}
+
+pub spec fn Sample.shows_lock(self, lock: Lock) -> Bool {
+  any descriptor in @descriptors { descriptor.locks.has(lock) }
+}
+
 // What all of a process's descriptors of one file add up to.
 pub data OpenFile { file: FileId, writes: Bool = false, is_locked: Bool = false }
 
@@ -32,10 +44,60 @@ pub type History {
   pub readonly sightings: Map<List<OpenFile>, Sightings> = Map(),
 }
 
-pub fn History.new() -> History { History {} }
+pub spec fn lists(files: [OpenFile], file: FileId) -> Bool {
+  any open in files { open.file == file }
+}
 
+pub spec fn lists_as_written(files: [OpenFile], file: FileId) -> Bool {
+  any open in files { open.file == file and open.writes }
+}
+
+// The claims on `new` and `record` show that these four mean "in some sample".
+pub spec fn History.saw_open(self, file: FileId) -> Bool {
+  any files, _ in @sightings { lists(files, file) }
+}
+
+pub spec fn History.saw_writing(self, file: FileId) -> Bool {
+  any files, _ in @sightings { lists_as_written(files, file) }
+}
+
+pub spec fn History.saw_lock(self, lock: Lock) -> Bool {
+  any _, alike in @sightings { alike.locks.has(lock) }
+}
+
+pub spec fn History.saw_lock_while_open(self, lock: Lock, file: FileId) -> Bool {
+  any files, alike in @sightings { alike.locks.has(lock) and lists(files, file) }
+}
+
+pub fn History.new() -> History {
+  claim result.samples_taken == 0 and result.incomplete_samples == 0 and result.sightings.size == 0
+
+  History {}
+}
+
+// Merging samples loses nothing and invents nothing, and names play no part in it.
 pub fn History.record(edit self, sample: Sample) {
   claim @samples_taken == old @samples_taken + 1
+  claim @incomplete_samples == old @incomplete_samples + Int(sample.problem is not none)
+  claim every file: FileId {
+    @saw_open(file) == ((old self).saw_open(file) or sample.shows_open(file))
+  }
+
+  claim every file: FileId {
+    @saw_writing(file) == ((old self).saw_writing(file) or sample.shows_writing(file))
+  }
+
+  claim every lock: Lock {
+    @saw_lock(lock) == ((old self).saw_lock(lock) or sample.shows_lock(lock))
+  }
+
+  claim every lock: Lock {
+    every file: FileId {
+      @saw_lock_while_open(lock, file)
+        == ((old self).saw_lock_while_open(lock, file)
+          or (sample.shows_lock(lock) and sample.shows_open(file)))
+    }
+  }
 
   @samples_taken += 1
   if sample.problem is not none {
@@ -44,15 +106,42 @@ pub fn History.record(edit self, sample: Sample) {
   }
 
   edit alike = @sightings.get_or_insert(sample.open_files(), Sightings {})
-  alike.count += 1
-  for descriptor in sample.descriptors { alike.locks.extend(descriptor.locks) }
+  alike.add(sample)
+}
+
+fn Sightings.add(edit self, sample: Sample) {
+  claim every lock: Lock {
+    @locks.has(lock) == ((old @locks).has(lock) or sample.shows_lock(lock))
+  }
+
+  @count += 1
+  for at, descriptor in sample.descriptors {
+    invariant every lock: Lock {
+      @locks.has(lock)
+        == ((old @locks).has(lock) or any done in sample.descriptors[..at] { done.locks.has(lock) })
+    }
+
+    @locks.extend(descriptor.locks)
+  }
 }
 
 pub fn History.has_gaps(self) -> Bool { @samples_taken == 0 or @incomplete_samples > 0 }
 
 fn Sample.open_files(self) -> List<OpenFile> {
+  claim every file: FileId { lists(result, file) == @shows_open(file) }
+  claim every file: FileId { lists_as_written(result, file) == @shows_writing(file) }
+
   var files = Map<FileId, OpenFile>()
-  for descriptor in @descriptors {
+  for at, descriptor in @descriptors {
+    invariant every file, open in files {
+      open.file == file
+        and any done in @descriptors[..at] { done.file == file and done.writes == open.writes }
+    }
+
+    invariant every done in @descriptors[..at] {
+      files.get(done.file) is some(open) and (open.writes or not done.writes)
+    }
+
     edit open = files.get_or_insert(descriptor.file, OpenFile { file: descriptor.file })
     if descriptor.writes { open.writes = true }
     if not descriptor.locks.is_empty() { open.is_locked = true }
