@@ -1,7 +1,7 @@
 // Infers from a process's samples how it locks each of its files.
 import ./catalog { Role }
 import ./locks { FileId, FlockId, Lock }
-import ./samples { History, OpenFile }
+import ./samples { History, OpenFile, Sightings, lists, lists_as_written }
 
 // A shared file that a process has open under a lock file.
 pub data Protected { file: FileId, writes: Bool }
@@ -37,52 +37,266 @@ data Companion {
   samples_with_own_lock: Int = 0,  // how often the open file was itself locked too
 }
 
-// What the samples say about one file.
+// What the samples in which one file was open add up to.
 data Evidence {
-  own: Convention = Convention {},  // This counts only the locks on the file itself.
-  companions: Map<FileId, Companion> = Map(),
+  writes: Bool = false,
+  open_samples: Int = 0,
+  samples_with_own_lock: Int = 0,
   samples_with_companion: Int = 0,
+  companions: Map<FileId, Companion> = Map(),
+}
+
+// A process that was seen writing is a writer. Its convention has every lock that was seen on the
+// file, and no other but those that it was seen to hold while it had the file open.
+pub spec fn Convention.is_true_to(self, history: History, file: FileId) -> Bool {
+  @writes == history.saw_writing(file)
+    and (every lock: Lock {
+      if lock.file == file and history.saw_lock(lock) { @locks.has(lock) }
+    })
+    and every lock in @locks {
+      history.saw_lock(lock) and (lock.file == file or history.saw_lock_while_open(lock, file))
+    }
 }
 
 // Returns a convention for each file that the process was seen to have open.
 pub fn infer(history: History, role: fn(FileId) -> Role) -> Map<FileId, Convention> {
-  var by_file = Map<FileId, Evidence>()
-  for _, sightings in history.sightings {
-    for lock in sightings.locks {
-      by_file.get_or_insert(lock.file, Evidence {}).own.locks.push(lock)
-    }
+  claim every file: FileId { result.has(file) == history.saw_open(file) }
+  claim every file, convention in result { convention.is_true_to(history, file) }
+
+  // A lock on one register never passes for a lock on another.
+  claim every file, convention in result {
+    every lock in convention.locks { lock.file == file or role(lock.file) is not :holds_data }
   }
 
-  for files, sightings in history.sightings {
-    possible = sightings.locks.keys().filter(lock => role(lock.file) is not :holds_data)
-    on_possible_lock_files = possible.group_by(lock => lock.file)
-    on_sure_lock_files =
-      possible.filter(lock => role(lock.file) is :lock_file).group_by(lock => lock.file)
-
-    for open in files {
-      edit evidence = by_file.get_or_insert(open.file, Evidence {})
-
-      // A file that's merely empty may be another register, so it's only a last resort.
-      if evidence.own.locks.is_empty() {
-        evidence.add(open, on_possible_lock_files, sightings.count)
-      } else {
-        evidence.add(open, on_sure_lock_files, sightings.count)
+  // It has no locks only if it was never seen holding a possible lock file either.
+  claim every file, convention in result {
+    every lock: Lock {
+      if history.saw_lock_while_open(lock, file) and role(lock.file) is not :holds_data {
+        convention.locks.size > 0
       }
     }
   }
 
+  own_locks = locks_by_file(history)
   var conventions = Map<FileId, Convention>()
-  for file, evidence in by_file { conventions[file] = evidence.convention() }
+  by_file = gather(history, own_locks, role)
+  for file, evidence in by_file {
+    invariant every done: FileId {
+      conventions.has(done) == (by_file.has(done) and not _rest.has(done))
+    }
+
+    invariant every done, convention in conventions {
+      convention.is_true_to(history, done)
+        and (every lock in convention.locks {
+          lock.file == done or role(lock.file) is not :holds_data
+        })
+    }
+
+    invariant every done, convention in conventions {
+      convention.locks.size > 0
+        or (not own_locks.has(done) and every lock: Lock { not credits(by_file, done, lock) })
+    }
+
+    conventions[file] = evidence.convention(own_locks.get(file) else [])
+  }
+
   conventions
 }
 
+fn locks_by_file(history: History) -> Map<FileId, List<Lock>> {
+  claim every file, held in result {
+    held.size > 0 and every lock in held { lock.file == file and history.saw_lock(lock) }
+  }
+
+  claim every lock: Lock {
+    if history.saw_lock(lock) { result.get(lock.file) is some(held) and held.has(lock) }
+  }
+
+  var all = Set<Lock>()
+  for _, sightings in history.sightings { all.add_all(sightings.locks) }
+  prove every lock: Lock { history.saw_lock(lock) == all.has(lock) }
+  group_by_file(all.keys())
+}
+
+fn group_by_file(all: [Lock]) -> Map<FileId, List<Lock>> {
+  claim every file, held in result {
+    held.size > 0 and every lock in held { lock.file == file and all.has(lock) }
+  }
+
+  claim every lock in all { result.get(lock.file) is some(held) and held.has(lock) }
+
+  all.group_by(lock => lock.file)
+}
+
+// Whether a lock on another file, which has that role, may be what protects `file`.
+spec fn may_protect(lock: Lock, file: FileId, role: Role, has_own_lock: Bool) -> Bool {
+  lock.file != file and (role is :lock_file or (role is :either and not has_own_lock))
+}
+
+spec fn credits(by_file: Map<FileId, Evidence>, file: FileId, lock: Lock) -> Bool {
+  by_file.get(file) is some(evidence) and evidence.has(lock)
+}
+
+spec fn shows_writer(by_file: Map<FileId, Evidence>, file: FileId) -> Bool {
+  by_file.get(file) is some(evidence) and evidence.writes
+}
+
+fn gather(
+  history: History,
+  own_locks: Map<FileId, List<Lock>>,
+  role: fn(FileId) -> Role,
+) -> Map<FileId, Evidence> {
+  claim every file: FileId { result.has(file) == history.saw_open(file) }
+  claim every file: FileId { shows_writer(result, file) == history.saw_writing(file) }
+  claim every file: FileId {
+    every lock: Lock {
+      credits(result, file, lock)
+        == (history.saw_lock_while_open(lock, file)
+          and may_protect(lock, file, role(lock.file), own_locks.has(file)))
+    }
+  }
+
+  var by_file = Map<FileId, Evidence>()
+  for files, sightings in history.sightings {
+    invariant every file: FileId {
+      by_file.has(file)
+        == any done, _ in history.sightings { not _rest.has(done) and lists(done, file) }
+    }
+
+    invariant every file: FileId {
+      shows_writer(by_file, file)
+        == any done, _ in history.sightings { not _rest.has(done) and lists_as_written(done, file) }
+    }
+
+    invariant every file: FileId {
+      every lock: Lock {
+        credits(by_file, file, lock)
+          == (may_protect(lock, file, role(lock.file), own_locks.has(file))
+            and any done, alike in history.sightings {
+              not _rest.has(done) and alike.locks.has(lock) and lists(done, file)
+            })
+      }
+    }
+
+    add_sightings(edit by_file, files, sightings, own_locks, role)
+  }
+
+  by_file
+}
+
+fn add_sightings(
+  edit by_file: Map<FileId, Evidence>,
+  files: [OpenFile],
+  sightings: Sightings,
+  own_locks: Map<FileId, List<Lock>>,
+  role: fn(FileId) -> Role,
+) {
+  claim every file: FileId {
+    by_file.has(file) == ((old by_file).has(file) or lists(files, file))
+  }
+
+  claim every file: FileId {
+    shows_writer(by_file, file)
+      == (shows_writer(old by_file, file) or lists_as_written(files, file))
+  }
+
+  claim every file: FileId {
+    every lock: Lock {
+      credits(by_file, file, lock)
+        == (credits(old by_file, file, lock)
+          or (lists(files, file)
+            and sightings.locks.has(lock)
+            and may_protect(lock, file, role(lock.file), own_locks.has(file))))
+    }
+  }
+
+  possible = sightings.locks.keys().filter(lock => role(lock.file) is not :holds_data)
+  sure = possible.filter(lock => role(lock.file) is :lock_file)
+  prove every lock: Lock {
+    possible.has(lock) == (sightings.locks.has(lock) and role(lock.file) is not :holds_data)
+  }
+
+  prove every lock: Lock {
+    sure.has(lock) == (sightings.locks.has(lock) and role(lock.file) is :lock_file)
+  }
+
+  on_possible_lock_files = group_by_file(possible)
+  on_sure_lock_files = group_by_file(sure)
+
+  for at, open in files {
+    invariant every file: FileId {
+      every lock: Lock {
+        credits(by_file, file, lock)
+          == (credits(old by_file, file, lock)
+            or (lists(files[..at], file)
+              and sightings.locks.has(lock)
+              and may_protect(lock, file, role(lock.file), own_locks.has(file))))
+      }
+    }
+
+    invariant every file: FileId {
+      by_file.has(file) == ((old by_file).has(file) or lists(files[..at], file))
+    }
+
+    invariant every file: FileId {
+      shows_writer(by_file, file)
+        == (shows_writer(old by_file, file) or lists_as_written(files[..at], file))
+    }
+
+    spec before = by_file
+    edit evidence = by_file.get_or_insert(open.file, Evidence {})
+
+    // A file that's merely empty may be another register, so it's only a last resort.
+    if own_locks.has(open.file) {
+      evidence.add(open, on_sure_lock_files, sightings.count)
+    } else {
+      evidence.add(open, on_possible_lock_files, sightings.count)
+    }
+
+    prove every lock: Lock {
+      credits(by_file, open.file, lock)
+        == (credits(before, open.file, lock)
+          or (sightings.locks.has(lock)
+            and may_protect(lock, open.file, role(lock.file), own_locks.has(open.file))))
+    }
+
+    prove every file: FileId {
+      if file != open.file {
+        every lock: Lock { credits(by_file, file, lock) == credits(before, file, lock) }
+      }
+    }
+
+    prove every file: FileId {
+      lists(files[..at + 1], file) == (lists(files[..at], file) or file == open.file)
+    }
+  }
+}
+
+spec fn Evidence.has(self, lock: Lock) -> Bool {
+  any _, companion in @companions { companion.locks.has(lock) }
+}
+
 fn Evidence.add(edit self, open: OpenFile, on_lock_files: Map<FileId, List<Lock>>, count: Int) {
-  if open.writes { @own.writes = true }
-  @own.open_samples += count
-  if open.is_locked { @own.locked_samples += count }
+  claim @writes == (old @writes or open.writes)
+  claim every lock: Lock {
+    @has(lock)
+      == ((old self).has(lock)
+        or any file, held in on_lock_files { file != open.file and held.has(lock) })
+  }
+
+  if open.writes { @writes = true }
+  @open_samples += count
+  if open.is_locked { @samples_with_own_lock += count }
   if on_lock_files.any((file, _) => file != open.file) { @samples_with_companion += count }
 
   for file, held in on_lock_files {
+    invariant every lock: Lock {
+      @has(lock)
+        == ((old self).has(lock) or any done, locks in on_lock_files {
+          not _rest.has(done) and done != open.file and locks.has(lock)
+        })
+    }
+
     if file == open.file { continue }
     edit companion = @companions.get_or_insert(file, Companion {})
     companion.locks.extend(held)
@@ -90,25 +304,42 @@ fn Evidence.add(edit self, open: OpenFile, on_lock_files: Map<FileId, List<Lock>
   }
 }
 
-fn Evidence.convention(self) -> Convention {
-  var convention = @own
-  if @own.locks.is_empty() { convention.locked_samples = @samples_with_companion }
-  for _, companion in @companions {
-    if companion.is_part_of(@own) { convention.locks.extend(companion.locks) }
+fn Evidence.convention(self, own_locks: [Lock]) -> Convention {
+  claim result.writes == @writes
+  claim every lock in own_locks { result.locks.has(lock) }
+  claim every lock in result.locks { own_locks.has(lock) or @has(lock) }
+  claim every lock: Lock {
+    if own_locks.size == 0 and @has(lock) { result.locks.has(lock) }
   }
 
-  tidy(edit convention.locks)
-  convention
+  var held = copy own_locks
+  for _, companion in @companions {
+    if own_locks.is_empty() or @is_habit(companion) { held.extend(companion.locks) }
+  }
+
+  tidy(edit held)
+  Convention {
+    writes: @writes,
+    locks: held,
+    open_samples: @open_samples,
+    locked_samples: if own_locks.is_empty() {
+      @samples_with_companion
+    } else {
+      @samples_with_own_lock
+    },
+  }
 }
 
 // If a process locks the file itself, a lock file that it holds only some of that time is for
 // something else. We ask for nine times in ten and not always, since a sample isn't instantaneous.
-fn Companion.is_part_of(self, own: Convention) -> Bool {
-  own.locks.is_empty() or 10 * @samples_with_own_lock >= 9 * own.locked_samples
+fn Evidence.is_habit(self, companion: Companion) -> Bool {
+  10 * companion.samples_with_own_lock >= 9 * @samples_with_own_lock
 }
 
 // Sorts the locks so that those which differ only in range are together, and drops any repeats.
 fn tidy(edit held: List<Lock>) {
+  claim every lock: Lock { held.has(lock) == (old held).has(lock) }
+
   held.sort_by(lock => (lock.range.first, lock.range.last))
   held.sort_by(lock => (lock.file.device, lock.file.inode, Int(lock.kind), Int(lock.mode)))
   held.dedup()

@@ -115,14 +115,7 @@ fn Sightings.add(edit self, sample: Sample) {
   }
 
   @count += 1
-  for at, descriptor in sample.descriptors {
-    invariant every lock: Lock {
-      @locks.has(lock)
-        == ((old @locks).has(lock) or any done in sample.descriptors[..at] { done.locks.has(lock) })
-    }
-
-    @locks.extend(descriptor.locks)
-  }
+  for descriptor in sample.descriptors { @locks.extend(descriptor.locks) }
 }
 
 pub fn History.has_gaps(self) -> Bool { @samples_taken == 0 or @incomplete_samples > 0 }
