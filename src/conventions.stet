@@ -28,6 +28,10 @@ pub fn Convention.only_on(self, file: FileId) -> Convention {
 
 // The other files that it locks in order to use `file`.
 pub fn Convention.lock_files(self, file: FileId) -> Set<FileId> {
+  claim every other in result {
+    other != file and any lock in @locks { lock.file == other }
+  }
+
   Set.of(@locks.filter_map(lock => if lock.file == file { none } else { lock.file }))
 }
 

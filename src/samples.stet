@@ -75,29 +75,30 @@ pub fn History.new() -> History {
   History {}
 }
 
-// Merging samples loses nothing and invents nothing, and names play no part in it.
-pub fn History.record(edit self, sample: Sample) {
-  claim @samples_taken == old @samples_taken + 1
-  claim @incomplete_samples == old @incomplete_samples + Int(sample.problem is not none)
-  claim every file: FileId {
-    @saw_open(file) == ((old self).saw_open(file) or sample.shows_open(file))
-  }
-
-  claim every file: FileId {
-    @saw_writing(file) == ((old self).saw_writing(file) or sample.shows_writing(file))
-  }
-
-  claim every lock: Lock {
-    @saw_lock(lock) == ((old self).saw_lock(lock) or sample.shows_lock(lock))
-  }
-
-  claim every lock: Lock {
-    every file: FileId {
-      @saw_lock_while_open(lock, file)
-        == ((old self).saw_lock_while_open(lock, file)
-          or (sample.shows_lock(lock) and sample.shows_open(file)))
+// Merging a sample in loses nothing and invents nothing, and names play no part in it.
+pub spec fn History.is_after(self, before: History, sample: Sample) -> Bool {
+  @samples_taken == before.samples_taken + 1
+    and @incomplete_samples == before.incomplete_samples + Int(sample.problem is not none)
+    and (every file: FileId {
+      @saw_open(file) == (before.saw_open(file) or sample.shows_open(file))
+    })
+    and (every file: FileId {
+      @saw_writing(file) == (before.saw_writing(file) or sample.shows_writing(file))
+    })
+    and (every lock: Lock {
+      @saw_lock(lock) == (before.saw_lock(lock) or sample.shows_lock(lock))
+    })
+    and every lock: Lock {
+      every file: FileId {
+        @saw_lock_while_open(lock, file)
+          == (before.saw_lock_while_open(lock, file)
+            or (sample.shows_lock(lock) and sample.shows_open(file)))
+      }
     }
-  }
+}
+
+pub fn History.record(edit self, sample: Sample) {
+  claim @is_after(old self, sample)
 
   @samples_taken += 1
   if sample.problem is not none {

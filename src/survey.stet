@@ -1,7 +1,7 @@
 // Everything that a watch has seen.
 import ./catalog { Catalog }
 import ./conventions { Convention, Protected }
-import ./locks { FileId, FlockId, Pid }
+import ./locks { FileId, FlockId, Lock, Pid }
 import ./programs { Program }
 import ./samples { History, Sample }
 
@@ -23,6 +23,14 @@ pub data Sharer { pid: Pid, program: Program, samples_taken: Int, convention: Co
 pub fn Survey.record(edit self, subject: Size, sample: Sample) {
   require subject < @subjects.size
 
+  // The sample counts once, and for that process alone.
+  claim @subjects.size == (old @subjects).size
+  claim @subjects[subject].history.is_after((old @subjects)[subject].history, sample)
+  claim every at, before in old @subjects {
+    @subjects[at].pid == before.pid
+      and (at == subject or identical(@subjects[at].history, before.history))
+  }
+
   @subjects[subject].history.record(sample)
   @catalog.record(sample)
 
@@ -42,26 +50,152 @@ pub fn is_shared(sharers: [Sharer]) -> Bool {
   sharers.size >= 2 and sharers.any(sharer => sharer.convention.writes)
 }
 
+pub spec fn Sharer.stands_for(self, subject: Subject, file: FileId) -> Bool {
+  @pid == subject.pid
+    and @program == subject.program
+    and @samples_taken == subject.history.samples_taken
+    and subject.history.saw_open(file)
+    and @convention.is_true_to(subject.history, file)
+}
+
+// Whether these are just the processes that had this device and inode open, under whatever names.
+pub spec fn are_sharers(sharers: [Sharer], subjects: [Subject], file: FileId) -> Bool {
+  sharers.size == subjects.count(subject => subject.history.saw_open(file))
+    and (every sharer in sharers {
+      any subject in subjects { sharer.stands_for(subject, file) }
+    })
+    and every subject in subjects {
+      if subject.history.saw_open(file) {
+        any sharer in sharers { sharer.stands_for(subject, file) }
+      }
+    }
+}
+
+// Whether the process was seen to use that file as stated, while it held a lock on `lock_file`.
+pub spec fn Survey.saw_use(self, pid: Pid, use: Protected, lock_file: FileId) -> Bool {
+  use.file != lock_file and any subject in @subjects {
+    subject.pid == pid and use.writes == subject.history.saw_writing(use.file) and any lock: Lock {
+      lock.file == lock_file and subject.history.saw_lock_while_open(lock, use.file)
+    }
+  }
+}
+
 // The processes needn't have had a file open at the same time.
 pub fn Survey.sharers_by_file(self) -> Map<FileId, List<Sharer>> {
+  claim every file: FileId { are_sharers(result.get(file) else [], @subjects, file) }
+  claim every file, sharers in result {
+    every sharer in sharers {
+      every use in sharer.convention.protects { @saw_use(sharer.pid, use, file) }
+    }
+  }
+
   var by_file = Map<FileId, List<Sharer>>()
-  for subject in @subjects {
-    Subject { pid, program, history, .. } = subject
-    for file, inferred in conventions.infer(history, each => @catalog.role(each)) {
-      convention = Convention { ..inferred, joint_flocks: subject.joint_flocks.keys() }
-      sharer = Sharer { pid, program, samples_taken: history.samples_taken, convention }
-      by_file.get_or_insert(file, []).push(sharer)
+  for at, subject in @subjects {
+    invariant every file: FileId {
+      are_sharers(by_file.get(file) else [], @subjects[..at], file)
+    }
+
+    spec before = by_file
+    add_sharer(edit by_file, subject, @catalog)
+    prove every file: FileId {
+      are_sharers(by_file.get(file) else [], @subjects[..at + 1], file)
+    } by {
+      one_more_subject(before.get(file) else [], by_file.get(file) else [], @subjects, at, file)
     }
   }
 
   protected = protected_files(by_file, @catalog)
-  for file, edit sharers in by_file {
-    for edit sharer in sharers {
-      sharer.convention.protects = protected.get((file, sharer.pid)) else []
-    }
+  prove every key, uses in protected {
+    every use in uses { @saw_use(key.1, use, key.0) }
   }
 
-  by_file
+  var annotated = Map<FileId, List<Sharer>>()
+  for file, sharers in by_file {
+    invariant every done: FileId {
+      annotated.has(done) == (by_file.has(done) and not _rest.has(done))
+    }
+
+    invariant every done, each in annotated { are_sharers(each, @subjects, done) }
+
+    annotated[file] = with_protected(sharers, file, protected)
+  }
+
+  annotated
+}
+
+spec fn gains(after: [Sharer], before: [Sharer], subject: Subject, file: FileId) -> Bool {
+  if subject.history.saw_open(file) {
+    after.size == before.size + 1
+      and identical(after[..before.size], before)
+      and after[before.size].stands_for(subject, file)
+  } else {
+    identical(after, before)
+  }
+}
+
+proof fn one_more_subject(
+  before: [Sharer],
+  after: [Sharer],
+  subjects: [Subject],
+  at: Int,
+  file: FileId,
+) {
+  require 0 <= at < subjects.size,
+    are_sharers(before, subjects[..at], file),
+    gains(after, before, subjects[at], file)
+  claim are_sharers(after, subjects[..at + 1], file)
+}
+
+fn add_sharer(edit by_file: Map<FileId, List<Sharer>>, subject: Subject, catalog: Catalog) {
+  claim every file: FileId {
+    gains(by_file.get(file) else [], (old by_file).get(file) else [], subject, file)
+  }
+
+  Subject { pid, program, history, .. } = subject
+  by_subject = conventions.infer(history, each => catalog.role(each))
+  for file, inferred in by_subject {
+    invariant every other: FileId {
+      if _rest.has(other) {
+        identical(by_file.get(other), (old by_file).get(other))
+      } else {
+        gains(by_file.get(other) else [], (old by_file).get(other) else [], subject, other)
+      }
+    }
+
+    convention = Convention { ..inferred, joint_flocks: subject.joint_flocks.keys() }
+    sharer = Sharer { pid, program, samples_taken: history.samples_taken, convention }
+    prove sharer.stands_for(subject, file)
+    by_file.get_or_insert(file, []).push(sharer)
+  }
+}
+
+fn with_protected(
+  sharers: [Sharer],
+  file: FileId,
+  protected: Map<(FileId, Pid), List<Protected>>,
+) -> List<Sharer> {
+  claim every subjects: List<Subject> {
+    if are_sharers(sharers, subjects, file) { are_sharers(result, subjects, file) }
+  }
+
+  claim every sharer in result {
+    sharer.convention.protects == (protected.get((file, sharer.pid)) else [])
+  }
+
+  annotated = sharers.map(sharer => {
+    protects = protected.get((file, sharer.pid)) else []
+    Sharer { ..sharer, convention: Convention { ..sharer.convention, protects } }
+  })
+
+  annotated
+}
+
+spec fn shows_use(sharers: [Sharer], pid: Pid, use: Protected, lock_file: FileId) -> Bool {
+  use.file != lock_file and any sharer in sharers {
+    sharer.pid == pid
+      and sharer.convention.writes == use.writes
+      and any lock in sharer.convention.locks { lock.file == lock_file }
+  }
 }
 
 // Says what each lock file is for, in each process that takes it.
@@ -69,6 +203,12 @@ fn protected_files(
   by_file: Map<FileId, List<Sharer>>,
   catalog: Catalog,
 ) -> Map<(FileId, Pid), List<Protected>> {
+  claim every key, uses in result {
+    every use in uses {
+      by_file.get(use.file) is some(sharers) and shows_use(sharers, key.1, use, key.0)
+    }
+  }
+
   var protected = Map<(FileId, Pid), List<Protected>>()
   for file, sharers in by_file {
     if not is_shared(sharers) or catalog.role(file) is :lock_file { continue }
