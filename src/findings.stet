@@ -1,18 +1,45 @@
 // Works out what there is to report about each shared file.
 import ./advice { Advice, advise }
+import ./catalog { Catalog }
 import ./locks { FileId, Pid }
-import ./survey { Sharer, Survey, is_shared }
-import ./verdicts { Verdict, judge }
+import ./survey { Sharer, Survey, are_sharers, is_shared }
+import ./verdicts { Verdict, are_incompatible, fail_to_exclude, judge, may_meet }
 
 // Two of a file's sharers, by their positions.
 pub data Pair { first: Size, second: Size, verdict: Verdict }
 
-pub data Finding {
-  file: FileId,
-  sharers: List<Sharer>,
-  pairs: List<Pair>,
-  unobserved: List<Sharer>,
-  advice: Advice? = none,  // There's advice only if some pair is incompatible.
+pub type Finding {
+  pub readonly file: FileId,
+  pub readonly sharers: List<Sharer>,
+  pub readonly pairs: List<Pair>,
+  pub readonly unobserved: List<Sharer>,
+  pub readonly advice: Advice?,  // There's advice only if some pair is incompatible.
+}
+  claim are_suspects(@pairs, @sharers)
+
+  // Its unobserved writers are just the writers with no lock.
+  claim every sharer: Sharer {
+    @unobserved.has(sharer)
+      == (@sharers.has(sharer) and sharer.convention.writes and sharer.convention.locks.size == 0)
+  }
+
+// Each pair is called incompatible just if it is, and none that should be listed is left out.
+spec fn are_suspects(pairs: [Pair], sharers: [Sharer]) -> Bool {
+  (every pair in pairs {
+    pair.first < pair.second < sharers.size
+      and (pair.verdict is :incompatible(_))
+        == are_incompatible(sharers[pair.first].convention, sharers[pair.second].convention)
+  })
+    and every i, a in sharers {
+      every j, b in sharers {
+        if i < j
+            and (are_incompatible(a.convention, b.convention)
+              or (fail_to_exclude(a.convention, b.convention)
+                and may_meet(a.convention, b.convention))) {
+          any pair in pairs { pair.first == i and pair.second == j }
+        }
+      }
+    }
 }
 
 pub table Outcome | exit_code: u8 {
@@ -21,57 +48,144 @@ pub table Outcome | exit_code: u8 {
   inconclusive    | 3
 }
 
+// Whether it has just the processes that had its file open, each as it was seen.
+pub spec fn Finding.is_true_to(self, seen: Survey) -> Bool {
+  are_sharers(@sharers, seen.subjects, @file) and every sharer in @sharers {
+    every use in sharer.convention.protects { seen.saw_use(sharer.pid, use, @file) }
+  }
+}
+
+spec fn was_shared(seen: Survey, file: FileId) -> Bool {
+  seen.subjects.count(subject => subject.history.saw_open(file)) >= 2
+    and any subject in seen.subjects { subject.history.saw_writing(file) }
+}
+
+// Whether it gives the same processes the same verdicts, though it may have more.
+spec fn Finding.has_problems_of(self, other: Finding) -> Bool {
+  (every theirs in other.pairs {
+    any ours in @pairs {
+      ours.verdict == theirs.verdict
+        and @sharers[ours.first].pid == other.sharers[theirs.first].pid
+        and @sharers[ours.second].pid == other.sharers[theirs.second].pid
+    }
+  })
+    and every theirs in other.unobserved {
+      any ours in @unobserved { ours.pid == theirs.pid }
+    }
+}
+
 pub fn find(seen: Survey) -> List<Finding> {
+  claim every finding in result { finding.is_true_to(seen) and was_shared(seen, finding.file) }
+
+  // Every shared file has a finding, unless it's a lock file.
+  claim every file: FileId {
+    if was_shared(seen, file) and seen.catalog.role(file) is not :lock_file {
+      any finding in result { finding.file == file }
+    }
+  }
+
+  // Even then, one finding has every problem that its own would have had.
+  claim every own in examine_shared(seen) {
+    any finding in result { finding.has_problems_of(own) }
+  }
+
+  all = examine_shared(seen)
+  prove every own in all { own.has_problems_of(own) }
+  kept = without_repeats(all, seen.catalog)
+
+  kept.sorted_by(finding => seen.catalog.name(finding.file))
+}
+
+fn examine_shared(seen: Survey) -> List<Finding> {
+  claim every finding in result { finding.is_true_to(seen) and was_shared(seen, finding.file) }
+  claim every file: FileId {
+    if was_shared(seen, file) {
+      any finding in result { finding.file == file }
+    }
+  }
+
   var findings = List<Finding>()
-  for file, sharers in seen.sharers_by_file() {
+  by_file = seen.sharers_by_file()
+  for file, sharers in by_file {
+    invariant every finding in findings {
+      finding.is_true_to(seen) and was_shared(seen, finding.file)
+    }
+
+    invariant every done, _ in by_file {
+      if not _rest.has(done) and was_shared(seen, done) {
+        any finding in findings { finding.file == done }
+      }
+    }
+
+    prove are_sharers(sharers, seen.subjects, file)
+    prove is_shared(sharers) == was_shared(seen, file)
     if is_shared(sharers) { findings.push(examine(file, sharers)) }
   }
 
-  // A lock file is shared too, but is only worth a finding of its own if that says something new.
-  on_data = findings.filter(finding => seen.catalog.role(finding.file) is not :lock_file)
+  findings
+}
+
+// A lock file is shared too, but is only worth a finding of its own if that says something new.
+fn without_repeats(take findings: List<Finding>, catalog: Catalog) -> List<Finding> {
+  claim every finding in result { (old findings).has(finding) }
+  claim every finding in old findings {
+    result.has(finding)
+      or (catalog.role(finding.file) is :lock_file
+        and any other in result { other.has_problems_of(finding) })
+  }
+
+  on_data = findings.filter(finding => catalog.role(finding.file) is not :lock_file)
   findings.retain(finding => {
-    seen.catalog.role(finding.file) is not :lock_file
-      or not on_data.any(other => other.covers(finding))
+    catalog.role(finding.file) is not :lock_file or not on_data.any(other => other.covers(finding))
   })
 
-  findings.sorted_by(finding => seen.catalog.name(finding.file))
+  findings
 }
 
 // Whether this finding involves the lock file, and already has all of that file's problems.
 fn Finding.covers(self, lock_file: Finding) -> Bool {
+  claim if result { @has_problems_of(lock_file) }
+
   @sharers.any(sharer => sharer.convention.locks.any(lock => lock.file == lock_file.file))
-    and @problems().has_all(lock_file.problems())
+    and @verdicts().has_all(lock_file.verdicts())
+    and lock_file.unobserved.all(theirs => @unobserved.any(ours => ours.pid == theirs.pid))
 }
 
-fn Finding.problems(self) -> Set<(List<Pid>, Verdict)> {
-  var problems = Set<(List<Pid>, Verdict)>()
-  for pair in @pairs {
-    problems.add(([@sharers[pair.first].pid, @sharers[pair.second].pid], pair.verdict))
-  }
-
-  for sharer in @unobserved { problems.add(([sharer.pid], :unobserved)) }
-  problems
+fn Finding.verdicts(self) -> Set<(Pid, Pid, Verdict)> {
+  Set.of(@pairs.map(pair => (@sharers[pair.first].pid, @sharers[pair.second].pid, pair.verdict)))
 }
 
 // Has a finding for each of the chosen files, even if it wasn't seen to be shared.
 pub fn find_chosen(seen: Survey, chosen: Set<FileId>) -> List<Finding> {
+  claim every finding in result { finding.is_true_to(seen) and chosen.has(finding.file) }
+  claim every file in chosen {
+    any finding in result { finding.file == file }
+  }
+
   by_file = seen.sharers_by_file()
   chosen.map(file => examine(file, by_file.get(file) else []))
 }
 
 fn examine(file: FileId, sharers: [Sharer]) -> Finding {
-  claim every sharer in sharers {
-    result.unobserved.has(sharer)
-      == (sharer.convention.writes and sharer.convention.locks.size == 0)
-  }
+  claim result.file == file and result.sharers == sharers
 
-  unobserved = sharers.filter(sharer => sharer.convention.is_unobserved_writer())
-  var finding = Finding { file, sharers, pairs: suspect_pairs(file, sharers), unobserved }
-  if finding.incompatible_count() > 0 { finding.advice = advise(file, sharers) }
-  finding
+  pairs = suspect_pairs(file, sharers)
+  Finding {
+    file,
+    sharers,
+    pairs,
+    unobserved: sharers.filter(sharer => sharer.convention.is_unobserved_writer()),
+    advice: if pairs.any(pair => pair.verdict is :incompatible(_)) {
+      advise(file, sharers)
+    } else {
+      none
+    },
+  }
 }
 
 fn suspect_pairs(file: FileId, sharers: [Sharer]) -> List<Pair> {
+  claim are_suspects(result, sharers)
+
   // No incompatible or uncertain pair is left out.
   claim every i in 0..sharers.size {
     every j in i + 1..sharers.size {

@@ -85,38 +85,51 @@ fn has_three_ranges(held: [Lock], file: FileId) -> Bool {
 // Whether two processes share a lock file as readers of a file that it protects. They may have
 // opened the lock file for writing, but they aren't meant to keep each other out.
 pub fn share_as_readers(a: Convention, b: Convention) -> Bool {
+  claim result == are_fellow_readers(a, b)
+
   a.protects.any(each => not each.writes and b.protects.has(each))
     and a.locks.any(
       x => x.mode is :shared and b.locks.any(y => y.mode is :shared and x.overlaps(y))
     )
 }
 
-pub fn judge(file: FileId, a: Convention, b: Convention) -> Verdict {
-  spec has_writer = a.writes or b.writes
-  spec both_lock = a.locks.size > 0 and b.locks.size > 0
-  spec has_conflict = any x in a.locks {
+pub spec fn has_conflict(a: Convention, b: Convention) -> Bool {
+  any x in a.locks {
     any y in b.locks { x.conflicts_with(y) and not is_joint(x, a, b) }
   }
+}
 
-  spec may_meet = may_meet_on_a_record(a.locks, b.locks) or may_meet_on_a_record(b.locks, a.locks)
+pub spec fn may_meet(a: Convention, b: Convention) -> Bool {
+  may_meet_on_a_record(a.locks, b.locks) or may_meet_on_a_record(b.locks, a.locks)
+}
 
-  claim (result is :incompatible(_))
-    == (has_writer
-      and both_lock
-      and not has_conflict
-      and not may_meet
-      and not share_as_readers(a, b))
-  claim (result is :uncertain(:record_locks)) == (has_writer and not has_conflict and may_meet)
-  claim (result is :unobserved) == (has_writer and not both_lock)
-
-  // Only those who both just read some file that this one protects are let off.
-  claim if result is :readers_share {
-    any ours in a.protects {
-      any theirs in b.protects {
-        ours.file == theirs.file and not ours.writes and not theirs.writes
-      }
+pub spec fn are_fellow_readers(a: Convention, b: Convention) -> Bool {
+  (any ours in a.protects {
+    any theirs in b.protects {
+      ours.file == theirs.file and not ours.writes and not theirs.writes
     }
-  }
+  })
+    and any x in a.locks {
+      any y in b.locks { x.mode is :shared and y.mode is :shared and x.overlaps(y) }
+    }
+}
+
+// Whether one of them writes, and both were seen locking, but no two of their locks conflict.
+pub spec fn fail_to_exclude(a: Convention, b: Convention) -> Bool {
+  (a.writes or b.writes) and a.locks.size > 0 and b.locks.size > 0 and not has_conflict(a, b)
+}
+
+pub spec fn are_incompatible(a: Convention, b: Convention) -> Bool {
+  fail_to_exclude(a, b) and not may_meet(a, b) and not are_fellow_readers(a, b)
+}
+
+pub fn judge(file: FileId, a: Convention, b: Convention) -> Verdict {
+  spec has_writer = a.writes or b.writes
+
+  claim (result is :incompatible(_)) == are_incompatible(a, b)
+  claim (result is :uncertain(:record_locks)) == (fail_to_exclude(a, b) and may_meet(a, b))
+  claim (result is :unobserved) == (has_writer and (a.locks.size == 0 or b.locks.size == 0))
+  claim if result is :readers_share { are_fellow_readers(a, b) }
 
   // A writer is never cleared by locks that the kernel would grant to both at once.
   claim if has_writer and result is :compatible | :both_read {
