@@ -55,13 +55,13 @@ pub spec fn Finding.is_true_to(self, seen: Survey) -> Bool {
   }
 }
 
-spec fn was_shared(seen: Survey, file: FileId) -> Bool {
+pub spec fn was_shared(seen: Survey, file: FileId) -> Bool {
   seen.subjects.count(subject => subject.history.saw_open(file)) >= 2
     and any subject in seen.subjects { subject.history.saw_writing(file) }
 }
 
 // Whether it gives the same processes the same verdicts, though it may have more.
-spec fn Finding.has_problems_of(self, other: Finding) -> Bool {
+pub spec fn Finding.has_problems_of(self, other: Finding) -> Bool {
   (every theirs in other.pairs {
     any ours in @pairs {
       ours.verdict == theirs.verdict
@@ -96,7 +96,7 @@ pub fn find(seen: Survey) -> List<Finding> {
   kept.sorted_by(finding => seen.catalog.name(finding.file))
 }
 
-fn examine_shared(seen: Survey) -> List<Finding> {
+pub fn examine_shared(seen: Survey) -> List<Finding> {
   claim every finding in result { finding.is_true_to(seen) and was_shared(seen, finding.file) }
   claim every file: FileId {
     if was_shared(seen, file) {

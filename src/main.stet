@@ -3,6 +3,7 @@ import cli
 import io
 import system
 import ./catalog { Catalog, Role }
+import ./conclusion { conclude }
 import ./findings
 import ./locks { FileId, Pid }
 import ./procfs
@@ -75,9 +76,9 @@ fn run(options: Options) -> findings.Outcome {
   _ = declare(edit declared, options.lock_files, :lock_file)
 
   seen = watch.run(parse_targets(options.processes), declared, options.samples, options.interval)
-  found = if chosen.is_empty() { findings.find(seen) } else { findings.find_chosen(seen, chosen) }
-  io.write_stdout(report.render(seen, found))
-  findings.outcome(seen, found)
+  concluded = conclude(seen, chosen)
+  io.write_stdout(report.render(seen, concluded.findings))
+  concluded.outcome
 }
 
 fn main() -> u8 {

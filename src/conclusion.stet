@@ -1,0 +1,170 @@
+// Goes from the samples to the exit code, and says what that code promises about the samples.
+import ./conventions { Protected }
+import ./findings { Finding, Outcome, examine_shared, find, find_chosen, outcome, was_shared }
+import ./locks { FileId, Lock }
+import ./samples { History }
+import ./survey { Sharer, Subject, Survey }
+import ./verdicts { are_fellow_readers, are_incompatible, has_conflict }
+
+pub data Conclusion { findings: List<Finding>, outcome: Outcome }
+
+// The lock is on the file, or was held while the file was open.
+spec fn saw_for(history: History, lock: Lock, file: FileId) -> Bool {
+  history.saw_lock(lock) and (lock.file == file or history.saw_lock_while_open(lock, file))
+}
+
+spec fn saw_conflict(a: History, b: History, file: FileId) -> Bool {
+  any x: Lock {
+    any y: Lock {
+      saw_for(a, x, file) and saw_for(b, y, file) and x.conflicts_with(y)
+    }
+  }
+}
+
+// Both took it as a lock file for one that they only read.
+spec fn only_read_under(seen: Survey, a: Subject, b: Subject, lock_file: FileId) -> Bool {
+  any use: Protected {
+    not use.writes and seen.saw_use(a.pid, use, lock_file) and seen.saw_use(b.pid, use, lock_file)
+  }
+}
+
+// The writer was seen locking. If the other writes or locks the file too, they keep each other out.
+spec fn is_cleared(seen: Survey, writer: Subject, other: Subject, file: FileId) -> Bool {
+  (any lock: Lock { saw_for(writer.history, lock, file) })
+    and if other.history.saw_writing(file)
+        or any lock: Lock { lock.file == file and other.history.saw_lock(lock) } {
+          saw_conflict(writer.history, other.history, file)
+            or only_read_under(seen, writer, other, file)
+        }
+}
+
+spec fn is_safe(seen: Survey, file: FileId) -> Bool {
+  opaque
+  every writer in seen.subjects {
+    every other in seen.subjects {
+      if writer.pid != other.pid
+          and writer.history.saw_writing(file)
+          and other.history.saw_open(file) {
+        is_cleared(seen, writer, other, file)
+      }
+    }
+  }
+}
+
+// Reports on the chosen files, or on all the shared ones if none is chosen.
+pub fn conclude(seen: Survey, chosen: Set<FileId>) -> Conclusion {
+  claim every finding in result.findings { finding.is_true_to(seen) }
+  claim (result.outcome.exit_code == 1) == any finding in result.findings {
+    any i, a in finding.sharers {
+      any j, b in finding.sharers { i < j and are_incompatible(a.convention, b.convention) }
+    }
+  }
+
+  // Exit 0 speaks for every file, even one that has no section in the report.
+  claim if result.outcome.exit_code == 0 {
+    every file: FileId {
+      if chosen.size == 0 or chosen.has(file) { is_safe(seen, file) }
+    }
+  }
+
+  // It also needs a process of each pid to have been seen with a reported file open.
+  claim if result.outcome.exit_code == 0 {
+    every named in seen.subjects {
+      any finding in result.findings {
+        any subject in seen.subjects {
+          subject.pid == named.pid and subject.history.saw_open(finding.file)
+        }
+      }
+    }
+  }
+
+  found = if chosen.is_empty() { find(seen) } else { find_chosen(seen, chosen) }
+  ending = outcome(seen, found)
+  spec examined = if chosen.is_empty() { examine_shared(seen) } else { found }
+  prove every own in examined { own.is_true_to(seen) }
+  prove every own in examined {
+    any finding in found { finding.has_problems_of(own) }
+  }
+
+  proof all_are_safe(seen, examined, found)
+  prove every file: FileId { was_shared(seen, file) or is_safe(seen, file) } by {
+    unshared_is_safe(seen, file)
+  }
+
+  prove every file: FileId {
+    if chosen.has(file) or (chosen.size == 0 and was_shared(seen, file)) {
+      any own in examined { own.file == file }
+    }
+  }
+
+  Conclusion { findings: found, outcome: ending }
+}
+
+proof fn unshared_is_safe(seen: Survey, file: FileId) {
+  claim was_shared(seen, file) or is_safe(seen, file)
+}
+
+proof fn all_are_safe(seen: Survey, examined: [Finding], found: [Finding]) {
+  require every own in examined { own.is_true_to(seen) }
+  require every own in examined {
+    any finding in found { finding.has_problems_of(own) }
+  }
+
+  claim if every finding in found { finding.pairs.size == 0 and finding.unobserved.size == 0 } {
+    every own in examined { is_safe(seen, own.file) }
+  }
+
+  if every finding in found { finding.pairs.size == 0 and finding.unobserved.size == 0 } {
+    prove every own in examined { is_safe(seen, own.file) } by { no_problem_is_safe(seen, own) }
+  }
+}
+
+proof fn no_problem_is_safe(seen: Survey, finding: Finding) {
+  require finding.is_true_to(seen), finding.pairs.size == 0, finding.unobserved.size == 0
+  claim is_safe(seen, finding.file)
+
+  prove every writer in seen.subjects {
+    every other in seen.subjects {
+      if writer.pid != other.pid
+          and writer.history.saw_writing(finding.file)
+          and other.history.saw_open(finding.file) {
+        is_cleared(seen, writer, other, finding.file)
+      }
+    }
+  } by {
+    pair_is_cleared(seen, finding, writer, other)
+  }
+}
+
+proof fn pair_is_cleared(seen: Survey, finding: Finding, writer: Subject, other: Subject) {
+  require finding.is_true_to(seen), finding.pairs.size == 0, finding.unobserved.size == 0
+  require any each in seen.subjects { identical(each, writer) }
+  require any each in seen.subjects { identical(each, other) }
+  require writer.pid != other.pid
+  require writer.history.saw_writing(finding.file), other.history.saw_open(finding.file)
+  claim is_cleared(seen, writer, other, finding.file)
+
+  prove every i, a in finding.sharers {
+    every j, b in finding.sharers {
+      if a.stands_for(writer, finding.file) and b.stands_for(other, finding.file) {
+        is_cleared(seen, writer, other, finding.file)
+      }
+    }
+  } by {
+    ours = a.convention
+    theirs = b.convention
+    prove i != j and ours.writes
+    prove not finding.unobserved.has(a) and not finding.unobserved.has(b)
+    prove saw_for(writer.history, ours.locks[0], finding.file)
+    prove if theirs.locks.size > 0 {
+      has_conflict(ours, theirs)
+        or has_conflict(theirs, ours)
+        or are_fellow_readers(ours, theirs)
+        or are_fellow_readers(theirs, ours)
+    }
+
+    prove if has_conflict(ours, theirs) or has_conflict(theirs, ours) {
+      saw_conflict(writer.history, other.history, finding.file)
+    }
+  }
+}
