@@ -1,10 +1,10 @@
 // Chooses the convention for a file that would have the fewest programs change.
 import ./conventions { Convention }
-import ./groups { Clashes }
-import ./locks { ByteRange, FileId, Kind, Lock, whole_file }
+import ./locks { ByteRange, FileId, Lock, whole_file }
 import ./programs { Program }
+import ./schemes { Scheme, Split, agree, was_seen_locking }
 import ./survey { Sharer }
-import ./verdicts { both_lock_records, can_exclude, share_as_readers }
+import ./verdicts { are_incompatible, has_conflict }
 
 // Each program in `to_change` should take `lock`, through a descriptor that it opens itself.
 pub data Advice {
@@ -15,38 +15,115 @@ pub data Advice {
   is_shared_enough: Bool,  // whether the readers may take `lock` shared
 }
 
-// One kind of lock on one file. Locks can only conflict within a scheme.
-data Scheme { file: FileId, kind: Kind }
+// A process's convention once the advice has been followed.
+pub spec fn Advice.followed_by(self, sharer: Sharer) -> Convention {
+  if not @to_change.has(sharer.program) { return sharer.convention }
+  may_share = @is_shared_enough and @readers.has(sharer.program)
+  Convention {
+    writes: sharer.convention.writes,
+    locks: [Lock { ..@lock, mode: if may_share { :shared } else { @lock.mode } }],
+  }
+}
 
-fn scheme_of(lock: Lock) -> Scheme { Scheme { file: lock.file, kind: lock.kind } }
+pub spec fn Advice.leaves_no_incompatible_pair(self, sharers: [Sharer]) -> Bool {
+  every first, a in sharers {
+    every second, b in sharers {
+      if first < second { not are_incompatible(@followed_by(a), @followed_by(b)) }
+    }
+  }
+}
+
+// No kind of lock on any file could be agreed on by changing fewer programs.
+pub spec fn Advice.changes_fewest(self, sharers: [Sharer]) -> Bool {
+  opaque
+  every scheme: Scheme {
+    every changed: List<Program> {
+      if scheme.needs_only(changed, sharers) { @to_change.size <= changed.size }
+    }
+  }
+}
+
+// Each program that was seen locking is either kept or changed, and no other is.
+pub spec fn Advice.places_each_program(self, sharers: [Sharer]) -> Bool {
+  every program: Program {
+    Int(@to_keep.has(program)) + Int(@to_change.has(program))
+      == Int(was_seen_locking(program, sharers))
+  }
+}
+
+// A program that writes is never told that a shared lock is enough. Nor is one that takes this lock
+// file in order to write another file.
+pub spec fn Advice.lets_no_writer_share(self, sharers: [Sharer]) -> Bool {
+  every sharer in sharers {
+    if @readers.has(sharer.program) {
+      not sharer.convention.writes
+        and if @is_shared_enough {
+          every protected in sharer.convention.protects { not protected.writes }
+        }
+    }
+  }
+}
+
+// All that's promised of the advice, apart from how few it changes.
+pub spec fn Advice.works_for(self, sharers: [Sharer]) -> Bool {
+  opaque
+  @leaves_no_incompatible_pair(sharers)
+    and @places_each_program(sharers)
+    and @lets_no_writer_share(sharers)
+}
 
 // Processes that were never seen locking are left out, as we don't know if they'd have to change.
 // Returns none if that leaves nobody.
 pub fn advise(file: FileId, sharers: [Sharer]) -> Advice? {
-  var schemes = Set<Scheme>()
-  for sharer in sharers { schemes.extend(sharer.convention.locks.map(scheme_of)) }
+  claim (result is not none) == any sharer in sharers { sharer.convention.locks.size > 0 }
+  claim if result is some(advice) { advice.works_for(sharers) and advice.changes_fewest(sharers) }
+
+  in_use = schemes_in_use(sharers)
+  options = in_use.map(scheme => adopt(scheme, sharers))
 
   // In a tie we prefer a lock on the file itself, which needs no agreement on a second name, and
   // then fcntl, which POSIX specifies.
-  options = schemes.map(scheme => adopt(scheme, sharers))
-  options.min_by(each => (each.to_change.size, each.lock.file != file, each.lock.kind is :flock))
-}
-
-// Keeps as many programs as already exclude each other by this scheme, or lock a record at a time.
-fn adopt(scheme: Scheme, sharers: [Sharer]) -> Advice {
-  // A program that writes is never told that a shared lock is enough.
-  claim every sharer in sharers {
-    if sharer.convention.writes { not result.readers.has(sharer.program) }
+  best = try options.min_by(
+    each => (each.to_change.size, each.lock.file != file, each.lock.kind is :flock)
+  )
+  prove every scheme: Scheme {
+    every changed: List<Program> {
+      if scheme.needs_only(changed, sharers) { best.to_change.size <= changed.size }
+    }
+  } by {
+    if not in_use.has(scheme) { unused_is_no_better(scheme, in_use[0], changed, sharers) }
   }
 
-  // Nor is one that takes this lock file in order to write another file.
-  claim every sharer in sharers {
-    if result.is_shared_enough and result.readers.has(sharer.program) {
-      every protected in sharer.convention.protects { not protected.writes }
+  best
+}
+
+fn schemes_in_use(sharers: [Sharer]) -> List<Scheme> {
+  claim every scheme: Scheme {
+    result.has(scheme) == any sharer in sharers {
+      any lock in sharer.convention.locks { Scheme.of_lock(lock) == scheme }
     }
   }
 
-  // Where it's said to be enough, it conflicts with a lock of each kept writer.
+  Set.of(sharers.flat_map(sharer => sharer.convention.locks.map(Scheme.of_lock))).keys()
+}
+
+// A scheme that nobody uses has every program change.
+proof fn unused_is_no_better(unused: Scheme, other: Scheme, changed: [Program], sharers: [Sharer]) {
+  require every sharer in sharers {
+    every lock in sharer.convention.locks { Scheme.of_lock(lock) != unused }
+  }
+
+  require unused.needs_only(changed, sharers)
+  claim other.needs_only(changed, sharers)
+}
+
+fn adopt(scheme: Scheme, sharers: [Sharer]) -> Advice {
+  claim result.works_for(sharers)
+  claim every changed: List<Program> {
+    if scheme.needs_only(changed, sharers) { result.to_change.size <= changed.size }
+  }
+
+  // Where shared is said to be enough, it conflicts with a lock of each kept writer.
   claim if result.is_shared_enough {
     every sharer in sharers {
       if result.to_keep.has(sharer.program)
@@ -59,14 +136,8 @@ fn adopt(scheme: Scheme, sharers: [Sharer]) -> Advice {
     }
   }
 
-  lockers = sharers.filter(sharer => not sharer.convention.locks.is_empty())
-  narrowed =
-    lockers.map(locker => Sharer { ..locker, convention: scheme.part_of(locker.convention) })
-  all = Set.of(lockers.map(locker => locker.program)).keys()
-  group = groups.largest_group(List.filled_by(all.size, at => at), find_clashes(narrowed, all))
-  to_keep = group.map(at => all[at])
-  to_change = all.filter(program => not to_keep.has(program))
-  kept = narrowed.filter(each => to_keep.has(each.program))
+  Split { to_keep, to_change } = scheme.split(sharers)
+  kept = kept_parts(scheme, sharers, to_keep)
   lock = Lock {
     file: scheme.file,
     kind: scheme.kind,
@@ -74,41 +145,84 @@ fn adopt(scheme: Scheme, sharers: [Sharer]) -> Advice {
     range: covering_range(kept),
   }
 
-  prove every locker in lockers {
-    if to_keep.has(locker.program) {
-      every held in scheme.part_of(locker.convention).locks {
-        held.overlaps(lock) and locker.convention.locks.has(held)
+  readers = to_change.filter(program => only_reads(program, sharers))
+  is_shared_enough = kept.all(is_safe_beside_shared_lock)
+    and not sharers.any(each => readers.has(each.program) and each.convention.locks_to_write())
+  advice = Advice { lock, to_change, to_keep, readers, is_shared_enough }
+
+  prove advice.lets_no_writer_share(sharers)
+
+  prove every sharer in sharers {
+    if is_kept(sharer, advice) and is_shared_enough and sharer.convention.writes {
+      any held in scheme.within(sharer).locks { held.mode is :exclusive }
+    }
+  }
+
+  proof following_works(scheme, advice, sharers)
+  advice
+}
+
+spec fn is_kept(sharer: Sharer, advice: Advice) -> Bool {
+  advice.to_keep.has(sharer.program) and sharer.convention.locks.size > 0
+}
+
+spec fn meets_new_lock(kept: Convention, advice: Advice) -> Bool {
+  any held in kept.locks {
+    held.overlaps(advice.lock)
+      and if advice.is_shared_enough and kept.writes { held.mode is :exclusive }
+  }
+}
+
+proof fn following_works(scheme: Scheme, advice: Advice, sharers: [Sharer]) {
+  require advice.lock.mode is :exclusive, scheme.needs_only(advice.to_change, sharers)
+  require advice.places_each_program(sharers), advice.lets_no_writer_share(sharers)
+  require every sharer in sharers {
+    if is_kept(sharer, advice) { meets_new_lock(sharer.convention, advice) }
+  }
+
+  claim advice.works_for(sharers)
+
+  prove every first, a in sharers {
+    every second, b in sharers {
+      if first < second {
+        not are_incompatible(advice.followed_by(a), advice.followed_by(b))
       }
     }
+  } by {
+    if is_kept(a, advice) and is_kept(b, advice) { more_locks_do_no_harm(scheme, a, b) }
   }
+}
 
-  readers = to_change.filter(program => only_reads(program, sharers))
-  is_shared_enough = kept.all(each => is_safe_beside_shared_lock(each.convention))
-    and not sharers.any(each => readers.has(each.program) and each.convention.locks_to_write())
-  prove every locker in lockers {
-    if is_shared_enough and to_keep.has(locker.program) and locker.convention.writes {
-      any held in scheme.part_of(locker.convention).locks { held.mode is :exclusive }
+proof fn more_locks_do_no_harm(scheme: Scheme, a: Sharer, b: Sharer) {
+  require agree(scheme.within(a), scheme.within(b))
+  claim not are_incompatible(a.convention, b.convention)
+
+  prove every lock in scheme.within(a).locks { a.convention.locks.has(lock) }
+  prove every lock in scheme.within(b).locks { b.convention.locks.has(lock) }
+}
+
+// What each kept process that was seen locking does by this scheme.
+fn kept_parts(scheme: Scheme, sharers: [Sharer], to_keep: [Program]) -> List<Convention> {
+  claim every sharer in sharers {
+    if to_keep.has(sharer.program) and sharer.convention.locks.size > 0 {
+      result.has(scheme.within(sharer))
     }
   }
 
-  prove every locker in lockers {
-    if is_shared_enough and to_keep.has(locker.program) and locker.convention.writes {
-      any held in locker.convention.locks { held.mode is :exclusive and held.overlaps(lock) }
-    }
-  }
-
-  Advice { lock, to_change, to_keep, readers, is_shared_enough }
+  sharers
+    .filter(sharer => to_keep.has(sharer.program) and not sharer.convention.locks.is_empty())
+    .map(sharer => scheme.part_of(sharer))
 }
 
 // The new lock has to cover every byte that the kept programs may lock.
-fn covering_range(kept: [Sharer]) -> ByteRange {
-  claim every sharer in kept {
-    every lock in sharer.convention.locks {
+fn covering_range(kept: [Convention]) -> ByteRange {
+  claim every convention in kept {
+    every lock in convention.locks {
       result.first <= lock.range.first and lock.range.last <= result.last
     }
   }
 
-  kept_locks = kept.flat_map(each => each.convention.locks)
+  kept_locks = kept.flat_map(each => each.locks)
   ranges = Set.of(kept_locks.map(lock => lock.range)).keys()
   if ranges is [only] { only } else { whole_file }
 }
@@ -120,32 +234,4 @@ fn only_reads(program: Program, sharers: [Sharer]) -> Bool {
 
 fn is_safe_beside_shared_lock(kept: Convention) -> Bool {
   not kept.locks_to_write() or kept.locks.any(lock => lock.mode is :exclusive)
-}
-
-fn Scheme.part_of(self, convention: Convention) -> Convention {
-  Convention { ..convention, locks: convention.locks.filter(lock => scheme_of(lock) == self) }
-}
-
-// Programs are numbered by their positions in `all`.
-fn find_clashes(sharers: [Sharer], all: [Program]) -> Clashes {
-  numbers = sharers.map(sharer => all.find(sharer.program) else panic("every program is listed"))
-
-  var clashes = Clashes {}
-  for first in 0..sharers.size {
-    a = sharers[first].convention
-    if a.locks.is_empty() { clashes.pairs.add((numbers[first], numbers[first])) }
-    for second in first + 1..sharers.size {
-      b = sharers[second].convention
-      if not can_both_stay(a, b) { clashes.pairs.add((numbers[first], numbers[second])) }
-    }
-  }
-
-  clashes
-}
-
-fn can_both_stay(a: Convention, b: Convention) -> Bool {
-  not (a.writes or b.writes)
-    or can_exclude(a, b)
-    or both_lock_records(a, b)
-    or share_as_readers(a, b)
 }

@@ -1,5 +1,5 @@
 import ./fixtures { byte_count, fcntl, flock, lock_a, random_office, reader, register, writer }
-import ./locks { end_of_file }
+import ./locks { Kind, end_of_file }
 
 fn advice_for(processes: [(Text, Convention)]) -> Advice {
   var sharers = List<Sharer>()

@@ -13,7 +13,7 @@ pub type Finding {
   pub readonly sharers: List<Sharer>,
   pub readonly pairs: List<Pair>,
   pub readonly unobserved: List<Sharer>,
-  pub readonly advice: Advice?,  // There's advice only if some pair is incompatible.
+  pub readonly advice: Advice?,
 }
   claim are_suspects(@pairs, @sharers)
 
@@ -21,6 +21,12 @@ pub type Finding {
   claim every sharer: Sharer {
     @unobserved.has(sharer)
       == (@sharers.has(sharer) and sharer.convention.writes and sharer.convention.locks.size == 0)
+  }
+
+  // Its advice, which is what's printed, works and changes the fewest programs.
+  claim (@advice is not none) == any pair in @pairs { pair.verdict is :incompatible(_) }
+  claim if @advice is some(advice) {
+    advice.works_for(@sharers) and advice.changes_fewest(@sharers)
   }
 
 // Each pair is called incompatible just if it is, and none that should be listed is left out.

@@ -1,0 +1,233 @@
+// Works out which programs can stay as they are, if everyone is to use one kind of lock on one
+// file.
+import ./conventions { Convention }
+import ./groups { Clashes, members_among }
+import ./locks { FileId, Kind, Lock }
+import ./programs { Program }
+import ./survey { Sharer }
+import ./verdicts {
+  are_fellow_readers, both_lock_records, can_exclude, has_conflict, may_meet, share_as_readers,
+}
+
+// One kind of lock on one file. Locks can only conflict within a scheme.
+pub data Scheme { file: FileId, kind: Kind }
+
+pub fn Scheme.of_lock(lock: Lock) -> Scheme { Scheme { file: lock.file, kind: lock.kind } }
+
+pub spec fn Scheme.within(self, sharer: Sharer) -> Convention {
+  Convention {
+    ..sharer.convention,
+    locks: sharer.convention.locks.filter(lock => lock.file == @file and lock.kind == @kind),
+  }
+}
+
+pub fn Scheme.part_of(self, sharer: Sharer) -> Convention {
+  claim result == @within(sharer)
+
+  Convention {
+    ..sharer.convention,
+    locks: sharer.convention.locks.filter(lock => Scheme.of_lock(lock) == self),
+  }
+}
+
+pub spec fn agree(a: Convention, b: Convention) -> Bool {
+  opaque
+  not (a.writes or b.writes) or has_conflict(a, b) or may_meet(a, b) or are_fellow_readers(a, b)
+}
+
+// Whether one of these two has to change. A process that has no lock of this scheme clashes with
+// itself, unless it was never seen locking at all.
+pub spec fn Scheme.has_clash(self, sharers: [Sharer], first: Int, second: Int) -> Bool {
+  0 <= first <= second < sharers.size
+    and sharers[first].convention.locks.size > 0
+    and sharers[second].convention.locks.size > 0
+    and if first == second {
+      @within(sharers[first]).locks.size == 0
+    } else {
+      not agree(@within(sharers[first]), @within(sharers[second]))
+    }
+}
+
+// Whether all the other programs already follow this scheme, and get along by it.
+pub spec fn Scheme.needs_only(self, changed: [Program], sharers: [Sharer]) -> Bool {
+  every first, a in sharers {
+    every second, b in sharers {
+      if @has_clash(sharers, first, second) { changed.has(a.program) or changed.has(b.program) }
+    }
+  }
+}
+
+pub spec fn was_seen_locking(program: Program, sharers: [Sharer]) -> Bool {
+  any sharer in sharers {
+    sharer.program == program and sharer.convention.locks.size > 0
+  }
+}
+
+pub data Split { to_keep: List<Program>, to_change: List<Program> }
+
+// Keeps as many programs as already exclude each other by this scheme, or lock a record at a time.
+pub fn Scheme.split(self, sharers: [Sharer]) -> Split {
+  claim every program: Program {
+    Int(result.to_keep.has(program)) + Int(result.to_change.has(program))
+      == Int(was_seen_locking(program, sharers))
+  }
+
+  claim @needs_only(result.to_change, sharers)
+  claim every changed: List<Program> {
+    if @needs_only(changed, sharers) { result.to_change.size <= changed.size }
+  }
+
+  all = locking_programs(sharers)
+  clashes = @find_clashes(sharers, all)
+  numbers = List.filled_by(all.size, at => at)
+  group = groups.largest_group(numbers, clashes)
+  to_keep = group.map(at => all[at])
+  to_change = all.filter(program => not to_keep.has(program))
+
+  prove every at, program in all { to_keep.has(program) == group.has(at) }
+
+  prove every first, a in sharers {
+    every second, b in sharers {
+      if @has_clash(sharers, first, second) { to_change.has(a.program) or to_change.has(b.program) }
+    }
+  } by {
+    if all.find(a.program) is some(i) and all.find(b.program) is some(j) {
+      prove not clashes.allows(i, j)
+    }
+  }
+
+  prove to_change.size <= all.size - group.size by { rest_is_small(all, to_keep) }
+  prove every changed: List<Program> {
+    if @needs_only(changed, sharers) { all.size - changed.size <= group.size }
+  } by {
+    spec rest = range_list(0, all.size).filter(at => not changed.has(all[at]))
+    prove every at in rest { 0 <= at < all.size and not changed.has(all[at]) }
+    prove clashes.allows_all(rest)
+    rest_is_large(all, changed)
+  }
+
+  Split { to_keep, to_change }
+}
+
+proof fn rest_is_small(all: [Program], kept: [Program]) {
+  require kept.all_distinct(each => each), every program in kept { all.has(program) }
+  claim all.filter(program => not kept.has(program)).size <= all.size - kept.size
+
+  pigeonhole(kept, each => each, all.filter(program => kept.has(program)))
+}
+
+proof fn rest_is_large(all: [Program], changed: [Program]) {
+  spec numbers = range_list(0, all.size)
+
+  require all.all_distinct(each => each)
+
+  claim all.size - changed.size
+    <= members_among(numbers, numbers.filter(at => not changed.has(all[at])))
+
+  pigeonhole(numbers.filter(at => changed.has(all[at])), at => all[at], changed)
+  count_same(
+    numbers,
+    at => numbers.filter(each => not changed.has(all[each])).has(at),
+    at => not changed.has(all[at]),
+  )
+}
+
+fn locking_programs(sharers: [Sharer]) -> List<Program> {
+  claim result.all_distinct(each => each)
+  claim every program: Program { result.has(program) == was_seen_locking(program, sharers) }
+
+  var programs = Set<Program>()
+  for at, sharer in sharers {
+    invariant every program: Program {
+      programs.has(program) == was_seen_locking(program, sharers[..at])
+    }
+
+    if not sharer.convention.locks.is_empty() { programs.add(sharer.program) }
+  }
+
+  programs.keys()
+}
+
+spec fn Scheme.explains(self, pair: (Int, Int), sharers: [Sharer], all: [Program]) -> Bool {
+  any first, a in sharers {
+    any second, b in sharers {
+      @has_clash(sharers, first, second)
+        and all.find(a.program) == pair.0
+        and all.find(b.program) == pair.1
+    }
+  }
+}
+
+spec fn Scheme.is_listed(
+  self,
+  first: Int,
+  second: Int,
+  clashes: Clashes,
+  sharers: [Sharer],
+  all: [Program],
+) -> Bool {
+  if @has_clash(sharers, first, second) {
+    all.find(sharers[first].program) is some(a)
+      and all.find(sharers[second].program) is some(b)
+      and clashes.pairs.has((a, b))
+  }
+}
+
+// Programs are numbered by their positions in `all`.
+fn Scheme.find_clashes(self, sharers: [Sharer], all: [Program]) -> Clashes {
+  proved require every sharer in sharers {
+    if sharer.convention.locks.size > 0 { all.has(sharer.program) }
+  }
+
+  claim every pair in result.pairs { @explains(pair, sharers, all) }
+  claim every first in 0..sharers.size {
+    every second in 0..sharers.size { @is_listed(first, second, result, sharers, all) }
+  }
+
+  parts = sharers.map(sharer => @part_of(sharer))
+  numbers = sharers.map(sharer => if sharer.convention.locks.is_empty() {
+    none
+  } else {
+    all.find(sharer.program)
+  })
+
+  prove every at, sharer in sharers { parts[at] == @within(sharer) }
+  prove every at, sharer in sharers {
+    numbers[at] == if sharer.convention.locks.size == 0 { none } else { all.find(sharer.program) }
+  }
+
+  var clashes = Clashes {}
+  for first in 0..sharers.size {
+    invariant every i in 0..first {
+      every j in 0..sharers.size { @is_listed(i, j, clashes, sharers, all) }
+    }
+
+    a = numbers[first] else continue
+    if parts[first].locks.is_empty() { clashes.pairs.add((a, a)) }
+    for second in first + 1..sharers.size {
+      invariant every pair in clashes.pairs { @explains(pair, sharers, all) }
+      invariant every i in 0..first {
+        every j in 0..sharers.size { @is_listed(i, j, clashes, sharers, all) }
+      }
+
+      invariant every j in 0..second { @is_listed(first, j, clashes, sharers, all) }
+
+      b = numbers[second] else continue
+      if not can_both_stay(parts[first], parts[second]) {
+        prove @has_clash(sharers, first, second)
+        clashes.pairs.add((a, b))
+      }
+    }
+  }
+
+  clashes
+}
+
+fn can_both_stay(a: Convention, b: Convention) -> Bool {
+  claim result == agree(a, b)
+
+  not (a.writes or b.writes)
+    or can_exclude(a, b)
+    or both_lock_records(a, b)
+    or share_as_readers(a, b)
+}
