@@ -155,6 +155,15 @@ fn file_id(metadata: Metadata) -> FileId {
 // The process keeps running, and may reuse the number between any two of our calls. To keep one
 // file's locks from being credited to another, all the readings have to name the same file.
 fn read_descriptor(thread: Pid, number: Str) -> Descriptor? {
+  // It's known by the device and inode that the kernel gave, and so is each of its locks.
+  claim if succeeds and result is some(descriptor) {
+    (any file_details.metadata(_, _) returned answer {
+      answer is some(seen)
+        and seen.device == descriptor.file.device
+        and seen.inode == descriptor.file.inode
+    }) and every lock in descriptor.locks { lock.file == descriptor.file }
+  }
+
   link = magic_link("/proc/{thread}/fd/{number}")
   for _ in 0..max_inode_mismatches {
     before = try file_details.metadata(link, follow: true)

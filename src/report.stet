@@ -12,17 +12,24 @@ import ./verdicts { Cause, Doubt }
 const max_ranges_shown = 5
 
 pub fn render(seen: Survey, found: [Finding]) -> Text {
+  // Other users choose the names of files and programs, which could forge a line of the report.
+  report_lines(seen, found).map(line => printf.replace_control_chars(line) + "\n").join("")
+}
+
+fn report_lines(seen: Survey, found: [Finding]) -> List<Text> {
+  claim every finding in found {
+    every line in finding_lines(finding, seen.catalog) { result.has(line) }
+  }
+
   var lines = List<Text>()
   for finding in found {
     lines += finding_lines(finding, seen.catalog)
     lines.push("")
   }
 
-  for subject in seen.subjects { lines += subject_notes(subject, found) }
+  lines += seen.subjects.flat_map(subject => subject_notes(subject, found))
   lines.push(summary(seen, found))
-
-  // Other users choose the names of files and programs, which could forge a line of the report.
-  lines.map(line => printf.replace_control_chars(line) + "\n").join("")
+  lines
 }
 
 fn label(program: Program, pid: Pid) -> Text { "{program.name}[{pid}]" }
@@ -35,21 +42,45 @@ fn file_label(file: FileId, files: Catalog) -> Text {
 fn sample_count(count: Int) -> Text { count.with_noun("sample", "samples") }
 
 fn finding_lines(finding: Finding, files: Catalog) -> List<Text> {
+  claim every pair in finding.pairs { result.has(pair_line(pair, finding.sharers)) }
+  claim every sharer in finding.unobserved { result.has(unobserved_line(sharer)) }
+  claim if finding.advice is some(advice) {
+    every line in advice_lines(advice, finding, files) { result.has(line) }
+  }
+
   file = finding.file
   var lines: List<Text> = [file_label(file, files)]
   if finding.sharers.is_empty() { lines.push("  No process was seen to have it open.") }
   for sharer in finding.sharers { lines += sharer_lines(sharer, file, files) }
-  for pair in finding.pairs { lines.push(pair_line(pair, finding.sharers)) }
-  for sharer in finding.unobserved {
-    taken = sample_count(sharer.samples_taken)
-    lines.push("  UNOBSERVED {label(sharer.program, sharer.pid)}: never seen locking in {taken}")
-  }
-
+  lines += finding.pairs.map(pair => pair_line(pair, finding.sharers))
+  lines += finding.unobserved.map(unobserved_line)
   if finding.advice is some(advice) { lines += advice_lines(advice, finding, files) }
   lines
 }
 
+fn unobserved_line(sharer: Sharer) -> Text {
+  spec noun = if sharer.samples_taken == 1 { " sample" } else { " samples" }
+  claim if sharer.samples_taken >= 0 {
+    result.bytes
+      == "  UNOBSERVED {sharer.program.name}[{sharer.pid}]: never seen locking in ".bytes
+        + decimal_with_commas(sharer.samples_taken)
+        + noun.bytes
+  }
+
+  taken = sample_count(sharer.samples_taken)
+  "  UNOBSERVED {label(sharer.program, sharer.pid)}: never seen locking in {taken}"
+}
+
 fn advice_lines(advice: Advice, finding: Finding, files: Catalog) -> List<Text> {
+  claim result.has("  ADVICE {describe_locks([advice.lock], finding.file, files)}")
+  claim result.has("    change {program_list(advice.to_change, finding.sharers)}")
+  claim every line in result {
+    if line.starts_with("    shared") {
+      advice.is_shared_enough
+        and line == "    shared is enough for {program_list(advice.readers, finding.sharers)}"
+    }
+  }
+
   var lines: List<Text> = ["  ADVICE {describe_locks([advice.lock], finding.file, files)}"]
   lines.push("    change {program_list(advice.to_change, finding.sharers)}")
   if not advice.readers.is_empty() {

@@ -198,10 +198,6 @@ fn Scheme.find_clashes(self, sharers: [Sharer], all: [Program]) -> Clashes {
 
   var clashes = Clashes {}
   for first in 0..sharers.size {
-    invariant every i in 0..first {
-      every j in 0..sharers.size { @is_listed(i, j, clashes, sharers, all) }
-    }
-
     a = numbers[first] else continue
     if parts[first].locks.is_empty() { clashes.pairs.add((a, a)) }
     for second in first + 1..sharers.size {
@@ -213,10 +209,7 @@ fn Scheme.find_clashes(self, sharers: [Sharer], all: [Program]) -> Clashes {
       invariant every j in 0..second { @is_listed(first, j, clashes, sharers, all) }
 
       b = numbers[second] else continue
-      if not can_both_stay(parts[first], parts[second]) {
-        prove @has_clash(sharers, first, second)
-        clashes.pairs.add((a, b))
-      }
+      if not can_both_stay(parts[first], parts[second]) { clashes.pairs.add((a, b)) }
     }
   }
 

@@ -28,6 +28,7 @@ pub fn Survey.record(edit self, subject: Size, sample: Sample) {
   claim @subjects[subject].history.is_after((old @subjects)[subject].history, sample)
   claim every at, before in old @subjects {
     @subjects[at].pid == before.pid
+      and @subjects[at].has_exited == before.has_exited
       and (at == subject or identical(@subjects[at].history, before.history))
   }
 

@@ -50,8 +50,23 @@ pub fn run(
 }
 
 fn sample_each(processes: [Process], edit seen: Survey) {
+  // A round adds one to the count of each process that's still running, and none to the others'.
+  claim seen.subjects.size == (old seen).subjects.size
+  claim if succeeds and processes.size == seen.subjects.size {
+    every at, subject in seen.subjects {
+      subject.history.samples_taken
+        == (old seen).subjects[at].history.samples_taken + Int(not subject.has_exited)
+    }
+  }
+
   waiting = procfs.read_waiting()
   for index, process in processes {
+    invariant every at, subject in seen.subjects {
+      subject.history.samples_taken
+        == (old seen).subjects[at].history.samples_taken
+          + Int(at < index and not subject.has_exited)
+    }
+
     if seen.subjects[index].has_exited { continue }
     match process.sample(waiting) {
       some(sample) => seen.record(index, sample)
