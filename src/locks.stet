@@ -47,6 +47,13 @@ pub fn Lock.conflicts_with(self, other: Lock) -> Bool {
 
 // Whether the two locks would conflict if one of them were exclusive.
 pub fn Lock.overlaps(self, other: Lock) -> Bool {
+  claim result
+    == (@file.device == other.file.device
+      and @file.inode == other.file.inode
+      and @kind == other.kind
+      and @range.first <= other.range.last
+      and other.range.first <= @range.last)
+
   @file == other.file and @kind == other.kind and @range.overlaps(other.range)
 }
 
