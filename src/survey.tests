@@ -1,3 +1,4 @@
+import random
 import ./findings
 import ./fixtures { flock, opened, register }
 import ./samples { Descriptor }
@@ -41,4 +42,82 @@ test "an inherited flock is noticed, though it's never held for two samples runn
 
 test "a parent that left its flock to a child, and then takes its own, isn't incompatible" {
   expect problems_after([(none, 1), (none, 1), (1, none), (1, none)]) == []
+}
+
+// One time that the flock was taken. The first, number 0, was before the watch.
+data Taking { number: Int, descriptor: Int, taker: Pid }
+
+// What the kernel shows of three processes, some of which inherited the same descriptor.
+data Family {
+  descriptors: List<Int>,
+  looks: List<List<Taking?>>,  // each process's samples
+}
+
+// The lock may change hands between any two samples. A process takes it by itself, or through a
+// helper such as flock(1). At the start it may have been left by a parent that closed its own copy.
+fn random_family(edit rng: random.Rng) -> Family {
+  descriptors = List.filled_by(3, _ => rng.below(3))
+  var family = Family { descriptors, looks: [[], [], []] }, held: Taking? = none, number = 0
+  if rng.below(2) == 0 {
+    held = Taking { number, descriptor: descriptors[rng.below(3)], taker: 1 + rng.below(3) }
+  }
+
+  calm = 1 + rng.below(6)
+  for _ in 0..=rng.below(8) {
+    for at, descriptor in descriptors {
+      if rng.below(calm) == 0 {
+        number += 1
+        who = rng.below(3)
+        taker = if rng.below(3) == 0 { 100 + number } else { who + 1 }
+        held = Taking { number, descriptor: descriptors[who], taker }
+        if rng.below(2) == 0 { held = none }
+      }
+
+      family.looks[at].push(if held?.descriptor == descriptor { held } else { none })
+    }
+  }
+
+  family
+}
+
+// Whether the holder's descriptor was seen to gain a lock that the other process took.
+fn Family.gained_from(self, holder: Int, other: Int) -> Bool {
+  takers = @looks[holder].map(look => look?.taker)
+  takers.find_last_where(taker => taker == other + 1) is some(last)
+    and takers[..last].any(taker => taker != other + 1)
+}
+
+// Whether both were seen with one taking, and one of them both before and after the other.
+fn Family.held_together(self, a: Int, b: Int) -> Bool {
+  both = @looks[a] + @looks[b]
+  both.any(look => look is not none and both.count(each => each == look) >= 3)
+}
+
+test "a pair is said to share a descriptor when the samples show that, and only if it's true" {
+  var shown_count = 0
+  for seed in 0..3000 {
+    var rng = random.new(seed), seen = watching(3)
+    family = random_family(edit rng)
+    for round in 0..family.looks[0].size {
+      for at, looks in family.looks { seen.look(at + 1, looks[round]?.taker) }
+    }
+
+    pairs = findings.find(seen)[0].pairs
+    for (a, b) in [(0, 1), (0, 2), (1, 2)] {
+      if not [a, b].all(at => family.looks[at].any(look => look is not none)) { continue }
+      is_flagged =
+        pairs.has(findings.Pair { first: a, second: b, verdict: :incompatible(:joint_flock) })
+      if family.descriptors[a] == family.descriptors[b] {
+        if family.gained_from(a, b) or family.gained_from(b, a) or family.held_together(a, b) {
+          shown_count += 1
+          expect is_flagged
+        }
+      } else if is_flagged {
+        // One round can't tell a lock that's handed back just then from one that both hold.
+        expect family.looks[a][0] is some(first) and family.looks[b][0]?.taker == first.taker
+      }
+    }
+  }
+
+  expect shown_count >= 500
 }
