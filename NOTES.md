@@ -38,7 +38,7 @@ Findings
 - Two readers are never incompatible. A reader that was never seen locking is listed, but isn't a problem.
 - A pair is uncertain if only a lock file keeps them apart, and one of them also uses a lock file that doesn't.
 - The three-range rule in README.md counts each process's ranges by themselves. A range that was seen both shared and exclusive counts once.
-- Processes that flock one inherited descriptor don't exclude each other by it. /proc doesn't show the same mistake with OFD locks.
+- Processes that flock one inherited descriptor don't exclude each other by it. That's noticed when both are seen holding the same lock, or one's descriptor gains a lock that the other took. A parent that has closed its copy doesn't count.
 - A file is shown by the name that was seen most often, or as "(deleted)" if it had none. At most five ranges are shown on a line, though all are judged.
 
 Advice

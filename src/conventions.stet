@@ -1,6 +1,6 @@
 // Infers from a process's samples how it locks each of its files.
 import ./catalog { Role }
-import ./locks { FileId, FlockId, Lock }
+import ./locks { FileId, JointFlock, Lock }
 import ./samples { History, OpenFile, Sightings, lists, lists_as_written }
 
 // A shared file that a process has open under a lock file.
@@ -10,7 +10,7 @@ pub data Protected { file: FileId, writes: Bool }
 pub data Convention {
   writes: Bool = false,
   locks: List<Lock> = [],  // all that it was seen to take, on the file or on lock files for it
-  joint_flocks: List<FlockId> = [],  // those that another process held along with it
+  joint_flocks: List<JointFlock> = [],
   protects: List<Protected> = [],  // the files for which it takes this one as a lock file
   open_samples: Int = 0,
   locked_samples: Int = 0,

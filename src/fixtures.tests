@@ -1,7 +1,7 @@
 // Files and locks that several modules' tests use.
 import random
 import ./conventions { Convention }
-import ./locks { ByteRange, FileId, FlockId, Lock, Mode, Offset, whole_file }
+import ./locks { ByteRange, FileId, FlockId, JointFlock, Lock, Mode, Offset, whole_file }
 import ./programs { Program }
 import ./samples { Descriptor, History, Sample }
 import ./survey { Subject, Survey }
@@ -64,7 +64,7 @@ pub fn random_office(seed: Int, has_records: Bool) -> List<(Text, Convention)> {
   for _ in 0..2 + rng.below(5) {
     var convention = Convention { writes: rng.below(4) > 0 }
     if rng.below(4) == 0 {
-      convention.joint_flocks = [FlockId { file: register, taken_by: 1 }]
+      convention.joint_flocks = [JointFlock { id: FlockId { file: register, taken_by: 1 } }]
     }
 
     for _ in 0..=rng.below(3) {

@@ -1,7 +1,7 @@
 // Everything that a watch has seen.
 import ./catalog { Catalog }
 import ./conventions { Convention, Protected }
-import ./locks { FileId, FlockId, Lock, Pid }
+import ./locks { FileId, FlockId, JointFlock, Lock, Pid }
 import ./programs { Program }
 import ./samples { History, Sample }
 
@@ -12,7 +12,8 @@ pub data Subject {
   history: History = History(),
   has_exited: Bool = false,
   latest_flocks: Set<FlockId> = Set(),
-  joint_flocks: Set<FlockId> = Set(),  // those that another subject held along with it
+  standing_flocks: Set<FlockId> = Set(),  // those that all of its samples showed
+  joint_flocks: Set<JointFlock> = Set(),
 }
 
 pub data Survey { subjects: List<Subject>, catalog: Catalog = Catalog() }
@@ -35,16 +36,42 @@ pub fn Survey.record(edit self, subject: Size, sample: Sample) {
   @subjects[subject].history.record(sample)
   @catalog.record(sample)
 
-  // Only the latest samples are compared, since in time another process gets the taker's pid.
   flocks = Set.of(sample.descriptors.filter_map(descriptor => descriptor.flock))
+  @subjects[subject].see_flocks(flocks)
   for other in 0..@subjects.size {
     if other == subject or @subjects[other].has_exited { continue }
-    joint = flocks.intersection(@subjects[other].latest_flocks)
-    @subjects[subject].joint_flocks.add_all(joint)
-    @subjects[other].joint_flocks.add_all(joint)
+    for flock in flocks {
+      joint = @subjects[subject].joint_with(@subjects[other], flock) else continue
+      @subjects[subject].joint_flocks.add(joint)
+      @subjects[other].joint_flocks.add(joint)
+    }
+  }
+}
+
+fn Subject.see_flocks(edit self, flocks: Set<FlockId>) {
+  is_first = @history.samples_taken == 1
+  @standing_flocks = if is_first { flocks } else { @standing_flocks.intersection(flocks) }
+  @latest_flocks = flocks
+}
+
+// We were just seen to hold `id`. Returns none unless that shows that the other process has the
+// same descriptor. Only its latest sample is compared, since in time a helper's pid is used again.
+fn Subject.joint_with(self, other: Subject, id: FlockId) -> JointFlock? {
+  // A lock from before the watch may have been left by a parent, which has since closed its copy
+  // and can take a lock of its own. So such a lock only counts if it outlasts the other's sample.
+  is_ours_old = @standing_flocks.has(id)
+  is_theirs_old = other.standing_flocks.has(id)
+  is_joint = if is_ours_old {
+    other.latest_flocks.has(id)
+  } else {
+    id.taken_by == other.pid or (other.latest_flocks.has(id) and not is_theirs_old)
   }
 
-  @subjects[subject].latest_flocks = flocks
+  if is_joint {
+    JointFlock { id, predates_watch: is_ours_old and is_theirs_old }
+  } else {
+    none
+  }
 }
 
 pub fn is_shared(sharers: [Sharer]) -> Bool {

@@ -19,7 +19,8 @@ pub type Verdict =
 
 // Whether `lock` is an flock that both processes take through one inherited descriptor.
 fn is_joint(lock: Lock, a: Convention, b: Convention) -> Bool {
-  lock.kind is :flock and a.joint_flocks.any(id => id.file == lock.file and b.joint_flocks.has(id))
+  lock.kind is :flock
+    and a.joint_flocks.any(joint => joint.id.file == lock.file and b.joint_flocks.has(joint))
 }
 
 // Whether any of one process's locks keeps out any of the other's.
