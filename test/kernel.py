@@ -150,6 +150,19 @@ class Office(unittest.TestCase):
         os.remove("a.lock")
         self.expect([intake, self.clerk("archive", code)], 1, "they lock different files")
 
+    def test_nobody_is_told_to_take_a_deleted_lock_file(self):
+        code = "opened('register'), lock(opened('a.lock'), 'flock')"
+        intake = self.clerk("intake", code)
+        os.remove("a.lock")
+        advice = f"ADVICE exclusive flock on lock file {os.path.realpath('a.lock')} "
+        change = f"change 1 program: intake[{intake.pid}]"
+        self.expect([intake, self.clerk("archive", code)], 1, advice, change)
+
+    def test_nobody_is_told_to_take_an_exclusive_fcntl_lock_on_a_folder(self):
+        code = "opened('register'), lock(os.open('.', os.O_RDONLY), 'posix', False)"
+        clerks = [self.clerk(name, code) for name in ("intake", "archive")]
+        self.expect(clerks, 1, "ADVICE exclusive fcntl on the file", "change 2 programs")
+
     def test_a_blocked_request_shows_the_convention(self):
         for kind in ("flock", "posix"):
             code = f"lock(opened('register'), '{kind}', wait=True)"
