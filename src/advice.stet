@@ -1,4 +1,5 @@
 // Chooses the convention for a file that would have the fewest programs change.
+import ./catalog { Catalog }
 import ./conventions { Convention }
 import ./locks { ByteRange, FileId, Lock, whole_file }
 import ./programs { Program }
@@ -31,6 +32,10 @@ pub spec fn Advice.leaves_no_incompatible_pair(self, sharers: [Sharer]) -> Bool 
       if first < second { not are_incompatible(@followed_by(a), @followed_by(b)) }
     }
   }
+}
+
+pub spec fn Advice.can_be_followed(self, file: FileId, catalog: Catalog) -> Bool {
+  Scheme.of_lock(@lock).is_available(file, catalog)
 }
 
 // No kind of lock on any file could be agreed on by changing fewer programs.

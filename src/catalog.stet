@@ -1,10 +1,12 @@
 // What's known about each file that any process had open.
-import ./locks { FileId }
+import ./locks { FileId, Kind }
 import ./samples { Sample }
 
 type Entry {
   name_counts: Map<Text, Int> = Map(),
   has_had_data: Bool = false,
+  is_folder: Bool = false,
+  is_deleted: Bool = false,  // It had no name when it was last seen.
   declared_role: Role? = none,
 }
 
@@ -24,6 +26,8 @@ pub fn Catalog.record(edit self, sample: Sample) {
     edit entry = @entries.get_or_insert(descriptor.file, Entry {})
     if descriptor.name is some(name) { entry.name_counts.increment(name) }
     if descriptor.has_data { entry.has_had_data = true }
+    entry.is_folder = descriptor.is_folder
+    entry.is_deleted = descriptor.name is none
   }
 }
 
@@ -35,6 +39,13 @@ fn Catalog.entry(self, file: FileId) -> read Entry {
 pub fn Catalog.name(self, file: FileId) -> Text {
   names = @entry(file).name_counts.entry_list()
   names.max_by(name => name.value)?.key else "(deleted)"
+}
+
+// Whether a program that doesn't have the file open could start to lock it exclusively. For fcntl
+// it has to be opened for writing, which a folder can't be.
+pub fn Catalog.can_start_locking(self, file: FileId, kind: Kind) -> Bool {
+  entry = @entries.get(file) else return true
+  not entry.is_deleted and not (entry.is_folder and kind is :fcntl)
 }
 
 // What a file is for. One that's empty could be either a lock file or a new register.

@@ -54,11 +54,18 @@ pub table Outcome | exit_code: u8 {
   inconclusive    | 3
 }
 
-// Whether it has just the processes that had its file open, each as it was seen.
+// Whether it has just the processes that had its file open, each as it was seen, and advice that
+// suits the files as they were seen.
 pub spec fn Finding.is_true_to(self, seen: Survey) -> Bool {
-  are_sharers(@sharers, seen.subjects, @file) and every sharer in @sharers {
-    every use in sharer.convention.protects { seen.saw_use(sharer.pid, use, @file) }
-  }
+  are_sharers(@sharers, seen.subjects, @file)
+    and @advice_suits(seen.catalog)
+    and every sharer in @sharers {
+      every use in sharer.convention.protects { seen.saw_use(sharer.pid, use, @file) }
+    }
+}
+
+pub spec fn Finding.advice_suits(self, catalog: Catalog) -> Bool {
+  if @advice is some(advice) { advice.can_be_followed(@file, catalog) }
 }
 
 pub spec fn was_shared(seen: Survey, file: FileId) -> Bool {

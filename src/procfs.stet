@@ -187,6 +187,7 @@ fn read_descriptor(thread: Pid, number: Str) -> Descriptor? {
       writes: info.access is :writes,
       locks: info.locks.map(line => Lock { ..line.lock, file }),
       flock: flock_taker.map(taken_by => FlockId { file, taken_by }),
+      is_folder: after.kind is :folder,
     }
   }
 

@@ -9,6 +9,7 @@ pub data Descriptor {
   writes: Bool,       // It's open for writing.
   locks: List<Lock>,  // These are held through it, or being waited for.
   flock: FlockId? = none,
+  is_folder: Bool = false,
 }
 
 // One look at a process.

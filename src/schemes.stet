@@ -1,5 +1,6 @@
 // Works out which programs can stay as they are, if everyone is to use one kind of lock on one
 // file.
+import ./catalog { Catalog }
 import ./conventions { Convention }
 import ./groups { Clashes, members_among }
 import ./locks { FileId, Kind, Lock }
@@ -13,6 +14,11 @@ import ./verdicts {
 pub data Scheme { file: FileId, kind: Kind }
 
 pub fn Scheme.of_lock(lock: Lock) -> Scheme { Scheme { file: lock.file, kind: lock.kind } }
+
+// Whether any program that has `file` open could take up this scheme.
+pub fn Scheme.is_available(self, file: FileId, catalog: Catalog) -> Bool {
+  @file == file or catalog.can_start_locking(@file, @kind)
+}
 
 pub spec fn Scheme.within(self, sharer: Sharer) -> Convention {
   Convention {
