@@ -10,7 +10,7 @@
 2. I'm told that two programs exclude each other only if two of their locks were seen that conflict: never when their locks are of different kinds, or on different bytes or different files.
 3. A file is the same file under any name, and two files are never confused because of a name.
 4. A writer that was never seen locking is called unobserved, with the number of samples taken. It's never called safe or incompatible.
-5. If I follow the advice, with shared locks where it says that they're enough, no incompatible pair is left, and no other convention would have had me change fewer programs.
+5. If I follow the advice, with shared locks where it says that they're enough, no incompatible pair is left, and no other convention that can be followed would have had me change fewer programs.
 6. Watching does no harm: the tool never writes to a file, takes a lock or signals a process.
 7. I never get exit 0 while a process that I named wasn't seen using a reported file.
 
@@ -47,6 +47,7 @@ Advice
 - Programs to change with no process that writes the file get one more line. It says `shared is enough` if every kept process that writes was seen with an exclusive lock of the advised kind on the advised file, or none is kept that writes. Otherwise it says `needs write access` for fcntl, and is left out for flock. An unobserved writer keeps its program off that line.
 - In a lock file's own section, shared is never enough for a program that writes a file which the lock file protects, even if it opens the lock file read-only. A kept one needs an exclusive lock, as any kept writer does.
 - A register and its lock file may both have advice. A program then does both: it keeps the lock that the register's advice calls for, and takes the lock file's advised lock beside it.
+- The advice never names a lock file that had been deleted when it was last seen, or fcntl on a folder, since no other program could take those. If no other lock is in use, it's fcntl on the file itself.
 - A tie goes to a lock on the file itself, and then to fcntl.
 - Processes that were never seen locking are neither kept nor changed.
 - Unless they're given names, processes are one program if they had the same executable at the start. For a well-known interpreter the script has to match too, or all the arguments if the first is an option.

@@ -38,12 +38,14 @@ pub spec fn Advice.can_be_followed(self, file: FileId, catalog: Catalog) -> Bool
   Scheme.of_lock(@lock).is_available(file, catalog)
 }
 
-// No kind of lock on any file could be agreed on by changing fewer programs.
-pub spec fn Advice.changes_fewest(self, sharers: [Sharer]) -> Bool {
+// No kind of lock that can be taken, on any file, could be agreed on by changing fewer programs.
+pub spec fn Advice.changes_fewest(self, file: FileId, sharers: [Sharer], catalog: Catalog) -> Bool {
   opaque
   every scheme: Scheme {
     every changed: List<Program> {
-      if scheme.needs_only(changed, sharers) { @to_change.size <= changed.size }
+      if scheme.is_available(file, catalog) and scheme.needs_only(changed, sharers) {
+        @to_change.size <= changed.size
+      }
     }
   }
 }
@@ -69,7 +71,7 @@ pub spec fn Advice.lets_no_writer_share(self, sharers: [Sharer]) -> Bool {
   }
 }
 
-// All that's promised of the advice, apart from how few it changes.
+// All that's promised of the advice, apart from which lock it chooses.
 pub spec fn Advice.works_for(self, sharers: [Sharer]) -> Bool {
   opaque
   @leaves_no_incompatible_pair(sharers)
@@ -79,12 +81,20 @@ pub spec fn Advice.works_for(self, sharers: [Sharer]) -> Bool {
 
 // Processes that were never seen locking are left out, as we don't know if they'd have to change.
 // Returns none if that leaves nobody.
-pub fn advise(file: FileId, sharers: [Sharer]) -> Advice? {
+pub fn advise(file: FileId, sharers: [Sharer], catalog: Catalog) -> Advice? {
   claim (result is not none) == any sharer in sharers { sharer.convention.locks.size > 0 }
-  claim if result is some(advice) { advice.works_for(sharers) and advice.changes_fewest(sharers) }
+  claim if result is some(advice) {
+    advice.works_for(sharers)
+      and advice.can_be_followed(file, catalog)
+      and advice.changes_fewest(file, sharers, catalog)
+  }
 
   in_use = schemes_in_use(sharers)
-  options = in_use.map(scheme => adopt(scheme, sharers))
+  if in_use.is_empty() { return none }
+
+  var candidates = in_use.filter(scheme => scheme.is_available(file, catalog))
+  if candidates.is_empty() { candidates.push(Scheme { file, kind: :fcntl }) }
+  options = candidates.map(scheme => adopt(scheme, sharers))
 
   // In a tie we prefer a lock on the file itself, which needs no agreement on a second name, and
   // then fcntl, which POSIX specifies.
@@ -93,10 +103,16 @@ pub fn advise(file: FileId, sharers: [Sharer]) -> Advice? {
   )
   prove every scheme: Scheme {
     every changed: List<Program> {
-      if scheme.needs_only(changed, sharers) { best.to_change.size <= changed.size }
+      if scheme.is_available(file, catalog) and scheme.needs_only(changed, sharers) {
+        best.to_change.size <= changed.size
+      }
     }
   } by {
-    if not in_use.has(scheme) { unused_is_no_better(scheme, in_use[0], changed, sharers) }
+    if in_use.has(scheme) {
+      prove candidates.has(scheme)
+    } else {
+      unused_is_no_better(scheme, candidates[0], changed, sharers)
+    }
   }
 
   best
@@ -123,7 +139,7 @@ proof fn unused_is_no_better(unused: Scheme, other: Scheme, changed: [Program], 
 }
 
 fn adopt(scheme: Scheme, sharers: [Sharer]) -> Advice {
-  claim result.works_for(sharers)
+  claim result.works_for(sharers) and Scheme.of_lock(result.lock) == scheme
   claim every changed: List<Program> {
     if scheme.needs_only(changed, sharers) { result.to_change.size <= changed.size }
   }

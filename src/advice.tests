@@ -7,7 +7,7 @@ fn advice_for(processes: [(Text, Convention)]) -> Advice {
     sharers.push(Sharer { pid: at + 1, program: Program { name }, samples_taken: 1, convention })
   }
 
-  advise(register, sharers) else panic("someone locks")
+  advise(register, sharers, Catalog()) else panic("someone locks")
 }
 
 fn Advice.changes(self) -> List<Text> { @to_change.map(program => program.name) }

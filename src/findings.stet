@@ -23,11 +23,9 @@ pub type Finding {
       == (@sharers.has(sharer) and sharer.convention.writes and sharer.convention.locks.size == 0)
   }
 
-  // Its advice, which is what's printed, works and changes the fewest programs.
+  // Its advice, which is what's printed, works.
   claim (@advice is not none) == any pair in @pairs { pair.verdict is :incompatible(_) }
-  claim if @advice is some(advice) {
-    advice.works_for(@sharers) and advice.changes_fewest(@sharers)
-  }
+  claim if @advice is some(advice) { advice.works_for(@sharers) }
 
 // Each pair is called incompatible just if it is, and none that should be listed is left out.
 spec fn are_suspects(pairs: [Pair], sharers: [Sharer]) -> Bool {
@@ -64,8 +62,12 @@ pub spec fn Finding.is_true_to(self, seen: Survey) -> Bool {
     }
 }
 
+// Of the locks that can be taken, it advises one that changes the fewest programs.
 pub spec fn Finding.advice_suits(self, catalog: Catalog) -> Bool {
-  if @advice is some(advice) { advice.can_be_followed(@file, catalog) }
+  opaque
+  if @advice is some(advice) {
+    advice.can_be_followed(@file, catalog) and advice.changes_fewest(@file, @sharers, catalog)
+  }
 }
 
 pub spec fn was_shared(seen: Survey, file: FileId) -> Bool {
@@ -132,7 +134,7 @@ pub fn examine_shared(seen: Survey) -> List<Finding> {
 
     prove are_sharers(sharers, seen.subjects, file)
     prove is_shared(sharers) == was_shared(seen, file)
-    if is_shared(sharers) { findings.push(examine(file, sharers)) }
+    if is_shared(sharers) { findings.push(examine(file, sharers, seen.catalog)) }
   }
 
   findings
@@ -176,11 +178,11 @@ pub fn find_chosen(seen: Survey, chosen: Set<FileId>) -> List<Finding> {
   }
 
   by_file = seen.sharers_by_file()
-  chosen.map(file => examine(file, by_file.get(file) else []))
+  chosen.map(file => examine(file, by_file.get(file) else [], seen.catalog))
 }
 
-fn examine(file: FileId, sharers: [Sharer]) -> Finding {
-  claim result.file == file and result.sharers == sharers
+fn examine(file: FileId, sharers: [Sharer], catalog: Catalog) -> Finding {
+  claim result.file == file and result.sharers == sharers and result.advice_suits(catalog)
 
   pairs = suspect_pairs(file, sharers)
   Finding {
@@ -189,7 +191,7 @@ fn examine(file: FileId, sharers: [Sharer]) -> Finding {
     pairs,
     unobserved: sharers.filter(sharer => sharer.convention.is_unobserved_writer()),
     advice: if pairs.any(pair => pair.verdict is :incompatible(_)) {
-      advise(file, sharers)
+      advise(file, sharers, catalog)
     } else {
       none
     },
