@@ -1,4 +1,4 @@
-import ./fixtures { fcntl, opened, register }
+import ./fixtures { fcntl, flock, lock_a, opened, register }
 import ./programs { Program }
 import ./samples { Descriptor, Sample }
 import ./verdicts
@@ -29,4 +29,45 @@ test "programs that append a record at a time are judged promptly" {
     after_long_watch(4, (at, round) => [opened(register, [fcntl(4 * round + at, 4 * round + at)])])
   expect conclude(seen, Set()).findings[0].pairs.map(pair => pair.verdict)
     == List.filled(6, verdicts.Verdict.uncertain(:record_locks))
+}
+
+// The ways in which a process comes to be seen with ever more locks.
+type Habit =
+  | own_records
+  | shared_records
+  | records_of_lock_file
+  | new_lock_files     // It makes the lock file afresh each time.
+  | common_lock_files  // There's one for each record.
+
+fn under_lock_file(lock: Lock) -> List<Descriptor> {
+  [opened(register), Descriptor { ..opened(lock.file, [lock]), name: "/office/a.lock" }]
+}
+
+fn Habit.descriptors(self, at: Int, round: Int) -> List<Descriptor> {
+  own = 2 * round + at
+  match self {
+    :own_records => [opened(register, [fcntl(own, own)])]
+    :shared_records => [opened(register, [fcntl(own, own, :shared)])]
+    :records_of_lock_file => under_lock_file(fcntl(own, own, file: lock_a))
+    :new_lock_files => under_lock_file(flock(FileId { device: 2, inode: own }))
+    :common_lock_files => under_lock_file(flock(FileId { device: 3, inode: round }))
+  }
+}
+
+// The third process flocks the register, so that there's advice to work out too.
+test "every two habits are judged promptly" {
+  first = each(Habit.all)
+  second = each(Habit.all)
+  if Int(first) > Int(second) { return }
+
+  seen = after_long_watch(3, (at, round) => {
+    if at == 2 { [opened(register, [flock()])] } else { [first, second][at].descriptors(at, round) }
+  })
+
+  [finding] =
+    conclude(seen, Set()).findings else panic("the lock files have no problem of their own")
+  get_along = first == second and first is :own_records | :records_of_lock_file | :common_lock_files
+    or first is :own_records and second is :shared_records
+  expect finding.incompatible_count() == if get_along { 2 } else { 3 }
+  expect finding.advice?.to_change.size == if get_along { 1 } else { 2 }
 }
