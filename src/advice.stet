@@ -3,7 +3,7 @@ import ./catalog { Catalog }
 import ./conventions { Convention }
 import ./locks { ByteRange, FileId, Lock, whole_file }
 import ./programs { Program }
-import ./schemes { Scheme, Split, agree, was_seen_locking }
+import ./schemes { Scheme, Split, Usage, agree, was_seen_locking }
 import ./survey { Sharer }
 import ./verdicts { are_incompatible, has_conflict }
 
@@ -94,7 +94,9 @@ pub fn advise(file: FileId, sharers: [Sharer], catalog: Catalog) -> Advice? {
 
   var candidates = in_use.filter(scheme => scheme.is_available(file, catalog))
   if candidates.is_empty() { candidates.push(Scheme { file, kind: :fcntl }) }
-  options = candidates.map(scheme => adopt(scheme, sharers))
+
+  usage = Usage(sharers)
+  options = candidates.map(scheme => adopt(scheme, sharers, usage.parts(scheme)))
 
   // In a tie we prefer a lock on the file itself, which needs no agreement on a second name, and
   // then fcntl, which POSIX specifies.
@@ -110,8 +112,10 @@ pub fn advise(file: FileId, sharers: [Sharer], catalog: Catalog) -> Advice? {
   } by {
     if in_use.has(scheme) {
       prove candidates.has(scheme)
+      if candidates.find(scheme) is some(at) { prove options[at].to_change.size <= changed.size }
     } else {
       unused_is_no_better(scheme, candidates[0], changed, sharers)
+      prove options[0].to_change.size <= changed.size
     }
   }
 
@@ -138,7 +142,9 @@ proof fn unused_is_no_better(unused: Scheme, other: Scheme, changed: [Program], 
   claim other.needs_only(changed, sharers)
 }
 
-fn adopt(scheme: Scheme, sharers: [Sharer]) -> Advice {
+fn adopt(scheme: Scheme, sharers: [Sharer], parts: [Convention]) -> Advice {
+  proved require scheme.has_parts(parts, sharers)
+
   claim result.works_for(sharers) and Scheme.of_lock(result.lock) == scheme
   claim every changed: List<Program> {
     if scheme.needs_only(changed, sharers) { result.to_change.size <= changed.size }
@@ -157,8 +163,8 @@ fn adopt(scheme: Scheme, sharers: [Sharer]) -> Advice {
     }
   }
 
-  Split { to_keep, to_change } = scheme.split(sharers)
-  kept = kept_parts(scheme, sharers, to_keep)
+  Split { to_keep, to_change } = scheme.split(sharers, parts)
+  kept = kept_parts(sharers, parts, to_keep)
   lock = Lock {
     file: scheme.file,
     kind: scheme.kind,
@@ -222,17 +228,22 @@ proof fn more_locks_do_no_harm(scheme: Scheme, a: Sharer, b: Sharer) {
   prove every lock in scheme.within(b).locks { b.convention.locks.has(lock) }
 }
 
-// What each kept process that was seen locking does by this scheme.
-fn kept_parts(scheme: Scheme, sharers: [Sharer], to_keep: [Program]) -> List<Convention> {
-  claim every sharer in sharers {
-    if to_keep.has(sharer.program) and sharer.convention.locks.size > 0 {
-      result.has(scheme.within(sharer))
+// The parts of the kept processes that were seen locking.
+fn kept_parts(sharers: [Sharer], parts: [Convention], to_keep: [Program]) -> List<Convention> {
+  require parts.size == sharers.size
+
+  claim every at, sharer in sharers {
+    if to_keep.has(sharer.program) and sharer.convention.locks.size > 0 { result.has(parts[at]) }
+  }
+
+  var kept = List<Convention>()
+  for at, sharer in sharers {
+    if to_keep.has(sharer.program) and not sharer.convention.locks.is_empty() {
+      kept.push(parts[at])
     }
   }
 
-  sharers
-    .filter(sharer => to_keep.has(sharer.program) and not sharer.convention.locks.is_empty())
-    .map(sharer => scheme.part_of(sharer))
+  kept
 }
 
 // The new lock has to cover every byte that the kept programs may lock.

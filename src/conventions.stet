@@ -1,6 +1,6 @@
 // Infers from a process's samples how it locks each of its files.
 import ./catalog { Role }
-import ./locks { FileId, JointFlock, Lock }
+import ./locks { FileId, JointFlock, Lock, group_by_file }
 import ./samples { History, OpenFile, Sightings, lists, lists_as_written }
 
 // A shared file that a process has open under a lock file.
@@ -120,16 +120,6 @@ fn locks_by_file(history: History) -> Map<FileId, List<Lock>> {
   for _, sightings in history.sightings { all.add_all(sightings.locks) }
   prove every lock: Lock { history.saw_lock(lock) == all.has(lock) }
   group_by_file(all.keys())
-}
-
-fn group_by_file(all: [Lock]) -> Map<FileId, List<Lock>> {
-  claim every file, held in result {
-    held.size > 0 and every lock in held { lock.file == file and all.has(lock) }
-  }
-
-  claim every lock in all { result.get(lock.file) is some(held) and held.has(lock) }
-
-  all.group_by(lock => lock.file)
 }
 
 // Whether a lock on another file, which has that role, may be what protects `file`.

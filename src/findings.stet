@@ -149,20 +149,26 @@ fn without_repeats(take findings: List<Finding>, catalog: Catalog) -> List<Findi
         and any other in result { other.has_problems_of(finding) })
   }
 
-  on_data = findings.filter(finding => catalog.role(finding.file) is not :lock_file)
+  on_data = findings
+    .filter(finding => catalog.role(finding.file) is not :lock_file)
+    .map(finding => (finding, finding.locked_files()))
   findings.retain(finding => {
-    catalog.role(finding.file) is not :lock_file or not on_data.any(other => other.covers(finding))
+    catalog.role(finding.file) is not :lock_file
+      or not on_data.any(((other, locked)) => locked.has(finding.file) and other.covers(finding))
   })
 
   findings
 }
 
-// Whether this finding involves the lock file, and already has all of that file's problems.
+fn Finding.locked_files(self) -> Set<FileId> {
+  Set.of(@sharers.flat_map(sharer => sharer.convention.locks.map(lock => lock.file)))
+}
+
+// Whether this finding already has all of the lock file's problems.
 fn Finding.covers(self, lock_file: Finding) -> Bool {
   claim if result { @has_problems_of(lock_file) }
 
-  @sharers.any(sharer => sharer.convention.locks.any(lock => lock.file == lock_file.file))
-    and @verdicts().has_all(lock_file.verdicts())
+  @verdicts().has_all(lock_file.verdicts())
     and lock_file.unobserved.all(theirs => @unobserved.any(ours => ours.pid == theirs.pid))
 }
 

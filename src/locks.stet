@@ -57,7 +57,61 @@ pub fn Lock.overlaps(self, other: Lock) -> Bool {
   @file == other.file and @kind == other.kind and @range.overlaps(other.range)
 }
 
+// Puts the bytes of every file and kind on one line, on which each lock covers one stretch.
+fn Lock.place(self, byte: Offset) -> (Int, Int, Int, Int) {
+  (@file.device, @file.inode, Int(@kind), byte)
+}
+
+fn Lock.ends_before(self, other: Lock) -> Bool {
+  @place(@range.last) < other.place(other.range.first)
+}
+
+// A long watch sees too many locks to try each pair, so this goes along both lists once, in order.
+pub fn any_overlap(ours: [Lock], theirs: [Lock]) -> Bool {
+  claim result == any x in ours {
+    any y in theirs { x.overlaps(y) }
+  }
+
+  left = ours.sorted_by(lock => lock.place(lock.range.first))
+  right = theirs.sorted_by(lock => lock.place(lock.range.first))
+  var i = 0, j = 0
+  while i < left.size and j < right.size {
+    invariant every x in left[..i] {
+      every y in right { not x.overlaps(y) }
+    }
+
+    invariant every y in right[..j] {
+      every x in left { not x.overlaps(y) }
+    }
+
+    if left[i].overlaps(right[j]) { return true }
+    if left[i].ends_before(right[j]) { i += 1 } else { j += 1 }
+  }
+
+  false
+}
+
+pub fn in_mode(held: [Lock], mode: Mode) -> List<Lock> { held.filter(lock => lock.mode == mode) }
+
+pub fn any_conflict(ours: [Lock], theirs: [Lock]) -> Bool {
+  claim result == any x in ours {
+    any y in theirs { x.conflicts_with(y) }
+  }
+
+  any_overlap(in_mode(ours, :exclusive), theirs) or any_overlap(ours, in_mode(theirs, :exclusive))
+}
+
 pub fn Lock.is_fcntl_on(self, file: FileId) -> Bool { @kind is :fcntl and @file == file }
+
+pub fn group_by_file(all: [Lock]) -> Map<FileId, List<Lock>> {
+  claim every file, held in result {
+    held.size > 0 and every lock in held { lock.file == file and all.has(lock) }
+  }
+
+  claim every lock in all { result.get(lock.file) is some(held) and held.has(lock) }
+
+  all.group_by(lock => lock.file)
+}
 
 // Tells one flock from another on the same file. An flock belongs to a descriptor, so processes
 // that inherit that descriptor all hold the same lock, whichever of them took it.

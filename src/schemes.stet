@@ -27,13 +27,40 @@ pub spec fn Scheme.within(self, sharer: Sharer) -> Convention {
   }
 }
 
-pub fn Scheme.part_of(self, sharer: Sharer) -> Convention {
-  claim result == @within(sharer)
+pub spec fn Scheme.has_parts(self, parts: [Convention], sharers: [Sharer]) -> Bool {
+  parts.size == sharers.size and every at, sharer in sharers { parts[at] == @within(sharer) }
+}
 
-  Convention {
-    ..sharer.convention,
-    locks: sharer.convention.locks.filter(lock => Scheme.of_lock(lock) == self),
+// A file's sharers, with their locks sorted into schemes. There can be as many schemes as samples,
+// if a lock file is made afresh each time.
+pub type Usage { pub readonly sharers: List<Sharer>, by_scheme: List<Map<Scheme, List<Lock>>> }
+  claim @by_scheme.size == @sharers.size
+  claim every at, sharer in @sharers {
+    every scheme: Scheme {
+      (@by_scheme[at].get(scheme) else []) == scheme.within(sharer).locks
+    }
   }
+
+pub fn Usage.new(sharers: [Sharer]) -> Usage {
+  claim identical(result.sharers, sharers)
+
+  Usage { sharers, by_scheme: sharers.map(locks_by_scheme) }
+}
+
+fn locks_by_scheme(sharer: Sharer) -> Map<Scheme, List<Lock>> {
+  claim every scheme: Scheme { (result.get(scheme) else []) == scheme.within(sharer).locks }
+
+  sharer.convention.locks.group_by(Scheme.of_lock)
+}
+
+// What each process does by this scheme.
+pub fn Usage.parts(self, scheme: Scheme) -> List<Convention> {
+  claim scheme.has_parts(result, @sharers)
+
+  List.filled_by(@sharers.size, at => Convention {
+    ..@sharers[at].convention,
+    locks: @by_scheme[at].get(scheme) else [],
+  })
 }
 
 pub spec fn agree(a: Convention, b: Convention) -> Bool {
@@ -72,7 +99,9 @@ pub spec fn was_seen_locking(program: Program, sharers: [Sharer]) -> Bool {
 pub data Split { to_keep: List<Program>, to_change: List<Program> }
 
 // Keeps as many programs as already exclude each other by this scheme, or lock a record at a time.
-pub fn Scheme.split(self, sharers: [Sharer]) -> Split {
+pub fn Scheme.split(self, sharers: [Sharer], parts: [Convention]) -> Split {
+  proved require @has_parts(parts, sharers)
+
   claim every program: Program {
     Int(result.to_keep.has(program)) + Int(result.to_change.has(program))
       == Int(was_seen_locking(program, sharers))
@@ -84,7 +113,7 @@ pub fn Scheme.split(self, sharers: [Sharer]) -> Split {
   }
 
   all = locking_programs(sharers)
-  clashes = @find_clashes(sharers, all)
+  clashes = @find_clashes(sharers, parts, all)
   numbers = List.filled_by(all.size, at => at)
   group = groups.largest_group(numbers, clashes)
   to_keep = group.map(at => all[at])
@@ -180,7 +209,8 @@ spec fn Scheme.is_listed(
 }
 
 // Programs are numbered by their positions in `all`.
-fn Scheme.find_clashes(self, sharers: [Sharer], all: [Program]) -> Clashes {
+fn Scheme.find_clashes(self, sharers: [Sharer], parts: [Convention], all: [Program]) -> Clashes {
+  proved require @has_parts(parts, sharers)
   proved require every sharer in sharers {
     if sharer.convention.locks.size > 0 { all.has(sharer.program) }
   }
@@ -190,14 +220,12 @@ fn Scheme.find_clashes(self, sharers: [Sharer], all: [Program]) -> Clashes {
     every second in 0..sharers.size { @is_listed(first, second, result, sharers, all) }
   }
 
-  parts = sharers.map(sharer => @part_of(sharer))
   numbers = sharers.map(sharer => if sharer.convention.locks.is_empty() {
     none
   } else {
     all.find(sharer.program)
   })
 
-  prove every at, sharer in sharers { parts[at] == @within(sharer) }
   prove every at, sharer in sharers {
     numbers[at] == if sharer.convention.locks.size == 0 { none } else { all.find(sharer.program) }
   }

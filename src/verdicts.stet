@@ -1,6 +1,6 @@
 // Decides whether two processes' conventions for one file keep each other out.
 import ./conventions { Convention }
-import ./locks { FileId, Lock }
+import ./locks { FileId, Kind, Lock, any_conflict, any_overlap, group_by_file, in_mode }
 
 pub type Cause = joint_flock | none_exclusive | different_ranges | different_kinds | different_files
 
@@ -18,14 +18,28 @@ pub type Verdict =
   | incompatible(Cause)
 
 // Whether `lock` is an flock that both processes take through one inherited descriptor.
-fn is_joint(lock: Lock, a: Convention, b: Convention) -> Bool {
+spec fn is_joint(lock: Lock, a: Convention, b: Convention) -> Bool {
   lock.kind is :flock
     and a.joint_flocks.any(joint => joint.id.file == lock.file and b.joint_flocks.has(joint))
 }
 
 // Whether any of one process's locks keeps out any of the other's.
 pub fn can_exclude(a: Convention, b: Convention) -> Bool {
-  a.locks.any(x => not is_joint(x, a, b) and b.locks.any(y => x.conflicts_with(y)))
+  claim result == has_conflict(a, b)
+
+  any_conflict(without_joint(a, b), b.locks)
+}
+
+// Our locks, apart from those that we share with them through an inherited descriptor.
+fn without_joint(ours: Convention, theirs: Convention) -> List<Lock> {
+  claim every lock: Lock {
+    result.has(lock) == (ours.locks.has(lock) and not is_joint(lock, ours, theirs))
+  }
+
+  their_joint = Set.of(theirs.joint_flocks)
+  files =
+    Set.of(ours.joint_flocks.filter(joint => their_joint.has(joint)).map(joint => joint.id.file))
+  ours.locks.filter(lock => not (lock.kind is :flock and files.has(lock.file)))
 }
 
 spec fn shows_three_ranges(held: [Lock], file: FileId) -> Bool {
@@ -60,15 +74,33 @@ spec fn may_meet_on_a_record(ours: [Lock], theirs: [Lock]) -> Bool {
 pub fn both_lock_records(a: Convention, b: Convention) -> Bool {
   claim result == (may_meet_on_a_record(a.locks, b.locks) or may_meet_on_a_record(b.locks, a.locks))
 
-  a.locks.any(lock => is_exclusive_record_lock(lock, a, b))
-    or b.locks.any(lock => is_exclusive_record_lock(lock, b, a))
+  ours = record_files(a.locks)
+  theirs = record_files(b.locks)
+  (a.locks + b.locks).any(lock => {
+    lock.kind is :fcntl
+      and lock.mode is :exclusive
+      and ours.has(lock.file)
+      and theirs.has(lock.file)
+  })
 }
 
-fn is_exclusive_record_lock(lock: Lock, ours: Convention, theirs: Convention) -> Bool {
-  lock.kind is :fcntl
-    and lock.mode is :exclusive
-    and has_three_ranges(theirs.locks, lock.file)
-    and has_three_ranges(ours.locks, lock.file)
+// The files that are locked a record at a time.
+fn record_files(held: [Lock]) -> Set<FileId> {
+  claim every file: FileId { result.has(file) == shows_three_ranges(held, file) }
+
+  var files = Set<FileId>()
+  by_file = group_by_file(held)
+  for file, on_file in by_file {
+    invariant every done: FileId {
+      files.has(done)
+        == (by_file.has(done) and not _rest.has(done) and shows_three_ranges(held, done))
+    }
+
+    prove shows_three_ranges(on_file, file) == shows_three_ranges(held, file)
+    if has_three_ranges(on_file, file) { files.add(file) }
+  }
+
+  files
 }
 
 // One or two ranges may be fixed ones, such as a header. Three are taken to be records.
@@ -89,9 +121,7 @@ pub fn share_as_readers(a: Convention, b: Convention) -> Bool {
   claim result == are_fellow_readers(a, b)
 
   a.protects.any(each => not each.writes and b.protects.has(each))
-    and a.locks.any(
-      x => x.mode is :shared and b.locks.any(y => y.mode is :shared and x.overlaps(y))
-    )
+    and any_overlap(in_mode(a.locks, :shared), in_mode(b.locks, :shared))
 }
 
 pub spec fn has_conflict(a: Convention, b: Convention) -> Bool {
@@ -164,18 +194,23 @@ pub fn judge(file: FileId, a: Convention, b: Convention) -> Verdict {
 // Whether we use a lock file that doesn't keep them out. Samples can't show which of a process's
 // lock files goes with which of its open files, so that may be the one that we rely on.
 fn has_stray_lock_file(file: FileId, ours: Convention, theirs: Convention) -> Bool {
-  locked_files = Set.of(ours.locks.map(lock => lock.file))
-  locked_files.any(locked => locked != file and not can_exclude(ours.only_on(locked), theirs))
+  our_locks = group_by_file(without_joint(ours, theirs))
+  their_locks = group_by_file(theirs.locks)
+  ours.lock_files(file).any(locked => {
+    not any_conflict(our_locks.get(locked) else [], their_locks.get(locked) else [])
+  })
 }
 
 // Explains the nearest miss between two processes that can't exclude each other.
 fn cause(ours: [Lock], theirs: [Lock]) -> Cause {
-  if ours.any(x => theirs.any(y => x.conflicts_with(y))) { return :joint_flock }
-  if ours.any(x => theirs.any(y => x.overlaps(y))) { return :none_exclusive }
-  if ours.any(x => theirs.any(y => x.file == y.file and x.kind == y.kind)) {
-    return :different_ranges
+  if any_conflict(ours, theirs) { return :joint_flock }
+  if any_overlap(ours, theirs) { return :none_exclusive }
+
+  their_kinds = Set.of(theirs.map(lock => (lock.file, lock.kind)))
+  if ours.any(lock => their_kinds.has((lock.file, lock.kind))) { return :different_ranges }
+  if ours.any(lock => Kind.all.any(kind => their_kinds.has((lock.file, kind)))) {
+    return :different_kinds
   }
 
-  if ours.any(x => theirs.any(y => x.file == y.file)) { return :different_kinds }
   :different_files
 }
