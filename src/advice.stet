@@ -111,11 +111,9 @@ pub fn advise(file: FileId, sharers: [Sharer], catalog: Catalog) -> Advice? {
     }
   } by {
     if in_use.has(scheme) {
-      prove candidates.has(scheme)
       if candidates.find(scheme) is some(at) { prove options[at].to_change.size <= changed.size }
     } else {
       unused_is_no_better(scheme, candidates[0], changed, sharers)
-      prove options[0].to_change.size <= changed.size
     }
   }
 

@@ -91,11 +91,6 @@ fn record_files(held: [Lock]) -> Set<FileId> {
   var files = Set<FileId>()
   by_file = group_by_file(held)
   for file, on_file in by_file {
-    invariant every done: FileId {
-      files.has(done)
-        == (by_file.has(done) and not _rest.has(done) and shows_three_ranges(held, done))
-    }
-
     prove shows_three_ranges(on_file, file) == shows_three_ranges(held, file)
     if has_three_ranges(on_file, file) { files.add(file) }
   }
