@@ -1,6 +1,12 @@
 # Notes
 
 ## Open questions
+- **Should a pair get exit 0 if only a guessed lock file keeps it apart?** It does, even with `--file`, and even if the guess rests on the file being empty. So two programs that never lock the register pass, if both lock a new, empty register while it's open. Calling that uncertain would make every office with a lock file such as reg.sem pass `--lock-file`.
+- **Should a parent and child that lock one inherited descriptor with OFD locks get exit 0?** They do, though both hold the lock at once, since /proc names no taker for such a lock. Telling takes the kcmp system call, and so foreign code that the compiler can't check. Or any pair that only OFD locks keep apart could be uncertain.
+- **Is a process that has the register mapped a writer?** Not once it has closed the descriptor that it mapped. If it still has the register open read-only, it's a reader that needn't lock, and the exit code can be 0.
+- **Should an empty lock file count for a program that also locks the register itself?** It doesn't. That program and one that takes only reg.sem are called incompatible, though they keep each other out, unless `--lock-file` names it.
+- **Is a lock file that's deleted and made again for each use one lock file?** No, since files go by inode. Programs that do this correctly may be called incompatible, or pass if the disk reuses the inode. One that was deleted before the watch has no name, so if it holds a pid it isn't taken for a lock file, and its holder is unobserved.
+- **Are two scripts one program if they're started with the same words in different folders?** They are if an option comes first, as in `python3 -u main.py` or `java -jar app.jar`. And one script under two paths is two programs. Either can make the advice miscount, unless the processes are given names.
 - **Should a register's advice count the processes that use its lock file, but were never seen with the register open?** It doesn't, since each file's advice is about that file's own processes. So rule 5 can fail on the lock file: a program that's told to start taking it may be incompatible there with such a process, and only the next run says so. Counting them would put programs on the `change` line that aren't in the section.
 - **Is an unobserved writer in a kept program a "kept process that writes"?** It's taken not to be, though its pid is on the `keep` line. So it doesn't stop the advice from saying that shared is enough.
 - **What should the read-only processes of a program that also writes be told?** Such a program gets no line after `change`, though they too need write access for an exclusive fcntl lock.
