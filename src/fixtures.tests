@@ -47,6 +47,25 @@ pub fn survey_of(processes: [List<Descriptor>]) -> Survey {
   seen
 }
 
+// The processes take turns, as in a watch, and some may have fewer samples than others.
+pub fn survey_over_time(processes: [List<List<Descriptor>>]) -> Survey {
+  var seen = Survey {
+    subjects: List.filled_by(processes.size, at => Subject {
+      pid: at + 1,
+      program: Program { name: "p{at + 1}" },
+    }),
+  }
+
+  for round in 0..(processes.map(samples => samples.size).max() else 0) {
+    for at, samples in processes {
+      descriptors = samples.get(round) else continue
+      seen.record(at, Sample { descriptors })
+    }
+  }
+
+  seen
+}
+
 pub const byte_count = 12
 
 // A few records of one byte each, which may repeat.

@@ -3,7 +3,7 @@ import ./conventions { Convention }
 import ./fixtures {
   fcntl, flock, lock_a, lock_b, opened, random_office, random_samples, register, survey_of,
 }
-import ./samples { Descriptor, Sample }
+import ./samples { Descriptor }
 
 fn report_of(processes: [List<Descriptor>]) -> Text {
   seen = survey_of(processes)
@@ -75,25 +75,10 @@ test "just the processes with no reported file open get a note, and it's never a
   }
 }
 
-// The processes take turns, as in a watch, and some have fewer samples than others.
-fn survey_over_time(processes: [List<List<Descriptor>>], name: fn(FileId) -> Text?) -> Survey {
-  var seen = Survey {
-    subjects: List.filled_by(processes.size, at => Subject {
-      pid: at + 1,
-      program: Program { name: "p{at + 1}" },
-    }),
-  }
-
-  for round in 0..(processes.map(samples => samples.size).max() else 0) {
-    for at, samples in processes {
-      descriptors = samples.get(round) else continue
-      seen.record(at, Sample {
-        descriptors: descriptors.map(open => Descriptor { ..open, name: name(open.file) }),
-      })
-    }
-  }
-
-  seen
+fn survey_with_names(processes: [List<List<Descriptor>>], name: fn(FileId) -> Text?) -> Survey {
+  fixtures.survey_over_time(processes.map(samples => {
+    samples.map(sample => sample.map(open => Descriptor { ..open, name: name(open.file) }))
+  }))
 }
 
 test "findings don't depend on names that say nothing about lock files" {
@@ -101,9 +86,20 @@ test "findings don't depend on names that say nothing about lock files" {
   for seed in 0..300 {
     var rng = random.new(seed)
     processes = List.filled_by(3, _ => random_samples(edit rng))
-    distinct = findings.find(survey_over_time(processes, file => "/{file.device}/{file.inode}"))
-    muddled = findings.find(survey_over_time(processes, _ => names[rng.below(names.size)]))
-    expect muddled.size == distinct.size and muddled.all(finding => distinct.has(finding))
+    distinct = findings.find(survey_with_names(processes, file => "/{file.device}/{file.inode}"))
+    seen = survey_with_names(processes, _ => names[rng.below(names.size)])
+    muddled = findings.find(seen)
+    expect muddled.size == distinct.size
+    for wanted in distinct {
+      got = muddled.first_where(each => each.file == wanted.file) else panic("it has a finding")
+      expect got.sharers == wanted.sharers and got.pairs == wanted.pairs
+
+      // A lock file that was last seen with no name has been deleted, and so can't be advised.
+      is_gone = wanted.advice?.lock is some(lock)
+        and lock.file != wanted.file
+        and not seen.catalog.can_start_locking(lock.file, lock.kind)
+      expect got == wanted or is_gone
+    }
   }
 }
 
@@ -112,7 +108,7 @@ test "each unobserved writer's line has the number of samples taken of that proc
   for seed in 0..300 {
     var rng = random.new(seed)
     processes = List.filled_by(3, _ => random_samples(edit rng))
-    var seen = survey_over_time(processes, _ => "/office/register")
+    var seen = survey_with_names(processes, _ => "/office/register")
     for file in fixtures.files { seen.catalog.declare(file, "/office/register", :holds_data) }
 
     var expected = List<Text>()
