@@ -1,7 +1,8 @@
 // Whole watches of offices that use lock files, from the samples to the report and the exit code.
+import random
 import ./conclusion { conclude }
-import ./fixtures { flock, lock_a, opened, register, survey_over_time }
-import ./locks { Lock }
+import ./fixtures { fcntl, flock, lock_a, lock_b, opened, register, survey_over_time }
+import ./locks { FileId, Lock, Mode }
 import ./programs { Program }
 import ./report
 import ./samples { Descriptor }
@@ -73,4 +74,90 @@ test "both have to hold a guessed lock file in nine samples of ten" {
   result = result_of(watch([spooling(100), spooling(89)]))
   expect result.exit_code == 3
   expect result.section.contains("UNCERTAIN intake[1] and archive[2]: only a guessed lock file")
+}
+
+const spool = FileId { device: 1, inode: 13 }
+
+// Only the first is named like a lock file. All are empty.
+const lock_file_names =
+  Map.of_pairs<FileId, Text>([(lock_a, "a.lock"), (lock_b, "reg.sem"), (spool, "spool")])
+
+const round_count = 30
+
+// The rounds from `first` up to `end`.
+data Rounds { first: Int, end: Int }
+
+fn Rounds.has(self, round: Int) -> Bool { @first <= round < @end }
+
+// Most are near enough to the whole watch that nine in ten could go either way.
+fn random_rounds(edit rng: random.Rng) -> Rounds {
+  most_missed = [0, 3, round_count / 2][rng.below(3)]
+  Rounds { first: rng.below(most_missed + 1), end: round_count - rng.below(most_missed + 1) }
+}
+
+// When a process has the register open, and when it holds each of its locks.
+data Routine { writes: Bool, open: Rounds, holds: List<(Lock, Rounds)> }
+
+fn random_routine(edit rng: random.Rng) -> Routine {
+  var routine = Routine { writes: rng.below(4) > 0, open: random_rounds(edit rng), holds: [] }
+  for (file, odds) in [(register, 3), (lock_a, 5), (lock_b, 8), (spool, 5)] {
+    if rng.below(12) >= odds { continue }
+    mode: Mode = if rng.below(4) == 0 { :shared } else { :exclusive }
+    lock = if rng.below(4) == 0 { fcntl(0, 9, mode, file) } else { flock(file, mode) }
+    routine.holds.push((lock, random_rounds(edit rng)))
+  }
+
+  routine
+}
+
+fn Routine.looks(self) -> Looks {
+  List.filled_by(round_count, round => {
+    held = @holds.filter(((_, rounds)) => rounds.has(round)).map(hold => hold.0)
+    on_lock_files = held.filter_map(lock => holding(lock, try lock_file_names.get(lock.file)))
+    if not @open.has(round) { return on_lock_files }
+    on_lock_files + [opened(register, held.filter(lock => lock.file == register), @writes)]
+  })
+}
+
+// The locks on `file` in each of the samples that have the register open.
+fn locks_while_open(samples: Looks, file: FileId) -> List<List<Lock>> {
+  samples
+    .filter(sample => sample.any(open => open.file == register))
+    .map(sample => sample.flat_map(open => open.locks).filter(lock => lock.file == file))
+}
+
+fn is_nearly_always_held(samples: Looks, file: FileId) -> Bool {
+  held = locks_while_open(samples, file)
+  10 * held.count(locks => locks.is_empty()) <= held.size
+}
+
+fn keeps_apart(file: FileId, a: Looks, b: Looks) -> Bool {
+  theirs = locks_while_open(b, file).flat_map(locks => locks)
+  locks_while_open(a, file).any(ours => ours.any(x => theirs.any(y => x.conflicts_with(y))))
+}
+
+test "a pair passes on a guessed lock file just when both nearly always hold it" {
+  var passed_on_a_guess = 0, doubted = 0
+  for seed in 0..5000 {
+    var rng = random.new(seed)
+    routines = List.filled_by(2, _ => Routine { ..random_routine(edit rng), writes: true })
+    [a, b] = routines.map(routine => routine.looks()) else panic("there are two")
+    result = result_of(watch([a, b]))
+
+    is_sure = [register, lock_a].any(file => keeps_apart(file, a, b))
+    guesses = [lock_b, spool].filter(file => keeps_apart(file, a, b))
+    is_steady = guesses.any(file => [a, b].all(each => is_nearly_always_held(each, file)))
+    expect result.exit_code != 0 or is_sure or is_steady
+
+    // Beside a lock on the register, a lock file may not count at all.
+    if routines.any(routine => routine.holds.any(hold => hold.0.file == register)) { continue }
+    if result.section.contains("they agree on one lock file, but not on another") { continue }
+    is_doubted = not is_sure and not is_steady and not guesses.is_empty()
+    expect result.section.contains("only a guessed lock file keeps them apart") == is_doubted
+    expect (result.exit_code == 0) == (is_sure or is_steady)
+    if is_doubted { doubted += 1 }
+    if is_steady and not is_sure { passed_on_a_guess += 1 }
+  }
+
+  expect passed_on_a_guess >= 30 and doubted >= 30
 }
