@@ -1,7 +1,6 @@
 # Notes
 
 ## Open questions
-- **Should a pair get exit 0 if only a guessed lock file keeps it apart?** It does, even with `--file`, and even if the guess rests on the file being empty. So two programs that never lock the register pass, if both lock a new, empty register while it's open. Calling that uncertain would make every office with a lock file such as reg.sem pass `--lock-file`.
 - **Should a parent and child that lock one inherited descriptor with OFD locks get exit 0?** They do, though both hold the lock at once, since /proc names no taker for such a lock. Telling takes the kcmp system call, and so foreign code that the compiler can't check. Or any pair that only OFD locks keep apart could be uncertain.
 - **Is a process that has the register mapped a writer?** Not once it has closed the descriptor that it mapped. If it still has the register open read-only, it's a reader that needn't lock, and the exit code can be 0.
 - **Should an empty lock file count for a program that also locks the register itself?** It doesn't. That program and one that takes only reg.sem are called incompatible, though they keep each other out, unless `--lock-file` names it.
@@ -19,6 +18,7 @@
 5. If I follow the advice, with shared locks where it says that they're enough, no incompatible pair is left, and no other convention that can be followed would have had me change fewer programs.
 6. Watching does no harm: the tool never writes to a file, takes a lock or signals a process.
 7. I never get exit 0 while a process that I named wasn't seen using a reported file.
+8. A pair that only guessed lock files keep apart never passes unless both held one of those, the same one, in nine of every ten samples in which they had the register open.
 
 ## Other rules
 Watching
@@ -32,7 +32,7 @@ Watching
 
 Lock files
 - A file is a lock file if it's in /run/lock, is named `lock`, or its name ends in `.lock`, `.lck`, `-lock`, `_lock` or `lockfile`, in either case.
-- A folder, or a file that was always empty, may be one too, but only for a file that the process never locks directly.
+- A folder, or a file that was always empty, may be one too, and is then called guessed. It counts only for a file that the process never locks directly.
 - A `.pid` file or a `--file` isn't one. `--lock-file` overrides all of these.
 - A lock file counts for each file that the process had open while holding it. If the process also locks that file directly, it has to hold the lock file in nine of every ten such samples.
 
@@ -43,6 +43,7 @@ Findings
 - `--file` and `--lock-file` mean the file that has that name at the start.
 - Two readers are never incompatible. A reader that was never seen locking is listed, but isn't a problem.
 - A pair is uncertain if only a lock file keeps them apart, and one of them also uses a lock file that doesn't.
+- Otherwise it's uncertain if it fails rule 8. Any lock on the guessed lock file counts as holding it there, whatever its kind or mode, and so does a blocked request.
 - The three-range rule in README.md counts each process's ranges by themselves. A range that was seen both shared and exclusive counts once.
 - Processes that flock one inherited descriptor don't exclude each other by it. That's noticed when both are seen holding the same lock, or one's descriptor gains a lock that the other took. A parent that has closed its copy doesn't count.
 - A file is shown by the name that was seen most often, or as "(deleted)" if it had none. At most five ranges are shown on a line, though all are judged.

@@ -48,7 +48,8 @@ pub fn Catalog.can_start_locking(self, file: FileId, kind: Kind) -> Bool {
   not entry.is_deleted and not (entry.is_folder and kind is :fcntl)
 }
 
-// What a file is for. One that's empty could be either a lock file or a new register.
+// What a file is for. One that's empty could be either a lock file or a new register, so if it's
+// taken for a lock file, it's a guessed one.
 pub type Role = holds_data | lock_file | either
 
 const lock_suffixes: List<Text> = [".lock", ".lck", "-lock", "_lock", "/lock", "lockfile"]

@@ -71,3 +71,15 @@ test "every two habits are judged promptly" {
   expect finding.incompatible_count() == if get_along { 2 } else { 3 }
   expect finding.advice?.to_change.size == if get_along { 1 } else { 2 }
 }
+
+test "guessed lock files that are made afresh are judged promptly" {
+  seen = after_long_watch(3, (at, round) => {
+    if at == 2 { return [opened(register, [flock()])] }
+    lock_file = FileId { device: 2, inode: round }
+    [opened(register), opened(lock_file, [flock(lock_file)])]
+  })
+
+  [finding] = conclude(seen, Set.of([register])).findings else panic("one file was chosen")
+  expect finding.pairs[0].verdict == :uncertain(:weak_guess)
+  expect finding.advice?.to_change.size == 1
+}

@@ -11,7 +11,8 @@ pub data Convention {
   writes: Bool = false,
   locks: List<Lock> = [],  // all that it was seen to take, on the file or on lock files for it
   joint_flocks: List<JointFlock> = [],
-  protects: List<Protected> = [],  // the files for which it takes this one as a lock file
+  protects: List<Protected> = [],   // the files for which it takes this one as a lock file
+  weak_guesses: List<FileId> = [],  // guessed lock files that it often had the file open without
   open_samples: Int = 0,
   locked_samples: Int = 0,
 }
@@ -26,6 +27,11 @@ pub fn Convention.only_on(self, file: FileId) -> Convention {
   Convention { ..self, locks: @locks.filter(lock => lock.file == file) }
 }
 
+// Leaves out the locks on these files.
+pub fn Convention.apart_from(self, files: Set<FileId>) -> Convention {
+  Convention { ..self, locks: @locks.filter(lock => not files.has(lock.file)) }
+}
+
 // The other files that it locks in order to use `file`.
 pub fn Convention.lock_files(self, file: FileId) -> Set<FileId> {
   claim every other in result {
@@ -38,6 +44,7 @@ pub fn Convention.lock_files(self, file: FileId) -> Set<FileId> {
 // A possible lock file that a process held while it had a certain file open.
 data Companion {
   locks: List<Lock> = [],
+  samples: Int = 0,
   samples_with_own_lock: Int = 0,  // how often the open file was itself locked too
 }
 
@@ -101,7 +108,7 @@ pub fn infer(history: History, role: fn(FileId) -> Role) -> Map<FileId, Conventi
         or (not own_locks.has(done) and every lock: Lock { not credits(by_file, done, lock) })
     }
 
-    conventions[file] = evidence.convention(own_locks.get(file) else [])
+    conventions[file] = evidence.convention(own_locks.get(file) else [], role)
   }
 
   conventions
@@ -294,11 +301,12 @@ fn Evidence.add(edit self, open: OpenFile, on_lock_files: Map<FileId, List<Lock>
     if file == open.file { continue }
     edit companion = @companions.get_or_insert(file, Companion {})
     companion.locks.extend(held)
+    companion.samples += count
     if open.is_locked { companion.samples_with_own_lock += count }
   }
 }
 
-fn Evidence.convention(self, own_locks: [Lock]) -> Convention {
+fn Evidence.convention(self, own_locks: [Lock], role: fn(FileId) -> Role) -> Convention {
   claim result.writes == @writes
   claim every lock in own_locks { result.locks.has(lock) }
   claim every lock in result.locks { own_locks.has(lock) or @has(lock) }
@@ -306,15 +314,20 @@ fn Evidence.convention(self, own_locks: [Lock]) -> Convention {
     if own_locks.size == 0 and @has(lock) { result.locks.has(lock) }
   }
 
-  var held = copy own_locks
-  for _, companion in @companions {
-    if own_locks.is_empty() or @is_habit(companion) { held.extend(companion.locks) }
+  var held = copy own_locks, weak_guesses = List<FileId>()
+  for lock_file, companion in @companions {
+    if not own_locks.is_empty() and not @is_habit(companion) { continue }
+    held.extend(companion.locks)
+    if not is_nearly_all(companion.samples, @open_samples) and role(lock_file) is :either {
+      weak_guesses.push(lock_file)
+    }
   }
 
   tidy(edit held)
   Convention {
     writes: @writes,
     locks: held,
+    weak_guesses,
     open_samples: @open_samples,
     locked_samples: if own_locks.is_empty() {
       @samples_with_companion
@@ -325,10 +338,13 @@ fn Evidence.convention(self, own_locks: [Lock]) -> Convention {
 }
 
 // If a process locks the file itself, a lock file that it holds only some of that time is for
-// something else. We ask for nine times in ten and not always, since a sample isn't instantaneous.
+// something else.
 fn Evidence.is_habit(self, companion: Companion) -> Bool {
-  10 * companion.samples_with_own_lock >= 9 * @samples_with_own_lock
+  is_nearly_all(companion.samples_with_own_lock, @samples_with_own_lock)
 }
+
+// We ask for nine times in ten and not always, since a sample isn't instantaneous.
+fn is_nearly_all(count: Int, total: Int) -> Bool { 10 * count >= 9 * total }
 
 // Sorts the locks so that those which differ only in range are together, and drops any repeats.
 fn tidy(edit held: List<Lock>) {

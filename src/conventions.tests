@@ -74,7 +74,13 @@ fn model(file: FileId, samples: [List<Descriptor>], role: fn(FileId) -> Role) ->
     role(other) is :lock_file and 10 * together >= 9 * while_locked.size
   })
 
+  weak_guesses = lock_files.filter(other => {
+    held = while_open.count(sample => not locks_on(other, sample).is_empty())
+    role(other) is :either and held > 0 and 10 * held < 9 * while_open.size
+  })
+
   Convention {
+    weak_guesses,
     writes: samples.any(sample => sample.any(open => open.file == file and open.writes)),
     locks: while_open.flat_map(sample => {
       locks_on(file, sample) + lock_files.flat_map(other => locks_on(other, sample))
@@ -99,7 +105,9 @@ test "inference agrees with a model that reads every sample" {
       expected = model(file, samples, other => roles[other])
       expect inferred.has(file) == (expected is not none)
       if inferred.get(file) is some(got) and expected is some(wanted) {
-        expect Convention { ..got, locks: wanted.locks } == wanted
+        expect Convention { ..got, locks: wanted.locks, weak_guesses: wanted.weak_guesses }
+          == wanted
+        expect Set.of(got.weak_guesses) == Set.of(wanted.weak_guesses)
         expect Set.of(got.locks) == Set.of(wanted.locks)
         expect got.locks.size == Set.of(wanted.locks).size
       }

@@ -3,7 +3,9 @@ import ./advice { Advice, advise }
 import ./catalog { Catalog }
 import ./locks { FileId, Pid }
 import ./survey { Sharer, Survey, are_sharers, is_shared }
-import ./verdicts { Verdict, are_incompatible, fail_to_exclude, judge, may_meet }
+import ./verdicts {
+  Verdict, are_incompatible, fail_to_exclude, judge, may_meet, rest_on_weak_guesses,
+}
 
 // Two of a file's sharers, by their positions.
 pub data Pair { first: Size, second: Size, verdict: Verdict }
@@ -38,6 +40,7 @@ spec fn are_suspects(pairs: [Pair], sharers: [Sharer]) -> Bool {
       every j, b in sharers {
         if i < j
             and (are_incompatible(a.convention, b.convention)
+              or rest_on_weak_guesses(a.convention, b.convention)
               or (fail_to_exclude(a.convention, b.convention)
                 and may_meet(a.convention, b.convention))) {
           any pair in pairs { pair.first == i and pair.second == j }

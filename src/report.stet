@@ -155,6 +155,7 @@ table explain(cause: Cause) -> Str {
 
 table explain_doubt(doubt: Doubt) -> Str {
   :stray_lock_file => "they agree on one lock file, but not on another"
+  :weak_guess      => "only a guessed lock file keeps them apart, and it isn't always held; if it's the right one, name it with --lock-file"
   :record_locks    => "both lock a record at a time, and no two of their locks were seen to conflict"
 }
 

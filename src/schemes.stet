@@ -24,6 +24,7 @@ pub spec fn Scheme.within(self, sharer: Sharer) -> Convention {
   Convention {
     ..sharer.convention,
     locks: sharer.convention.locks.filter(lock => lock.file == @file and lock.kind == @kind),
+    weak_guesses: [],
   }
 }
 
@@ -60,6 +61,7 @@ pub fn Usage.parts(self, scheme: Scheme) -> List<Convention> {
   List.filled_by(@sharers.size, at => Convention {
     ..@sharers[at].convention,
     locks: @by_scheme[at].get(scheme) else [],
+    weak_guesses: [],  // They play no part in advice, and there may be one for each scheme.
   })
 }
 

@@ -7,6 +7,7 @@ pub type Cause = joint_flock | none_exclusive | different_ranges | different_kin
 // Why samples can't settle a pair.
 pub type Doubt =
   | stray_lock_file  // Only a lock file keeps them apart, and it may be meant for another file.
+  | weak_guess       // Only a guessed lock file keeps them apart, and it isn't always held.
   | record_locks     // Both lock a record at a time, and weren't seen to want the same one.
 
 pub type Verdict =
@@ -149,6 +150,18 @@ pub spec fn are_incompatible(a: Convention, b: Convention) -> Bool {
   fail_to_exclude(a, b) and not may_meet(a, b) and not are_fellow_readers(a, b)
 }
 
+// Whether one of them writes, and they conflict only on files that are a weak guess for one of
+// them.
+pub spec fn rest_on_weak_guesses(a: Convention, b: Convention) -> Bool {
+  (a.writes or b.writes) and has_conflict(a, b) and every x in a.locks {
+    every y in b.locks {
+      if x.conflicts_with(y) and not is_joint(x, a, b) {
+        a.weak_guesses.has(x.file) or b.weak_guesses.has(x.file)
+      }
+    }
+  }
+}
+
 pub fn judge(file: FileId, a: Convention, b: Convention) -> Verdict {
   spec has_writer = a.writes or b.writes
 
@@ -156,6 +169,8 @@ pub fn judge(file: FileId, a: Convention, b: Convention) -> Verdict {
   claim (result is :uncertain(:record_locks)) == (fail_to_exclude(a, b) and may_meet(a, b))
   claim (result is :unobserved) == (has_writer and (a.locks.size == 0 or b.locks.size == 0))
   claim if result is :readers_share { are_fellow_readers(a, b) }
+  claim if rest_on_weak_guesses(a, b) { result is :uncertain(_) }
+  claim if result is :uncertain(:weak_guess) { rest_on_weak_guesses(a, b) }
 
   // A writer is never cleared by locks that the kernel would grant to both at once.
   claim if has_writer and result is :compatible | :both_read {
@@ -178,12 +193,14 @@ pub fn judge(file: FileId, a: Convention, b: Convention) -> Verdict {
     return :incompatible(cause(a.locks, b.locks))
   }
 
-  if can_exclude(a.only_on(file), b) { return :compatible }
-  if has_stray_lock_file(file, a, b) or has_stray_lock_file(file, b, a) {
+  if not can_exclude(a.only_on(file), b)
+      and (has_stray_lock_file(file, a, b) or has_stray_lock_file(file, b, a)) {
     return :uncertain(:stray_lock_file)
   }
 
-  :compatible
+  weak_guesses = Set.of(a.weak_guesses + b.weak_guesses)
+  if weak_guesses.is_empty() or can_exclude(a.apart_from(weak_guesses), b) { return :compatible }
+  :uncertain(:weak_guess)
 }
 
 // Whether we use a lock file that doesn't keep them out. Samples can't show which of a process's
