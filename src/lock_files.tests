@@ -2,7 +2,7 @@
 import random
 import ./conclusion { conclude }
 import ./fixtures { fcntl, flock, lock_a, lock_b, opened, register, survey_over_time }
-import ./locks { FileId, Lock, Mode }
+import ./locks { FileId, Lock, Mode, end_of_file }
 import ./programs { Program }
 import ./report
 import ./samples { Descriptor }
@@ -160,4 +160,53 @@ test "a pair passes on a guessed lock file just when both nearly always hold it"
   }
 
   expect passed_on_a_guess >= 30 and doubted >= 30
+}
+
+const semaphore = Descriptor { ..opened(lock_b, [flock(lock_b)]), name: "/office/reg.sem" }
+
+// intake and archive flock reg.sem. fees locks the register, and reg.sem in its first few samples.
+fn office_with_semaphore(times: Int) -> Survey {
+  only_semaphore = looks(_ => [opened(register), semaphore])
+  locked = opened(register, [fcntl(0, end_of_file)])
+  fees = looks(round => if round < times { [locked, semaphore] } else { [locked] })
+  watch([only_semaphore, only_semaphore, fees])
+}
+
+test "a guessed lock file that others rely on counts beside a lock on the register" {
+  expect result_of(office_with_semaphore(100)) == Result {
+    exit_code: 0,
+    section: """
+      intake[1]: writer, open in 100 of 100 samples, locking in 100
+        exclusive flock on lock file /office/reg.sem (device 1, inode 12)
+      archive[2]: writer, open in 100 of 100 samples, locking in 100
+        exclusive flock on lock file /office/reg.sem (device 1, inode 12)
+      fees[3]: writer, open in 100 of 100 samples, locking in 100
+        exclusive fcntl on the file
+        exclusive flock on lock file /office/reg.sem (device 1, inode 12)
+      """,
+  }
+}
+
+test "it has to be a habit there, as a named one does" {
+  result = result_of(office_with_semaphore(50))
+  expect result.exit_code == 1
+  expect result.section.ends_with("""
+    fees[3]: writer, open in 100 of 100 samples, locking in 100
+      exclusive fcntl on the file
+    INCOMPATIBLE intake[1] and fees[3]: they lock different files
+    INCOMPATIBLE archive[2] and fees[3]: they lock different files
+    ADVICE exclusive flock on lock file /office/reg.sem (device 1, inode 12)
+      change 1 program: fees[3]
+      keep 2 programs: intake[1], archive[2]
+    """)
+}
+
+test "an empty file doesn't count if everyone who holds it locks the register too" {
+  result = result_of(watch([
+    looks(_ => [opened(register, [flock()]), semaphore]),
+    looks(_ => [opened(register, [fcntl(0, end_of_file)]), semaphore]),
+  ]))
+
+  expect result.exit_code == 1 and not result.section.contains("reg.sem")
+  expect result.section.contains("INCOMPATIBLE intake[1] and archive[2]: flock and fcntl locks")
 }
