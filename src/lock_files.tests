@@ -1,6 +1,8 @@
 // Whole watches of offices that use lock files, from the samples to the report and the exit code.
 import random
+import ./advice { Advice }
 import ./conclusion { conclude }
+import ./findings
 import ./fixtures { fcntl, flock, lock_a, lock_b, opened, register, survey_over_time }
 import ./locks { FileId, Lock, Mode, end_of_file }
 import ./programs { Program }
@@ -209,4 +211,41 @@ test "an empty file doesn't count if everyone who holds it locks the register to
 
   expect result.exit_code == 1 and not result.section.contains("reg.sem")
   expect result.section.contains("INCOMPATIBLE intake[1] and archive[2]: flock and fcntl locks")
+}
+
+// It takes the advised lock whenever it used to lock the register, or else in the given rounds. A
+// program that isn't to change stays as it was.
+fn Routine.following(self, advice: Advice, name: Str, keeps_old: Bool, rounds: Rounds) -> Routine {
+  program = Program { name }
+  if not advice.to_change.has(program) { return self }
+
+  may_share = advice.is_shared_enough and advice.readers.has(program)
+  lock = Lock { ..advice.lock, mode: if may_share { :shared } else { :exclusive } }
+  when = @holds.first_where(hold => hold.0.file == register)?.1 else rounds
+  var next = self
+  if not keeps_old { next.holds.clear() }
+  next.holds.push((lock, when))
+  next
+}
+
+fn finding_for(routines: [Routine]) -> findings.Finding {
+  conclude(watch(routines.map(routine => routine.looks())), Set.of([register])).findings[0]
+}
+
+test "following the advice leaves no incompatible pair, whoever keeps an old lock beside the new" {
+  var onto_a_guess = 0
+  for seed in 0..2000 {
+    var rng = random.new(seed)
+    routines = List.filled_by(3, _ => random_routine(edit rng))
+    advice = finding_for(routines).advice else continue
+    if [lock_b, spool].has(advice.lock.file) { onto_a_guess += 1 }
+
+    later = List.filled_by(3, at => {
+      routines[at].following(advice, names[at], rng.below(2) == 0, random_rounds(edit rng))
+    })
+
+    expect finding_for(later).incompatible_count() == 0
+  }
+
+  expect onto_a_guess >= 100
 }
