@@ -3,7 +3,6 @@
 ## Open questions
 - **Should a parent and child that lock one inherited descriptor with OFD locks get exit 0?** They do, though both hold the lock at once, since /proc names no taker for such a lock. Telling takes the kcmp system call, and so foreign code that the compiler can't check. Or any pair that only OFD locks keep apart could be uncertain.
 - **Is a process that has the register mapped a writer?** Not once it has closed the descriptor that it mapped. If it still has the register open read-only, it's a reader that needn't lock, and the exit code can be 0.
-- **Should an empty lock file count for a program that also locks the register itself?** It doesn't. That program and one that takes only reg.sem are called incompatible, though they keep each other out, unless `--lock-file` names it.
 - **Is a lock file that's deleted and made again for each use one lock file?** No, since files go by inode. Programs that do this correctly may be called incompatible, or pass if the disk reuses the inode. One that was deleted before the watch has no name, so if it holds a pid it isn't taken for a lock file, and its holder is unobserved.
 - **Are two scripts one program if they're started with the same words in different folders?** They are if an option comes first, as in `python3 -u main.py` or `java -jar app.jar`. And one script under two paths is two programs. Either can make the advice miscount, unless the processes are given names.
 - **Should a register's advice count the processes that use its lock file, but were never seen with the register open?** It doesn't, since each file's advice is about that file's own processes. So rule 5 can fail on the lock file: a program that's told to start taking it may be incompatible there with such a process, and only the next run says so. Counting them would put programs on the `change` line that aren't in the section.
@@ -32,7 +31,7 @@ Watching
 
 Lock files
 - A file is a lock file if it's in /run/lock, is named `lock`, or its name ends in `.lock`, `.lck`, `-lock`, `_lock` or `lockfile`, in either case.
-- A folder, or a file that was always empty, may be one too, and is then called guessed. It counts only for a file that the process never locks directly.
+- A folder, or a file that was always empty, may be one too, and is then called guessed. It counts for a file only if some process holds it with that file open, and never locks that file directly. Then it counts for the file's other processes too.
 - A `.pid` file or a `--file` isn't one. `--lock-file` overrides all of these.
 - A lock file counts for each file that the process had open while holding it. If the process also locks that file directly, it has to hold the lock file in nine of every ten such samples.
 

@@ -69,8 +69,30 @@ pub spec fn Convention.is_true_to(self, history: History, file: FileId) -> Bool 
     }
 }
 
+// For each file, the guessed lock files that some process uses for it without ever locking the file
+// itself. They count for its other processes too.
+pub data Reliance { by_file: Map<FileId, Set<FileId>> = Map() }
+
+pub fn Reliance.add(edit self, history: History, role: fn(FileId) -> Role) {
+  var locked = Set<FileId>()
+  for _, sightings in history.sightings { locked.extend(sightings.locks.map(lock => lock.file)) }
+
+  guesses = locked.filter(file => role(file) is :either)
+  for files, sightings in history.sightings {
+    held = Set.of(sightings.locks.map(lock => lock.file).filter(file => guesses.has(file)))
+    if held.is_empty() { continue }
+    for open in files {
+      if not locked.has(open.file) { @by_file.get_or_insert(open.file, Set()).add_all(held) }
+    }
+  }
+}
+
 // Returns a convention for each file that the process was seen to have open.
-pub fn infer(history: History, role: fn(FileId) -> Role) -> Map<FileId, Convention> {
+pub fn infer(
+  history: History,
+  reliance: Reliance,
+  role: fn(FileId) -> Role,
+) -> Map<FileId, Convention> {
   claim every file: FileId { result.has(file) == history.saw_open(file) }
   claim every file, convention in result { convention.is_true_to(history, file) }
 
@@ -90,7 +112,7 @@ pub fn infer(history: History, role: fn(FileId) -> Role) -> Map<FileId, Conventi
 
   own_locks = locks_by_file(history)
   var conventions = Map<FileId, Convention>()
-  by_file = gather(history, own_locks, role)
+  by_file = gather(history, own_locks, reliance, role)
   for file, evidence in by_file {
     invariant every done: FileId {
       conventions.has(done) == (by_file.has(done) and not _rest.has(done))
@@ -130,8 +152,16 @@ fn locks_by_file(history: History) -> Map<FileId, List<Lock>> {
 }
 
 // Whether a lock on another file, which has that role, may be what protects `file`.
-spec fn may_protect(lock: Lock, file: FileId, role: Role, has_own_lock: Bool) -> Bool {
-  lock.file != file and (role is :lock_file or (role is :either and not has_own_lock))
+spec fn may_protect(
+  lock: Lock,
+  file: FileId,
+  role: Role,
+  has_own_lock: Bool,
+  reliance: Reliance,
+) -> Bool {
+  is_relied_on = reliance.by_file.get(file) is some(guesses) and guesses.has(lock.file)
+  lock.file != file
+    and (role is :lock_file or (role is :either and (is_relied_on or not has_own_lock)))
 }
 
 spec fn credits(by_file: Map<FileId, Evidence>, file: FileId, lock: Lock) -> Bool {
@@ -145,6 +175,7 @@ spec fn shows_writer(by_file: Map<FileId, Evidence>, file: FileId) -> Bool {
 fn gather(
   history: History,
   own_locks: Map<FileId, List<Lock>>,
+  reliance: Reliance,
   role: fn(FileId) -> Role,
 ) -> Map<FileId, Evidence> {
   claim every file: FileId { result.has(file) == history.saw_open(file) }
@@ -153,7 +184,7 @@ fn gather(
     every lock: Lock {
       credits(result, file, lock)
         == (history.saw_lock_while_open(lock, file)
-          and may_protect(lock, file, role(lock.file), own_locks.has(file)))
+          and may_protect(lock, file, role(lock.file), own_locks.has(file), reliance))
     }
   }
 
@@ -172,14 +203,14 @@ fn gather(
     invariant every file: FileId {
       every lock: Lock {
         credits(by_file, file, lock)
-          == (may_protect(lock, file, role(lock.file), own_locks.has(file))
+          == (may_protect(lock, file, role(lock.file), own_locks.has(file), reliance)
             and any done, alike in history.sightings {
               not _rest.has(done) and alike.locks.has(lock) and lists(done, file)
             })
       }
     }
 
-    add_sightings(edit by_file, files, sightings, own_locks, role)
+    add_sightings(edit by_file, files, sightings, own_locks, reliance, role)
   }
 
   by_file
@@ -190,6 +221,7 @@ fn add_sightings(
   files: [OpenFile],
   sightings: Sightings,
   own_locks: Map<FileId, List<Lock>>,
+  reliance: Reliance,
   role: fn(FileId) -> Role,
 ) {
   claim every file: FileId {
@@ -207,7 +239,7 @@ fn add_sightings(
         == (credits(old by_file, file, lock)
           or (lists(files, file)
             and sightings.locks.has(lock)
-            and may_protect(lock, file, role(lock.file), own_locks.has(file))))
+            and may_protect(lock, file, role(lock.file), own_locks.has(file), reliance)))
     }
   }
 
@@ -223,6 +255,9 @@ fn add_sightings(
 
   on_possible_lock_files = group_by_file(possible)
   on_sure_lock_files = group_by_file(sure)
+  prove every lock in possible {
+    on_sure_lock_files.has(lock.file) == (role(lock.file) is :lock_file)
+  }
 
   for at, open in files {
     invariant every file: FileId {
@@ -231,7 +266,7 @@ fn add_sightings(
           == (credits(old by_file, file, lock)
             or (lists(files[..at], file)
               and sightings.locks.has(lock)
-              and may_protect(lock, file, role(lock.file), own_locks.has(file))))
+              and may_protect(lock, file, role(lock.file), own_locks.has(file), reliance)))
       }
     }
 
@@ -247,18 +282,22 @@ fn add_sightings(
     spec before = by_file
     edit evidence = by_file.get_or_insert(open.file, Evidence {})
 
-    // A file that's merely empty may be another register, so it's only a last resort.
-    if own_locks.has(open.file) {
-      evidence.add(open, on_sure_lock_files, sightings.count)
-    } else {
+    // A file that's merely empty may be another register, so it only counts as somebody's last
+    // resort.
+    if not own_locks.has(open.file) {
       evidence.add(open, on_possible_lock_files, sightings.count)
+    } else if reliance.by_file.get(open.file) is some(guesses) {
+      counted = possible.filter(lock => guesses.has(lock.file) or on_sure_lock_files.has(lock.file))
+      evidence.add(open, group_by_file(counted), sightings.count)
+    } else {
+      evidence.add(open, on_sure_lock_files, sightings.count)
     }
 
     prove every lock: Lock {
       credits(by_file, open.file, lock)
         == (credits(before, open.file, lock)
           or (sightings.locks.has(lock)
-            and may_protect(lock, open.file, role(lock.file), own_locks.has(open.file))))
+            and may_protect(lock, open.file, role(lock.file), own_locks.has(open.file), reliance)))
     }
 
     prove every file: FileId {

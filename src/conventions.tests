@@ -5,9 +5,11 @@ import ./fixtures {
 import ./samples { Descriptor }
 
 fn for_register(samples: [List<Descriptor>]) -> Convention {
-  infer(history_of(samples), file => if file == lock_a { :lock_file } else { :holds_data })
-      .get(register)
-    else panic("the register was open")
+  infer(history_of(samples), Reliance {}, file => if file == lock_a {
+    :lock_file
+  } else {
+    :holds_data
+  }).get(register) else panic("the register was open")
 }
 
 test "a convention has each lock that any sample saw, once" {
@@ -61,8 +63,19 @@ fn locks_on(file: FileId, sample: [Descriptor]) -> List<Lock> {
   sample.filter(open => open.file == file).flat_map(open => open.locks)
 }
 
+fn relies_on(lock_file: FileId, file: FileId, samples: [List<Descriptor>]) -> Bool {
+  samples.all(sample => locks_on(file, sample).is_empty()) and samples.any(sample => {
+    sample.any(open => open.file == file) and not locks_on(lock_file, sample).is_empty()
+  })
+}
+
 // The rules in NOTES.md, applied to the samples themselves. It shares no code with the program.
-fn model(file: FileId, samples: [List<Descriptor>], role: fn(FileId) -> Role) -> Convention? {
+fn model(
+  file: FileId,
+  samples: [List<Descriptor>],
+  others: [List<List<Descriptor>>],
+  role: fn(FileId) -> Role,
+) -> Convention? {
   while_open = samples.filter(sample => sample.any(open => open.file == file))
   if while_open.is_empty() { return none }
 
@@ -71,7 +84,8 @@ fn model(file: FileId, samples: [List<Descriptor>], role: fn(FileId) -> Role) ->
     if other == file or role(other) is :holds_data { return false }
     if while_locked.is_empty() { return true }
     together = while_locked.count(sample => not locks_on(other, sample).is_empty())
-    role(other) is :lock_file and 10 * together >= 9 * while_locked.size
+    counts = role(other) is :lock_file or others.any(theirs => relies_on(other, file, theirs))
+    counts and 10 * together >= 9 * while_locked.size
   })
 
   weak_guesses = lock_files.filter(other => {
@@ -99,10 +113,13 @@ test "inference agrees with a model that reads every sample" {
     var rng = random.new(seed)
     roles = Map.of(files, file => (file, Role.all[rng.below(3)]))
     samples = random_samples(edit rng)
-    inferred = infer(history_of(samples), file => roles[file])
+    others = List.filled_by(rng.below(4), _ => random_samples(edit rng))
+    var reliance = Reliance {}
+    for each in others + [samples] { reliance.add(history_of(each), file => roles[file]) }
+    inferred = infer(history_of(samples), reliance, file => roles[file])
 
     for file in files {
-      expected = model(file, samples, other => roles[other])
+      expected = model(file, samples, others, other => roles[other])
       expect inferred.has(file) == (expected is not none)
       if inferred.get(file) is some(got) and expected is some(wanted) {
         expect Convention { ..got, locks: wanted.locks, weak_guesses: wanted.weak_guesses }

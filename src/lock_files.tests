@@ -213,18 +213,21 @@ test "an empty file doesn't count if everyone who holds it locks the register to
   expect result.section.contains("INCOMPATIBLE intake[1] and archive[2]: flock and fcntl locks")
 }
 
-// It takes the advised lock whenever it used to lock the register, or else in the given rounds. A
-// program that isn't to change stays as it was.
-fn Routine.following(self, advice: Advice, name: Str, keeps_old: Bool, rounds: Rounds) -> Routine {
+// A program to change takes the advised lock whenever it used to lock the register, and for the
+// first `times` rounds after opening it.
+fn Routine.following(self, advice: Advice, name: Str, keeps_old: Bool, times: Int) -> Routine {
   program = Program { name }
   if not advice.to_change.has(program) { return self }
 
   may_share = advice.is_shared_enough and advice.readers.has(program)
   lock = Lock { ..advice.lock, mode: if may_share { :shared } else { :exclusive } }
-  when = @holds.first_where(hold => hold.0.file == register)?.1 else rounds
   var next = self
   if not keeps_old { next.holds.clear() }
-  next.holds.push((lock, when))
+  next.holds.push((lock, Rounds { first: @open.first, end: @open.first + times }))
+  for (own, rounds) in @holds {
+    if own.file == register { next.holds.push((lock, rounds)) }
+  }
+
   next
 }
 
@@ -241,7 +244,7 @@ test "following the advice leaves no incompatible pair, whoever keeps an old loc
     if [lock_b, spool].has(advice.lock.file) { onto_a_guess += 1 }
 
     later = List.filled_by(3, at => {
-      routines[at].following(advice, names[at], rng.below(2) == 0, random_rounds(edit rng))
+      routines[at].following(advice, names[at], rng.below(2) == 0, 1 + rng.below(round_count))
     })
 
     expect finding_for(later).incompatible_count() == 0

@@ -1,6 +1,6 @@
 // Everything that a watch has seen.
 import ./catalog { Catalog }
-import ./conventions { Convention, Protected }
+import ./conventions { Convention, Protected, Reliance }
 import ./locks { FileId, FlockId, JointFlock, Lock, Pid }
 import ./programs { Program }
 import ./samples { History, Sample }
@@ -117,6 +117,9 @@ pub fn Survey.sharers_by_file(self) -> Map<FileId, List<Sharer>> {
     }
   }
 
+  var reliance = Reliance {}
+  for subject in @subjects { reliance.add(subject.history, file => @catalog.role(file)) }
+
   var by_file = Map<FileId, List<Sharer>>()
   for at, subject in @subjects {
     invariant every file: FileId {
@@ -124,7 +127,7 @@ pub fn Survey.sharers_by_file(self) -> Map<FileId, List<Sharer>> {
     }
 
     spec before = by_file
-    add_sharer(edit by_file, subject, @catalog)
+    add_sharer(edit by_file, subject, reliance, @catalog)
     prove every file: FileId {
       are_sharers(by_file.get(file) else [], @subjects[..at + 1], file)
     } by {
@@ -174,13 +177,18 @@ proof fn one_more_subject(
   claim are_sharers(after, subjects[..at + 1], file)
 }
 
-fn add_sharer(edit by_file: Map<FileId, List<Sharer>>, subject: Subject, catalog: Catalog) {
+fn add_sharer(
+  edit by_file: Map<FileId, List<Sharer>>,
+  subject: Subject,
+  reliance: Reliance,
+  catalog: Catalog,
+) {
   claim every file: FileId {
     gains(by_file.get(file) else [], (old by_file).get(file) else [], subject, file)
   }
 
   Subject { pid, program, history, .. } = subject
-  by_subject = conventions.infer(history, each => catalog.role(each))
+  by_subject = conventions.infer(history, reliance, each => catalog.role(each))
   for file, inferred in by_subject {
     invariant every other: FileId {
       if _rest.has(other) {
