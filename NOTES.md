@@ -1,11 +1,11 @@
 # Notes
 
 ## Open questions
+- **Is an empty file still a register's lock file once the advice has moved its writers to the register itself?** It isn't, since nobody relies on it then. So two of the register's readers that go on sharing it, open for writing, become incompatible on it, even if they've followed its own advice too. The next run's advice settles that, and so does `--lock-file`. Letting them off would also clear two writers of a new, empty register under shared locks.
 - **Should a parent and child that lock one inherited descriptor with OFD locks get exit 0?** They do, though both hold the lock at once, since /proc names no taker for such a lock. Telling takes the kcmp system call, and so foreign code that the compiler can't check. Or any pair that only OFD locks keep apart could be uncertain.
 - **Is a process that has the register mapped a writer?** Not once it has closed the descriptor that it mapped. If it still has the register open read-only, it's a reader that needn't lock, and the exit code can be 0.
 - **Is a lock file that's deleted and made again for each use one lock file?** No, since files go by inode. Programs that do this correctly may be called incompatible, or pass if the disk reuses the inode. One that was deleted before the watch has no name, so if it holds a pid it isn't taken for a lock file, and its holder is unobserved.
 - **Are two scripts one program if they're started with the same words in different folders?** They are if an option comes first, as in `python3 -u main.py` or `java -jar app.jar`. And one script under two paths is two programs. Either can make the advice miscount, unless the processes are given names.
-- **Should a register's advice count the processes that use its lock file, but were never seen with the register open?** It doesn't, since each file's advice is about that file's own processes. So rule 5 can fail on the lock file: a program that's told to start taking it may be incompatible there with such a process, and only the next run says so. Counting them would put programs on the `change` line that aren't in the section.
 - **Is an unobserved writer in a kept program a "kept process that writes"?** It's taken not to be, though its pid is on the `keep` line. So it doesn't stop the advice from saying that shared is enough.
 - **What should the read-only processes of a program that also writes be told?** Such a program gets no line after `change`, though they too need write access for an exclusive fcntl lock.
 
@@ -14,7 +14,7 @@
 2. I'm told that two programs exclude each other only if two of their locks were seen that conflict: never when their locks are of different kinds, or on different bytes or different files.
 3. A file is the same file under any name, and two files are never confused because of a name.
 4. A writer that was never seen locking is called unobserved, with the number of samples taken. It's never called safe or incompatible.
-5. If I follow the advice, with shared locks where it says that they're enough, no incompatible pair is left, and no other convention that can be followed would have had me change fewer programs.
+5. If I follow a file's advice, with shared locks where it says that they're enough, no incompatible pair is left among that file's pairs, whether each program drops its old lock or keeps it beside the new one. No other convention that can be followed would have had me change fewer programs.
 6. Watching does no harm: the tool never writes to a file, takes a lock or signals a process.
 7. I never get exit 0 while a process that I named wasn't seen using a reported file.
 8. A pair that only guessed lock files keep apart never passes unless both held one of those, the same one, in nine of every ten samples in which they had the register open.

@@ -16,20 +16,29 @@ pub data Advice {
   is_shared_enough: Bool,  // whether the readers may take `lock` shared
 }
 
-// A process's convention once the advice has been followed.
-pub spec fn Advice.followed_by(self, sharer: Sharer) -> Convention {
-  if not @to_change.has(sharer.program) { return sharer.convention }
+// Whether a process's convention could be `after` once the advice has been followed. A program that
+// changes may keep any of its old locks, except that an flock replaces one on the same file that it
+// inherited, since it would otherwise wait for itself.
+pub spec fn Advice.may_lead_to(self, after: Convention, sharer: Sharer) -> Bool {
+  if not @to_change.has(sharer.program) { return after == sharer.convention }
   may_share = @is_shared_enough and @readers.has(sharer.program)
-  Convention {
-    writes: sharer.convention.writes,
-    locks: [Lock { ..@lock, mode: if may_share { :shared } else { @lock.mode } }],
+  after.writes == sharer.convention.writes
+    and after.locks.has(Lock { ..@lock, mode: if may_share { :shared } else { @lock.mode } })
+    and (@lock.kind is :fcntl or every joint in after.joint_flocks { joint.id.file != @lock.file })
+}
+
+spec fn Advice.reconciles(self, a: Sharer, b: Sharer) -> Bool {
+  every ours: Convention {
+    every theirs: Convention {
+      if @may_lead_to(ours, a) and @may_lead_to(theirs, b) { not are_incompatible(ours, theirs) }
+    }
   }
 }
 
 pub spec fn Advice.leaves_no_incompatible_pair(self, sharers: [Sharer]) -> Bool {
   every first, a in sharers {
     every second, b in sharers {
-      if first < second { not are_incompatible(@followed_by(a), @followed_by(b)) }
+      if first < second { @reconciles(a, b) }
     }
   }
 }
@@ -209,9 +218,7 @@ proof fn following_works(scheme: Scheme, advice: Advice, sharers: [Sharer]) {
 
   prove every first, a in sharers {
     every second, b in sharers {
-      if first < second {
-        not are_incompatible(advice.followed_by(a), advice.followed_by(b))
-      }
+      if first < second { advice.reconciles(a, b) }
     }
   } by {
     if is_kept(a, advice) and is_kept(b, advice) { more_locks_do_no_harm(scheme, a, b) }

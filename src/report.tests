@@ -203,6 +203,25 @@ fn advised_lock(program: Program, advice: Advice) -> Lock {
   if may_share { Lock { ..advice.lock, mode: :shared } } else { advice.lock }
 }
 
+// Takes the advised lock beside the old ones. Only an flock on the same file has to go.
+fn Convention.add_advised(edit self, lock: Lock) {
+  if lock.kind is :flock {
+    @locks.retain(each => each.file != lock.file or each.kind is :fcntl)
+    @joint_flocks.retain(joint => joint.id.file != lock.file)
+  }
+
+  @locks.push(lock)
+}
+
+fn follow_all_beside(found: [Finding], program: Program, convention: Convention) -> Convention {
+  var next = convention
+  for advice in [register, lock_a].filter_map(file => advice_on(file, found)) {
+    if advice.to_change.has(program) { next.add_advised(advised_lock(program, advice)) }
+  }
+
+  next
+}
+
 // A program to change gives up its locks for that section's file, though on the lock file it keeps
 // those that the register's advice calls for.
 fn follow_all(found: [Finding], program: Program, convention: Convention) -> Convention {
@@ -243,6 +262,55 @@ test "following the advice leaves no incompatible pair, even on the lock file" {
   expect advised_twice >= 20
 }
 
+test "no file that had advice is left with an incompatible pair, if some keep their old locks" {
+  has_records = each(false, true)
+  habits = Habits {
+    lock_file_name: each("/office/a.lock", "/office/reg.sem"),
+    opens_read_only: each(false, true),
+  }
+
+  for seed in 0..2000 {
+    office = random_office(seed, has_records)
+    found = findings.find(survey_of_office(office, habits))
+    var rng = random.new(seed)
+    keepers = ["0", "1", "2", "3"].filter(_ => rng.below(3) > 0)
+    later = office.map(((name, convention)) => {
+      program = Program { name }
+      if keepers.has(name) { return (name, follow_all_beside(found, program, convention)) }
+      (name, follow_all(found, program, convention))
+    })
+
+    var seen = survey_of_office(later, habits)
+    after = on_register(seen)
+    expect after.incompatible_count() == 0
+    if advice_on(lock_a, found) is none { continue }
+
+    // A guessed lock file that no longer counts for any writer has to be named. See the next test.
+    writers = after.sharers.map(each => each.convention).filter(each => each.writes)
+    if not writers.any(each => each.lock_files(register).has(lock_a)) {
+      seen.catalog.declare(lock_a, habits.lock_file_name, :lock_file)
+    }
+
+    expect findings.find(seen).all(each => each.incompatible_count() == 0)
+  }
+}
+
+// This is an open question in NOTES.md.
+test "readers can't go on sharing an empty file once the advice moves its writer to the register" {
+  sharing = opened(lock_a, [flock(lock_a, :shared)])
+  reading = [opened(register, [flock(mode: :shared)], writes: false), sharing]
+  locking = opened(register, [flock()])
+  old_lock = opened(lock_a, [flock(lock_a)])
+  before = report_of([reading, reading, [locking], [opened(register), old_lock]])
+  expect before.contains("ADVICE exclusive flock on the file\n    change 1 program: p4[4]\n")
+  expect not before.contains("INCOMPATIBLE p1[1] and p2[2]")
+
+  moved: List<Descriptor> = if each(false, true) { [locking, old_lock] } else { [locking] }
+  expect findings.find(survey_of([reading, reading, [locking], moved]))
+      .map(finding => (finding.file, finding.incompatible_count()))
+    == [(register, 0), (lock_a, 1)]
+}
+
 test "a lock file's advice doesn't offer a shared lock to the register's writers" {
   by_flock = [opened(register), opened(lock_a, [flock(lock_a)], writes: false)]
   by_fcntl = [opened(register), opened(lock_a, [fcntl(0, end_of_file, file: lock_a)])]
@@ -256,7 +324,7 @@ test "a lock file's advice doesn't offer a shared lock to the register's writers
     """)
 }
 
-// This is an open question in NOTES.md.
+// This is a limit in README.md.
 test "a process that was seen with only the lock file open shows up after the advice is followed" {
   writing = [opened(register), opened(lock_a, [flock(lock_a)])]
   reading = opened(register, writes: false)
