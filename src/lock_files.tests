@@ -4,7 +4,7 @@ import ./advice { Advice }
 import ./conclusion { conclude }
 import ./findings
 import ./fixtures { fcntl, flock, lock_a, lock_b, opened, register, survey_over_time }
-import ./locks { FileId, Lock, Mode, end_of_file }
+import ./locks { FileId, Kind, Lock, Mode, end_of_file }
 import ./programs { Program }
 import ./report
 import ./samples { Descriptor }
@@ -251,4 +251,56 @@ test "following the advice leaves no incompatible pair, whoever keeps an old loc
   }
 
   expect onto_a_guess >= 100
+}
+
+// It makes its lock file afresh, and is seen with `count` different ones, numbered from `first`.
+fn remaking(first: Int, count: Int, name: Str = "reg.lock", kind: Kind = :flock) -> Looks {
+  looks(round => {
+    file = FileId { device: 1, inode: first + round % count }
+    [opened(register), holding(Lock { ..flock(file), kind }, name)]
+  })
+}
+
+const afresh = "both make their lock file afresh, and no two of their locks were seen to conflict"
+
+test "programs that make their lock file afresh are uncertain, and have one line each" {
+  expect result_of(watch([remaking(20, 3), remaking(30, 3)])) == Result {
+    exit_code: 3,
+    section: """
+      intake[1]: writer, open in 100 of 100 samples, locking in 100
+        exclusive flock on lock file /office/reg.lock (3 different files)
+      archive[2]: writer, open in 100 of 100 samples, locking in 100
+        exclusive flock on lock file /office/reg.lock (3 different files)
+      UNCERTAIN intake[1] and archive[2]: {afresh}
+      """,
+  }
+}
+
+test "two files don't show that a program makes its lock file afresh" {
+  result = result_of(watch([remaking(20, 3), remaking(30, 2)]))
+  expect result.exit_code == 1
+  expect result.section.contains("""
+    archive[2]: writer, open in 100 of 100 samples, locking in 100
+      exclusive flock on lock file /office/reg.lock (device 1, inode 30)
+      exclusive flock on lock file /office/reg.lock (device 1, inode 31)
+    INCOMPATIBLE intake[1] and archive[2]: they lock different files
+    """)
+}
+
+test "both have to use the same path, and the same kind of lock" {
+  archive = each(remaking(30, 3, kind: :fcntl), remaking(30, 3, "other.lock"))
+  result = result_of(watch([remaking(20, 3), archive]))
+  expect result.exit_code == 1 and result.section.contains("INCOMPATIBLE intake[1] and archive[2]")
+}
+
+test "a lock file that was removed before the watch is still another file" {
+  stale = Descriptor { ..opened(lock_a, [flock(lock_a)]), name: none }
+  result = result_of(watch([looks(_ => [opened(register), stale]), remaking(30, 1)]))
+  expect result.exit_code == 1
+  expect result.section.ends_with("""
+    INCOMPATIBLE intake[1] and archive[2]: they lock different files
+    ADVICE exclusive flock on lock file /office/reg.lock (device 1, inode 30)
+      change 1 program: intake[1]
+      keep 1 program: archive[2]
+    """)
 }

@@ -46,6 +46,14 @@ def update_records(records):
         time.sleep(0.005)
         os.close(fd)
 
+def use_new_lock_file(spare_name):
+    fd = opened("reg.lock")
+    lock(fd, "flock")
+    os.link("reg.lock", spare_name)  # This stops the disk from reusing the inode.
+    time.sleep(0.02)
+    os.remove("reg.lock")
+    os.close(fd)
+
 def hide():
     PR_SET_DUMPABLE = 4
     return ctypes.CDLL(None).prctl(PR_SET_DUMPABLE, 0, 0, 0, 0)
@@ -149,6 +157,20 @@ class Office(unittest.TestCase):
         intake = self.clerk("intake", code)
         os.remove("a.lock")
         self.expect([intake, self.clerk("archive", code)], 1, "they lock different files")
+
+    def test_programs_that_make_their_lock_file_afresh_arent_told_to_change(self):
+        clerks = [self.clerk(name, "opened('register')") for name in ("intake", "archive")]
+        tool = self.start_watching(clerks, samples=500)
+        for turn, clerk in enumerate(itertools.cycle(clerks)):
+            if tool.poll() is not None:
+                break
+            clerk.do(f"use_new_lock_file('spare{turn}')")
+
+        report = Path("report").read_text()
+        self.assertEqual(tool.returncode, 3, report)
+        self.assertIn("both make their lock file afresh", report)
+        self.assertEqual(report.count("/reg.lock ("), 2, report)
+        self.assertNotIn("ADVICE", report)
 
     def test_nobody_is_told_to_take_a_deleted_lock_file(self):
         code = "opened('register'), lock(opened('a.lock'), 'flock')"
