@@ -304,3 +304,90 @@ test "a lock file that was removed before the watch is still another file" {
       keep 1 program: archive[2]
     """)
 }
+
+// Each of these lock files keeps one name, or has none.
+fn random_paths(edit rng: random.Rng) -> Map<FileId, Text?> {
+  choices: List<Text?> = ["/office/reg.lock", "/office/reg.sem", none]
+  usual = rng.below(choices.size)
+  Map.of(List.filled_by(24, at => FileId { device: 1, inode: 20 + at }), file => {
+    (file, choices[if rng.below(4) == 0 { rng.below(choices.size) } else { usual }])
+  })
+}
+
+// Whole-file locks on a few of those files, mostly of one kind and mode.
+fn random_locks(edit rng: random.Rng, files: [FileId]) -> List<Lock> {
+  shared_odds = [0, 2, 8][rng.below(3)]
+  List.filled_by(1 + rng.below(7), _ => Lock {
+    ..flock(files[rng.below(files.size)]),
+    kind: if rng.below(6) == 0 { :fcntl } else { :flock },
+    mode: if rng.below(8) < shared_odds { :shared } else { :exclusive },
+  })
+}
+
+// It writes the register under each of these locks in turn.
+fn in_turn(held: [Lock], paths: Map<FileId, Text?>) -> Looks {
+  held.map(lock => [
+    opened(register),
+    Descriptor { ..opened(lock.file, [lock]), name: paths[lock.file] },
+  ])
+}
+
+fn file_count(held: [Lock]) -> Int { Set.of(held.map(lock => lock.file)).size }
+
+test "a shared name makes a pair uncertain just when both remake that file, and never clears it" {
+  var afresh_count = 0
+  for seed in 0..3000 {
+    var rng = random.new(seed)
+    paths = random_paths(edit rng)
+    ours = random_locks(edit rng, paths.keys())
+    theirs = random_locks(edit rng, paths.keys())
+    result = result_of(watch([in_turn(ours, paths), in_turn(theirs, paths)]))
+
+    if ours.any(x => theirs.any(y => x.conflicts_with(y))) {
+      expect result.exit_code != 1 and not result.section.contains(afresh)
+      continue
+    }
+
+    both_remake = (ours + theirs).any(lock => {
+      alike = [ours, theirs].map(held => {
+        held.filter(each => paths[each.file] == paths[lock.file] and each.kind == lock.kind)
+      })
+
+      lock.mode is :exclusive
+        and paths[lock.file] is not none
+        and alike.all(each => file_count(each) >= 3)
+    })
+
+    expect result.exit_code == if both_remake { 3 } else { 1 }
+    expect result.section.contains(afresh) == both_remake
+    expect result.section.contains("ADVICE") == not both_remake
+    if both_remake { afresh_count += 1 }
+  }
+
+  expect afresh_count >= 100
+}
+
+test "each lock has its own line, unless three or more differ only in device and inode" {
+  for seed in 0..1000 {
+    var rng = random.new(seed)
+    paths = random_paths(edit rng)
+    held = random_locks(edit rng, paths.keys())
+    expected = Set.of(held.map(lock => {
+      path = paths[lock.file]
+      count = file_count(held.filter(each => {
+        paths[each.file] == path and each.kind == lock.kind and each.mode == lock.mode
+      }))
+
+      which = if count >= 3 and path is not none {
+        "{count} different files"
+      } else {
+        "device 1, inode {lock.file.inode}"
+      }
+
+      "  {lock.mode} {lock.kind} on lock file {path else "(deleted)"} ({which})"
+    }))
+
+    lines = result_of(watch([in_turn(held, paths)])).section.lines()[1..].map(line => "{line}")
+    expect lines.sorted() == expected.keys().sorted()
+  }
+}
