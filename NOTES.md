@@ -4,7 +4,6 @@
 - **Is an empty file still a register's lock file once the advice has moved its writers to the register itself?** It isn't, since nobody relies on it then. So two of the register's readers that go on sharing it, open for writing, become incompatible on it, even if they've followed its own advice too. The next run's advice settles that, and so does `--lock-file`. Letting them off would also clear two writers of a new, empty register under shared locks.
 - **Should a parent and child that lock one inherited descriptor with OFD locks get exit 0?** They do, though both hold the lock at once, since /proc names no taker for such a lock. Telling takes the kcmp system call, and so foreign code that the compiler can't check. Or any pair that only OFD locks keep apart could be uncertain.
 - **Is a process that has the register mapped a writer?** Not once it has closed the descriptor that it mapped. If it still has the register open read-only, it's a reader that needn't lock, and the exit code can be 0.
-- **Is a lock file that's deleted and made again for each use one lock file?** No, since files go by inode. Programs that do this correctly may be called incompatible, or pass if the disk reuses the inode. One that was deleted before the watch has no name, so if it holds a pid it isn't taken for a lock file, and its holder is unobserved.
 - **Are two scripts one program if they're started with the same words in different folders?** They are if an option comes first, as in `python3 -u main.py` or `java -jar app.jar`. And one script under two paths is two programs. Either can make the advice miscount, unless the processes are given names.
 - **Is an unobserved writer in a kept program a "kept process that writes"?** It's taken not to be, though its pid is on the `keep` line. So it doesn't stop the advice from saying that shared is enough.
 - **What should the read-only processes of a program that also writes be told?** Such a program gets no line after `change`, though they too need write access for an exclusive fcntl lock.
@@ -18,6 +17,7 @@
 6. Watching does no harm: the tool never writes to a file, takes a lock or signals a process.
 7. I never get exit 0 while a process that I named wasn't seen using a reported file.
 8. A pair that only guessed lock files keep apart never passes unless both held one of those, the same one, in nine of every ten samples in which they had the register open.
+9. A pair is never called compatible because two files had the same name.
 
 ## Other rules
 Watching
@@ -44,11 +44,13 @@ Findings
 - A pair is uncertain if only a lock file keeps them apart, and one of them also uses a lock file that doesn't.
 - Otherwise it's uncertain if it fails rule 8. Any lock on the guessed lock file counts as holding it there, whatever its kind or mode, and so does a blocked request.
 - The three-range rule in README.md counts each process's ranges by themselves. A range that was seen both shared and exclusive counts once.
+- The three-file rule in README.md needs three such lock files for each process, whatever others it has, and an exclusive lock on one of them by either process. The three-range rule comes first.
 - Processes that flock one inherited descriptor don't exclude each other by it. That's noticed when both are seen holding the same lock, or one's descriptor gains a lock that the other took. A parent that has closed its copy doesn't count.
 - A file is shown by the name that was seen most often, or as "(deleted)" if it had none. At most five ranges are shown on a line, though all are judged.
+- Three or more of a process's lines that differ only in device and inode, and show a path, are printed as one, with the number of files, where the first would have been.
 
 Advice
-- Each file with an incompatible pair gets its own advice: one kind of lock on one file. The programs that already exclude each other that way are kept. Advice for fcntl may also keep those that lock that file a record at a time.
+- Each file with an incompatible pair gets its own advice: one kind of lock on one file. The programs that already exclude each other that way are kept. Advice for fcntl may also keep those that lock that file a record at a time. Making a lock file afresh doesn't get a program kept.
 - The others should take it exclusively, on a descriptor of their own. It covers the kept programs' range if they all use the same one, and otherwise the whole file.
 - Programs to change with no process that writes the file get one more line. It says `shared is enough` if every kept process that writes was seen with an exclusive lock of the advised kind on the advised file, or none is kept that writes. Otherwise it says `needs write access` for fcntl, and is left out for flock. An unobserved writer keeps its program off that line.
 - In a lock file's own section, shared is never enough for a program that writes a file which the lock file protects, even if it opens the lock file read-only. A kept one needs an exclusive lock, as any kept writer does.

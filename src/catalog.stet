@@ -36,10 +36,12 @@ fn Catalog.entry(self, file: FileId) -> read Entry {
 }
 
 // The name that was seen most often. A rare one may be another file's, read in a race.
-pub fn Catalog.name(self, file: FileId) -> Text {
+pub fn Catalog.path(self, file: FileId) -> Text? {
   names = @entry(file).name_counts.entry_list()
-  names.max_by(name => name.value)?.key else "(deleted)"
+  names.max_by(name => name.value)?.key
 }
+
+pub fn Catalog.name(self, file: FileId) -> Text { @path(file) else "(deleted)" }
 
 // Whether a program that doesn't have the file open could start to lock it exclusively. For fcntl
 // it has to be opened for writing, which a folder can't be.

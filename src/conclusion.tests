@@ -68,7 +68,8 @@ test "every two habits are judged promptly" {
     conclude(seen, Set()).findings else panic("the lock files have no problem of their own")
   get_along = first == second and first is :own_records | :records_of_lock_file | :common_lock_files
     or first is :own_records and second is :shared_records
-  expect finding.incompatible_count() == if get_along { 2 } else { 3 }
+  both_make_afresh = [first, second].all(habit => habit is :new_lock_files | :common_lock_files)
+  expect finding.incompatible_count() == if get_along or both_make_afresh { 2 } else { 3 }
   expect finding.advice?.to_change.size == if get_along { 1 } else { 2 }
 }
 

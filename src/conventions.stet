@@ -1,4 +1,5 @@
 // Infers from a process's samples how it locks each of its files.
+import ./afresh { Series }
 import ./catalog { Role }
 import ./locks { FileId, JointFlock, Lock, group_by_file }
 import ./samples { History, OpenFile, Sightings, lists, lists_as_written }
@@ -13,6 +14,7 @@ pub data Convention {
   joint_flocks: List<JointFlock> = [],
   protects: List<Protected> = [],   // the files for which it takes this one as a lock file
   weak_guesses: List<FileId> = [],  // guessed lock files that it often had the file open without
+  series: List<Series> = [],        // the lock files that it makes afresh
   open_samples: Int = 0,
   locked_samples: Int = 0,
 }

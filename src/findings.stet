@@ -4,7 +4,7 @@ import ./catalog { Catalog }
 import ./locks { FileId, Pid }
 import ./survey { Sharer, Survey, are_sharers, is_shared }
 import ./verdicts {
-  Verdict, are_incompatible, fail_to_exclude, judge, may_meet, rest_on_weak_guesses,
+  Verdict, are_at_odds, are_incompatible, fail_to_exclude, judge, may_meet, rest_on_weak_guesses,
 }
 
 // Two of a file's sharers, by their positions.
@@ -39,7 +39,7 @@ spec fn are_suspects(pairs: [Pair], sharers: [Sharer]) -> Bool {
     and every i, a in sharers {
       every j, b in sharers {
         if i < j
-            and (are_incompatible(a.convention, b.convention)
+            and (are_at_odds(a.convention, b.convention)
               or rest_on_weak_guesses(a.convention, b.convention)
               or (fail_to_exclude(a.convention, b.convention)
                 and may_meet(a.convention, b.convention))) {

@@ -391,3 +391,16 @@ test "each lock has its own line, unless three or more differ only in device and
     expect lines.sorted() == expected.keys().sorted()
   }
 }
+
+test "lines with different ranges aren't merged, and a merged one stands where the first would" {
+  held = List.filled_by(5, at => {
+    fcntl(0, if at == 1 { 19 } else { 9 }, file: FileId { device: 1, inode: 20 + at })
+  })
+
+  samples: Looks = held.map(lock => [opened(register), holding(lock, "reg.lock")])
+  expect result_of(watch([samples])).section == """
+    intake[1]: writer, open in 5 of 5 samples, locking in 5
+      exclusive fcntl on bytes 0-9 of lock file /office/reg.lock (4 different files)
+      exclusive fcntl on bytes 0-19 of lock file /office/reg.lock (device 1, inode 21)
+    """
+}

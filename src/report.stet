@@ -1,6 +1,7 @@
 // Words the findings.
 import printf
 import ./advice { Advice }
+import ./afresh { min_series_size }
 import ./catalog { Catalog }
 import ./findings { Finding, Pair }
 import ./locks { ByteRange, FileId, Lock, Pid, end_of_file, whole_file }
@@ -118,8 +119,28 @@ fn sharer_lines(sharer: Sharer, file: FileId, files: Catalog) -> List<Text> {
     "  {label(sharer.program, sharer.pid)}: {role}, {counts}, locking in {convention.locked_samples}",
   ]
 
-  for alike in convention.locks.chunks_by(lock => (lock.file, lock.kind, lock.mode)) {
-    lines.push("    {describe_locks(alike, file, files)}")
+  for line in lock_lines(convention.locks, file, files) { lines.push("    {line}") }
+  lines
+}
+
+// Lines that differ only in device and inode become one, if there are enough and they show a path.
+fn lock_lines(held: [Lock], file: FileId, files: Catalog) -> Set<Text> {
+  chunks = held.chunks_by(lock => (lock.file, lock.kind, lock.mode))
+  by_path = chunks.map(alike => {
+    if alike[0].file == file { return none }
+    "{manner(alike)} lock file {try files.path(alike[0].file)}"
+  })
+
+  var counts = Map<Text, Int>()
+  for line in by_path { counts.increment(line else continue) }
+
+  var lines = Set<Text>()
+  for at, alike in chunks {
+    if by_path[at] is some(line) and counts[line] >= min_series_size {
+      lines.add("{line} ({counts[line]} different files)")
+    } else {
+      lines.add(describe_locks(alike, file, files))
+    }
   }
 
   lines
@@ -131,14 +152,22 @@ fn describe_locks(alike: [Lock], file: FileId, files: Catalog) -> Text {
 
   lock = alike[0]
   target = if lock.file == file { "the file" } else { "lock file {file_label(lock.file, files)}" }
-  if alike.size == 1 and lock.range == whole_file { return "{lock.mode} {lock.kind} on {target}" }
+  "{manner(alike)} {target}"
+}
+
+// The words that come before the file, such as "shared fcntl on bytes 0-9 of".
+fn manner(alike: [Lock]) -> Text {
+  require alike.size > 0
+
+  lock = alike[0]
+  if alike.size == 1 and lock.range == whole_file { return "{lock.mode} {lock.kind} on" }
 
   var ranges = alike.first_items(max_ranges_shown).map(each => range_text(each.range)).join(", ")
   if alike.size > max_ranges_shown {
     ranges.add(" and {(alike.size - max_ranges_shown).with_noun("more range", "more ranges")}")
   }
 
-  "{lock.mode} {lock.kind} on bytes {ranges} of {target}"
+  "{lock.mode} {lock.kind} on bytes {ranges} of"
 }
 
 fn range_text(range: ByteRange) -> Text {
@@ -157,6 +186,7 @@ table explain_doubt(doubt: Doubt) -> Str {
   :stray_lock_file => "they agree on one lock file, but not on another"
   :weak_guess      => "only a guessed lock file keeps them apart, and it isn't always held; if it's the right one, name it with --lock-file"
   :record_locks    => "both lock a record at a time, and no two of their locks were seen to conflict"
+  :made_afresh     => "both make their lock file afresh, and no two of their locks were seen to conflict"
 }
 
 fn pair_line(pair: Pair, sharers: [Sharer]) -> Text {

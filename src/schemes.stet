@@ -25,6 +25,7 @@ pub spec fn Scheme.within(self, sharer: Sharer) -> Convention {
     ..sharer.convention,
     locks: sharer.convention.locks.filter(lock => lock.file == @file and lock.kind == @kind),
     weak_guesses: [],
+    series: [],
   }
 }
 
@@ -54,14 +55,16 @@ fn locks_by_scheme(sharer: Sharer) -> Map<Scheme, List<Lock>> {
   sharer.convention.locks.group_by(Scheme.of_lock)
 }
 
-// What each process does by this scheme.
+// What each process does by this scheme. Weak guesses and series play no part in advice, and there
+// may be too many of them to copy for each scheme.
 pub fn Usage.parts(self, scheme: Scheme) -> List<Convention> {
   claim scheme.has_parts(result, @sharers)
 
   List.filled_by(@sharers.size, at => Convention {
     ..@sharers[at].convention,
     locks: @by_scheme[at].get(scheme) else [],
-    weak_guesses: [],  // They play no part in advice, and there may be one for each scheme.
+    weak_guesses: [],
+    series: [],
   })
 }
 

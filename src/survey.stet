@@ -1,4 +1,5 @@
 // Everything that a watch has seen.
+import ./afresh { series_in }
 import ./catalog { Catalog }
 import ./conventions { Convention, Protected, Reliance }
 import ./locks { FileId, FlockId, JointFlock, Lock, Pid }
@@ -198,7 +199,12 @@ fn add_sharer(
       }
     }
 
-    convention = Convention { ..inferred, joint_flocks: subject.joint_flocks.keys() }
+    convention = Convention {
+      ..inferred,
+      joint_flocks: subject.joint_flocks.keys(),
+      series: series_in(inferred.locks, file, catalog),
+    }
+
     sharer = Sharer { pid, program, samples_taken: history.samples_taken, convention }
     prove sharer.stands_for(subject, file)
     by_file.get_or_insert(file, []).push(sharer)

@@ -1,4 +1,5 @@
 // Decides whether two processes' conventions for one file keep each other out.
+import ./afresh { Series }
 import ./conventions { Convention }
 import ./locks { FileId, Kind, Lock, any_conflict, any_overlap, group_by_file, in_mode }
 
@@ -7,8 +8,9 @@ pub type Cause = joint_flock | none_exclusive | different_ranges | different_kin
 // Why samples can't settle a pair.
 pub type Doubt =
   | stray_lock_file  // Only a lock file keeps them apart, and it may be meant for another file.
-  | weak_guess       // Only a guessed lock file keeps them apart, and it isn't always held.
-  | record_locks     // Both lock a record at a time, and weren't seen to want the same one.
+  | weak_guess  // Only a guessed lock file keeps them apart, and it isn't always held.
+  | record_locks  // Both lock a record at a time, and weren't seen to want the same one.
+  | made_afresh  // Both keep making a lock file of one name, and weren't seen with the same one.
 
 pub type Verdict =
   | both_read      // Neither writes, so they needn't exclude each other.
@@ -111,6 +113,16 @@ fn has_three_ranges(held: [Lock], file: FileId) -> Bool {
   )
 }
 
+fn both_make_afresh(a: Convention, b: Convention) -> Bool {
+  claim result == have_like_series(a, b)
+
+  theirs = Set.of(b.series)
+  a.series.any(ours => {
+    theirs.has(Series { ..ours, has_exclusive: true })
+      or (ours.has_exclusive and theirs.has(Series { ..ours, has_exclusive: false }))
+  })
+}
+
 // Whether two processes share a lock file as readers of a file that it protects. They may have
 // opened the lock file for writing, but they aren't meant to keep each other out.
 pub fn share_as_readers(a: Convention, b: Convention) -> Bool {
@@ -146,8 +158,21 @@ pub spec fn fail_to_exclude(a: Convention, b: Convention) -> Bool {
   (a.writes or b.writes) and a.locks.size > 0 and b.locks.size > 0 and not has_conflict(a, b)
 }
 
-pub spec fn are_incompatible(a: Convention, b: Convention) -> Bool {
+// Whether they'd be incompatible if their lock files' names were unknown.
+pub spec fn are_at_odds(a: Convention, b: Convention) -> Bool {
   fail_to_exclude(a, b) and not may_meet(a, b) and not are_fellow_readers(a, b)
+}
+
+spec fn have_like_series(a: Convention, b: Convention) -> Bool {
+  any x in a.series {
+    any y in b.series {
+      x.path == y.path and x.kind == y.kind and (x.has_exclusive or y.has_exclusive)
+    }
+  }
+}
+
+pub spec fn are_incompatible(a: Convention, b: Convention) -> Bool {
+  are_at_odds(a, b) and not have_like_series(a, b)
 }
 
 // Whether one of them writes, and they conflict only on files that are a weak guess for one of
@@ -167,6 +192,7 @@ pub fn judge(file: FileId, a: Convention, b: Convention) -> Verdict {
 
   claim (result is :incompatible(_)) == are_incompatible(a, b)
   claim (result is :uncertain(:record_locks)) == (fail_to_exclude(a, b) and may_meet(a, b))
+  claim (result is :uncertain(:made_afresh)) == (are_at_odds(a, b) and have_like_series(a, b))
   claim (result is :unobserved) == (has_writer and (a.locks.size == 0 or b.locks.size == 0))
   claim if result is :readers_share { are_fellow_readers(a, b) }
   claim if rest_on_weak_guesses(a, b) { result is :uncertain(_) }
@@ -190,6 +216,7 @@ pub fn judge(file: FileId, a: Convention, b: Convention) -> Verdict {
   if not can_exclude(a, b) {
     if both_lock_records(a, b) { return :uncertain(:record_locks) }
     if share_as_readers(a, b) { return :readers_share }
+    if both_make_afresh(a, b) { return :uncertain(:made_afresh) }
     return :incompatible(cause(a.locks, b.locks))
   }
 
