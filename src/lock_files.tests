@@ -404,3 +404,28 @@ test "lines with different ranges aren't merged, and a merged one stands where t
       exclusive fcntl on bytes 0-19 of lock file /office/reg.lock (device 1, inode 21)
     """
 }
+
+// It locks the register, and in its first few samples also a lock file that it makes afresh.
+fn remaking_beside(own: Lock, times: Int) -> Looks {
+  on_lock_files = remaking(40, 20)
+  looks(round => {
+    if round >= times { return [opened(register, [own])] }
+    [opened(register, [own]), on_lock_files[round][1]]
+  })
+}
+
+test "a program can be moved onto a lock file that's made afresh, and keep its old lock" {
+  others = [remaking(20, 5), remaking(20, 5)]
+  before = result_of(watch(others + [remaking_beside(flock(), 0)]))
+  expect before.section.contains("ADVICE exclusive flock on lock file /office/reg.lock (")
+  expect before.section.contains("change 1 program: fees[3]")
+
+  after = result_of(watch(others + [remaking_beside(flock(), 90)]))
+  expect after.exit_code == 3 and after.section.count(afresh) == 2
+  expect result_of(watch(others + [remaking_beside(flock(), 89)])) == before
+}
+
+test "lock files that are made afresh don't count if everyone locks the register too" {
+  both = [remaking_beside(flock(), 100), remaking_beside(fcntl(0, 9), 100)]
+  expect result_of(watch(both)).exit_code == 1
+}
