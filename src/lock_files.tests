@@ -231,8 +231,8 @@ fn Routine.following(self, advice: Advice, name: Str, keeps_old: Bool, times: In
   next
 }
 
-fn finding_for(routines: [Routine]) -> findings.Finding {
-  conclude(watch(routines.map(routine => routine.looks())), Set.of([register])).findings[0]
+fn finding_for(processes: [Looks]) -> findings.Finding {
+  conclude(watch(processes), Set.of([register])).findings[0]
 }
 
 test "following the advice leaves no incompatible pair, whoever keeps an old lock beside the new" {
@@ -240,11 +240,12 @@ test "following the advice leaves no incompatible pair, whoever keeps an old loc
   for seed in 0..2000 {
     var rng = random.new(seed)
     routines = List.filled_by(3, _ => random_routine(edit rng))
-    advice = finding_for(routines).advice else continue
+    advice = finding_for(routines.map(each => each.looks())).advice else continue
     if [lock_b, spool].has(advice.lock.file) { onto_a_guess += 1 }
 
     later = List.filled_by(3, at => {
       routines[at].following(advice, names[at], rng.below(2) == 0, 1 + rng.below(round_count))
+        .looks()
     })
 
     expect finding_for(later).incompatible_count() == 0
@@ -428,4 +429,49 @@ test "a program can be moved onto a lock file that's made afresh, and keep its o
 test "lock files that are made afresh don't count if everyone locks the register too" {
   both = [remaking_beside(flock(), 100), remaking_beside(fcntl(0, 9), 100)]
   expect result_of(watch(both)).exit_code == 1
+}
+
+// Its lock files are new in each round. They keep their inode numbers, and are told apart by
+// device.
+fn Routine.looks_afresh(self, first_device: Int) -> Looks {
+  var samples = @looks()
+  for round, edit sample in samples {
+    for edit open in sample {
+      if open.file == register { continue }
+      open.file.device = first_device + round
+      for edit lock in open.locks { lock.file = open.file }
+    }
+  }
+
+  samples
+}
+
+test "following the advice leaves no incompatible pair if the lock files are made afresh" {
+  var onto_a_lock_file = 0
+  for seed in 0..2000 {
+    var rng = random.new(seed)
+
+    // Each has to be seen with at least three files, as README.md says.
+    routines = List.filled_by(3, _ => Routine {
+      ..random_routine(edit rng),
+      open: Rounds { first: 0, end: round_count },
+    })
+
+    if routines.any(each => each.holds.any(((_, rounds)) => rounds.end - rounds.first < 3)) {
+      continue
+    }
+
+    var advice = finding_for(routines.map(each => each.looks_afresh(100))).advice else continue
+    if advice.lock.file != register { onto_a_lock_file += 1 }
+    advice.lock.file.device = 1
+
+    // This time, no two are seen with the same file.
+    later = List.filled_by(3, at => {
+      routines[at].following(advice, names[at], rng.below(2) == 0, 3).looks_afresh(100 * (at + 1))
+    })
+
+    expect finding_for(later).incompatible_count() == 0
+  }
+
+  expect onto_a_lock_file >= 100
 }
