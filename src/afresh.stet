@@ -2,6 +2,7 @@
 // can be a reason to doubt a pair, but never to clear one.
 import ./catalog { Catalog }
 import ./locks { FileId, Kind, Lock }
+import ./samples { History, is_nearly_all }
 
 // Two files with one name may be a stale lock file and its successor.
 pub const min_series_size = 3
@@ -20,4 +21,34 @@ pub fn series_in(held: [Lock], file: FileId, catalog: Catalog) -> List<Series> {
   }
 
   found
+}
+
+// A process's series at those of `paths` where it nearly always held a lock file when it locked
+// `file` itself, though no one of them need be held that often.
+pub fn habitual_series(
+  paths: Set<Text>,
+  file: FileId,
+  history: History,
+  catalog: Catalog,
+) -> List<Series> {
+  var held = List<Lock>(), locked = 0, together = Map<Text, Int>()
+  for files, sightings in history.sightings {
+    open = files.first_where(each => each.file == file) else continue
+    on_paths = sightings.locks.keys().filter(lock => {
+      lock.file != file
+        and catalog.path(lock.file) is some(path)
+        and paths.has(path)
+        and catalog.role(lock.file) is not :holds_data
+    })
+
+    held.extend(on_paths)
+    if not open.is_locked { continue }
+    locked += sightings.count
+    for path in Set.of(on_paths.filter_map(lock => catalog.path(lock.file))) {
+      together.get_or_insert(path, 0) += sightings.count
+    }
+  }
+
+  series_in(held, file, catalog)
+    .filter(each => is_nearly_all(together.get(each.path) else 0, locked))
 }

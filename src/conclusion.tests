@@ -84,3 +84,15 @@ test "guessed lock files that are made afresh are judged promptly" {
   expect finding.pairs[0].verdict == :uncertain(:weak_guess)
   expect finding.advice?.to_change.size == 1
 }
+
+test "a lock file for each record, made afresh, is judged promptly beside a lock on the register" {
+  seen = after_long_watch(2, (at, round) => {
+    lock_file = FileId { device: 2, inode: 2 * round + at }
+    [
+      opened(register, if at == 0 { [] } else { [flock()] }),
+      Descriptor { ..opened(lock_file, [flock(lock_file)]), name: "/office/{round / 3}.lock" },
+    ]
+  })
+
+  expect conclude(seen, Set()).outcome == :incompatible
+}

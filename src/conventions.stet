@@ -2,7 +2,7 @@
 import ./afresh { Series }
 import ./catalog { Role }
 import ./locks { FileId, JointFlock, Lock, group_by_file }
-import ./samples { History, OpenFile, Sightings, lists, lists_as_written }
+import ./samples { History, OpenFile, Sightings, is_nearly_all, lists, lists_as_written }
 
 // A shared file that a process has open under a lock file.
 pub data Protected { file: FileId, writes: Bool }
@@ -23,6 +23,10 @@ pub fn Convention.is_unobserved_writer(self) -> Bool { @writes and @locks.is_emp
 
 // A lock file that's opened read-only may still be what keeps a register's writers apart.
 pub fn Convention.locks_to_write(self) -> Bool { @writes or @protects.any(each => each.writes) }
+
+pub fn Convention.locks_directly(self, file: FileId) -> Bool {
+  @locks.any(lock => lock.file == file)
+}
 
 // Leaves out the locks on other files.
 pub fn Convention.only_on(self, file: FileId) -> Convention {
@@ -383,9 +387,6 @@ fn Evidence.convention(self, own_locks: [Lock], role: fn(FileId) -> Role) -> Con
 fn Evidence.is_habit(self, companion: Companion) -> Bool {
   is_nearly_all(companion.samples_with_own_lock, @samples_with_own_lock)
 }
-
-// We ask for nine times in ten and not always, since a sample isn't instantaneous.
-fn is_nearly_all(count: Int, total: Int) -> Bool { 10 * count >= 9 * total }
 
 // Sorts the locks so that those which differ only in range are together, and drops any repeats.
 fn tidy(edit held: List<Lock>) {

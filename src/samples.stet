@@ -122,6 +122,9 @@ fn Sightings.add(edit self, sample: Sample) {
 
 pub fn History.has_gaps(self) -> Bool { @samples_taken == 0 or @incomplete_samples > 0 }
 
+// We ask for nine times in ten and not always, since a sample isn't instantaneous.
+pub fn is_nearly_all(count: Int, total: Int) -> Bool { 10 * count >= 9 * total }
+
 fn Sample.open_files(self) -> List<OpenFile> {
   claim every file: FileId { lists(result, file) == @shows_open(file) }
   claim every file: FileId { lists_as_written(result, file) == @shows_writing(file) }

@@ -1,5 +1,5 @@
 // Everything that a watch has seen.
-import ./afresh { series_in }
+import ./afresh { habitual_series, series_in }
 import ./catalog { Catalog }
 import ./conventions { Convention, Protected, Reliance }
 import ./locks { FileId, FlockId, JointFlock, Lock, Pid }
@@ -149,7 +149,7 @@ pub fn Survey.sharers_by_file(self) -> Map<FileId, List<Sharer>> {
 
     invariant every done, each in annotated { are_sharers(each, @subjects, done) }
 
-    annotated[file] = with_protected(sharers, file, protected)
+    annotated[file] = @with_habitual_series(with_protected(sharers, file, protected), file)
   }
 
   annotated
@@ -230,6 +230,33 @@ fn with_protected(
   })
 
   annotated
+}
+
+// No one lock file that's made afresh is held often enough to count beside a lock on `file`. So if
+// some process relies on those at one path, they're taken together for the others.
+fn Survey.with_habitual_series(self, take sharers: List<Sharer>, file: FileId) -> List<Sharer> {
+  claim every subjects: List<Subject> {
+    if are_sharers(old sharers, subjects, file) { are_sharers(result, subjects, file) }
+  }
+
+  claim every sharer in result {
+    any before in old sharers {
+      sharer.pid == before.pid and sharer.convention.protects == before.convention.protects
+    }
+  }
+
+  relied_on = Set.of(sharers.flat_map(sharer => {
+    if sharer.convention.locks_directly(file) { return [] }
+    sharer.convention.series.map(each => each.path)
+  }))
+
+  if relied_on.is_empty() { return sharers }
+  sharers.map(sharer => {
+    if not sharer.convention.locks_directly(file) { return sharer }
+    subject = @subjects.first_where(each => each.pid == sharer.pid) else panic("it was watched")
+    series = sharer.convention.series + habitual_series(relied_on, file, subject.history, @catalog)
+    Sharer { ..sharer, convention: Convention { ..sharer.convention, series } }
+  })
 }
 
 spec fn shows_use(sharers: [Sharer], pid: Pid, use: Protected, lock_file: FileId) -> Bool {
