@@ -2,11 +2,7 @@
 
 ## Open questions
 - **Is an empty file still a register's lock file once the advice has moved its writers to the register itself?** It isn't, since nobody relies on it then. So two of the register's readers that go on sharing it, open for writing, become incompatible on it, even if they've followed its own advice too. The next run's advice settles that, and so does `--lock-file`. Letting them off would also clear two writers of a new, empty register under shared locks.
-- **Should a parent and child that lock one inherited descriptor with OFD locks get exit 0?** They do, though both hold the lock at once, since /proc names no taker for such a lock. Telling takes the kcmp system call, and so foreign code that the compiler can't check. Or any pair that only OFD locks keep apart could be uncertain.
-- **Is a process that has the register mapped a writer?** Not once it has closed the descriptor that it mapped. If it still has the register open read-only, it's a reader that needn't lock, and the exit code can be 0.
-- **Are two scripts one program if they're started with the same words in different folders?** They are if an option comes first, as in `python3 -u main.py` or `java -jar app.jar`. And one script under two paths is two programs. Either can make the advice miscount, unless the processes are given names.
-- **Is an unobserved writer in a kept program a "kept process that writes"?** It's taken not to be, though its pid is on the `keep` line. So it doesn't stop the advice from saying that shared is enough.
-- **What should the read-only processes of a program that also writes be told?** Such a program gets no line after `change`, though they too need write access for an exclusive fcntl lock.
+- **Should advice name a lock file that's made afresh by its device and inode?** It does, as it names any other, though that file is soon gone and a program can only take it by its path. Rule 5 then needs the next watch to see each program with three such files.
 
 ## Rules that must always hold
 1. Two byte ranges conflict only if they share at least one byte and one lock is exclusive.
