@@ -288,8 +288,7 @@ fn add_sightings(
     spec before = by_file
     edit evidence = by_file.get_or_insert(open.file, Evidence {})
 
-    // A file that's merely empty may be another register, so it only counts as somebody's last
-    // resort.
+    // A file that's merely empty may be another register, so someone has to rely on it.
     if not own_locks.has(open.file) {
       evidence.add(open, on_possible_lock_files, sightings.count)
     } else if reliance.by_file.get(open.file) is some(guesses) {

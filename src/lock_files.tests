@@ -164,7 +164,7 @@ test "a pair passes on a guessed lock file just when both nearly always hold it"
   expect passed_on_a_guess >= 30 and doubted >= 30
 }
 
-const semaphore = Descriptor { ..opened(lock_b, [flock(lock_b)]), name: "/office/reg.sem" }
+const semaphore = holding(flock(lock_b), "reg.sem")
 
 // intake and archive flock reg.sem. fees locks the register, and reg.sem in its first few samples.
 fn office_with_semaphore(times: Int) -> Survey {

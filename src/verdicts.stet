@@ -8,9 +8,9 @@ pub type Cause = joint_flock | none_exclusive | different_ranges | different_kin
 // Why samples can't settle a pair.
 pub type Doubt =
   | stray_lock_file  // Only a lock file keeps them apart, and it may be meant for another file.
-  | weak_guess  // Only a guessed lock file keeps them apart, and it isn't always held.
-  | record_locks  // Both lock a record at a time, and weren't seen to want the same one.
-  | made_afresh  // Both keep making a lock file of one name, and weren't seen with the same one.
+  | weak_guess       // Only a guessed lock file keeps them apart, and it isn't always held.
+  | record_locks     // Both lock a record at a time, and weren't seen to want the same one.
+  | made_afresh      // Both keep remaking one lock file, and no conflict was seen on it.
 
 pub type Verdict =
   | both_read      // Neither writes, so they needn't exclude each other.
@@ -158,7 +158,7 @@ pub spec fn fail_to_exclude(a: Convention, b: Convention) -> Bool {
   (a.writes or b.writes) and a.locks.size > 0 and b.locks.size > 0 and not has_conflict(a, b)
 }
 
-// Whether they'd be incompatible if their lock files' names were unknown.
+// Whether they're incompatible, or would be but for making their lock file afresh.
 pub spec fn are_at_odds(a: Convention, b: Convention) -> Bool {
   fail_to_exclude(a, b) and not may_meet(a, b) and not are_fellow_readers(a, b)
 }
@@ -175,8 +175,7 @@ pub spec fn are_incompatible(a: Convention, b: Convention) -> Bool {
   are_at_odds(a, b) and not have_like_series(a, b)
 }
 
-// Whether one of them writes, and they conflict only on files that are a weak guess for one of
-// them.
+// Whether there's a writer, and they conflict only on files that are a weak guess for one of them.
 pub spec fn rest_on_weak_guesses(a: Convention, b: Convention) -> Bool {
   (a.writes or b.writes) and has_conflict(a, b) and every x in a.locks {
     every y in b.locks {
