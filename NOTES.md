@@ -1,29 +1,38 @@
 # Notes
 
 ## Open questions
-- **Is an empty file still a register's lock file once the advice has moved its writers to the register itself?** It isn't, since nobody relies on it then. So two of the register's readers that go on sharing it, open for writing, become incompatible on it, even if they've followed its own advice too. The next run's advice settles that, and so does `--lock-file`. Letting them off would also clear two writers of a new, empty register under shared locks.
-- **Should advice name a lock file that's made afresh by its device and inode?** It does, as it names any other, though that file is soon gone and a program can only take it by its path. Rule 5 then needs the next watch to see each program with three such files.
+- **Does a process that couldn't be looked at still count if it exits later in the watch?** It does, or a hidden cron job would get exit 0, against rule 11. "One that has exited doesn't count" is taken to mean one that had exited when it was looked at, such as a zombie.
+- **Should a process be followed once it has left an `--under`'s tree?** Only if it was already found. So a job that puts itself in the background before it opens the register is missed, unless `--under 1` is given.
 
 ## Rules that must always hold
 1. Two byte ranges conflict only if they share at least one byte and one lock is exclusive.
 2. I'm told that two programs exclude each other only if two of their locks were seen that conflict: never when their locks are of different kinds, or on different bytes or different files.
 3. A file is the same file under any name, and two files are never confused because of a name.
 4. A writer that was never seen locking is called unobserved, with the number of samples taken. It's never called safe or incompatible.
-5. If I follow a file's advice, with shared locks where it says that they're enough, no incompatible pair is left among that file's pairs, whether each program drops its old lock or keeps it beside the new one. No other convention that can be followed would have had me change fewer programs.
+5. If I follow a file's advice, with shared locks where it says that they're enough, no incompatible pair is left among that file's pairs, even within one entry, whether each program drops its old lock or keeps it beside the new one. No other convention that can be followed would have had me change fewer programs.
 6. Watching does no harm: the tool never writes to a file, takes a lock or signals a process.
 7. I never get exit 0 while a process that I named wasn't seen using a reported file.
 8. A pair that only guessed lock files keep apart never passes unless both held one of those, the same one, in nine of every ten samples in which they had the register open.
 9. A pair is never called compatible because two files had the same name.
+10. Grouping hides nothing. If the same samples of the same processes, given by pid, wouldn't have given exit 0, then `--under` doesn't either.
+11. I never get exit 0 if a process under an `--under` couldn't be looked at, or if nothing under one was seen using a reported file.
 
 ## Other rules
 Watching
-- Only the given processes are watched, and not their children. A pid that's given twice is watched once.
-- A pid that isn't running, is a thread's or can't be looked at is an error at the start. A process that exits later keeps the samples that it had, and a new owner of its pid isn't watched.
-- Each pause is random, from half the interval to one and a half times it. SIGTERM acts as Ctrl-C does, and the watch also ends when every process has exited.
+- A pid's children aren't watched unless `--under` finds them. A pid that's given twice is watched once, and so is an `--under`. The last NAME wins.
+- A pid that isn't running, is a thread's or can't be looked at is an error at the start. A process that exits later keeps the samples that it had, and a new owner of its pid is another process, which only `--under` can find.
+- Each pause is random, from half the interval to one and a half times it. SIGTERM acts as Ctrl-C does, and the watch also ends when every watched process and every `--under` process has exited.
 - Only regular files and folders count. Leases, O_PATH descriptors and files that are mapped but no longer open don't.
 - A writer is a process that had the file open for writing in any sample.
 - There are two kinds of lock: flock, and fcntl, which includes lockf and OFD locks.
 - A blocked request counts as a lock that was seen, except for an OFD one, for which the kernel names no process.
+
+Finding
+- An `--under` pid that isn't running or is a thread's is an error. One that can't be looked at is only counted, and its descendants are still searched.
+- Processes that are found in one round are in the order in which they started.
+- A process that's given by pid keeps its own program, but counts as something under each `--under` above it. A found one counts for all of those too, and not just for the nearest.
+- A process couldn't be looked at if, while it ran, some of its descriptors couldn't be read, or its program when that was needed. So couldn't one whose parent can't be read, wherever it is, since it may be under an `--under`.
+- A found process gets no line of its own for exiting or for an incomplete sample. It's counted among those that couldn't be looked at, while one that's given by pid keeps its own lines instead.
 
 Lock files
 - A file is a lock file if it's in /run/lock, is named `lock`, or its name ends in `.lock`, `.lck`, `-lock`, `_lock` or `lockfile`, in either case.
@@ -39,20 +48,23 @@ Findings
 - Two readers are never incompatible. A reader that was never seen locking is listed, but isn't a problem.
 - A pair is uncertain if only a lock file keeps them apart, and one of them also uses a lock file that doesn't.
 - Otherwise it's uncertain if it fails rule 8. Any lock on the guessed lock file counts as holding it there, whatever its kind or mode, and so does a blocked request.
-- The three-range rule in README.md counts each process's ranges by themselves. A range that was seen both shared and exclusive counts once.
+- The three-range rule in README.md counts the ranges of each process that's given by pid by themselves. A range that was seen both shared and exclusive counts once.
 - The three-file rule in README.md needs three such lock files for each process, whatever others it has, and an exclusive lock on one of them by either process. The three-range rule comes first.
 - If a process that never locks the register has three such lock files, then for one that does lock it, the lock files at that path are taken together: it has to hold any one of them in nine of every ten samples in which it locks the register. They then count for the three-file rule alone, so they aren't listed, and a conflict on one of them isn't counted.
-- Processes that flock one inherited descriptor don't exclude each other by it. That's noticed when both are seen holding the same lock, or one's descriptor gains a lock that the other took. A parent that has closed its copy doesn't count.
+- A found process is credited with its program's ranges only on a file that it has an fcntl lock on, and with its program's lock files only at a path where it has that kind of lock. The credit includes whether one is exclusive, and the lock files that are taken together. Processes that are given by pid neither give nor get any.
+- Processes that flock one inherited descriptor don't exclude each other by it. That's noticed when both are seen holding the same lock, or one's descriptor gains a lock that the other took. A parent that has closed its copy doesn't count. They're uncertain if both were found, and the three-range and three-file rules come first.
 - A file is shown by the name that was seen most often, or as "(deleted)" if it had none. At most five ranges are shown on a line, though all are judged.
 - Three or more of a process's lines that differ only in device and inode, and show a path, are printed as one, with the number of files, where the first would have been.
+- Two entries can have a pair line for each different reason. Entries with the same name and size share their pair lines, but not their UNOBSERVED lines.
 
 Advice
-- Each file with an incompatible pair gets its own advice: one kind of lock on one file. The programs that already exclude each other that way are kept. Advice for fcntl may also keep those that lock that file a record at a time. Making a lock file afresh doesn't get a program kept.
+- Each file with an incompatible pair gets its own advice: one kind of lock on one file. The programs that already exclude each other that way are kept. Advice for fcntl may also keep those that lock that file a record at a time, and advice for an flock may keep found processes that inherited it. Making a lock file afresh doesn't get a program kept.
 - The others should take it exclusively, on a descriptor of their own. It covers the kept programs' range if they all use the same one, and otherwise the whole file.
 - Programs to change with no process that writes the file get one more line. It says `shared is enough` if every kept process that writes was seen with an exclusive lock of the advised kind on the advised file, or none is kept that writes. Otherwise it says `needs write access` for fcntl, and is left out for flock. An unobserved writer keeps its program off that line.
 - In a lock file's own section, shared is never enough for a program that writes a file which the lock file protects, even if it opens the lock file read-only. A kept one needs an exclusive lock, as any kept writer does.
 - A register and its lock file may both have advice. A program then does both: it keeps the lock that the register's advice calls for, and takes the lock file's advised lock beside it.
 - The advice never names a lock file that had been deleted when it was last seen, or fcntl on a folder, since no other program could take those. If no other lock is in use, it's fcntl on the file itself.
 - A tie goes to a lock on the file itself, and then to fcntl.
+- A program's pids share one name, as in `intake[7,8]`, and its entry of found processes has another. They still count as one program.
 - Processes that were never seen locking are neither kept nor changed.
-- Unless they're given names, processes are one program if they had the same executable at the start. For a well-known interpreter the script has to match too, or all the arguments if the first is an option.
+- Unless they're given names, processes are one program if they had the same executable at the start, or when they were found. For a well-known interpreter the script has to match too, or all the arguments if the first is an option.

@@ -295,7 +295,7 @@ test "no file that had advice is left with an incompatible pair, if some keep th
   }
 }
 
-// This is an open question in NOTES.md.
+// This is a limit in README.md.
 test "readers can't go on sharing an empty file once the advice moves its writer to the register" {
   sharing = opened(lock_a, [flock(lock_a, :shared)])
   reading = [opened(register, [flock(mode: :shared)], writes: false), sharing]
