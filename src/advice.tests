@@ -1,10 +1,17 @@
-import ./fixtures { byte_count, fcntl, flock, lock_a, random_office, reader, register, writer }
+import ./fixtures {
+  byte_count, fcntl, flock, lock_a, numbered, random_office, reader, register, writer,
+}
 import ./locks { Kind, end_of_file }
 
 fn advice_for(processes: [(Text, Convention)]) -> Advice {
   var sharers = List<Sharer>()
   for at, (name, convention) in processes {
-    sharers.push(Sharer { pid: at + 1, program: Program { name }, samples_taken: 1, convention })
+    sharers.push(Sharer {
+      process: numbered(at + 1),
+      program: Program { name },
+      samples_taken: 1,
+      convention,
+    })
   }
 
   advise(register, sharers, Catalog()) else panic("someone locks")

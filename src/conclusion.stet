@@ -24,7 +24,9 @@ spec fn saw_conflict(a: History, b: History, file: FileId) -> Bool {
 // Both took it as a lock file for one that they only read.
 spec fn only_read_under(seen: Survey, a: Subject, b: Subject, lock_file: FileId) -> Bool {
   any use: Protected {
-    not use.writes and seen.saw_use(a.pid, use, lock_file) and seen.saw_use(b.pid, use, lock_file)
+    not use.writes
+      and seen.saw_use(a.process, use, lock_file)
+      and seen.saw_use(b.process, use, lock_file)
   }
 }
 
@@ -42,7 +44,7 @@ spec fn is_safe(seen: Survey, file: FileId) -> Bool {
   opaque
   every writer in seen.subjects {
     every other in seen.subjects {
-      if writer.pid != other.pid
+      if writer.process != other.process
           and writer.history.saw_writing(file)
           and other.history.saw_open(file) {
         is_cleared(seen, writer, other, file)
@@ -67,12 +69,12 @@ pub fn conclude(seen: Survey, chosen: Set<FileId>) -> Conclusion {
     }
   }
 
-  // It also needs a process of each pid to have been seen with a reported file open.
+  // It also needs each process to have been seen with a reported file open.
   claim if result.outcome.exit_code == 0 {
     every named in seen.subjects {
       any finding in result.findings {
         any subject in seen.subjects {
-          subject.pid == named.pid and subject.history.saw_open(finding.file)
+          subject.process == named.process and subject.history.saw_open(finding.file)
         }
       }
     }
@@ -125,7 +127,7 @@ proof fn no_problem_is_safe(seen: Survey, finding: Finding) {
 
   prove every writer in seen.subjects {
     every other in seen.subjects {
-      if writer.pid != other.pid
+      if writer.process != other.process
           and writer.history.saw_writing(finding.file)
           and other.history.saw_open(finding.file) {
         is_cleared(seen, writer, other, finding.file)
@@ -140,7 +142,7 @@ proof fn pair_is_cleared(seen: Survey, finding: Finding, writer: Subject, other:
   require finding.is_true_to(seen), finding.pairs.size == 0, finding.unobserved.size == 0
   require any each in seen.subjects { identical(each, writer) }
   require any each in seen.subjects { identical(each, other) }
-  require writer.pid != other.pid
+  require writer.process != other.process
   require writer.history.saw_writing(finding.file), other.history.saw_open(finding.file)
   claim is_cleared(seen, writer, other, finding.file)
 

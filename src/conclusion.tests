@@ -1,4 +1,4 @@
-import ./fixtures { fcntl, flock, lock_a, opened, register }
+import ./fixtures { fcntl, flock, lock_a, numbered, opened, register }
 import ./programs { Program }
 import ./samples { Descriptor, Sample }
 import ./verdicts
@@ -10,7 +10,7 @@ const long_watch = 30_000
 fn after_long_watch(process_count: Size, descriptors: fn(Int, Int) -> List<Descriptor>) -> Survey {
   var seen = Survey {
     subjects: List.filled_by(process_count, at => Subject {
-      pid: at + 1,
+      process: numbered(at + 1),
       program: Program { name: "p{at + 1}" },
     }),
   }

@@ -1,7 +1,8 @@
 // Works out what there is to report about each shared file.
 import ./advice { Advice, advise }
 import ./catalog { Catalog }
-import ./locks { FileId, Pid }
+import ./locks { FileId }
+import ./procfs { Process }
 import ./survey { Sharer, Survey, are_sharers, is_shared }
 import ./verdicts {
   Verdict, are_at_odds, are_incompatible, fail_to_exclude, judge, may_meet, rest_on_weak_guesses,
@@ -61,7 +62,7 @@ pub spec fn Finding.is_true_to(self, seen: Survey) -> Bool {
   are_sharers(@sharers, seen.subjects, @file)
     and @advice_suits(seen.catalog)
     and every sharer in @sharers {
-      every use in sharer.convention.protects { seen.saw_use(sharer.pid, use, @file) }
+      every use in sharer.convention.protects { seen.saw_use(sharer.process, use, @file) }
     }
 }
 
@@ -83,12 +84,12 @@ pub spec fn Finding.has_problems_of(self, other: Finding) -> Bool {
   (every theirs in other.pairs {
     any ours in @pairs {
       ours.verdict == theirs.verdict
-        and @sharers[ours.first].pid == other.sharers[theirs.first].pid
-        and @sharers[ours.second].pid == other.sharers[theirs.second].pid
+        and @sharers[ours.first].process == other.sharers[theirs.first].process
+        and @sharers[ours.second].process == other.sharers[theirs.second].process
     }
   })
     and every theirs in other.unobserved {
-      any ours in @unobserved { ours.pid == theirs.pid }
+      any ours in @unobserved { ours.process == theirs.process }
     }
 }
 
@@ -172,11 +173,13 @@ fn Finding.covers(self, lock_file: Finding) -> Bool {
   claim if result { @has_problems_of(lock_file) }
 
   @verdicts().has_all(lock_file.verdicts())
-    and lock_file.unobserved.all(theirs => @unobserved.any(ours => ours.pid == theirs.pid))
+    and lock_file.unobserved.all(theirs => @unobserved.any(ours => ours.process == theirs.process))
 }
 
-fn Finding.verdicts(self) -> Set<(Pid, Pid, Verdict)> {
-  Set.of(@pairs.map(pair => (@sharers[pair.first].pid, @sharers[pair.second].pid, pair.verdict)))
+fn Finding.verdicts(self) -> Set<(Process, Process, Verdict)> {
+  Set.of(
+    @pairs.map(pair => (@sharers[pair.first].process, @sharers[pair.second].process, pair.verdict))
+  )
 }
 
 // Has a finding for each of the chosen files, even if it wasn't seen to be shared.
@@ -247,8 +250,8 @@ fn Finding.is_clear(self) -> Bool {
 }
 
 // Whether the process was seen to have any of these files open.
-pub fn is_reported(pid: Pid, findings: [Finding]) -> Bool {
-  findings.any(finding => finding.sharers.any(sharer => sharer.pid == pid))
+pub fn is_reported(process: Process, findings: [Finding]) -> Bool {
+  findings.any(finding => finding.sharers.any(sharer => sharer.process == process))
 }
 
 pub fn outcome(seen: Survey, findings: [Finding]) -> Outcome {
@@ -265,13 +268,16 @@ pub fn outcome(seen: Survey, findings: [Finding]) -> Outcome {
   claim if result.exit_code == 0 {
     every subject in seen.subjects {
       any finding in findings {
-        any sharer in finding.sharers { sharer.pid == subject.pid }
+        any sharer in finding.sharers { sharer.process == subject.process }
       }
     }
   }
 
   if findings.any(finding => finding.incompatible_count() > 0) { return :incompatible }
   if seen.subjects.any(subject => subject.history.has_gaps()) { return :inconclusive }
-  if seen.subjects.any(subject => not is_reported(subject.pid, findings)) { return :inconclusive }
+  if seen.subjects.any(subject => not is_reported(subject.process, findings)) {
+    return :inconclusive
+  }
+
   if findings.all(finding => finding.is_clear()) { :clear } else { :inconclusive }
 }

@@ -30,7 +30,7 @@ test "a writer with no locks is unobserved, and a reader with none isn't" {
   ])
   [finding] = find(seen) else panic("there's one file")
   expect finding.pairs.is_empty()
-  expect finding.unobserved.map(sharer => (sharer.pid, sharer.samples_taken)) == [(2, 1)]
+  expect finding.unobserved.map(sharer => (sharer.process.pid, sharer.samples_taken)) == [(2, 1)]
   expect outcome_of(seen) == :inconclusive
 }
 
@@ -131,4 +131,10 @@ test "readers are let off only for sharing the same lock" {
     [reading, opened(lock_a, [fcntl(0, 9, :shared, lock_a)])],
     [opened(register), opened(lock_a, [flock(lock_a), fcntl(0, 9, file: lock_a)])],
   ]) == [(register, []), (lock_a, [(0, 1)])]
+}
+
+test "a process isn't taken for an earlier one that had its pid" {
+  var seen = survey_of([[opened(register, [flock()])], [opened(register, [flock()])], []])
+  seen.subjects[2].process = Process { pid: 1, start_time: 5 }
+  expect outcome_of(seen) == :inconclusive
 }

@@ -1,7 +1,8 @@
 // Files and locks that several modules' tests use.
 import random
 import ./conventions { Convention }
-import ./locks { ByteRange, FileId, FlockId, JointFlock, Lock, Mode, Offset, whole_file }
+import ./locks { ByteRange, FileId, FlockId, JointFlock, Lock, Mode, Offset, Pid, whole_file }
+import ./procfs { Process }
 import ./programs { Program }
 import ./samples { Descriptor, History, Sample }
 import ./survey { Subject, Survey }
@@ -27,6 +28,8 @@ pub fn opened(file: FileId, locks: [Lock] = [], writes: Bool = true) -> Descript
   Descriptor { file, name: "/office/{file.inode}", has_data: file == register, writes, locks }
 }
 
+pub fn numbered(pid: Pid) -> Process { Process { pid, start_time: 0 } }
+
 pub fn history_of(samples: [List<Descriptor>]) -> History {
   var history = History()
   for descriptors in samples { history.record(Sample { descriptors }) }
@@ -40,7 +43,11 @@ pub fn reader(locks: [Lock]) -> Convention { Convention { locks } }
 pub fn survey_of(processes: [List<Descriptor>]) -> Survey {
   var seen = Survey { subjects: [] }
   for index, descriptors in processes {
-    seen.subjects.push(Subject { pid: index + 1, program: Program { name: "p{index + 1}" } })
+    seen.subjects.push(Subject {
+      process: numbered(index + 1),
+      program: Program { name: "p{index + 1}" },
+    })
+
     seen.record(index, Sample { descriptors })
   }
 
@@ -51,7 +58,7 @@ pub fn survey_of(processes: [List<Descriptor>]) -> Survey {
 pub fn survey_over_time(processes: [List<List<Descriptor>>]) -> Survey {
   var seen = Survey {
     subjects: List.filled_by(processes.size, at => Subject {
-      pid: at + 1,
+      process: numbered(at + 1),
       program: Program { name: "p{at + 1}" },
     }),
   }

@@ -63,13 +63,13 @@ fn unobserved_line(sharer: Sharer) -> Text {
   spec noun = if sharer.samples_taken == 1 { " sample" } else { " samples" }
   claim if sharer.samples_taken >= 0 {
     result.bytes
-      == "  UNOBSERVED {sharer.program.name}[{sharer.pid}]: never seen locking in ".bytes
+      == "  UNOBSERVED {sharer.program.name}[{sharer.process.pid}]: never seen locking in ".bytes
         + decimal_with_commas(sharer.samples_taken)
         + noun.bytes
   }
 
   taken = sample_count(sharer.samples_taken)
-  "  UNOBSERVED {label(sharer.program, sharer.pid)}: never seen locking in {taken}"
+  "  UNOBSERVED {label(sharer.program, sharer.process.pid)}: never seen locking in {taken}"
 }
 
 fn advice_lines(advice: Advice, finding: Finding, files: Catalog) -> List<Text> {
@@ -104,7 +104,7 @@ fn advice_lines(advice: Advice, finding: Finding, files: Catalog) -> List<Text> 
 // The pids tell apart programs that have the same name.
 fn program_list(chosen: [Program], sharers: [Sharer]) -> Text {
   labels = chosen.map(program => {
-    pids = sharers.filter(sharer => sharer.program == program).map(sharer => "{sharer.pid}")
+    pids = sharers.filter(sharer => sharer.program == program).map(sharer => "{sharer.process.pid}")
     "{program.name}[{pids.join(",")}]"
   })
 
@@ -116,7 +116,7 @@ fn sharer_lines(sharer: Sharer, file: FileId, files: Catalog) -> List<Text> {
   role = if convention.writes { "writer" } else { "reader" }
   counts = "open in {convention.open_samples} of {sample_count(sharer.samples_taken)}"
   var lines: List<Text> = [
-    "  {label(sharer.program, sharer.pid)}: {role}, {counts}, locking in {convention.locked_samples}",
+    "  {label(sharer.program, sharer.process.pid)}: {role}, {counts}, locking in {convention.locked_samples}",
   ]
 
   for line in lock_lines(convention.locks, file, files) { lines.push("    {line}") }
@@ -190,8 +190,9 @@ table explain_doubt(doubt: Doubt) -> Str {
 }
 
 fn pair_line(pair: Pair, sharers: [Sharer]) -> Text {
-  names =
-    [pair.first, pair.second].map(at => label(sharers[at].program, sharers[at].pid)).join(" and ")
+  names = [pair.first, pair.second]
+    .map(at => label(sharers[at].program, sharers[at].process.pid))
+    .join(" and ")
   match pair.verdict {
     :incompatible(cause) => "  INCOMPATIBLE {names}: {explain(cause)}"
     :uncertain(doubt) => "  UNCERTAIN {names}: {explain_doubt(doubt)}"
@@ -201,7 +202,7 @@ fn pair_line(pair: Pair, sharers: [Sharer]) -> Text {
 }
 
 fn subject_notes(subject: Subject, found: [Finding]) -> List<Text> {
-  name = label(subject.program, subject.pid)
+  name = label(subject.program, subject.process.pid)
   history = subject.history
   taken = sample_count(history.samples_taken)
 
@@ -213,7 +214,7 @@ fn subject_notes(subject: Subject, found: [Finding]) -> List<Text> {
     )
   }
 
-  if not findings.is_reported(subject.pid, found) {
+  if not findings.is_reported(subject.process, found) {
     notes.push("{name} was never seen using a reported file in {taken}.")
   }
 

@@ -2,13 +2,14 @@
 import ./afresh { habitual_series, series_in }
 import ./catalog { Catalog }
 import ./conventions { Convention, Protected, Reliance }
-import ./locks { FileId, FlockId, JointFlock, Lock, Pid }
+import ./locks { FileId, FlockId, JointFlock, Lock }
+import ./procfs { Process }
 import ./programs { Program }
 import ./samples { History, Sample }
 
 // A process that's being watched.
 pub data Subject {
-  pid: Pid,
+  process: Process,
   program: Program,
   history: History = History(),
   has_exited: Bool = false,
@@ -20,7 +21,7 @@ pub data Subject {
 pub data Survey { subjects: List<Subject>, catalog: Catalog = Catalog() }
 
 // A process that had a certain file open.
-pub data Sharer { pid: Pid, program: Program, samples_taken: Int, convention: Convention }
+pub data Sharer { process: Process, program: Program, samples_taken: Int, convention: Convention }
 
 pub fn Survey.record(edit self, subject: Size, sample: Sample) {
   require subject < @subjects.size
@@ -29,7 +30,7 @@ pub fn Survey.record(edit self, subject: Size, sample: Sample) {
   claim @subjects.size == (old @subjects).size
   claim @subjects[subject].history.is_after((old @subjects)[subject].history, sample)
   claim every at, before in old @subjects {
-    @subjects[at].pid == before.pid
+    @subjects[at].process == before.process
       and @subjects[at].has_exited == before.has_exited
       and (at == subject or identical(@subjects[at].history, before.history))
   }
@@ -65,7 +66,7 @@ fn Subject.joint_with(self, other: Subject, id: FlockId) -> JointFlock? {
   is_joint = if is_ours_old {
     other.latest_flocks.has(id)
   } else {
-    id.taken_by == other.pid or (other.latest_flocks.has(id) and not is_theirs_old)
+    id.taken_by == other.process.pid or (other.latest_flocks.has(id) and not is_theirs_old)
   }
 
   if is_joint {
@@ -80,7 +81,7 @@ pub fn is_shared(sharers: [Sharer]) -> Bool {
 }
 
 pub spec fn Sharer.stands_for(self, subject: Subject, file: FileId) -> Bool {
-  @pid == subject.pid
+  @process == subject.process
     and @program == subject.program
     and @samples_taken == subject.history.samples_taken
     and subject.history.saw_open(file)
@@ -101,11 +102,13 @@ pub spec fn are_sharers(sharers: [Sharer], subjects: [Subject], file: FileId) ->
 }
 
 // Whether the process was seen to use that file as stated, while it held a lock on `lock_file`.
-pub spec fn Survey.saw_use(self, pid: Pid, use: Protected, lock_file: FileId) -> Bool {
+pub spec fn Survey.saw_use(self, process: Process, use: Protected, lock_file: FileId) -> Bool {
   use.file != lock_file and any subject in @subjects {
-    subject.pid == pid and use.writes == subject.history.saw_writing(use.file) and any lock: Lock {
-      lock.file == lock_file and subject.history.saw_lock_while_open(lock, use.file)
-    }
+    subject.process == process
+      and use.writes == subject.history.saw_writing(use.file)
+      and any lock: Lock {
+        lock.file == lock_file and subject.history.saw_lock_while_open(lock, use.file)
+      }
   }
 }
 
@@ -114,7 +117,7 @@ pub fn Survey.sharers_by_file(self) -> Map<FileId, List<Sharer>> {
   claim every file: FileId { are_sharers(result.get(file) else [], @subjects, file) }
   claim every file, sharers in result {
     every sharer in sharers {
-      every use in sharer.convention.protects { @saw_use(sharer.pid, use, file) }
+      every use in sharer.convention.protects { @saw_use(sharer.process, use, file) }
     }
   }
 
@@ -188,7 +191,7 @@ fn add_sharer(
     gains(by_file.get(file) else [], (old by_file).get(file) else [], subject, file)
   }
 
-  Subject { pid, program, history, .. } = subject
+  Subject { process, program, history, .. } = subject
   by_subject = conventions.infer(history, reliance, each => catalog.role(each))
   for file, inferred in by_subject {
     invariant every other: FileId {
@@ -205,7 +208,7 @@ fn add_sharer(
       series: series_in(inferred.locks, file, catalog),
     }
 
-    sharer = Sharer { pid, program, samples_taken: history.samples_taken, convention }
+    sharer = Sharer { process, program, samples_taken: history.samples_taken, convention }
     prove sharer.stands_for(subject, file)
     by_file.get_or_insert(file, []).push(sharer)
   }
@@ -214,18 +217,18 @@ fn add_sharer(
 fn with_protected(
   sharers: [Sharer],
   file: FileId,
-  protected: Map<(FileId, Pid), List<Protected>>,
+  protected: Map<(FileId, Process), List<Protected>>,
 ) -> List<Sharer> {
   claim every subjects: List<Subject> {
     if are_sharers(sharers, subjects, file) { are_sharers(result, subjects, file) }
   }
 
   claim every sharer in result {
-    sharer.convention.protects == (protected.get((file, sharer.pid)) else [])
+    sharer.convention.protects == (protected.get((file, sharer.process)) else [])
   }
 
   annotated = sharers.map(sharer => {
-    protects = protected.get((file, sharer.pid)) else []
+    protects = protected.get((file, sharer.process)) else []
     Sharer { ..sharer, convention: Convention { ..sharer.convention, protects } }
   })
 
@@ -241,7 +244,7 @@ fn Survey.with_habitual_series(self, take sharers: List<Sharer>, file: FileId) -
 
   claim every sharer in result {
     any before in old sharers {
-      sharer.pid == before.pid and sharer.convention.protects == before.convention.protects
+      sharer.process == before.process and sharer.convention.protects == before.convention.protects
     }
   }
 
@@ -253,15 +256,16 @@ fn Survey.with_habitual_series(self, take sharers: List<Sharer>, file: FileId) -
   if relied_on.is_empty() { return sharers }
   sharers.map(sharer => {
     if not sharer.convention.locks_directly(file) { return sharer }
-    subject = @subjects.first_where(each => each.pid == sharer.pid) else panic("it was watched")
+    subject =
+      @subjects.first_where(each => each.process == sharer.process) else panic("it was watched")
     series = sharer.convention.series + habitual_series(relied_on, file, subject.history, @catalog)
     Sharer { ..sharer, convention: Convention { ..sharer.convention, series } }
   })
 }
 
-spec fn shows_use(sharers: [Sharer], pid: Pid, use: Protected, lock_file: FileId) -> Bool {
+spec fn shows_use(sharers: [Sharer], process: Process, use: Protected, lock_file: FileId) -> Bool {
   use.file != lock_file and any sharer in sharers {
-    sharer.pid == pid
+    sharer.process == process
       and sharer.convention.writes == use.writes
       and any lock in sharer.convention.locks { lock.file == lock_file }
   }
@@ -271,14 +275,14 @@ spec fn shows_use(sharers: [Sharer], pid: Pid, use: Protected, lock_file: FileId
 fn protected_files(
   by_file: Map<FileId, List<Sharer>>,
   catalog: Catalog,
-) -> Map<(FileId, Pid), List<Protected>> {
+) -> Map<(FileId, Process), List<Protected>> {
   claim every key, uses in result {
     every use in uses {
       by_file.get(use.file) is some(sharers) and shows_use(sharers, key.1, use, key.0)
     }
   }
 
-  var protected = Map<(FileId, Pid), List<Protected>>()
+  var protected = Map<(FileId, Process), List<Protected>>()
   for file, sharers in by_file {
     if not is_shared(sharers) or catalog.role(file) is :lock_file { continue }
 
@@ -292,7 +296,7 @@ fn protected_files(
         // An empty file that only the readers lock is more likely to be a new register.
         if taken_by_writers.has(lock_file) or catalog.role(lock_file) is :lock_file {
           use = Protected { file, writes: sharer.convention.writes }
-          protected.get_or_insert((lock_file, sharer.pid), []).push(use)
+          protected.get_or_insert((lock_file, sharer.process), []).push(use)
         }
       }
     }

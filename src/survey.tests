@@ -1,6 +1,7 @@
 import random
 import ./findings
-import ./fixtures { flock, opened, register }
+import ./fixtures { flock, numbered, opened, register }
+import ./locks { Pid }
 import ./samples { Descriptor }
 import ./verdicts { Verdict }
 
@@ -8,7 +9,7 @@ import ./verdicts { Verdict }
 fn watching(process_count: Size) -> Survey {
   Survey {
     subjects: List.filled_by(process_count, at => Subject {
-      pid: at + 1,
+      process: numbered(at + 1),
       program: Program { name: "p{at + 1}" },
     }),
   }

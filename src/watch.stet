@@ -2,7 +2,7 @@
 import sockets
 import ./catalog { Catalog }
 import ./locks { Pid }
-import ./procfs { Process, Refusal }
+import ./procfs
 import ./programs { Program }
 import ./survey { Subject, Survey }
 
@@ -10,7 +10,7 @@ pub data Target { pid: Pid, program_name: Text? }
 
 pub data CannotWatch { pid: Pid, why: Text }
 
-fn attach(target: Target) -> (Process, Subject) {
+fn attach(target: Target) -> Subject {
   process = procfs.find_process(target.pid)
 
   // This also fails early if we aren't allowed to look at the process.
@@ -21,7 +21,7 @@ fn attach(target: Target) -> (Process, Subject) {
     programs.identify(launch)
   }
 
-  (process, Subject { pid: target.pid, program })
+  Subject { process, program }
 }
 
 // Stops early if every process exits, or at a signal such as Ctrl-C.
@@ -31,16 +31,15 @@ pub fn run(
   sample_count: Int,
   interval: Duration,
 ) -> Survey {
-  var processes = List<Process>(), seen = Survey { subjects: [], catalog: declared }
+  var seen = Survey { subjects: [], catalog: declared }
   for target in targets {
-    (process, subject) = attach(target) catch e { fail CannotWatch { pid: target.pid, why: "{e}" } }
-    processes.push(process)
+    subject = attach(target) catch e { fail CannotWatch { pid: target.pid, why: "{e}" } }
     seen.subjects.push(subject)
   }
 
   sockets.receive_signals([:int, :term], signals => {
     for round in 1..=sample_count {
-      sample_each(processes, edit seen)
+      sample_each(edit seen)
       if round == sample_count or seen.subjects.all(subject => subject.has_exited) { break }
       if signals.next(wait: jittered(interval)) is not none { break }
     }
@@ -49,10 +48,10 @@ pub fn run(
   seen
 }
 
-fn sample_each(processes: [Process], edit seen: Survey) {
+fn sample_each(edit seen: Survey) {
   // A round adds one to the count of each process that's still running, and none to the others'.
   claim seen.subjects.size == (old seen).subjects.size
-  claim if succeeds and processes.size == seen.subjects.size {
+  claim if succeeds {
     every at, subject in seen.subjects {
       subject.history.samples_taken
         == (old seen).subjects[at].history.samples_taken + Int(not subject.has_exited)
@@ -60,7 +59,7 @@ fn sample_each(processes: [Process], edit seen: Survey) {
   }
 
   waiting = procfs.read_waiting()
-  for index, process in processes {
+  for index in 0..seen.subjects.size {
     invariant every at, subject in seen.subjects {
       subject.history.samples_taken
         == (old seen).subjects[at].history.samples_taken
@@ -68,7 +67,7 @@ fn sample_each(processes: [Process], edit seen: Survey) {
     }
 
     if seen.subjects[index].has_exited { continue }
-    match process.sample(waiting) {
+    match seen.subjects[index].process.sample(waiting) {
       some(sample) => seen.record(index, sample)
       none => seen.subjects[index].has_exited = true
     }
