@@ -6,27 +6,33 @@ import unix
 
 fn put(path: Str, text: Str) { io.save(system.any_path(path), text) }
 
-pub fn set_stat(pid: Int, start_time: Int = 100, is_exiting: Bool = false) {
+pub fn set_stat(pid: Int, start_time: Int = 100, is_exiting: Bool = false, parent: Int = 1) {
   flags = if is_exiting { 4 } else { 0 }
   put(
     "/proc/{pid}/stat",
-    "{pid} (x) S 1 1 1 0 -1 {flags} 0 0 0 0 0 0 0 0 20 0 1 0 {start_time} 0\n",
+    "{pid} (x) S {parent} 1 1 0 -1 {flags} 0 0 0 0 0 0 0 0 20 0 1 0 {start_time} 0\n",
   )
 }
 
-pub fn start_process(pid: Int, program: Str = "intake") {
+pub fn start_process(pid: Int, program: Str = "intake", parent: Int = 1) {
   io.make_folders("/proc/{pid}/fd")
   io.make_folders("/proc/{pid}/fdinfo")
   io.make_folders("/proc/{pid}/task/{pid}")
   put("/proc/{pid}/status", "Name:\tx\nTgid:\t{pid}\n")
   put("/proc/locks", "")
-  set_stat(pid)
+  set_stat(pid, parent: parent)
 
   io.make_folders("/bin")
   if not io.exists("/bin/{program}") { put("/bin/{program}", "") }
   file_details.make_symlink(system.any_path("/bin/{program}"), system.any_path("/proc/{pid}/exe"))
   file_details.make_symlink("/office", system.any_path("/proc/{pid}/cwd"))
   put("/proc/{pid}/cmdline", "{program}\0--desk\0{pid}\0")
+}
+
+// Makes this the pid of the program that's being tested.
+pub fn set_own_pid(pid: Int) {
+  io.make_folders("/proc/self")
+  put("/proc/self/status", "Tgid:\t{pid}\n")
 }
 
 // Creates /office/NAME.

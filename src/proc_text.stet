@@ -24,6 +24,7 @@ pub data FdInfo {
 }
 
 pub data Stat {
+  parent: Pid?,
   start_time: Int,  // This tells a process from a later one with the same pid.
   is_exiting: Bool,
 }
@@ -124,9 +125,10 @@ pub fn parse_fdinfo(text: [u8]) -> FdInfo {
 pub fn parse_stat(text: [u8]) -> Stat {
   (_, some(after_name)) = text.cut_last(')') else fail Malformed {}
   fields = after_name.words().list()
+  parent = Pid.of(unsigned(fields.get(1) else fail Malformed {}))
   flags = unsigned(fields.get(6) else fail Malformed {})
   start_time = fields.get(19)?.to_int() else fail Malformed {}
-  Stat { start_time, is_exiting: (flags & pf_exiting) != 0 }
+  Stat { parent, start_time, is_exiting: (flags & pf_exiting) != 0 }
 }
 
 // Reads /proc/ID/status, and returns the process that the thread ID belongs to.

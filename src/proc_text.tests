@@ -47,7 +47,7 @@ test "large device and inode numbers match those from stat" {
 test "a process can't confuse stat's fields with its name" {
   fields = "2903 6576 1 0 4 0 2 2 20 0 1 0 7245 17027072"
   expect parse_stat("71 (a) Z (b\n) S 1 1 1 0 -1 4194304 {fields}")
-    == Stat { start_time: 7245, is_exiting: false }
+    == Stat { parent: 1, start_time: 7245, is_exiting: false }
   expect parse_stat("71 (a) Z 1 1 1 0 -1 4194308 {fields}").is_exiting
 }
 

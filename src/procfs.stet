@@ -40,6 +40,33 @@ pub fn find_process(pid: Pid) -> Process {
   process
 }
 
+pub data Listed { process: Process, parent: Pid? }
+
+// The machine's processes, which may include some that have just exited.
+pub data Listing {
+  processes: List<Listed> = [],
+  unplaced: List<Pid> = [],  // those whose parents we can't read
+}
+
+pub fn list_processes() -> Listing {
+  var listing = Listing {}
+  for name in io.list_names("/proc") {
+    pid = Pid.of(name.to_int() else continue) else continue
+    answer = read_stat(pid) catch _ {
+      listing.unplaced.push(pid)
+      continue
+    }
+
+    stat = answer else continue
+    process = Process { pid, start_time: stat.start_time }
+    listing.processes.push(Listed { process, parent: stat.parent })
+  }
+
+  listing
+}
+
+pub fn own_pid() -> Pid { proc_text.parse_thread_group(io.read("/proc/self/status")) }
+
 // Returns none if there's no such process or thread.
 fn read_stat(id: Pid) -> Stat? {
   text = io.read("/proc/{id}/stat") catch e {

@@ -1,5 +1,7 @@
 import system { FakeDisk }
-import ./fake_proc { create, lock_line, open, set_stat, start_process, write_flock, write_range }
+import ./fake_proc {
+  create, lock_line, open, set_own_pid, set_stat, start_process, write_flock, write_range,
+}
 import ./fixtures { fcntl, flock }
 
 with Fs, Disk, FileInfo, FileControl = FakeDisk.new()
@@ -108,4 +110,21 @@ test "a blocked request finds its file where the kernel lists another device for
   file = look_at(process).descriptors[0].file
   io.save("/proc/locks", "1: -> FLOCK ADVISORY WRITE 7 abc:de:{file.inode} 0 EOF\n")
   expect look_at(process).descriptors[0].locks == [flock(file)]
+}
+
+test "a listing has each process's parent, and says whose can't be read" {
+  start_process(7, parent: 0)
+  for pid in [8, 9] { start_process(pid, parent: 7) }
+  io.save("/proc/9/stat", "nonsense")
+  io.make_folders("/proc/10")  // This one exits as we look.
+  set_own_pid(8)
+
+  expect own_pid() == 8
+  expect list_processes() == Listing {
+    processes: [
+      Listed { process: find_process(7), parent: none },
+      Listed { process: find_process(8), parent: 7 },
+    ],
+    unplaced: [9],
+  }
 }
