@@ -80,6 +80,16 @@ pub fn conclude(seen: Survey, chosen: Set<FileId>) -> Conclusion {
     }
   }
 
+  // And it needs one of those under each --under, and none there that couldn't be looked at.
+  claim if result.outcome.exit_code == 0 {
+    (every root in seen.roots {
+      any subject in seen.subjects { subject.roots.has(root) }
+    })
+      and seen.hidden.size == 0
+      and seen.unplaced.size == 0
+      and every subject in seen.subjects { subject.history.incomplete_samples <= 0 }
+  }
+
   found = if chosen.is_empty() { find(seen) } else { find_chosen(seen, chosen) }
   ending = outcome(seen, found)
   spec examined = if chosen.is_empty() { examine_shared(seen) } else { found }

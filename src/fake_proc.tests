@@ -42,7 +42,8 @@ pub fn create(name: Str, contents: Str = "entry\n") {
 }
 
 fn metadata(name: Str) -> unix.Metadata {
-  file_details.metadata("/office/{name}", follow: true) else panic("the test has to create it")
+  path = system.any_path("/office/{name}")
+  file_details.metadata(path, follow: true) else panic("the test has to create it")
 }
 
 // Completes a lock such as ("POSIX ADVISORY WRITE", "0 9") with a process and a file.

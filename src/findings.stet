@@ -1,7 +1,7 @@
 // Works out what there is to report about each shared file.
 import ./advice { Advice, advise }
 import ./catalog { Catalog }
-import ./locks { FileId }
+import ./locks { FileId, Pid }
 import ./procfs { Process }
 import ./survey { Sharer, Survey, are_sharers, is_shared }
 import ./verdicts {
@@ -254,6 +254,11 @@ pub fn is_reported(process: Process, findings: [Finding]) -> Bool {
   findings.any(finding => finding.sharers.any(sharer => sharer.process == process))
 }
 
+// Whether some process under this --under one was seen to have any of these files open.
+pub fn is_reported_under(root: Pid, seen: Survey, findings: [Finding]) -> Bool {
+  seen.subjects.any(subject => subject.roots.has(root) and is_reported(subject.process, findings))
+}
+
 pub fn outcome(seen: Survey, findings: [Finding]) -> Outcome {
   claim (result.exit_code == 1) == any finding in findings {
     any pair in finding.pairs { pair.verdict is :incompatible(_) }
@@ -273,7 +278,15 @@ pub fn outcome(seen: Survey, findings: [Finding]) -> Outcome {
     }
   }
 
+  claim if result.exit_code == 0 {
+    seen.hidden.size == 0 and seen.unplaced.size == 0 and every root in seen.roots {
+      any subject in seen.subjects { subject.roots.has(root) }
+    }
+  }
+
   if findings.any(finding => finding.incompatible_count() > 0) { return :incompatible }
+  if seen.hidden_count() > 0 { return :inconclusive }
+  if seen.roots.any(root => not is_reported_under(root, seen, findings)) { return :inconclusive }
   if seen.subjects.any(subject => subject.history.has_gaps()) { return :inconclusive }
   if seen.subjects.any(subject => not is_reported(subject.process, findings)) {
     return :inconclusive

@@ -16,19 +16,22 @@ import ./watch { Target }
 // Exits with 0 if nothing is wrong, 1 for an incompatible pair, 2 for an error, and 3 if it
 // couldn't tell.
 data Options {
-  processes: Processes,
+  processes: List<Text>,
+  under: List<Text>,           // watch whatever opens a --file under this process
   samples: SampleCount = 200,  // how many times to look at each process
   interval: Interval = 25ms,   // the average pause between samples
   files: List<cli.File>,       // report on just this file
   lock_files: List<cli.File>,  // treat this as a lock file
 }
+  where processes.size > 0 or under.size > 0, "too few arguments for PID...: expected at least 1",
+    under.size == 0 or files.size > 0, "--under needs a --file"
 
-type Processes = List<Text> where it.size > 0
 type SampleCount = Int where it >= 1
 type Interval = Duration where it >= 0s, "can't be negative"
 
 Options is cli.Cli {
   processes as "PID",
+  under as "--under PID",
   samples as "-n --samples",
   interval as "-i --interval",
   files as "-f --file FILE",
@@ -75,7 +78,9 @@ fn run(options: Options) -> findings.Outcome {
   chosen = declare(edit declared, options.files, :holds_data)
   _ = declare(edit declared, options.lock_files, :lock_file)
 
-  seen = watch.run(parse_targets(options.processes), declared, options.samples, options.interval)
+  targets = parse_targets(options.processes)
+  search = watch.plan_search(parse_targets(options.under), chosen)
+  seen = watch.run(targets, search, declared, options.samples, options.interval)
   concluded = conclude(seen, chosen)
   io.write_stdout(report.render(seen, concluded.findings))
   concluded.outcome

@@ -6,7 +6,7 @@ import system
 import unix { Metadata }
 import ./locks { FileId, FlockId, Lock, Pid }
 import ./proc_text { LockLine, Stat }
-import ./programs { Launch }
+import ./programs { Launch, Program }
 import ./samples { Descriptor, Sample }
 
 // One process, as opposed to any later one that's given the same pid.
@@ -93,6 +93,16 @@ fn Process.live_thread(self) -> Pid? {
   none
 }
 
+// One that we can't look at isn't known to have exited.
+pub fn Process.has_exited(self) -> Bool {
+  (@live_thread() catch _ { return false }) is none
+}
+
+// `name` is what the user calls its program, if anything.
+pub fn Process.program(self, name: Text?) -> Program {
+  if name is some(given) { Program { name: given } } else { programs.identify(@launch()) }
+}
+
 pub fn Process.launch(self) -> Launch {
   thread = @live_thread() else fail Refusal.not_running
   link = magic_link("/proc/{thread}/exe")
@@ -123,6 +133,19 @@ pub fn locate(path: Path) -> (FileId, Text) {
 
 // Returns every blocked lock request on the machine. A process's own fdinfo doesn't list these.
 pub fn read_waiting() -> List<LockLine> { proc_text.parse_waiting(io.read("/proc/locks")) }
+
+// This is much quicker than a sample. It's also true if we can't tell.
+pub fn Process.may_have_open(self, files: Set<FileId>) -> Bool {
+  {
+    thread = @live_thread() else return false
+    io.list_names("/proc/{thread}/fd").any(number => {
+      link = magic_link("/proc/{thread}/fd/{number}")
+      file_details.metadata(link, follow: true) is some(open) and files.has(file_id(open))
+    })
+  } catch _ {
+    true
+  }
+}
 
 // Returns none if the process has exited.
 pub fn Process.sample(self, waiting: [LockLine]) -> Sample? {

@@ -29,6 +29,7 @@ fn report_lines(seen: Survey, found: [Finding]) -> List<Text> {
   }
 
   lines += seen.subjects.flat_map(subject => subject_notes(subject, found))
+  lines += search_notes(seen, found)
   lines.push(summary(seen, found))
   lines
 }
@@ -41,6 +42,8 @@ fn file_label(file: FileId, files: Catalog) -> Text {
 }
 
 fn sample_count(count: Int) -> Text { count.with_noun("sample", "samples") }
+
+fn process_count(count: Int) -> Text { count.with_noun("process", "processes") }
 
 fn finding_lines(finding: Finding, files: Catalog) -> List<Text> {
   claim every pair in finding.pairs { result.has(pair_line(pair, finding.sharers)) }
@@ -202,6 +205,8 @@ fn pair_line(pair: Pair, sharers: [Sharer]) -> Text {
 }
 
 fn subject_notes(subject: Subject, found: [Finding]) -> List<Text> {
+  if subject.is_found { return [] }  // There may be thousands.
+
   name = label(subject.program, subject.process.pid)
   history = subject.history
   taken = sample_count(history.samples_taken)
@@ -221,11 +226,21 @@ fn subject_notes(subject: Subject, found: [Finding]) -> List<Text> {
   notes
 }
 
+fn search_notes(seen: Survey, found: [Finding]) -> List<Text> {
+  var notes = seen.roots
+    .filter(root => not findings.is_reported_under(root, seen, found))
+    .map(root => "Nothing under process {root} was seen using a reported file.")
+
+  hidden = seen.hidden_count()
+  if hidden > 0 { notes.push("{process_count(hidden)} couldn't be looked at.") }
+  notes
+}
+
 fn summary(seen: Survey, found: [Finding]) -> Text {
   pairs = found.sum(finding => finding.incompatible_count())
   writers = found.sum(finding => finding.unobserved.size)
   counts = [
-    seen.subjects.size.with_noun("process", "processes"),
+    process_count(seen.subjects.size),
     found.size.with_noun("file", "files"),
     pairs.with_noun("incompatible pair", "incompatible pairs"),
     writers.with_noun("unobserved writer", "unobserved writers"),

@@ -2,7 +2,7 @@
 import ./afresh { habitual_series, series_in }
 import ./catalog { Catalog }
 import ./conventions { Convention, Protected, Reliance }
-import ./locks { FileId, FlockId, JointFlock, Lock }
+import ./locks { FileId, FlockId, JointFlock, Lock, Pid }
 import ./procfs { Process }
 import ./programs { Program }
 import ./samples { History, Sample }
@@ -11,6 +11,8 @@ import ./samples { History, Sample }
 pub data Subject {
   process: Process,
   program: Program,
+  is_found: Bool = false,   // A search found it, and it wasn't given by pid.
+  roots: Set<Pid> = Set(),  // the --under processes that it was seen to be under
   history: History = History(),
   has_exited: Bool = false,
   latest_flocks: Set<FlockId> = Set(),
@@ -18,7 +20,13 @@ pub data Subject {
   joint_flocks: Set<JointFlock> = Set(),
 }
 
-pub data Survey { subjects: List<Subject>, catalog: Catalog = Catalog() }
+pub data Survey {
+  subjects: List<Subject>,  // Those that were given by pid come first.
+  catalog: Catalog = Catalog(),
+  roots: List<Pid> = [],         // the processes that were given with --under
+  hidden: Set<Process> = Set(),  // those under them that we couldn't look at before they were found
+  unplaced: Set<Pid> = Set(),    // those whose parents we couldn't read, so they may be under one
+}
 
 // A process that had a certain file open.
 pub data Sharer { process: Process, program: Program, samples_taken: Int, convention: Convention }
@@ -48,6 +56,16 @@ pub fn Survey.record(edit self, subject: Size, sample: Sample) {
       @subjects[other].joint_flocks.add(joint)
     }
   }
+}
+
+// How many processes the search couldn't look at, whether or not it found them at another time.
+pub fn Survey.hidden_count(self) -> Int {
+  claim result >= @hidden.size
+  claim if @unplaced.size > 0 { result > 0 }
+
+  with_gaps = @subjects.filter(each => each.is_found and each.history.has_gaps())
+  known = @hidden.keys() + with_gaps.map(each => each.process).filter(each => not @hidden.has(each))
+  known.size + @unplaced.count(pid => not known.any(each => each.pid == pid))
 }
 
 fn Subject.see_flocks(edit self, flocks: Set<FlockId>) {

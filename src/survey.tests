@@ -1,7 +1,6 @@
 import random
 import ./findings
 import ./fixtures { flock, numbered, opened, register }
-import ./locks { Pid }
 import ./samples { Descriptor }
 import ./verdicts { Verdict }
 

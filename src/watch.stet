@@ -1,9 +1,11 @@
 // Samples the chosen processes over a period of time.
 import sockets
 import ./catalog { Catalog }
-import ./locks { Pid }
+import ./lineage { Root }
+import ./locks { FileId, Pid }
+import ./proc_text { LockLine }
 import ./procfs
-import ./programs { Program }
+import ./search { Search }
 import ./survey { Subject, Survey }
 
 pub data Target { pid: Pid, program_name: Text? }
@@ -13,25 +15,34 @@ pub data CannotWatch { pid: Pid, why: Text }
 fn attach(target: Target) -> Subject {
   process = procfs.find_process(target.pid)
 
-  // This also fails early if we aren't allowed to look at the process.
-  launch = process.launch()
-  program = if target.program_name is some(name) {
-    Program { name }
-  } else {
-    programs.identify(launch)
-  }
+  // This fails early if we aren't allowed to look at the process.
+  _ = process.launch()
+  Subject { process, program: process.program(target.program_name) }
+}
 
-  Subject { process, program }
+// Returns none if there's nothing to search under.
+pub fn plan_search(targets: [Target], files: Set<FileId>) -> Search? {
+  if targets.is_empty() { return none }
+  roots = targets.map(target => Root {
+    process: procfs.find_process(target.pid) catch e {
+      fail CannotWatch { pid: target.pid, why: "{e}" }
+    },
+    program_name: target.program_name,
+  })
+
+  Search { roots, files, own_pid: procfs.own_pid() }
 }
 
 // Stops early if every process exits, or at a signal such as Ctrl-C.
 pub fn run(
   targets: [Target],
+  search: Search?,
   take declared: Catalog,
   sample_count: Int,
   interval: Duration,
 ) -> Survey {
   var seen = Survey { subjects: [], catalog: declared }
+  if search is some(each) { seen.roots = each.roots.map(root => root.process.pid) }
   for target in targets {
     subject = attach(target) catch e { fail CannotWatch { pid: target.pid, why: "{e}" } }
     seen.subjects.push(subject)
@@ -39,8 +50,8 @@ pub fn run(
 
   sockets.receive_signals([:int, :term], signals => {
     for round in 1..=sample_count {
-      sample_each(edit seen)
-      if round == sample_count or seen.subjects.all(subject => subject.has_exited) { break }
+      take_round(search, edit seen)
+      if round == sample_count or is_everyone_gone(search, seen) { break }
       if signals.next(wait: jittered(interval)) is not none { break }
     }
   })
@@ -48,7 +59,22 @@ pub fn run(
   seen
 }
 
-fn sample_each(edit seen: Survey) {
+fn is_everyone_gone(search: Search?, seen: Survey) -> Bool {
+  seen.subjects.all(subject => subject.has_exited) and (search?.is_over() else true)
+}
+
+fn take_round(search: Search?, edit seen: Survey) {
+  some(under) = search else return sample_each(procfs.read_waiting(), edit seen)
+
+  // In this order, a run that ended before the next began is known to have exited by the time that
+  // the next is found. Otherwise they could seem to hold one flock together.
+  listing = procfs.list_processes()
+  waiting = procfs.read_waiting()
+  sample_each(waiting, edit seen)
+  under.look(listing, waiting, edit seen)
+}
+
+fn sample_each(waiting: [LockLine], edit seen: Survey) {
   // A round adds one to the count of each process that's still running, and none to the others'.
   claim seen.subjects.size == (old seen).subjects.size
   claim if succeeds {
@@ -58,7 +84,6 @@ fn sample_each(edit seen: Survey) {
     }
   }
 
-  waiting = procfs.read_waiting()
   for index in 0..seen.subjects.size {
     invariant every at, subject in seen.subjects {
       subject.history.samples_taken

@@ -1,0 +1,41 @@
+// Finds the processes under the roots that have a chosen file open.
+import ./lineage { Descendant, Root, descendants }
+import ./locks { FileId, Pid }
+import ./proc_text { LockLine }
+import ./procfs { Listing }
+import ./survey { Subject, Survey }
+
+pub data Search { roots: List<Root>, files: Set<FileId>, own_pid: Pid }
+
+pub fn Search.is_over(self) -> Bool { @roots.all(root => root.process.has_exited()) }
+
+// Adds each process that's newly found, with its first sample.
+pub fn Search.look(self, listing: Listing, waiting: [LockLine], edit seen: Survey) {
+  seen.unplaced.extend(listing.unplaced)
+  watched = Map.of_pairs(List.filled_by(seen.subjects.size, at => (seen.subjects[at].process, at)))
+  for each in descendants(listing.processes, @roots) {
+    if watched.get(each.process) is some(at) {
+      seen.subjects[at].roots.extend(each.roots)
+    } else if each.process.pid != @own_pid and each.process.may_have_open(@files) {
+      @look_closely(each, waiting, edit seen)
+    }
+  }
+}
+
+fn Search.look_closely(self, candidate: Descendant, waiting: [LockLine], edit seen: Survey) {
+  process = candidate.process
+
+  // This comes first, since a process that exits after its sample has no program left to read.
+  program = process.program(candidate.program_name) catch _ {
+    if not process.has_exited() { seen.hidden.add(process) }
+    return
+  }
+
+  sample = process.sample(waiting) else return
+  if sample.descriptors.any(descriptor => @files.has(descriptor.file)) {
+    seen.subjects.push(Subject { process, program, is_found: true, roots: Set.of(candidate.roots) })
+    seen.record(seen.subjects.size - 1, sample)
+  } else if sample.problem is not none {
+    seen.hidden.add(process)
+  }
+}
