@@ -17,6 +17,7 @@ pub data Convention {
   series: List<Series> = [],        // the lock files that it makes afresh
   open_samples: Int = 0,
   locked_samples: Int = 0,
+  is_found: Bool = false,  // A search found the process.
 }
 
 pub fn Convention.is_unobserved_writer(self) -> Bool { @writes and @locks.is_empty() }
@@ -388,7 +389,7 @@ fn Evidence.is_habit(self, companion: Companion) -> Bool {
 }
 
 // Sorts the locks so that those which differ only in range are together, and drops any repeats.
-fn tidy(edit held: List<Lock>) {
+pub fn tidy(edit held: List<Lock>) {
   claim every lock: Lock { held.has(lock) == (old held).has(lock) }
 
   held.sort_by(lock => (lock.range.first, lock.range.last))

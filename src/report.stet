@@ -3,11 +3,12 @@ import printf
 import ./advice { Advice }
 import ./afresh { min_series_size }
 import ./catalog { Catalog }
+import ./entries { Entry, between_entries, entries_of, entry_positions }
 import ./findings { Finding, Pair }
 import ./locks { ByteRange, FileId, Lock, Pid, end_of_file, whole_file }
 import ./programs { Program }
 import ./survey { Sharer, Subject, Survey }
-import ./verdicts { Cause, Doubt }
+import ./verdicts { Cause, Doubt, Verdict }
 
 // A program that locks a record at a time may be seen with thousands of ranges.
 const max_ranges_shown = 5
@@ -17,24 +18,35 @@ pub fn render(seen: Survey, found: [Finding]) -> Text {
   report_lines(seen, found).map(line => printf.replace_control_chars(line) + "\n").join("")
 }
 
+// What's printed for one file, and what it adds to the last line.
+data Section { lines: List<Text>, incompatible_pairs: Int, unobserved_writers: Int }
+
 fn report_lines(seen: Survey, found: [Finding]) -> List<Text> {
   claim every finding in found {
-    every line in finding_lines(finding, seen.catalog) { result.has(line) }
+    every line in section_for(finding, seen.catalog).lines { result.has(line) }
   }
 
-  var lines = List<Text>()
+  var lines = List<Text>(), pairs = 0, writers = 0
   for finding in found {
-    lines += finding_lines(finding, seen.catalog)
+    section = section_for(finding, seen.catalog)
+    pairs += section.incompatible_pairs
+    writers += section.unobserved_writers
+    lines += section.lines
     lines.push("")
   }
 
   lines += seen.subjects.flat_map(subject => subject_notes(subject, found))
   lines += search_notes(seen, found)
-  lines.push(summary(seen, found))
+  lines.push(summary(seen.subjects.size, found.size, pairs, writers))
   lines
 }
 
 fn label(program: Program, pid: Pid) -> Text { "{program.name}[{pid}]" }
+
+fn entry_name(entry: Entry) -> Text {
+  if not entry.is_group() { return label(entry.program, entry.members[0].process.pid) }
+  "{entry.program.name}[{process_count(entry.members.size)}]"
+}
 
 // A name isn't enough, since a lock file that's been replaced has the same one as its successor.
 fn file_label(file: FileId, files: Catalog) -> Text {
@@ -45,50 +57,90 @@ fn sample_count(count: Int) -> Text { count.with_noun("sample", "samples") }
 
 fn process_count(count: Int) -> Text { count.with_noun("process", "processes") }
 
-fn finding_lines(finding: Finding, files: Catalog) -> List<Text> {
-  claim every pair in finding.pairs { result.has(pair_line(pair, finding.sharers)) }
-  claim every sharer in finding.unobserved { result.has(unobserved_line(sharer)) }
-  claim if finding.advice is some(advice) {
-    every line in advice_lines(advice, finding, files) { result.has(line) }
+fn section_for(finding: Finding, files: Catalog) -> Section {
+  spec shown = entries_of(finding.sharers)
+  claim every pair in finding.pairs {
+    result.lines.has(pair_line(between_entries(pair, entry_positions(finding.sharers)), shown))
   }
 
-  file = finding.file
-  var lines: List<Text> = [file_label(file, files)]
-  if finding.sharers.is_empty() { lines.push("  No process was seen to have it open.") }
-  for sharer in finding.sharers { lines += sharer_lines(sharer, file, files) }
-  lines += finding.pairs.map(pair => pair_line(pair, finding.sharers))
-  lines += finding.unobserved.map(unobserved_line)
-  if finding.advice is some(advice) { lines += advice_lines(advice, finding, files) }
-  lines
-}
-
-fn unobserved_line(sharer: Sharer) -> Text {
-  spec noun = if sharer.samples_taken == 1 { " sample" } else { " samples" }
-  claim if sharer.samples_taken >= 0 {
-    result.bytes
-      == "  UNOBSERVED {sharer.program.name}[{sharer.process.pid}]: never seen locking in ".bytes
-        + decimal_with_commas(sharer.samples_taken)
-        + noun.bytes
-  }
-
-  taken = sample_count(sharer.samples_taken)
-  "  UNOBSERVED {label(sharer.program, sharer.process.pid)}: never seen locking in {taken}"
-}
-
-fn advice_lines(advice: Advice, finding: Finding, files: Catalog) -> List<Text> {
-  claim result.has("  ADVICE {describe_locks([advice.lock], finding.file, files)}")
-  claim result.has("    change {program_list(advice.to_change, finding.sharers)}")
-  claim every line in result {
-    if line.starts_with("    shared") {
-      advice.is_shared_enough
-        and line == "    shared is enough for {program_list(advice.readers, finding.sharers)}"
+  claim every sharer in finding.unobserved {
+    any entry in shown {
+      entry.members.has(sharer) and result.lines.has(unobserved_line(entry))
     }
   }
 
-  var lines: List<Text> = ["  ADVICE {describe_locks([advice.lock], finding.file, files)}"]
-  lines.push("    change {program_list(advice.to_change, finding.sharers)}")
+  claim if finding.advice is some(advice) {
+    every line in advice_lines(advice, finding.file, shown, files) { result.lines.has(line) }
+  }
+
+  file = finding.file
+  entries = entries_of(finding.sharers)
+  pairs = pair_lines(finding, entries)
+  unobserved = entries.filter(entry => not entry.unobserved().is_empty())
+
+  var lines: List<Text> = [file_label(file, files)]
+  if entries.is_empty() { lines.push("  No process was seen to have it open.") }
+  for entry in entries { lines += entry_lines(entry, file, files) }
+  lines += pairs.keys()
+  lines += unobserved.map(unobserved_line)
+  if finding.advice is some(advice) { lines += advice_lines(advice, file, entries, files) }
+  Section {
+    lines,
+    incompatible_pairs: pairs.count((_, verdict) => verdict is :incompatible(_)),
+    unobserved_writers: unobserved.size,
+  }
+}
+
+// There may be millions of pairs, so most of the repeats are dropped before they're worded.
+fn pair_lines(finding: Finding, entries: [Entry]) -> Map<Text, Verdict> {
+  claim every pair in finding.pairs {
+    result.has(pair_line(between_entries(pair, entry_positions(finding.sharers)), entries))
+  }
+
+  positions = entry_positions(finding.sharers)
+  var distinct = Set<Pair>()
+  for pair in finding.pairs { distinct.add(between_entries(pair, positions)) }
+
+  in_order = distinct.keys().sorted_by(pair => (pair.first, pair.second))
+  Map.of(in_order, pair => (pair_line(pair, entries), pair.verdict))
+}
+
+fn unobserved_line(entry: Entry) -> Text {
+  spec total = entry.unobserved().sum(sharer => sharer.samples_taken)
+  spec noun = if total == 1 { " sample" } else { " samples" }
+  claim if total >= 0 {
+    result.bytes
+      == "  UNOBSERVED {unobserved_name(entry)}: never seen locking in ".bytes
+        + decimal_with_commas(total)
+        + noun.bytes
+  }
+
+  taken = sample_count(entry.unobserved().sum(sharer => sharer.samples_taken))
+  "  UNOBSERVED {unobserved_name(entry)}: never seen locking in {taken}"
+}
+
+fn unobserved_name(entry: Entry) -> Text {
+  claim if entry.members is [only] { result == "{entry.program.name}[{only.process.pid}]" }
+
+  if not entry.is_group() { return entry_name(entry) }
+  some_of = entry.unobserved().size.with_commas()
+  "{entry.program.name}[{some_of} of {process_count(entry.members.size)}]"
+}
+
+fn advice_lines(advice: Advice, file: FileId, entries: [Entry], files: Catalog) -> List<Text> {
+  claim result.has("  ADVICE {describe_locks([advice.lock], file, files)}")
+  claim result.has("    change {program_list(advice.to_change, entries)}")
+  claim every line in result {
+    if line.starts_with("    shared") {
+      advice.is_shared_enough
+        and line == "    shared is enough for {program_list(advice.readers, entries)}"
+    }
+  }
+
+  var lines: List<Text> = ["  ADVICE {describe_locks([advice.lock], file, files)}"]
+  lines.push("    change {program_list(advice.to_change, entries)}")
   if not advice.readers.is_empty() {
-    readers = program_list(advice.readers, finding.sharers)
+    readers = program_list(advice.readers, entries)
     if advice.is_shared_enough {
       lines.push("    shared is enough for {readers}")
     } else if advice.lock.kind is :fcntl {
@@ -98,30 +150,39 @@ fn advice_lines(advice: Advice, finding: Finding, files: Catalog) -> List<Text> 
   }
 
   if not advice.to_keep.is_empty() {
-    lines.push("    keep {program_list(advice.to_keep, finding.sharers)}")
+    lines.push("    keep {program_list(advice.to_keep, entries)}")
   }
 
   lines
 }
 
 // The pids tell apart programs that have the same name.
-fn program_list(chosen: [Program], sharers: [Sharer]) -> Text {
-  labels = chosen.map(program => {
-    pids = sharers.filter(sharer => sharer.program == program).map(sharer => "{sharer.process.pid}")
-    "{program.name}[{pids.join(",")}]"
+fn program_list(chosen: [Program], entries: [Entry]) -> Text {
+  by_name = List
+    .filled_by(entries.size, at => at)
+    .filter(at => chosen.has(entries[at].program))
+    .group_by(at => (entries[at].program, entries[at].is_group()))
+
+  // A name for several pids goes where the first that was seen locking would.
+  in_order = by_name.values().sorted_by(alike => {
+    alike.first_where(at => entries[at].was_seen_locking()) else alike[0]
   })
 
-  "{chosen.size.with_noun("program")}: {labels.join(", ")}"
+  names = in_order.map(alike => {
+    if alike is [only] { return entry_name(entries[only]) }
+    pids = alike.map(at => "{entries[at].members[0].process.pid}")
+    "{entries[alike[0]].program.name}[{pids.join(",")}]"
+  })
+
+  "{chosen.size.with_noun("program")}: {names.join(", ")}"
 }
 
-fn sharer_lines(sharer: Sharer, file: FileId, files: Catalog) -> List<Text> {
-  convention = sharer.convention
+fn entry_lines(entry: Entry, file: FileId, files: Catalog) -> List<Text> {
+  convention = entry.combined()
   role = if convention.writes { "writer" } else { "reader" }
-  counts = "open in {convention.open_samples} of {sample_count(sharer.samples_taken)}"
-  var lines: List<Text> = [
-    "  {label(sharer.program, sharer.process.pid)}: {role}, {counts}, locking in {convention.locked_samples}",
-  ]
-
+  taken = sample_count(entry.members.sum(member => member.samples_taken))
+  counts = "open in {convention.open_samples} of {taken}, locking in {convention.locked_samples}"
+  var lines: List<Text> = ["  {entry_name(entry)}: {role}, {counts}"]
   for line in lock_lines(convention.locks, file, files) { lines.push("    {line}") }
   lines
 }
@@ -192,10 +253,14 @@ table explain_doubt(doubt: Doubt) -> Str {
   :made_afresh     => "both make their lock file afresh, and no two of their locks were seen to conflict"
 }
 
-fn pair_line(pair: Pair, sharers: [Sharer]) -> Text {
-  names = [pair.first, pair.second]
-    .map(at => label(sharers[at].program, sharers[at].process.pid))
-    .join(" and ")
+fn pair_line(pair: Pair, entries: [Entry]) -> Text {
+  others = if pair.first == pair.second {
+    "among themselves"
+  } else {
+    "and {entry_name(entries[pair.second])}"
+  }
+
+  names = "{entry_name(entries[pair.first])} {others}"
   match pair.verdict {
     :incompatible(cause) => "  INCOMPATIBLE {names}: {explain(cause)}"
     :uncertain(doubt) => "  UNCERTAIN {names}: {explain_doubt(doubt)}"
@@ -236,12 +301,10 @@ fn search_notes(seen: Survey, found: [Finding]) -> List<Text> {
   notes
 }
 
-fn summary(seen: Survey, found: [Finding]) -> Text {
-  pairs = found.sum(finding => finding.incompatible_count())
-  writers = found.sum(finding => finding.unobserved.size)
+fn summary(processes: Int, files: Int, pairs: Int, writers: Int) -> Text {
   counts = [
-    process_count(seen.subjects.size),
-    found.size.with_noun("file", "files"),
+    process_count(processes),
+    files.with_noun("file", "files"),
     pairs.with_noun("incompatible pair", "incompatible pairs"),
     writers.with_noun("unobserved writer", "unobserved writers"),
   ]

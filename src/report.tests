@@ -182,11 +182,12 @@ test "readers are told to share just when that works, and otherwise what the ker
       not office.any(((name, convention)) => name == program.name and convention.writes)
     })
 
+    entries = entries_of(finding.sharers)
     sharing_works = on_register(follow(advice, office, readers)).incompatible_count() == 0
-    var expected: List<Text> = ["    change {program_list(advice.to_change, finding.sharers)}"]
+    var expected: List<Text> = ["    change {program_list(advice.to_change, entries)}"]
     if not readers.is_empty() and (sharing_works or advice.lock.kind is :fcntl) {
       words = if sharing_works { "shared is enough" } else { "needs write access" }
-      expected.push("    {words} for {program_list(readers, finding.sharers)}")
+      expected.push("    {words} for {program_list(readers, entries)}")
     }
 
     expected.push(if advice.to_keep.is_empty() { "\n" } else { "    keep " })

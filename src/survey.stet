@@ -101,6 +101,7 @@ pub fn is_shared(sharers: [Sharer]) -> Bool {
 pub spec fn Sharer.stands_for(self, subject: Subject, file: FileId) -> Bool {
   @process == subject.process
     and @program == subject.program
+    and @convention.is_found == subject.is_found
     and @samples_taken == subject.history.samples_taken
     and subject.history.saw_open(file)
     and @convention.is_true_to(subject.history, file)
@@ -222,6 +223,7 @@ fn add_sharer(
 
     convention = Convention {
       ..inferred,
+      is_found: subject.is_found,
       joint_flocks: subject.joint_flocks.keys(),
       series: series_in(inferred.locks, file, catalog),
     }

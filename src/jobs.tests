@@ -1,0 +1,166 @@
+// Whole watches of jobs that a search finds, from the samples to the report and the exit code.
+import ./conclusion { conclude }
+import ./fixtures { fcntl, flock, lock_a, lock_b, numbered, opened, register }
+import ./locks { FileId, FlockId, Lock, Pid, end_of_file }
+import ./programs { Program }
+import ./report
+import ./samples { Descriptor, Sample }
+import ./survey { Subject, Survey }
+
+// A process that has the same files open in each of its samples.
+data Run {
+  program: Program,
+  descriptors: List<Descriptor>,
+  samples: Int = 3,
+  is_found: Bool = true,
+}
+
+// It writes the register under these locks.
+fn run(name: Str, held: [Lock] = []) -> Run {
+  on_lock_files = held.filter(lock => lock.file != register).map(lock => {
+    name_of_file = if lock.file == lock_b { "b.lock" } else { "a.lock" }
+    Descriptor { ..opened(lock.file, [lock]), name: "/office/{name_of_file}" }
+  })
+
+  own = opened(register, held.filter(lock => lock.file == register))
+  Run { program: Program { name }, descriptors: [own] + on_lock_files }
+}
+
+fn Run.by_pid(self) -> Run { Run { ..self, is_found: false } }
+
+// Each ends before the next begins. They're numbered from 1.
+fn in_turn(runs: [Run]) -> Survey {
+  var seen = Survey { subjects: [] }
+  seen.catalog.declare(register, "/office/reg", :holds_data)
+  for at, each in runs {
+    Run { program, is_found, .. } = each
+    seen.subjects.push(Subject { process: numbered(at + 1), program, is_found })
+    for _ in 0..each.samples { seen.record(at, Sample { descriptors: each.descriptors }) }
+    seen.subjects[at].has_exited = is_found
+  }
+
+  seen
+}
+
+// `text` is what's printed below the register's heading.
+data Result { exit_code: u8, text: Text }
+
+fn result_of(seen: Survey) -> Result {
+  concluded = conclude(seen, Set.of([register]))
+  lines = report.render(seen, concluded.findings).lines()
+  Result { exit_code: concluded.outcome.exit_code, text: lines[1..].join("\n") }
+}
+
+fn Result.pair_lines(self) -> List<Text> {
+  @text.lines()
+    .filter(line => line.starts_with("  INCOMPATIBLE") or line.starts_with("  UNCERTAIN"))
+    .map(line => "{line.trim()}")
+}
+
+test "each program's runs are one entry, and their pairs are one line" {
+  intake = List.filled(3, run("intake", [flock(lock_a)]))
+  expect result_of(in_turn(intake + List.filled(2, run("archive", [flock(lock_b)])))) == Result {
+    exit_code: 1,
+    text: """
+        intake[3 processes]: writer, open in 9 of 9 samples, locking in 9
+          exclusive flock on lock file /office/a.lock (device 1, inode 11)
+        archive[2 processes]: writer, open in 6 of 6 samples, locking in 6
+          exclusive flock on lock file /office/b.lock (device 1, inode 12)
+        INCOMPATIBLE intake[3 processes] and archive[2 processes]: they lock different files
+        ADVICE exclusive flock on lock file /office/a.lock (device 1, inode 11)
+          change 1 program: archive[2 processes]
+          keep 1 program: intake[3 processes]
+
+      5 processes, 1 file, 1 incompatible pair, 0 unobserved writers.
+      """,
+  }
+
+  agreed = result_of(in_turn(intake + List.filled(2, run("archive", [flock(lock_a)]))))
+  expect agreed.exit_code == 0 and agreed.pair_lines() == []
+}
+
+test "an entry's unobserved writers share a line, which counts just their samples" {
+  locking = List.filled(3, run("intake", [flock()]))
+  careless = Run { ..run("intake"), samples: 7 }
+  expect result_of(in_turn(locking + [careless])) == Result {
+    exit_code: 3,
+    text: """
+        intake[4 processes]: writer, open in 16 of 16 samples, locking in 9
+          exclusive flock on the file
+        UNOBSERVED intake[1 of 4 processes]: never seen locking in 7 samples
+
+      4 processes, 1 file, 0 incompatible pairs, 1 unobserved writer.
+      """,
+  }
+
+  reading = Run { ..careless, descriptors: [opened(register, writes: false)] }
+  expect result_of(in_turn([reading, careless, run("intake")])).text == """
+      intake[3 processes]: writer, open in 17 of 17 samples, locking in 0
+      UNOBSERVED intake[2 of 3 processes]: never seen locking in 10 samples
+
+    3 processes, 1 file, 0 incompatible pairs, 1 unobserved writer.
+    """
+}
+
+test "runs of one program can be incompatible among themselves" {
+  by_flock = run("intake", [flock()])
+  expect result_of(in_turn([by_flock, by_flock, run("intake", [fcntl(0, end_of_file)])]))
+    == Result {
+      exit_code: 1,
+      text: """
+          intake[3 processes]: writer, open in 9 of 9 samples, locking in 9
+            exclusive fcntl on the file
+            exclusive flock on the file
+          INCOMPATIBLE intake[3 processes] among themselves: flock and fcntl locks ignore each other
+          ADVICE exclusive fcntl on the file
+            change 1 program: intake[3 processes]
+
+        3 processes, 1 file, 1 incompatible pair, 0 unobserved writers.
+        """,
+    }
+}
+
+test "pair lines and advice follow the entries' order, whichever of their runs they're about" {
+  result = result_of(in_turn([
+    run("fees", [flock(lock_a)]).by_pid(),
+    run("intake"),
+    run("archive", [flock(lock_b)]),
+    run("fees", [flock(lock_a)]),
+    run("intake", [flock(lock_a)]),
+    run("intake", [flock()]),
+    run("fees", [flock(lock_a)]),
+  ]))
+
+  expect result.pair_lines().map(line => line.replace(": they lock different files", "")) == [
+    "INCOMPATIBLE fees[1] and intake[3 processes]",
+    "INCOMPATIBLE fees[1] and archive[3]",
+    "INCOMPATIBLE intake[3 processes] among themselves",
+    "INCOMPATIBLE intake[3 processes] and archive[3]",
+    "INCOMPATIBLE intake[3 processes] and fees[2 processes]",
+    "INCOMPATIBLE archive[3] and fees[2 processes]",
+  ]
+
+  expect result.text.ends_with("""
+        change 2 programs: intake[3 processes], archive[3]
+        keep 1 program: fees[1], fees[2 processes]
+
+    7 processes, 1 file, 6 incompatible pairs, 1 unobserved writer.
+    """)
+}
+
+test "a program's pids share a name in the advice, where the first that locks would be" {
+  others = List.filled(3, run("fees", [fcntl(0, 9)]).by_pid())
+  given = [run("intake"), run("archive", [flock(lock_a)]), run("intake", [flock()])]
+  runs = given.map(each => each.by_pid()) + others + [run("intake", [flock()])]
+  expect result_of(in_turn(runs)).text.contains("change 2 programs: archive[2], intake[1,3,7]\n")
+}
+
+test "programs with the same name are two entries, but don't repeat a line" {
+  job = run("job", [flock()])
+  namesake = Run { ..job, program: Program { name: "job", script: ["/other/job"] } }
+  result = result_of(in_turn([run("fees", [fcntl(0, 9)]), job, job, namesake, namesake]))
+  expect result.text.count("job[2 processes]: writer") == 2
+  expect result.pair_lines()
+    == ["INCOMPATIBLE fees[1] and job[2 processes]: flock and fcntl locks ignore each other"]
+  expect result.text.ends_with("1 incompatible pair, 0 unobserved writers.")
+}
