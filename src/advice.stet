@@ -5,7 +5,7 @@ import ./locks { ByteRange, FileId, Lock, whole_file }
 import ./programs { Program }
 import ./schemes { Scheme, Split, Usage, agree, was_seen_locking }
 import ./survey { Sharer }
-import ./verdicts { are_at_odds, has_conflict }
+import ./verdicts { are_at_odds, has_conflict, were_found_sharing_a_flock }
 
 // Each program in `to_change` should take `lock`, through a descriptor that it opens itself.
 pub data Advice {
@@ -27,10 +27,15 @@ pub spec fn Advice.may_lead_to(self, after: Convention, sharer: Sharer) -> Bool 
     and (@lock.kind is :fcntl or every joint in after.joint_flocks { joint.id.file != @lock.file })
 }
 
+// They aren't incompatible, whether or not they're seen to make a lock file afresh.
+spec fn get_along(a: Convention, b: Convention) -> Bool {
+  not are_at_odds(a, b) or were_found_sharing_a_flock(a, b)
+}
+
 spec fn Advice.reconciles(self, a: Sharer, b: Sharer) -> Bool {
   every ours: Convention {
     every theirs: Convention {
-      if @may_lead_to(ours, a) and @may_lead_to(theirs, b) { not are_at_odds(ours, theirs) }
+      if @may_lead_to(ours, a) and @may_lead_to(theirs, b) { get_along(ours, theirs) }
     }
   }
 }
@@ -227,7 +232,7 @@ proof fn following_works(scheme: Scheme, advice: Advice, sharers: [Sharer]) {
 
 proof fn more_locks_do_no_harm(scheme: Scheme, a: Sharer, b: Sharer) {
   require agree(scheme.within(a), scheme.within(b))
-  claim not are_at_odds(a.convention, b.convention)
+  claim get_along(a.convention, b.convention)
 
   prove every lock in scheme.within(a).locks { a.convention.locks.has(lock) }
   prove every lock in scheme.within(b).locks { b.convention.locks.has(lock) }

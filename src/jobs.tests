@@ -28,15 +28,26 @@ fn run(name: Str, held: [Lock] = []) -> Run {
 
 fn Run.by_pid(self) -> Run { Run { ..self, is_found: false } }
 
-// Each ends before the next begins. They're numbered from 1.
-fn in_turn(runs: [Run]) -> Survey {
+// Its flocks were taken by that wrapper.
+fn Run.under_wrapper(self, taken_by: Pid) -> Run {
+  descriptors = @descriptors.map(open => {
+    if not open.locks.any(lock => lock.kind is :flock) { return open }
+    Descriptor { ..open, flock: FlockId { file: open.file, taken_by } }
+  })
+
+  Run { ..self, descriptors }
+}
+
+// They're numbered from 1, and each `at_once` of them end before the next begin.
+fn in_turn(runs: [Run], at_once: Int = 1) -> Survey {
   var seen = Survey { subjects: [] }
   seen.catalog.declare(register, "/office/reg", :holds_data)
   for at, each in runs {
     Run { program, is_found, .. } = each
     seen.subjects.push(Subject { process: numbered(at + 1), program, is_found })
     for _ in 0..each.samples { seen.record(at, Sample { descriptors: each.descriptors }) }
-    seen.subjects[at].has_exited = is_found
+    if (at + 1) % at_once != 0 { continue }
+    for edit ended in seen.subjects[at + 1 - at_once..] { ended.has_exited = ended.is_found }
   }
 
   seen
@@ -163,4 +174,36 @@ test "programs with the same name are two entries, but don't repeat a line" {
   expect result.pair_lines()
     == ["INCOMPATIBLE fees[1] and job[2 processes]: flock and fcntl locks ignore each other"]
   expect result.text.ends_with("1 incompatible pair, 0 unobserved writers.")
+}
+
+const take_turns = "they share one inherited flock, which is safe only if they take turns"
+
+test "a script and its helper are uncertain under one wrapper's flock, if both were found" {
+  script = run("intake", [flock(lock_a)]).under_wrapper(100)
+  found = result_of(in_turn([script, script], at_once: 2))
+  expect found.exit_code == 3 and not found.text.contains("ADVICE")
+  expect found.pair_lines() == ["UNCERTAIN intake[2 processes] among themselves: {take_turns}"]
+
+  given = result_of(in_turn([script.by_pid(), each(script, script.by_pid())], at_once: 2))
+  expect given.exit_code == 1
+  expect given.pair_lines() == [
+    "INCOMPATIBLE intake[1] and intake[2]: they flock one inherited descriptor, so both hold the lock at once",
+  ]
+}
+
+test "an inherited flock that's shared is still incompatible" {
+  script = run("intake", [flock(lock_a, :shared)]).under_wrapper(100)
+  expect result_of(in_turn([script, script], at_once: 2)).pair_lines() == [
+    "INCOMPATIBLE intake[2 processes] among themselves: both take shared locks where they overlap",
+  ]
+}
+
+test "advice for a wrapper's flock keeps the programs that inherit it" {
+  family = ["intake", "helper"].map(name => run(name, [flock(lock_a)]).under_wrapper(100))
+  expect result_of(in_turn(family + [run("fees", [fcntl(0, 9)])], at_once: 2)).text.contains("""
+      ADVICE exclusive flock on lock file /office/a.lock (device 1, inode 11)
+        change 1 program: fees[3]
+        keep 2 programs: intake[1], helper[2]
+
+    """)
 }

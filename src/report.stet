@@ -251,6 +251,7 @@ table explain_doubt(doubt: Doubt) -> Str {
   :weak_guess      => "only a guessed lock file keeps them apart, and it isn't always held; if it's the right one, name it with --lock-file"
   :record_locks    => "both lock a record at a time, and no two of their locks were seen to conflict"
   :made_afresh     => "both make their lock file afresh, and no two of their locks were seen to conflict"
+  :handed_down     => "they share one inherited flock, which is safe only if they take turns"
 }
 
 fn pair_line(pair: Pair, entries: [Entry]) -> Text {

@@ -7,7 +7,8 @@ import ./locks { FileId, Kind, Lock }
 import ./programs { Program }
 import ./survey { Sharer }
 import ./verdicts {
-  are_fellow_readers, both_lock_records, can_exclude, has_conflict, may_meet, share_as_readers,
+  are_fellow_readers, both_lock_records, can_exclude, has_conflict, may_be_helpers, may_meet,
+  share_as_readers, were_found_sharing_a_flock,
 }
 
 // One kind of lock on one file. Locks can only conflict within a scheme.
@@ -70,7 +71,11 @@ pub fn Usage.parts(self, scheme: Scheme) -> List<Convention> {
 
 pub spec fn agree(a: Convention, b: Convention) -> Bool {
   opaque
-  not (a.writes or b.writes) or has_conflict(a, b) or may_meet(a, b) or are_fellow_readers(a, b)
+  not (a.writes or b.writes)
+    or has_conflict(a, b)
+    or may_meet(a, b)
+    or are_fellow_readers(a, b)
+    or were_found_sharing_a_flock(a, b)
 }
 
 // Whether one of these two has to change. A process that has no lock of this scheme clashes with
@@ -103,7 +108,8 @@ pub spec fn was_seen_locking(program: Program, sharers: [Sharer]) -> Bool {
 
 pub data Split { to_keep: List<Program>, to_change: List<Program> }
 
-// Keeps as many programs as already exclude each other by this scheme, or lock a record at a time.
+// Keeps as many programs as already exclude each other by this scheme, lock a record at a time, or
+// were found with one inherited flock.
 pub fn Scheme.split(self, sharers: [Sharer], parts: [Convention]) -> Split {
   proved require @has_parts(parts, sharers)
 
@@ -262,4 +268,5 @@ fn can_both_stay(a: Convention, b: Convention) -> Bool {
     or can_exclude(a, b)
     or both_lock_records(a, b)
     or share_as_readers(a, b)
+    or may_be_helpers(a, b)
 }

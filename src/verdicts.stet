@@ -11,6 +11,7 @@ pub type Doubt =
   | weak_guess       // Only a guessed lock file keeps them apart, and it isn't always held.
   | record_locks     // Both lock a record at a time, and weren't seen to want the same one.
   | made_afresh      // Both keep remaking one lock file, and no conflict was seen on it.
+  | handed_down      // Both were found with one inherited flock, and may take turns under it.
 
 pub type Verdict =
   | both_read      // Neither writes, so they needn't exclude each other.
@@ -132,6 +133,19 @@ pub fn share_as_readers(a: Convention, b: Convention) -> Bool {
     and any_overlap(in_mode(a.locks, :shared), in_mode(b.locks, :shared))
 }
 
+// Of two processes that can't exclude each other, whether they may be a wrapper's helpers.
+pub fn may_be_helpers(a: Convention, b: Convention) -> Bool {
+  claim if not has_conflict(a, b) { result == were_found_sharing_a_flock(a, b) }
+
+  a.is_found and b.is_found and any_conflict(a.locks, b.locks)
+}
+
+pub spec fn were_found_sharing_a_flock(a: Convention, b: Convention) -> Bool {
+  a.is_found and b.is_found and any x in a.locks {
+    any y in b.locks { x.conflicts_with(y) and is_joint(x, a, b) }
+  }
+}
+
 pub spec fn has_conflict(a: Convention, b: Convention) -> Bool {
   any x in a.locks {
     any y in b.locks { x.conflicts_with(y) and not is_joint(x, a, b) }
@@ -158,7 +172,8 @@ pub spec fn fail_to_exclude(a: Convention, b: Convention) -> Bool {
   (a.writes or b.writes) and a.locks.size > 0 and b.locks.size > 0 and not has_conflict(a, b)
 }
 
-// Whether they're incompatible, or would be but for making their lock file afresh.
+// Whether they're incompatible, or would be but for making their lock file afresh or being found
+// with one inherited flock.
 pub spec fn are_at_odds(a: Convention, b: Convention) -> Bool {
   fail_to_exclude(a, b) and not may_meet(a, b) and not are_fellow_readers(a, b)
 }
@@ -172,7 +187,7 @@ spec fn have_like_series(a: Convention, b: Convention) -> Bool {
 }
 
 pub spec fn are_incompatible(a: Convention, b: Convention) -> Bool {
-  are_at_odds(a, b) and not have_like_series(a, b)
+  are_at_odds(a, b) and not have_like_series(a, b) and not were_found_sharing_a_flock(a, b)
 }
 
 // Whether there's a writer, and they conflict only on files that are a weak guess for one of them.
@@ -192,6 +207,8 @@ pub fn judge(file: FileId, a: Convention, b: Convention) -> Verdict {
   claim (result is :incompatible(_)) == are_incompatible(a, b)
   claim (result is :uncertain(:record_locks)) == (fail_to_exclude(a, b) and may_meet(a, b))
   claim (result is :uncertain(:made_afresh)) == (are_at_odds(a, b) and have_like_series(a, b))
+  claim (result is :uncertain(:handed_down))
+    == (are_at_odds(a, b) and not have_like_series(a, b) and were_found_sharing_a_flock(a, b))
   claim (result is :unobserved) == (has_writer and (a.locks.size == 0 or b.locks.size == 0))
   claim if result is :readers_share { are_fellow_readers(a, b) }
   claim if rest_on_weak_guesses(a, b) { result is :uncertain(_) }
@@ -216,6 +233,7 @@ pub fn judge(file: FileId, a: Convention, b: Convention) -> Verdict {
     if both_lock_records(a, b) { return :uncertain(:record_locks) }
     if share_as_readers(a, b) { return :readers_share }
     if both_make_afresh(a, b) { return :uncertain(:made_afresh) }
+    if may_be_helpers(a, b) { return :uncertain(:handed_down) }
     return :incompatible(cause(a.locks, b.locks))
   }
 
