@@ -7,6 +7,9 @@ import ./samples { History, OpenFile, Sightings, is_nearly_all, lists, lists_as_
 // A shared file that a process has open under a lock file.
 pub data Protected { file: FileId, writes: Bool }
 
+// A file on which a program's found processes took fcntl locks on three or more ranges in all.
+pub data Records { file: FileId, has_exclusive: Bool }
+
 // How one process uses one file.
 pub data Convention {
   writes: Bool = false,
@@ -15,6 +18,7 @@ pub data Convention {
   protects: List<Protected> = [],   // the files for which it takes this one as a lock file
   weak_guesses: List<FileId> = [],  // guessed lock files that it often had the file open without
   series: List<Series> = [],        // the lock files that it makes afresh
+  credited: List<Records> = [],     // the record locks that it's credited with
   open_samples: Int = 0,
   locked_samples: Int = 0,
   is_found: Bool = false,  // A search found the process.

@@ -1,7 +1,7 @@
 // Whole watches of jobs that a search finds, from the samples to the report and the exit code.
 import ./conclusion { conclude }
 import ./fixtures { fcntl, flock, lock_a, lock_b, numbered, opened, register }
-import ./locks { FileId, FlockId, Lock, Pid, end_of_file }
+import ./locks { FileId, FlockId, Lock, Mode, Pid, end_of_file }
 import ./programs { Program }
 import ./report
 import ./samples { Descriptor, Sample }
@@ -204,6 +204,60 @@ test "advice for a wrapper's flock keeps the programs that inherit it" {
       ADVICE exclusive flock on lock file /office/a.lock (device 1, inode 11)
         change 1 program: fees[3]
         keep 2 programs: intake[1], helper[2]
+
+    """)
+}
+
+const by_record = "both lock a record at a time, and no two of their locks were seen to conflict"
+
+fn on_record(name: Str, first: Size, mode: Mode = :exclusive, file: FileId = register) -> Run {
+  run(name, [fcntl(first, first + 9, mode, file)])
+}
+
+test "three runs that each lock one record are uncertain, but two are incompatible" {
+  file = each(register, lock_a)
+  runs = [0, 20, 40].map(first => on_record("intake", first, file: file))
+  three = result_of(in_turn(runs))
+  expect three.exit_code == 3 and not three.text.contains("ADVICE")
+  expect three.pair_lines() == ["UNCERTAIN intake[3 processes] among themselves: {by_record}"]
+
+  two = result_of(in_turn(runs[..2]))
+  expect two.exit_code == 1
+  expect two.pair_lines()
+    == ["INCOMPATIBLE intake[2 processes] among themselves: their byte ranges never overlap"]
+}
+
+test "only found processes of one program pool their ranges, and only on one file" {
+  runs = [0, 20].map(first => on_record("intake", first))
+  first = each(
+    on_record("intake", 40).by_pid(),
+    on_record("fees", 40),
+    on_record("intake", 40, file: lock_a),
+  )
+
+  expect result_of(in_turn([first] + runs)).pair_lines().all(line => line.starts_with("INCOMP"))
+}
+
+test "a run with no fcntl lock gets no credit for the others' ranges" {
+  runs = [0, 20, 40].map(first => on_record("intake", first))
+  expect result_of(in_turn(runs + [run("intake", [flock()])])).pair_lines() == [
+    "UNCERTAIN intake[4 processes] among themselves: {by_record}",
+    "INCOMPATIBLE intake[4 processes] among themselves: flock and fcntl locks ignore each other",
+  ]
+}
+
+test "one run's exclusive record lock counts for the others" {
+  sharing = [0, 20].map(first => on_record("intake", first, :shared))
+  expect result_of(in_turn(sharing + [on_record("intake", 40)])).exit_code == 3
+  expect result_of(in_turn(sharing + [on_record("intake", 40, :shared)])).exit_code == 1
+}
+
+test "advice for fcntl keeps a job whose runs each lock a record" {
+  runs = [0, 20, 40].map(first => on_record("intake", first))
+  expect result_of(in_turn(runs + [run("fees", [flock()])])).text.contains("""
+      ADVICE exclusive fcntl on the file
+        change 1 program: fees[4]
+        keep 1 program: intake[3 processes]
 
     """)
 }

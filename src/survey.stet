@@ -2,6 +2,7 @@
 import ./afresh { habitual_series, series_in }
 import ./catalog { Catalog }
 import ./conventions { Convention, Protected, Reliance }
+import ./credit { records_of_each }
 import ./locks { FileId, FlockId, JointFlock, Lock, Pid }
 import ./procfs { Process }
 import ./programs { Program }
@@ -171,7 +172,8 @@ pub fn Survey.sharers_by_file(self) -> Map<FileId, List<Sharer>> {
 
     invariant every done, each in annotated { are_sharers(each, @subjects, done) }
 
-    annotated[file] = @with_habitual_series(with_protected(sharers, file, protected), file)
+    credited = with_credit(with_protected(sharers, file, protected))
+    annotated[file] = @with_habitual_series(credited, file)
   }
 
   annotated
@@ -253,6 +255,24 @@ fn with_protected(
   })
 
   annotated
+}
+
+fn with_credit(take sharers: List<Sharer>) -> List<Sharer> {
+  claim every subjects: List<Subject> {
+    every file: FileId {
+      if are_sharers(old sharers, subjects, file) { are_sharers(result, subjects, file) }
+    }
+  }
+
+  claim every sharer in result {
+    any before in old sharers {
+      sharer.process == before.process and sharer.convention.protects == before.convention.protects
+    }
+  }
+
+  records = records_of_each(sharers)
+  for at, edit sharer in sharers { sharer.convention.credited = records[at] }
+  sharers
 }
 
 // No one lock file that's made afresh is held often enough to count beside a lock on `file`. So if

@@ -1,6 +1,6 @@
 // Decides whether two processes' conventions for one file keep each other out.
 import ./afresh { Series }
-import ./conventions { Convention }
+import ./conventions { Convention, Records }
 import ./locks { FileId, Kind, Lock, any_conflict, any_overlap, group_by_file, in_mode }
 
 pub type Cause = joint_flock | none_exclusive | different_ranges | different_kinds | different_files
@@ -64,28 +64,51 @@ spec fn shows_three_ranges(held: [Lock], file: FileId) -> Bool {
   }
 }
 
+spec fn moves_among_records(ours: Convention, file: FileId) -> Bool {
+  shows_three_ranges(ours.locks, file)
+    or ((any lock in ours.locks { lock.kind is :fcntl and lock.file == file })
+      and any records in ours.credited { records.file == file })
+}
+
 // Whether both move from record to record of some file, where we lock one exclusively. We may then
 // keep them out of it, without any sample having shown that.
-spec fn may_meet_on_a_record(ours: [Lock], theirs: [Lock]) -> Bool {
-  any lock in ours {
+spec fn may_meet_on_a_record(ours: Convention, theirs: Convention) -> Bool {
+  any lock in ours.locks {
     lock.kind is :fcntl
-      and lock.mode is :exclusive
-      and shows_three_ranges(ours, lock.file)
-      and shows_three_ranges(theirs, lock.file)
+      and (lock.mode is :exclusive
+        or ours.credited.has(Records { file: lock.file, has_exclusive: true }))
+      and moves_among_records(ours, lock.file)
+      and moves_among_records(theirs, lock.file)
   }
 }
 
 pub fn both_lock_records(a: Convention, b: Convention) -> Bool {
-  claim result == (may_meet_on_a_record(a.locks, b.locks) or may_meet_on_a_record(b.locks, a.locks))
+  claim result == may_meet(a, b)
 
-  ours = record_files(a.locks)
-  theirs = record_files(b.locks)
-  (a.locks + b.locks).any(lock => {
+  ours = files_moved_among(a)
+  theirs = files_moved_among(b)
+  has_exclusive_on_both(a, ours, theirs) or has_exclusive_on_both(b, ours, theirs)
+}
+
+fn has_exclusive_on_both(convention: Convention, ours: Set<FileId>, theirs: Set<FileId>) -> Bool {
+  convention.locks.any(lock => {
     lock.kind is :fcntl
-      and lock.mode is :exclusive
       and ours.has(lock.file)
       and theirs.has(lock.file)
+      and (lock.mode is :exclusive
+        or convention.credited.has(Records { file: lock.file, has_exclusive: true }))
   })
+}
+
+fn files_moved_among(convention: Convention) -> Set<FileId> {
+  claim every file: FileId { result.has(file) == moves_among_records(convention, file) }
+
+  var files = record_files(convention.locks)
+  for records in convention.credited {
+    if convention.locks.any(lock => lock.is_fcntl_on(records.file)) { files.add(records.file) }
+  }
+
+  files
 }
 
 // The files that are locked a record at a time.
@@ -153,7 +176,7 @@ pub spec fn has_conflict(a: Convention, b: Convention) -> Bool {
 }
 
 pub spec fn may_meet(a: Convention, b: Convention) -> Bool {
-  may_meet_on_a_record(a.locks, b.locks) or may_meet_on_a_record(b.locks, a.locks)
+  may_meet_on_a_record(a, b) or may_meet_on_a_record(b, a)
 }
 
 pub spec fn are_fellow_readers(a: Convention, b: Convention) -> Bool {
