@@ -23,14 +23,14 @@ pub fn series_in(held: [Lock], file: FileId, catalog: Catalog) -> List<Series> {
   found
 }
 
-// A process's series at those of `paths` where it nearly always held a lock file when it locked
+// A process's locks at those of `paths` where it nearly always held a lock file when it locked
 // `file` itself, though no one of them need be held that often.
-pub fn habitual_series(
+pub fn habitual_locks(
   paths: Set<Text>,
   file: FileId,
   history: History,
   catalog: Catalog,
-) -> List<Series> {
+) -> List<Lock> {
   var held = List<Lock>(), locked = 0, together = Map<Text, Int>()
   for files, sightings in history.sightings {
     open = files.first_where(each => each.file == file) else continue
@@ -49,6 +49,7 @@ pub fn habitual_series(
     }
   }
 
-  series_in(held, file, catalog)
-    .filter(each => is_nearly_all(together.get(each.path) else 0, locked))
+  held.filter(lock => {
+    catalog.path(lock.file) is some(path) and is_nearly_all(together.get(path) else 0, locked)
+  })
 }

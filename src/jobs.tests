@@ -261,3 +261,57 @@ test "advice for fcntl keeps a job whose runs each lock a record" {
 
     """)
 }
+
+const afresh = "both make their lock file afresh, and no two of their locks were seen to conflict"
+
+fn new_lock_file(number: Int) -> FileId { FileId { device: 2, inode: number } }
+
+fn remaking(name: Str, numbers: [Int]) -> List<Run> {
+  numbers.map(number => run(name, [flock(new_lock_file(number))]))
+}
+
+test "three runs that each make their lock file are uncertain, but two are incompatible" {
+  expect result_of(in_turn(remaking("intake", [1, 2, 3]))) == Result {
+    exit_code: 3,
+    text: """
+        intake[3 processes]: writer, open in 9 of 9 samples, locking in 9
+          exclusive flock on lock file /office/a.lock (3 different files)
+        UNCERTAIN intake[3 processes] among themselves: {afresh}
+
+      3 processes, 1 file, 0 incompatible pairs, 0 unobserved writers.
+      """,
+  }
+
+  expect result_of(in_turn(remaking("intake", [1, 2]))).exit_code == 1
+  expect result_of(in_turn(remaking("intake", [1, 2]) + remaking("fees", [3, 4]))).exit_code == 1
+}
+
+test "a run gets no credit for lock files unless it was found with one of that path and kind" {
+  other = each(
+    run("intake", [flock(lock_b)]),
+    run("intake", [fcntl(0, 9, file: new_lock_file(4))]),
+    run("intake", [flock(new_lock_file(4))]).by_pid(),
+  )
+
+  lines = result_of(in_turn([other] + remaking("intake", [1, 2, 3]))).pair_lines()
+  expect lines.count(line => line.ends_with("they lock different files")) == 1
+  expect lines.count(line => line.ends_with(afresh)) == 1
+}
+
+// Its lock files are empty, and aren't named like one.
+fn Run.with_semaphores(self) -> Run {
+  descriptors = @descriptors.map(open => {
+    if open.file == register { open } else { Descriptor { ..open, name: "/office/reg.sem" } }
+  })
+
+  Run { ..self, descriptors }
+}
+
+test "a job can be moved onto a guessed lock file that's made afresh, and keep its old lock" {
+  moved = [4, 5, 6].map(number => run("fees", [flock(), flock(new_lock_file(number))]))
+  runs = (remaking("intake", [1, 2, 3]) + moved).map(each => each.with_semaphores())
+  expect result_of(in_turn(runs)).pair_lines() == [
+    "UNCERTAIN intake[3 processes] among themselves: {afresh}",
+    "UNCERTAIN intake[3 processes] and fees[3 processes]: {afresh}",
+  ]
+}

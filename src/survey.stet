@@ -1,8 +1,8 @@
 // Everything that a watch has seen.
-import ./afresh { habitual_series, series_in }
+import ./afresh { Series, habitual_locks }
 import ./catalog { Catalog }
 import ./conventions { Convention, Protected, Reliance }
-import ./credit { records_of_each }
+import ./credit { records_of_each, series_of_each }
 import ./locks { FileId, FlockId, JointFlock, Lock, Pid }
 import ./procfs { Process }
 import ./programs { Program }
@@ -172,8 +172,7 @@ pub fn Survey.sharers_by_file(self) -> Map<FileId, List<Sharer>> {
 
     invariant every done, each in annotated { are_sharers(each, @subjects, done) }
 
-    credited = with_credit(with_protected(sharers, file, protected))
-    annotated[file] = @with_habitual_series(credited, file)
+    annotated[file] = @with_credit(with_protected(sharers, file, protected), file)
   }
 
   annotated
@@ -227,7 +226,6 @@ fn add_sharer(
       ..inferred,
       is_found: subject.is_found,
       joint_flocks: subject.joint_flocks.keys(),
-      series: series_in(inferred.locks, file, catalog),
     }
 
     sharer = Sharer { process, program, samples_taken: history.samples_taken, convention }
@@ -257,27 +255,8 @@ fn with_protected(
   annotated
 }
 
-fn with_credit(take sharers: List<Sharer>) -> List<Sharer> {
-  claim every subjects: List<Subject> {
-    every file: FileId {
-      if are_sharers(old sharers, subjects, file) { are_sharers(result, subjects, file) }
-    }
-  }
-
-  claim every sharer in result {
-    any before in old sharers {
-      sharer.process == before.process and sharer.convention.protects == before.convention.protects
-    }
-  }
-
-  records = records_of_each(sharers)
-  for at, edit sharer in sharers { sharer.convention.credited = records[at] }
-  sharers
-}
-
-// No one lock file that's made afresh is held often enough to count beside a lock on `file`. So if
-// some process relies on those at one path, they're taken together for the others.
-fn Survey.with_habitual_series(self, take sharers: List<Sharer>, file: FileId) -> List<Sharer> {
+// Adds what the three-range and three-file rules go by.
+fn Survey.with_credit(self, take sharers: List<Sharer>, file: FileId) -> List<Sharer> {
   claim every subjects: List<Subject> {
     if are_sharers(old sharers, subjects, file) { are_sharers(result, subjects, file) }
   }
@@ -288,19 +267,37 @@ fn Survey.with_habitual_series(self, take sharers: List<Sharer>, file: FileId) -
     }
   }
 
-  relied_on = Set.of(sharers.flat_map(sharer => {
-    if sharer.convention.locks_directly(file) { return [] }
-    sharer.convention.series.map(each => each.path)
-  }))
+  records = records_of_each(sharers)
+  series = @find_series(sharers, file)
+  for at, edit sharer in sharers {
+    sharer.convention.credited = records[at]
+    sharer.convention.series = series[at]
+  }
 
-  if relied_on.is_empty() { return sharers }
-  sharers.map(sharer => {
-    if not sharer.convention.locks_directly(file) { return sharer }
+  sharers
+}
+
+// No one lock file that's made afresh is held often enough to count beside a lock on `file`. So if
+// some process relies on those at one path, they're taken together for the others.
+fn Survey.find_series(self, sharers: [Sharer], file: FileId) -> List<List<Series>> {
+  var held: List<List<Lock>> = sharers.map(sharer => sharer.convention.locks)
+  series = series_of_each(sharers, held, file, @catalog)
+
+  var relied_on = Set<Text>()
+  for at, sharer in sharers {
+    if sharer.convention.locks_directly(file) { continue }
+    relied_on.extend(series[at].map(each => each.path))
+  }
+
+  if relied_on.is_empty() { return series }
+  for at, sharer in sharers {
+    if not sharer.convention.locks_directly(file) { continue }
     subject =
       @subjects.first_where(each => each.process == sharer.process) else panic("it was watched")
-    series = sharer.convention.series + habitual_series(relied_on, file, subject.history, @catalog)
-    Sharer { ..sharer, convention: Convention { ..sharer.convention, series } }
-  })
+    held[at] += habitual_locks(relied_on, file, subject.history, @catalog)
+  }
+
+  series_of_each(sharers, held, file, @catalog)
 }
 
 spec fn shows_use(sharers: [Sharer], process: Process, use: Protected, lock_file: FileId) -> Bool {
