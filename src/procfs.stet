@@ -24,6 +24,15 @@ pub Refusal is Shown {
   }
 }
 
+data ThreadsKeepEnding {}
+
+ThreadsKeepEnding is Shown {
+  fn text(self) -> LogLine { "its threads end before they can be read" }
+}
+
+// Without a limit, a process that keeps replacing all its threads could stall the watch.
+const max_lost_threads = 100
+
 data InodeMismatch {}
 
 // One mismatch is a race, but this many in a row mean that the file system numbers its inodes in
@@ -67,11 +76,15 @@ pub fn list_processes() -> Listing {
 
 pub fn own_pid() -> Pid { proc_text.parse_thread_group(io.read("/proc/self/status")) }
 
+// An exit in the middle of a call gives ESRCH, which has no reason of its own.
+fn is_gone(id: Pid, error: io.Error) -> Bool {
+  error.reason is :missing or not io.exists("/proc/{id}")
+}
+
 // Returns none if there's no such process or thread.
 fn read_stat(id: Pid) -> Stat? {
   text = io.read("/proc/{id}/stat") catch e {
-    // An exit between the open and the read gives ESRCH, which has no reason of its own.
-    if e.reason is :missing or not io.exists("/proc/{id}") { return none }
+    if is_gone(id, e) { return none }
     fail e
   }
 
@@ -85,12 +98,36 @@ fn Process.live_thread(self) -> Pid? {
   if main_thread.start_time != @start_time { return none }
   if not main_thread.is_exiting { return @pid }
 
-  for name in io.list_names("/proc/{@pid}/task") catch io.Error { reason: :missing, .. } { [] } {
+  names = io.list_names("/proc/{@pid}/task") catch e {
+    if is_gone(@pid, e) { return none }
+    fail e
+  }
+
+  for name in names {
     thread = Pid.of(name.to_int() else continue) else continue
-    if read_stat(thread) is some(stat) and not stat.is_exiting { return thread }
+    if is_live(thread) { return thread }
   }
 
   none
+}
+
+fn is_live(thread: Pid) -> Bool { read_stat(thread) is some(stat) and not stat.is_exiting }
+
+// Reads a live thread's folder, and returns none if the process has exited. A thread that ends
+// meanwhile leaves errors and gaps, so then we start again with another.
+fn Process.read_live<T, E>(self, reading: fn(Pid) -> T fails E) -> T? {
+  for _ in 0..max_lost_threads {
+    thread = try @live_thread()
+    answer = reading(thread) catch e {
+      if is_live(thread) { fail e }
+      continue
+    }
+
+    // The pid may have passed to another process while we were reading.
+    if (try @live_thread()) == thread or is_live(thread) { return answer }
+  }
+
+  fail ThreadsKeepEnding {}
 }
 
 // One that we can't look at isn't known to have exited.
@@ -103,8 +140,9 @@ pub fn Process.program(self, name: Text?) -> Program {
   if name is some(given) { Program { name: given } } else { programs.identify(@launch()) }
 }
 
-pub fn Process.launch(self) -> Launch {
-  thread = @live_thread() else fail Refusal.not_running
+pub fn Process.launch(self) -> Launch { @read_live(read_launch) else fail Refusal.not_running }
+
+fn read_launch(thread: Pid) -> Launch {
   link = magic_link("/proc/{thread}/exe")
   executable = file_details.metadata(link, follow: true) else fail Refusal.no_executable
   command_line = system.decode_file_name(io.read("/proc/{thread}/cmdline"))
@@ -150,11 +188,7 @@ pub fn Process.may_have_open(self, files: Set<FileId>) -> Bool {
 // Returns none if the process has exited.
 pub fn Process.sample(self, waiting: [LockLine]) -> Sample? {
   {
-    var sample = read_descriptors(try @live_thread())
-
-    // The pid may have passed to another process while we were reading.
-    _ = try @live_thread()
-
+    var sample = try @read_live(read_descriptors)
     for request in waiting {
       if request.pid == @pid { add_request(edit sample.descriptors, request.lock) }
     }

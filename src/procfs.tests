@@ -128,3 +128,21 @@ test "a listing has each process's parent, and says whose can't be read" {
     unplaced: [9],
   }
 }
+
+test "a reading starts again if its thread ends meanwhile, and is dropped if that was the last" {
+  process = start_writer()
+  has_another = each(false, true)
+  if has_another {
+    start_process(8)
+    io.make_folders("/proc/7/task/8")
+  }
+
+  does_fail = each(false, true)
+  read_from = process.read_live(thread => {
+    set_stat(7, is_exiting: true)
+    if thread == 7 and does_fail { fail Refusal.no_executable }
+    thread
+  })
+
+  expect read_from == if has_another { 8 } else { none }
+}

@@ -2,7 +2,7 @@
 import ./lineage { Descendant, Root, descendants }
 import ./locks { FileId, Pid }
 import ./proc_text { LockLine }
-import ./procfs { Listing }
+import ./procfs { Listing, Refusal }
 import ./survey { Subject, Survey }
 
 pub data Search { roots: List<Root>, files: Set<FileId>, own_pid: Pid }
@@ -26,8 +26,8 @@ fn Search.look_closely(self, candidate: Descendant, waiting: [LockLine], edit se
   process = candidate.process
 
   // This comes first, since a process that exits after its sample has no program left to read.
-  program = process.program(candidate.program_name) catch _ {
-    if not process.has_exited() { seen.hidden.add(process) }
+  program = process.program(candidate.program_name) catch e {
+    if e is not Refusal.not_running { seen.hidden.add(process) }
     return
   }
 

@@ -133,6 +133,12 @@ class Jobs(unittest.TestCase):
         churn = "for n in $(seq 1500); do flock a.lock dd if=reg of=/dev/null status=none; done\n"
         self.expect(self.watch(intake=under("a.lock") + churn), 0, [])
 
+    def test_threads_that_end_as_theyre_looked_at_dont_count(self):
+        code = "import os, threading, time; f = open('reg'); time.sleep(0.002)"
+        threads = "[threading.Thread(target=time.sleep, args=[9]).start() for _ in range(20)]"
+        run = f'{sys.executable} -S -c "{code}; {threads}; os._exit(0)"\n'
+        self.expect(self.watch(intake=under("a.lock") + 100 * run), 0, [])
+
     def test_lockcheck_doesnt_find_itself(self):
         with open("reg", "a") as register:
             command = f"exec {os.environ['PROGRAM']} -n 3 --file reg --under $$"
