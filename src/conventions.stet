@@ -33,6 +33,10 @@ pub fn Convention.locks_directly(self, file: FileId) -> Bool {
   @locks.any(lock => lock.file == file)
 }
 
+pub fn Convention.locks_several_files(self) -> Bool {
+  @locks.any(lock => lock.file != @locks[0].file)
+}
+
 // Leaves out the locks on other files.
 pub fn Convention.only_on(self, file: FileId) -> Convention {
   Convention { ..self, locks: @locks.filter(lock => lock.file == file) }

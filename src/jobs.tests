@@ -315,3 +315,27 @@ test "a job can be moved onto a guessed lock file that's made afresh, and keep i
     "UNCERTAIN intake[3 processes] and fees[3 processes]: {afresh}",
   ]
 }
+
+// The ways in which a job's runs differ from each other.
+type Habit = one_lock_file | own_record | own_lock_file | with_helper | either_kind
+
+fn Habit.run_number(self, number: Size) -> Run {
+  match self {
+    :one_lock_file => run("intake", [flock(lock_a)]).under_wrapper(10_000 + number)
+    :own_record => on_record("intake", 10 * number)
+    :own_lock_file => run("intake", [flock(new_lock_file(number))])
+    :with_helper => run("intake", [flock(lock_a)]).under_wrapper(10_000 + number / 2)
+    :either_kind => if number % 2 == 0 { run("intake", [flock()]) } else { on_record("intake", 0) }
+  }
+}
+
+// fees locks another file, so that there's advice to work out too.
+test "a job that runs 2,000 times is judged promptly, and has a short report" {
+  set_time_limit(120s)
+  habit = each(Habit.all)
+  runs = List.filled_by(2000, number => habit.run_number(number))
+  result = result_of(in_turn(runs + [run("fees", [flock(lock_b)])], at_once: 2))
+  expect result.text.starts_with("  intake[2,000 processes]: writer, open in 6000 of 6,000 samples")
+  expect result.pair_lines().size == if habit is :one_lock_file { 1 } else { 2 }
+  expect result.exit_code == 1 and result.text.lines().size <= 12
+}

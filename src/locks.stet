@@ -66,11 +66,16 @@ fn Lock.ends_before(self, other: Lock) -> Bool {
   @place(@range.last) < other.place(other.range.first)
 }
 
+// Whether it's quicker to try each pair than to sort, as it is for the locks of a short run.
+fn are_few(ours: [Lock], theirs: [Lock]) -> Bool { min(ours.size, theirs.size) <= 2 }
+
 // A long watch sees too many locks to try each pair, so this goes along both lists once, in order.
 pub fn any_overlap(ours: [Lock], theirs: [Lock]) -> Bool {
   claim result == any x in ours {
     any y in theirs { x.overlaps(y) }
   }
+
+  if are_few(ours, theirs) { return ours.any(x => theirs.any(y => x.overlaps(y))) }
 
   left = ours.sorted_by(lock => lock.place(lock.range.first))
   right = theirs.sorted_by(lock => lock.place(lock.range.first))
@@ -98,6 +103,7 @@ pub fn any_conflict(ours: [Lock], theirs: [Lock]) -> Bool {
     any y in theirs { x.conflicts_with(y) }
   }
 
+  if are_few(ours, theirs) { return ours.any(x => theirs.any(y => x.conflicts_with(y))) }
   any_overlap(in_mode(ours, :exclusive), theirs) or any_overlap(ours, in_mode(theirs, :exclusive))
 }
 

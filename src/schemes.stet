@@ -79,7 +79,7 @@ pub spec fn agree(a: Convention, b: Convention) -> Bool {
 }
 
 // Whether one of these two has to change. A process that has no lock of this scheme clashes with
-// itself, unless it was never seen locking at all.
+// itself, unless it was never seen locking at all, so its pairs needn't be tried.
 pub spec fn Scheme.has_clash(self, sharers: [Sharer], first: Int, second: Int) -> Bool {
   0 <= first <= second < sharers.size
     and sharers[first].convention.locks.size > 0
@@ -87,7 +87,9 @@ pub spec fn Scheme.has_clash(self, sharers: [Sharer], first: Int, second: Int) -
     and if first == second {
       @within(sharers[first]).locks.size == 0
     } else {
-      not agree(@within(sharers[first]), @within(sharers[second]))
+      @within(sharers[first]).locks.size > 0
+        and @within(sharers[second]).locks.size > 0
+        and not agree(@within(sharers[first]), @within(sharers[second]))
     }
 }
 
@@ -244,7 +246,11 @@ fn Scheme.find_clashes(self, sharers: [Sharer], parts: [Convention], all: [Progr
   var clashes = Clashes {}
   for first in 0..sharers.size {
     a = numbers[first] else continue
-    if parts[first].locks.is_empty() { clashes.pairs.add((a, a)) }
+    if parts[first].locks.is_empty() {
+      clashes.pairs.add((a, a))
+      continue
+    }
+
     for second in first + 1..sharers.size {
       invariant every pair in clashes.pairs { @explains(pair, sharers, all) }
       invariant every i in 0..first {
@@ -253,6 +259,7 @@ fn Scheme.find_clashes(self, sharers: [Sharer], parts: [Convention], all: [Progr
 
       invariant every j in 0..second { @is_listed(first, j, clashes, sharers, all) }
 
+      if parts[second].locks.is_empty() { continue }
       b = numbers[second] else continue
       if not can_both_stay(parts[first], parts[second]) { clashes.pairs.add((a, b)) }
     }

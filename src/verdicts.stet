@@ -105,6 +105,7 @@ fn files_moved_among(convention: Convention) -> Set<FileId> {
 
   var files = record_files(convention.locks)
   for records in convention.credited {
+    if files.has(records.file) { continue }
     if convention.locks.any(lock => lock.is_fcntl_on(records.file)) { files.add(records.file) }
   }
 
@@ -260,7 +261,8 @@ pub fn judge(file: FileId, a: Convention, b: Convention) -> Verdict {
     return :incompatible(cause(a.locks, b.locks))
   }
 
-  if not can_exclude(a.only_on(file), b)
+  if (a.locks_several_files() or b.locks_several_files())
+      and not can_exclude(a.only_on(file), b)
       and (has_stray_lock_file(file, a, b) or has_stray_lock_file(file, b, a)) {
     return :uncertain(:stray_lock_file)
   }

@@ -17,13 +17,32 @@ def reads():
     with open(f"/proc/{open('tool').read()}/io") as counts:
         return int(counts.read().split("syscr:")[1].split()[0])
 
-def stay():
-    enough = reads() + 20 * (len(os.listdir("/proc")) + 50)
+def stay(reads_per_process=20):
+    enough = reads() + reads_per_process * (len(os.listdir("/proc")) + 50)
     while reads() < enough:
         time.sleep(0.005)
 
 name, how, *rest = sys.argv[1:]
-if how == "hide":
+if how == "records":
+    # This starts 2,000 runs, 100 at a time, which each lock a record of their own.
+    for first in range(0, 2000, 100):
+        ready, is_ready = os.pipe()
+        done, is_done = os.pipe()
+        for record in range(first, first + 100):
+            if not os.fork():
+                os.close(is_done)
+                fcntl.lockf(os.open(name, os.O_RDWR), fcntl.LOCK_EX, 10, 10 * record)
+                os.close(is_ready)
+                os.read(done, 1)
+                os._exit(0)
+        os.close(is_ready)
+        os.read(ready, 1)
+        stay(reads_per_process=40)
+        for fd in (ready, done, is_done):
+            os.close(fd)
+        for _ in range(100):
+            os.wait()
+elif how == "hide":
     PR_SET_DUMPABLE = 4
     ctypes.CDLL(None).prctl(PR_SET_DUMPABLE, 0, 0, 0, 0)
 else:
@@ -138,6 +157,17 @@ class Jobs(unittest.TestCase):
         threads = "[threading.Thread(target=time.sleep, args=[9]).start() for _ in range(20)]"
         run = f'{sys.executable} -S -c "{code}; {threads}; os._exit(0)"\n'
         self.expect(self.watch(intake=under("a.lock") + 100 * run), 0, [])
+
+    def test_a_job_that_runs_2000_times(self):
+        code = self.watch(intake=job("reg records"), fees=job("reg flock"))
+        doubt = "both lock a record at a time, and no two of their locks were seen to conflict"
+        fees = re.search(r"fees\[\d+\]", self.report)[0]
+        problems = [
+            f"UNCERTAIN intake[2,000 processes] among themselves: {doubt}",
+            f"INCOMPATIBLE intake[2,000 processes] and {fees}: flock and fcntl locks ignore each other",
+        ]
+        self.expect(code, 1, problems, "\n2,001 processes, 1 file, 1 incompatible pair, 0 unobserved")
+        self.assertEqual(self.report.count("\n"), 12, self.report)
 
     def test_lockcheck_doesnt_find_itself(self):
         with open("reg", "a") as register:
