@@ -1,5 +1,8 @@
 // Whole watches of jobs that a search finds, from the samples to the report and the exit code.
+import random
+import ./advice { Advice }
 import ./conclusion { conclude }
+import ./findings { Finding }
 import ./fixtures { fcntl, flock, lock_a, lock_b, numbered, opened, register }
 import ./locks { FileId, FlockId, Lock, Mode, Pid, end_of_file }
 import ./programs { Program }
@@ -338,4 +341,194 @@ test "a job that runs 2,000 times is judged promptly, and has a short report" {
   expect result.text.starts_with("  intake[2,000 processes]: writer, open in 6000 of 6,000 samples")
   expect result.pair_lines().size == if habit is :one_lock_file { 1 } else { 2 }
   expect result.exit_code == 1 and result.text.lines().size <= 12
+}
+
+fn random_lock(edit rng: random.Rng, habit: Int) -> Lock {
+  mode: Mode = if rng.below(5) == 0 { :shared } else { :exclusive }
+  record = rng.below(6)
+  match if rng.below(6) == 0 { rng.below(5) } else { habit } {
+    0 => flock(register, mode)
+    1 => flock(lock_a, mode)
+    2 => flock(new_lock_file(rng.below(9)), mode)
+    3 => fcntl(record, record, mode)
+    else => fcntl(record, record, mode, lock_b)
+  }
+}
+
+// Runs of up to three programs, which mostly keep to a habit. They go two at a time, and those two
+// may have one wrapper.
+fn random_runs(edit rng: random.Rng) -> List<Run> {
+  habits = List.filled_by(1 + rng.below(3), _ => rng.below(5))
+  given_count = rng.below(3)
+  List.filled_by(2 + rng.below(8), at => {
+    program = rng.below(habits.size)
+    lock_count = [0, 1, 1, 1, 1, 1, 1, 1, 2, 2, 3][rng.below(11)]
+    var each =
+      run("p{program}", List.filled_by(lock_count, _ => random_lock(edit rng, habits[program])))
+    each.descriptors[0].writes = rng.below(5) > 0
+    each.is_found = at >= given_count
+    if rng.below(2) == 0 { each.under_wrapper(100 + at / 2) } else { each }
+  })
+}
+
+fn Run.locks(self) -> List<Lock> { @descriptors.flat_map(open => open.locks) }
+
+fn finding_for(runs: [Run]) -> Finding {
+  conclude(in_turn(runs, at_once: 2), Set.of([register])).findings[0]
+}
+
+// This model is from the ticket's words, and shares only `conflicts_with` with the program.
+fn Run.credit(self, runs: [Run], is_such: fn(Lock) -> Bool) -> List<Lock> {
+  own = @locks().filter(is_such)
+  if own.is_empty() or not @is_found { return own }
+  fellows = runs.filter(each => each.is_found and each.program == @program)
+  fellows.flat_map(each => each.locks().filter(is_such))
+}
+
+fn show_three<K: Key + Copy>(credits: [List<Lock>], key: fn(Lock) -> K) -> Bool {
+  credits.all(held => Set.of(held.map(key)).size >= 3)
+    and credits.any(held => held.any(lock => lock.mode is :exclusive))
+}
+
+type Expected = no_line | by_record | afresh | take_turns | incompatible
+
+fn expected_of(a: Run, b: Run, runs: [Run]) -> Expected {
+  if [a, b].all(each => not each.descriptors[0].writes) { return :no_line }
+  if [a, b].any(each => each.locks().is_empty()) { return :no_line }
+
+  conflicts = a.locks().filter(x => b.locks().any(y => x.conflicts_with(y)))
+  inherited =
+    a.descriptors.filter(x => x.flock is not none and b.descriptors.any(y => y.flock == x.flock))
+  if conflicts.any(
+    lock => lock.kind is :fcntl or not inherited.any(open => open.file == lock.file)
+  ) {
+    return :no_line
+  }
+
+  for file in [register, lock_b] {
+    on_file =
+      [a, b].map(each => each.credit(runs, lock => lock.kind is :fcntl and lock.file == file))
+    if show_three(on_file, lock => lock.range) { return :by_record }
+  }
+
+  // All but these two are called a.lock, and are only flocked.
+  on_path = [a, b].map(each => each.credit(runs, lock => not [register, lock_b].has(lock.file)))
+  if show_three(on_path, lock => lock.file) { return :afresh }
+  if a.is_found and b.is_found and not conflicts.is_empty() { :take_turns } else { :incompatible }
+}
+
+test "each pair of runs is judged as a plain model judges it" {
+  var counts = Map<Expected, Int>()
+  for seed in 0..3000 {
+    var rng = random.new(seed)
+    runs = random_runs(edit rng)
+    pairs = finding_for(runs).pairs
+    for second, b in runs {
+      for first, a in runs[..second] {
+        verdict = pairs.first_where(each => each.first == first and each.second == second)?.verdict
+        judged: Expected = match verdict {
+          some(:incompatible(_)) => :incompatible
+          some(:uncertain(:record_locks)) => :by_record
+          some(:uncertain(:made_afresh)) => :afresh
+          some(:uncertain(:handed_down)) => :take_turns
+          else => :no_line
+        }
+
+        expect judged == expected_of(a, b, runs)
+        counts.increment(judged)
+      }
+    }
+  }
+
+  expect Expected.all.all(each => counts[each] >= 100)
+}
+
+fn with_guesses(runs: [Run], has_guesses: Bool) -> List<Run> {
+  runs.map(each => if has_guesses { each.with_semaphores() } else { each })
+}
+
+test "grouping hides nothing" {
+  has_guesses = each(false, true)
+  var softened = 0
+  for seed in 0..3000 {
+    var rng = random.new(seed)
+    runs = with_guesses(random_runs(edit rng), has_guesses)
+    found = result_of(in_turn(runs, at_once: 2))
+    given = result_of(in_turn(runs.map(each => each.by_pid()), at_once: 2))
+    expect (found.exit_code == 0) == (given.exit_code == 0)
+    expect found.text.contains("UNOBSERVED") == given.text.contains("UNOBSERVED")
+    expect found.pair_lines().is_empty() == given.pair_lines().is_empty()
+    if found.exit_code != given.exit_code { softened += 1 }
+
+    lines = found.pair_lines()
+    incompatible = lines.count(line => line.starts_with("INCOMPATIBLE"))
+    expect Set.of(lines).size == lines.size and found.text.contains(" {incompatible} incompatible")
+  }
+
+  expect softened >= 50
+}
+
+// It takes the advised lock on a descriptor of its own, or else through a wrapper.
+fn Run.following(self, advice: Advice, keeps_old: Bool, wrapper: Pid?) -> Run {
+  if not advice.to_change.has(@program) { return self }
+
+  may_share = advice.is_shared_enough and advice.readers.has(@program)
+  lock = Lock { ..advice.lock, mode: if may_share { :shared } else { :exclusive } }
+  kept = @locks().filter(each => {
+    keeps_old and not (lock.kind is :flock and each.kind is :flock and each.file == lock.file)
+  })
+
+  var next = Run { ..run(@program.name, kept + [lock]), is_found: @is_found }
+  next.descriptors[0].writes = @descriptors[0].writes
+  if wrapper is some(taker) and @is_found { next.under_wrapper(taker) } else { next }
+}
+
+test "following the advice leaves no incompatible pair, even within one entry" {
+  has_guesses = each(false, true)
+  var advised = 0
+  for seed in 0..3000 {
+    var rng = random.new(seed)
+    runs = random_runs(edit rng)
+    advice = finding_for(with_guesses(runs, has_guesses)).advice else continue
+    advised += 1
+    later = List.filled_by(runs.size, at => {
+      wrapper: Pid? = if rng.below(2) == 0 { 200 + at / 2 } else { none }
+      runs[at].following(advice, rng.below(2) == 0, wrapper)
+    })
+
+    expect finding_for(with_guesses(later, has_guesses)).incompatible_count() == 0
+  }
+
+  expect advised >= 1000
+}
+
+// Whether they'd all get along if they had just their locks of that kind on that file.
+fn agree_by(scheme: Lock, runs: [Run]) -> Bool {
+  var reduced = runs.filter(each => not each.locks().is_empty())
+  for edit each in reduced {
+    for edit open in each.descriptors {
+      open.locks.retain(lock => lock.file == scheme.file and lock.kind == scheme.kind)
+    }
+  }
+
+  for at, b in reduced {
+    if b.locks().is_empty() { return false }
+    if reduced[..at].any(a => expected_of(a, b, reduced) is :incompatible) { return false }
+  }
+
+  true
+}
+
+test "no way of changing fewer programs would have done" {
+  for seed in 0..1000 {
+    var rng = random.new(seed)
+    runs = random_runs(edit rng)
+    advice = finding_for(runs).advice else continue
+    for subset in 0..8 {
+      dropped = [0, 1, 2].filter(number => (subset >> number) % 2 == 1).map(number => "p{number}")
+      if dropped.size >= advice.to_change.size { continue }
+      kept = runs.filter(each => not dropped.has(each.program.name))
+      expect not runs.flat_map(each => each.locks()).any(scheme => agree_by(scheme, kept))
+    }
+  }
 }
