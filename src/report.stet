@@ -27,7 +27,11 @@ fn report_lines(seen: Survey, found: [Finding]) -> List<Text> {
   }
 
   var lines = List<Text>(), pairs = 0, writers = 0
-  for finding in found {
+  for at, finding in found {
+    invariant every done in found[..at] {
+      every line in section_for(done, seen.catalog).lines { lines.has(line) }
+    }
+
     section = section_for(finding, seen.catalog)
     pairs += section.incompatible_pairs
     writers += section.unobserved_writers

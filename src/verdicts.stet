@@ -272,6 +272,25 @@ pub fn judge(file: FileId, a: Convention, b: Convention) -> Verdict {
   :uncertain(:weak_guess)
 }
 
+spec fn as_given(found: Convention, series: [Series]) -> Convention {
+  Convention { ..found, is_found: false, credited: [], series }
+}
+
+pub spec fn is_suspect(verdict: Verdict) -> Bool { verdict is :incompatible(_) | :uncertain(_) }
+
+// A pair that would be listed if both were given by pid, with whatever series, is listed anyway.
+pub proof fn finding_clears_no_pair(
+  file: FileId,
+  a: Convention,
+  b: Convention,
+  series_of_a: List<Series>,
+  series_of_b: List<Series>,
+) {
+  claim if is_suspect(judge(file, as_given(a, series_of_a), as_given(b, series_of_b))) {
+    is_suspect(judge(file, a, b))
+  }
+}
+
 // Whether we use a lock file that doesn't keep them out. Samples can't show which of a process's
 // lock files goes with which of its open files, so that may be the one that we rely on.
 fn has_stray_lock_file(file: FileId, ours: Convention, theirs: Convention) -> Bool {
