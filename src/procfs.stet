@@ -59,7 +59,11 @@ pub data Listing {
 
 pub fn list_processes() -> Listing {
   var listing = Listing {}
-  for name in io.list_names("/proc") {
+  names = io.list_names("/proc")
+
+  // Init always runs. So if it isn't shown, /proc is hiding processes from us, by hidepid.
+  if not names.has("1") { listing.unplaced.push(1) }
+  for name in names {
     pid = Pid.of(name.to_int() else continue) else continue
     answer = read_stat(pid) catch _ {
       listing.unplaced.push(pid)

@@ -113,8 +113,8 @@ test "a blocked request finds its file where the kernel lists another device for
 }
 
 test "a listing has each process's parent, and says whose can't be read" {
-  start_process(7, parent: 0)
-  for pid in [8, 9] { start_process(pid, parent: 7) }
+  start_process(1, parent: 0)
+  for pid in [8, 9] { start_process(pid, parent: 1) }
   io.save("/proc/9/stat", "nonsense")
   io.make_folders("/proc/10")  // This one exits as we look.
   set_own_pid(8)
@@ -122,8 +122,8 @@ test "a listing has each process's parent, and says whose can't be read" {
   expect own_pid() == 8
   expect list_processes() == Listing {
     processes: [
-      Listed { process: find_process(7), parent: none },
-      Listed { process: find_process(8), parent: 7 },
+      Listed { process: find_process(1), parent: none },
+      Listed { process: find_process(8), parent: 1 },
     ],
     unplaced: [9],
   }

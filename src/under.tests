@@ -155,6 +155,14 @@ test "a process whose parent can't be read may be under any of them" with scenar
   })
 }
 
+test "it's not all clear if /proc hides other users' processes" with scenarios {
+  in_office(() => {
+    start_run(10, parent: 5)
+    end(1)
+    expect check("--under 5").exit_code == 3
+  })
+}
+
 test "--under needs a --file and a running process" with scenarios {
   in_office(() => {
     (arguments, message) = each(
