@@ -31,7 +31,7 @@ Finding
 - An `--under` pid that isn't running or is a thread's is an error. One that can't be looked at is only counted, and its descendants are still searched.
 - Processes that are found in one round are in the order in which they started.
 - A process that's given by pid keeps its own program, but counts as something under each `--under` above it. A found one counts for all of those too, and not just for the nearest.
-- A process couldn't be looked at if, while it ran, some of its descriptors couldn't be read, or its program when that was needed. So couldn't one whose parent can't be read, wherever it is, since it may be under an `--under`.
+- A process couldn't be looked at if, while it ran, some of its descriptors couldn't be read, or its program when that was needed. So couldn't one whose parent can't be read, wherever it is, since it may be under an `--under`. If /proc doesn't even show process 1, that counts as one.
 - A found process gets no line of its own for exiting or for an incomplete sample. It's counted among those that couldn't be looked at, while one that's given by pid keeps its own lines instead.
 
 Lock files
