@@ -1,21 +1,22 @@
 # Notes
 
 ## Open questions
-- **Does a process that couldn't be looked at still count if it exits later in the watch?** It does, or a hidden cron job would get exit 0, against rule 11. "One that has exited doesn't count" is taken to mean one that had exited when it was looked at, such as a zombie.
-- **Should a process be followed once it has left an `--under`'s tree?** Only if it was already found. So a job that puts itself in the background before it opens the register is missed, unless `--under 1` is given.
+- **What should be advised if no one lock lets all the `--keep` programs stay as they are?** That's so if two of them are incompatible, if one is incompatible with itself, or if one only locks a lock file that's been deleted. The ticket doesn't say. Any advice would break rule 5 or rule 12, so that file gets none, and a `No advice:` line says why. Advice that settled only some of the pairs might be of use, but rule 5 would have to allow it.
 
 ## Rules that must always hold
 1. Two byte ranges conflict only if they share at least one byte and one lock is exclusive.
 2. I'm told that two programs exclude each other only if two of their locks were seen that conflict: never when their locks are of different kinds, or on different bytes or different files.
 3. A file is the same file under any name, and two files are never confused because of a name.
 4. A writer that was never seen locking is called unobserved, with the number of samples taken. It's never called safe or incompatible.
-5. If I follow a file's advice, with shared locks where it says that they're enough, no incompatible pair is left among that file's pairs, even within one entry, whether each program drops its old lock or keeps it beside the new one. No other convention that can be followed would have had me change fewer programs.
+5. If I follow a file's advice, with shared locks where it says that they're enough, no incompatible pair is left among that file's pairs, even within one entry, whether each program drops its old lock or keeps it beside the new one. No other convention that can be followed would have had me change fewer programs. One that changes a `--keep` program can't be followed.
 6. Watching does no harm: the tool never writes to a file, takes a lock or signals a process.
 7. I never get exit 0 while a process that I named wasn't seen using a reported file.
 8. A pair that only guessed lock files keep apart never passes unless both held one of those, the same one, in nine of every ten samples in which they had the register open.
 9. A pair is never called compatible because two files had the same name.
 10. Grouping hides nothing. If the same samples of the same processes, given by pid, wouldn't have given exit 0, then `--under` doesn't either.
 11. I never get exit 0 if a process under an `--under` couldn't be looked at, or if nothing under one was seen using a reported file.
+12. A program that I named with `--keep` is never on a `change` line.
+13. `--keep` never hides a problem: the same samples give the same pair lines and the same exit code, with it or without.
 
 ## Other rules
 Watching
@@ -58,7 +59,8 @@ Findings
 - Two entries can have a pair line for each different reason. Entries with the same name and size share their pair lines, but not their UNOBSERVED lines.
 
 Advice
-- Each file with an incompatible pair gets its own advice: one kind of lock on one file. The programs that already exclude each other that way are kept. Advice for fcntl may also keep those that lock that file a record at a time, and advice for an flock may keep found processes that inherited it. Making a lock file afresh doesn't get a program kept.
+- Each file with an incompatible pair gets its own advice, unless `--keep` rules it out: one kind of lock on one file. The programs that already exclude each other that way are kept. Advice for fcntl may also keep those that lock that file a record at a time, and advice for an flock may keep found processes that inherited it. Making a lock file afresh doesn't get a program kept.
+- A `--keep` program that was seen locking for a file has to be among those that are kept there, by the same test. So each of its processes that locks has to use the advised lock already, and get along by it with those of the other `--keep` programs.
 - The others should take it exclusively, on a descriptor of their own. It covers the kept programs' range if they all use the same one, and otherwise the whole file.
 - Programs to change with no process that writes the file get one more line. It says `shared is enough` if every kept process that writes was seen with an exclusive lock of the advised kind on the advised file, or none is kept that writes. Otherwise it says `needs write access` for fcntl, and is left out for flock. An unobserved writer keeps its program off that line.
 - In a lock file's own section, shared is never enough for a program that writes a file which the lock file protects, even if it opens the lock file read-only. A kept one needs an exclusive lock, as any kept writer does.
@@ -67,4 +69,5 @@ Advice
 - A tie goes to a lock on the file itself, and then to fcntl.
 - A program's pids share one name, as in `intake[7,8]`, and its entry of found processes has another. They still count as one program.
 - Processes that were never seen locking are neither kept nor changed.
+- `--keep` compares names as the report prints them, with U+FFFD for each control character. It matches any watched program, even one that was never seen using a reported file, but not the NAME of an `--under` that found nothing.
 - Unless they're given names, processes are one program if they had the same executable at the start, or when they were found. For a well-known interpreter the script has to match too, or all the arguments if the first is an option.
