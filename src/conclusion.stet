@@ -55,7 +55,10 @@ spec fn is_safe(seen: Survey, file: FileId) -> Bool {
 
 // Reports on the chosen files, or on all the shared ones if none is chosen.
 pub fn conclude(seen: Survey, chosen: Set<FileId>) -> Conclusion {
-  claim every finding in result.findings { finding.is_true_to(seen) }
+  claim every finding in result.findings {
+    finding.is_true_to(seen) and finding.advice_suits(seen.catalog)
+  }
+
   claim (result.outcome.exit_code == 1) == any finding in result.findings {
     any i, a in finding.sharers {
       any j, b in finding.sharers { i < j and are_incompatible(a.convention, b.convention) }
@@ -109,7 +112,10 @@ pub fn conclude(seen: Survey, chosen: Set<FileId>) -> Conclusion {
     }
   }
 
-  Conclusion { findings: found, outcome: ending }
+  // The advice comes last, so that nothing else can depend on it.
+  var advised = List<Finding>()
+  for finding in take found { advised.push(finding.with_advice(seen.catalog)) }
+  Conclusion { findings: advised, outcome: ending }
 }
 
 proof fn unshared_is_safe(seen: Survey, file: FileId) {

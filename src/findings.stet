@@ -16,7 +16,7 @@ pub type Finding {
   pub readonly sharers: List<Sharer>,
   pub readonly pairs: List<Pair>,
   pub readonly unobserved: List<Sharer>,
-  pub readonly advice: Advice?,
+  pub readonly advice: Advice? = none,  // This is none until `with_advice` adds it.
 }
   claim are_suspects(@pairs, @sharers)
 
@@ -27,7 +27,6 @@ pub type Finding {
   }
 
   // Its advice, which is what's printed, works.
-  claim (@advice is not none) == any pair in @pairs { pair.verdict is :incompatible(_) }
   claim if @advice is some(advice) { advice.works_for(@sharers) }
 
 // Each pair is called incompatible just if it is, and none that should be listed is left out.
@@ -56,22 +55,29 @@ pub table Outcome | exit_code: u8 {
   inconclusive    | 3
 }
 
-// Whether it has just the processes that had its file open, each as it was seen, and advice that
-// suits the files as they were seen.
+// Whether it has just the processes that had its file open, each as it was seen.
 pub spec fn Finding.is_true_to(self, seen: Survey) -> Bool {
-  are_sharers(@sharers, seen.subjects, @file)
-    and @advice_suits(seen.catalog)
-    and every sharer in @sharers {
-      every use in sharer.convention.protects { seen.saw_use(sharer.process, use, @file) }
+  are_sharers(@sharers, seen.subjects, @file) and every sharer in @sharers {
+    every use in sharer.convention.protects { seen.saw_use(sharer.process, use, @file) }
+  }
+}
+
+// It has advice just if it has an incompatible pair. Of the locks that can be taken, that advises
+// one that changes the fewest programs.
+pub spec fn Finding.advice_suits(self, catalog: Catalog) -> Bool {
+  opaque
+  (@advice is not none) == (any pair in @pairs { pair.verdict is :incompatible(_) })
+    and if @advice is some(advice) {
+      advice.can_be_followed(@file, catalog) and advice.changes_fewest(@file, @sharers, catalog)
     }
 }
 
-// Of the locks that can be taken, it advises one that changes the fewest programs.
-pub spec fn Finding.advice_suits(self, catalog: Catalog) -> Bool {
-  opaque
-  if @advice is some(advice) {
-    advice.can_be_followed(@file, catalog) and advice.changes_fewest(@file, @sharers, catalog)
-  }
+// Whether they're the same, apart from their advice.
+pub spec fn Finding.has_facts_of(self, other: Finding) -> Bool {
+  @file == other.file
+    and @sharers == other.sharers
+    and @pairs == other.pairs
+    and @unobserved == other.unobserved
 }
 
 pub spec fn was_shared(seen: Survey, file: FileId) -> Bool {
@@ -138,7 +144,7 @@ pub fn examine_shared(seen: Survey) -> List<Finding> {
 
     prove are_sharers(sharers, seen.subjects, file)
     prove is_shared(sharers) == was_shared(seen, file)
-    if is_shared(sharers) { findings.push(examine(file, sharers, seen.catalog)) }
+    if is_shared(sharers) { findings.push(examine(file, sharers)) }
   }
 
   findings
@@ -190,24 +196,25 @@ pub fn find_chosen(seen: Survey, chosen: Set<FileId>) -> List<Finding> {
   }
 
   by_file = seen.sharers_by_file()
-  chosen.map(file => examine(file, by_file.get(file) else [], seen.catalog))
+  chosen.map(file => examine(file, by_file.get(file) else []))
 }
 
-fn examine(file: FileId, sharers: [Sharer], catalog: Catalog) -> Finding {
-  claim result.file == file and result.sharers == sharers and result.advice_suits(catalog)
+fn examine(file: FileId, sharers: [Sharer]) -> Finding {
+  claim result.file == file and result.sharers == sharers
 
-  pairs = suspect_pairs(file, sharers)
   Finding {
     file,
     sharers,
-    pairs,
+    pairs: suspect_pairs(file, sharers),
     unobserved: sharers.filter(sharer => sharer.convention.is_unobserved_writer()),
-    advice: if pairs.any(pair => pair.verdict is :incompatible(_)) {
-      advise(file, sharers, catalog)
-    } else {
-      none
-    },
   }
+}
+
+pub fn Finding.with_advice(take self, catalog: Catalog) -> Finding {
+  claim result.has_facts_of(old self) and result.advice_suits(catalog)
+
+  @advice = if @incompatible_count() > 0 { advise(@file, @sharers, catalog) } else { none }
+  self
 }
 
 fn suspect_pairs(file: FileId, sharers: [Sharer]) -> List<Pair> {

@@ -1,13 +1,16 @@
 import random
+import ./conclusion { conclude }
 import ./conventions { Convention }
 import ./fixtures {
   fcntl, flock, lock_a, lock_b, opened, random_office, random_samples, register, survey_of,
 }
 import ./samples { Descriptor }
 
+fn on_every_file(seen: Survey) -> List<Finding> { conclude(seen, Set()).findings }
+
 fn report_of(processes: [List<Descriptor>]) -> Text {
   seen = survey_of(processes)
-  render(seen, findings.find(seen))
+  render(seen, on_every_file(seen))
 }
 
 test "a report has each convention, pair and unobserved writer" {
@@ -60,11 +63,11 @@ fn uses_of_files() -> List<List<Descriptor>> {
 test "just the processes with no reported file open get a note, and it's never all clear then" {
   processes = List.filled_by(3, _ => each(uses_of_files()))
   var seen = survey_of(processes)
-  found = if each(false, true) {
+  found: List<Finding> = if each(false, true) {
     seen.catalog.declare(register, "/office/register", :holds_data)
-    findings.find_chosen(seen, Set.of([register]))
+    [on_register(seen)]
   } else {
-    findings.find(seen)
+    on_every_file(seen)
   }
 
   text = render(seen, found)
@@ -86,9 +89,9 @@ test "findings don't depend on names that say nothing about lock files" {
   for seed in 0..300 {
     var rng = random.new(seed)
     processes = List.filled_by(3, _ => random_samples(edit rng))
-    distinct = findings.find(survey_with_names(processes, file => "/{file.device}/{file.inode}"))
+    distinct = on_every_file(survey_with_names(processes, file => "/{file.device}/{file.inode}"))
     seen = survey_with_names(processes, _ => names[rng.below(names.size)])
-    muddled = findings.find(seen)
+    muddled = on_every_file(seen)
     expect muddled.size == distinct.size
     for wanted in distinct {
       got = muddled.first_where(each => each.file == wanted.file) else panic("it has a finding")
@@ -157,7 +160,7 @@ fn survey_of_office(office: [(Text, Convention)], habits: Habits = Habits {}) ->
   seen
 }
 
-fn on_register(seen: Survey) -> Finding { findings.find_chosen(seen, Set.of([register]))[0] }
+fn on_register(seen: Survey) -> Finding { conclude(seen, Set.of([register])).findings[0] }
 
 // The programs to change take the advised lock and no other. Those in `sharing` take it shared.
 fn follow(advice: Advice, office: [(Text, Convention)], sharing: [Program]) -> Survey {
@@ -251,7 +254,7 @@ test "following the advice leaves no incompatible pair, even on the lock file" {
   var advised_twice = 0
   for seed in 0..2000 {
     office = random_office(seed, has_records)
-    found = findings.find(survey_of_office(office, habits))
+    found = on_every_file(survey_of_office(office, habits))
     if found.count(finding => finding.advice is not none) == 2 { advised_twice += 1 }
 
     later =
@@ -272,7 +275,7 @@ test "no file that had advice is left with an incompatible pair, if some keep th
 
   for seed in 0..2000 {
     office = random_office(seed, has_records)
-    found = findings.find(survey_of_office(office, habits))
+    found = on_every_file(survey_of_office(office, habits))
     var rng = random.new(seed)
     keepers = ["0", "1", "2", "3"].filter(_ => rng.below(3) > 0)
     later = office.map(((name, convention)) => {
