@@ -3,7 +3,7 @@ import ./catalog { Catalog }
 import ./conventions { Convention }
 import ./locks { ByteRange, FileId, Lock, whole_file }
 import ./programs { Program }
-import ./schemes { Scheme, Split, Usage, agree, was_seen_locking }
+import ./schemes { Scheme, Split, Usage, agree, spares, was_seen_locking }
 import ./survey { Sharer }
 import ./verdicts { are_at_odds, has_conflict, were_found_sharing_a_flock }
 
@@ -52,13 +52,22 @@ pub spec fn Advice.can_be_followed(self, file: FileId, catalog: Catalog) -> Bool
   Scheme.of_lock(@lock).is_available(file, catalog)
 }
 
-// No kind of lock that can be taken, on any file, could be agreed on by changing fewer programs.
-pub spec fn Advice.changes_fewest(self, file: FileId, sharers: [Sharer], catalog: Catalog) -> Bool {
+// If some kind of lock that can be taken, on any file, could be agreed on without changing a
+// `fixed` program, then there's advice, and it changes no more programs than that would.
+pub spec fn changes_fewest(
+  advice: Advice?,
+  file: FileId,
+  sharers: [Sharer],
+  catalog: Catalog,
+  fixed: Set<Program>,
+) -> Bool {
   opaque
   every scheme: Scheme {
     every changed: List<Program> {
-      if scheme.is_available(file, catalog) and scheme.needs_only(changed, sharers) {
-        @to_change.size <= changed.size
+      if scheme.is_available(file, catalog)
+          and scheme.needs_only(changed, sharers)
+          and spares(changed, fixed) {
+        advice is some(given) and given.to_change.size <= changed.size
       }
     }
   }
@@ -94,13 +103,19 @@ pub spec fn Advice.works_for(self, sharers: [Sharer]) -> Bool {
 }
 
 // Processes that were never seen locking are left out, as we don't know if they'd have to change.
-// Returns none if that leaves nobody.
-pub fn advise(file: FileId, sharers: [Sharer], catalog: Catalog) -> Advice? {
-  claim (result is not none) == any sharer in sharers { sharer.convention.locks.size > 0 }
+// Returns none if that leaves nobody, or if every lock would have a `fixed` program change.
+pub fn advise(file: FileId, sharers: [Sharer], catalog: Catalog, fixed: Set<Program>) -> Advice? {
+  spec someone_locks = any sharer in sharers { sharer.convention.locks.size > 0 }
+  claim if someone_locks {
+    changes_fewest(result, file, sharers, catalog, fixed)
+  } else {
+    result is none
+  }
+
   claim if result is some(advice) {
     advice.works_for(sharers)
       and advice.can_be_followed(file, catalog)
-      and advice.changes_fewest(file, sharers, catalog)
+      and spares(advice.to_change, fixed)
   }
 
   in_use = schemes_in_use(sharers)
@@ -110,25 +125,23 @@ pub fn advise(file: FileId, sharers: [Sharer], catalog: Catalog) -> Advice? {
   if candidates.is_empty() { candidates.push(Scheme { file, kind: :fcntl }) }
 
   usage = Usage(sharers)
-  options = candidates.map(scheme => adopt(scheme, sharers, usage.parts(scheme)))
+  options = candidates.filter_map(scheme => adopt(scheme, sharers, usage.parts(scheme), fixed))
 
   // In a tie we prefer a lock on the file itself, which needs no agreement on a second name, and
   // then fcntl, which POSIX specifies.
-  best = try options.min_by(
+  best = copy options.min_by(
     each => (each.to_change.size, each.lock.file != file, each.lock.kind is :flock)
   )
   prove every scheme: Scheme {
     every changed: List<Program> {
-      if scheme.is_available(file, catalog) and scheme.needs_only(changed, sharers) {
-        best.to_change.size <= changed.size
+      if scheme.is_available(file, catalog)
+          and scheme.needs_only(changed, sharers)
+          and spares(changed, fixed) {
+        best is some(advice) and advice.to_change.size <= changed.size
       }
     }
   } by {
-    if in_use.has(scheme) {
-      if candidates.find(scheme) is some(at) { prove options[at].to_change.size <= changed.size }
-    } else {
-      unused_is_no_better(scheme, candidates[0], changed, sharers)
-    }
+    if not in_use.has(scheme) { unused_is_no_better(scheme, candidates[0], changed, sharers) }
   }
 
   best
@@ -154,28 +167,35 @@ proof fn unused_is_no_better(unused: Scheme, other: Scheme, changed: [Program], 
   claim other.needs_only(changed, sharers)
 }
 
-fn adopt(scheme: Scheme, sharers: [Sharer], parts: [Convention]) -> Advice {
+fn adopt(scheme: Scheme, sharers: [Sharer], parts: [Convention], fixed: Set<Program>) -> Advice? {
   proved require scheme.has_parts(parts, sharers)
 
-  claim result.works_for(sharers) and Scheme.of_lock(result.lock) == scheme
+  claim if result is some(given) {
+    given.works_for(sharers)
+      and Scheme.of_lock(given.lock) == scheme
+      and spares(given.to_change, fixed)
+  }
+
   claim every changed: List<Program> {
-    if scheme.needs_only(changed, sharers) { result.to_change.size <= changed.size }
+    if scheme.needs_only(changed, sharers) and spares(changed, fixed) {
+      result is some(given) and given.to_change.size <= changed.size
+    }
   }
 
   // Where shared is said to be enough, it conflicts with a lock of each kept writer.
-  claim if result.is_shared_enough {
+  claim if result is some(given) and given.is_shared_enough {
     every sharer in sharers {
-      if result.to_keep.has(sharer.program)
+      if given.to_keep.has(sharer.program)
           and sharer.convention.writes
           and sharer.convention.locks.size > 0 {
         any held in sharer.convention.locks {
-          held.conflicts_with(Lock { ..result.lock, mode: :shared })
+          held.conflicts_with(Lock { ..given.lock, mode: :shared })
         }
       }
     }
   }
 
-  Split { to_keep, to_change } = scheme.split(sharers, parts)
+  Split { to_keep, to_change } = try scheme.split(sharers, parts, fixed)
   kept = kept_parts(sharers, parts, to_keep)
   lock = Lock {
     file: scheme.file,

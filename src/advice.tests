@@ -3,7 +3,7 @@ import ./fixtures {
 }
 import ./locks { Kind, end_of_file }
 
-fn advice_for(processes: [(Text, Convention)]) -> Advice {
+fn advice_keeping(names: [Text], processes: [(Text, Convention)]) -> Advice? {
   var sharers = List<Sharer>()
   for at, (name, convention) in processes {
     sharers.push(Sharer {
@@ -14,7 +14,11 @@ fn advice_for(processes: [(Text, Convention)]) -> Advice {
     })
   }
 
-  advise(register, sharers, Catalog()) else panic("someone locks")
+  advise(register, sharers, Catalog(), Set.of(names.map(name => Program { name })))
+}
+
+fn advice_for(processes: [(Text, Convention)]) -> Advice {
+  advice_keeping([], processes) else panic("someone locks")
 }
 
 fn Advice.changes(self) -> List<Text> { @to_change.map(program => program.name) }
@@ -87,26 +91,91 @@ fn all_agree(office: [Convention], file: FileId, kind: Kind) -> Bool {
   true
 }
 
+fn after_following(advice: Advice, office: [(Text, Convention)]) -> List<Convention> {
+  office.map(((name, convention)) => {
+    if advice.changes().has(name) {
+      Convention { writes: convention.writes, locks: [advice.lock] }
+    } else {
+      convention
+    }
+  })
+}
+
+fn names_in(subset: Int) -> List<Text> {
+  [0, 1, 2, 3].filter(number => (subset >> number) % 2 == 1).map(number => "{number}")
+}
+
 test "the advice works, and no way of changing fewer programs does" {
   has_records = each(false, true)
   for seed in 0..2000 {
     office = random_office(seed, has_records)
     advice = advice_for(office)
-    changed = office.map(((name, convention)) => {
-      if advice.changes().has(name) {
-        Convention { writes: convention.writes, locks: [advice.lock] }
-      } else {
-        convention
-      }
-    })
-
-    expect all_agree(changed, advice.lock.file, advice.lock.kind)
+    expect all_agree(after_following(advice, office), advice.lock.file, advice.lock.kind)
 
     for subset in 0..16 {
-      dropped = [0, 1, 2, 3].filter(number => (subset >> number) % 2 == 1).map(number => "{number}")
+      dropped = names_in(subset)
       if dropped.size >= advice.to_change.size { continue }
       kept = office.filter(process => not dropped.has(process.0)).map(process => process.1)
       expect not [register, lock_a].any(file => Kind.all.any(kind => all_agree(kept, file, kind)))
     }
   }
+}
+
+test "a program that can't be changed is kept in place of the two that it clashes with" {
+  header = writer([fcntl(0, 99)])
+  office: List<(Text, Convention)> = [
+    ("a", writer([fcntl(100, 199)])),
+    ("b", header),
+    ("c", header),
+  ]
+  advice = advice_keeping(["a"], office) else panic("the others can follow a")
+  expect advice.lock == fcntl(100, 199) and advice.changes() == ["b", "c"]
+  expect advice_keeping(["a", "b"], office) is none
+}
+
+// Each lock by which all but those programs agree, with its place in a tie.
+fn ranks_without(dropped: [Text], office: [(Text, Convention)]) -> List<(Int, Int)> {
+  kept = office.filter(process => not dropped.has(process.0)).map(process => process.1)
+  [0, 1, 2, 3]
+    .filter(rank => all_agree(kept, [register, lock_a][rank / 2], Kind.all[rank % 2]))
+    .map(rank => (Int(dropped.size), rank))
+}
+
+test "the advice is the best that spares the fixed programs, and is missing only if none does" {
+  has_records = each(false, true)
+  var moved = 0, refused = 0
+  for seed in 0..1000 {
+    office = random_office(seed, has_records)
+    usual = advice_for(office)
+    ranks = List.filled_by(16, subset => ranks_without(names_in(subset), office))
+    for fixed in 1..16 {
+      names = names_in(fixed)
+      if not office.any(process => names.has(process.0)) {
+        expect advice_keeping(names, office) == usual
+        continue
+      }
+
+      sparing = List.filled_by(16, subset => subset).filter(subset => (subset & fixed) == 0)
+      best = sparing.flat_map(subset => ranks[subset]).min()
+      some(advice) = advice_keeping(names, office) else {
+        expect best is none
+        refused += 1
+        continue
+      }
+
+      rank = 2 * Int(advice.lock.file != register) + Int(advice.lock.kind is :flock)
+      expect best == (Int(advice.to_change.size), rank)
+      expect not advice.changes().any(name => names.has(name))
+      expect all_agree(after_following(advice, office), advice.lock.file, advice.lock.kind)
+
+      // Advice that already spared them isn't disturbed, even in a tie.
+      if usual.changes().any(name => names.has(name)) {
+        moved += 1
+      } else {
+        expect advice.lock == usual.lock and advice.to_change == usual.to_change
+      }
+    }
+  }
+
+  expect moved >= 500 and refused >= 500
 }

@@ -2,6 +2,7 @@
 import ./conventions { Protected }
 import ./findings { Finding, Outcome, examine_shared, find, find_chosen, outcome, was_shared }
 import ./locks { FileId, Lock }
+import ./programs { Program }
 import ./samples { History }
 import ./survey { Sharer, Subject, Survey }
 import ./verdicts { are_fellow_readers, are_incompatible, has_conflict }
@@ -53,10 +54,11 @@ spec fn is_safe(seen: Survey, file: FileId) -> Bool {
   }
 }
 
-// Reports on the chosen files, or on all the shared ones if none is chosen.
-pub fn conclude(seen: Survey, chosen: Set<FileId>) -> Conclusion {
+// Reports on the chosen files, or on all the shared ones if none is chosen. The `fixed` programs
+// can't be changed.
+pub fn conclude(seen: Survey, chosen: Set<FileId>, fixed: Set<Program> = Set()) -> Conclusion {
   claim every finding in result.findings {
-    finding.is_true_to(seen) and finding.advice_suits(seen.catalog)
+    finding.is_true_to(seen) and finding.advice_suits(seen.catalog, fixed)
   }
 
   claim (result.outcome.exit_code == 1) == any finding in result.findings {
@@ -114,7 +116,7 @@ pub fn conclude(seen: Survey, chosen: Set<FileId>) -> Conclusion {
 
   // The advice comes last, so that nothing else can depend on it.
   var advised = List<Finding>()
-  for finding in take found { advised.push(finding.with_advice(seen.catalog)) }
+  for finding in take found { advised.push(finding.with_advice(seen.catalog, fixed)) }
   Conclusion { findings: advised, outcome: ending }
 }
 

@@ -1,8 +1,10 @@
 // Works out what there is to report about each shared file.
-import ./advice { Advice, advise }
+import ./advice { Advice, advise, changes_fewest }
 import ./catalog { Catalog }
 import ./locks { FileId, Pid }
 import ./procfs { Process }
+import ./programs { Program }
+import ./schemes { spares }
 import ./survey { Sharer, Survey, are_sharers, is_shared }
 import ./verdicts {
   Verdict, are_at_odds, are_incompatible, fail_to_exclude, judge, may_meet, rest_on_weak_guesses,
@@ -62,14 +64,18 @@ pub spec fn Finding.is_true_to(self, seen: Survey) -> Bool {
   }
 }
 
-// It has advice just if it has an incompatible pair. Of the locks that can be taken, that advises
-// one that changes the fewest programs.
-pub spec fn Finding.advice_suits(self, catalog: Catalog) -> Bool {
+// It has advice just if it has an incompatible pair, and some lock that can be taken changes no
+// `fixed` program. Of those locks, it advises one that changes the fewest programs.
+pub spec fn Finding.advice_suits(self, catalog: Catalog, fixed: Set<Program>) -> Bool {
   opaque
-  (@advice is not none) == (any pair in @pairs { pair.verdict is :incompatible(_) })
-    and if @advice is some(advice) {
-      advice.can_be_followed(@file, catalog) and advice.changes_fewest(@file, @sharers, catalog)
-    }
+  if any pair in @pairs { pair.verdict is :incompatible(_) } {
+    changes_fewest(@advice, @file, @sharers, catalog, fixed)
+      and if @advice is some(advice) {
+        advice.can_be_followed(@file, catalog) and spares(advice.to_change, fixed)
+      }
+  } else {
+    @advice is none
+  }
 }
 
 // Whether they're the same, apart from their advice.
@@ -210,10 +216,10 @@ fn examine(file: FileId, sharers: [Sharer]) -> Finding {
   }
 }
 
-pub fn Finding.with_advice(take self, catalog: Catalog) -> Finding {
-  claim result.has_facts_of(old self) and result.advice_suits(catalog)
+pub fn Finding.with_advice(take self, catalog: Catalog, fixed: Set<Program>) -> Finding {
+  claim result.has_facts_of(old self) and result.advice_suits(catalog, fixed)
 
-  @advice = if @incompatible_count() > 0 { advise(@file, @sharers, catalog) } else { none }
+  @advice = if @incompatible_count() > 0 { advise(@file, @sharers, catalog, fixed) } else { none }
   self
 }
 

@@ -114,7 +114,8 @@ test "a lock file's own problem doesn't drag in the readers who share it" {
 
   expect pairs_by_file(processes) == [(register, []), (lock_a, [(0, 3), (1, 3), (2, 3)])]
   seen = survey_of(processes)
-  advice = find(seen)[1].with_advice(seen.catalog).advice else panic("there's an incompatible pair")
+  advice =
+    find(seen)[1].with_advice(seen.catalog, Set()).advice else panic("there's an incompatible pair")
   expect advice.to_change.map(program => program.name) == ["p4"]
 }
 

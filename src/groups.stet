@@ -13,6 +13,35 @@ pub spec fn Clashes.allows_all(self, group: [Int]) -> Bool {
   }
 }
 
+// The largest group with every candidate that's required. Returns none if those clash.
+pub fn largest_group_with(required: Set<Int>, candidates: [Int], clashes: Clashes) -> List<Int>? {
+  claim if result is some(chosen) {
+    (every member in chosen { candidates.has(member) })
+      and has_required(chosen, required, candidates)
+      and clashes.allows_all(chosen)
+      and if candidates.all_distinct(each => each) { chosen.all_distinct(each => each) }
+  }
+
+  claim every group: List<Int> {
+    if clashes.allows_all(group) and has_required(group, required, candidates) {
+      result is some(chosen) and members_among(candidates, group) <= chosen.size
+    }
+  }
+
+  core = candidates.filter(each => required.has(each))
+  if not core.all(a => core.all(b => clashes.allows(a, b))) { return none }
+
+  allies =
+    candidates.filter(each => not required.has(each) and core.all(a => clashes.allows(a, each)))
+  core + largest_group(allies, clashes)
+}
+
+pub spec fn has_required(group: [Int], required: Set<Int>, candidates: [Int]) -> Bool {
+  every candidate in candidates {
+    if required.has(candidate) { group.has(candidate) }
+  }
+}
+
 // This is the maximum clique problem, so the time is exponential at worst. It's quick when the
 // programs fall into camps, as they do when each has a fixed convention.
 pub fn largest_group(candidates: [Int], clashes: Clashes) -> List<Int> {

@@ -108,27 +108,40 @@ pub spec fn was_seen_locking(program: Program, sharers: [Sharer]) -> Bool {
   }
 }
 
+// Whether none of the programs that can't be changed is among these.
+pub spec fn spares(changed: [Program], fixed: Set<Program>) -> Bool {
+  every program in changed { not fixed.has(program) }
+}
+
 pub data Split { to_keep: List<Program>, to_change: List<Program> }
 
 // Keeps as many programs as already exclude each other by this scheme, lock a record at a time, or
-// were found with one inherited flock.
-pub fn Scheme.split(self, sharers: [Sharer], parts: [Convention]) -> Split {
+// were found with one inherited flock. Returns none if the `fixed` ones can't all be among them.
+pub fn Scheme.split(self, sharers: [Sharer], parts: [Convention], fixed: Set<Program>) -> Split? {
   proved require @has_parts(parts, sharers)
 
-  claim every program: Program {
-    Int(result.to_keep.has(program)) + Int(result.to_change.has(program))
-      == Int(was_seen_locking(program, sharers))
+  claim if result is some(split) {
+    every program: Program {
+      Int(split.to_keep.has(program)) + Int(split.to_change.has(program))
+        == Int(was_seen_locking(program, sharers))
+    }
   }
 
-  claim @needs_only(result.to_change, sharers)
+  claim if result is some(split) {
+    @needs_only(split.to_change, sharers) and spares(split.to_change, fixed)
+  }
+
   claim every changed: List<Program> {
-    if @needs_only(changed, sharers) { result.to_change.size <= changed.size }
+    if @needs_only(changed, sharers) and spares(changed, fixed) {
+      result is some(split) and split.to_change.size <= changed.size
+    }
   }
 
   all = locking_programs(sharers)
   clashes = @find_clashes(sharers, parts, all)
   numbers = List.filled_by(all.size, at => at)
-  group = groups.largest_group(numbers, clashes)
+  required = Set.of(numbers.filter(at => fixed.has(all[at])))
+  group = try groups.largest_group_with(required, numbers, clashes)
   to_keep = group.map(at => all[at])
   to_change = all.filter(program => not to_keep.has(program))
 
