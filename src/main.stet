@@ -5,6 +5,7 @@ import system
 import ./catalog { Catalog, Role }
 import ./conclusion { conclude }
 import ./findings
+import ./keep
 import ./locks { FileId, Pid }
 import ./procfs
 import ./report
@@ -22,10 +23,12 @@ data Options {
   interval: Interval = 25ms,   // the average pause between samples
   files: List<cli.File>,       // report on just this file
   lock_files: List<cli.File>,  // treat this as a lock file
+  keep: List<ProgramName>,     // never advise changing the program with this name
 }
   where processes.size > 0 or under.size > 0, "too few arguments for PID...: expected at least 1",
     under.size == 0 or files.size > 0, "--under needs a --file"
 
+type ProgramName = Text where it.size > 0, "can't be empty"
 type SampleCount = Int where it >= 1
 type Interval = Duration where it >= 0s, "can't be negative"
 
@@ -35,7 +38,8 @@ Options is cli.Cli {
   samples as "-n --samples",
   interval as "-i --interval",
   files as "-f --file FILE",
-  lock_files as "-l --lock-file FILE"
+  lock_files as "-l --lock-file FILE",
+  keep as "--keep NAME"
 }
 
 const error_code: u8 = 2
@@ -81,8 +85,9 @@ fn run(options: Options) -> findings.Outcome {
   targets = parse_targets(options.processes)
   search = watch.plan_search(parse_targets(options.under), chosen)
   seen = watch.run(targets, search, declared, options.samples, options.interval)
-  concluded = conclude(seen, chosen)
-  io.write_stdout(report.render(seen, concluded.findings))
+  concluded = conclude(seen, chosen, keep.programs_named(options.keep, seen.subjects))
+  unmatched = keep.unmatched(options.keep, seen.subjects)
+  io.write_stdout(report.render(seen, concluded.findings, unmatched))
   concluded.outcome
 }
 

@@ -13,15 +13,18 @@ import ./verdicts { Cause, Doubt, Verdict }
 // A program that locks a record at a time may be seen with thousands of ranges.
 const max_ranges_shown = 5
 
-pub fn render(seen: Survey, found: [Finding]) -> Text {
+// `unmatched` has the names from --keep that no watched program has.
+pub fn render(seen: Survey, found: [Finding], unmatched: [Text] = []) -> Text {
   // Other users choose the names of files and programs, which could forge a line of the report.
-  report_lines(seen, found).map(line => printf.replace_control_chars(line) + "\n").join("")
+  report_lines(seen, found, unmatched)
+    .map(line => printf.replace_control_chars(line) + "\n")
+    .join("")
 }
 
 // What's printed for one file, and what it adds to the last line.
 data Section { lines: List<Text>, incompatible_pairs: Int, unobserved_writers: Int }
 
-fn report_lines(seen: Survey, found: [Finding]) -> List<Text> {
+fn report_lines(seen: Survey, found: [Finding], unmatched: [Text]) -> List<Text> {
   claim every finding in found {
     every line in section_for(finding, seen.catalog).lines { result.has(line) }
   }
@@ -41,6 +44,7 @@ fn report_lines(seen: Survey, found: [Finding]) -> List<Text> {
 
   lines += seen.subjects.flat_map(subject => subject_notes(subject, found))
   lines += search_notes(seen, found)
+  lines += unmatched.map(name => "--keep {name} matched no program.")
   lines.push(summary(seen.subjects.size, found.size, pairs, writers))
   lines
 }
@@ -87,7 +91,12 @@ fn section_for(finding: Finding, files: Catalog) -> Section {
   for entry in entries { lines += entry_lines(entry, file, files) }
   lines += pairs.keys()
   lines += unobserved.map(unobserved_line)
-  if finding.advice is some(advice) { lines += advice_lines(advice, file, entries, files) }
+  if finding.advice is some(advice) {
+    lines += advice_lines(advice, file, entries, files)
+  } else if finding.incompatible_count() > 0 {
+    lines.push("  No advice: no one lock would work without changing a --keep program.")
+  }
+
   Section {
     lines,
     incompatible_pairs: pairs.count((_, verdict) => verdict is :incompatible(_)),
