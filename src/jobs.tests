@@ -532,3 +532,40 @@ test "no way of changing fewer programs would have done" {
     }
   }
 }
+
+test "a kept job's advice works and changes the fewest others, and is missing only if none would do" {
+  fixed = Program { name: "p0" }
+  var advised = 0, refused = 0
+  for seed in 0..2000 {
+    var rng = random.new(seed)
+    runs = random_runs(edit rng)
+    finding = conclude(in_turn(runs, at_once: 2), Set.of([register]), Set.of([fixed])).findings[0]
+    if finding.incompatible_count() == 0 { continue }
+
+    choices: List<List<Text>> = [[], ["p1"], ["p2"], ["p1", "p2"]]
+    fewest = choices.first_where(dropped => {
+      kept = runs.filter(each => not dropped.has(each.program.name))
+      runs.flat_map(each => each.locks()).any(scheme => agree_by(scheme, kept))
+    })
+
+    expect finding.advice?.to_change.size == fewest?.size
+    some(advice) = finding.advice else {
+      refused += 1
+      continue
+    }
+
+    advised += 1
+    later = runs.map(each => each.following(advice, rng.below(2) == 0, none))
+    expect not advice.to_change.has(fixed) and finding_for(later).incompatible_count() == 0
+  }
+
+  expect advised >= 200 and refused >= 200
+}
+
+test "a kept program that only locks a deleted lock file leaves no advice" {
+  var vendor = run("vendor", [flock(lock_a)]).by_pid()
+  vendor.descriptors[1].name = none
+  seen = in_turn([vendor, run("intake", [flock()])])
+  concluded = conclude(seen, Set.of([register]), Set.of([vendor.program]))
+  expect concluded.outcome == :incompatible and concluded.findings[0].advice is none
+}

@@ -4,6 +4,7 @@ import ./conventions { Convention }
 import ./fixtures {
   fcntl, flock, lock_a, lock_b, opened, random_office, random_samples, register, survey_of,
 }
+import ./keep
 import ./samples { Descriptor }
 
 fn on_every_file(seen: Survey) -> List<Finding> { conclude(seen, Set()).findings }
@@ -337,4 +338,43 @@ test "a process that was seen with only the lock file open shows up after the ad
     .contains("shared is enough for 1 program: p3[3]\n")
   expect report_of([writing, writing, [reading, sharing], [sharing]])
     .contains("INCOMPATIBLE p3[3] and p4[4]: both take shared locks where they overlap\n")
+}
+
+fn without_advice(report: Str) -> List<Text> {
+  starts = ["  ADVICE", "    change ", "    shared is ", "    needs ", "    keep ", "  No advice"]
+  report.lines()
+    .filter(line => not starts.any(start => line.starts_with(start)))
+    .map(line => "{line}")
+}
+
+test "--keep changes only the advice, which spares those programs in each section and still works" {
+  has_records = each(false, true)
+  habits = Habits { lock_file_name: each("/office/a.lock", "/office/reg.sem") }
+  var moved = 0, refused = 0
+  for seed in 0..2000 {
+    office = random_office(seed, has_records)
+    seen = survey_of_office(office, habits)
+    names: List<Text> = ["{seed % 4}", "{seed % 7}"]
+    usual = conclude(seen, Set())
+    concluded = conclude(seen, Set(), keep.programs_named(names, seen.subjects))
+    found = concluded.findings
+    text = render(seen, found)
+    expect concluded.outcome == usual.outcome
+    expect without_advice(text) == without_advice(render(seen, usual.findings))
+    for line in text.lines().filter(line => line.starts_with("    change ")) {
+      expect not names.any(name => line.contains(" {name}["))
+    }
+
+    stuck = found.count(each => each.incompatible_count() > 0 and each.advice is none)
+    expect text.count("No advice") == stuck
+    if stuck > 0 { refused += 1 } else if found != usual.findings { moved += 1 }
+
+    later =
+      office.map(((name, convention)) => (name, follow_all(found, Program { name }, convention)))
+    for after in findings.find(survey_of_office(later, habits)) {
+      expect after.incompatible_count() == 0 or (stuck > 0 and advice_on(after.file, found) is none)
+    }
+  }
+
+  expect moved >= 100 and refused >= 100
 }

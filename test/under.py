@@ -86,11 +86,11 @@ class Jobs(unittest.TestCase):
         self.addCleanup(process.kill)
         return process
 
-    def watch(self, **scripts):
+    def watch(self, *options, **scripts):
         """Has a shell for each name run its script in turn. The watch ends as the last exits."""
         self.shells = {name: self.start(["sh"], stdin=subprocess.PIPE) for name in scripts}
         roots = [f"--under={name}={shell.pid}" for name, shell in self.shells.items()]
-        command = [os.environ["PROGRAM"], "-n", "100000", "-i", "1ms", "--file", "reg", *roots]
+        command = [os.environ["PROGRAM"], "-n", "100000", "-i", "1ms", "--file", "reg", *roots, *options]
         tool = self.start(command, stdout=subprocess.PIPE)
         Path("tool").write_text(str(tool.pid))
         for name, script in scripts.items():
@@ -125,6 +125,18 @@ class Jobs(unittest.TestCase):
         pair = "INCOMPATIBLE intake[3 processes] among themselves: flock and fcntl locks ignore each other"
         advice = "ADVICE exclusive fcntl on the file\n    change 1 program: intake[3 processes]\n"
         self.expect(code, 1, [pair], advice)
+
+    def test_a_job_that_cant_be_changed(self):
+        scripts = dict(vendor=3 * job("reg flock"), intake=2 * job("reg fcntl"))
+        code = self.watch("--keep", "vendor", "--keep", "Vendor", **scripts)
+        pair = "INCOMPATIBLE vendor[3 processes] and intake[2 processes]: flock and fcntl locks ignore each other"
+        ending = (
+            "  ADVICE exclusive flock on the file\n"
+            "    change 1 program: intake[2 processes]\n"
+            "    keep 1 program: vendor[3 processes]\n\n"
+            "--keep Vendor matched no program.\n5 processes, 1 file"
+        )
+        self.expect(code, 1, [pair], ending)
 
     def test_runs_that_each_lock_a_record(self):
         code = self.watch(intake="".join(job(f"reg fcntl 10 {first}") for first in (0, 20, 40)))
