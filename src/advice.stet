@@ -112,6 +112,7 @@ pub fn advise(file: FileId, sharers: [Sharer], catalog: Catalog, fixed: Set<Prog
     result is none
   }
 
+  claim if someone_locks and fixed.size == 0 { result is not none }
   claim if result is some(advice) {
     advice.works_for(sharers)
       and advice.can_be_followed(file, catalog)
@@ -119,13 +120,15 @@ pub fn advise(file: FileId, sharers: [Sharer], catalog: Catalog, fixed: Set<Prog
   }
 
   in_use = schemes_in_use(sharers)
+  prove someone_locks == (in_use.size > 0)
   if in_use.is_empty() { return none }
 
   var candidates = in_use.filter(scheme => scheme.is_available(file, catalog))
   if candidates.is_empty() { candidates.push(Scheme { file, kind: :fcntl }) }
 
   usage = Usage(sharers)
-  options = candidates.filter_map(scheme => adopt(scheme, sharers, usage.parts(scheme), fixed))
+  tried = candidates.map(scheme => adopt(scheme, sharers, usage.parts(scheme), fixed))
+  options = tried.filter_map(each => each)
 
   // In a tie we prefer a lock on the file itself, which needs no agreement on a second name, and
   // then fcntl, which POSIX specifies.
@@ -142,7 +145,17 @@ pub fn advise(file: FileId, sharers: [Sharer], catalog: Catalog, fixed: Set<Prog
     }
   } by {
     if not in_use.has(scheme) { unused_is_no_better(scheme, candidates[0], changed, sharers) }
+    spec at = candidates.find(scheme) else 0
+    prove candidates[at].needs_only(changed, sharers)
+    prove tried[at] is some(advice)
+      and advice.to_change.size <= changed.size
+      and options.has(advice)
   }
+
+  // Changing every program would always do.
+  spec everyone = sharers.map(sharer => sharer.program)
+  prove candidates[0].needs_only(everyone, sharers)
+  prove if fixed.size == 0 { spares(everyone, fixed) }
 
   best
 }

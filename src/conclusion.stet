@@ -1,4 +1,5 @@
 // Goes from the samples to the exit code, and says what that code promises about the samples.
+import ./catalog { Catalog }
 import ./conventions { Protected }
 import ./findings { Finding, Outcome, examine_shared, find, find_chosen, outcome, was_shared }
 import ./locks { FileId, Lock }
@@ -95,6 +96,10 @@ pub fn conclude(seen: Survey, chosen: Set<FileId>, fixed: Set<Program> = Set()) 
       and every subject in seen.subjects { subject.history.incomplete_samples <= 0 }
   }
 
+  // Only the advice depends on which programs are fixed.
+  spec unadvised = if chosen.is_empty() { find(seen) } else { find_chosen(seen, chosen) }
+  claim result.outcome == outcome(seen, unadvised) and have_same_facts(result.findings, unadvised)
+
   found = if chosen.is_empty() { find(seen) } else { find_chosen(seen, chosen) }
   ending = outcome(seen, found)
   spec examined = if chosen.is_empty() { examine_shared(seen) } else { found }
@@ -115,9 +120,41 @@ pub fn conclude(seen: Survey, chosen: Set<FileId>, fixed: Set<Program> = Set()) 
   }
 
   // The advice comes last, so that nothing else can depend on it.
-  var advised = List<Finding>()
-  for finding in take found { advised.push(finding.with_advice(seen.catalog, fixed)) }
+  advised = advise_each(found, seen.catalog, fixed)
   Conclusion { findings: advised, outcome: ending }
+}
+
+fn advise_each(take found: List<Finding>, catalog: Catalog, fixed: Set<Program>) -> List<Finding> {
+  claim have_same_facts(result, old found)
+  claim every finding in result { finding.advice_suits(catalog, fixed) }
+
+  var advised = List<Finding>()
+  for at, finding in take found {
+    invariant have_same_facts(advised, (old found)[..at])
+    invariant every done in advised { done.advice_suits(catalog, fixed) }
+
+    advised.push(finding.with_advice(catalog, fixed))
+  }
+
+  advised
+}
+
+spec fn have_same_facts(ours: [Finding], theirs: [Finding]) -> Bool {
+  ours.size == theirs.size and every at, finding in ours { finding.has_facts_of(theirs[at]) }
+}
+
+// The exit code is the same with or without --keep, and so is each finding, apart from its
+// advice.
+pub fn keeping_hides_nothing(
+  seen: Survey,
+  chosen: Set<FileId>,
+  fixed: Set<Program>,
+) -> ProofOnly<Bool> {
+  claim result
+
+  kept = conclude(seen, chosen, fixed)
+  usual = conclude(seen, chosen)
+  proof_only(kept.outcome == usual.outcome and have_same_facts(kept.findings, usual.findings))
 }
 
 proof fn unshared_is_safe(seen: Survey, file: FileId) {

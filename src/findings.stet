@@ -70,6 +70,7 @@ pub spec fn Finding.advice_suits(self, catalog: Catalog, fixed: Set<Program>) ->
   opaque
   if any pair in @pairs { pair.verdict is :incompatible(_) } {
     changes_fewest(@advice, @file, @sharers, catalog, fixed)
+      and (@advice is not none or fixed.size > 0)
       and if @advice is some(advice) {
         advice.can_be_followed(@file, catalog) and spares(advice.to_change, fixed)
       }

@@ -33,6 +33,19 @@ pub fn largest_group_with(required: Set<Int>, candidates: [Int], clashes: Clashe
 
   allies =
     candidates.filter(each => not required.has(each) and core.all(a => clashes.allows(a, each)))
+  prove every group: List<Int> {
+    if clashes.allows_all(group) and has_required(group, required, candidates) {
+      members_among(candidates, group) <= core.size + members_among(allies, group)
+    }
+  } by {
+    filters_lose_none(
+      candidates,
+      each => required.has(each),
+      each => not required.has(each) and core.all(a => clashes.allows(a, each)),
+      group,
+    )
+  }
+
   core + largest_group(allies, clashes)
 }
 
@@ -84,5 +97,22 @@ proof fn filter_loses_few(candidates: [Int], keeps: fn(Int) -> Bool, group: [Int
 
   if candidates.size > 0 {
     filter_loses_few(candidates[..candidates.size - 1], keeps, group)
+  }
+}
+
+// If each of a group's members passes one of two filters, they're all counted in one or the other.
+proof fn filters_lose_none(
+  candidates: [Int],
+  first: fn(Int) -> Bool,
+  second: fn(Int) -> Bool,
+  group: [Int],
+) {
+  claim if every each in candidates { not group.has(each) or first(each) or second(each) } {
+    members_among(candidates, group)
+      <= candidates.filter(first).size + members_among(candidates.filter(second), group)
+  }
+
+  if candidates.size > 0 {
+    filters_lose_none(candidates[..candidates.size - 1], first, second, group)
   }
 }

@@ -2,7 +2,7 @@
 // file.
 import ./catalog { Catalog }
 import ./conventions { Convention }
-import ./groups { Clashes, members_among }
+import ./groups { Clashes, has_required, members_among }
 import ./locks { FileId, Kind, Lock }
 import ./programs { Program }
 import ./survey { Sharer }
@@ -141,11 +141,27 @@ pub fn Scheme.split(self, sharers: [Sharer], parts: [Convention], fixed: Set<Pro
   clashes = @find_clashes(sharers, parts, all)
   numbers = List.filled_by(all.size, at => at)
   required = Set.of(numbers.filter(at => fixed.has(all[at])))
-  group = try groups.largest_group_with(required, numbers, clashes)
+  prove every at, program in all { required.has(at) == fixed.has(program) }
+
+  largest = groups.largest_group_with(required, numbers, clashes)
+  prove every changed: List<Program> {
+    if @needs_only(changed, sharers) and spares(changed, fixed) {
+      largest is some(members) and all.size - changed.size <= members.size
+    }
+  } by {
+    spec rest = range_list(0, all.size).filter(at => not changed.has(all[at]))
+    prove every at in rest { 0 <= at < all.size and not changed.has(all[at]) }
+    prove clashes.allows_all(rest)
+    prove has_required(rest, required, numbers)
+    rest_is_large(all, changed)
+  }
+
+  group = try largest
   to_keep = group.map(at => all[at])
   to_change = all.filter(program => not to_keep.has(program))
 
   prove every at, program in all { to_keep.has(program) == group.has(at) }
+  prove spares(to_change, fixed)
 
   prove every first, a in sharers {
     every second, b in sharers {
@@ -158,15 +174,6 @@ pub fn Scheme.split(self, sharers: [Sharer], parts: [Convention], fixed: Set<Pro
   }
 
   prove to_change.size <= all.size - group.size by { rest_is_small(all, to_keep) }
-  prove every changed: List<Program> {
-    if @needs_only(changed, sharers) { all.size - changed.size <= group.size }
-  } by {
-    spec rest = range_list(0, all.size).filter(at => not changed.has(all[at]))
-    prove every at in rest { 0 <= at < all.size and not changed.has(all[at]) }
-    prove clashes.allows_all(rest)
-    rest_is_large(all, changed)
-  }
-
   Split { to_keep, to_change }
 }
 
