@@ -129,6 +129,8 @@ pub fn advise(file: FileId, sharers: [Sharer], catalog: Catalog, fixed: Set<Prog
   usage = Usage(sharers)
   tried = candidates.map(scheme => adopt(scheme, sharers, usage.parts(scheme), fixed))
   options = tried.filter_map(each => each)
+  prove every option in options { candidates.has(Scheme.of_lock(option.lock)) }
+  prove every option in options { option.can_be_followed(file, catalog) }
 
   // In a tie we prefer a lock on the file itself, which needs no agreement on a second name, and
   // then fcntl, which POSIX specifies.
