@@ -154,8 +154,9 @@ pub fn advise(file: FileId, sharers: [Sharer], catalog: Catalog, fixed: Set<Prog
       and options.has(advice)
   }
 
-  // Changing every program would always do.
   spec everyone = sharers.map(sharer => sharer.program)
+
+  // Changing every program would always do.
   prove candidates[0].needs_only(everyone, sharers)
   prove if fixed.size == 0 { spares(everyone, fixed) }
 

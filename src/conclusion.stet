@@ -129,12 +129,7 @@ fn advise_each(take found: List<Finding>, catalog: Catalog, fixed: Set<Program>)
   claim every finding in result { finding.advice_suits(catalog, fixed) }
 
   var advised = List<Finding>()
-  for at, finding in take found {
-    invariant have_same_facts(advised, (old found)[..at])
-    invariant every done in advised { done.advice_suits(catalog, fixed) }
-
-    advised.push(finding.with_advice(catalog, fixed))
-  }
+  for finding in take found { advised.push(finding.with_advice(catalog, fixed)) }
 
   advised
 }
