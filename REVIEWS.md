@@ -66,3 +66,85 @@ Exit 0, with no warning:
 Advice that would do harm:
 - **It can name a lock that the kept program never releases.** `vendor` holds `vendor.lock` for life, and takes `reg.lock` for each write. `--keep vendor` advised `vendor.lock`, even with `--lock-file reg.lock`. A program that followed that would wait for as long as `vendor` runs.
 - **Two correct SQLite programs in WAL mode are called incompatible.** One is advised to take an exclusive lock on bytes that the other holds shared for as long as it's connected. `--lock-file db-shm` gives exit 0, but nothing suggests it.
+
+## 2027-01-08, second review, at 505d46f
+
+The code hasn't changed since the review above, so I looked elsewhere, on real processes again. I tried lock files that are removed after each use, made by `link`, or made for each entry; locks held for 50 µs to 1 ms; what watching does to the watched; locks on devices; Perl and Node programs; and jobs with many different ranges. I found no bug with a Java program, a lease that's being broken, 150 queued `flock` commands, odd option values, or a full disk for the report. I didn't try other users, namespaces, network disks or `--under 1` either.
+
+### Bugs, worst first
+
+Each runs in a folder where `reg` holds `0`. Bugs 1, 3 and 4 depend on timing, so repeat the runs.
+
+**1. Two programs with different lock files can get exit 0, if each removes its own after use.**
+
+```python
+import fcntl, os, random, sys, time  # clerk.py LOCKFILE
+for _ in range(400):
+    lock = os.open(sys.argv[1], os.O_RDWR | os.O_CREAT); fcntl.flock(lock, fcntl.LOCK_EX)
+    with open("reg", "r+") as reg:
+        count = int(reg.read()); time.sleep(.05); reg.seek(0); reg.write(f"{count + 1:9}")
+    os.unlink(sys.argv[1]); os.close(lock); time.sleep(random.random() / 5)
+```
+```sh
+python3 clerk.py a.lock & intake=$!
+python3 clerk.py b.lock & archive=$!
+tmp/main --file reg intake=$intake archive=$archive
+```
+- Right: `INCOMPATIBLE …: they lock different files`, and exit 1, as all 10 runs on tmpfs gave. They never lock the same file (rules 2 and 3), and `reg` ends at about 560 instead of 800. README.md's limits on reused inodes don't cover this: one is about lock files with one path, and the other says that `--file` avoids the trouble.
+- Seen, on ext4: exit 0 in 4 of 20 runs, and in 2 of 5 with `-n 2000 -i 2ms`. The rest gave exit 3, and none gave 1. The report lists both `a.lock` and `b.lock` under each program.
+
+**2. A lock file is misjudged if it's open by a name that's been removed, while it has another name.**
+- Input: `intake` writes its pid to `tmp.123`, links that to `made.lock`, unlinks `tmp.123`, flocks the descriptor and opens `reg` for writing. `archive` opens `reg` for writing and `made.lock`, and waits for that flock.
+- Right: exit 0, in whichever order the pids are given, since a file is the same under any name (rule 3).
+- Seen: exit 0 with `archive` first. With `intake` first, both are `UNOBSERVED`, `locking in 0`.
+- Input: two programs take turns to flock an empty `reg.lock`, and a third takes fcntl on `reg`. `reg.lock` has a hard link in a backup folder, as `cp -al` makes, and is removed before the watch.
+- Right: advice for fcntl on the file, as it gives without the backup, or else for the lock file by a name that exists. NOTES.md says that advice never names a deleted lock file.
+- Seen: `ADVICE exclusive flock on lock file …/reg.lock (deleted)`, changing the third. No file has that name, and a new `reg.lock` would keep nobody out.
+
+**3. A program that holds the right lock file for every write is called incompatible, if its writes are quick.**
+
+```python
+import fcntl, sys, time  # both.py [old]
+lock = open("reg.lock", "a"); reg = open("reg", "r+"); old = "old" in sys.argv
+for _ in range(100_000):
+    fcntl.flock(lock, fcntl.LOCK_EX)
+    if old: fcntl.lockf(reg, fcntl.LOCK_EX)
+    until = time.time() + .0001
+    while time.time() < until: pass
+    if old: fcntl.lockf(reg, fcntl.LOCK_UN)
+    fcntl.flock(lock, fcntl.LOCK_UN); time.sleep(.001)
+```
+```sh
+python3 both.py & intake=$!
+python3 both.py old & archive=$!
+tmp/main --file reg intake=$intake archive=$archive
+```
+- Right: exit 0. `archive` has kept its old lock beside the new one, and holds the new one whenever it locks the register, as rule 5 and README.md ask.
+- Seen: `INCOMPATIBLE …: they lock different files` in 5 of 10 runs, with advice to move `intake` to fcntl. `reg.lock` isn't listed under `archive` at all. It was 5 of 5 with a hold of 50 µs, none of 5 with 300 µs, and 1 of 10 with `-n 2000 -i 2ms`.
+
+**4. Watching can make a program's flock fail.**
+- Input: one process, the only user of `reg`, loops for 7 seconds: open `reg`, `flock(LOCK_EX | LOCK_NB)`, spin for 0.1 ms, close. Watch it with `tmp/main --file reg PID`.
+- Right: it always gets the lock, as it did in all 200,000 tries while unwatched. Rule 6 says that watching does no harm, and README.md has no warning.
+- Seen: it was refused with EWOULDBLOCK 2 to 5 times in each of 5 watches, and 24 to 33 times without the spin. A program that gives up when the register is busy would drop that entry.
+
+**5. A few hundred runs of a job can take minutes to judge.**
+- Input: a parent runs `python3 -S job.py START LENGTH` again and again, with START random below 1,000 and LENGTH from 1 to 499. Each run takes an exclusive `lockf` on that range of `reg` for 0.1 s. Run `tmp/main -n 1000000 -i 10ms --file reg --under PARENT`.
+- Right: a report within seconds of the last run. README.md says that such runs aren't grouped, but also that the time grows with the square of their number, and is 3 seconds for 2,000.
+- Seen: 1 second for 180 runs, 9 for 220, 32 for 260 and 75 for 300. With 400, I killed it after 455 seconds, with nothing printed. With a NAME on the `--under`, the same 400 took about a second at most, and gave exit 3.
+
+**6. Waiting for a device's lock can pass for locking the register.** This needs two inode numbers to match, so it's rare, though devices and a fresh tmpfs both have small ones.
+- Input: `reg` is on tmpfs with inode 3, and /dev/pts/0 has inode 3 too. `archive` flocks `reg`. `intake` has `reg` open for writing and never locks it, but is waiting for an flock on /dev/pts/0.
+- Right: `UNOBSERVED intake`, and exit 3, as it gave when `reg` had inode 2. Files are matched by device and inode.
+- Seen: `exclusive flock on the file` under `intake`, and exit 0.
+
+**7. A Node program that sets its title has an empty name.**
+- Input: `flock -F reg node intake.js`, which sets `process.title = "intake"` and opens `reg` for writing, beside a program that takes fcntl. Give the pids without names.
+- Right: some name, which `--keep` would then take.
+- Seen: `change 1 program: [27584]`. `--keep` with `intake`, `intake.js` or `node` matches no program, and an empty NAME is an error.
+
+### Gaps for the owner to decide
+
+I saw each of these. They follow from the stated rules, but could hurt a user.
+- **Different scripts can count as one program, so the advice changes more than it says, and more than it need.** That's so for `intake.pl` and `archive.pl` if each sets `$0`, and for `intake/main.py` and `archive/main.py` if each is started in its own folder and then changes to the office's. Beside one fcntl program, the advice was `change 1 program`, with both scripts' pids. README.md calls this a guess, but gives neither case.
+- **A wrapper counts as a program.** `flock reg job` gave `keep 2 programs: flock[…], sleep[…]` for one job, which outvoted an fcntl program.
+- **Two correct programs with a lock file for each entry, such as `35182.lock`, are called incompatible** if they aren't seen on the same entry. The advice is for one of them to take that one entry's lock file, which wouldn't keep the other out. Byte ranges have the three-range rule for this, but lock files have nothing like it.
