@@ -1,0 +1,98 @@
+#!/usr/bin/env python3
+"""Has the built program, $PROGRAM, watch real processes that keep changing their files and locks."""
+import os
+import re
+import subprocess
+import sys
+import tempfile
+import unittest
+from pathlib import Path
+
+# Each process repeats a routine, which is a line of Python, until it's killed.
+DESK = """
+import fcntl, os, random, sys, time
+from fcntl import LOCK_EX, LOCK_UN
+
+def opened(name):
+    return os.open(name, os.O_RDWR | os.O_CREAT)
+
+def busy(seconds):
+    until = time.monotonic() + seconds
+    while time.monotonic() < until:
+        pass
+
+def step(outer, inner, also_fcntl=False):
+    first = opened(outer)
+    if outer.endswith(".lock"):
+        fcntl.flock(first, LOCK_EX)
+    second = opened(inner)
+    if also_fcntl:
+        fcntl.lockf(second, LOCK_EX)
+    busy(0.002)
+    os.close(second)
+    os.close(first)
+
+routine = compile(sys.argv[1], "routine", "exec")
+print(flush=True)
+for _ in range(100_000):
+    exec(routine)
+"""
+
+
+def entry(report, name):
+    """The lines about one process."""
+    return re.search(rf"^  {name}\[.*\n(    .*\n)*", report, re.M)[0]
+
+
+class Routines(unittest.TestCase):
+    def setUp(self):
+        folder = tempfile.TemporaryDirectory()
+        self.addCleanup(folder.cleanup)
+        os.chdir(folder.name)
+        for name in ("reg", "fees", "log"):
+            Path(name).write_text("entry\n")
+
+    def start(self, *command):
+        process = subprocess.Popen(command, text=True, stdout=subprocess.PIPE)
+        self.addCleanup(process.stdout.close)
+        self.addCleanup(process.wait)
+        self.addCleanup(process.kill)
+        return process
+
+    def desk(self, name, routine):
+        process = self.start(sys.executable, "-c", DESK, routine)
+        process.stdout.readline()
+        return f"{name}={process.pid}"
+
+    def watch(self, *arguments, samples=20_000, interval="0s"):
+        """By default it doesn't pause, and so has as many chances to go wrong as 100 usual watches."""
+        options = ["-n", str(samples), "-i", interval, "--file", "reg"]
+        tool = self.start(os.environ["PROGRAM"], *options, *arguments)
+        report = tool.stdout.read()
+        return tool.wait(), report
+
+    def test_a_lock_file_thats_let_go_before_the_register_is_opened_doesnt_count(self):
+        intake = self.desk("intake", "step('office.lock', 'fees'); step('log', 'reg')")
+        archive = self.desk("archive", "step('office.lock', 'reg'); step('log', 'log')")
+        code, report = self.watch(intake, archive)
+        self.assertEqual(code, 3, report)
+        self.assertTrue(entry(report, "intake").endswith("locking in 0\n"), report)
+        self.assertIn("UNOBSERVED intake", report)
+        self.assertIn("/office.lock ", entry(report, "archive"))
+
+    def expect_no_stray_lock_file(self, also_fcntl):
+        routine = f"step('reg.lock', 'reg', {also_fcntl}); step('fees.lock', 'fees')"
+        intake = self.desk("intake", routine)
+        archive = self.desk("archive", "step('reg.lock', 'reg'); step('log', 'log')")
+        code, report = self.watch(intake, archive)
+        self.assertEqual(code, 0, report)
+        self.assertNotIn("fees.lock", report)
+
+    def test_another_files_lock_file_doesnt_spoil_a_correct_program(self):
+        self.expect_no_stray_lock_file(also_fcntl=False)
+
+    def test_nor_does_it_if_the_program_locks_the_register_too(self):
+        self.expect_no_stray_lock_file(also_fcntl=True)
+
+
+unittest.main()
