@@ -1,6 +1,8 @@
 // These tests run the real main on a fake /proc, whose process moves on in the middle of a sample.
+import io
+import random
 import server/scenarios { CommandResult, start_command, wait }
-import ./fake_proc { close, create, open, start_process, write_flock }
+import ./fake_proc { close, create, lock_line, open, start_process, write_flock, write_range }
 import ./main
 
 // intake[7] keeps a log open as this descriptor, where the tool can be held up.
@@ -58,5 +60,69 @@ test "another file's lock file doesn't spoil a correct program" with scenarios {
     })
 
     expect not result.stdout.contains("fees.lock") and result.exit_code == 0
+  })
+}
+
+// A lock that intake may take, and how the report would list it.
+data Wanted { file: Text, lock: (Text, Text), line: Text }
+
+const possible_locks: List<Wanted> = [
+  Wanted { file: "office.lock", lock: write_flock, line: "flock on lock file /office/office.lock" },
+  Wanted {
+    file: "fees.lock",
+    lock: write_range("0 0"),
+    line: "0-0 of lock file /office/fees.lock",
+  },
+  Wanted {
+    file: "fees.lock",
+    lock: write_range("1 1"),
+    line: "1-1 of lock file /office/fees.lock",
+  },
+  Wanted { file: "spool", lock: write_flock, line: "flock on lock file /office/spool" },
+]
+
+// All that intake has at one moment. Its descriptors are on either side of `pause`.
+data Step { has_register: Bool, wanted: Wanted?, is_waiting: Bool, is_register_first: Bool }
+
+fn random_step(edit rng: random.Rng) -> Step {
+  Step {
+    has_register: rng.below(2) == 0,
+    wanted: possible_locks.get(rng.below(possible_locks.size + 1)),
+    is_waiting: rng.below(3) == 0,
+    is_register_first: rng.below(2) == 0,
+  }
+}
+
+fn Step.begin(self) {
+  (data_at, lock_at) = if @is_register_first { (3, 6) } else { (6, 3) }
+  open(7, data_at, if @has_register { "reg" } else { "fees" })
+  open(7, lock_at, "office.lock")
+  io.save("/proc/locks", "")
+
+  wanted = @wanted else return
+  lock: (Str, Str) = (wanted.lock.0, wanted.lock.1)
+  if @is_waiting {
+    open(7, lock_at, wanted.file)
+    io.save("/proc/locks", "1: -> {lock_line(lock, 7, wanted.file)}")
+  } else {
+    open(7, lock_at, wanted.file, [lock])
+  }
+}
+
+test "a lock is listed only if some step had it with the register open, and is if the last did"
+    with scenarios {
+  var rng = random.new(each(0..200))
+  steps = List.filled_by(2, _ => random_step(edit rng))
+  options = if rng.below(2) == 0 { "--file /office/reg" } else { "" }
+  in_office(() => {
+    create("spool", "")
+    steps[0].begin()
+    report = watch_across("-n 3 {options} 7 8", () => steps[1].begin()).stdout
+    section = report.cut_text("/office/reg (").1 else ""
+    of_intake = section.cut_text("  archive[8]").0
+    for wanted in possible_locks {
+      covers = steps.map(step => step.has_register and step.wanted == wanted)
+      expect if of_intake.contains(wanted.line) { covers.has(true) } else { not covers[1] }
+    }
   })
 }

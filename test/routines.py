@@ -1,7 +1,9 @@
 #!/usr/bin/env python3
 """Has the built program, $PROGRAM, watch real processes that keep changing their files and locks."""
+import itertools
 import os
 import re
+import signal
 import subprocess
 import sys
 import tempfile
@@ -32,6 +34,17 @@ def step(outer, inner, also_fcntl=False):
     os.close(second)
     os.close(first)
 
+def under(lock_file, name, number, seconds):
+    "Has the file open as that descriptor for so long, under an flock."
+    fcntl.flock(lock_file, LOCK_EX)
+    first = opened(name)
+    moved = fcntl.fcntl(first, fcntl.F_DUPFD, number)
+    os.close(first)
+    busy(seconds)
+    os.close(moved)
+    fcntl.flock(lock_file, LOCK_UN)
+
+exec(sys.argv[2])
 routine = compile(sys.argv[1], "routine", "exec")
 print(flush=True)
 for _ in range(100_000):
@@ -59,10 +72,13 @@ class Routines(unittest.TestCase):
         self.addCleanup(process.kill)
         return process
 
-    def desk(self, name, routine):
-        process = self.start(sys.executable, "-c", DESK, routine)
+    def desk(self, name, routine, setup=""):
+        process = self.start(sys.executable, "-c", DESK, routine, setup)
         process.stdout.readline()
         return f"{name}={process.pid}"
+
+    def stop(self, desk):
+        os.kill(int(desk.split("=")[1]), signal.SIGKILL)
 
     def watch(self, *arguments, samples=20_000, interval="0s"):
         """By default it doesn't pause, and so has as many chances to go wrong as 100 usual watches."""
@@ -93,6 +109,20 @@ class Routines(unittest.TestCase):
 
     def test_nor_does_it_if_the_program_locks_the_register_too(self):
         self.expect_no_stray_lock_file(also_fcntl=True)
+
+    def test_just_the_lock_file_that_covers_the_register_counts_however_its_descriptors_lie(self):
+        # The register comes before or after the lock files, and may have many others on each side.
+        for number, others in itertools.product((100, 900), (0, 30)):
+            setup = (
+                "ours = os.dup2(opened('a.lock'), 500); stray = os.dup2(opened('b.lock'), 501); "
+                "log = opened('log'); "
+                f"[fcntl.fcntl(log, fcntl.F_DUPFD, start) for start in {others} * (200, 600, 910)]"
+            )
+            routine = f"under(ours, 'reg', {number}, 0.0005); under(stray, 'fees', {number}, 0.0005)"
+            intake = self.desk("intake", routine, setup)
+            report = self.watch(intake, samples=500)[1]
+            self.stop(intake)
+            self.assertEqual(re.findall(r"/(\w+\.lock) ", report), ["a.lock"], report)
 
 
 unittest.main()
