@@ -17,6 +17,7 @@
 11. I never get exit 0 if a process under an `--under` couldn't be looked at, or if nothing under one was seen using a reported file.
 12. A program that I named with `--keep` is never on a `change` line.
 13. `--keep` never hides a problem: the same samples give the same pair lines and the same exit code, with it or without.
+14. A lock file counts for a register only if it was held, or waited for, while the register was open. README.md gives the limits of telling that.
 
 ## Other rules
 Watching
@@ -33,13 +34,14 @@ Finding
 - Processes that are found in one round are in the order in which they started.
 - A process that's given by pid keeps its own program, but counts as something under each `--under` above it. A found one counts for all of those too, and not just for the nearest.
 - A process couldn't be looked at if, while it ran, some of its descriptors couldn't be read, or its program when that was needed. So couldn't one whose parent can't be read, wherever it is, since it may be under an `--under`. If /proc doesn't even show process 1, that counts as one.
+- A process isn't found by a sample in which a lock failed its closer look, if it has closed the `--file` by then. It can still be found later.
 - A found process gets no line of its own for exiting or for an incomplete sample. It's counted among those that couldn't be looked at, while one that's given by pid keeps its own lines instead.
 
 Lock files
 - A file is a lock file if it's in /run/lock, is named `lock`, or its name ends in `.lock`, `.lck`, `-lock`, `_lock` or `lockfile`, in either case.
 - A folder, or a file that was always empty, may be one too, and is then called guessed. It counts for a file only if some process holds it with that file open, and never locks that file directly. Then it counts for the file's other processes too.
 - A `.pid` file or a `--file` isn't one. `--lock-file` overrides all of these.
-- A lock file counts for each file that the process had open while holding it. If the process also locks that file directly, it has to hold the lock file in nine of every ten such samples.
+- A lock file counts for each file that the process had open while holding it. Each lock has to pass a closer look for that file once, and then counts in every sample that shows both. If the process also locks that file directly, it has to hold the lock file in nine of every ten such samples.
 
 Findings
 - Without `--file`, a file is reported if two processes had it open, not necessarily together, and one is a writer. A lock file is left out if the finding for a file that it protects already has its problems.

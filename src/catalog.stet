@@ -1,6 +1,6 @@
 // What's known about each file that any process had open.
 import ./locks { FileId, Kind }
-import ./samples { Sample }
+import ./samples { Descriptor, Sample }
 
 type Entry {
   name_counts: Map<Text, Int> = Map(),
@@ -79,4 +79,14 @@ test guess_role {
 
 pub fn Catalog.role(self, file: FileId) -> Role {
   @entry(file).declared_role else guess_role(@name(file), @entry(file).has_had_data)
+}
+
+// The descriptor needn't have been recorded yet.
+pub fn Catalog.may_be_lock_file(self, descriptor: Descriptor) -> Bool {
+  if @entries.get(descriptor.file) is some(entry) {
+    if @role(descriptor.file) is not :holds_data { return true }
+    if entry.declared_role is not none { return false }
+  }
+
+  guess_role(descriptor.name else "", descriptor.has_data) is not :holds_data
 }

@@ -2,6 +2,7 @@
 import ./afresh { Series }
 import ./catalog { Role }
 import ./locks { FileId, JointFlock, Lock, group_by_file }
+import ./overlaps { Checks }
 import ./samples { History, OpenFile, Sightings, is_nearly_all, lists, lists_as_written }
 
 // A shared file that a process has open under a lock file.
@@ -88,16 +89,23 @@ pub spec fn Convention.is_true_to(self, history: History, file: FileId) -> Bool 
 // itself. They count for its other processes too.
 pub data Reliance { by_file: Map<FileId, Set<FileId>> = Map() }
 
+fn Reliance.has(self, lock_file: FileId, file: FileId) -> Bool {
+  @by_file.get(file) is some(guesses) and guesses.has(lock_file)
+}
+
 pub fn Reliance.add(edit self, history: History, role: fn(FileId) -> Role) {
   var locked = Set<FileId>()
   for _, sightings in history.sightings { locked.extend(sightings.locks.map(lock => lock.file)) }
 
   guesses = locked.filter(file => role(file) is :either)
   for files, sightings in history.sightings {
-    held = Set.of(sightings.locks.map(lock => lock.file).filter(file => guesses.has(file)))
-    if held.is_empty() { continue }
+    held = sightings.locks.keys().filter(lock => guesses.has(lock.file))
     for open in files {
-      if not locked.has(open.file) { @by_file.get_or_insert(open.file, Set()).add_all(held) }
+      if locked.has(open.file) { continue }
+      for lock in held {
+        if history.checks.rule_out(lock, open.file) { continue }
+        @by_file.get_or_insert(open.file, Set()).add(lock.file)
+      }
     }
   }
 }
@@ -173,9 +181,11 @@ spec fn may_protect(
   role: Role,
   has_own_lock: Bool,
   reliance: Reliance,
+  checks: Checks,
 ) -> Bool {
   is_relied_on = reliance.by_file.get(file) is some(guesses) and guesses.has(lock.file)
   lock.file != file
+    and not checks.rule_out(lock, file)
     and (role is :lock_file or (role is :either and (is_relied_on or not has_own_lock)))
 }
 
@@ -198,8 +208,15 @@ fn gather(
   claim every file: FileId {
     every lock: Lock {
       credits(result, file, lock)
-        == (history.saw_lock_while_open(lock, file)
-          and may_protect(lock, file, role(lock.file), own_locks.has(file), reliance))
+        == (history.saw_both(lock, file)
+          and may_protect(
+            lock,
+            file,
+            role(lock.file),
+            own_locks.has(file),
+            reliance,
+            history.checks,
+          ))
     }
   }
 
@@ -218,14 +235,21 @@ fn gather(
     invariant every file: FileId {
       every lock: Lock {
         credits(by_file, file, lock)
-          == (may_protect(lock, file, role(lock.file), own_locks.has(file), reliance)
+          == (may_protect(
+            lock,
+            file,
+            role(lock.file),
+            own_locks.has(file),
+            reliance,
+            history.checks,
+          )
             and any done, alike in history.sightings {
               not _rest.has(done) and alike.locks.has(lock) and lists(done, file)
             })
       }
     }
 
-    add_sightings(edit by_file, files, sightings, own_locks, reliance, role)
+    add_sightings(edit by_file, files, sightings, history.checks, own_locks, reliance, role)
   }
 
   by_file
@@ -235,6 +259,7 @@ fn add_sightings(
   edit by_file: Map<FileId, Evidence>,
   files: [OpenFile],
   sightings: Sightings,
+  checks: Checks,
   own_locks: Map<FileId, List<Lock>>,
   reliance: Reliance,
   role: fn(FileId) -> Role,
@@ -254,25 +279,17 @@ fn add_sightings(
         == (credits(old by_file, file, lock)
           or (lists(files, file)
             and sightings.locks.has(lock)
-            and may_protect(lock, file, role(lock.file), own_locks.has(file), reliance)))
+            and may_protect(lock, file, role(lock.file), own_locks.has(file), reliance, checks)))
     }
   }
 
   possible = sightings.locks.keys().filter(lock => role(lock.file) is not :holds_data)
-  sure = possible.filter(lock => role(lock.file) is :lock_file)
+  sure = Set.of(possible.map(lock => lock.file).filter(file => role(file) is :lock_file))
   prove every lock: Lock {
     possible.has(lock) == (sightings.locks.has(lock) and role(lock.file) is not :holds_data)
   }
 
-  prove every lock: Lock {
-    sure.has(lock) == (sightings.locks.has(lock) and role(lock.file) is :lock_file)
-  }
-
-  on_possible_lock_files = group_by_file(possible)
-  on_sure_lock_files = group_by_file(sure)
-  prove every lock in possible {
-    on_sure_lock_files.has(lock.file) == (role(lock.file) is :lock_file)
-  }
+  prove every lock in possible { sure.has(lock.file) == (role(lock.file) is :lock_file) }
 
   for at, open in files {
     invariant every file: FileId {
@@ -281,7 +298,7 @@ fn add_sightings(
           == (credits(old by_file, file, lock)
             or (lists(files[..at], file)
               and sightings.locks.has(lock)
-              and may_protect(lock, file, role(lock.file), own_locks.has(file), reliance)))
+              and may_protect(lock, file, role(lock.file), own_locks.has(file), reliance, checks)))
       }
     }
 
@@ -298,20 +315,25 @@ fn add_sightings(
     edit evidence = by_file.get_or_insert(open.file, Evidence {})
 
     // A file that's merely empty may be another register, so someone has to rely on it.
-    if not own_locks.has(open.file) {
-      evidence.add(open, on_possible_lock_files, sightings.count)
-    } else if reliance.by_file.get(open.file) is some(guesses) {
-      counted = possible.filter(lock => guesses.has(lock.file) or on_sure_lock_files.has(lock.file))
-      evidence.add(open, group_by_file(counted), sightings.count)
-    } else {
-      evidence.add(open, on_sure_lock_files, sightings.count)
-    }
+    counted = possible.filter(lock => {
+      (not own_locks.has(open.file) or sure.has(lock.file) or reliance.has(lock.file, open.file))
+        and not checks.rule_out(lock, open.file)
+    })
+
+    evidence.add(open, group_by_file(counted), sightings.count)
 
     prove every lock: Lock {
       credits(by_file, open.file, lock)
         == (credits(before, open.file, lock)
           or (sightings.locks.has(lock)
-            and may_protect(lock, open.file, role(lock.file), own_locks.has(open.file), reliance)))
+            and may_protect(
+              lock,
+              open.file,
+              role(lock.file),
+              own_locks.has(open.file),
+              reliance,
+              checks,
+            )))
     }
 
     prove every file: FileId {

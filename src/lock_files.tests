@@ -5,9 +5,10 @@ import ./conclusion { conclude }
 import ./findings
 import ./fixtures { fcntl, flock, lock_a, lock_b, opened, register, survey_over_time }
 import ./locks { FileId, Kind, Lock, Mode, end_of_file }
+import ./overlaps { Checks, Overlap }
 import ./programs { Program }
 import ./report
-import ./samples { Descriptor }
+import ./samples { Descriptor, Sample }
 import ./survey { Survey }
 
 // One process's samples.
@@ -429,6 +430,25 @@ test "a program can be moved onto a lock file that's made afresh, and keep its o
 test "lock files that are made afresh don't count if everyone locks the register too" {
   both = [remaking_beside(flock(), 100), remaking_beside(fcntl(0, 9), 100)]
   expect result_of(watch(both)).exit_code == 1
+}
+
+// A closer look at that process found none of these locks with the register open.
+fn Survey.rule_out(edit self, subject: Size, held: [Lock]) {
+  made = Set.of(held.map(lock => Overlap { lock, file: register }))
+  @record(subject, Sample { checks: Checks { made } })
+}
+
+test "nobody relies on a guessed lock file that failed its closer look" {
+  var seen = office_with_semaphore(100)
+  for subject in [0, 1] { seen.rule_out(subject, [flock(lock_b)]) }
+  expect not result_of(seen).section.contains("reg.sem")
+}
+
+test "lock files that are made afresh don't count if they failed their closer looks" {
+  var seen = watch([remaking(20, 5), remaking_beside(flock(), 100)])
+  expect result_of(seen).exit_code == 3
+  seen.rule_out(1, List.filled_by(20, at => flock(FileId { device: 1, inode: 40 + at })))
+  expect result_of(seen).exit_code == 1
 }
 
 // Its lock files are new in each round. They keep their inode numbers, and are told apart by

@@ -84,7 +84,7 @@ fn run(options: Options) -> findings.Outcome {
 
   targets = parse_targets(options.processes)
   search = watch.plan_search(parse_targets(options.under), chosen)
-  seen = watch.run(targets, search, declared, options.samples, options.interval)
+  seen = watch.run(targets, search, chosen, declared, options.samples, options.interval)
   concluded = conclude(seen, chosen, keep.programs_named(options.keep, seen.subjects))
   unmatched = keep.unmatched(options.keep, seen.subjects)
   io.write_stdout(report.render(seen, concluded.findings, unmatched))

@@ -2,7 +2,9 @@
 import io
 import random
 import server/scenarios { CommandResult, start_command, wait }
-import ./fake_proc { close, create, lock_line, open, start_process, write_flock, write_range }
+import ./fake_proc {
+  close, create, lock_line, open, set_own_pid, start_process, write_flock, write_range,
+}
 import ./main
 
 // intake[7] keeps a log open as this descriptor, where the tool can be held up.
@@ -60,6 +62,18 @@ test "another file's lock file doesn't spoil a correct program" with scenarios {
     })
 
     expect not result.stdout.contains("fees.lock") and result.exit_code == 0
+  })
+}
+
+test "a run that closes the register as it's found isn't taken for one that never locks"
+    with scenarios {
+  in_office(() => {
+    start_process(1, "init", parent: 0)
+    set_own_pid(99)
+    open(7, 3, "reg")
+    open(7, 6, "office.lock", [write_flock])
+    result = watch_across("-n 3 --file /office/reg --under 1", () => close(7, 3))
+    expect result.exit_code == 0 and not result.stdout.contains("intake")
   })
 }
 

@@ -5,7 +5,8 @@ import io
 import system
 import unix { Metadata }
 import ./locks { FileId, FlockId, Lock, Pid }
-import ./proc_text { LockLine, Stat }
+import ./overlaps { Checks, Focus, Overlap }
+import ./proc_text { FdInfo, LockLine, Stat }
 import ./programs { Launch, Program }
 import ./samples { Descriptor, Sample }
 
@@ -38,6 +39,10 @@ data InodeMismatch {}
 // One mismatch is a race, but this many in a row mean that the file system numbers its inodes in
 // two ways.
 const max_inode_mismatches = 20
+
+// A process that never has a lock and a file together would have to change over between every two
+// of these looks to fool us. More of them would miss more brief locks.
+const overlap_looks = 3
 
 pub fn find_process(pid: Pid) -> Process {
   stat = read_stat(pid) else fail Refusal.not_running
@@ -190,44 +195,126 @@ pub fn Process.may_have_open(self, files: Set<FileId>) -> Bool {
 }
 
 // Returns none if the process has exited.
-pub fn Process.sample(self, waiting: [LockLine]) -> Sample? {
-  {
-    var sample = try @read_live(read_descriptors)
-    for request in waiting {
-      if request.pid == @pid { add_request(edit sample.descriptors, request.lock) }
-    }
+pub fn Process.sample(self, waiting: [LockLine], focus: Focus) -> Sample? {
+  requests = @requests_in(waiting)
+  @read_live(thread => @read_sample(thread, requests, focus)) catch e { Sample { problem: "{e}" } }
+}
 
-    sample
-  } catch e {
-    Sample { problem: "{e}" }
+fn Process.requests_in(self, waiting: [LockLine]) -> List<Lock> {
+  waiting.filter_map(line => if line.pid == @pid { line.lock } else { none })
+}
+
+fn Process.read_sample(self, thread: Pid, requests: [Lock], focus: Focus) -> Sample {
+  var sample = read_descriptors(thread, focus)
+  for request in requests {
+    wanted = add_request(edit sample.descriptors, request) else continue
+    if not focus.is_lock_file(wanted) { continue }
+    for register in sample.descriptors {
+      if not focus.is_register(register) { continue }
+
+      // The request may be granted as we look.
+      check_overlap(edit sample.checks, thread, wanted, register, focus, () => {
+        @requests_in(read_waiting()) + read_locks(thread, wanted)
+      })
+    }
   }
+
+  sample
 }
 
 // On btrfs and overlayfs, the request's device may not be the one that identifies the file. But the
 // process has to have the file open to wait for it, so the inode is enough if only one file has it.
-fn add_request(edit descriptors: [Descriptor], request: Lock) {
+//
+// Returns the descriptor that it's added to, with just that lock.
+fn add_request(edit descriptors: [Descriptor], request: Lock) -> Descriptor? {
   files = Set.of(descriptors.map(each => each.file)).keys()
   matches = files.filter(each => each.inode == request.file.inode)
   file = if matches is [only] { only } else { request.file }
-  edit descriptor = descriptors.first_where(each => each.file == file) else return
+  edit descriptor = descriptors.first_where(each => each.file == file) else return none
   descriptor.locks.push(Lock { ..request, file })
+  Descriptor { ..descriptor, locks: [Lock { ..request, file }] }
 }
 
-fn read_descriptors(thread: Pid) -> Sample {
+fn read_descriptors(thread: Pid, focus: Focus) -> Sample {
   numbers = io.list_names("/proc/{thread}/fd") catch e { return Sample { problem: "{e}" } }
 
-  var sample = Sample {}
+  var sample = Sample {}, lock_files = List<Descriptor>(), registers = List<Descriptor>()
   for number in numbers {
-    found = read_descriptor(thread, number) catch e {
+    found = read_descriptor(thread, number.to_int() else continue) catch e {
       // A missing descriptor was closed after we listed it.
       if e is not io.Error { reason: :missing, .. } { sample.problem = "descriptor {number}: {e}" }
       continue
     }
 
-    if found is some(descriptor) { sample.descriptors.push(descriptor) }
+    // A lock may be brief, so it's checked as soon as both descriptors have been read.
+    descriptor = found else continue
+    if focus.is_lock_file(descriptor) {
+      for register in reverse registers {
+        check_held(edit sample.checks, thread, descriptor, register, focus)
+      }
+
+      lock_files.push(descriptor)
+    } else if focus.is_register(descriptor) {
+      for held in reverse lock_files {
+        check_held(edit sample.checks, thread, held, descriptor, focus)
+      }
+
+      registers.push(descriptor)
+    }
+
+    sample.descriptors.push(descriptor)
   }
 
   sample
+}
+
+fn check_held(
+  edit checks: Checks,
+  thread: Pid,
+  held: Descriptor,
+  register: Descriptor,
+  focus: Focus,
+) {
+  check_overlap(edit checks, thread, held, register, focus, () => read_locks(thread, held))
+}
+
+// Looks at the locks and the register by turns, and passes the locks that are there before and
+// after each look at it. A look that fails passes nothing.
+fn check_overlap<E>(
+  edit checks: Checks,
+  thread: Pid,
+  lock_file: Descriptor,
+  register: Descriptor,
+  focus: Focus,
+  locks_now: fn() -> List<Lock> fails E,
+) {
+  file = register.file
+  var lasting = focus.unchecked(lock_file.locks, file)
+  for lock in lasting { checks.made.add(Overlap { lock, file }) }
+
+  for look in 0..=overlap_looks {
+    if lasting.is_empty() { return }
+    if look > 0 and not (is_still_open(thread, register) catch _ { return }) { return }
+    now = Set.of((locks_now() catch _ { return }).map(without_device))
+    lasting.retain(lock => now.has(without_device(lock)))
+  }
+
+  for lock in lasting { checks.passed.add(Overlap { lock, file }) }
+}
+
+fn without_device(lock: Lock) -> Lock { Lock { ..lock, file: FileId { ..lock.file, device: 0 } } }
+
+fn read_locks(thread: Pid, descriptor: Descriptor) -> List<Lock> {
+  read_fdinfo(thread, descriptor.number).locks.map(line => line.lock)
+}
+
+fn is_still_open(thread: Pid, descriptor: Descriptor) -> Bool {
+  link = magic_link("/proc/{thread}/fd/{descriptor.number}")
+  file_details.metadata(link, follow: true) is some(open) and file_id(open) == descriptor.file
+}
+
+fn read_fdinfo(thread: Pid, number: Int) -> FdInfo {
+  proc_text.parse_fdinfo(io.read("/proc/{thread}/fdinfo/{number}"))
 }
 
 InodeMismatch is Shown {
@@ -242,7 +329,7 @@ fn file_id(metadata: Metadata) -> FileId {
 //
 // The process keeps running, and may reuse the number between any two of our calls. To keep one
 // file's locks from being credited to another, all the readings have to name the same file.
-fn read_descriptor(thread: Pid, number: Str) -> Descriptor? {
+fn read_descriptor(thread: Pid, number: Int) -> Descriptor? {
   // It's known by the device and inode that the kernel gave, and so is each of its locks.
   claim if succeeds and result is some(descriptor) {
     (any file_details.metadata(_, _) returned answer {
@@ -257,7 +344,7 @@ fn read_descriptor(thread: Pid, number: Str) -> Descriptor? {
     before = try file_details.metadata(link, follow: true)
     if before.kind is not :file | :folder { return none }
 
-    info = proc_text.parse_fdinfo(io.read("/proc/{thread}/fdinfo/{number}"))
+    info = read_fdinfo(thread, number)
     name = target_name(link)
     after = try file_details.metadata(link, follow: true)
     if info.access is :path_only or not before.is_same_file(after) { return none }
@@ -269,6 +356,7 @@ fn read_descriptor(thread: Pid, number: Str) -> Descriptor? {
     file = file_id(before)
     flock_taker = info.locks.first_where(line => line.lock.kind is :flock)?.pid
     return Descriptor {
+      number,
       file,
       name,
       has_data: after.kind is :file and after.size > 0,

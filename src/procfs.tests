@@ -1,4 +1,5 @@
 import system { FakeDisk }
+import ./catalog { Catalog }
 import ./fake_proc {
   create, lock_line, open, set_own_pid, set_stat, start_process, write_flock, write_range,
 }
@@ -14,8 +15,12 @@ fn start_writer(locks: [(Str, Str)] = []) -> Process {
   find_process(7)
 }
 
+fn first_sample(process: Process) -> Sample? {
+  process.sample(read_waiting(), Focus { catalog: Catalog(), chosen: Set(), earlier: Checks {} })
+}
+
 fn look_at(process: Process) -> Sample {
-  process.sample(read_waiting()) else panic("it should still be running")
+  first_sample(process) else panic("it should still be running")
 }
 
 test "a sample has each descriptor's file, name, access and locks" {
@@ -29,13 +34,21 @@ test "a sample has each descriptor's file, name, access and locks" {
   expect sample == Sample {
     descriptors: [
       Descriptor {
+        number: 3,
         file,
         name: "/office/register",
         has_data: true,
         writes: true,
         locks: [fcntl(0, 9, file: file)],
       },
-      Descriptor { file, name: "/office/alias", has_data: true, writes: false, locks: [] },
+      Descriptor {
+        number: 4,
+        file,
+        name: "/office/alias",
+        has_data: true,
+        writes: false,
+        locks: [],
+      },
     ],
   }
 }
@@ -78,7 +91,7 @@ test "a process that's gone, is a zombie or has passed on its pid has exited" {
     else => set_stat(7, start_time: 101)
   }
 
-  expect process.sample([]) is none
+  expect first_sample(process) is none
 }
 
 test "a process outlives its main thread" {

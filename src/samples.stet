@@ -1,8 +1,10 @@
 // What was seen of a process.
 import ./locks { FileId, FlockId, Lock }
+import ./overlaps { Checks, Overlap }
 
 // An open descriptor of a regular file or a folder.
 pub data Descriptor {
+  number: Int = 0,
   file: FileId,
   name: Text?,        // A deleted file has none.
   has_data: Bool,     // It's a regular file, and isn't empty.
@@ -16,6 +18,7 @@ pub data Descriptor {
 pub data Sample {
   descriptors: List<Descriptor> = [],
   problem: Text? = none,  // why some descriptors may be missing
+  checks: Checks = Checks {},
 }
 
 pub spec fn Sample.shows_open(self, file: FileId) -> Bool {
@@ -43,6 +46,7 @@ pub type History {
   pub readonly incomplete_samples: Int = 0,
   pub readonly last_problem: Text? = none,
   pub readonly sightings: Map<List<OpenFile>, Sightings> = Map(),
+  pub readonly checks: Checks = Checks {},
 }
 
 pub spec fn lists(files: [OpenFile], file: FileId) -> Bool {
@@ -66,8 +70,12 @@ pub spec fn History.saw_lock(self, lock: Lock) -> Bool {
   any _, alike in @sightings { alike.locks.has(lock) }
 }
 
-pub spec fn History.saw_lock_while_open(self, lock: Lock, file: FileId) -> Bool {
+pub spec fn History.saw_both(self, lock: Lock, file: FileId) -> Bool {
   any files, alike in @sightings { alike.locks.has(lock) and lists(files, file) }
+}
+
+pub spec fn History.saw_lock_while_open(self, lock: Lock, file: FileId) -> Bool {
+  @saw_both(lock, file) and not @checks.rule_out(lock, file)
 }
 
 pub fn History.new() -> History {
@@ -89,12 +97,17 @@ pub spec fn History.is_after(self, before: History, sample: Sample) -> Bool {
     and (every lock: Lock {
       @saw_lock(lock) == (before.saw_lock(lock) or sample.shows_lock(lock))
     })
-    and every lock: Lock {
+    and (every lock: Lock {
       every file: FileId {
-        @saw_lock_while_open(lock, file)
-          == (before.saw_lock_while_open(lock, file)
-            or (sample.shows_lock(lock) and sample.shows_open(file)))
+        @saw_both(lock, file)
+          == (before.saw_both(lock, file) or (sample.shows_lock(lock) and sample.shows_open(file)))
       }
+    })
+    and every overlap: Overlap {
+      @checks.made.has(overlap)
+          == (before.checks.made.has(overlap) or sample.checks.made.has(overlap))
+        and @checks.passed.has(overlap)
+          == (before.checks.passed.has(overlap) or sample.checks.passed.has(overlap))
     }
 }
 
@@ -107,6 +120,7 @@ pub fn History.record(edit self, sample: Sample) {
     @last_problem = sample.problem
   }
 
+  @checks.add_all(sample.checks)
   edit alike = @sightings.get_or_insert(sample.open_files(), Sightings {})
   alike.add(sample)
 }

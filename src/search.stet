@@ -1,6 +1,7 @@
 // Finds the processes under the roots that have a chosen file open.
 import ./lineage { Descendant, Root, descendants }
 import ./locks { FileId, Pid }
+import ./overlaps { Checks, Focus }
 import ./proc_text { LockLine }
 import ./procfs { Listing, Refusal }
 import ./survey { Subject, Survey }
@@ -31,8 +32,12 @@ fn Search.look_closely(self, candidate: Descendant, waiting: [LockLine], edit se
     return
   }
 
-  sample = process.sample(waiting) else return
-  if sample.descriptors.any(descriptor => @files.has(descriptor.file)) {
+  focus = Focus { catalog: seen.catalog, chosen: @files, earlier: Checks {} }
+  sample = process.sample(waiting, focus) else return
+
+  // A run that closed the file before its lock could be checked would wrongly be unobserved.
+  was_too_late = sample.checks.passed != sample.checks.made and not process.may_have_open(@files)
+  if not was_too_late and sample.descriptors.any(descriptor => @files.has(descriptor.file)) {
     seen.subjects.push(Subject { process, program, is_found: true, roots: Set.of(candidate.roots) })
     seen.record(seen.subjects.size - 1, sample)
   } else if sample.problem is not none {

@@ -3,6 +3,7 @@ import sockets
 import ./catalog { Catalog }
 import ./lineage { Root }
 import ./locks { FileId, Pid }
+import ./overlaps { Focus }
 import ./proc_text { LockLine }
 import ./procfs
 import ./search { Search }
@@ -37,6 +38,7 @@ pub fn plan_search(targets: [Target], files: Set<FileId>) -> Search? {
 pub fn run(
   targets: [Target],
   search: Search?,
+  chosen: Set<FileId>,
   take declared: Catalog,
   sample_count: Int,
   interval: Duration,
@@ -50,7 +52,7 @@ pub fn run(
 
   sockets.receive_signals([:int, :term], signals => {
     for round in 1..=sample_count {
-      take_round(search, edit seen)
+      take_round(search, chosen, edit seen)
       if round == sample_count or is_everyone_gone(search, seen) { break }
       if signals.next(wait: jittered(interval)) is not none { break }
     }
@@ -63,18 +65,18 @@ fn is_everyone_gone(search: Search?, seen: Survey) -> Bool {
   seen.subjects.all(subject => subject.has_exited) and (search?.is_over() else true)
 }
 
-fn take_round(search: Search?, edit seen: Survey) {
-  some(under) = search else return sample_each(procfs.read_waiting(), edit seen)
+fn take_round(search: Search?, chosen: Set<FileId>, edit seen: Survey) {
+  some(under) = search else return sample_each(procfs.read_waiting(), chosen, edit seen)
 
   // In this order, a run that ended before the next began is known to have exited by the time that
   // the next is found. Otherwise they could seem to hold one flock together.
   listing = procfs.list_processes()
   waiting = procfs.read_waiting()
-  sample_each(waiting, edit seen)
+  sample_each(waiting, chosen, edit seen)
   under.look(listing, waiting, edit seen)
 }
 
-fn sample_each(waiting: [LockLine], edit seen: Survey) {
+fn sample_each(waiting: [LockLine], chosen: Set<FileId>, edit seen: Survey) {
   // A round adds one to the count of each process that's still running, and none to the others'.
   claim seen.subjects.size == (old seen).subjects.size
   claim if succeeds {
@@ -92,7 +94,8 @@ fn sample_each(waiting: [LockLine], edit seen: Survey) {
     }
 
     if seen.subjects[index].has_exited { continue }
-    match seen.subjects[index].process.sample(waiting) {
+    focus = Focus { catalog: seen.catalog, chosen, earlier: seen.subjects[index].history.checks }
+    match seen.subjects[index].process.sample(waiting, focus) {
       some(sample) => seen.record(index, sample)
       none => seen.subjects[index].has_exited = true
     }
