@@ -44,6 +44,16 @@ def under(lock_file, name, number, seconds):
     os.close(moved)
     fcntl.flock(lock_file, LOCK_UN)
 
+def under_new(name):
+    lock_file = opened(name)
+    fcntl.flock(lock_file, LOCK_EX)
+    register = opened("reg")
+    time.sleep(0.05)
+    os.close(register)
+    os.remove(name)
+    os.close(lock_file)
+    time.sleep(random.random() / 5)
+
 exec(sys.argv[2])
 routine = compile(sys.argv[1], "routine", "exec")
 print(flush=True)
@@ -123,6 +133,16 @@ class Routines(unittest.TestCase):
             report = self.watch(intake, samples=500)[1]
             self.stop(intake)
             self.assertEqual(re.findall(r"/(\w+\.lock) ", report), ["a.lock"], report)
+
+    def test_programs_that_each_remove_their_own_lock_file_never_pass(self):
+        desks = [self.desk("intake", "under_new('a.lock')"), self.desk("archive", "under_new('b.lock')")]
+        for _ in range(5):
+            code, report = self.watch(*desks, samples=100, interval="10ms")
+
+            # It's 3 if the disk gave one inode to both lock files, and otherwise 1.
+            self.assertIn(code, (1, 3), report)
+            self.assertNotIn("b.lock", entry(report, "intake"))
+            self.assertNotIn("a.lock", entry(report, "archive"))
 
 
 unittest.main()
