@@ -1,6 +1,8 @@
 # Notes
 
 ## Open questions
+- **Should a pair be doubted if one of them was only seen with its lock file after that was removed?** The ticket gives a removed file the path that it had, but a Stet program can't read that from /proc, so it's only known from an earlier sample of that process. Without one the process wasn't seen locking it by a path, and the file isn't doubtful. So a program that removes its lock file as soon as it has locked it can still pass on a reused inode. Doubting it would also doubt two programs that did use one path.
+- **Should a pair pass if it's kept apart only by a doubtful lock file and by a guessed one that's seldom held?** Neither rule 8 nor rule 15 covers the two together, so it passes, though each alone would be uncertain.
 - **What should be advised if no one lock lets all the `--keep` programs stay as they are?** That's so if two of them are incompatible, if one is incompatible with itself, or if one only locks a lock file that's been deleted. The ticket doesn't say. Any advice would break rule 5 or rule 12, so that file gets none, and a `No advice:` line says why. Advice that settled only some of the pairs might be of use, but rule 5 would have to allow it.
 
 ## Rules that must always hold
@@ -18,6 +20,7 @@
 12. A program that I named with `--keep` is never on a `change` line.
 13. `--keep` never hides a problem: the same samples give the same pair lines and the same exit code, with it or without.
 14. A lock file counts for a register only if it was held, or waited for, while the register was open. README.md gives the limits of telling that.
+15. A pair that only doubtful lock files keep apart never passes. README.md says which those are.
 
 ## Other rules
 Watching
@@ -49,14 +52,15 @@ Findings
 - A reported file is one with a section of its own. So a process that only had a left-out lock file open was never seen using a reported file.
 - `--file` and `--lock-file` mean the file that has that name at the start.
 - Two readers are never incompatible. A reader that was never seen locking is listed, but isn't a problem.
-- A pair is uncertain if only a lock file keeps them apart, and one of them also uses a lock file that doesn't.
+- A folder's links don't count as hard links, so it can be a doubtful lock file. Two hard links in any process's sample are enough for a file.
+- Unless it fails rule 15, a pair is uncertain if only a lock file keeps them apart, and one of them also uses a lock file that doesn't.
 - Otherwise it's uncertain if it fails rule 8. Any lock on the guessed lock file counts as holding it there, whatever its kind or mode, and so does a blocked request.
 - The three-range rule in README.md counts the ranges of each process that's given by pid by themselves. A range that was seen both shared and exclusive counts once.
 - The three-file rule in README.md needs three such lock files for each process, whatever others it has, and an exclusive lock on one of them by either process. The three-range rule comes first.
 - If a process that never locks the register has three such lock files, then for one that does lock it, the lock files at that path are taken together: it has to hold any one of them in nine of every ten samples in which it locks the register. They then count for the three-file rule alone, so they aren't listed, and a conflict on one of them isn't counted.
 - A found process is credited with its program's ranges only on a file that it has an fcntl lock on, and with its program's lock files only at a path where it has that kind of lock. The credit includes whether one is exclusive, and the lock files that are taken together. Processes that are given by pid neither give nor get any.
 - Processes that flock one inherited descriptor don't exclude each other by it. That's noticed when both are seen holding the same lock, or one's descriptor gains a lock that the other took. A parent that has closed its copy doesn't count. They're uncertain if both were found, and the three-range and three-file rules come first.
-- A file is shown by the name that was seen most often, or as "(deleted)" if it had none. At most five ranges are shown on a line, though all are judged.
+- Under an entry, a lock file is shown by the path that its processes were most often seen locking it by. Elsewhere, or if there's no such path, a file is shown by the name that was seen most often, or as "(deleted)" if it had none. At most five ranges are shown on a line, though all are judged.
 - Three or more of a process's lines that differ only in device and inode, and show a path, are printed as one, with the number of files, where the first would have been.
 - Two entries can have a pair line for each different reason. Entries with the same name and size share their pair lines, but not their UNOBSERVED lines.
 

@@ -5,6 +5,7 @@ import ./samples { Descriptor, Sample }
 type Entry {
   name_counts: Map<Text, Int> = Map(),
   has_had_data: Bool = false,
+  has_had_links: Bool = false,
   is_folder: Bool = false,
   is_deleted: Bool = false,  // It had no name when it was last seen.
   declared_role: Role? = none,
@@ -26,6 +27,7 @@ pub fn Catalog.record(edit self, sample: Sample) {
     edit entry = @entries.get_or_insert(descriptor.file, Entry {})
     if descriptor.name is some(name) { entry.name_counts.increment(name) }
     if descriptor.has_data { entry.has_had_data = true }
+    if descriptor.has_links { entry.has_had_links = true }
     entry.is_folder = descriptor.is_folder
     entry.is_deleted = descriptor.name is none
   }
@@ -42,6 +44,11 @@ pub fn Catalog.path(self, file: FileId) -> Text? {
 }
 
 pub fn Catalog.name(self, file: FileId) -> Text { @path(file) else "(deleted)" }
+
+// Whether a lock file is taken for one file even if it's seen by different paths.
+pub fn Catalog.is_one_file(self, file: FileId) -> Bool {
+  @entry(file).has_had_links or @entry(file).declared_role == :lock_file
+}
 
 // Whether a program that doesn't have the file open could start to lock it exclusively. For fcntl
 // it has to be opened for writing, which a folder can't be.

@@ -6,7 +6,7 @@ import ./locks { FileId, Lock }
 import ./programs { Program }
 import ./samples { History }
 import ./survey { Sharer, Subject, Survey }
-import ./verdicts { are_fellow_readers, are_incompatible, has_conflict }
+import ./verdicts { are_fellow_readers, are_incompatible, has_conflict, rest_on_doubtful_files }
 
 pub data Conclusion { findings: List<Finding>, outcome: Outcome }
 
@@ -72,6 +72,17 @@ pub fn conclude(seen: Survey, chosen: Set<FileId>, fixed: Set<Program> = Set()) 
   claim if result.outcome.exit_code == 0 {
     every file: FileId {
       if chosen.size == 0 or chosen.has(file) { is_safe(seen, file) }
+    }
+  }
+
+  // No pair passes on lock files that may be different files.
+  claim if result.outcome.exit_code == 0 {
+    every finding in result.findings {
+      every i, a in finding.sharers {
+        every j, b in finding.sharers {
+          if i < j { not rest_on_doubtful_files(a.convention, b.convention) }
+        }
+      }
     }
   }
 

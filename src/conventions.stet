@@ -3,6 +3,7 @@ import ./afresh { Series }
 import ./catalog { Role }
 import ./locks { FileId, JointFlock, Lock, group_by_file }
 import ./overlaps { Checks }
+import ./paths { LockPath }
 import ./samples { History, OpenFile, Sightings, is_nearly_all, lists, lists_as_written }
 
 // A shared file that a process has open under a lock file.
@@ -19,6 +20,7 @@ pub data Convention {
   protects: List<Protected> = [],   // the files for which it takes this one as a lock file
   weak_guesses: List<FileId> = [],  // guessed lock files that it often had the file open without
   series: List<Series> = [],        // the lock files that it makes afresh
+  paths: List<LockPath> = [],       // those of its lock files
   credited: List<Records> = [],     // the record locks that it's credited with
   open_samples: Int = 0,
   locked_samples: Int = 0,
@@ -38,14 +40,15 @@ pub fn Convention.locks_several_files(self) -> Bool {
   @locks.any(lock => lock.file != @locks[0].file)
 }
 
-// Leaves out the locks on other files.
+// Leaves out the locks on other files. This and the next are called for each pair, so they don't
+// copy the paths.
 pub fn Convention.only_on(self, file: FileId) -> Convention {
-  Convention { ..self, locks: @locks.filter(lock => lock.file == file) }
+  Convention { ..self, locks: @locks.filter(lock => lock.file == file), paths: [] }
 }
 
 // Leaves out the locks on these files.
 pub fn Convention.apart_from(self, files: Set<FileId>) -> Convention {
-  Convention { ..self, locks: @locks.filter(lock => not files.has(lock.file)) }
+  Convention { ..self, locks: @locks.filter(lock => not files.has(lock.file)), paths: [] }
 }
 
 // The other files that it locks in order to use `file`.

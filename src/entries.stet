@@ -62,6 +62,7 @@ pub fn Entry.combined(self) -> Convention {
   Convention {
     writes: @members.any(member => member.convention.writes),
     locks: held,
+    paths: @members.flat_map(member => member.convention.paths),
     open_samples: @members.sum(member => member.convention.open_samples),
     locked_samples: @members.sum(member => member.convention.locked_samples),
   }

@@ -7,7 +7,8 @@ import ./programs { Program }
 import ./schemes { spares }
 import ./survey { Sharer, Survey, are_sharers, is_shared }
 import ./verdicts {
-  Verdict, are_at_odds, are_incompatible, fail_to_exclude, judge, may_meet, rest_on_weak_guesses,
+  Verdict, are_at_odds, are_incompatible, fail_to_exclude, judge, may_meet, rest_on_doubtful_files,
+  rest_on_weak_guesses,
 }
 
 // Two of a file's sharers, by their positions.
@@ -42,6 +43,7 @@ spec fn are_suspects(pairs: [Pair], sharers: [Sharer]) -> Bool {
       every j, b in sharers {
         if i < j
             and (are_at_odds(a.convention, b.convention)
+              or rest_on_doubtful_files(a.convention, b.convention)
               or rest_on_weak_guesses(a.convention, b.convention)
               or (fail_to_exclude(a.convention, b.convention)
                 and may_meet(a.convention, b.convention))) {

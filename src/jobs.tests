@@ -211,6 +211,21 @@ test "advice for a wrapper's flock keeps the programs that inherit it" {
     """)
 }
 
+test "an entry's lock file is shown by the path that its runs used most often" {
+  usual = run("intake", [flock(lock_a)])
+  var renamed = Run { ..usual, samples: 4 }
+  renamed.descriptors[1].name = "/office/b.lock"
+  result = result_of(in_turn([
+    renamed,
+    usual,
+    usual,
+    Run { ..renamed, program: Program { name: "fees" } },
+  ]))
+  expect result.text.lines()[1].contains("/a.lock (")
+    and result.text.lines()[3].contains("/b.lock (")
+  expect result.exit_code == 3 and result.pair_lines().size == 2
+}
+
 const by_record = "both lock a record at a time, and no two of their locks were seen to conflict"
 
 fn on_record(name: Str, first: Size, mode: Mode = :exclusive, file: FileId = register) -> Run {

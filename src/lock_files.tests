@@ -536,6 +536,11 @@ test "a pair is doubted just when it rests on lock files that the two never lock
     var rng = random.new(seed)
     [a, b] = List.filled_by(2, _ => random_turns(edit rng)) else panic("there are two")
     var seen = watch([a, b])
+    is_linked = rng.below(4) == 0
+    seen.catalog.record(Sample {
+      descriptors: [Descriptor { ..opened(lock_b), has_links: is_linked }],
+    })
+
     is_declared = rng.below(4) == 0
     if is_declared { seen.catalog.declare(lock_a, "/office/a.lock", :lock_file) }
     result = result_of(seen)
@@ -546,6 +551,7 @@ test "a pair is doubted just when it rests on lock files that the two never lock
       theirs = paths_locked_by(b, file)
       file != register
         and not (is_declared and file == lock_a)
+        and not (is_linked and file == lock_b)
         and not ours.is_empty()
         and not theirs.is_empty()
         and not ours.any(path => theirs.has(path))

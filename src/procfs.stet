@@ -364,6 +364,7 @@ fn read_descriptor(thread: Pid, number: Int) -> Descriptor? {
       locks: info.locks.map(line => Lock { ..line.lock, file }),
       flock: flock_taker.map(taken_by => FlockId { file, taken_by }),
       is_folder: after.kind is :folder,
+      has_links: after.kind is :file and after.links >= 2,
     }
   }
 

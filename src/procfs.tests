@@ -40,6 +40,7 @@ test "a sample has each descriptor's file, name, access and locks" {
         has_data: true,
         writes: true,
         locks: [fcntl(0, 9, file: file)],
+        has_links: true,
       },
       Descriptor {
         number: 4,
@@ -48,6 +49,7 @@ test "a sample has each descriptor's file, name, access and locks" {
         has_data: true,
         writes: false,
         locks: [],
+        has_links: true,
       },
     ],
   }

@@ -6,6 +6,7 @@ import ./catalog { Catalog }
 import ./entries { Entry, between_entries, entries_of, entry_positions }
 import ./findings { Finding, Pair }
 import ./locks { ByteRange, FileId, Lock, Pid, end_of_file, whole_file }
+import ./paths { most_used }
 import ./programs { Program }
 import ./survey { Sharer, Subject, Survey }
 import ./verdicts { Cause, Doubt, Verdict }
@@ -56,9 +57,15 @@ fn entry_name(entry: Entry) -> Text {
   "{entry.program.name}[{process_count(entry.members.size)}]"
 }
 
+// `paths` has an entry's own paths for its lock files.
+fn shown_path(file: FileId, files: Catalog, paths: Map<FileId, Text>) -> Text? {
+  if paths.get(file) is some(path) { path } else { files.path(file) }
+}
+
 // A name isn't enough, since a lock file that's been replaced has the same one as its successor.
-fn file_label(file: FileId, files: Catalog) -> Text {
-  "{files.name(file)} (device {file.device}, inode {u64.wrap(file.inode)})"
+fn file_label(file: FileId, files: Catalog, paths: Map<FileId, Text> = Map()) -> Text {
+  path = shown_path(file, files, paths) else "(deleted)"
+  "{path} (device {file.device}, inode {u64.wrap(file.inode)})"
 }
 
 fn sample_count(count: Int) -> Text { count.with_noun("sample", "samples") }
@@ -196,16 +203,19 @@ fn entry_lines(entry: Entry, file: FileId, files: Catalog) -> List<Text> {
   taken = sample_count(entry.members.sum(member => member.samples_taken))
   counts = "open in {convention.open_samples} of {taken}, locking in {convention.locked_samples}"
   var lines: List<Text> = ["  {entry_name(entry)}: {role}, {counts}"]
-  for line in lock_lines(convention.locks, file, files) { lines.push("    {line}") }
+  for line in lock_lines(convention.locks, file, files, most_used(convention.paths)) {
+    lines.push("    {line}")
+  }
+
   lines
 }
 
 // Lines that differ only in device and inode become one, if there are enough and they show a path.
-fn lock_lines(held: [Lock], file: FileId, files: Catalog) -> Set<Text> {
+fn lock_lines(held: [Lock], file: FileId, files: Catalog, paths: Map<FileId, Text>) -> Set<Text> {
   chunks = held.chunks_by(lock => (lock.file, lock.kind, lock.mode))
   by_path = chunks.map(alike => {
     if alike[0].file == file { return none }
-    "{manner(alike)} lock file {try files.path(alike[0].file)}"
+    "{manner(alike)} lock file {try shown_path(alike[0].file, files, paths)}"
   })
 
   var counts = Map<Text, Int>()
@@ -216,7 +226,7 @@ fn lock_lines(held: [Lock], file: FileId, files: Catalog) -> Set<Text> {
     if by_path[at] is some(line) and counts[line] >= min_series_size {
       lines.add("{line} ({counts[line]} different files)")
     } else {
-      lines.add(describe_locks(alike, file, files))
+      lines.add(describe_locks(alike, file, files, paths))
     }
   }
 
@@ -224,11 +234,21 @@ fn lock_lines(held: [Lock], file: FileId, files: Catalog) -> Set<Text> {
 }
 
 // Describes locks that are taken to protect `file`, and differ only in their ranges.
-fn describe_locks(alike: [Lock], file: FileId, files: Catalog) -> Text {
+fn describe_locks(
+  alike: [Lock],
+  file: FileId,
+  files: Catalog,
+  paths: Map<FileId, Text> = Map(),
+) -> Text {
   require alike.size > 0
 
   lock = alike[0]
-  target = if lock.file == file { "the file" } else { "lock file {file_label(lock.file, files)}" }
+  target = if lock.file == file {
+    "the file"
+  } else {
+    "lock file {file_label(lock.file, files, paths)}"
+  }
+
   "{manner(alike)} {target}"
 }
 
@@ -260,6 +280,7 @@ table explain(cause: Cause) -> Str {
 }
 
 table explain_doubt(doubt: Doubt) -> Str {
+  :different_paths => "their lock files have one inode but different paths, so they may be different files"
   :stray_lock_file => "they agree on one lock file, but not on another"
   :weak_guess      => "only a guessed lock file keeps them apart, and it isn't always held; if it's the right one, name it with --lock-file"
   :record_locks    => "both lock a record at a time, and no two of their locks were seen to conflict"

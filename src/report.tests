@@ -79,10 +79,22 @@ test "just the processes with no reported file open get a note, and it's never a
   }
 }
 
+// The files have hard links, since a lock file's paths can otherwise make it doubtful.
 fn survey_with_names(processes: [List<List<Descriptor>>], name: fn(FileId) -> Text?) -> Survey {
   fixtures.survey_over_time(processes.map(samples => {
-    samples.map(sample => sample.map(open => Descriptor { ..open, name: name(open.file) }))
+    samples.map(sample => sample.map(open => Descriptor {
+      ..open,
+      name: name(open.file),
+      has_links: true,
+    }))
   }))
+}
+
+fn without_paths(finding: Finding) -> List<Sharer> {
+  finding.sharers.map(each => Sharer {
+    ..each,
+    convention: Convention { ..each.convention, paths: [] },
+  })
 }
 
 test "findings don't depend on names that say nothing about lock files" {
@@ -96,13 +108,14 @@ test "findings don't depend on names that say nothing about lock files" {
     expect muddled.size == distinct.size
     for wanted in distinct {
       got = muddled.first_where(each => each.file == wanted.file) else panic("it has a finding")
-      expect got.sharers == wanted.sharers and got.pairs == wanted.pairs
+      expect without_paths(got) == without_paths(wanted) and got.pairs == wanted.pairs
+      expect got.unobserved == wanted.unobserved
 
       // A lock file that was last seen with no name has been deleted, and so can't be advised.
       is_gone = wanted.advice?.lock is some(lock)
         and lock.file != wanted.file
         and not seen.catalog.can_start_locking(lock.file, lock.kind)
-      expect got == wanted or is_gone
+      expect got.advice == wanted.advice or is_gone
     }
   }
 }

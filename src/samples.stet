@@ -12,6 +12,7 @@ pub data Descriptor {
   locks: List<Lock>,  // These are held through it, or being waited for.
   flock: FlockId? = none,
   is_folder: Bool = false,
+  has_links: Bool = false,  // It's a regular file with two or more hard links.
 }
 
 // One look at a process.

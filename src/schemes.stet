@@ -27,6 +27,7 @@ pub spec fn Scheme.within(self, sharer: Sharer) -> Convention {
     locks: sharer.convention.locks.filter(lock => lock.file == @file and lock.kind == @kind),
     weak_guesses: [],
     series: [],
+    paths: [],
   }
 }
 
@@ -56,8 +57,8 @@ fn locks_by_scheme(sharer: Sharer) -> Map<Scheme, List<Lock>> {
   sharer.convention.locks.group_by(Scheme.of_lock)
 }
 
-// What each process does by this scheme. Weak guesses and series play no part in advice, and there
-// may be too many of them to copy for each scheme.
+// What each process does by this scheme. Weak guesses, series and paths play no part in advice, and
+// there may be too many of them to copy for each scheme.
 pub fn Usage.parts(self, scheme: Scheme) -> List<Convention> {
   claim scheme.has_parts(result, @sharers)
 
@@ -66,6 +67,7 @@ pub fn Usage.parts(self, scheme: Scheme) -> List<Convention> {
     locks: @by_scheme[at].get(scheme) else [],
     weak_guesses: [],
     series: [],
+    paths: [],
   })
 }
 

@@ -4,6 +4,7 @@ import ./catalog { Catalog }
 import ./conventions { Convention, Protected, Reliance }
 import ./credit { records_of_each, series_of_each }
 import ./locks { FileId, FlockId, JointFlock, Lock, Pid }
+import ./paths { PathLog }
 import ./procfs { Process }
 import ./programs { Program }
 import ./samples { History, Sample }
@@ -15,6 +16,7 @@ pub data Subject {
   is_found: Bool = false,   // A search found it, and it wasn't given by pid.
   roots: Set<Pid> = Set(),  // the --under processes that it was seen to be under
   history: History = History(),
+  path_log: PathLog = PathLog(),
   has_exited: Bool = false,
   latest_flocks: Set<FlockId> = Set(),
   standing_flocks: Set<FlockId> = Set(),  // those that all of its samples showed
@@ -45,6 +47,7 @@ pub fn Survey.record(edit self, subject: Size, sample: Sample) {
   }
 
   @subjects[subject].history.record(sample)
+  @subjects[subject].path_log.record(sample)
   @catalog.record(sample)
 
   flocks = Set.of(sample.descriptors.filter_map(descriptor => descriptor.flock))
@@ -225,6 +228,7 @@ fn add_sharer(
     convention = Convention {
       ..inferred,
       is_found: subject.is_found,
+      paths: subject.path_log.paths_of(inferred.lock_files(file), catalog),
       joint_flocks: subject.joint_flocks.keys(),
     }
 

@@ -2,11 +2,13 @@
 import ./afresh { Series }
 import ./conventions { Convention, Records }
 import ./locks { FileId, Kind, Lock, any_conflict, any_overlap, group_by_file, in_mode }
+import ./paths { doubtful_files, is_doubtful }
 
 pub type Cause = joint_flock | none_exclusive | different_ranges | different_kinds | different_files
 
 // Why samples can't settle a pair.
 pub type Doubt =
+  | different_paths  // Only lock files keep them apart, and each may be two with one inode.
   | stray_lock_file  // Only a lock file keeps them apart, and it may be meant for another file.
   | weak_guess       // Only a guessed lock file keeps them apart, and it isn't always held.
   | record_locks     // Both lock a record at a time, and weren't seen to want the same one.
@@ -225,6 +227,15 @@ pub spec fn rest_on_weak_guesses(a: Convention, b: Convention) -> Bool {
   }
 }
 
+// Whether there's a writer, and they conflict only on lock files that are doubtful for them.
+pub spec fn rest_on_doubtful_files(a: Convention, b: Convention) -> Bool {
+  (a.writes or b.writes) and has_conflict(a, b) and every x in a.locks {
+    every y in b.locks {
+      if x.conflicts_with(y) and not is_joint(x, a, b) { is_doubtful(x.file, a.paths, b.paths) }
+    }
+  }
+}
+
 pub fn judge(file: FileId, a: Convention, b: Convention) -> Verdict {
   spec has_writer = a.writes or b.writes
 
@@ -235,6 +246,7 @@ pub fn judge(file: FileId, a: Convention, b: Convention) -> Verdict {
     == (are_at_odds(a, b) and not have_like_series(a, b) and were_found_sharing_a_flock(a, b))
   claim (result is :unobserved) == (has_writer and (a.locks.size == 0 or b.locks.size == 0))
   claim if result is :readers_share { are_fellow_readers(a, b) }
+  claim (result is :uncertain(:different_paths)) == rest_on_doubtful_files(a, b)
   claim if rest_on_weak_guesses(a, b) { result is :uncertain(_) }
   claim if result is :uncertain(:weak_guess) { rest_on_weak_guesses(a, b) }
 
@@ -259,6 +271,11 @@ pub fn judge(file: FileId, a: Convention, b: Convention) -> Verdict {
     if both_make_afresh(a, b) { return :uncertain(:made_afresh) }
     if may_be_helpers(a, b) { return :uncertain(:handed_down) }
     return :incompatible(cause(a.locks, b.locks))
+  }
+
+  doubtful = doubtful_files(a.paths, b.paths)
+  if not doubtful.is_empty() and not can_exclude(a.apart_from(doubtful), b) {
+    return :uncertain(:different_paths)
   }
 
   if (a.locks_several_files() or b.locks_several_files())
