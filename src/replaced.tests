@@ -1,5 +1,7 @@
 // These tests run the real main on a fake /proc, and change what a --file's name leads to.
+import file_details
 import io
+import system
 import server/scenarios { CommandResult, start_command, wait }
 import ./fake_proc { close, create, open, start_process, write_flock, write_range }
 import ./main
@@ -57,5 +59,41 @@ test "a name that leads nowhere gets no line" with scenarios {
   in_office(() => {
     result = watch_with("--file /office/reg", () => io.rename("/office/reg", "/office/reg.old"))
     expect result.exit_code == 0 and not result.stdout.contains("replaced")
+  })
+}
+
+// What a name may lead to for a while. /office/desk is a link to a folder.
+type Target = same_file | other_file | folder | nothing | link_loop | not_a_folder
+
+fn Target.arrange(self) {
+  io.remove("/office/desk")
+  destination = if self is :same_file { "." } else { "{self}" }
+  file_details.make_symlink(system.any_path(destination), "/office/desk")
+}
+
+test "each name that ever leads to another file gets one line, as it was given, and no exit 0"
+    with scenarios {
+  targets = List.filled_by(2, _ => each(Target.all))
+  in_office(() => {
+    for folder in ["other_file", "folder/reg", "nothing"] {
+      io.make_folders(system.any_path("/office/{folder}"))
+    }
+
+    for name in ["other_file/reg", "not_a_folder"] { create(name) }
+    file_details.make_symlink("link_loop", "/office/link_loop")
+    Target.same_file.arrange()
+
+    names = ["/office/reg", "/office/desk/reg", "/office/./desk/reg", "/office/desk/reg"]
+    result = watch_with(names.map(name => "--file {name}").join(" "), () => {
+      for target in targets {
+        target.arrange()
+        wait(3s)
+      }
+    })
+
+    was_replaced = targets.any(target => target is :other_file | :folder)
+    notes = if was_replaced { line_for(names[1]) + line_for(names[2]) } else { "" }
+    expect result.stdout.contains("\n\n{notes}2 processes, 1 file")
+    expect result.exit_code == if was_replaced { 3 } else { 0 }
   })
 }
