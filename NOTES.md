@@ -21,6 +21,7 @@
 13. `--keep` never hides a problem: the same samples give the same pair lines and the same exit code, with it or without.
 14. A lock file counts for a register only if it was held, or waited for, while the register was open. README.md gives the limits of telling that.
 15. A pair that only doubtful lock files keep apart never passes. README.md says which those are.
+16. I never get exit 0 if a `--file` was seen to be replaced.
 
 ## Other rules
 Watching
@@ -50,7 +51,7 @@ Findings
 - Without `--file`, a file is reported if two processes had it open, not necessarily together, and one is a writer. A lock file is left out if the finding for a file that it protects already has its problems.
 - Two readers of a shared file who take the same lock shared on its lock file aren't incompatible on the lock file, even if they open that for writing. If the lock file is merely empty, one of the shared file's writers has to lock it too, or it's taken for a new register.
 - A reported file is one with a section of its own. So a process that only had a left-out lock file open was never seen using a reported file.
-- `--file` and `--lock-file` mean the file that has that name at the start.
+- `--file` and `--lock-file` mean the file that has that name at the start. Each `--file` name is looked up again at the end of each round, and one that can't be looked up leads nowhere. The `was replaced` lines are in the order in which that was seen, one for each spelling.
 - Two readers are never incompatible. A reader that was never seen locking is listed, but isn't a problem.
 - A folder's links don't count as hard links, so it can be a doubtful lock file. Two hard links in any process's sample are enough for a file.
 - Unless it fails rule 15, a pair is uncertain if only a lock file keeps them apart, and one of them also uses a lock file that doesn't.

@@ -107,6 +107,9 @@ pub fn conclude(seen: Survey, chosen: Set<FileId>, fixed: Set<Program> = Set()) 
       and every subject in seen.subjects { subject.history.incomplete_samples <= 0 }
   }
 
+  // It never speaks for a --file that was seen to be replaced.
+  claim if result.outcome.exit_code == 0 { seen.replaced.size == 0 }
+
   // Only the advice depends on which programs are fixed.
   spec unadvised = if chosen.is_empty() { find(seen) } else { find_chosen(seen, chosen) }
   claim result.outcome == outcome(seen, unadvised) and have_same_facts(result.findings, unadvised)

@@ -300,7 +300,10 @@ pub fn outcome(seen: Survey, findings: [Finding]) -> Outcome {
     }
   }
 
+  claim if result.exit_code == 0 { seen.replaced.size == 0 }
+
   if findings.any(finding => finding.incompatible_count() > 0) { return :incompatible }
+  if not seen.replaced.is_empty() { return :inconclusive }
   if seen.hidden_count() > 0 { return :inconclusive }
   if seen.roots.any(root => not is_reported_under(root, seen, findings)) { return :inconclusive }
   if seen.subjects.any(subject => subject.history.has_gaps()) { return :inconclusive }

@@ -6,10 +6,10 @@ import ./catalog { Catalog, Role }
 import ./conclusion { conclude }
 import ./findings
 import ./keep
-import ./locks { FileId, Pid }
+import ./locks { Pid }
 import ./procfs
 import ./report
-import ./watch { Target }
+import ./watch { NamedFile, Target }
 
 // Watches running processes, and reports those that share a file but whose locks can't exclude
 // each other. Write a process as NAME=PID to say which program it runs.
@@ -66,12 +66,12 @@ fn parse_targets(words: [Text]) -> List<Target> {
   targets.values()
 }
 
-fn declare(edit declared: Catalog, paths: [cli.File], role: Role) -> Set<FileId> {
-  var files = Set<FileId>()
+fn declare(edit declared: Catalog, paths: [cli.File], role: Role) -> List<NamedFile> {
+  var files = List<NamedFile>()
   for path in paths {
     (file, name) = procfs.locate(path.path())
     declared.declare(file, name, role)
-    files.add(file)
+    files.push(NamedFile { name: path.text(), path: path.path(), file })
   }
 
   files
@@ -79,12 +79,13 @@ fn declare(edit declared: Catalog, paths: [cli.File], role: Role) -> Set<FileId>
 
 fn run(options: Options) -> findings.Outcome {
   var declared = Catalog()
-  chosen = declare(edit declared, options.files, :holds_data)
+  registers = declare(edit declared, options.files, :holds_data)
+  chosen = Set.of(registers.map(each => each.file))
   _ = declare(edit declared, options.lock_files, :lock_file)
 
   targets = parse_targets(options.processes)
   search = watch.plan_search(parse_targets(options.under), chosen)
-  seen = watch.run(targets, search, chosen, declared, options.samples, options.interval)
+  seen = watch.run(targets, search, registers, declared, options.samples, options.interval)
   concluded = conclude(seen, chosen, keep.programs_named(options.keep, seen.subjects))
   unmatched = keep.unmatched(options.keep, seen.subjects)
   io.write_stdout(report.render(seen, concluded.findings, unmatched))

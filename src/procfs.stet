@@ -178,6 +178,11 @@ pub fn locate(path: Path) -> (FileId, Text) {
   (file_id(metadata), io.real_path(path))
 }
 
+// Returns none if the name leads nowhere that we can reach.
+pub fn file_at(path: Path) -> FileId? {
+  file_id(try (file_details.metadata(path, follow: true) catch _ { return none }))
+}
+
 // Returns every blocked lock request on the machine. A process's own fdinfo doesn't list these.
 pub fn read_waiting() -> List<LockLine> { proc_text.parse_waiting(io.read("/proc/locks")) }
 

@@ -45,6 +45,9 @@ fn report_lines(seen: Survey, found: [Finding], unmatched: [Text]) -> List<Text>
 
   lines += seen.subjects.flat_map(subject => subject_notes(subject, found))
   lines += search_notes(seen, found)
+  lines += seen.replaced.map(
+    name => "{name} was replaced during the watch, and the new file wasn't checked."
+  )
   lines += unmatched.map(name => "--keep {name} matched no program.")
   lines.push(summary(seen.subjects.size, found.size, pairs, writers))
   lines

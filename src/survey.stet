@@ -29,6 +29,7 @@ pub data Survey {
   roots: List<Pid> = [],         // the processes that were given with --under
   hidden: Set<Process> = Set(),  // those under them that we couldn't look at before they were found
   unplaced: Set<Pid> = Set(),    // those whose parents we couldn't read, so they may be under one
+  replaced: Set<Text> = Set(),   // the --file names that were seen to lead to another file
 }
 
 // A process that had a certain file open.

@@ -11,6 +11,9 @@ import ./survey { Subject, Survey }
 
 pub data Target { pid: Pid, program_name: Text? }
 
+// A name as it was given with an option, and the file that had it at the start.
+pub data NamedFile { name: Text, path: Path, file: FileId }
+
 pub data CannotWatch { pid: Pid, why: Text }
 
 fn attach(target: Target) -> Subject {
@@ -38,7 +41,7 @@ pub fn plan_search(targets: [Target], files: Set<FileId>) -> Search? {
 pub fn run(
   targets: [Target],
   search: Search?,
-  chosen: Set<FileId>,
+  registers: [NamedFile],
   take declared: Catalog,
   sample_count: Int,
   interval: Duration,
@@ -50,15 +53,26 @@ pub fn run(
     seen.subjects.push(subject)
   }
 
+  chosen = Set.of(registers.map(each => each.file))
   sockets.receive_signals([:int, :term], signals => {
     for round in 1..=sample_count {
       take_round(search, chosen, edit seen)
+      seen.replaced.extend(replaced_names(registers))
       if round == sample_count or is_everyone_gone(search, seen) { break }
       if signals.next(wait: jittered(interval)) is not none { break }
     }
   })
 
   seen
+}
+
+fn replaced_names(registers: [NamedFile]) -> List<Text> {
+  var names = List<Text>()
+  for each in registers {
+    if procfs.file_at(each.path) is some(now) and now != each.file { names.push(each.name) }
+  }
+
+  names
 }
 
 fn is_everyone_gone(search: Search?, seen: Survey) -> Bool {
