@@ -3,7 +3,7 @@ import io
 import system
 import server/scenarios { CommandResult, run_command, start_command, wait }
 import ./fake_proc {
-  create, open, read_range, set_own_pid, start_process, write_flock, write_range,
+  close, create, open, read_range, set_own_pid, start_process, write_flock, write_range,
 }
 import ./main
 
@@ -230,5 +230,31 @@ test "a lock file's own section spares the kept program too" with scenarios {
           change 2 programs: intake[8], archive[9]
           keep 1 program: vendor[7]
       """
+  })
+}
+
+test "of the kept program's lock files, one that it lets go of is advised" with scenarios {
+  (for_life, per_write, options, advised) = each<((Str, Str), List<(Str, Str)>, Str, Str)>(
+    (write_flock, [write_flock], "", "reg.lock"),
+    (write_fcntl, [write_flock], "", "reg.lock"),
+    (write_flock, [write_flock], "--lock-file /office/reg.lock", "reg.lock"),
+    (write_flock, [write_flock], "--lock-file /office/vendor.lock", "vendor.lock"),
+    (write_flock, [], "", "vendor.lock"),
+  )
+
+  in_office(() => {
+    for name in ["vendor.lock", "reg.lock"] { create(name, "") }
+    start_writer(7, [])
+    open(7, 4, "vendor.lock", [for_life])
+    open(7, 5, "reg.lock", per_write)
+    start_writer(8, [write_fcntl])
+    tool = start_command("-n 10 -i 1s --file /office/reg --keep vendor {options} vendor=7 intake=8")
+    wait(4s)
+    for number in [3, 5] { close(7, number) }
+
+    expect tool.wait_for_exit(1m) == 1
+    advice = advice_in(tool.stdout())
+    expect advice.starts_with("  ADVICE exclusive flock on lock file /office/{advised} (")
+    expect advice.contains("change 1 program: intake[8]\n")
   })
 }
