@@ -73,7 +73,7 @@ Advice
 - In a lock file's own section, shared is never enough for a program that writes a file which the lock file protects, even if it opens the lock file read-only. A kept one needs an exclusive lock, as any kept writer does.
 - A register and its lock file may both have advice. A program then does both: it keeps the lock that the register's advice calls for, and takes the lock file's advised lock beside it.
 - The advice never names a lock file that had been deleted when it was last seen, or fcntl on a folder, since no other program could take those. If no other lock is in use, it's fcntl on the file itself.
-- A tie goes to a lock on the file itself, and then to fcntl.
+- A tie goes to a lock on the file itself, then to a `--lock-file`, then to a lock file that no kept process held in all of its samples, and then to fcntl. A kept process is one on that advice's `keep` line, whether or not it's a `--keep` program. Any lock on the lock file counts as holding it, and so does a blocked request.
 - A program's pids share one name, as in `intake[7,8]`, and its entry of found processes has another. They still count as one program.
 - Processes that were never seen locking are neither kept nor changed.
 - `--keep` compares names as the report prints them, with U+FFFD for each control character. It matches any watched program, even one that was never seen using a reported file, but not the NAME of an `--under` that found nothing.

@@ -132,11 +132,11 @@ pub fn advise(file: FileId, sharers: [Sharer], catalog: Catalog, fixed: Set<Prog
   prove every option in options { candidates.has(Scheme.of_lock(option.lock)) }
   prove every option in options { option.can_be_followed(file, catalog) }
 
-  // In a tie we prefer a lock on the file itself, which needs no agreement on a second name, and
-  // then fcntl, which POSIX specifies.
-  best = copy options.min_by(
-    each => (each.to_change.size, each.lock.file != file, each.lock.kind is :flock)
-  )
+  // The last tie goes to fcntl, which POSIX specifies.
+  best = copy options.min_by(each => {
+    (each.to_change.size, each.drawback(file, sharers, catalog), each.lock.kind is :flock)
+  })
+
   prove every scheme: Scheme {
     every changed: List<Program> {
       if scheme.is_available(file, catalog)
@@ -161,6 +161,17 @@ pub fn advise(file: FileId, sharers: [Sharer], catalog: Catalog, fixed: Set<Prog
   prove if fixed.size == 0 { spares(everyone, fixed) }
 
   best
+}
+
+// Ranks the advised file, for a tie. The file itself needs no agreement on a second name. Next
+// comes a lock file that the user named, and then one that the kept programs were seen to let go
+// of.
+fn Advice.drawback(self, file: FileId, sharers: [Sharer], catalog: Catalog) -> Int {
+  lock_file = @lock.file
+  if lock_file == file { return 0 }
+
+  may_hang = sharers.any(each => each.never_released.has(lock_file) and @to_keep.has(each.program))
+  (if catalog.is_declared_lock_file(lock_file) { 1 } else { 3 }) + Int(may_hang)
 }
 
 fn schemes_in_use(sharers: [Sharer]) -> List<Scheme> {

@@ -47,7 +47,11 @@ pub fn Catalog.name(self, file: FileId) -> Text { @path(file) else "(deleted)" }
 
 // Whether a lock file is taken for one file even if it's seen by different paths.
 pub fn Catalog.is_one_file(self, file: FileId) -> Bool {
-  @entry(file).has_had_links or @entry(file).declared_role == :lock_file
+  @entry(file).has_had_links or @is_declared_lock_file(file)
+}
+
+pub fn Catalog.is_declared_lock_file(self, file: FileId) -> Bool {
+  @entries.get(file)?.declared_role == :lock_file
 }
 
 // Whether a program that doesn't have the file open could start to lock it exclusively. For fcntl

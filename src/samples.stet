@@ -137,6 +137,18 @@ fn Sightings.add(edit self, sample: Sample) {
 
 pub fn History.has_gaps(self) -> Bool { @samples_taken == 0 or @incomplete_samples > 0 }
 
+// The files on which each of its samples showed a lock.
+pub fn History.always_locked(self) -> List<FileId> {
+  var counts = Map<FileId, Int>()
+  for files, alike in @sightings {
+    for open in files {
+      if open.is_locked { counts.get_or_insert(open.file, 0) += alike.count }
+    }
+  }
+
+  counts.keys().filter(file => counts[file] == @samples_taken)
+}
+
 // We ask for nine times in ten and not always, since a sample isn't instantaneous.
 pub fn is_nearly_all(count: Int, total: Int) -> Bool { 10 * count >= 9 * total }
 

@@ -33,7 +33,13 @@ pub data Survey {
 }
 
 // A process that had a certain file open.
-pub data Sharer { process: Process, program: Program, samples_taken: Int, convention: Convention }
+pub data Sharer {
+  process: Process,
+  program: Program,
+  samples_taken: Int,
+  convention: Convention,
+  never_released: List<FileId> = [],  // the lock files that it held in all of its samples
+}
 
 pub fn Survey.record(edit self, subject: Size, sample: Sample) {
   require subject < @subjects.size
@@ -216,6 +222,7 @@ fn add_sharer(
   }
 
   Subject { process, program, history, .. } = subject
+  never_released = history.always_locked().filter(each => catalog.role(each) is not :holds_data)
   by_subject = conventions.infer(history, reliance, each => catalog.role(each))
   for file, inferred in by_subject {
     invariant every other: FileId {
@@ -233,7 +240,14 @@ fn add_sharer(
       joint_flocks: subject.joint_flocks.keys(),
     }
 
-    sharer = Sharer { process, program, samples_taken: history.samples_taken, convention }
+    sharer = Sharer {
+      process,
+      program,
+      samples_taken: history.samples_taken,
+      convention,
+      never_released,
+    }
+
     prove sharer.stands_for(subject, file)
     by_file.get_or_insert(file, []).push(sharer)
   }
