@@ -1,6 +1,7 @@
 import random
 import ./findings
 import ./fixtures { flock, numbered, opened, register }
+import ./locks { Mode }
 import ./samples { Descriptor }
 import ./verdicts { Verdict }
 
@@ -120,4 +121,23 @@ test "a pair is said to share a descriptor when the samples show that, and only 
   }
 
   expect shown_count >= 500
+}
+
+// A descriptor of the register, which shows an flock if there's a taker.
+fn showing(number: Int, taker: Pid?, mode: Mode = :exclusive) -> Descriptor {
+  Descriptor {
+    ..opened(register, if taker is none { [] } else { [flock(mode: mode)] }),
+    number,
+    flock: taker.map(taken_by => FlockId { file: register, taken_by }),
+  }
+}
+
+test "a worker that flocks its own descriptor may leave the inherited one open" {
+  var seen = watching(2)
+  for (on_inherited, on_own) in [(some(1), none), (none, some(2)), (some(1), none)] {
+    seen.record(0, Sample { descriptors: [showing(3, on_inherited)] })
+    seen.record(1, Sample { descriptors: [showing(3, on_inherited), showing(4, on_own)] })
+  }
+
+  expect findings.find(seen)[0].pairs == []
 }

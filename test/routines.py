@@ -10,7 +10,7 @@ import tempfile
 import unittest
 from pathlib import Path
 
-# Each process repeats a routine, which is a line of Python, until it's killed.
+# Each process repeats a routine, which is a line of Python, until it's killed or 5 minutes pass.
 DESK = """
 import fcntl, os, random, sys, time
 from fcntl import LOCK_EX, LOCK_UN
@@ -54,10 +54,25 @@ def under_new(name):
     os.close(lock_file)
     time.sleep(random.random() / 5)
 
+def take_turn(descriptor):
+    fcntl.flock(descriptor, LOCK_EX)
+    time.sleep(0.005)
+    fcntl.flock(descriptor, LOCK_UN)
+    time.sleep(random.random() / 50)
+
+def fork_workers(count):
+    "Returns the descriptor that this process opened itself, and a worker's inherited one."
+    first = opened("reg")
+    for _ in range(count):
+        if not os.fork():
+            return opened("reg"), first
+    return first, first
+
 exec(sys.argv[2])
 routine = compile(sys.argv[1], "routine", "exec")
-print(flush=True)
-for _ in range(100_000):
+os.write(1, b"%d\\n" % os.getpid())
+end = time.monotonic() + 300
+while time.monotonic() < end:
     exec(routine)
 """
 
@@ -86,6 +101,15 @@ class Routines(unittest.TestCase):
         process = self.start(sys.executable, "-c", DESK, routine, setup)
         process.stdout.readline()
         return f"{name}={process.pid}"
+
+    def family(self, routine, worker_count):
+        """Returns the parent's pid, and all of the pids."""
+        setup = f"own, inherited = fork_workers({worker_count})"
+        parent = self.start(sys.executable, "-c", DESK, routine, setup)
+        pids = [parent.stdout.readline().strip() for _ in range(1 + worker_count)]
+        for pid in pids:
+            self.addCleanup(os.kill, int(pid), signal.SIGKILL)
+        return str(parent.pid), pids
 
     def stop(self, desk):
         os.kill(int(desk.split("=")[1]), signal.SIGKILL)
@@ -143,6 +167,29 @@ class Routines(unittest.TestCase):
             self.assertIn(code, (1, 3), report)
             self.assertNotIn("b.lock", entry(report, "intake"))
             self.assertNotIn("a.lock", entry(report, "archive"))
+
+    def expect_of_family(self, routine, worker_count, by_pid, found):
+        parent, pids = self.family(routine, worker_count)
+        for arguments, (exit_code, lines) in ((pids, by_pid), (["--under", parent], found)):
+            code, report = self.watch(*arguments, samples=300, interval="3ms")
+            self.assertEqual(code, exit_code, report)
+            self.assertEqual(re.findall(r"(INCOMPATIBLE|UNCERTAIN) .*?: ([^,]*)", report), lines, report)
+
+    def test_a_worker_that_flocks_only_its_own_descriptor_passes(self):
+        self.expect_of_family("take_turn(own)", 1, (0, []), (0, []))
+
+    def test_so_do_two(self):
+        self.expect_of_family("take_turn(own)", 2, (0, []), (0, []))
+
+    def expect_inherited(self, routine):
+        by_pid = (1, [("INCOMPATIBLE", "they flock one inherited descriptor")])
+        self.expect_of_family(routine, 1, by_pid, (3, [("UNCERTAIN", "they share one inherited flock")]))
+
+    def test_a_worker_that_flocks_the_inherited_descriptor_doesnt(self):
+        self.expect_inherited("take_turn(inherited)")
+
+    def test_nor_does_one_that_flocks_either(self):
+        self.expect_inherited("take_turn(random.choice((own, inherited)))")
 
 
 unittest.main()
