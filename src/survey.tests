@@ -141,3 +141,63 @@ test "a worker that flocks its own descriptor may leave the inherited one open" 
 
   expect findings.find(seen)[0].pairs == []
 }
+
+// A process with its descriptors of the register. Each number maps to the process that opened it.
+data Member { openers: Map<Int, Pid>, flocked: List<Int>, mode: Mode }
+
+// Process 1 is the parent. Each may have the descriptor that it first opened, and one of its own.
+fn random_member(edit rng: random.Rng, pid: Pid) -> Member {
+  var numbers: List<Int> = [3, 4]
+  rng.shuffle(edit numbers)
+  both = [(numbers[0], Pid(1)), (numbers[1], Pid(10 + pid))]
+  openers = Map.of_pairs(both.filter(_ => rng.below(5) > 0))
+  Member {
+    openers,
+    flocked: openers.keys().filter(_ => rng.below(3) > 0),
+    mode: if rng.below(3) == 0 { :shared } else { :exclusive },
+  }
+}
+
+fn Member.keeps_out(self, other: Member) -> Bool {
+  (@mode is :exclusive or other.mode is :exclusive)
+    and @flocked.all(ours => other.flocked.all(theirs => @openers[ours] != other.openers[theirs]))
+}
+
+test "two that take flocks pass just when the kernel keeps them apart, whatever else they inherited" {
+  var passed_with_a_spare = 0, flagged = 0
+  for seed in 0..3000 {
+    var rng = random.new(seed), seen = watching(3)
+    members = List.filled_by(3, at => random_member(edit rng, at + 1))
+    if members.any(member => member.flocked.is_empty()) { continue }
+
+    // Each takes its turns, and the lock shows in all that have that descriptor.
+    var turns: List<(Int, Int)> =
+      [0, 1, 2, 0, 1, 2].flat_map(at => members[at].flocked.map(number => (at, number)))
+    rng.shuffle(edit turns)
+    for (holder, flocked) in turns {
+      for at, member in members {
+        descriptors = member.openers.map((number, opener) => {
+          is_held = opener == members[holder].openers[flocked]
+          showing(number, if is_held { holder + 1 } else { none }, members[holder].mode)
+        })
+
+        seen.record(at, Sample { descriptors })
+      }
+    }
+
+    pairs = findings.find(seen)[0].pairs
+    for (a, b) in [(0, 1), (0, 2), (1, 2)] {
+      is_listed = pairs.any(pair => pair.first == a and pair.second == b)
+      both_inherit = [a, b].all(at => members[at].openers.values().has(1))
+      if members[a].keeps_out(members[b]) {
+        expect not is_listed
+        if both_inherit { passed_with_a_spare += 1 }
+      } else {
+        expect is_listed
+        flagged += 1
+      }
+    }
+  }
+
+  expect passed_with_a_spare >= 300 and flagged >= 300
+}
