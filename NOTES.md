@@ -60,7 +60,8 @@ Findings
 - The three-file rule in README.md needs three such lock files for each process, whatever others it has, and an exclusive lock on one of them by either process. The three-range rule comes first.
 - If a process that never locks the register has three such lock files, then for one that does lock it, the lock files at that path are taken together: it has to hold any one of them in nine of every ten samples in which it locks the register. They then count for the three-file rule alone, so they aren't listed, and a conflict on one of them isn't counted.
 - A found process is credited with its program's ranges only on a file that it has an fcntl lock on, and with its program's lock files only at a path where it has that kind of lock. The credit includes whether one is exclusive, and the lock files that are taken together. Processes that are given by pid neither give nor get any.
-- Processes that flock one inherited descriptor don't exclude each other by it. That's noticed when both are seen holding the same lock, or one's descriptor gains a lock that the other took. A parent that has closed its copy doesn't count. They're uncertain if both were found, and the three-range and three-file rules come first.
+- Processes that flock one inherited descriptor don't exclude each other by it. That's noticed when both are seen holding the same lock, or one's descriptor gains a lock that the other took. A parent that has closed its copy doesn't count. Nor do two that were each seen to take that flock themselves, through descriptors that never showed a taker in common. Waiting for it while an inherited descriptor holds it is taking it through another. They're uncertain if both were found, and the three-range and three-file rules come first.
+- A process that shares an inherited flock with a watched one, and only takes that flock shared itself, isn't credited with the exclusive one that shows on its descriptor.
 - Under an entry, a lock file is shown by the path that its processes were most often seen locking it by. Elsewhere, or if there's no such path, a file is shown by the name that was seen most often, or as "(deleted)" if it had none. At most five ranges are shown on a line, though all are judged.
 - Three or more of a process's lines that differ only in device and inode, and show a path, are printed as one, with the number of files, where the first would have been.
 - Two entries can have a pair line for each different reason. Entries with the same name and size share their pair lines, but not their UNOBSERVED lines.

@@ -5,6 +5,7 @@ import ./locks { FileId, JointFlock, Lock, group_by_file }
 import ./overlaps { Checks }
 import ./paths { LockPath }
 import ./samples { History, OpenFile, Sightings, is_nearly_all, lists, lists_as_written }
+import ./takers { OwnFlock }
 
 // A shared file that a process has open under a lock file.
 pub data Protected { file: FileId, writes: Bool }
@@ -17,6 +18,7 @@ pub data Convention {
   writes: Bool = false,
   locks: List<Lock> = [],  // all that it was seen to take, on the file or on lock files for it
   joint_flocks: List<JointFlock> = [],
+  own_flocks: List<OwnFlock> = [],  // on the files of those
   protects: List<Protected> = [],   // the files for which it takes this one as a lock file
   weak_guesses: List<FileId> = [],  // guessed lock files that it often had the file open without
   series: List<Series> = [],        // the lock files that it makes afresh
@@ -51,6 +53,17 @@ pub fn Convention.apart_from(self, files: Set<FileId>) -> Convention {
   Convention { ..self, locks: @locks.filter(lock => not files.has(lock.file)), paths: [] }
 }
 
+// Whether it's an exclusive flock that only showed on an inherited descriptor, since the process
+// itself takes that flock shared.
+fn Convention.disowns(self, lock: Lock) -> Bool {
+  lock.kind is :flock
+    and lock.mode is :exclusive
+    and @own_flocks.any(own => own.file == lock.file and not own.has_exclusive)
+    and @locks.has(Lock { ..lock, mode: :shared })
+}
+
+pub fn Convention.drop_disowned(edit self) { @locks = @locks.filter(lock => not @disowns(lock)) }
+
 // The other files that it locks in order to use `file`.
 pub fn Convention.lock_files(self, file: FileId) -> Set<FileId> {
   claim every other in result {
@@ -77,11 +90,11 @@ data Evidence {
 }
 
 // A process that was seen writing is a writer. Its convention has every lock that was seen on the
-// file, and no other but those that it was seen to hold while it had the file open.
+// file, unless it disowns it, and no other but those that it was seen to hold with the file open.
 pub spec fn Convention.is_true_to(self, history: History, file: FileId) -> Bool {
   @writes == history.saw_writing(file)
     and (every lock: Lock {
-      if lock.file == file and history.saw_lock(lock) { @locks.has(lock) }
+      if lock.file == file and history.saw_lock(lock) { @locks.has(lock) or @disowns(lock) }
     })
     and every lock in @locks {
       history.saw_lock(lock) and (lock.file == file or history.saw_lock_while_open(lock, file))

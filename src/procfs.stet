@@ -213,6 +213,7 @@ fn Process.read_sample(self, thread: Pid, requests: [Lock], focus: Focus) -> Sam
   var sample = read_descriptors(thread, focus)
   for request in requests {
     wanted = add_request(edit sample.descriptors, request) else continue
+    sample.awaited.extend(wanted.locks)
     if not focus.is_lock_file(wanted) { continue }
     for register in sample.descriptors {
       if not focus.is_register(register) { continue }

@@ -61,8 +61,9 @@ test "a blocked request counts for the process that made it" {
   theirs = lock_line(write_range("0 9"), 8, "register")
   io.save("/proc/locks", "1: -> {ours}2: -> {theirs}")
 
-  descriptor = look_at(process).descriptors[0]
-  expect descriptor.locks == [flock(descriptor.file)]
+  sample = look_at(process)
+  descriptor = sample.descriptors[0]
+  expect descriptor.locks == [flock(descriptor.file)] and sample.awaited == descriptor.locks
 }
 
 test "one file's locks aren't credited to another" {

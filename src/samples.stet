@@ -18,7 +18,8 @@ pub data Descriptor {
 // One look at a process.
 pub data Sample {
   descriptors: List<Descriptor> = [],
-  problem: Text? = none,  // why some descriptors may be missing
+  problem: Text? = none,     // why some descriptors may be missing
+  awaited: List<Lock> = [],  // those of their locks that are being waited for
   checks: Checks = Checks {},
 }
 

@@ -8,6 +8,7 @@ import ./paths { PathLog }
 import ./procfs { Process }
 import ./programs { Program }
 import ./samples { History, Sample }
+import ./takers { TakerLog }
 
 // A process that's being watched.
 pub data Subject {
@@ -21,6 +22,7 @@ pub data Subject {
   latest_flocks: Set<FlockId> = Set(),
   standing_flocks: Set<FlockId> = Set(),  // those that all of its samples showed
   joint_flocks: Set<JointFlock> = Set(),
+  taker_log: TakerLog = TakerLog(),
 }
 
 pub data Survey {
@@ -59,6 +61,7 @@ pub fn Survey.record(edit self, subject: Size, sample: Sample) {
 
   flocks = Set.of(sample.descriptors.filter_map(descriptor => descriptor.flock))
   @subjects[subject].see_flocks(flocks)
+  @subjects[subject].taker_log.record(@subjects[subject].process.pid, sample)
   for other in 0..@subjects.size {
     if other == subject or @subjects[other].has_exited { continue }
     for flock in flocks {
@@ -223,6 +226,8 @@ fn add_sharer(
 
   Subject { process, program, history, .. } = subject
   never_released = history.always_locked().filter(each => catalog.role(each) is not :holds_data)
+  own_flocks = Set.of(subject.joint_flocks.map(joint => joint.id.file))
+    .filter_map(file => subject.taker_log.own_flock(process.pid, file))
   by_subject = conventions.infer(history, reliance, each => catalog.role(each))
   for file, inferred in by_subject {
     invariant every other: FileId {
@@ -233,12 +238,15 @@ fn add_sharer(
       }
     }
 
-    convention = Convention {
+    var convention = Convention {
       ..inferred,
       is_found: subject.is_found,
       paths: subject.path_log.paths_of(inferred.lock_files(file), catalog),
       joint_flocks: subject.joint_flocks.keys(),
+      own_flocks: copy own_flocks,
     }
+
+    convention.drop_disowned()
 
     sharer = Sharer {
       process,

@@ -142,6 +142,15 @@ test "a worker that flocks its own descriptor may leave the inherited one open" 
   expect findings.find(seen)[0].pairs == []
 }
 
+test "so may one that's only seen waiting, but not one that's never seen to lock" {
+  is_waiting = each(false, true)
+  awaited: List<Lock> = if is_waiting { [flock()] } else { [] }
+  var seen = watching(2)
+  seen.record(0, Sample { descriptors: [showing(3, 1)] })
+  seen.record(1, Sample { descriptors: [showing(3, 1), showing(4, none)], awaited })
+  expect findings.find(seen)[0].pairs.is_empty() == is_waiting
+}
+
 // A process with its descriptors of the register. Each number maps to the process that opened it.
 data Member { openers: Map<Int, Pid>, flocked: List<Int>, mode: Mode }
 

@@ -3,6 +3,7 @@ import ./afresh { Series }
 import ./conventions { Convention, Records }
 import ./locks { FileId, Kind, Lock, any_conflict, any_overlap, group_by_file, in_mode }
 import ./paths { doubtful_files, is_doubtful }
+import ./takers { flock_apart, use_own_descriptors }
 
 pub type Cause = joint_flock | none_exclusive | different_ranges | different_kinds | different_files
 
@@ -27,6 +28,7 @@ pub type Verdict =
 spec fn is_joint(lock: Lock, a: Convention, b: Convention) -> Bool {
   lock.kind is :flock
     and a.joint_flocks.any(joint => joint.id.file == lock.file and b.joint_flocks.has(joint))
+    and not flock_apart(lock.file, a.own_flocks, b.own_flocks)
 }
 
 // Whether any of one process's locks keeps out any of the other's.
@@ -45,7 +47,11 @@ fn without_joint(ours: Convention, theirs: Convention) -> List<Lock> {
   their_joint = Set.of(theirs.joint_flocks)
   files =
     Set.of(ours.joint_flocks.filter(joint => their_joint.has(joint)).map(joint => joint.id.file))
-  ours.locks.filter(lock => not (lock.kind is :flock and files.has(lock.file)))
+  ours.locks.filter(lock => {
+    lock.kind is :fcntl
+      or not files.has(lock.file)
+      or use_own_descriptors(lock.file, ours.own_flocks, theirs.own_flocks)
+  })
 }
 
 spec fn shows_three_ranges(held: [Lock], file: FileId) -> Bool {
