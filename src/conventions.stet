@@ -42,15 +42,9 @@ pub fn Convention.locks_several_files(self) -> Bool {
   @locks.any(lock => lock.file != @locks[0].file)
 }
 
-// Leaves out the locks on other files. This and the next are called for each pair, so they don't
-// copy the paths.
+// Leaves out the locks on other files. It's called for each pair, so it doesn't copy the paths.
 pub fn Convention.only_on(self, file: FileId) -> Convention {
   Convention { ..self, locks: @locks.filter(lock => lock.file == file), paths: [] }
-}
-
-// Leaves out the locks on these files.
-pub fn Convention.apart_from(self, files: Set<FileId>) -> Convention {
-  Convention { ..self, locks: @locks.filter(lock => not files.has(lock.file)), paths: [] }
 }
 
 // Whether it's an exclusive flock that only showed on an inherited descriptor, since the process
@@ -62,7 +56,15 @@ fn Convention.disowns(self, lock: Lock) -> Bool {
     and @locks.has(Lock { ..lock, mode: :shared })
 }
 
-pub fn Convention.drop_disowned(edit self) { @locks = @locks.filter(lock => not @disowns(lock)) }
+pub fn Convention.drop_disowned(edit self) {
+  claim identical(self, Convention { ..old self, locks: @locks })
+  claim every lock in @locks { (old @locks).has(lock) }
+  claim every lock: Lock {
+    if (old @locks).has(lock) or (old self).disowns(lock) { @locks.has(lock) or @disowns(lock) }
+  }
+
+  @locks = @locks.filter(lock => not @disowns(lock))
+}
 
 // The other files that it locks in order to use `file`.
 pub fn Convention.lock_files(self, file: FileId) -> Set<FileId> {
@@ -133,7 +135,9 @@ pub fn infer(
   role: fn(FileId) -> Role,
 ) -> Map<FileId, Convention> {
   claim every file: FileId { result.has(file) == history.saw_open(file) }
-  claim every file, convention in result { convention.is_true_to(history, file) }
+  claim every file, convention in result {
+    convention.is_true_to(history, file) and convention.own_flocks.size == 0
+  }
 
   // A lock on one register never passes for a lock on another.
   claim every file, convention in result {
@@ -159,6 +163,7 @@ pub fn infer(
 
     invariant every done, convention in conventions {
       convention.is_true_to(history, done)
+        and convention.own_flocks.size == 0
         and (every lock in convention.locks {
           lock.file == done or role(lock.file) is not :holds_data
         })
@@ -398,7 +403,7 @@ fn Evidence.add(edit self, open: OpenFile, on_lock_files: Map<FileId, List<Lock>
 }
 
 fn Evidence.convention(self, own_locks: [Lock], role: fn(FileId) -> Role) -> Convention {
-  claim result.writes == @writes
+  claim result.writes == @writes and result.own_flocks.size == 0
   claim every lock in own_locks { result.locks.has(lock) }
   claim every lock in result.locks { own_locks.has(lock) or @has(lock) }
   claim every lock: Lock {

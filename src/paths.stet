@@ -72,11 +72,24 @@ pub fn doubtful_files(a: [LockPath], b: [LockPath]) -> Set<FileId> {
   // There may be millions of pairs, and nearly all are settled here.
   if a.is_empty() or (a is [x] and b is [y] and x.path == y.path) { return Set() }
 
-  their_paths = Set.of(b.map(each => (each.file, each.path)))
-  agreed = Set.of(a.filter(each => their_paths.has((each.file, each.path))).map(each => each.file))
-  unsure_files(a).intersection(unsure_files(b)).difference(agreed)
+  unsure_files(a).intersection(unsure_files(b)).difference(files_with_common_path(a, b))
+}
+
+fn files_with_common_path(a: [LockPath], b: [LockPath]) -> Set<FileId> {
+  claim every file: FileId {
+    result.has(file) == any x in a {
+      any y in b { x.file == file and y.file == file and x.path == y.path }
+    }
+  }
+
+  theirs = Set.of(b.map(each => (each.file, each.path)))
+  Set.of(a.filter(each => theirs.has((each.file, each.path))).map(each => each.file))
 }
 
 fn unsure_files(paths: [LockPath]) -> Set<FileId> {
+  claim every file: FileId {
+    result.has(file) == any each in paths { each.file == file and not each.is_sure }
+  }
+
   Set.of(paths.filter(each => not each.is_sure).map(each => each.file))
 }

@@ -38,6 +38,17 @@ pub fn can_exclude(a: Convention, b: Convention) -> Bool {
   any_conflict(without_joint(a, b), b.locks)
 }
 
+// The same, leaving out their locks on these files.
+fn can_exclude_without(files: Set<FileId>, a: Convention, b: Convention) -> Bool {
+  claim result == any x in a.locks {
+    any y in b.locks {
+      x.conflicts_with(y) and not is_joint(x, a, b) and not files.has(x.file)
+    }
+  }
+
+  any_conflict(without_joint(a, b).filter(lock => not files.has(lock.file)), b.locks)
+}
+
 // Our locks, apart from those that we share with them through an inherited descriptor.
 fn without_joint(ours: Convention, theirs: Convention) -> List<Lock> {
   claim every lock: Lock {
@@ -280,7 +291,7 @@ pub fn judge(file: FileId, a: Convention, b: Convention) -> Verdict {
   }
 
   doubtful = doubtful_files(a.paths, b.paths)
-  if not doubtful.is_empty() and not can_exclude(a.apart_from(doubtful), b) {
+  if not doubtful.is_empty() and not can_exclude_without(doubtful, a, b) {
     return :uncertain(:different_paths)
   }
 
@@ -291,7 +302,7 @@ pub fn judge(file: FileId, a: Convention, b: Convention) -> Verdict {
   }
 
   weak_guesses = Set.of(a.weak_guesses + b.weak_guesses)
-  if weak_guesses.is_empty() or can_exclude(a.apart_from(weak_guesses), b) { return :compatible }
+  if weak_guesses.is_empty() or can_exclude_without(weak_guesses, a, b) { return :compatible }
   :uncertain(:weak_guess)
 }
 
