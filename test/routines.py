@@ -34,13 +34,13 @@ def step(outer, inner, also_fcntl=False):
     os.close(second)
     os.close(first)
 
-def under(lock_file, name, number, seconds):
-    "Has the file open as that descriptor for so long, under an flock."
+def under(lock_file, name, number):
+    "Has the file open as that descriptor, under an flock. A fixed time could match a sample's pace."
     fcntl.flock(lock_file, LOCK_EX)
     first = opened(name)
     moved = fcntl.fcntl(first, fcntl.F_DUPFD, number)
     os.close(first)
-    busy(seconds)
+    busy(random.uniform(0.0003, 0.001))
     os.close(moved)
     fcntl.flock(lock_file, LOCK_UN)
 
@@ -152,7 +152,7 @@ class Routines(unittest.TestCase):
                 "log = opened('log'); "
                 f"[fcntl.fcntl(log, fcntl.F_DUPFD, start) for start in {others} * (200, 600, 910)]"
             )
-            routine = f"under(ours, 'reg', {number}, 0.0005); under(stray, 'fees', {number}, 0.0005)"
+            routine = f"under(ours, 'reg', {number}); under(stray, 'fees', {number})"
             intake = self.desk("intake", routine, setup)
             report = self.watch(intake, samples=500)[1]
             self.stop(intake)
