@@ -3,7 +3,6 @@
 ## Open questions
 - **Should a pair be doubted if one of them was only seen with its lock file after that was removed?** The ticket gives a removed file the path that it had, but a Stet program can't read that from /proc, so it's only known from an earlier sample of that process. Without one the process wasn't seen locking it by a path, and the file isn't doubtful. So a program that removes its lock file as soon as it has locked it can still pass on a reused inode. Doubting it would also doubt two programs that did use one path.
 - **Should a pair pass if it's kept apart only by a doubtful lock file and by a guessed one that's seldom held?** Neither rule 8 nor rule 15 covers the two together, so it passes, though each alone would be uncertain.
-- **What should be advised if no one lock lets all the `--keep` programs stay as they are?** That's so if two of them are incompatible, if one is incompatible with itself, or if one only locks a lock file that's been deleted. The ticket doesn't say. Any advice would break rule 5 or rule 12, so that file gets none, and a `No advice:` line says why. Advice that settled only some of the pairs might be of use, but rule 5 would have to allow it.
 
 ## Rules that must always hold
 1. Two byte ranges conflict only if they share at least one byte and one lock is exclusive.
@@ -67,7 +66,7 @@ Findings
 - Two entries can have a pair line for each different reason. Entries with the same name and size share their pair lines, but not their UNOBSERVED lines.
 
 Advice
-- Each file with an incompatible pair gets its own advice, unless `--keep` rules it out: one kind of lock on one file. The programs that already exclude each other that way are kept. Advice for fcntl may also keep those that lock that file a record at a time, and advice for an flock may keep found processes that inherited it. Making a lock file afresh doesn't get a program kept.
+- Each file with an incompatible pair gets its own advice, unless `--keep` rules it out: one kind of lock on one file. There's no advice that settles only some of the pairs. The programs that already exclude each other that way are kept. Advice for fcntl may also keep those that lock that file a record at a time, and advice for an flock may keep found processes that inherited it. Making a lock file afresh doesn't get a program kept.
 - A `--keep` program that was seen locking for a file has to be among those that are kept there, by the same test. So each of its processes that locks has to use the advised lock already, and get along by it with those of the other `--keep` programs.
 - The others should take it exclusively, on a descriptor of their own. It covers the kept programs' range if they all use the same one, and otherwise the whole file.
 - Programs to change with no process that writes the file get one more line. It says `shared is enough` if every kept process that writes was seen with an exclusive lock of the advised kind on the advised file, or none is kept that writes. Otherwise it says `needs write access` for fcntl, and is left out for flock. An unobserved writer keeps its program off that line.

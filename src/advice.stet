@@ -164,8 +164,7 @@ pub fn advise(file: FileId, sharers: [Sharer], catalog: Catalog, fixed: Set<Prog
 }
 
 // Ranks the advised file, for a tie. The file itself needs no agreement on a second name. Next
-// comes a lock file that the user named, and then one that the kept programs were seen to let go
-// of.
+// comes a lock file that the user named, and then one that the kept programs sometimes release.
 fn Advice.drawback(self, file: FileId, sharers: [Sharer], catalog: Catalog) -> Int {
   lock_file = @lock.file
   if lock_file == file { return 0 }

@@ -18,7 +18,7 @@ pub data Convention {
   writes: Bool = false,
   locks: List<Lock> = [],  // all that it was seen to take, on the file or on lock files for it
   joint_flocks: List<JointFlock> = [],
-  own_flocks: List<OwnFlock> = [],  // on the files of those
+  own_flocks: List<OwnFlock> = [],  // how it flocks those files by itself
   protects: List<Protected> = [],   // the files for which it takes this one as a lock file
   weak_guesses: List<FileId> = [],  // guessed lock files that it often had the file open without
   series: List<Series> = [],        // the lock files that it makes afresh
