@@ -1,9 +1,5 @@
 # Notes
 
-## Open questions
-- **Should a pair be doubted if one of them was only seen with its lock file after that was removed?** The ticket gives a removed file the path that it had, but a Stet program can't read that from /proc, so it's only known from an earlier sample of that process. Without one the process wasn't seen locking it by a path, and the file isn't doubtful. So a program that removes its lock file as soon as it has locked it can still pass on a reused inode. Doubting it would also doubt two programs that did use one path.
-- **Should a pair pass if it's kept apart only by a doubtful lock file and by a guessed one that's seldom held?** Neither rule 8 nor rule 15 covers the two together, so it passes, though each alone would be uncertain.
-
 ## Rules that must always hold
 1. Two byte ranges conflict only if they share at least one byte and one lock is exclusive.
 2. I'm told that two programs exclude each other only if two of their locks were seen that conflict: never when their locks are of different kinds, or on different bytes or different files.
