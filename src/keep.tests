@@ -5,19 +5,13 @@ import server/scenarios { CommandResult, run_command, start_command, wait }
 import ./fake_proc {
   close, create, open, read_range, set_own_pid, start_process, write_flock, write_range,
 }
-import ./main
+import ./office { check, in_office }
 
-fn in_office(scene: fn()) {
-  scenarios.run(main.main, autostart: false, () => scenarios.main_host().run_function(() => {
-    create("reg")
-    create("a.lock", "")
-    start_process(1, "init", parent: 0)
-    set_own_pid(99)
-    scene()
-  }))
+fn init_and_lock_file() {
+  create("a.lock", "")
+  start_process(1, "init", parent: 0)
+  set_own_pid(99)
 }
-
-fn check(arguments: Str) -> CommandResult { run_command("-n 3 --file /office/reg {arguments}") }
 
 const write_fcntl = ("POSIX ADVISORY WRITE", "0 EOF")
 
@@ -50,7 +44,7 @@ fn advice_with(keeps: Str, arguments: Str) -> Text {
 }
 
 test "the others change to the kept program's kind of lock" with scenarios {
-  in_office(() => {
+  in_office(init_and_lock_file, () => {
     start_trio()
     expect check("--keep vendor {trio}").stdout.count("INCOMPATIBLE") == 2
     expect advice_with(each("--keep vendor", "--keep vendor --keep vendor"), trio) == """
@@ -66,7 +60,7 @@ test "the others change to the kept program's kind of lock" with scenarios {
 
 test "of the kept program's locks, the one that changes the fewest others is advised"
     with scenarios {
-  in_office(() => {
+  in_office(init_and_lock_file, () => {
     start_writer(7, [write_flock])
     start_writer(8, [])
     for pid in [7, 8] { open(pid, 4, "a.lock", [write_flock]) }
@@ -85,7 +79,7 @@ test "of the kept program's locks, the one that changes the fewest others is adv
 }
 
 test "the others move to the kept program's range" with scenarios {
-  in_office(() => {
+  in_office(init_and_lock_file, () => {
     start_trio(write_range("0 9"), write_range("20 29"))
     expect advice_with("--keep vendor", trio) == """
         ADVICE exclusive fcntl on bytes 0-9 of the file
@@ -96,7 +90,7 @@ test "the others move to the kept program's range" with scenarios {
 }
 
 test "a reader that has to change is still told that shared is enough" with scenarios {
-  in_office(() => {
+  in_office(init_and_lock_file, () => {
     start_trio()
     open(9, 3, "reg", [read_range("0 EOF")], flags: "00")
     expect advice_with("--keep vendor", "vendor=7 intake=8 viewer=9") == """
@@ -109,7 +103,7 @@ test "a reader that has to change is still told that shared is enough" with scen
 }
 
 test "a found script is kept by the name that was worked out" with scenarios {
-  in_office(() => {
+  in_office(init_and_lock_file, () => {
     start_process(5, "sh")
     start_writer(8, [write_fcntl])
     tool = start_command("-n 40 -i 1s --file /office/reg --under 5 --keep vendor.py intake=8")
@@ -132,7 +126,7 @@ test "a found script is kept by the name that was worked out" with scenarios {
 }
 
 test "keeping a program that was never seen locking makes no difference" with scenarios {
-  in_office(() => {
+  in_office(init_and_lock_file, () => {
     start_trio()
     open(7, 3, "reg")
     open(8, 3, "reg", [write_flock])
@@ -149,7 +143,7 @@ test "keeping a program that was never seen locking makes no difference" with sc
 }
 
 test "a name that matches no program gets one line, and changes nothing else" with scenarios {
-  in_office(() => {
+  in_office(init_and_lock_file, () => {
     (vendors_lock, exit_code) = each((write_flock, u8(1)), (write_fcntl, u8(0)))
     start_trio(vendors_lock)
     stdout = check(trio).stdout.replace("\n3 proc", "\n--keep Vendor matched no program.\n3 proc")
@@ -158,7 +152,7 @@ test "a name that matches no program gets one line, and changes nothing else" wi
 }
 
 test "those lines come in the order given, after the other notes" with scenarios {
-  in_office(() => {
+  in_office(init_and_lock_file, () => {
     start_trio()
     start_process(5, "sh")
     start_process(10, "idle")
@@ -177,7 +171,7 @@ test "those lines come in the order given, after the other notes" with scenarios
 }
 
 test "an empty name is an error" with scenarios {
-  in_office(() => {
+  in_office(init_and_lock_file, () => {
     start_trio()
     expect check("{each("--keep ''", "--keep=", "--keep vendor --keep ''")} {trio}")
       == CommandResult { exit_code: 2, stderr: "lockcheck: --keep: can't be empty (see --help)\n" }
@@ -185,7 +179,7 @@ test "an empty name is an error" with scenarios {
 }
 
 test "a name covers every program that has it, whether given or found" with scenarios {
-  in_office(() => {
+  in_office(init_and_lock_file, () => {
     start_trio()
     start_writer(10, [write_fcntl])
     start_writer(11, [write_flock], "vendor")
@@ -198,7 +192,7 @@ test "a name covers every program that has it, whether given or found" with scen
 }
 
 test "a name with a control character matches as it's shown, or as it was given" with scenarios {
-  in_office(() => {
+  in_office(init_and_lock_file, () => {
     start_trio()
     keeps = "--keep '{each("a\tb", "a\u{fffd}b")}'"
     expect advice_with(keeps, "'a\tb=7' intake=8 archive=9")
@@ -209,7 +203,7 @@ test "a name with a control character matches as it's shown, or as it was given"
 const no_advice = "  No advice: no one lock would work without changing a --keep program."
 
 test "there's no advice if the kept programs can't keep each other out" with scenarios {
-  in_office(() => {
+  in_office(init_and_lock_file, () => {
     start_trio()
     expect advice_with("--keep vendor --keep intake", trio) == no_advice
     expect advice_with("--keep vendor", "vendor=7 vendor=8 archive=9") == no_advice
@@ -217,7 +211,7 @@ test "there's no advice if the kept programs can't keep each other out" with sce
 }
 
 test "a lock file's own section spares the kept program too" with scenarios {
-  in_office(() => {
+  in_office(init_and_lock_file, () => {
     start_trio(write_fcntl)
     for pid in 7..=9 {
       open(pid, 4, "a.lock", [if pid == 7 { write_flock } else { write_fcntl }])
@@ -242,7 +236,7 @@ test "of the kept program's lock files, one that it lets go of is advised" with 
     (write_flock, [], "", "vendor.lock"),
   )
 
-  in_office(() => {
+  in_office(init_and_lock_file, () => {
     for name in ["vendor.lock", "reg.lock"] { create(name, "") }
     start_writer(7, [])
     open(7, 4, "vendor.lock", [for_life])

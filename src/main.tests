@@ -3,24 +3,14 @@ import server/scenarios { CommandResult, run_command, start_command, wait }
 import ./fake_proc {
   close, create, open, read_flock, read_range, set_stat, start_process, write_flock, write_range,
 }
-
-// Starts with intake[7] and archive[8], which both flock the register.
-fn in_office(scene: fn()) {
-  scenarios.run(main, autostart: false, () => scenarios.main_host().run_function(() => {
-    create("register")
-    start_process(7, "intake")
-    start_process(8, "archive")
-    for pid in [7, 8] { open(pid, 3, "register", [write_flock]) }
-    scene()
-  }))
-}
+import ./office { flocking_clerks, idle_clerks, in_office }
 
 fn refusal(message: Str) -> CommandResult {
   CommandResult { exit_code: 2, stderr: "lockcheck: {message}\n" }
 }
 
 test "programs that agree exit with 0" with scenarios {
-  in_office(() => {
+  in_office(flocking_clerks, () => {
     result = run_command("-n 3 7 8")
     expect result.exit_code == 0
     expect result.stdout.contains("  archive[8]: writer, open in 3 of 3 samples, locking in 3\n")
@@ -28,8 +18,8 @@ test "programs that agree exit with 0" with scenarios {
 }
 
 test "an incompatible pair exits with 1" with scenarios {
-  in_office(() => {
-    open(8, 3, "register", [write_range("0 EOF")])
+  in_office(flocking_clerks, () => {
+    open(8, 3, "reg", [write_range("0 EOF")])
     result = run_command("-n 3 7 fees=8")
     expect result.exit_code == 1
     expect result.stdout.contains("INCOMPATIBLE intake[7] and fees[8]: flock and fcntl")
@@ -37,8 +27,8 @@ test "an incompatible pair exits with 1" with scenarios {
 }
 
 test "an unobserved writer exits with 3" with scenarios {
-  in_office(() => {
-    open(8, 3, "register")
+  in_office(flocking_clerks, () => {
+    open(8, 3, "reg")
     result = run_command("-n 5 7 8")
     expect result.exit_code == 3
     expect result.stdout.contains("UNOBSERVED archive[8]: never seen locking in 5 samples\n")
@@ -46,7 +36,7 @@ test "an unobserved writer exits with 3" with scenarios {
 }
 
 test "a process that's given twice isn't compared with itself" with scenarios {
-  in_office(() => {
+  in_office(flocking_clerks, () => {
     expect run_command("-n 1 7 7").stdout == """
       intake[7] was never seen using a reported file in 1 sample.
       1 process, 0 files, 0 incompatible pairs, 0 unobserved writers.
@@ -56,12 +46,12 @@ test "a process that's given twice isn't compared with itself" with scenarios {
 }
 
 test "a process's samples end when it does, even if its pid is reused" with scenarios {
-  in_office(() => {
-    open(8, 3, "register")
+  in_office(flocking_clerks, () => {
+    open(8, 3, "reg")
     tool = start_command("-n 3 -i 10s 7 8")
     wait(1s)
     set_stat(8, start_time: 200)
-    open(8, 3, "register", [write_flock])
+    open(8, 3, "reg", [write_flock])
 
     expect tool.wait_for_exit(1m) == 3
     expect tool.stdout().contains("UNOBSERVED archive[8]: never seen locking in 1 sample\n")
@@ -71,7 +61,7 @@ test "a process's samples end when it does, even if its pid is reused" with scen
 }
 
 test "Ctrl-C reports what has been seen so far" with scenarios {
-  in_office(() => {
+  in_office(flocking_clerks, () => {
     tool = start_command("-i 10s 7 8")
     wait(1s)
     tool.signal(:int)
@@ -81,7 +71,7 @@ test "Ctrl-C reports what has been seen so far" with scenarios {
 }
 
 test "a bad command line exits with 2" with scenarios {
-  in_office(() => {
+  in_office(flocking_clerks, () => {
     expect run_command("7 9") == refusal("can't watch process 9: it isn't running")
     expect run_command("7 fees") == refusal("expected PID or NAME=PID, but got \"fees\"")
     for arguments in ["", "0", "=7", "-n 0 7 8", "--interval=-1s 7 8"] {
@@ -91,10 +81,10 @@ test "a bad command line exits with 2" with scenarios {
 }
 
 test "an uncertain pair exits with 3" with scenarios {
-  in_office(() => {
+  in_office(flocking_clerks, () => {
     for name in ["a.lock", "b.lock"] { create(name) }
     for pid in [7, 8] {
-      open(pid, 3, "register")
+      open(pid, 3, "reg")
       open(pid, 4, "a.lock", [write_flock])
     }
 
@@ -106,22 +96,22 @@ test "an uncertain pair exits with 3" with scenarios {
 }
 
 test "--file limits the report, and a file that nobody opened isn't cleared" with scenarios {
-  in_office(() => {
+  in_office(flocking_clerks, () => {
     create("index")
     result = run_command("-n 1 --file /office/index 7 8")
     expect result.exit_code == 3
     expect result.stdout.contains("No process was seen to have it open.")
-    expect not result.stdout.contains("register")
+    expect not result.stdout.contains("reg")
     expect run_command("--file /none 7") == refusal("\"/none\": no such file or folder")
   })
 }
 
 test "--lock-file names a lock file that doesn't look like one" with scenarios {
-  in_office(() => {
+  in_office(flocking_clerks, () => {
     create("index")
     for pid in [7, 8] { open(pid, 4, "index") }
     expect run_command("-n 1 7 8").exit_code == 3
-    expect run_command("-n 1 --lock-file /office/register 7 8").exit_code == 0
+    expect run_command("-n 1 --lock-file /office/reg 7 8").exit_code == 0
   })
 }
 
@@ -129,11 +119,11 @@ const intake_records: List<Text> = ["0 9", "20 29", "40 49"]
 const archive_records: List<Text> = ["60 69", "80 89", "100 109"]
 
 fn lock_records(pid: Int, records: [Text]) {
-  open(pid, 3, "register", records.map(record => write_range(record)))
+  open(pid, 3, "reg", records.map(record => write_range(record)))
 }
 
 test "programs that lock a record at a time are uncertain" with scenarios {
-  in_office(() => {
+  in_office(flocking_clerks, () => {
     lock_records(7, intake_records)
     lock_records(8, archive_records)
     result = run_command("-n 3 7 8")
@@ -148,7 +138,7 @@ test "programs that lock a record at a time are uncertain" with scenarios {
 }
 
 test "two ranges don't show that a program locks a record at a time" with scenarios {
-  in_office(() => {
+  in_office(flocking_clerks, () => {
     lock_records(7, intake_records)
     lock_records(8, archive_records[..2])
     result = run_command("-n 3 7 8")
@@ -160,9 +150,9 @@ test "two ranges don't show that a program locks a record at a time" with scenar
 }
 
 test "record locks that are all shared are incompatible" with scenarios {
-  in_office(() => {
-    open(7, 3, "register", intake_records.map(record => read_range(record)))
-    open(8, 3, "register", archive_records.map(record => read_range(record)))
+  in_office(flocking_clerks, () => {
+    open(7, 3, "reg", intake_records.map(record => read_range(record)))
+    open(8, 3, "reg", archive_records.map(record => read_range(record)))
     result = run_command("-n 3 7 8")
     expect result.exit_code == 1
     expect result.stdout.contains("INCOMPATIBLE intake[7] and archive[8]")
@@ -170,11 +160,11 @@ test "record locks that are all shared are incompatible" with scenarios {
 }
 
 test "the advice keeps both programs that lock a record at a time" with scenarios {
-  in_office(() => {
+  in_office(flocking_clerks, () => {
     lock_records(7, intake_records)
     lock_records(8, archive_records)
     start_process(9, "fees")
-    open(9, 3, "register", [write_flock])
+    open(9, 3, "reg", [write_flock])
     result = run_command("-n 3 7 8 9")
     expect result.exit_code == 1
     expect result.stdout.ends_with("""
@@ -192,7 +182,7 @@ test "the advice keeps both programs that lock a record at a time" with scenario
 }
 
 test "seeing no file open isn't all clear" with scenarios {
-  in_office(() => {
+  in_office(flocking_clerks, () => {
     for pid in [7, 8] { close(pid, 3) }
     expect run_command("-n 3 7 8") == CommandResult {
       exit_code: 3,
@@ -207,9 +197,9 @@ test "seeing no file open isn't all clear" with scenarios {
 }
 
 test "a process that wasn't seen with the --file open isn't cleared" with scenarios {
-  in_office(() => {
+  in_office(flocking_clerks, () => {
     close(8, 3)
-    result = run_command("-n 3 --file /office/register 7 8")
+    result = run_command("-n 3 --file /office/reg 7 8")
     expect result.exit_code == 3
     expect result.stdout.ends_with("""
           exclusive flock on the file
@@ -223,8 +213,8 @@ test "a process that wasn't seen with the --file open isn't cleared" with scenar
 
 test "an unseen process's line follows its other notes, and an incompatible pair still gives 1"
     with scenarios {
-  in_office(() => {
-    open(8, 3, "register", [write_range("0 EOF")])
+  in_office(flocking_clerks, () => {
+    open(8, 3, "reg", [write_range("0 EOF")])
     start_process(9, "fees")
     tool = start_command("-n 3 -i 10s 7 8 9")
     wait(1s)
@@ -243,12 +233,12 @@ test "an unseen process's line follows its other notes, and an incompatible pair
 // Starts report[9], which has the register open read-only under a shared flock.
 fn start_reader() {
   start_process(9, "report")
-  open(9, 3, "register", [read_flock], flags: "00")
+  open(9, 3, "reg", [read_flock], flags: "00")
 }
 
 test "a reader is told when a shared lock is enough" with scenarios {
-  in_office(() => {
-    open(7, 3, "register", [write_range("0 EOF")])
+  in_office(flocking_clerks, () => {
+    open(7, 3, "reg", [write_range("0 EOF")])
     start_reader()
     result = run_command("-n 3 7 9")
     expect result.exit_code == 1
@@ -263,8 +253,8 @@ test "a reader is told when a shared lock is enough" with scenarios {
 }
 
 test "a reader is told when it needs write access" with scenarios {
-  in_office(() => {
-    open(7, 3, "register", [read_range("0 EOF")])
+  in_office(flocking_clerks, () => {
+    open(7, 3, "reg", [read_range("0 EOF")])
     start_reader()
     result = run_command("-n 3 7 9")
     expect result.exit_code == 1
@@ -280,31 +270,29 @@ test "a reader is told when it needs write access" with scenarios {
 
 // intake[7], archive[8] and fees[9] write the register under an flock on reg.sem, which is empty.
 // report[10] and audit[11] read it under a shared flock on the register itself.
-fn in_office_with_semaphore(scene: fn()) {
-  in_office(() => {
-    create("reg.sem", "")
-    start_process(9, "fees")
-    for pid in [7, 8, 9] {
-      open(pid, 3, "register")
-      open(pid, 4, "reg.sem", [write_flock])
-    }
+fn clerks_with_semaphore() {
+  idle_clerks()
+  create("reg.sem", "")
+  start_process(9, "fees")
+  for pid in [7, 8, 9] {
+    open(pid, 3, "reg")
+    open(pid, 4, "reg.sem", [write_flock])
+  }
 
-    start_process(10, "report")
-    start_process(11, "audit")
-    for pid in [10, 11] { open(pid, 3, "register", [read_flock], flags: "00") }
-    scene()
-  })
+  start_process(10, "report")
+  start_process(11, "audit")
+  for pid in [10, 11] { open(pid, 3, "reg", [read_flock], flags: "00") }
 }
 
 test "readers may share an empty lock file as advised, though they open it for writing"
     with scenarios {
-  in_office_with_semaphore(() => {
+  in_office(clerks_with_semaphore, () => {
     advised = run_command("-n 3 7 8 9 10 11").stdout
     expect advised.contains("ADVICE exclusive flock on lock file /office/reg.sem")
     expect advised.contains("shared is enough for 2 programs: report[10], audit[11]\n")
 
     for pid in [10, 11] {
-      open(pid, 3, "register", flags: "00")
+      open(pid, 3, "reg", flags: "00")
       open(pid, 4, "reg.sem", [read_flock])
     }
 

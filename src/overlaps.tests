@@ -1,51 +1,44 @@
 // These tests run the real main on a fake /proc, whose process moves on in the middle of a sample.
 import io
 import random
-import server/scenarios { CommandResult, start_command, wait }
+import server/scenarios { wait }
 import ./fake_proc {
   close, create, lock_line, open, set_own_pid, start_process, write_flock, write_range,
 }
-import ./main
+import ./office { idle_clerks, in_office, watch_while }
 
 // intake[7] keeps a log open as this descriptor, where the tool can be held up.
 const pause = 5
-
-// archive[8] writes the register under office.lock.
-fn in_office(scene: fn()) {
-  scenarios.run(main.main, autostart: false, () => scenarios.main_host().run_function(() => {
-    for name in ["reg", "fees", "log", "office.lock", "fees.lock"] { create(name) }
-    start_process(7, "intake")
-    open(7, pause, "log")
-    start_process(8, "archive")
-    open(8, 3, "office.lock", [write_flock])
-    open(8, 4, "reg")
-    scene()
-  }))
-}
 
 fn hold_up(path: Text?) {
   scenarios.main_host().edit_disk(disk => { _ = disk.stall(path) })
 }
 
-// `move_on` happens when the first sample has read just intake's descriptors below `pause`.
-fn watch_across(arguments: Str, move_on: fn()) -> CommandResult {
+// archive[8] writes the register under office.lock. The tool's first sample will stop at `pause`.
+fn clerks_with_pause() {
+  for name in ["fees", "log", "office.lock", "fees.lock"] { create(name) }
+  idle_clerks()
+  open(7, pause, "log")
+  open(8, 3, "office.lock", [write_flock])
+  open(8, 4, "reg")
   hold_up("/proc/7/fdinfo/{pause}")
-  tool = start_command(arguments)
+}
+
+// `move_on` happens when the first sample has read just intake's descriptors below `pause`.
+fn at_pause(move_on: fn()) {
   wait(1s)
   move_on()
   hold_up(none)
-  exit_code = tool.wait_for_exit(1m) else panic("the watch is short")
-  CommandResult { exit_code, stdout: tool.stdout() }
 }
 
 test "a lock file that's let go before the register is opened doesn't count" with scenarios {
-  in_office(() => {
+  in_office(clerks_with_pause, () => {
     open(7, 3, "office.lock", [write_flock])
     open(7, 6, "fees")
-    result = watch_across("-n 3 --file /office/reg 7 8", () => {
+    result = watch_while("-n 3 --file /office/reg 7 8", () => at_pause(() => {
       close(7, 3)
       open(7, 6, "reg")
-    })
+    }))
 
     expect result.stdout.contains("intake[7]: writer, open in 3 of 3 samples, locking in 0\n")
     expect result.stdout.contains("UNOBSERVED intake[7]") and result.exit_code == 3
@@ -53,13 +46,13 @@ test "a lock file that's let go before the register is opened doesn't count" wit
 }
 
 test "another file's lock file doesn't spoil a correct program" with scenarios {
-  in_office(() => {
+  in_office(clerks_with_pause, () => {
     open(7, 3, "fees.lock", [write_flock])
     open(7, 6, "fees")
-    result = watch_across("-n 3 --file /office/reg 7 8", () => {
+    result = watch_while("-n 3 --file /office/reg 7 8", () => at_pause(() => {
       open(7, 3, "office.lock", [write_flock])
       open(7, 6, "reg")
-    })
+    }))
 
     expect not result.stdout.contains("fees.lock") and result.exit_code == 0
   })
@@ -67,12 +60,12 @@ test "another file's lock file doesn't spoil a correct program" with scenarios {
 
 test "a run that closes the register as it's found isn't taken for one that never locks"
     with scenarios {
-  in_office(() => {
+  in_office(clerks_with_pause, () => {
     start_process(1, "init", parent: 0)
     set_own_pid(99)
     open(7, 3, "reg")
     open(7, 6, "office.lock", [write_flock])
-    result = watch_across("-n 3 --file /office/reg --under 1", () => close(7, 3))
+    result = watch_while("-n 3 --file /office/reg --under 1", () => at_pause(() => close(7, 3)))
     expect result.exit_code == 0 and not result.stdout.contains("intake")
   })
 }
@@ -128,10 +121,10 @@ test "a lock is listed only if some step had it with the register open, and is i
   var rng = random.new(each(0..200))
   steps = List.filled_by(2, _ => random_step(edit rng))
   options = if rng.below(2) == 0 { "--file /office/reg" } else { "" }
-  in_office(() => {
+  in_office(clerks_with_pause, () => {
     create("spool", "")
     steps[0].begin()
-    report = watch_across("-n 3 {options} 7 8", () => steps[1].begin()).stdout
+    report = watch_while("-n 3 {options} 7 8", () => at_pause(() => steps[1].begin())).stdout
     section = report.cut_text("/office/reg (").1 else ""
     of_intake = section.cut_text("  archive[8]").0
     for wanted in possible_locks {

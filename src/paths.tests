@@ -1,19 +1,16 @@
 // These tests run the real main on a fake /proc, with a lock file that has more than one path.
 import file_details
 import io
-import server/scenarios { CommandResult, start_command, wait }
-import ./fake_proc { close, create, open, start_process, write_flock }
-import ./main
+import server/scenarios { wait }
+import ./fake_proc { close, create, open, write_flock }
+import ./office { idle_clerks, in_office, watch_while }
 
-fn in_office(scene: fn()) {
-  scenarios.run(main.main, autostart: false, () => scenarios.main_host().run_function(() => {
-    create("reg")
-    create("a.lock", "")
-    start_process(7, "intake")
-    start_process(8, "archive")
-    scene()
-  }))
+fn clerks_and_lock_file() {
+  create("a.lock", "")
+  idle_clerks()
 }
+
+const both_clerks = "-n 30 -i 1s --file /office/reg 7 8"
 
 fn write_under(pid: Int, lock_file: Str) {
   open(pid, 3, lock_file, [write_flock])
@@ -23,20 +20,25 @@ fn write_under(pid: Int, lock_file: Str) {
 }
 
 // intake writes the register under a.lock, and then archive does under b.lock.
-fn watch_turns(options: Str, between: fn() fails io.Error) -> CommandResult {
-  tool = start_command("-n 30 -i 1s --file /office/reg {options} 7 8")
+fn take_turns(between: fn() fails io.Error) {
   write_under(7, "a.lock")
   between()
   write_under(8, "b.lock")
-  exit_code = tool.wait_for_exit(1m) else panic("the watch is short")
-  CommandResult { exit_code, stdout: tool.stdout() }
 }
 
 fn rename() { io.rename("/office/a.lock", "/office/b.lock") }
 
+fn hard_link() {
+  file_details.make_hard_link("/office/a.lock", "/office/b.lock")
+}
+
+fn symlink() {
+  file_details.make_symlink("/office/a.lock", "/office/b.lock")
+}
+
 test "lock files with one inode and different paths don't clear a pair" with scenarios {
-  in_office(() => {
-    result = watch_turns("", rename)
+  in_office(clerks_and_lock_file, () => {
+    result = watch_while(both_clerks, () => take_turns(rename))
     lines = result.stdout.lines()
     expect result.exit_code == 3 and not result.stdout.contains("ADVICE")
     expect lines[2].starts_with("    exclusive flock on lock file /office/a.lock (")
@@ -47,11 +49,11 @@ test "lock files with one inode and different paths don't clear a pair" with sce
 }
 
 test "a link to a lock file, or a --lock-file that's renamed, still does" with scenarios {
-  in_office(() => {
+  in_office(clerks_and_lock_file, () => {
     result = match each(0..3) {
-      0 => watch_turns("", () => file_details.make_hard_link("/office/a.lock", "/office/b.lock"))
-      1 => watch_turns("", () => file_details.make_symlink("/office/a.lock", "/office/b.lock"))
-      else => watch_turns("--lock-file /office/a.lock", rename)
+      0 => watch_while(both_clerks, () => take_turns(hard_link))
+      1 => watch_while(both_clerks, () => take_turns(symlink))
+      else => watch_while("--lock-file /office/a.lock {both_clerks}", () => take_turns(rename))
     }
 
     expect result.exit_code == 0

@@ -2,34 +2,27 @@
 import file_details
 import io
 import system
-import server/scenarios { CommandResult, start_command, wait }
-import ./fake_proc { close, create, open, start_process, write_flock, write_range }
-import ./main
+import server/scenarios { wait }
+import ./fake_proc { close, create, open, write_range }
+import ./office { flocking_clerks, in_office, watch_while }
 
-// intake[7] and archive[8] both flock the register.
-fn in_office(scene: fn()) {
-  scenarios.run(main.main, autostart: false, () => scenarios.main_host().run_function(() => {
-    create("reg")
-    start_process(7, "intake")
-    start_process(8, "archive")
-    for pid in [7, 8] { open(pid, 3, "reg", [write_flock]) }
-    scene()
-  }))
-}
+const both_clerks = "-n 60 -i 1s 7 8"
 
-// Both close the register early in the watch, and `change` comes after that.
-fn watch_with(options: Str, change: fn() fails io.Error) -> CommandResult {
-  tool = start_command("-n 60 -i 1s {options} 7 8")
+// Both close the register early in the watch.
+fn close_register() {
   wait(3s)
   for pid in [7, 8] { close(pid, 3) }
-  change()
-  exit_code = tool.wait_for_exit(2m) else panic("the watch is short")
-  CommandResult { exit_code, stdout: tool.stdout() }
 }
 
 fn replace_register() {
+  close_register()
   create("new")
   io.rename("/office/new", "/office/reg")
+}
+
+fn move_register_away() {
+  close_register()
+  io.rename("/office/reg", "/office/reg.old")
 }
 
 fn line_for(name: Str) -> Text {
@@ -37,8 +30,8 @@ fn line_for(name: Str) -> Text {
 }
 
 test "it's not all clear if a new file is renamed over the register" with scenarios {
-  in_office(() => {
-    result = watch_with("--file /office/reg", replace_register)
+  in_office(flocking_clerks, () => {
+    result = watch_while("--file /office/reg {both_clerks}", replace_register, 2m)
     expect result.exit_code == 3
     expect result.stdout.ends_with(
       "the file\n\n{line_for("/office/reg")}2 processes, 1 file, 0 incompatible pairs, 0 unobserved writers.\n"
@@ -47,17 +40,17 @@ test "it's not all clear if a new file is renamed over the register" with scenar
 }
 
 test "an incompatible pair still gives 1, and a --keep line comes after" with scenarios {
-  in_office(() => {
+  in_office(flocking_clerks, () => {
     open(8, 3, "reg", [write_range("0 EOF")])
-    result = watch_with("--file /office/reg --keep fees", replace_register)
+    result = watch_while("--file /office/reg --keep fees {both_clerks}", replace_register, 2m)
     expect result.exit_code == 1 and result.stdout.contains("INCOMPATIBLE intake[7] and archive[8]")
     expect result.stdout.contains("\n\n{line_for("/office/reg")}--keep fees matched no program.\n")
   })
 }
 
 test "a name that leads nowhere gets no line" with scenarios {
-  in_office(() => {
-    result = watch_with("--file /office/reg", () => io.rename("/office/reg", "/office/reg.old"))
+  in_office(flocking_clerks, () => {
+    result = watch_while("--file /office/reg {both_clerks}", move_register_away, 2m)
     expect result.exit_code == 0 and not result.stdout.contains("replaced")
   })
 }
@@ -71,10 +64,18 @@ fn Target.arrange(self) {
   file_details.make_symlink(system.any_path(destination), "/office/desk")
 }
 
+fn arrange_in_turn(targets: [Target]) {
+  close_register()
+  for target in targets {
+    target.arrange()
+    wait(3s)
+  }
+}
+
 test "each name that ever leads to another file gets one line, as it was given, and no exit 0"
     with scenarios {
   targets = List.filled_by(2, _ => each(Target.all))
-  in_office(() => {
+  in_office(flocking_clerks, () => {
     for folder in ["other_file", "folder/reg", "nothing"] {
       io.make_folders(system.any_path("/office/{folder}"))
     }
@@ -84,12 +85,8 @@ test "each name that ever leads to another file gets one line, as it was given, 
     Target.same_file.arrange()
 
     names = ["/office/reg", "/office/desk/reg", "/office/./desk/reg", "/office/desk/reg"]
-    result = watch_with(names.map(name => "--file {name}").join(" "), () => {
-      for target in targets {
-        target.arrange()
-        wait(3s)
-      }
-    })
+    options = names.map(name => "--file {name}").join(" ")
+    result = watch_while("{options} {both_clerks}", () => arrange_in_turn(targets), 2m)
 
     was_replaced = targets.any(target => target is :other_file | :folder)
     notes = if was_replaced { line_for(names[1]) + line_for(names[2]) } else { "" }

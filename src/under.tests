@@ -4,21 +4,15 @@ import io
 import system
 import server/scenarios { CommandResult, run_command, start_command, wait }
 import ./fake_proc { create, open, set_own_pid, set_stat, start_process, write_flock, write_range }
-import ./main
+import ./office { check, in_office }
 
-// Starts with two shells, 5 and 6, which never open the register. lockcheck is a child of 5.
-fn in_office(scene: fn()) {
-  scenarios.run(main.main, autostart: false, () => scenarios.main_host().run_function(() => {
-    create("reg")
-    start_process(1, "init", parent: 0)
-    for pid in [5, 6] { start_process(pid, "sh") }
-    start_process(99, "lockcheck", parent: 5)
-    set_own_pid(99)
-    scene()
-  }))
+// Starts two shells, 5 and 6, which never open the register. lockcheck is a child of 5.
+fn two_shells() {
+  start_process(1, "init", parent: 0)
+  for pid in [5, 6] { start_process(pid, "sh") }
+  start_process(99, "lockcheck", parent: 5)
+  set_own_pid(99)
 }
-
-fn check(arguments: Str) -> CommandResult { run_command("-n 3 --file /office/reg {arguments}") }
 
 fn start_run(pid: Int, parent: Int, locks: [(Str, Str)] = [write_flock], program: Str = "job") {
   start_process(pid, program, parent)
@@ -38,7 +32,7 @@ fn hide(pid: Int) {
 fn body(report: Str) -> Str { report.cut('\n').1 else panic("it has a heading") }
 
 test "a descendant is found by the file that it has open, and not by its name" with scenarios {
-  in_office(() => {
+  in_office(two_shells, () => {
     io.make_folders("/office/other")
     create("other/reg")
     file_details.make_hard_link("/office/reg", "/office/link")
@@ -72,7 +66,7 @@ test "a descendant is found by the file that it has open, and not by its name" w
 
 test "a found process is watched until it exits, wherever it goes, and so is its pid's next owner"
     with scenarios {
-  in_office(() => {
+  in_office(two_shells, () => {
     tool = start_command("-n 1000 -i 1s --file /office/reg --under intake=5 --under archive=6")
     wait(5s)
     start_run(10, parent: 5)
@@ -97,7 +91,7 @@ test "a found process is watched until it exits, wherever it goes, and so is its
 }
 
 test "it's not all clear if nothing under one of them used the file" with scenarios {
-  in_office(() => {
+  in_office(two_shells, () => {
     start_run(10, parent: 5)
     result = check("--under 5 --under 6 --under 6")
     expect result.exit_code == 3
@@ -116,7 +110,7 @@ test "it's not all clear if nothing under one of them used the file" with scenar
 }
 
 test "each process that couldn't be looked at counts once, even if it exits later" with scenarios {
-  in_office(() => {
+  in_office(two_shells, () => {
     for pid in 10..=16 {
       start_run(pid, parent: if pid == 16 { 6 } else { 5 })
     }
@@ -138,7 +132,7 @@ test "each process that couldn't be looked at counts once, even if it exits late
 }
 
 test "an --under process needn't be one that can be looked at" with scenarios {
-  in_office(() => {
+  in_office(two_shells, () => {
     start_run(10, parent: 5)
     hide(5)
     result = check("--under 5")
@@ -148,7 +142,7 @@ test "an --under process needn't be one that can be looked at" with scenarios {
 }
 
 test "a process whose parent can't be read may be under any of them" with scenarios {
-  in_office(() => {
+  in_office(two_shells, () => {
     start_run(10, parent: 5)
     io.save("/proc/6/stat", "nonsense")
     expect check("--under 5").exit_code == 3
@@ -156,7 +150,7 @@ test "a process whose parent can't be read may be under any of them" with scenar
 }
 
 test "it's not all clear if /proc hides other users' processes" with scenarios {
-  in_office(() => {
+  in_office(two_shells, () => {
     start_run(10, parent: 5)
     end(1)
     expect check("--under 5").exit_code == 3
@@ -164,7 +158,7 @@ test "it's not all clear if /proc hides other users' processes" with scenarios {
 }
 
 test "--under needs a --file and a running process" with scenarios {
-  in_office(() => {
+  in_office(two_shells, () => {
     (arguments, message) = each(
       ("--under 5", "--under needs a --file (see --help)"),
       ("--file /office/reg --under 7", "can't watch process 7: it isn't running"),
