@@ -1,5 +1,4 @@
-import ./fixtures { fcntl, flock, lock_a, numbered, opened, register }
-import ./programs { Program }
+import ./fixtures { fcntl, flock, lock_a, opened, register, watching }
 import ./samples { Descriptor, Sample }
 import ./verdicts
 
@@ -8,13 +7,7 @@ const long_watch = 30_000
 
 // `descriptors` is given a process's position and the number of the round.
 fn after_long_watch(process_count: Size, descriptors: fn(Int, Int) -> List<Descriptor>) -> Survey {
-  var seen = Survey {
-    subjects: List.filled_by(process_count, at => Subject {
-      process: numbered(at + 1),
-      program: Program { name: "p{at + 1}" },
-    }),
-  }
-
+  var seen = watching(process_count)
   for round in 0..long_watch {
     for at in 0..process_count {
       seen.record(at, Sample { descriptors: descriptors(at, round) })

@@ -1,5 +1,6 @@
 // Files and locks that several modules' tests use.
 import random
+import ./advice { Advice }
 import ./conventions { Convention }
 import ./locks { ByteRange, FileId, FlockId, JointFlock, Lock, Mode, Offset, Pid, whole_file }
 import ./procfs { Process }
@@ -39,30 +40,26 @@ pub fn history_of(samples: [List<Descriptor>]) -> History {
 pub fn writer(locks: [Lock]) -> Convention { Convention { writes: true, locks } }
 pub fn reader(locks: [Lock]) -> Convention { Convention { locks } }
 
-// Takes one sample of each process. They're numbered from 1, and each is a program of its own.
-pub fn survey_of(processes: [List<Descriptor>]) -> Survey {
-  var seen = Survey { subjects: [] }
-  for index, descriptors in processes {
-    seen.subjects.push(Subject {
-      process: numbered(index + 1),
-      program: Program { name: "p{index + 1}" },
-    })
-
-    seen.record(index, Sample { descriptors })
+// A watch with no samples yet. The processes are numbered from 1, and each is a program of its own.
+pub fn watching(process_count: Size) -> Survey {
+  Survey {
+    subjects: List.filled_by(process_count, at => Subject {
+      process: numbered(at + 1),
+      program: Program { name: "p{at + 1}" },
+    }),
   }
+}
 
+// Takes one sample of each process.
+pub fn survey_of(processes: [List<Descriptor>]) -> Survey {
+  var seen = watching(processes.size)
+  for at, descriptors in processes { seen.record(at, Sample { descriptors }) }
   seen
 }
 
 // The processes take turns, as in a watch, and some may have fewer samples than others.
 pub fn survey_over_time(processes: [List<List<Descriptor>>]) -> Survey {
-  var seen = Survey {
-    subjects: List.filled_by(processes.size, at => Subject {
-      process: numbered(at + 1),
-      program: Program { name: "p{at + 1}" },
-    }),
-  }
-
+  var seen = watching(processes.size)
   for round in 0..(processes.map(samples => samples.size).max() else 0) {
     for at, samples in processes {
       descriptors = samples.get(round) else continue
@@ -71,6 +68,12 @@ pub fn survey_over_time(processes: [List<List<Descriptor>>]) -> Survey {
   }
 
   seen
+}
+
+// The lock that a program to change takes, if it's shared wherever the advice says that's enough.
+pub fn advised_lock(program: Program, advice: Advice) -> Lock {
+  may_share = advice.is_shared_enough and advice.readers.has(program)
+  Lock { ..advice.lock, mode: if may_share { :shared } else { advice.lock.mode } }
 }
 
 pub const byte_count = 12

@@ -3,12 +3,12 @@ import random
 import ./advice { Advice }
 import ./conclusion { conclude }
 import ./findings { Finding }
-import ./fixtures { fcntl, flock, lock_a, lock_b, numbered, opened, register }
+import ./fixtures { advised_lock, fcntl, flock, lock_a, lock_b, numbered, opened, register }
 import ./locks { FileId, FlockId, Lock, Mode, Pid, end_of_file }
 import ./programs { Program }
-import ./report
 import ./samples { Descriptor, Sample }
 import ./survey { Subject, Survey }
+import ./watches { Result, afresh, on_register, result_of }
 
 // A process that has the same files open in each of its samples.
 data Run {
@@ -54,21 +54,6 @@ fn in_turn(runs: [Run], at_once: Int = 1) -> Survey {
   }
 
   seen
-}
-
-// `text` is what's printed below the register's heading.
-data Result { exit_code: u8, text: Text }
-
-fn result_of(seen: Survey) -> Result {
-  concluded = conclude(seen, Set.of([register]))
-  lines = report.render(seen, concluded.findings).lines()
-  Result { exit_code: concluded.outcome.exit_code, text: lines[1..].join("\n") }
-}
-
-fn Result.pair_lines(self) -> List<Text> {
-  @text.lines()
-    .filter(line => line.starts_with("  INCOMPATIBLE") or line.starts_with("  UNCERTAIN"))
-    .map(line => "{line.trim()}")
 }
 
 test "each program's runs are one entry, and their pairs are one line" {
@@ -280,8 +265,6 @@ test "advice for fcntl keeps a job whose runs each lock a record" {
     """)
 }
 
-const afresh = "both make their lock file afresh, and no two of their locks were seen to conflict"
-
 fn new_lock_file(number: Int) -> FileId { FileId { device: 2, inode: number } }
 
 fn remaking(name: Str, numbers: [Int]) -> List<Run> {
@@ -388,9 +371,7 @@ fn random_runs(edit rng: random.Rng) -> List<Run> {
 
 fn Run.locks(self) -> List<Lock> { @descriptors.flat_map(open => open.locks) }
 
-fn finding_for(runs: [Run]) -> Finding {
-  conclude(in_turn(runs, at_once: 2), Set.of([register])).findings[0]
-}
+fn finding_for(runs: [Run]) -> Finding { on_register(in_turn(runs, at_once: 2)) }
 
 // This model is from the ticket's words, and shares only `conflicts_with` with the program.
 fn Run.credit(self, runs: [Run], is_such: fn(Lock) -> Bool) -> List<Lock> {
@@ -487,8 +468,7 @@ test "grouping hides nothing" {
 fn Run.following(self, advice: Advice, keeps_old: Bool, wrapper: Pid?) -> Run {
   if not advice.to_change.has(@program) { return self }
 
-  may_share = advice.is_shared_enough and advice.readers.has(@program)
-  lock = Lock { ..advice.lock, mode: if may_share { :shared } else { :exclusive } }
+  lock = advised_lock(@program, advice)
   kept = @locks().filter(each => {
     keeps_old and not (lock.kind is :flock and each.kind is :flock and each.file == lock.file)
   })

@@ -6,6 +6,7 @@ import ./fake_proc {
   close, create, open, read_range, set_own_pid, start_process, write_flock, write_range,
 }
 import ./office { check, in_office }
+import ./watches { is_advice, without_advice }
 
 fn init_and_lock_file() {
   create("a.lock", "")
@@ -27,18 +28,12 @@ fn start_trio(vendors_lock: (Str, Str) = write_flock, others_lock: (Str, Str) = 
   for pid in [8, 9] { start_writer(pid, [others_lock]) }
 }
 
-fn is_advice(line: Str) -> Bool {
-  ["  ADVICE ", "    change ", "    shared is ", "    needs ", "    keep ", "  No advice"].any(
-    start => line.starts_with(start)
-  )
-}
-
 fn advice_in(report: Str) -> Text { report.lines().filter(is_advice).join("\n") }
 
 // Also checks that nothing but the advice depends on `keeps`.
 fn advice_with(keeps: Str, arguments: Str) -> Text {
   results = [check("{keeps} {arguments}"), check(arguments)]
-  rest = results.map(each => each.stdout.lines().filter(line => not is_advice(line)).join("\n"))
+  rest = results.map(each => without_advice(each.stdout))
   expect rest[0] == rest[1] and results.all(each => each.exit_code == 1)
   advice_in(results[0].stdout)
 }

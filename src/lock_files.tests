@@ -3,13 +3,13 @@ import random
 import ./advice { Advice }
 import ./conclusion { conclude }
 import ./findings
-import ./fixtures { fcntl, flock, lock_a, lock_b, opened, register, survey_over_time }
+import ./fixtures { advised_lock, fcntl, flock, lock_a, lock_b, opened, register, survey_over_time }
 import ./locks { FileId, Kind, Lock, Mode, end_of_file }
 import ./overlaps { Checks, Overlap }
 import ./programs { Program }
-import ./report
 import ./samples { Descriptor, Sample }
 import ./survey { Survey }
+import ./watches { afresh, on_register, result_of }
 
 // One process's samples.
 type Looks = List<List<Descriptor>>
@@ -31,18 +31,6 @@ fn watch(processes: [Looks]) -> Survey {
   seen
 }
 
-// `section` is what's printed below the register's heading.
-data Result { exit_code: u8, section: Text }
-
-fn result_of(seen: Survey) -> Result {
-  concluded = conclude(seen, Set.of([register]))
-  lines = report.render(seen, concluded.findings).lines().filter(line => line.starts_with("  "))
-  Result {
-    exit_code: concluded.outcome.exit_code,
-    section: lines.map(line => "{line[2..]}").join("\n"),
-  }
-}
-
 // It has the register open throughout, and flocks an empty file in its first few samples.
 fn spooling(times: Int, name: Str = "spool") -> Looks {
   looks(round => {
@@ -52,16 +40,15 @@ fn spooling(times: Int, name: Str = "spool") -> Looks {
 }
 
 test "a guessed lock file that's seldom held doesn't clear a pair" {
-  expect result_of(watch([spooling(10), spooling(10)])) == Result {
-    exit_code: 3,
-    section: """
-      intake[1]: writer, open in 100 of 100 samples, locking in 10
-        exclusive flock on lock file /office/spool (device 1, inode 11)
-      archive[2]: writer, open in 100 of 100 samples, locking in 10
-        exclusive flock on lock file /office/spool (device 1, inode 11)
-      UNCERTAIN intake[1] and archive[2]: only a guessed lock file keeps them apart, and it isn't always held; if it's the right one, name it with --lock-file
-      """,
-  }
+  result = result_of(watch([spooling(10), spooling(10)]))
+  expect result.exit_code == 3
+  expect result.section() == """
+    intake[1]: writer, open in 100 of 100 samples, locking in 10
+      exclusive flock on lock file /office/spool (device 1, inode 11)
+    archive[2]: writer, open in 100 of 100 samples, locking in 10
+      exclusive flock on lock file /office/spool (device 1, inode 11)
+    UNCERTAIN intake[1] and archive[2]: only a guessed lock file keeps them apart, and it isn't always held; if it's the right one, name it with --lock-file
+    """
 }
 
 test "a lock file that's declared, or named like one, clears a pair however seldom it's held" {
@@ -69,14 +56,14 @@ test "a lock file that's declared, or named like one, clears a pair however seld
   declared.catalog.declare(lock_a, "/office/spool", :lock_file)
   named = watch([spooling(10, "spool.lock"), spooling(10, "spool.lock")])
   result = result_of(each(declared, named))
-  expect result.exit_code == 0 and not result.section.contains("UNCERTAIN")
+  expect result.exit_code == 0 and not result.section().contains("UNCERTAIN")
 }
 
 test "both have to hold a guessed lock file in nine samples of ten" {
   expect result_of(watch([spooling(90), spooling(90)])).exit_code == 0
   result = result_of(watch([spooling(100), spooling(89)]))
   expect result.exit_code == 3
-  expect result.section.contains("UNCERTAIN intake[1] and archive[2]: only a guessed lock file")
+  expect result.section().contains("UNCERTAIN intake[1] and archive[2]: only a guessed lock file")
 }
 
 const spool = FileId { device: 1, inode: 13 }
@@ -154,9 +141,9 @@ test "a pair passes on a guessed lock file just when both nearly always hold it"
 
     // Beside a lock on the register, a lock file may not count at all.
     if routines.any(routine => routine.holds.any(hold => hold.0.file == register)) { continue }
-    if result.section.contains("they agree on one lock file, but not on another") { continue }
+    if result.section().contains("they agree on one lock file, but not on another") { continue }
     is_doubted = not is_sure and not is_steady and not guesses.is_empty()
-    expect result.section.contains("only a guessed lock file keeps them apart") == is_doubted
+    expect result.section().contains("only a guessed lock file keeps them apart") == is_doubted
     expect (result.exit_code == 0) == (is_sure or is_steady)
     if is_doubted { doubted += 1 }
     if is_steady and not is_sure { passed_on_a_guess += 1 }
@@ -176,24 +163,23 @@ fn office_with_semaphore(times: Int) -> Survey {
 }
 
 test "a guessed lock file that others rely on counts beside a lock on the register" {
-  expect result_of(office_with_semaphore(100)) == Result {
-    exit_code: 0,
-    section: """
-      intake[1]: writer, open in 100 of 100 samples, locking in 100
-        exclusive flock on lock file /office/reg.sem (device 1, inode 12)
-      archive[2]: writer, open in 100 of 100 samples, locking in 100
-        exclusive flock on lock file /office/reg.sem (device 1, inode 12)
-      fees[3]: writer, open in 100 of 100 samples, locking in 100
-        exclusive fcntl on the file
-        exclusive flock on lock file /office/reg.sem (device 1, inode 12)
-      """,
-  }
+  result = result_of(office_with_semaphore(100))
+  expect result.exit_code == 0
+  expect result.section() == """
+    intake[1]: writer, open in 100 of 100 samples, locking in 100
+      exclusive flock on lock file /office/reg.sem (device 1, inode 12)
+    archive[2]: writer, open in 100 of 100 samples, locking in 100
+      exclusive flock on lock file /office/reg.sem (device 1, inode 12)
+    fees[3]: writer, open in 100 of 100 samples, locking in 100
+      exclusive fcntl on the file
+      exclusive flock on lock file /office/reg.sem (device 1, inode 12)
+    """
 }
 
 test "it has to be a habit there, as a named one does" {
   result = result_of(office_with_semaphore(50))
   expect result.exit_code == 1
-  expect result.section.ends_with("""
+  expect result.section().ends_with("""
     fees[3]: writer, open in 100 of 100 samples, locking in 100
       exclusive fcntl on the file
     INCOMPATIBLE intake[1] and fees[3]: they lock different files
@@ -210,8 +196,8 @@ test "an empty file doesn't count if everyone who holds it locks the register to
     looks(_ => [opened(register, [fcntl(0, end_of_file)]), semaphore]),
   ]))
 
-  expect result.exit_code == 1 and not result.section.contains("reg.sem")
-  expect result.section.contains("INCOMPATIBLE intake[1] and archive[2]: flock and fcntl locks")
+  expect result.exit_code == 1 and not result.section().contains("reg.sem")
+  expect result.section().contains("INCOMPATIBLE intake[1] and archive[2]: flock and fcntl locks")
 }
 
 // A program to change takes the advised lock whenever it used to lock the register, and for the
@@ -220,8 +206,7 @@ fn Routine.following(self, advice: Advice, name: Str, keeps_old: Bool, times: In
   program = Program { name }
   if not advice.to_change.has(program) { return self }
 
-  may_share = advice.is_shared_enough and advice.readers.has(program)
-  lock = Lock { ..advice.lock, mode: if may_share { :shared } else { :exclusive } }
+  lock = advised_lock(program, advice)
   var next = self
   if not keeps_old { next.holds.clear() }
   next.holds.push((lock, Rounds { first: @open.first, end: @open.first + times }))
@@ -232,9 +217,7 @@ fn Routine.following(self, advice: Advice, name: Str, keeps_old: Bool, times: In
   next
 }
 
-fn finding_for(processes: [Looks]) -> findings.Finding {
-  conclude(watch(processes), Set.of([register])).findings[0]
-}
+fn finding_for(processes: [Looks]) -> findings.Finding { on_register(watch(processes)) }
 
 test "following the advice leaves no incompatible pair, whoever keeps an old lock beside the new" {
   var onto_a_guess = 0
@@ -263,25 +246,22 @@ fn remaking(first: Int, count: Int, name: Str = "reg.lock", kind: Kind = :flock)
   })
 }
 
-const afresh = "both make their lock file afresh, and no two of their locks were seen to conflict"
-
 test "programs that make their lock file afresh are uncertain, and have one line each" {
-  expect result_of(watch([remaking(20, 3), remaking(30, 3)])) == Result {
-    exit_code: 3,
-    section: """
-      intake[1]: writer, open in 100 of 100 samples, locking in 100
-        exclusive flock on lock file /office/reg.lock (3 different files)
-      archive[2]: writer, open in 100 of 100 samples, locking in 100
-        exclusive flock on lock file /office/reg.lock (3 different files)
-      UNCERTAIN intake[1] and archive[2]: {afresh}
-      """,
-  }
+  result = result_of(watch([remaking(20, 3), remaking(30, 3)]))
+  expect result.exit_code == 3
+  expect result.section() == """
+    intake[1]: writer, open in 100 of 100 samples, locking in 100
+      exclusive flock on lock file /office/reg.lock (3 different files)
+    archive[2]: writer, open in 100 of 100 samples, locking in 100
+      exclusive flock on lock file /office/reg.lock (3 different files)
+    UNCERTAIN intake[1] and archive[2]: {afresh}
+    """
 }
 
 test "two files don't show that a program makes its lock file afresh" {
   result = result_of(watch([remaking(20, 3), remaking(30, 2)]))
   expect result.exit_code == 1
-  expect result.section.contains("""
+  expect result.section().contains("""
     archive[2]: writer, open in 100 of 100 samples, locking in 100
       exclusive flock on lock file /office/reg.lock (device 1, inode 30)
       exclusive flock on lock file /office/reg.lock (device 1, inode 31)
@@ -292,14 +272,15 @@ test "two files don't show that a program makes its lock file afresh" {
 test "both have to use the same path, and the same kind of lock" {
   archive = each(remaking(30, 3, kind: :fcntl), remaking(30, 3, "other.lock"))
   result = result_of(watch([remaking(20, 3), archive]))
-  expect result.exit_code == 1 and result.section.contains("INCOMPATIBLE intake[1] and archive[2]")
+  expect result.exit_code == 1
+    and result.section().contains("INCOMPATIBLE intake[1] and archive[2]")
 }
 
 test "a lock file that was removed before the watch is still another file" {
   stale = Descriptor { ..opened(lock_a, [flock(lock_a)]), name: none }
   result = result_of(watch([looks(_ => [opened(register), stale]), remaking(30, 1)]))
   expect result.exit_code == 1
-  expect result.section.ends_with("""
+  expect result.section().ends_with("""
     INCOMPATIBLE intake[1] and archive[2]: they lock different files
     ADVICE exclusive flock on lock file /office/reg.lock (device 1, inode 30)
       change 1 program: intake[1]
@@ -346,7 +327,7 @@ test "a shared name makes a pair uncertain just when both remake that file, and 
     result = result_of(watch([in_turn(ours, paths), in_turn(theirs, paths)]))
 
     if ours.any(x => theirs.any(y => x.conflicts_with(y))) {
-      expect result.exit_code != 1 and not result.section.contains(afresh)
+      expect result.exit_code != 1 and not result.section().contains(afresh)
       continue
     }
 
@@ -361,8 +342,8 @@ test "a shared name makes a pair uncertain just when both remake that file, and 
     })
 
     expect result.exit_code == if both_remake { 3 } else { 1 }
-    expect result.section.contains(afresh) == both_remake
-    expect result.section.contains("ADVICE") == not both_remake
+    expect result.section().contains(afresh) == both_remake
+    expect result.section().contains("ADVICE") == not both_remake
     if both_remake { afresh_count += 1 }
   }
 
@@ -389,7 +370,7 @@ test "each lock has its own line, unless three or more differ only in device and
       "  {lock.mode} {lock.kind} on lock file {path else "(deleted)"} ({which})"
     }))
 
-    lines = result_of(watch([in_turn(held, paths)])).section.lines()[1..].map(line => "{line}")
+    lines = result_of(watch([in_turn(held, paths)])).section().lines()[1..].map(line => "{line}")
     expect lines.sorted() == expected.keys().sorted()
   }
 }
@@ -400,7 +381,7 @@ test "lines with different ranges aren't merged, and a merged one stands where t
   })
 
   samples: Looks = held.map(lock => [opened(register), holding(lock, "reg.lock")])
-  expect result_of(watch([samples])).section == """
+  expect result_of(watch([samples])).section() == """
     intake[1]: writer, open in 5 of 5 samples, locking in 5
       exclusive fcntl on bytes 0-9 of lock file /office/reg.lock (4 different files)
       exclusive fcntl on bytes 0-19 of lock file /office/reg.lock (device 1, inode 21)
@@ -419,11 +400,11 @@ fn remaking_beside(own: Lock, times: Int) -> Looks {
 test "a program can be moved onto a lock file that's made afresh, and keep its old lock" {
   others = [remaking(20, 5), remaking(20, 5)]
   before = result_of(watch(others + [remaking_beside(flock(), 0)]))
-  expect before.section.contains("ADVICE exclusive flock on lock file /office/reg.lock (")
-  expect before.section.contains("change 1 program: fees[3]")
+  expect before.section().contains("ADVICE exclusive flock on lock file /office/reg.lock (")
+  expect before.section().contains("change 1 program: fees[3]")
 
   after = result_of(watch(others + [remaking_beside(flock(), 90)]))
-  expect after.exit_code == 3 and after.section.count(afresh) == 2
+  expect after.exit_code == 3 and after.section().count(afresh) == 2
   expect result_of(watch(others + [remaking_beside(flock(), 89)])) == before
 }
 
@@ -441,7 +422,7 @@ fn Survey.rule_out(edit self, subject: Size, held: [Lock]) {
 test "nobody relies on a guessed lock file that failed its closer look" {
   var seen = office_with_semaphore(100)
   for subject in [0, 1] { seen.rule_out(subject, [flock(lock_b)]) }
-  expect not result_of(seen).section.contains("reg.sem")
+  expect not result_of(seen).section().contains("reg.sem")
 }
 
 test "lock files that are made afresh don't count if they failed their closer looks" {
@@ -562,7 +543,7 @@ test "a pair is doubted just when it rests on lock files that the two never lock
 
     // Beside a lock on the register, a lock file may not count at all.
     if a[0][0].locks.size != b[0][0].locks.size { continue }
-    expect result.section.contains(two_paths) == is_doubted
+    expect result.section().contains(two_paths) == is_doubted
     expect apart_by.is_empty() or result.exit_code != 1
     if is_doubted { doubted += 1 }
   }
@@ -574,7 +555,7 @@ test "each process's lock files are shown by the path that it locked them by mos
   for seed in 0..1000 {
     var rng = random.new(seed)
     processes = List.filled_by(2, _ => random_turns(edit rng))
-    (first, second) = result_of(watch(processes)).section.cut_text("\narchive[2]")
+    (first, second) = result_of(watch(processes)).section().cut_text("\narchive[2]")
     for at, text in [first, (second else "").cut_text("ADVICE").0] {
       for file in [lock_a, lock_b] {
         paths = paths_locked_by(processes[at], file)

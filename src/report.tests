@@ -2,10 +2,12 @@ import random
 import ./conclusion { conclude }
 import ./conventions { Convention }
 import ./fixtures {
-  fcntl, flock, lock_a, lock_b, opened, random_office, random_samples, register, survey_of,
+  advised_lock, fcntl, flock, lock_a, lock_b, opened, random_office, random_samples, register,
+  survey_of,
 }
 import ./keep
 import ./samples { Descriptor }
+import ./watches { on_register, without_advice }
 
 fn on_every_file(seen: Survey) -> List<Finding> { conclude(seen, Set()).findings }
 
@@ -174,8 +176,6 @@ fn survey_of_office(office: [(Text, Convention)], habits: Habits = Habits {}) ->
   seen
 }
 
-fn on_register(seen: Survey) -> Finding { conclude(seen, Set.of([register])).findings[0] }
-
 // The programs to change take the advised lock and no other. Those in `sharing` take it shared.
 fn follow(advice: Advice, office: [(Text, Convention)], sharing: [Program]) -> Survey {
   survey_of_office(office.map(((name, convention)) => {
@@ -214,11 +214,6 @@ test "readers are told to share just when that works, and otherwise what the ker
 
 fn advice_on(file: FileId, found: [Finding]) -> Advice? {
   try found.first_where(finding => finding.file == file)?.advice
-}
-
-fn advised_lock(program: Program, advice: Advice) -> Lock {
-  may_share = advice.is_shared_enough and advice.readers.has(program)
-  if may_share { Lock { ..advice.lock, mode: :shared } } else { advice.lock }
 }
 
 // Takes the advised lock beside the old ones. Only an flock on the same file has to go.
@@ -351,13 +346,6 @@ test "a process that was seen with only the lock file open shows up after the ad
     .contains("shared is enough for 1 program: p3[3]\n")
   expect report_of([writing, writing, [reading, sharing], [sharing]])
     .contains("INCOMPATIBLE p3[3] and p4[4]: both take shared locks where they overlap\n")
-}
-
-fn without_advice(report: Str) -> List<Text> {
-  starts = ["  ADVICE", "    change ", "    shared is ", "    needs ", "    keep ", "  No advice"]
-  report.lines()
-    .filter(line => not starts.any(start => line.starts_with(start)))
-    .map(line => "{line}")
 }
 
 test "--keep changes only the advice, which spares those programs in each section and still works" {

@@ -1,19 +1,9 @@
 import random
 import ./findings
-import ./fixtures { flock, numbered, opened, register }
+import ./fixtures { flock, opened, register, watching }
 import ./locks { Mode }
 import ./samples { Descriptor }
 import ./verdicts { Verdict }
-
-// The processes are numbered from 1.
-fn watching(process_count: Size) -> Survey {
-  Survey {
-    subjects: List.filled_by(process_count, at => Subject {
-      process: numbered(at + 1),
-      program: Program { name: "p{at + 1}" },
-    }),
-  }
-}
 
 // The process has the register open, and its descriptor holds an flock if there's a taker.
 fn Survey.look(edit self, pid: Pid, taker: Pid?) {
