@@ -1,14 +1,14 @@
 #!/usr/bin/env python3
 """Has the built program, $PROGRAM, watch real processes that take real locks."""
-import ctypes
 import itertools
 import os
 import subprocess
 import sys
-import tempfile
 import time
 import unittest
 from pathlib import Path
+
+from office import Office, give_up_tracing
 
 # A clerk evaluates each line that it's sent, and exits when its input ends.
 CLERK = """
@@ -66,24 +66,14 @@ for line in sys.stdin:
 """
 
 
-def give_up_tracing():
-    """Lets a hidden process stay hidden from this child, even if the tests run as root."""
-    PR_CAPBSET_DROP, CAP_SYS_PTRACE = 24, 19
-    ctypes.CDLL(None).prctl(PR_CAPBSET_DROP, CAP_SYS_PTRACE, 0, 0, 0)
-
-
 class Clerk(subprocess.Popen):
     def do(self, code):
         print(code, file=self.stdin, flush=True)
         return eval(self.stdout.readline())
 
 
-class Office(unittest.TestCase):
-    def setUp(self):
-        folder = tempfile.TemporaryDirectory()
-        self.addCleanup(folder.cleanup)
-        os.chdir(folder.name)
-        Path("register").write_text("entry\n")
+class Kernel(Office):
+    data_files = ["register"]
 
     def clerk(self, name, code="None", **options):
         Path(name).write_text(CLERK)

@@ -6,9 +6,9 @@ import re
 import signal
 import subprocess
 import sys
-import tempfile
 import unittest
-from pathlib import Path
+
+from office import Office
 
 # Each process repeats a routine, which is a line of Python, until it's killed or 5 minutes pass.
 DESK = """
@@ -82,13 +82,8 @@ def entry(report, name):
     return re.search(rf"^  {name}\[.*\n(    .*\n)*", report, re.M)[0]
 
 
-class Routines(unittest.TestCase):
-    def setUp(self):
-        folder = tempfile.TemporaryDirectory()
-        self.addCleanup(folder.cleanup)
-        os.chdir(folder.name)
-        for name in ("reg", "fees", "log"):
-            Path(name).write_text("entry\n")
+class Routines(Office):
+    data_files = ["reg", "fees", "log"]
 
     def start(self, *command):
         process = subprocess.Popen(command, text=True, stdout=subprocess.PIPE)

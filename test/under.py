@@ -1,13 +1,13 @@
 #!/usr/bin/env python3
 """Has the built program, $PROGRAM, find real jobs that real shells start."""
-import ctypes
 import os
 import re
 import subprocess
 import sys
-import tempfile
 import unittest
 from pathlib import Path
+
+from office import Office, give_up_tracing
 
 # A job opens its file, takes its lock, and stays until the tool has had several rounds.
 JOB = """
@@ -58,12 +58,6 @@ stay()
 """
 
 
-def give_up_tracing():
-    """Lets a hidden process stay hidden from this child, even if the tests run as root."""
-    PR_CAPBSET_DROP, CAP_SYS_PTRACE = 24, 19
-    ctypes.CDLL(None).prctl(PR_CAPBSET_DROP, CAP_SYS_PTRACE, 0, 0, 0)
-
-
 def job(arguments, wrapper=""):
     return f"{wrapper} {sys.executable} job.py {arguments}\n"
 
@@ -72,12 +66,9 @@ def under(lock_file):
     return job("reg none", f"flock {lock_file}")
 
 
-class Jobs(unittest.TestCase):
+class Jobs(Office):
     def setUp(self):
-        folder = tempfile.TemporaryDirectory()
-        self.addCleanup(folder.cleanup)
-        os.chdir(folder.name)
-        Path("reg").write_text("entry\n")
+        super().setUp()
         Path("job.py").write_text(JOB)
 
     def start(self, command, **options):
