@@ -11,6 +11,7 @@ import ./survey { Subject, Survey }
 pub const register = FileId { device: 1, inode: 10 }
 pub const lock_a = FileId { device: 1, inode: 11 }
 pub const lock_b = FileId { device: 1, inode: 12 }
+pub const spool = FileId { device: 1, inode: 13 }
 
 pub fn flock(file: FileId = register, mode: Mode = :exclusive) -> Lock {
   Lock { file, kind: :flock, mode, range: whole_file }

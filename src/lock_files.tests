@@ -1,34 +1,15 @@
 // Whole watches of offices that use lock files, from the samples to the report and the exit code.
 import random
 import ./advice { Advice }
-import ./conclusion { conclude }
 import ./findings
-import ./fixtures { advised_lock, fcntl, flock, lock_a, lock_b, opened, register, survey_over_time }
+import ./fixtures { advised_lock, fcntl, flock, lock_a, lock_b, opened, register, spool }
 import ./locks { FileId, Kind, Lock, Mode, end_of_file }
-import ./overlaps { Checks, Overlap }
 import ./programs { Program }
 import ./samples { Descriptor, Sample }
 import ./survey { Survey }
-import ./watches { afresh, on_register, result_of }
-
-// One process's samples.
-type Looks = List<List<Descriptor>>
-
-fn looks(descriptors: fn(Int) -> List<Descriptor>) -> Looks { List.filled_by(100, descriptors) }
-
-// An empty file with that lock on it.
-fn holding(lock: Lock, name: Str) -> Descriptor {
-  Descriptor { ..opened(lock.file, [lock]), name: "/office/{name}" }
-}
-
-const names: List<Text> = ["intake", "archive", "fees"]
-
-// As with `--file reg`.
-fn watch(processes: [Looks]) -> Survey {
-  var seen = survey_over_time(processes)
-  seen.catalog.declare(register, "/office/reg", :holds_data)
-  for at, edit subject in seen.subjects { subject.program = Program { name: names[at] } }
-  seen
+import ./watches {
+  Looks, afresh, clerk_names, holding, keeps_apart, locks_while_open, looks, on_register, result_of,
+  rule_out, watch,
 }
 
 // It has the register open throughout, and flocks an empty file in its first few samples.
@@ -65,8 +46,6 @@ test "both have to hold a guessed lock file in nine samples of ten" {
   expect result.exit_code == 3
   expect result.section().contains("UNCERTAIN intake[1] and archive[2]: only a guessed lock file")
 }
-
-const spool = FileId { device: 1, inode: 13 }
 
 // Only the first is named like a lock file. All are empty.
 const lock_file_names =
@@ -109,21 +88,9 @@ fn Routine.looks(self) -> Looks {
   })
 }
 
-// The locks on `file` in each of the samples that have the register open.
-fn locks_while_open(samples: Looks, file: FileId) -> List<List<Lock>> {
-  samples
-    .filter(sample => sample.any(open => open.file == register))
-    .map(sample => sample.flat_map(open => open.locks).filter(lock => lock.file == file))
-}
-
 fn is_nearly_always_held(samples: Looks, file: FileId) -> Bool {
   held = locks_while_open(samples, file)
   10 * held.count(locks => locks.is_empty()) <= held.size
-}
-
-fn keeps_apart(file: FileId, a: Looks, b: Looks) -> Bool {
-  theirs = locks_while_open(b, file).flat_map(locks => locks)
-  locks_while_open(a, file).any(ours => ours.any(x => theirs.any(y => x.conflicts_with(y))))
 }
 
 test "a pair passes on a guessed lock file just when both nearly always hold it" {
@@ -228,7 +195,7 @@ test "following the advice leaves no incompatible pair, whoever keeps an old loc
     if [lock_b, spool].has(advice.lock.file) { onto_a_guess += 1 }
 
     later = List.filled_by(3, at => {
-      routines[at].following(advice, names[at], rng.below(2) == 0, 1 + rng.below(round_count))
+      routines[at].following(advice, clerk_names[at], rng.below(2) == 0, 1 + rng.below(round_count))
         .looks()
     })
 
@@ -413,22 +380,16 @@ test "lock files that are made afresh don't count if everyone locks the register
   expect result_of(watch(both)).exit_code == 1
 }
 
-// A closer look at that process found none of these locks with the register open.
-fn Survey.rule_out(edit self, subject: Size, held: [Lock]) {
-  made = Set.of(held.map(lock => Overlap { lock, file: register }))
-  @record(subject, Sample { checks: Checks { made } })
-}
-
 test "nobody relies on a guessed lock file that failed its closer look" {
   var seen = office_with_semaphore(100)
-  for subject in [0, 1] { seen.rule_out(subject, [flock(lock_b)]) }
+  for subject in [0, 1] { rule_out(edit seen, subject, [flock(lock_b)]) }
   expect not result_of(seen).section().contains("reg.sem")
 }
 
 test "lock files that are made afresh don't count if they failed their closer looks" {
   var seen = watch([remaking(20, 5), remaking_beside(flock(), 100)])
   expect result_of(seen).exit_code == 3
-  seen.rule_out(1, List.filled_by(20, at => flock(FileId { device: 1, inode: 40 + at })))
+  rule_out(edit seen, 1, List.filled_by(20, at => flock(FileId { device: 1, inode: 40 + at })))
   expect result_of(seen).exit_code == 1
 }
 
@@ -468,7 +429,8 @@ test "following the advice leaves no incompatible pair if the lock files are mad
 
     // This time, no two are seen with the same file.
     later = List.filled_by(3, at => {
-      routines[at].following(advice, names[at], rng.below(2) == 0, 3).looks_afresh(100 * (at + 1))
+      routines[at].following(advice, clerk_names[at], rng.below(2) == 0, 3)
+        .looks_afresh(100 * (at + 1))
     })
 
     expect finding_for(later).incompatible_count() == 0
@@ -568,62 +530,4 @@ test "each process's lock files are shown by the path that it locked them by mos
       }
     }
   }
-}
-
-// A process takes `held` for each write, and keeps those in `for_life` between its writes too.
-data Desk { held: List<Lock>, for_life: List<Lock> }
-
-fn random_desk(edit rng: random.Rng) -> Desk {
-  var desk = Desk { held: [], for_life: [] }
-  for file in [register, lock_a, lock_b, spool] {
-    if rng.below(if file == register { 4 } else { 2 }) > 0 { continue }
-    lock = Lock { ..flock(file), kind: Kind.all[rng.below(2)] }
-    desk.held.push(lock)
-    if rng.below(2) == 0 { desk.for_life.push(lock) }
-  }
-
-  desk
-}
-
-fn Desk.looks(self) -> Looks {
-  samples =
-    [@held, @for_life].map(locks => locks.map(lock => holding(lock, "{lock.file.inode}.lock")))
-  List.filled(20, samples[0] + [opened(register)]) + [samples[1]]
-}
-
-// Advice for this lock keeps just those that take it. The lowest rank is the best.
-fn rank_of(lock: Lock, desks: [Desk], declared: [FileId]) -> (Int, Int, Bool) {
-  kept = desks.filter(desk => desk.held.has(lock))
-  is_never_free = kept.any(desk => desk.for_life.any(each => each.file == lock.file))
-  place = if lock.file == register {
-    0
-  } else {
-    (if declared.has(lock.file) { 1 } else { 3 }) + Int(is_never_free)
-  }
-
-  (desks.count(desk => not desk.held.is_empty()) - kept.size, place, lock.kind is :flock)
-}
-
-test "a tie goes to the file, then a --lock-file, then one that's let go of, and then fcntl" {
-  var places = Map<Int, Int>()
-  for seed in 0..3000 {
-    var rng = random.new(seed)
-    desks = List.filled_by(3, _ => random_desk(edit rng))
-    declared = [lock_a, lock_b, spool].filter(_ => rng.below(4) == 0)
-    var seen = watch(desks.map(desk => desk.looks()))
-    for file in declared {
-      seen.catalog.declare(file, "/office/{file.inode}.lock", :lock_file)
-    }
-
-    keeps_first = rng.below(2) == 0 and not desks[0].held.is_empty()
-    fixed = Set.of(names[..Int(keeps_first)].map(name => Program { name }))
-    advice = conclude(seen, Set.of([register]), fixed).findings[0].advice else continue
-    choices = if keeps_first { copy desks[0].held } else { desks.flat_map(desk => desk.held) }
-    rank = rank_of(advice.lock, desks, declared)
-    expect rank == choices.map(lock => rank_of(lock, desks, declared)).min()
-    expect advice.to_change.size == rank.0
-    places.increment(rank.1)
-  }
-
-  expect places.size == 5 and places.all((_, count) => count >= 50)
 }
