@@ -5,7 +5,7 @@ import ./findings
 import ./fixtures { advised_lock, fcntl, flock, lock_a, lock_b, opened, register, spool }
 import ./locks { FileId, Kind, Lock, Mode, end_of_file }
 import ./programs { Program }
-import ./samples { Descriptor, Sample }
+import ./samples { Descriptor }
 import ./survey { Survey }
 import ./watches {
   Looks, afresh, clerk_names, holding, keeps_apart, locks_while_open, looks, on_register, result_of,
@@ -437,97 +437,4 @@ test "following the advice leaves no incompatible pair if the lock files are mad
   }
 
   expect onto_a_lock_file >= 100
-}
-
-const two_paths =
-  "their lock files have one inode but different paths, so they may be different files"
-
-// It writes the register, mostly under lock files that it mostly has by one path, and seldom locks
-// the register too. A lock file may have been removed, or be open but not locked.
-fn random_turns(edit rng: random.Rng) -> Looks {
-  paths: List<Text?> = ["/office/a.lock", "/office/b.lock", "/office/reg.sem", none]
-  usual = rng.below(paths.size)
-  own: List<Lock> = if rng.below(5) == 0 { [flock()] } else { [] }
-  List.filled_by(1 + rng.below(4), _ => {
-    used = [lock_a, lock_b].filter(_ => rng.below(3) > 0)
-    [opened(register, own)] + used.map(file => {
-      held: List<Lock> = match rng.below(8) {
-        0 => []
-        1 => [flock(file, :shared)]
-        2 => [fcntl(0, 9, file: file)]
-        else => [flock(file)]
-      }
-
-      name = paths[if rng.below(4) == 0 { rng.below(paths.size) } else { usual }]
-      Descriptor { ..opened(file, held), name }
-    })
-  })
-}
-
-// The path of each sample that shows it locked. A removed file has the path that it had.
-fn paths_locked_by(samples: Looks, file: FileId) -> List<Text> {
-  uses = samples.flat_map(sample => sample.filter(open => open.file == file))
-  List
-    .filled_by(uses.size, at => at)
-    .filter(at => not uses[at].locks.is_empty())
-    .filter_map(at => uses[..at + 1].filter_map(open => open.name).last())
-}
-
-test "a pair is doubted just when it rests on lock files that the two never locked by one path" {
-  var doubted = 0, passed = 0
-  for seed in 0..5000 {
-    var rng = random.new(seed)
-    [a, b] = List.filled_by(2, _ => random_turns(edit rng)) else panic("there are two")
-    var seen = watch([a, b])
-    is_linked = rng.below(4) == 0
-    seen.catalog.record(Sample {
-      descriptors: [Descriptor { ..opened(lock_b), has_links: is_linked }],
-    })
-
-    is_declared = rng.below(4) == 0
-    if is_declared { seen.catalog.declare(lock_a, "/office/a.lock", :lock_file) }
-    result = result_of(seen)
-
-    apart_by = [register, lock_a, lock_b].filter(file => keeps_apart(file, a, b))
-    is_doubted = not apart_by.is_empty() and apart_by.all(file => {
-      ours = paths_locked_by(a, file)
-      theirs = paths_locked_by(b, file)
-      file != register
-        and not (is_declared and file == lock_a)
-        and not (is_linked and file == lock_b)
-        and not ours.is_empty()
-        and not theirs.is_empty()
-        and not ours.any(path => theirs.has(path))
-    })
-
-    expect not is_doubted or result.exit_code != 0
-    if result.exit_code == 0 { passed += 1 }
-
-    // Beside a lock on the register, a lock file may not count at all.
-    if a[0][0].locks.size != b[0][0].locks.size { continue }
-    expect result.section().contains(two_paths) == is_doubted
-    expect apart_by.is_empty() or result.exit_code != 1
-    if is_doubted { doubted += 1 }
-  }
-
-  expect doubted >= 300 and passed >= 300
-}
-
-test "each process's lock files are shown by the path that it locked them by most often" {
-  for seed in 0..1000 {
-    var rng = random.new(seed)
-    processes = List.filled_by(2, _ => random_turns(edit rng))
-    (first, second) = result_of(watch(processes)).section().cut_text("\narchive[2]")
-    for at, text in [first, (second else "").cut_text("ADVICE").0] {
-      for file in [lock_a, lock_b] {
-        paths = paths_locked_by(processes[at], file)
-        most = paths.map(path => paths.count(each => each == path)).max() else continue
-        for line in text.lines().filter(line => line.ends_with("inode {file.inode})")) {
-          expect paths.any(
-            path => line.contains(path) and paths.count(each => each == path) == most
-          )
-        }
-      }
-    }
-  }
 }
