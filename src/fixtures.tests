@@ -118,6 +118,34 @@ pub fn random_office(seed: Int, has_records: Bool) -> List<(Text, Convention)> {
   office
 }
 
+pub data Habits {
+  lock_file_name: Text = "/office/a.lock",
+  opens_read_only: Bool = false,  // The lock file is opened for writing only if the kernel insists.
+}
+
+pub fn survey_of_office(office: [(Text, Convention)], habits: Habits = Habits {}) -> Survey {
+  var seen = survey_of(office.map(((_, convention)) => {
+    var descriptors: List<Descriptor> = [
+      opened(register, convention.only_on(register).locks, convention.writes),
+    ]
+    held = convention.only_on(lock_a).locks
+    if not held.is_empty() {
+      writes = not habits.opens_read_only
+        or held.any(lock => lock.kind is :fcntl and lock.mode is :exclusive)
+      descriptors.push(Descriptor { ..opened(lock_a, held, writes), name: habits.lock_file_name })
+    }
+
+    descriptors
+  }))
+
+  for at, (name, convention) in office {
+    seen.subjects[at].program = Program { name }
+    seen.subjects[at].joint_flocks = Set.of(convention.joint_flocks)
+  }
+
+  seen
+}
+
 // The last one has the register's inode number, on another device.
 pub const files: List<FileId> = [register, lock_a, lock_b, FileId { ..register, device: 2 }]
 

@@ -373,7 +373,8 @@ fn Run.locks(self) -> List<Lock> { @descriptors.flat_map(open => open.locks) }
 
 fn finding_for(runs: [Run]) -> Finding { on_register(in_turn(runs, at_once: 2)) }
 
-// This model is from the ticket's words, and shares only `conflicts_with` with the program.
+// This model follows the rules for found processes in README.md and NOTES.md, and shares only
+// `conflicts_with` with the program.
 fn Run.credit(self, runs: [Run], is_such: fn(Lock) -> Bool) -> List<Lock> {
   own = @locks().filter(is_such)
   if own.is_empty() or not @is_found { return own }

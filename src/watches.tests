@@ -1,7 +1,7 @@
 // Helpers for the tests of whole watches, from the samples to the report and the exit code.
 import ./conclusion { conclude }
 import ./findings { Finding }
-import ./fixtures { opened, register, survey_over_time }
+import ./fixtures { opened, register, survey_of, survey_over_time }
 import ./locks { FileId, Lock }
 import ./overlaps { Checks, Overlap }
 import ./programs { Program }
@@ -36,6 +36,13 @@ pub fn rule_out(edit seen: Survey, subject: Size, held: [Lock]) {
 }
 
 pub fn on_register(seen: Survey) -> Finding { conclude(seen, Set.of([register])).findings[0] }
+
+pub fn on_every_file(seen: Survey) -> List<Finding> { conclude(seen, Set()).findings }
+
+pub fn report_of(processes: [List<Descriptor>]) -> Text {
+  seen = survey_of(processes)
+  report.render(seen, on_every_file(seen))
+}
 
 // `text` is what's printed below the register's heading.
 pub data Result { exit_code: u8, text: Text }
