@@ -2,11 +2,11 @@
 import file_details
 import io
 import random
-import server/scenarios { wait }
-import ./fake_proc { close, create, open, write_flock }
+import server/scenarios
+import ./fake_proc { create }
 import ./fixtures { fcntl, flock, lock_a, lock_b, opened, register }
 import ./locks { FileId, Lock }
-import ./office { idle_clerks, in_office, watch_while }
+import ./office { idle_clerks, in_office, watch_while, write_under }
 import ./samples { Descriptor, Sample }
 import ./watches { Looks, keeps_apart, result_of, watch }
 
@@ -19,13 +19,6 @@ fn clerks_and_lock_file() {
 }
 
 const both_clerks = "-n 30 -i 1s --file /office/reg 7 8"
-
-fn write_under(pid: Int, lock_file: Str) {
-  open(pid, 3, lock_file, [write_flock])
-  open(pid, 4, "reg")
-  wait(5s)
-  for number in [4, 3] { close(pid, number) }
-}
 
 // intake writes the register under a.lock, and then archive does under b.lock.
 fn take_turns(between: fn() fails io.Error) {

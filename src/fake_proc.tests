@@ -29,6 +29,8 @@ pub fn start_process(pid: Int, program: Str = "intake", parent: Int = 1) {
   put("/proc/{pid}/cmdline", "{program}\0--desk\0{pid}\0")
 }
 
+pub fn end(pid: Int) { io.remove_tree(system.any_path("/proc/{pid}")) }
+
 // Makes this the pid of the program that's being tested.
 pub fn set_own_pid(pid: Int) {
   io.make_folders("/proc/self")

@@ -1,7 +1,10 @@
 // Lock files that are guessed, because they're empty or are folders.
 import random
+import server/scenarios
+import ./fake_proc { create }
 import ./fixtures { fcntl, flock, lock_a, lock_b, opened, register, spool }
 import ./locks { FileId, end_of_file }
+import ./office { idle_clerks, in_office, watch_while, write_under }
 import ./routines { Routine, random_routine, round_count }
 import ./survey { Survey }
 import ./watches {
@@ -42,6 +45,25 @@ test "both have to hold a guessed lock file in nine samples of ten" {
   result = result_of(watch([spooling(100), spooling(89)]))
   expect result.exit_code == 3
   expect result.section().contains("UNCERTAIN intake[1] and archive[2]: only a guessed lock file")
+}
+
+test "an empty pid file isn't guessed, but may be named as a lock file" with scenarios {
+  is_named = each(false, true)
+  in_office(idle_clerks, () => {
+    create("office.pid", "")
+    options = if is_named { "--lock-file /office/office.pid" } else { "" }
+    result = watch_while("-n 30 -i 1s --file /office/reg {options} 7 8", () => {
+      for pid in [7, 8] { write_under(pid, "office.pid") }
+    })
+
+    if is_named {
+      expect result.exit_code == 0
+      expect result.stdout.count("\n    exclusive flock on lock file /office/office.pid (") == 2
+    } else {
+      expect result.exit_code == 3
+      expect result.stdout.count("locking in 0\n") == 2 and result.stdout.count("UNOBSERVED") == 2
+    }
+  })
 }
 
 fn is_nearly_always_held(samples: Looks, file: FileId) -> Bool {

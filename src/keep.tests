@@ -3,7 +3,7 @@ import io
 import system
 import server/scenarios { CommandResult, run_command, start_command, wait }
 import ./fake_proc {
-  close, create, open, read_range, set_own_pid, start_process, write_flock, write_range,
+  close, create, end, open, read_range, set_own_pid, start_process, write_flock, write_range,
 }
 import ./office { check, in_office }
 import ./watches { is_advice, without_advice }
@@ -108,7 +108,7 @@ test "a found script is kept by the name that was worked out" with scenarios {
       io.save(system.any_path("/proc/{pid}/cmdline"), "python3\0vendor.py\0")
       open(pid, 3, "reg", [write_flock])
       wait(5s)
-      io.remove_tree(system.any_path("/proc/{pid}"))
+      end(pid)
     }
 
     expect tool.wait_for_exit(2m) == 1

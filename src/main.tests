@@ -1,9 +1,10 @@
 // These tests run the real main on a simulated machine, with a fake /proc.
 import server/scenarios { CommandResult, run_command, start_command, wait }
 import ./fake_proc {
-  close, create, open, read_flock, read_range, set_stat, start_process, write_flock, write_range,
+  close, create, end, open, read_flock, read_range, set_stat, start_process, write_flock,
+  write_range,
 }
-import ./office { flocking_clerks, idle_clerks, in_office }
+import ./office { body, check, flocking_clerks, idle_clerks, in_office }
 
 fn refusal(message: Str) -> CommandResult {
   CommandResult { exit_code: 2, stderr: "lockcheck: {message}\n" }
@@ -42,6 +43,44 @@ test "a process that's given twice isn't compared with itself" with scenarios {
       1 process, 0 files, 0 incompatible pairs, 0 unobserved writers.
 
       """
+  })
+}
+
+test "a process that's given twice has the last NAME that it was given" with scenarios {
+  in_office(flocking_clerks, () => {
+    (arguments, name) = each(("intake=8 fees=8", "fees"), ("intake=8 8", "intake"))
+    result = check(arguments)
+    expect result.exit_code == 0
+    expect body(result.stdout) == """
+        {name}[8]: writer, open in 3 of 3 samples, locking in 3
+          exclusive flock on the file
+
+      1 process, 1 file, 0 incompatible pairs, 0 unobserved writers.
+
+      """
+  })
+}
+
+fn samples_in(note: Str, name: Str) -> Int {
+  count = note.strip_prefix("{name} exited after ")?.strip_suffix(" samples.")
+  count?.to_int() else panic("the note should say when that process exited")
+}
+
+test "the watch ends as the last process exits, and their notes are in the order given"
+    with scenarios {
+  in_office(idle_clerks, () => {
+    tool = start_command("-n 1000000 --file /office/reg 7 8")
+    for pid in [8, 7] {
+      open(pid, 3, "reg", [write_flock])
+      wait(500ms)
+      end(pid)
+    }
+
+    expect tool.wait_for_exit(1s) == 0
+    printed = tool.stdout()
+    notes = printed.lines().filter(line => line.contains("exited after"))
+    expect notes.size == 2
+    expect samples_in(notes[0], "intake[7]") > samples_in(notes[1], "archive[8]")
   })
 }
 

@@ -1,7 +1,7 @@
 // Helpers for the tests that run the real main, on a simulated machine with a fake /proc.
 import io
-import server/scenarios { CommandResult, run_command, start_command }
-import ./fake_proc { create, open, start_process, write_flock }
+import server/scenarios { CommandResult, run_command, start_command, wait }
+import ./fake_proc { close, create, open, start_process, write_flock }
 import ./main
 
 // The machine starts with the register, /office/reg, and whatever `set_up` adds.
@@ -38,4 +38,15 @@ pub fn watch_while(
   meanwhile()
   exit_code = tool.wait_for_exit(limit) else panic("the watch should have ended")
   CommandResult { exit_code, stdout: tool.stdout() }
+}
+
+// What's printed below the register's heading.
+pub fn body(report: Str) -> Str { report.cut('\n').1 else panic("it has a heading") }
+
+// For a few seconds, the process has the register open under an flock on that file.
+pub fn write_under(pid: Int, lock_file: Str) {
+  open(pid, 3, lock_file, [write_flock])
+  open(pid, 4, "reg")
+  wait(5s)
+  for number in [4, 3] { close(pid, number) }
 }

@@ -3,8 +3,8 @@ import file_details
 import io
 import system
 import server/scenarios { wait }
-import ./fake_proc { close, create, open, write_range }
-import ./office { flocking_clerks, in_office, watch_while }
+import ./fake_proc { close, create, open, set_own_pid, start_process, write_flock, write_range }
+import ./office { flocking_clerks, idle_clerks, in_office, watch_while }
 
 const both_clerks = "-n 60 -i 1s 7 8"
 
@@ -14,10 +14,14 @@ fn close_register() {
   for pid in [7, 8] { close(pid, 3) }
 }
 
+fn rename_new_file_over(name: Str) {
+  create("new")
+  io.rename("/office/new", system.any_path("/office/{name}"))
+}
+
 fn replace_register() {
   close_register()
-  create("new")
-  io.rename("/office/new", "/office/reg")
+  rename_new_file_over("reg")
 }
 
 fn move_register_away() {
@@ -45,6 +49,41 @@ test "an incompatible pair still gives 1, and a --keep line comes after" with sc
     result = watch_while("--file /office/reg --keep fees {both_clerks}", replace_register, 2m)
     expect result.exit_code == 1 and result.stdout.contains("INCOMPATIBLE intake[7] and archive[8]")
     expect result.stdout.contains("\n\n{line_for("/office/reg")}--keep fees matched no program.\n")
+  })
+}
+
+test "sections are in the order given, and these lines in the order seen" with scenarios {
+  in_office(idle_clerks, () => {
+    start_process(1, "init", parent: 0)
+    set_own_pid(99)
+    create("fees")
+
+    // A fake descriptor follows a name, so it needs a second one to stay with the old file.
+    file_details.make_hard_link("/office/reg", "/office/reg.old")
+    file_details.make_hard_link("/office/fees", "/office/fees.old")
+    open(7, 3, "reg.old", [write_flock])
+    open(7, 4, "fees.old", [write_flock])
+
+    options = "--file /office/reg --file /office/fees --keep vendor --under intake=7 --under 8"
+    result = watch_while("-n 30 -i 1s {options}", () => {
+      for name in ["fees", "reg"] {
+        wait(5s)
+        rename_new_file_over(name)
+      }
+    })
+
+    sections = result.stdout.split_text("\n\n").list()
+    expect result.exit_code == 3 and sections.size == 3
+    expect sections[0].starts_with("/office/reg.old (")
+    expect sections[1].starts_with("/office/fees.old (")
+    expect sections[2] == """
+      Nothing under process 8 was seen using a reported file.
+      /office/fees was replaced during the watch, and the new file wasn't checked.
+      /office/reg was replaced during the watch, and the new file wasn't checked.
+      --keep vendor matched no program.
+      1 process, 2 files, 0 incompatible pairs, 0 unobserved writers.
+
+      """
   })
 }
 

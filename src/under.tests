@@ -3,8 +3,10 @@ import file_details
 import io
 import system
 import server/scenarios { CommandResult, run_command, start_command, wait }
-import ./fake_proc { create, open, set_own_pid, set_stat, start_process, write_flock, write_range }
-import ./office { check, in_office }
+import ./fake_proc {
+  create, end, open, set_own_pid, set_stat, start_process, write_flock, write_range,
+}
+import ./office { body, check, in_office }
 
 // Starts two shells, 5 and 6, which never open the register. lockcheck is a child of 5.
 fn two_shells() {
@@ -19,17 +21,12 @@ fn start_run(pid: Int, parent: Int, locks: [(Str, Str)] = [write_flock], program
   open(pid, 3, "reg", locks)
 }
 
-fn end(pid: Int) { io.remove_tree(system.any_path("/proc/{pid}")) }
-
 // Its descriptors can no longer be listed.
 fn hide(pid: Int) {
   folder = system.any_path("/proc/{pid}/fd")
   io.remove_tree(folder)
   io.save(folder, "")
 }
-
-// What's printed below the register's heading.
-fn body(report: Str) -> Str { report.cut('\n').1 else panic("it has a heading") }
 
 test "a descendant is found by the file that it has open, and not by its name" with scenarios {
   in_office(two_shells, () => {

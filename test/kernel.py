@@ -2,6 +2,7 @@
 """Has the built program, $PROGRAM, watch real processes that take real locks."""
 import itertools
 import os
+import re
 import subprocess
 import sys
 import time
@@ -25,7 +26,8 @@ def lock(fd, kind, exclusive=True, start=0, size=0, wait=False):
         else:
             mode = fcntl.F_WRLCK if exclusive else fcntl.F_RDLCK
             posix = fcntl.F_SETLKW if wait else fcntl.F_SETLK
-            command = fcntl.F_OFD_SETLK if kind == "ofd" else posix
+            ofd = fcntl.F_OFD_SETLKW if wait else fcntl.F_OFD_SETLK
+            command = ofd if kind == "ofd" else posix
             fcntl.fcntl(fd, command, struct.pack("hhqqi", mode, 0, start, size, 0))
         return True
     except BlockingIOError:
@@ -65,6 +67,18 @@ for line in sys.stdin:
     print(eval(line), flush=True)
 """
 
+JUST_THE_REGISTER = ["--file", "register"]
+
+
+def wait_for_samples(tool):
+    def reads():
+        return int(Path(f"/proc/{tool.pid}/io").read_text().split("syscr:")[1].split()[0])
+
+    # A round of samples takes far fewer reads than this.
+    enough = reads() + 500
+    while reads() < enough and tool.poll() is None:
+        time.sleep(0.01)
+
 
 class Clerk(subprocess.Popen):
     def do(self, code):
@@ -84,14 +98,14 @@ class Kernel(Office):
         clerk.do(code)
         return clerk
 
-    def start_watching(self, clerks, samples, **options):
+    def start_watching(self, clerks, samples, arguments=(), **options):
         pids = [str(clerk.pid) for clerk in clerks]
         with open("report", "w") as report:
-            command = [os.environ["PROGRAM"], "-n", str(samples), "-i", "2ms", *pids]
+            command = [os.environ["PROGRAM"], "-n", str(samples), "-i", "2ms", *arguments, *pids]
             return subprocess.Popen(command, stdout=report, **options)
 
-    def expect(self, clerks, exit_code, *texts, samples=3):
-        code = self.start_watching(clerks, samples).wait()
+    def expect(self, clerks, exit_code, *texts, samples=3, arguments=()):
+        code = self.start_watching(clerks, samples, arguments).wait()
         report = Path("report").read_text()
         self.assertEqual(code, exit_code, report)
         for text in texts:
@@ -184,6 +198,56 @@ class Kernel(Office):
                 time.sleep(0.01)
             self.expect([holder, waiter], 0, "1 file, 0 incompatible pairs", samples=20)
 
+    def clerks_behind_an_ofd_lock(self, kind):
+        """intake holds an OFD lock, and archive waits for a lock of that kind."""
+        holder = self.clerk("intake", "lock(opened('register'), 'ofd')")
+        code = f"in_background(lambda: lock(opened('register'), '{kind}', wait=True))"
+        waiter = self.clerk("archive", code)
+        request = rf"-> .*:{os.stat('register').st_ino} "
+        while not re.search(request, Path("/proc/locks").read_text()):
+            time.sleep(0.01)
+        return holder, waiter
+
+    def test_a_wait_for_a_posix_lock_meets_an_ofd_lock(self):
+        clerks = self.clerks_behind_an_ofd_lock("posix")
+        report = self.expect(clerks, 0, samples=20, arguments=JUST_THE_REGISTER)
+        self.assertEqual(report.count("\n    exclusive fcntl on the file\n"), 2, report)
+
+    def test_a_wait_for_an_ofd_lock_is_unobserved(self):
+        _, archive = clerks = self.clerks_behind_an_ofd_lock("ofd")
+        unobserved = f"locking in 0\n  UNOBSERVED archive[{archive.pid}]"
+        self.expect(clerks, 3, unobserved, samples=20, arguments=JUST_THE_REGISTER)
+
+    def watch_turns_under_folder(self, archives_name):
+        """intake flocks the folder as spool, and then archive does by its own name for it."""
+        os.makedirs("spool/inner")  # This gives it another link, which isn't a hard link.
+        clerks = [self.clerk("intake"), self.clerk("archive")]
+        tool = self.start_watching(clerks, 100_000, JUST_THE_REGISTER)
+        self.addCleanup(tool.kill)
+        for clerk, name in zip(clerks, ("spool", archives_name)):
+            os.rename("spool", name)
+            clerk.do(f"lock(folder := os.open('{name}', os.O_RDONLY), 'flock')")
+            clerk.do("(register := opened('register'))")
+            wait_for_samples(tool)
+            clerk.do("os.close(register), os.close(folder)")
+            wait_for_samples(tool)
+
+        tool.terminate()
+        code = tool.wait()
+        report = Path("report").read_text()
+        listed = re.findall(r"(\w+)\[.*\n    exclusive flock on lock file .*/(\w+) \(", report)
+        self.assertEqual(listed, [("intake", "spool"), ("archive", archives_name)], report)
+        return code, report
+
+    def test_a_folder_can_be_a_lock_file(self):
+        code, report = self.watch_turns_under_folder("spool")
+        self.assertEqual(code, 0, report)
+
+    def test_a_folder_thats_renamed_is_doubtful(self):
+        code, report = self.watch_turns_under_folder("queue")
+        self.assertEqual(code, 3, report)
+        self.assertRegex(report, "UNCERTAIN .*: their lock files have one inode but different paths")
+
     def test_an_inherited_flock_excludes_nobody(self):
         with open("register", "a") as register:
             fd = register.fileno()
@@ -241,18 +305,9 @@ class Kernel(Office):
         tool = self.start_watching(clerks, 100_000, preexec_fn=give_up_tracing)
         self.addCleanup(tool.kill)
 
-        def wait_for_samples():
-            def reads():
-                return int(Path(f"/proc/{tool.pid}/io").read_text().split("syscr:")[1].split()[0])
-
-            # A round of samples takes far fewer reads than this.
-            enough = reads() + 500
-            while reads() < enough and tool.poll() is None:
-                time.sleep(0.01)
-
-        wait_for_samples()
+        wait_for_samples(tool)
         self.assertEqual(archive.do("hide()"), 0)
-        wait_for_samples()
+        wait_for_samples(tool)
         tool.terminate()
         code = tool.wait()
         report = Path("report").read_text()
