@@ -1,11 +1,11 @@
 // Infers from a process's samples how it locks each of its files.
 import ./afresh { Series }
 import ./catalog { Role }
-import ./locks { FileId, JointFlock, Lock, group_by_file }
+import ./flocks { JointFlock, OwnFlock }
+import ./locks { FileId, Lock, group_by_file }
 import ./overlaps { Checks }
 import ./paths { LockPath }
 import ./samples { History, OpenFile, Sightings, is_nearly_all, lists, lists_as_written }
-import ./takers { OwnFlock }
 
 // A shared file that a process has open under a lock file.
 pub data Protected { file: FileId, writes: Bool }

@@ -2,7 +2,8 @@
 import random
 import ./advice { Advice }
 import ./conventions { Convention }
-import ./locks { ByteRange, FileId, FlockId, JointFlock, Lock, Mode, Offset, Pid, whole_file }
+import ./flocks { JointFlock }
+import ./locks { ByteRange, FileId, FlockId, Lock, Mode, Offset, Pid, whole_file }
 import ./procfs { Process }
 import ./programs { Program }
 import ./samples { Descriptor, History, Sample }
@@ -140,7 +141,7 @@ pub fn survey_of_office(office: [(Text, Convention)], habits: Habits = Habits {}
 
   for at, (name, convention) in office {
     seen.subjects[at].program = Program { name }
-    seen.subjects[at].joint_flocks = Set.of(convention.joint_flocks)
+    seen.subjects[at].flock_log.joint = Set.of(convention.joint_flocks)
   }
 
   seen

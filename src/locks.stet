@@ -123,10 +123,6 @@ pub fn group_by_file(all: [Lock]) -> Map<FileId, List<Lock>> {
 // that inherit that descriptor all hold the same lock, whichever of them took it.
 pub data FlockId { file: FileId, taken_by: Pid }
 
-// An flock on a descriptor that several processes have. One from before the watch may be on another
-// descriptor than those that the same process takes later.
-pub data JointFlock { id: FlockId, predates_watch: Bool = false }
-
 pub proof fn conflict_is_mutual(a: Lock, b: Lock) {
   claim a.conflicts_with(b) == b.conflicts_with(a)
 }

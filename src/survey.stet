@@ -3,12 +3,12 @@ import ./afresh { Series, habitual_locks }
 import ./catalog { Catalog }
 import ./conventions { Convention, Protected, Reliance }
 import ./credit { records_of_each, series_of_each }
-import ./locks { FileId, FlockId, JointFlock, Lock, Pid }
+import ./locks { FileId, Lock, Pid }
 import ./paths { PathLog }
 import ./procfs { Process }
 import ./programs { Program }
 import ./samples { History, Sample }
-import ./takers { TakerLog }
+import ./flocks as takers { FlockLog }
 
 // A process that's being watched.
 pub data Subject {
@@ -18,11 +18,8 @@ pub data Subject {
   roots: Set<Pid> = Set(),  // the --under processes that it was seen to be under
   history: History = History(),
   path_log: PathLog = PathLog(),
+  flock_log: FlockLog = FlockLog(),
   has_exited: Bool = false,
-  latest_flocks: Set<FlockId> = Set(),
-  standing_flocks: Set<FlockId> = Set(),  // those that all of its samples showed
-  joint_flocks: Set<JointFlock> = Set(),
-  taker_log: TakerLog = TakerLog(),
 }
 
 pub data Survey {
@@ -57,18 +54,14 @@ pub fn Survey.record(edit self, subject: Size, sample: Sample) {
 
   @subjects[subject].history.record(sample)
   @subjects[subject].path_log.record(sample)
+  @subjects[subject].flock_log.record(@subjects[subject].process.pid, sample)
   @catalog.record(sample)
 
-  flocks = Set.of(sample.descriptors.filter_map(descriptor => descriptor.flock))
-  @subjects[subject].see_flocks(flocks)
-  @subjects[subject].taker_log.record(@subjects[subject].process.pid, sample)
   for other in 0..@subjects.size {
     if other == subject or @subjects[other].has_exited { continue }
-    for flock in flocks {
-      joint = @subjects[subject].joint_with(@subjects[other], flock) else continue
-      @subjects[subject].joint_flocks.add(joint)
-      @subjects[other].joint_flocks.add(joint)
-    }
+    @subjects.edit_two(subject, other, (ours, theirs) => {
+      ours.flock_log.note_joint(edit theirs.flock_log, theirs.process.pid)
+    })
   }
 }
 
@@ -80,32 +73,6 @@ pub fn Survey.hidden_count(self) -> Int {
   with_gaps = @subjects.filter(each => each.is_found and each.history.has_gaps())
   known = @hidden.keys() + with_gaps.map(each => each.process).filter(each => not @hidden.has(each))
   known.size + @unplaced.count(pid => not known.any(each => each.pid == pid))
-}
-
-fn Subject.see_flocks(edit self, flocks: Set<FlockId>) {
-  is_first = @history.samples_taken == 1
-  @standing_flocks = if is_first { flocks } else { @standing_flocks.intersection(flocks) }
-  @latest_flocks = flocks
-}
-
-// We were just seen to hold `id`. Returns none unless that shows that the other process has the
-// same descriptor. Only its latest sample is compared, since in time a helper's pid is used again.
-fn Subject.joint_with(self, other: Subject, id: FlockId) -> JointFlock? {
-  // A lock from before the watch may have been left by a parent, which has since closed its copy
-  // and can take a lock of its own. So such a lock only counts if it outlasts the other's sample.
-  is_ours_old = @standing_flocks.has(id)
-  is_theirs_old = other.standing_flocks.has(id)
-  is_joint = if is_ours_old {
-    other.latest_flocks.has(id)
-  } else {
-    id.taken_by == other.process.pid or (other.latest_flocks.has(id) and not is_theirs_old)
-  }
-
-  if is_joint {
-    JointFlock { id, predates_watch: is_ours_old and is_theirs_old }
-  } else {
-    none
-  }
 }
 
 pub fn is_shared(sharers: [Sharer]) -> Bool {
@@ -226,8 +193,7 @@ fn add_sharer(
 
   Subject { process, program, history, .. } = subject
   never_released = history.always_locked().filter(each => catalog.role(each) is not :holds_data)
-  own_flocks = Set.of(subject.joint_flocks.map(joint => joint.id.file))
-    .filter_map(file => subject.taker_log.own_flock(process.pid, file))
+  own_flocks = subject.flock_log.own_flocks(process.pid)
   by_subject = conventions.infer(history, reliance, each => catalog.role(each))
   for file, inferred in by_subject {
     invariant every other: FileId {
@@ -242,7 +208,7 @@ fn add_sharer(
       ..inferred,
       is_found: subject.is_found,
       paths: subject.path_log.paths_of(inferred.lock_files(file), catalog),
-      joint_flocks: subject.joint_flocks.keys(),
+      joint_flocks: subject.flock_log.joint.keys(),
       own_flocks: copy own_flocks,
     }
 

@@ -1,9 +1,9 @@
 // Decides whether two processes' conventions for one file keep each other out.
 import ./afresh { Series }
 import ./conventions { Convention, Records }
+import ./flocks { flock_apart, use_own_descriptors }
 import ./locks { FileId, Kind, Lock, any_conflict, any_overlap, group_by_file, in_mode }
 import ./paths { doubtful_files, is_doubtful }
-import ./takers { flock_apart, use_own_descriptors }
 
 pub type Cause = joint_flock | none_exclusive | different_ranges | different_kinds | different_files
 

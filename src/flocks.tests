@@ -3,6 +3,7 @@ import ./findings
 import ./fixtures { flock, opened, register, watching }
 import ./locks { Mode }
 import ./samples { Descriptor }
+import ./survey { Survey }
 import ./verdicts { Verdict }
 
 // The process has the register open, and its descriptor holds an flock if there's a taker.
