@@ -4,8 +4,8 @@ import ./conventions { Convention }
 import ./locks { ByteRange, FileId, Lock, whole_file }
 import ./programs { Program }
 import ./schemes { Scheme, Split, Usage, agree, spares, was_seen_locking }
-import ./survey { Sharer }
-import ./verdicts { are_at_odds, has_conflict, were_found_sharing_a_flock }
+import ./sharing { Sharer }
+import ./verdicts { are_at_odds, were_found_sharing_a_flock }
 
 // Each program in `to_change` should take `lock`, through a descriptor that it opens itself.
 pub data Advice {

@@ -5,7 +5,8 @@ import ./findings { Finding, Outcome, examine_shared, find, find_chosen, outcome
 import ./locks { FileId, Lock }
 import ./programs { Program }
 import ./samples { History }
-import ./survey { Sharer, Subject, Survey }
+import ./sharing { saw_use }
+import ./survey { Subject, Survey }
 import ./verdicts { are_fellow_readers, are_incompatible, has_conflict, rest_on_doubtful_files }
 
 pub data Conclusion { findings: List<Finding>, outcome: Outcome }
@@ -27,8 +28,8 @@ spec fn saw_conflict(a: History, b: History, file: FileId) -> Bool {
 spec fn only_read_under(seen: Survey, a: Subject, b: Subject, lock_file: FileId) -> Bool {
   any use: Protected {
     not use.writes
-      and seen.saw_use(a.process, use, lock_file)
-      and seen.saw_use(b.process, use, lock_file)
+      and saw_use(seen, a.process, use, lock_file)
+      and saw_use(seen, b.process, use, lock_file)
   }
 }
 

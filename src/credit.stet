@@ -5,7 +5,7 @@ import ./catalog { Catalog }
 import ./conventions { Records }
 import ./locks { ByteRange, FileId, Kind, Lock }
 import ./programs { Program }
-import ./survey { Sharer }
+import ./sharing { Sharer }
 
 // The fcntl locks that one program's found processes took on one file.
 data Pool { ranges: Set<ByteRange> = Set(), has_exclusive: Bool = false }

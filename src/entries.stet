@@ -3,7 +3,7 @@ import ./conventions { Convention, tidy }
 import ./findings { Pair }
 import ./procfs { Process }
 import ./programs { Program }
-import ./survey { Sharer }
+import ./sharing { Sharer }
 
 // One process that was given by pid, or all of one program's that were found.
 pub data Entry { program: Program, members: List<Sharer> } where members.size > 0

@@ -5,7 +5,8 @@ import ./locks { FileId, Pid }
 import ./procfs { Process }
 import ./programs { Program }
 import ./schemes { spares }
-import ./survey { Sharer, Survey, are_sharers, is_shared }
+import ./sharing { Sharer, are_sharers, is_shared, saw_use, sharers_by_file }
+import ./survey { Survey }
 import ./verdicts {
   Verdict, are_at_odds, are_incompatible, fail_to_exclude, judge, may_meet, rest_on_doubtful_files,
   rest_on_weak_guesses,
@@ -62,7 +63,7 @@ pub table Outcome | exit_code: u8 {
 // Whether it has just the processes that had its file open, each as it was seen.
 pub spec fn Finding.is_true_to(self, seen: Survey) -> Bool {
   are_sharers(@sharers, seen.subjects, @file) and every sharer in @sharers {
-    every use in sharer.convention.protects { seen.saw_use(sharer.process, use, @file) }
+    every use in sharer.convention.protects { saw_use(seen, sharer.process, use, @file) }
   }
 }
 
@@ -139,7 +140,7 @@ pub fn examine_shared(seen: Survey) -> List<Finding> {
   }
 
   var findings = List<Finding>()
-  by_file = seen.sharers_by_file()
+  by_file = sharers_by_file(seen)
   for file, sharers in by_file {
     invariant every finding in findings {
       finding.is_true_to(seen) and was_shared(seen, finding.file)
@@ -204,7 +205,7 @@ pub fn find_chosen(seen: Survey, chosen: Set<FileId>) -> List<Finding> {
     any finding in result { finding.file == file }
   }
 
-  by_file = seen.sharers_by_file()
+  by_file = sharers_by_file(seen)
   chosen.map(file => examine(file, by_file.get(file) else []))
 }
 

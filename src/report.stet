@@ -8,7 +8,7 @@ import ./findings { Finding, Pair }
 import ./locks { ByteRange, FileId, Lock, Pid, end_of_file, whole_file }
 import ./paths { most_used }
 import ./programs { Program }
-import ./survey { Sharer, Subject, Survey }
+import ./survey { Subject, Survey }
 import ./verdicts { Cause, Doubt, Verdict }
 
 // A program that locks a record at a time may be seen with thousands of ranges.

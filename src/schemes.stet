@@ -5,7 +5,7 @@ import ./conventions { Convention }
 import ./groups { Clashes, has_required, members_among }
 import ./locks { FileId, Kind, Lock }
 import ./programs { Program }
-import ./survey { Sharer }
+import ./sharing { Sharer }
 import ./verdicts {
   are_fellow_readers, both_lock_records, can_exclude, has_conflict, may_be_helpers, may_meet,
   share_as_readers, were_found_sharing_a_flock,
