@@ -1,6 +1,7 @@
 // Groups a file's sharers for the report. They've already been judged, each by itself.
-import ./conventions { Convention, tidy }
+import ./conventions { Convention }
 import ./findings { Pair }
+import ./locks { tidy }
 import ./procfs { Process }
 import ./programs { Program }
 import ./sharing { Sharer }

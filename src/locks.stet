@@ -119,6 +119,15 @@ pub fn group_by_file(all: [Lock]) -> Map<FileId, List<Lock>> {
   all.group_by(lock => lock.file)
 }
 
+// Sorts the locks so that those which differ only in range are together, and drops any repeats.
+pub fn tidy(edit held: List<Lock>) {
+  claim every lock: Lock { held.has(lock) == (old held).has(lock) }
+
+  held.sort_by(lock => (lock.range.first, lock.range.last))
+  held.sort_by(lock => (lock.file.device, lock.file.inode, Int(lock.kind), Int(lock.mode)))
+  held.dedup()
+}
+
 // Tells one flock from another on the same file. An flock belongs to a descriptor, so processes
 // that inherit that descriptor all hold the same lock, whichever of them took it.
 pub data FlockId { file: FileId, taken_by: Pid }

@@ -1,8 +1,9 @@
 // Works out from a survey which processes share each file, and by what conventions.
 import ./afresh { Series, habitual_locks }
 import ./catalog { Catalog }
-import ./conventions { Convention, Protected, Reliance }
+import ./conventions { Convention, Protected }
 import ./credit { records_of_each, series_of_each }
+import ./inference { Reliance, infer }
 import ./locks { FileId, Lock }
 import ./procfs { Process }
 import ./programs { Program }
@@ -139,7 +140,7 @@ fn add_sharer(
   Subject { process, program, history, .. } = subject
   never_released = history.always_locked().filter(each => catalog.role(each) is not :holds_data)
   own_flocks = subject.flock_log.own_flocks(process.pid)
-  by_subject = conventions.infer(history, reliance, each => catalog.role(each))
+  by_subject = infer(history, reliance, each => catalog.role(each))
   for file, inferred in by_subject {
     invariant every other: FileId {
       if _rest.has(other) {

@@ -1,0 +1,358 @@
+// Infers from a process's samples how it locks each of its files.
+import ./catalog { Role }
+import ./conventions { Convention }
+import ./locks { FileId, Lock, group_by_file, tidy }
+import ./overlaps { Checks }
+import ./samples { History, OpenFile, Sightings, is_nearly_all, lists, lists_as_written }
+
+// A possible lock file that a process held while it had a certain file open.
+data Companion {
+  locks: List<Lock> = [],
+  samples: Int = 0,
+  samples_with_own_lock: Int = 0,  // how often the open file was itself locked too
+}
+
+// What the samples in which one file was open add up to.
+data Evidence {
+  writes: Bool = false,
+  open_samples: Int = 0,
+  samples_with_own_lock: Int = 0,
+  samples_with_companion: Int = 0,
+  companions: Map<FileId, Companion> = Map(),
+}
+
+// For each file, the guessed lock files that some process uses for it without ever locking the file
+// itself. They count for its other processes too.
+pub data Reliance { by_file: Map<FileId, Set<FileId>> = Map() }
+
+fn Reliance.has(self, lock_file: FileId, file: FileId) -> Bool {
+  @by_file.get(file) is some(guesses) and guesses.has(lock_file)
+}
+
+pub fn Reliance.add(edit self, history: History, role: fn(FileId) -> Role) {
+  var locked = Set<FileId>()
+  for _, sightings in history.sightings { locked.extend(sightings.locks.map(lock => lock.file)) }
+
+  guesses = locked.filter(file => role(file) is :either)
+  for files, sightings in history.sightings {
+    held = sightings.locks.keys().filter(lock => guesses.has(lock.file))
+    for open in files {
+      if locked.has(open.file) { continue }
+      for lock in held {
+        if history.checks.rule_out(lock, open.file) { continue }
+        @by_file.get_or_insert(open.file, Set()).add(lock.file)
+      }
+    }
+  }
+}
+
+// Returns a convention for each file that the process was seen to have open.
+pub fn infer(
+  history: History,
+  reliance: Reliance,
+  role: fn(FileId) -> Role,
+) -> Map<FileId, Convention> {
+  claim every file: FileId { result.has(file) == history.saw_open(file) }
+  claim every file, convention in result {
+    convention.is_true_to(history, file) and convention.own_flocks.size == 0
+  }
+
+  // A lock on one register never passes for a lock on another.
+  claim every file, convention in result {
+    every lock in convention.locks { lock.file == file or role(lock.file) is not :holds_data }
+  }
+
+  // It has no locks only if it was never seen holding a possible lock file either.
+  claim every file, convention in result {
+    every lock: Lock {
+      if history.saw_lock_while_open(lock, file) and role(lock.file) is not :holds_data {
+        convention.locks.size > 0
+      }
+    }
+  }
+
+  own_locks = locks_by_file(history)
+  var conventions = Map<FileId, Convention>()
+  by_file = gather(history, own_locks, reliance, role)
+  for file, evidence in by_file {
+    invariant every done: FileId {
+      conventions.has(done) == (by_file.has(done) and not _rest.has(done))
+    }
+
+    invariant every done, convention in conventions {
+      convention.is_true_to(history, done)
+        and convention.own_flocks.size == 0
+        and (every lock in convention.locks {
+          lock.file == done or role(lock.file) is not :holds_data
+        })
+    }
+
+    invariant every done, convention in conventions {
+      convention.locks.size > 0
+        or (not own_locks.has(done) and every lock: Lock { not credits(by_file, done, lock) })
+    }
+
+    conventions[file] = evidence.convention(own_locks.get(file) else [], role)
+  }
+
+  conventions
+}
+
+fn locks_by_file(history: History) -> Map<FileId, List<Lock>> {
+  claim every file, held in result {
+    held.size > 0 and every lock in held { lock.file == file and history.saw_lock(lock) }
+  }
+
+  claim every lock: Lock {
+    if history.saw_lock(lock) { result.get(lock.file) is some(held) and held.has(lock) }
+  }
+
+  var all = Set<Lock>()
+  for _, sightings in history.sightings { all.add_all(sightings.locks) }
+  prove every lock: Lock { history.saw_lock(lock) == all.has(lock) }
+  group_by_file(all.keys())
+}
+
+// Whether a lock on another file, which has that role, may be what protects `file`.
+spec fn may_protect(
+  lock: Lock,
+  file: FileId,
+  role: Role,
+  has_own_lock: Bool,
+  reliance: Reliance,
+  checks: Checks,
+) -> Bool {
+  is_relied_on = reliance.by_file.get(file) is some(guesses) and guesses.has(lock.file)
+  lock.file != file
+    and not checks.rule_out(lock, file)
+    and (role is :lock_file or (role is :either and (is_relied_on or not has_own_lock)))
+}
+
+spec fn credits(by_file: Map<FileId, Evidence>, file: FileId, lock: Lock) -> Bool {
+  by_file.get(file) is some(evidence) and evidence.has(lock)
+}
+
+spec fn shows_writer(by_file: Map<FileId, Evidence>, file: FileId) -> Bool {
+  by_file.get(file) is some(evidence) and evidence.writes
+}
+
+fn gather(
+  history: History,
+  own_locks: Map<FileId, List<Lock>>,
+  reliance: Reliance,
+  role: fn(FileId) -> Role,
+) -> Map<FileId, Evidence> {
+  claim every file: FileId { result.has(file) == history.saw_open(file) }
+  claim every file: FileId { shows_writer(result, file) == history.saw_writing(file) }
+  claim every file: FileId {
+    every lock: Lock {
+      credits(result, file, lock)
+        == (history.saw_both(lock, file)
+          and may_protect(
+            lock,
+            file,
+            role(lock.file),
+            own_locks.has(file),
+            reliance,
+            history.checks,
+          ))
+    }
+  }
+
+  var by_file = Map<FileId, Evidence>()
+  for files, sightings in history.sightings {
+    invariant every file: FileId {
+      by_file.has(file)
+        == any done, _ in history.sightings { not _rest.has(done) and lists(done, file) }
+    }
+
+    invariant every file: FileId {
+      shows_writer(by_file, file)
+        == any done, _ in history.sightings { not _rest.has(done) and lists_as_written(done, file) }
+    }
+
+    invariant every file: FileId {
+      every lock: Lock {
+        credits(by_file, file, lock)
+          == (may_protect(
+            lock,
+            file,
+            role(lock.file),
+            own_locks.has(file),
+            reliance,
+            history.checks,
+          )
+            and any done, alike in history.sightings {
+              not _rest.has(done) and alike.locks.has(lock) and lists(done, file)
+            })
+      }
+    }
+
+    add_sightings(edit by_file, files, sightings, history.checks, own_locks, reliance, role)
+  }
+
+  by_file
+}
+
+fn add_sightings(
+  edit by_file: Map<FileId, Evidence>,
+  files: [OpenFile],
+  sightings: Sightings,
+  checks: Checks,
+  own_locks: Map<FileId, List<Lock>>,
+  reliance: Reliance,
+  role: fn(FileId) -> Role,
+) {
+  claim every file: FileId {
+    by_file.has(file) == ((old by_file).has(file) or lists(files, file))
+  }
+
+  claim every file: FileId {
+    shows_writer(by_file, file)
+      == (shows_writer(old by_file, file) or lists_as_written(files, file))
+  }
+
+  claim every file: FileId {
+    every lock: Lock {
+      credits(by_file, file, lock)
+        == (credits(old by_file, file, lock)
+          or (lists(files, file)
+            and sightings.locks.has(lock)
+            and may_protect(lock, file, role(lock.file), own_locks.has(file), reliance, checks)))
+    }
+  }
+
+  possible = sightings.locks.keys().filter(lock => role(lock.file) is not :holds_data)
+  sure = Set.of(possible.map(lock => lock.file).filter(file => role(file) is :lock_file))
+  prove every lock: Lock {
+    possible.has(lock) == (sightings.locks.has(lock) and role(lock.file) is not :holds_data)
+  }
+
+  prove every lock in possible { sure.has(lock.file) == (role(lock.file) is :lock_file) }
+
+  for at, open in files {
+    invariant every file: FileId {
+      every lock: Lock {
+        credits(by_file, file, lock)
+          == (credits(old by_file, file, lock)
+            or (lists(files[..at], file)
+              and sightings.locks.has(lock)
+              and may_protect(lock, file, role(lock.file), own_locks.has(file), reliance, checks)))
+      }
+    }
+
+    invariant every file: FileId {
+      by_file.has(file) == ((old by_file).has(file) or lists(files[..at], file))
+    }
+
+    invariant every file: FileId {
+      shows_writer(by_file, file)
+        == (shows_writer(old by_file, file) or lists_as_written(files[..at], file))
+    }
+
+    spec before = by_file
+    edit evidence = by_file.get_or_insert(open.file, Evidence {})
+
+    // A file that's merely empty may be another register, so someone has to rely on it.
+    counted = possible.filter(lock => {
+      (not own_locks.has(open.file) or sure.has(lock.file) or reliance.has(lock.file, open.file))
+        and not checks.rule_out(lock, open.file)
+    })
+
+    evidence.add(open, group_by_file(counted), sightings.count)
+
+    prove every lock: Lock {
+      credits(by_file, open.file, lock)
+        == (credits(before, open.file, lock)
+          or (sightings.locks.has(lock)
+            and may_protect(
+              lock,
+              open.file,
+              role(lock.file),
+              own_locks.has(open.file),
+              reliance,
+              checks,
+            )))
+    }
+
+    prove every file: FileId {
+      if file != open.file {
+        every lock: Lock { credits(by_file, file, lock) == credits(before, file, lock) }
+      }
+    }
+
+    prove every file: FileId {
+      lists(files[..at + 1], file) == (lists(files[..at], file) or file == open.file)
+    }
+  }
+}
+
+spec fn Evidence.has(self, lock: Lock) -> Bool {
+  any _, companion in @companions { companion.locks.has(lock) }
+}
+
+fn Evidence.add(edit self, open: OpenFile, on_lock_files: Map<FileId, List<Lock>>, count: Int) {
+  claim @writes == (old @writes or open.writes)
+  claim every lock: Lock {
+    @has(lock)
+      == ((old self).has(lock)
+        or any file, held in on_lock_files { file != open.file and held.has(lock) })
+  }
+
+  if open.writes { @writes = true }
+  @open_samples += count
+  if open.is_locked { @samples_with_own_lock += count }
+  if on_lock_files.any((file, _) => file != open.file) { @samples_with_companion += count }
+
+  for file, held in on_lock_files {
+    invariant every lock: Lock {
+      @has(lock)
+        == ((old self).has(lock) or any done, locks in on_lock_files {
+          not _rest.has(done) and done != open.file and locks.has(lock)
+        })
+    }
+
+    if file == open.file { continue }
+    edit companion = @companions.get_or_insert(file, Companion {})
+    companion.locks.extend(held)
+    companion.samples += count
+    if open.is_locked { companion.samples_with_own_lock += count }
+  }
+}
+
+fn Evidence.convention(self, own_locks: [Lock], role: fn(FileId) -> Role) -> Convention {
+  claim result.writes == @writes and result.own_flocks.size == 0
+  claim every lock in own_locks { result.locks.has(lock) }
+  claim every lock in result.locks { own_locks.has(lock) or @has(lock) }
+  claim every lock: Lock {
+    if own_locks.size == 0 and @has(lock) { result.locks.has(lock) }
+  }
+
+  var held = copy own_locks, weak_guesses = List<FileId>()
+  for lock_file, companion in @companions {
+    if not own_locks.is_empty() and not @is_habit(companion) { continue }
+    held.extend(companion.locks)
+    if not is_nearly_all(companion.samples, @open_samples) and role(lock_file) is :either {
+      weak_guesses.push(lock_file)
+    }
+  }
+
+  tidy(edit held)
+  Convention {
+    writes: @writes,
+    locks: held,
+    weak_guesses,
+    open_samples: @open_samples,
+    locked_samples: if own_locks.is_empty() {
+      @samples_with_companion
+    } else {
+      @samples_with_own_lock
+    },
+  }
+}
+
+// If a process locks the file itself, a lock file that it holds only some of that time is for
+// something else.
+fn Evidence.is_habit(self, companion: Companion) -> Bool {
+  is_nearly_all(companion.samples_with_own_lock, @samples_with_own_lock)
+}
