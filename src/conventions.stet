@@ -1,6 +1,7 @@
 // How one process uses one file, which is all that its pairs are judged by.
 import ./afresh { Series }
 import ./flocks { JointFlock, OwnFlock }
+import ./inference { are_locks_for }
 import ./locks { FileId, Lock }
 import ./paths { LockPath }
 import ./samples { History }
@@ -11,7 +12,7 @@ pub data Protected { file: FileId, writes: Bool }
 // A file on which a program's found processes took fcntl locks on three or more ranges in all.
 pub data Records { file: FileId, has_exclusive: Bool }
 
-// How one process uses one file.
+// `sharing.sharers_of` makes each one whole, and nothing is added to it afterward.
 pub data Convention {
   writes: Bool = false,
   locks: List<Lock> = [],  // all that it was seen to take, on the file or on lock files for it
@@ -32,10 +33,6 @@ pub fn Convention.is_unobserved_writer(self) -> Bool { @writes and @locks.is_emp
 // A lock file that's opened read-only may still be what keeps a register's writers apart.
 pub fn Convention.locks_to_write(self) -> Bool { @writes or @protects.any(each => each.writes) }
 
-pub fn Convention.locks_directly(self, file: FileId) -> Bool {
-  @locks.any(lock => lock.file == file)
-}
-
 pub fn Convention.locks_several_files(self) -> Bool {
   @locks.any(lock => lock.file != @locks[0].file)
 }
@@ -45,42 +42,7 @@ pub fn Convention.only_on(self, file: FileId) -> Convention {
   Convention { ..self, locks: @locks.filter(lock => lock.file == file), paths: [] }
 }
 
-// Whether it's an exclusive flock that only showed on an inherited descriptor, since the process
-// itself takes that flock shared.
-fn Convention.disowns(self, lock: Lock) -> Bool {
-  lock.kind is :flock
-    and lock.mode is :exclusive
-    and @own_flocks.any(own => own.file == lock.file and not own.has_exclusive)
-    and @locks.has(Lock { ..lock, mode: :shared })
-}
-
-pub fn Convention.drop_disowned(edit self) {
-  claim identical(self, Convention { ..old self, locks: @locks })
-  claim every lock in @locks { (old @locks).has(lock) }
-  claim every lock: Lock {
-    if (old @locks).has(lock) or (old self).disowns(lock) { @locks.has(lock) or @disowns(lock) }
-  }
-
-  @locks = @locks.filter(lock => not @disowns(lock))
-}
-
-// The other files that it locks in order to use `file`.
-pub fn Convention.lock_files(self, file: FileId) -> Set<FileId> {
-  claim every other in result {
-    other != file and any lock in @locks { lock.file == other }
-  }
-
-  Set.of(@locks.filter_map(lock => if lock.file == file { none } else { lock.file }))
-}
-
-// A process that was seen writing is a writer. Its convention has every lock that was seen on the
-// file, unless it disowns it, and no other but those that it was seen to hold with the file open.
+// A process that was seen writing is a writer, and its locks are those that were seen.
 pub spec fn Convention.is_true_to(self, history: History, file: FileId) -> Bool {
-  @writes == history.saw_writing(file)
-    and (every lock: Lock {
-      if lock.file == file and history.saw_lock(lock) { @locks.has(lock) or @disowns(lock) }
-    })
-    and every lock in @locks {
-      history.saw_lock(lock) and (lock.file == file or history.saw_lock_while_open(lock, file))
-    }
+  @writes == history.saw_writing(file) and are_locks_for(file, @locks, @own_flocks, history)
 }

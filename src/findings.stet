@@ -153,8 +153,8 @@ pub fn examine_shared(seen: Survey) -> List<Finding> {
     }
 
     prove are_sharers(sharers, seen.subjects, file)
-    prove is_shared(sharers) == was_shared(seen, file)
-    if is_shared(sharers) { findings.push(examine(file, sharers)) }
+    prove is_shared(sharers, each => each.convention.writes) == was_shared(seen, file)
+    if is_shared(sharers, each => each.convention.writes) { findings.push(examine(file, sharers)) }
   }
 
   findings

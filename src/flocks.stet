@@ -97,6 +97,26 @@ fn FlockLog.own_flock(self, pid: Pid, file: FileId) -> OwnFlock? {
   }
 }
 
+// Whether it's an exclusive flock that only showed on an inherited descriptor, since the process
+// itself takes that flock shared.
+pub fn is_disowned(lock: Lock, held: [Lock], own_flocks: [OwnFlock]) -> Bool {
+  lock.kind is :flock
+    and lock.mode is :exclusive
+    and own_flocks.any(own => own.file == lock.file and not own.has_exclusive)
+    and held.has(Lock { ..lock, mode: :shared })
+}
+
+pub fn without_disowned(held: [Lock], own_flocks: [OwnFlock]) -> List<Lock> {
+  claim every lock in result { held.has(lock) }
+  claim every lock: Lock {
+    if held.has(lock) or is_disowned(lock, held, own_flocks) {
+      result.has(lock) or is_disowned(lock, result, own_flocks)
+    }
+  }
+
+  held.filter(lock => not is_disowned(lock, held, own_flocks))
+}
+
 // Both flock the file by themselves, and nothing shows that they do so through one descriptor.
 pub spec fn flock_apart(file: FileId, a: [OwnFlock], b: [OwnFlock]) -> Bool {
   any ours in a {

@@ -9,7 +9,7 @@ import ./fixtures {
   survey_of_office,
 }
 import ./keep
-import ./locks { FileId, Lock, end_of_file }
+import ./locks { FileId, Lock, end_of_file, lock_files_in }
 import ./programs { Program }
 import ./report { render }
 import ./samples { Descriptor }
@@ -103,7 +103,7 @@ test "no file that had advice is left with an incompatible pair, if some keep th
 
     // A guessed lock file that no longer counts for any writer has to be named. See the next test.
     writers = after.sharers.map(each => each.convention).filter(each => each.writes)
-    if not writers.any(each => each.lock_files(register).has(lock_a)) {
+    if not writers.any(each => lock_files_in(each.locks, register).has(lock_a)) {
       seen.catalog.declare(lock_a, habits.lock_file_name, :lock_file)
     }
 

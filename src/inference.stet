@@ -1,9 +1,43 @@
 // Infers from a process's samples how it locks each of its files.
 import ./catalog { Role }
-import ./conventions { Convention }
+import ./flocks { OwnFlock, is_disowned, without_disowned }
 import ./locks { FileId, Lock, group_by_file, tidy }
 import ./overlaps { Checks }
 import ./samples { History, OpenFile, Sightings, is_nearly_all, lists, lists_as_written }
+
+// What a process's samples show of how it uses one file.
+pub data FileUse {
+  writes: Bool,
+  locks: List<Lock> = [],           // on the file, or on lock files for it
+  own_flocks: List<OwnFlock> = [],  // These say which exclusive flocks were left out of `locks`.
+  weak_guesses: List<FileId> = [],  // guessed lock files that it often had the file open without
+  open_samples: Int,
+  locked_samples: Int = 0,
+}
+
+pub fn FileUse.locks_directly(self, file: FileId) -> Bool { @locks.any(lock => lock.file == file) }
+
+// Whether `held` has every lock that was seen on the file, unless it's disowned, and no other but
+// those that the process was seen to hold with the file open.
+pub spec fn are_locks_for(
+  file: FileId,
+  held: [Lock],
+  own_flocks: [OwnFlock],
+  history: History,
+) -> Bool {
+  (every lock: Lock {
+    if lock.file == file and history.saw_lock(lock) {
+      held.has(lock) or is_disowned(lock, held, own_flocks)
+    }
+  })
+    and every lock in held {
+      history.saw_lock(lock) and (lock.file == file or history.saw_lock_while_open(lock, file))
+    }
+}
+
+pub spec fn FileUse.is_true_to(self, history: History, file: FileId) -> Bool {
+  @writes == history.saw_writing(file) and are_locks_for(file, @locks, @own_flocks, history)
+}
 
 // A possible lock file that a process held while it had a certain file open.
 data Companion {
@@ -46,56 +80,55 @@ pub fn Reliance.add(edit self, history: History, role: fn(FileId) -> Role) {
   }
 }
 
-// Returns a convention for each file that the process was seen to have open.
+// Returns the process's use of each file that it was seen to have open.
 pub fn infer(
   history: History,
+  own_flocks: [OwnFlock],
   reliance: Reliance,
   role: fn(FileId) -> Role,
-) -> Map<FileId, Convention> {
+) -> Map<FileId, FileUse> {
   claim every file: FileId { result.has(file) == history.saw_open(file) }
-  claim every file, convention in result {
-    convention.is_true_to(history, file) and convention.own_flocks.size == 0
+  claim every file, use in result {
+    use.is_true_to(history, file) and identical(use.own_flocks, own_flocks)
   }
 
   // A lock on one register never passes for a lock on another.
-  claim every file, convention in result {
-    every lock in convention.locks { lock.file == file or role(lock.file) is not :holds_data }
+  claim every file, use in result {
+    every lock in use.locks { lock.file == file or role(lock.file) is not :holds_data }
   }
 
   // It has no locks only if it was never seen holding a possible lock file either.
-  claim every file, convention in result {
+  claim every file, use in result {
     every lock: Lock {
       if history.saw_lock_while_open(lock, file) and role(lock.file) is not :holds_data {
-        convention.locks.size > 0
+        use.locks.size > 0
       }
     }
   }
 
   own_locks = locks_by_file(history)
-  var conventions = Map<FileId, Convention>()
+  var uses = Map<FileId, FileUse>()
   by_file = gather(history, own_locks, reliance, role)
   for file, evidence in by_file {
     invariant every done: FileId {
-      conventions.has(done) == (by_file.has(done) and not _rest.has(done))
+      uses.has(done) == (by_file.has(done) and not _rest.has(done))
     }
 
-    invariant every done, convention in conventions {
-      convention.is_true_to(history, done)
-        and convention.own_flocks.size == 0
-        and (every lock in convention.locks {
-          lock.file == done or role(lock.file) is not :holds_data
-        })
+    invariant every done, use in uses {
+      use.is_true_to(history, done)
+        and identical(use.own_flocks, own_flocks)
+        and (every lock in use.locks { lock.file == done or role(lock.file) is not :holds_data })
     }
 
-    invariant every done, convention in conventions {
-      convention.locks.size > 0
+    invariant every done, use in uses {
+      use.locks.size > 0
         or (not own_locks.has(done) and every lock: Lock { not credits(by_file, done, lock) })
     }
 
-    conventions[file] = evidence.convention(own_locks.get(file) else [], role)
+    uses[file] = evidence.file_use(own_locks.get(file) else [], own_flocks, role)
   }
 
-  conventions
+  uses
 }
 
 fn locks_by_file(history: History) -> Map<FileId, List<Lock>> {
@@ -320,12 +353,18 @@ fn Evidence.add(edit self, open: OpenFile, on_lock_files: Map<FileId, List<Lock>
   }
 }
 
-fn Evidence.convention(self, own_locks: [Lock], role: fn(FileId) -> Role) -> Convention {
-  claim result.writes == @writes and result.own_flocks.size == 0
-  claim every lock in own_locks { result.locks.has(lock) }
+fn Evidence.file_use(
+  self,
+  own_locks: [Lock],
+  own_flocks: [OwnFlock],
+  role: fn(FileId) -> Role,
+) -> FileUse {
+  claim result.writes == @writes and identical(result.own_flocks, own_flocks)
   claim every lock in result.locks { own_locks.has(lock) or @has(lock) }
   claim every lock: Lock {
-    if own_locks.size == 0 and @has(lock) { result.locks.has(lock) }
+    if own_locks.has(lock) or (own_locks.size == 0 and @has(lock)) {
+      result.locks.has(lock) or is_disowned(lock, result.locks, result.own_flocks)
+    }
   }
 
   var held = copy own_locks, weak_guesses = List<FileId>()
@@ -338,9 +377,10 @@ fn Evidence.convention(self, own_locks: [Lock], role: fn(FileId) -> Role) -> Con
   }
 
   tidy(edit held)
-  Convention {
+  FileUse {
     writes: @writes,
-    locks: held,
+    locks: without_disowned(held, own_flocks),
+    own_flocks,
     weak_guesses,
     open_samples: @open_samples,
     locked_samples: if own_locks.is_empty() {

@@ -4,8 +4,8 @@ import ./fixtures {
 }
 import ./samples { Descriptor }
 
-fn for_register(samples: [List<Descriptor>]) -> Convention {
-  infer(history_of(samples), Reliance {}, file => if file == lock_a {
+fn for_register(samples: [List<Descriptor>]) -> FileUse {
+  infer(history_of(samples), [], Reliance {}, file => if file == lock_a {
     :lock_file
   } else {
     :holds_data
@@ -13,14 +13,14 @@ fn for_register(samples: [List<Descriptor>]) -> Convention {
 }
 
 test "a convention has each lock that any sample saw, once" {
-  convention = for_register([
+  use = for_register([
     [opened(register, [fcntl(10, 19)])],
     [],
     [opened(register, writes: false)],
     [opened(register, [fcntl(0, 9), fcntl(10, 19)])],
   ])
 
-  expect convention == Convention {
+  expect use == FileUse {
     writes: true,
     locks: [fcntl(0, 9), fcntl(10, 19)],
     open_samples: 3,
@@ -30,17 +30,17 @@ test "a convention has each lock that any sample saw, once" {
 
 test "a process may lock through one descriptor and write through another" {
   expect for_register([[opened(register, [flock()], writes: false), opened(register)]])
-    == Convention { writes: true, locks: [flock()], open_samples: 1, locked_samples: 1 }
+    == FileUse { writes: true, locks: [flock()], open_samples: 1, locked_samples: 1 }
 }
 
 test "a process that was never seen locking has no locks" {
   expect for_register([[opened(register)], [opened(register)]])
-    == Convention { writes: true, open_samples: 2 }
+    == FileUse { writes: true, open_samples: 2 }
 }
 
 test "a lock file counts if it's held while the file is open" {
   expect for_register([[opened(register), opened(lock_a, [flock(lock_a)])], [opened(register)]])
-    == Convention { writes: true, locks: [flock(lock_a)], open_samples: 2, locked_samples: 1 }
+    == FileUse { writes: true, locks: [flock(lock_a)], open_samples: 2, locked_samples: 1 }
   expect for_register([[opened(register)], [opened(lock_a, [flock(lock_a)])]]).locks.is_empty()
 }
 
@@ -75,7 +75,7 @@ fn model(
   samples: [List<Descriptor>],
   others: [List<List<Descriptor>>],
   role: fn(FileId) -> Role,
-) -> Convention? {
+) -> FileUse? {
   while_open = samples.filter(sample => sample.any(open => open.file == file))
   if while_open.is_empty() { return none }
 
@@ -93,7 +93,7 @@ fn model(
     role(other) is :either and held > 0 and 10 * held < 9 * while_open.size
   })
 
-  Convention {
+  FileUse {
     weak_guesses,
     writes: samples.any(sample => sample.any(open => open.file == file and open.writes)),
     locks: while_open.flat_map(sample => {
@@ -116,14 +116,13 @@ test "inference agrees with a model that reads every sample" {
     others = List.filled_by(rng.below(4), _ => random_samples(edit rng))
     var reliance = Reliance {}
     for each in others + [samples] { reliance.add(history_of(each), file => roles[file]) }
-    inferred = infer(history_of(samples), reliance, file => roles[file])
+    inferred = infer(history_of(samples), [], reliance, file => roles[file])
 
     for file in files {
       expected = model(file, samples, others, other => roles[other])
       expect inferred.has(file) == (expected is not none)
       if inferred.get(file) is some(got) and expected is some(wanted) {
-        expect Convention { ..got, locks: wanted.locks, weak_guesses: wanted.weak_guesses }
-          == wanted
+        expect FileUse { ..got, locks: wanted.locks, weak_guesses: wanted.weak_guesses } == wanted
         expect Set.of(got.weak_guesses) == Set.of(wanted.weak_guesses)
         expect Set.of(got.locks) == Set.of(wanted.locks)
         expect got.locks.size == Set.of(wanted.locks).size

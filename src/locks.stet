@@ -109,6 +109,15 @@ pub fn any_conflict(ours: [Lock], theirs: [Lock]) -> Bool {
 
 pub fn Lock.is_fcntl_on(self, file: FileId) -> Bool { @kind is :fcntl and @file == file }
 
+// The other files that these locks are on, if they're taken in order to use `file`.
+pub fn lock_files_in(held: [Lock], file: FileId) -> Set<FileId> {
+  claim every other in result {
+    other != file and any lock in held { lock.file == other }
+  }
+
+  Set.of(held.filter_map(lock => if lock.file == file { none } else { lock.file }))
+}
+
 pub fn group_by_file(all: [Lock]) -> Map<FileId, List<Lock>> {
   claim every file, held in result {
     held.size > 0 and every lock in held { lock.file == file and all.has(lock) }

@@ -5,8 +5,8 @@ import ./fixtures {
   survey_of_office,
 }
 import ./samples { Descriptor }
+import ./sharing { Sharer }
 import ./watches { on_every_file, on_register, report_of }
-import ./sharing
 
 test "a report has each convention, pair and unobserved writer" {
   expect report_of([
@@ -84,8 +84,8 @@ fn survey_with_names(processes: [List<List<Descriptor>>], name: fn(FileId) -> Te
   }))
 }
 
-fn without_paths(finding: Finding) -> List<sharing.Sharer> {
-  finding.sharers.map(each => sharing.Sharer {
+fn without_paths(finding: Finding) -> List<Sharer> {
+  finding.sharers.map(each => Sharer {
     ..each,
     convention: Convention { ..each.convention, paths: [] },
   })

@@ -1,16 +1,15 @@
 // Works out from a survey which processes share each file, and by what conventions.
-import ./afresh { Series, habitual_locks }
 import ./catalog { Catalog }
 import ./conventions { Convention, Protected }
 import ./credit { records_of_each, series_of_each }
-import ./inference { Reliance, infer }
-import ./locks { FileId, Lock }
+import ./locks { FileId, Lock, lock_files_in }
+import ./openers { Opener, are_openers, openers_by_file }
 import ./procfs { Process }
 import ./programs { Program }
 import ./survey { Subject, Survey }
 import ./flocks as takers { FlockLog }
 
-// A process that had a certain file open.
+// A process that had a certain file open, with all that's needed to judge it.
 pub data Sharer {
   process: Process,
   program: Program,
@@ -19,8 +18,9 @@ pub data Sharer {
   never_released: List<FileId> = [],  // the lock files that it held in all of its samples
 }
 
-pub fn is_shared(sharers: [Sharer]) -> Bool {
-  sharers.size >= 2 and sharers.any(sharer => sharer.convention.writes)
+// Whether a file counts as shared, if these processes had it open.
+pub fn is_shared<T>(processes: [T], writes: fn(T) -> Bool) -> Bool {
+  processes.size >= 2 and processes.any(writes)
 }
 
 pub spec fn Sharer.stands_for(self, subject: Subject, file: FileId) -> Bool {
@@ -65,214 +65,103 @@ pub fn sharers_by_file(seen: Survey) -> Map<FileId, List<Sharer>> {
     }
   }
 
-  var reliance = Reliance {}
-  for subject in seen.subjects {
-    reliance.add(subject.history, file => seen.catalog.role(file))
-  }
-
-  var by_file = Map<FileId, List<Sharer>>()
-  for at, subject in seen.subjects {
-    invariant every file: FileId {
-      are_sharers(by_file.get(file) else [], seen.subjects[..at], file)
-    }
-
-    spec before = by_file
-    add_sharer(edit by_file, subject, reliance, seen.catalog)
-    prove every file: FileId {
-      are_sharers(by_file.get(file) else [], seen.subjects[..at + 1], file)
-    } by {
-      one_more_subject(before.get(file) else [], by_file.get(file) else [], seen.subjects, at, file)
-    }
-  }
-
-  protected = protected_files(by_file, seen.catalog)
+  opened = openers_by_file(seen)
+  protected = protected_files(opened, seen.catalog)
   prove every key, uses in protected {
     every use in uses { saw_use(seen, key.1, use, key.0) }
   }
 
-  var annotated = Map<FileId, List<Sharer>>()
-  for file, sharers in by_file {
+  var by_file = Map<FileId, List<Sharer>>()
+  for file, openers in opened {
     invariant every done: FileId {
-      annotated.has(done) == (by_file.has(done) and not _rest.has(done))
+      by_file.has(done) == (opened.has(done) and not _rest.has(done))
     }
 
-    invariant every done, each in annotated { are_sharers(each, seen.subjects, done) }
+    invariant every done, each in by_file { are_sharers(each, seen.subjects, done) }
 
-    annotated[file] = with_credit(seen, with_protected(sharers, file, protected), file)
+    by_file[file] = sharers_of(file, openers, protected, seen.catalog)
   }
 
-  annotated
+  by_file
 }
 
-spec fn gains(after: [Sharer], before: [Sharer], subject: Subject, file: FileId) -> Bool {
-  if subject.history.saw_open(file) {
-    after.size == before.size + 1
-      and identical(after[..before.size], before)
-      and after[before.size].stands_for(subject, file)
-  } else {
-    identical(after, before)
-  }
-}
+// What each lock file is for, in each process that takes it.
+type ProtectedFiles = Map<(FileId, Process), List<Protected>>
 
-proof fn one_more_subject(
-  before: [Sharer],
-  after: [Sharer],
-  subjects: [Subject],
-  at: Int,
+fn sharers_of(
   file: FileId,
-) {
-  require 0 <= at < subjects.size,
-    are_sharers(before, subjects[..at], file),
-    gains(after, before, subjects[at], file)
-  claim are_sharers(after, subjects[..at + 1], file)
-}
-
-fn add_sharer(
-  edit by_file: Map<FileId, List<Sharer>>,
-  subject: Subject,
-  reliance: Reliance,
+  openers: [Opener],
+  protected: ProtectedFiles,
   catalog: Catalog,
-) {
-  claim every file: FileId {
-    gains(by_file.get(file) else [], (old by_file).get(file) else [], subject, file)
-  }
-
-  Subject { process, program, history, .. } = subject
-  never_released = history.always_locked().filter(each => catalog.role(each) is not :holds_data)
-  own_flocks = subject.flock_log.own_flocks(process.pid)
-  by_subject = infer(history, reliance, each => catalog.role(each))
-  for file, inferred in by_subject {
-    invariant every other: FileId {
-      if _rest.has(other) {
-        identical(by_file.get(other), (old by_file).get(other))
-      } else {
-        gains(by_file.get(other) else [], (old by_file).get(other) else [], subject, other)
-      }
-    }
-
-    var convention = Convention {
-      ..inferred,
-      is_found: subject.is_found,
-      paths: subject.path_log.paths_of(inferred.lock_files(file), catalog),
-      joint_flocks: subject.flock_log.joint.keys(),
-      own_flocks: copy own_flocks,
-    }
-
-    convention.drop_disowned()
-
-    sharer = Sharer {
-      process,
-      program,
-      samples_taken: history.samples_taken,
-      convention,
-      never_released,
-    }
-
-    prove sharer.stands_for(subject, file)
-    by_file.get_or_insert(file, []).push(sharer)
-  }
-}
-
-fn with_protected(
-  sharers: [Sharer],
-  file: FileId,
-  protected: Map<(FileId, Process), List<Protected>>,
 ) -> List<Sharer> {
   claim every subjects: List<Subject> {
-    if are_sharers(sharers, subjects, file) { are_sharers(result, subjects, file) }
+    if are_openers(openers, subjects, file) { are_sharers(result, subjects, file) }
   }
 
   claim every sharer in result {
     sharer.convention.protects == (protected.get((file, sharer.process)) else [])
   }
 
-  annotated = sharers.map(sharer => {
-    protects = protected.get((file, sharer.process)) else []
-    Sharer { ..sharer, convention: Convention { ..sharer.convention, protects } }
-  })
-
-  annotated
-}
-
-// Adds what the three-range and three-file rules go by.
-fn with_credit(seen: Survey, take sharers: List<Sharer>, file: FileId) -> List<Sharer> {
-  claim every subjects: List<Subject> {
-    if are_sharers(old sharers, subjects, file) { are_sharers(result, subjects, file) }
-  }
-
-  claim every sharer in result {
-    any before in old sharers {
-      sharer.process == before.process and sharer.convention.protects == before.convention.protects
+  records = records_of_each(openers)
+  series = series_of_each(openers, file, catalog)
+  List.filled_by(openers.size, at => {
+    Opener { subject, use, never_released } = openers[at]
+    Sharer {
+      process: subject.process,
+      program: subject.program,
+      samples_taken: subject.history.samples_taken,
+      never_released,
+      convention: Convention {
+        writes: use.writes,
+        locks: use.locks,
+        joint_flocks: subject.flock_log.joint.keys(),
+        own_flocks: use.own_flocks,
+        protects: protected.get((file, subject.process)) else [],
+        weak_guesses: use.weak_guesses,
+        series: series[at],
+        paths: subject.path_log.paths_of(lock_files_in(use.locks, file), catalog),
+        credited: records[at],
+        open_samples: use.open_samples,
+        locked_samples: use.locked_samples,
+        is_found: subject.is_found,
+      },
     }
-  }
-
-  records = records_of_each(sharers)
-  series = find_series(seen, sharers, file)
-  for at, edit sharer in sharers {
-    sharer.convention.credited = records[at]
-    sharer.convention.series = series[at]
-  }
-
-  sharers
+  })
 }
 
-// No one lock file that's made afresh is held often enough to count beside a lock on `file`. So if
-// some process relies on those at one path, they're taken together for the others.
-fn find_series(seen: Survey, sharers: [Sharer], file: FileId) -> List<List<Series>> {
-  var held: List<List<Lock>> = sharers.map(sharer => sharer.convention.locks)
-  series = series_of_each(sharers, held, file, seen.catalog)
-
-  var relied_on = Set<Text>()
-  for at, sharer in sharers {
-    if sharer.convention.locks_directly(file) { continue }
-    relied_on.extend(series[at].map(each => each.path))
-  }
-
-  if relied_on.is_empty() { return series }
-  for at, sharer in sharers {
-    if not sharer.convention.locks_directly(file) { continue }
-    subject =
-      seen.subjects.first_where(each => each.process == sharer.process) else panic("it was watched")
-    held[at] += habitual_locks(relied_on, file, subject.history, seen.catalog)
-  }
-
-  series_of_each(sharers, held, file, seen.catalog)
-}
-
-spec fn shows_use(sharers: [Sharer], process: Process, use: Protected, lock_file: FileId) -> Bool {
-  use.file != lock_file and any sharer in sharers {
-    sharer.process == process
-      and sharer.convention.writes == use.writes
-      and any lock in sharer.convention.locks { lock.file == lock_file }
+spec fn shows_use(openers: [Opener], process: Process, use: Protected, lock_file: FileId) -> Bool {
+  use.file != lock_file and any opener in openers {
+    opener.subject.process == process
+      and opener.use.writes == use.writes
+      and any lock in opener.use.locks { lock.file == lock_file }
   }
 }
 
-// Says what each lock file is for, in each process that takes it.
-fn protected_files(
-  by_file: Map<FileId, List<Sharer>>,
-  catalog: Catalog,
-) -> Map<(FileId, Process), List<Protected>> {
+fn protected_files(by_file: Map<FileId, List<Opener>>, catalog: Catalog) -> ProtectedFiles {
   claim every key, uses in result {
     every use in uses {
-      by_file.get(use.file) is some(sharers) and shows_use(sharers, key.1, use, key.0)
+      by_file.get(use.file) is some(openers) and shows_use(openers, key.1, use, key.0)
     }
   }
 
-  var protected = Map<(FileId, Process), List<Protected>>()
-  for file, sharers in by_file {
-    if not is_shared(sharers) or catalog.role(file) is :lock_file { continue }
+  var protected: ProtectedFiles = Map()
+  for file, openers in by_file {
+    if not is_shared(openers, each => each.use.writes) { continue }
+    if catalog.role(file) is :lock_file { continue }
 
     var taken_by_writers = Set<FileId>()
-    for sharer in sharers {
-      if sharer.convention.writes { taken_by_writers.add_all(sharer.convention.lock_files(file)) }
+    for opener in openers {
+      if opener.use.writes {
+        taken_by_writers.add_all(lock_files_in(opener.use.locks, file))
+      }
     }
 
-    for sharer in sharers {
-      for lock_file in sharer.convention.lock_files(file) {
+    for opener in openers {
+      for lock_file in lock_files_in(opener.use.locks, file) {
         // An empty file that only the readers lock is more likely to be a new register.
         if taken_by_writers.has(lock_file) or catalog.role(lock_file) is :lock_file {
-          use = Protected { file, writes: sharer.convention.writes }
-          protected.get_or_insert((lock_file, sharer.process), []).push(use)
+          use = Protected { file, writes: opener.use.writes }
+          protected.get_or_insert((lock_file, opener.subject.process), []).push(use)
         }
       }
     }

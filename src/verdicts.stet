@@ -2,7 +2,9 @@
 import ./afresh { Series }
 import ./conventions { Convention, Records }
 import ./flocks { flock_apart, use_own_descriptors }
-import ./locks { FileId, Kind, Lock, any_conflict, any_overlap, group_by_file, in_mode }
+import ./locks {
+  FileId, Kind, Lock, any_conflict, any_overlap, group_by_file, in_mode, lock_files_in,
+}
 import ./paths { doubtful_files, is_doubtful }
 
 pub type Cause = joint_flock | none_exclusive | different_ranges | different_kinds | different_files
@@ -330,7 +332,7 @@ pub proof fn finding_clears_no_pair(
 fn has_stray_lock_file(file: FileId, ours: Convention, theirs: Convention) -> Bool {
   our_locks = group_by_file(without_joint(ours, theirs))
   their_locks = group_by_file(theirs.locks)
-  ours.lock_files(file).any(locked => {
+  lock_files_in(ours.locks, file).any(locked => {
     not any_conflict(our_locks.get(locked) else [], their_locks.get(locked) else [])
   })
 }
