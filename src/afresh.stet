@@ -36,7 +36,7 @@ pub fn habitual_locks(
     open = files.first_where(each => each.file == file) else continue
     on_paths = sightings.locks.keys().filter(lock => {
       lock.file != file
-        and not history.checks.rule_out(lock, file)
+        and not history.closer_looks.rule_out(lock, file)
         and catalog.path(lock.file) is some(path)
         and paths.has(path)
         and catalog.role(lock.file) is not :holds_data

@@ -1,8 +1,8 @@
 // Infers from a process's samples how it locks each of its files.
 import ./catalog { Role }
+import ./closer_look { CloserLooks }
 import ./flocks { OwnFlock, is_disowned, without_disowned }
 import ./locks { FileId, Lock, group_by_file, tidy }
-import ./overlaps { Checks }
 import ./samples { History, OpenFile, Sightings, is_nearly_all, lists, lists_as_written }
 
 // What a process's samples show of how it uses one file.
@@ -73,7 +73,7 @@ pub fn Reliance.add(edit self, history: History, role: fn(FileId) -> Role) {
     for open in files {
       if locked.has(open.file) { continue }
       for lock in held {
-        if history.checks.rule_out(lock, open.file) { continue }
+        if history.closer_looks.rule_out(lock, open.file) { continue }
         @by_file.get_or_insert(open.file, Set()).add(lock.file)
       }
     }
@@ -153,11 +153,11 @@ spec fn may_protect(
   role: Role,
   has_own_lock: Bool,
   reliance: Reliance,
-  checks: Checks,
+  closer_looks: CloserLooks,
 ) -> Bool {
   is_relied_on = reliance.by_file.get(file) is some(guesses) and guesses.has(lock.file)
   lock.file != file
-    and not checks.rule_out(lock, file)
+    and not closer_looks.rule_out(lock, file)
     and (role is :lock_file or (role is :either and (is_relied_on or not has_own_lock)))
 }
 
@@ -187,7 +187,7 @@ fn gather(
             role(lock.file),
             own_locks.has(file),
             reliance,
-            history.checks,
+            history.closer_looks,
           ))
     }
   }
@@ -213,7 +213,7 @@ fn gather(
             role(lock.file),
             own_locks.has(file),
             reliance,
-            history.checks,
+            history.closer_looks,
           )
             and any done, alike in history.sightings {
               not _rest.has(done) and alike.locks.has(lock) and lists(done, file)
@@ -221,7 +221,7 @@ fn gather(
       }
     }
 
-    add_sightings(edit by_file, files, sightings, history.checks, own_locks, reliance, role)
+    add_sightings(edit by_file, files, sightings, history.closer_looks, own_locks, reliance, role)
   }
 
   by_file
@@ -231,7 +231,7 @@ fn add_sightings(
   edit by_file: Map<FileId, Evidence>,
   files: [OpenFile],
   sightings: Sightings,
-  checks: Checks,
+  closer_looks: CloserLooks,
   own_locks: Map<FileId, List<Lock>>,
   reliance: Reliance,
   role: fn(FileId) -> Role,
@@ -251,7 +251,14 @@ fn add_sightings(
         == (credits(old by_file, file, lock)
           or (lists(files, file)
             and sightings.locks.has(lock)
-            and may_protect(lock, file, role(lock.file), own_locks.has(file), reliance, checks)))
+            and may_protect(
+              lock,
+              file,
+              role(lock.file),
+              own_locks.has(file),
+              reliance,
+              closer_looks,
+            )))
     }
   }
 
@@ -270,7 +277,14 @@ fn add_sightings(
           == (credits(old by_file, file, lock)
             or (lists(files[..at], file)
               and sightings.locks.has(lock)
-              and may_protect(lock, file, role(lock.file), own_locks.has(file), reliance, checks)))
+              and may_protect(
+                lock,
+                file,
+                role(lock.file),
+                own_locks.has(file),
+                reliance,
+                closer_looks,
+              )))
       }
     }
 
@@ -289,7 +303,7 @@ fn add_sightings(
     // A file that's merely empty may be another register, so someone has to rely on it.
     counted = possible.filter(lock => {
       (not own_locks.has(open.file) or sure.has(lock.file) or reliance.has(lock.file, open.file))
-        and not checks.rule_out(lock, open.file)
+        and not closer_looks.rule_out(lock, open.file)
     })
 
     evidence.add(open, group_by_file(counted), sightings.count)
@@ -304,7 +318,7 @@ fn add_sightings(
               role(lock.file),
               own_locks.has(open.file),
               reliance,
-              checks,
+              closer_looks,
             )))
     }
 

@@ -4,8 +4,8 @@ import file_details
 import io
 import system
 import unix { Metadata }
+import ./closer_look { CloserLooks, Focus, HeldWhileOpen }
 import ./locks { FileId, FlockId, Lock, Pid }
-import ./overlaps { Checks, Focus, Overlap }
 import ./proc_text { FdInfo, LockLine, Stat }
 import ./programs { Launch, Program }
 import ./samples { Descriptor, Sample }
@@ -42,7 +42,7 @@ const max_inode_mismatches = 20
 
 // A process that never has a lock and a file together would have to change over between every two
 // of these looks to fool us. More of them would miss more brief locks.
-const overlap_looks = 3
+const register_looks = 3
 
 pub fn find_process(pid: Pid) -> Process {
   stat = read_stat(pid) else fail Refusal.not_running
@@ -219,7 +219,7 @@ fn Process.read_sample(self, thread: Pid, requests: [Lock], focus: Focus) -> Sam
       if not focus.is_register(register) { continue }
 
       // The request may be granted as we look.
-      check_overlap(edit sample.checks, thread, wanted, register, focus, () => {
+      look_closer(edit sample.closer_looks, thread, wanted, register, focus, () => {
         @requests_in(read_waiting()) + read_locks(thread, wanted)
       })
     }
@@ -256,13 +256,13 @@ fn read_descriptors(thread: Pid, focus: Focus) -> Sample {
     descriptor = found else continue
     if focus.is_lock_file(descriptor) {
       for register in reverse registers {
-        check_held(edit sample.checks, thread, descriptor, register, focus)
+        check_held(edit sample.closer_looks, thread, descriptor, register, focus)
       }
 
       lock_files.push(descriptor)
     } else if focus.is_register(descriptor) {
       for held in reverse lock_files {
-        check_held(edit sample.checks, thread, held, descriptor, focus)
+        check_held(edit sample.closer_looks, thread, held, descriptor, focus)
       }
 
       registers.push(descriptor)
@@ -275,19 +275,19 @@ fn read_descriptors(thread: Pid, focus: Focus) -> Sample {
 }
 
 fn check_held(
-  edit checks: Checks,
+  edit closer_looks: CloserLooks,
   thread: Pid,
   held: Descriptor,
   register: Descriptor,
   focus: Focus,
 ) {
-  check_overlap(edit checks, thread, held, register, focus, () => read_locks(thread, held))
+  look_closer(edit closer_looks, thread, held, register, focus, () => read_locks(thread, held))
 }
 
 // Looks at the locks and the register by turns, and passes the locks that are there before and
 // after each look at it. A look that fails passes nothing.
-fn check_overlap<E>(
-  edit checks: Checks,
+fn look_closer<E>(
+  edit closer_looks: CloserLooks,
   thread: Pid,
   lock_file: Descriptor,
   register: Descriptor,
@@ -296,16 +296,16 @@ fn check_overlap<E>(
 ) {
   file = register.file
   var lasting = focus.unchecked(lock_file.locks, file)
-  for lock in lasting { checks.made.add(Overlap { lock, file }) }
+  for lock in lasting { closer_looks.made.add(HeldWhileOpen { lock, file }) }
 
-  for look in 0..=overlap_looks {
+  for look in 0..=register_looks {
     if lasting.is_empty() { return }
     if look > 0 and not (is_still_open(thread, register) catch _ { return }) { return }
     now = Set.of((locks_now() catch _ { return }).map(without_device))
     lasting.retain(lock => now.has(without_device(lock)))
   }
 
-  for lock in lasting { checks.passed.add(Overlap { lock, file }) }
+  for lock in lasting { closer_looks.passed.add(HeldWhileOpen { lock, file }) }
 }
 
 fn without_device(lock: Lock) -> Lock { Lock { ..lock, file: FileId { ..lock.file, device: 0 } } }

@@ -16,7 +16,11 @@ fn start_writer(locks: [(Str, Str)] = []) -> Process {
 }
 
 fn first_sample(process: Process) -> Sample? {
-  process.sample(read_waiting(), Focus { catalog: Catalog(), chosen: Set(), earlier: Checks {} })
+  process.sample(read_waiting(), Focus {
+    catalog: Catalog(),
+    chosen: Set(),
+    earlier: CloserLooks {},
+  })
 }
 
 fn look_at(process: Process) -> Sample {

@@ -1,6 +1,6 @@
 // What was seen of a process.
+import ./closer_look { CloserLooks, HeldWhileOpen }
 import ./locks { FileId, FlockId, Lock }
-import ./overlaps { Checks, Overlap }
 
 // An open descriptor of a regular file or a folder.
 pub data Descriptor {
@@ -20,7 +20,7 @@ pub data Sample {
   descriptors: List<Descriptor> = [],
   problem: Text? = none,     // why some descriptors may be missing
   awaited: List<Lock> = [],  // those of their locks that are being waited for
-  checks: Checks = Checks {},
+  closer_looks: CloserLooks = CloserLooks {},
 }
 
 pub spec fn Sample.shows_open(self, file: FileId) -> Bool {
@@ -48,7 +48,7 @@ pub type History {
   pub readonly incomplete_samples: Int = 0,
   pub readonly last_problem: Text? = none,
   pub readonly sightings: Map<List<OpenFile>, Sightings> = Map(),
-  pub readonly checks: Checks = Checks {},
+  pub readonly closer_looks: CloserLooks = CloserLooks {},
 }
 
 pub spec fn lists(files: [OpenFile], file: FileId) -> Bool {
@@ -77,7 +77,7 @@ pub spec fn History.saw_both(self, lock: Lock, file: FileId) -> Bool {
 }
 
 pub spec fn History.saw_lock_while_open(self, lock: Lock, file: FileId) -> Bool {
-  @saw_both(lock, file) and not @checks.rule_out(lock, file)
+  @saw_both(lock, file) and not @closer_looks.rule_out(lock, file)
 }
 
 pub fn History.new() -> History {
@@ -105,11 +105,11 @@ pub spec fn History.is_after(self, before: History, sample: Sample) -> Bool {
           == (before.saw_both(lock, file) or (sample.shows_lock(lock) and sample.shows_open(file)))
       }
     })
-    and every overlap: Overlap {
-      @checks.made.has(overlap)
-          == (before.checks.made.has(overlap) or sample.checks.made.has(overlap))
-        and @checks.passed.has(overlap)
-          == (before.checks.passed.has(overlap) or sample.checks.passed.has(overlap))
+    and every held: HeldWhileOpen {
+      @closer_looks.made.has(held)
+          == (before.closer_looks.made.has(held) or sample.closer_looks.made.has(held))
+        and @closer_looks.passed.has(held)
+          == (before.closer_looks.passed.has(held) or sample.closer_looks.passed.has(held))
     }
 }
 
@@ -122,7 +122,7 @@ pub fn History.record(edit self, sample: Sample) {
     @last_problem = sample.problem
   }
 
-  @checks.add_all(sample.checks)
+  @closer_looks.add_all(sample.closer_looks)
   edit alike = @sightings.get_or_insert(sample.open_files(), Sightings {})
   alike.add(sample)
 }

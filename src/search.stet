@@ -1,7 +1,7 @@
 // Finds the processes under the roots that have a chosen file open.
+import ./closer_look { CloserLooks, Focus }
 import ./lineage { Descendant, Root, descendants }
 import ./locks { FileId, Pid }
-import ./overlaps { Checks, Focus }
 import ./proc_text { LockLine }
 import ./procfs { Listing, Refusal }
 import ./survey { Subject, Survey }
@@ -18,12 +18,13 @@ pub fn Search.look(self, listing: Listing, waiting: [LockLine], edit seen: Surve
     if watched.get(each.process) is some(at) {
       seen.subjects[at].roots.extend(each.roots)
     } else if each.process.pid != @own_pid and each.process.may_have_open(@files) {
-      @look_closely(each, waiting, edit seen)
+      @consider(each, waiting, edit seen)
     }
   }
 }
 
-fn Search.look_closely(self, candidate: Descendant, waiting: [LockLine], edit seen: Survey) {
+// Adds the process if a full sample shows it with a chosen file open.
+fn Search.consider(self, candidate: Descendant, waiting: [LockLine], edit seen: Survey) {
   process = candidate.process
 
   // This comes first, since a process that exits after its sample has no program left to read.
@@ -32,11 +33,12 @@ fn Search.look_closely(self, candidate: Descendant, waiting: [LockLine], edit se
     return
   }
 
-  focus = Focus { catalog: seen.catalog, chosen: @files, earlier: Checks {} }
+  focus = Focus { catalog: seen.catalog, chosen: @files, earlier: CloserLooks {} }
   sample = process.sample(waiting, focus) else return
 
   // A run that closed the file before its lock could be checked would wrongly be unobserved.
-  was_too_late = sample.checks.passed != sample.checks.made and not process.may_have_open(@files)
+  was_too_late =
+    sample.closer_looks.passed != sample.closer_looks.made and not process.may_have_open(@files)
   if not was_too_late and sample.descriptors.any(descriptor => @files.has(descriptor.file)) {
     seen.subjects.push(Subject { process, program, is_found: true, roots: Set.of(candidate.roots) })
     seen.record(seen.subjects.size - 1, sample)

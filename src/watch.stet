@@ -1,9 +1,9 @@
 // Samples the chosen processes over a period of time.
 import sockets
 import ./catalog { Catalog }
+import ./closer_look { Focus }
 import ./lineage { Root }
 import ./locks { FileId, Pid }
-import ./overlaps { Focus }
 import ./proc_text { LockLine }
 import ./procfs
 import ./search { Search }
@@ -108,7 +108,12 @@ fn sample_each(waiting: [LockLine], chosen: Set<FileId>, edit seen: Survey) {
     }
 
     if seen.subjects[index].has_exited { continue }
-    focus = Focus { catalog: seen.catalog, chosen, earlier: seen.subjects[index].history.checks }
+    focus = Focus {
+      catalog: seen.catalog,
+      chosen,
+      earlier: seen.subjects[index].history.closer_looks,
+    }
+
     match seen.subjects[index].process.sample(waiting, focus) {
       some(sample) => seen.record(index, sample)
       none => seen.subjects[index].has_exited = true

@@ -1,9 +1,9 @@
 // Helpers for the tests of whole watches, from the samples to the report and the exit code.
+import ./closer_look { CloserLooks, HeldWhileOpen }
 import ./conclusion { conclude }
 import ./findings { Finding }
 import ./fixtures { opened, register, survey_of, survey_over_time }
 import ./locks { FileId, Lock }
-import ./overlaps { Checks, Overlap }
 import ./programs { Program }
 import ./report
 import ./samples { Descriptor, Sample }
@@ -31,8 +31,8 @@ pub fn watch(processes: [Looks]) -> Survey {
 
 // A closer look at that process found none of these locks with the register open.
 pub fn rule_out(edit seen: Survey, subject: Size, held: [Lock]) {
-  made = Set.of(held.map(lock => Overlap { lock, file: register }))
-  seen.record(subject, Sample { checks: Checks { made } })
+  made = Set.of(held.map(lock => HeldWhileOpen { lock, file: register }))
+  seen.record(subject, Sample { closer_looks: CloserLooks { made } })
 }
 
 pub fn on_register(seen: Survey) -> Finding { conclude(seen, Set.of([register])).findings[0] }

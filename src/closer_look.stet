@@ -5,16 +5,16 @@ import ./locks { FileId, Lock }
 import ./samples { Descriptor }
 
 // A lock on a possible lock file, and another file that seemed to be open while it was held.
-pub data Overlap { lock: Lock, file: FileId }
+pub data HeldWhileOpen { lock: Lock, file: FileId }
 
-pub data Checks { made: Set<Overlap> = Set(), passed: Set<Overlap> = Set() }
+pub data CloserLooks { made: Set<HeldWhileOpen> = Set(), passed: Set<HeldWhileOpen> = Set() }
 
 // Whether they were looked at closely, and were never found together then.
-pub fn Checks.rule_out(self, lock: Lock, file: FileId) -> Bool {
-  @made.has(Overlap { lock, file }) and not @passed.has(Overlap { lock, file })
+pub fn CloserLooks.rule_out(self, lock: Lock, file: FileId) -> Bool {
+  @made.has(HeldWhileOpen { lock, file }) and not @passed.has(HeldWhileOpen { lock, file })
 }
 
-pub fn Checks.add_all(edit self, more: Checks) {
+pub fn CloserLooks.add_all(edit self, more: CloserLooks) {
   @made.add_all(more.made)
   @passed.add_all(more.passed)
 }
@@ -22,8 +22,8 @@ pub fn Checks.add_all(edit self, more: Checks) {
 // What's known before a sample is taken.
 pub data Focus {
   catalog: read Catalog,
-  chosen: read Set<FileId>,  // If there are none, any file may be reported.
-  earlier: read Checks,      // those of the process's earlier samples
+  chosen: read Set<FileId>,   // If there are none, any file may be reported.
+  earlier: read CloserLooks,  // those of the process's earlier samples
 }
 
 pub fn Focus.is_lock_file(self, descriptor: Descriptor) -> Bool {
@@ -36,5 +36,5 @@ pub fn Focus.is_register(self, descriptor: Descriptor) -> Bool {
 
 // Once is enough, so a process that keeps to its habits costs no more to watch.
 pub fn Focus.unchecked(self, held: [Lock], file: FileId) -> List<Lock> {
-  held.filter(lock => lock.file != file and not @earlier.passed.has(Overlap { lock, file }))
+  held.filter(lock => lock.file != file and not @earlier.passed.has(HeldWhileOpen { lock, file }))
 }
