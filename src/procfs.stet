@@ -4,7 +4,7 @@ import file_details
 import io
 import system
 import unix { Metadata }
-import ./closer_look { CloserLooks, Focus, HeldWhileOpen }
+import ./closer_look { CloserLooks, Focus, HeldWhileOpen, Matcher }
 import ./locks { FileId, FlockId, Lock, Pid }
 import ./proc_text { FdInfo, LockLine, Stat }
 import ./programs { Launch, Program }
@@ -210,19 +210,35 @@ fn Process.requests_in(self, waiting: [LockLine]) -> List<Lock> {
 }
 
 fn Process.read_sample(self, thread: Pid, requests: [Lock], focus: Focus) -> Sample {
-  var sample = read_descriptors(thread, focus)
-  for request in requests {
-    wanted = add_request(edit sample.descriptors, request) else continue
-    sample.awaited.extend(wanted.locks)
-    if not focus.is_lock_file(wanted) { continue }
-    for register in sample.descriptors {
-      if not focus.is_register(register) { continue }
+  numbers = io.list_names("/proc/{thread}/fd") catch e { return Sample { problem: "{e}" } }
 
-      // The request may be granted as we look.
-      look_closer(edit sample.closer_looks, thread, wanted, register, focus, () => {
-        @requests_in(read_waiting()) + read_locks(thread, wanted)
-      })
+  var sample = Sample {}, matcher = Matcher(focus)
+  for number in numbers {
+    found = read_descriptor(thread, number.to_int() else continue) catch e {
+      // A missing descriptor was closed after we listed it.
+      if e is not io.Error { reason: :missing, .. } { sample.problem = "descriptor {number}: {e}" }
+      continue
     }
+
+    descriptor = found else continue
+    matcher.add(descriptor, (lock_file, register) => {
+      look_closer(edit sample.closer_looks, thread, lock_file, register, focus, () => {
+        read_locks(thread, lock_file)
+      })
+    })
+
+    sample.descriptors.push(descriptor)
+  }
+
+  for request in requests {
+    awaited = add_request(edit sample.descriptors, request) else continue
+    sample.awaited.extend(awaited.locks)
+    matcher.add_awaited(awaited, (lock_file, register) => {
+      // The request may be granted as we look.
+      look_closer(edit sample.closer_looks, thread, lock_file, register, focus, () => {
+        @requests_in(read_waiting()) + read_locks(thread, lock_file)
+      })
+    })
   }
 
   sample
@@ -241,53 +257,10 @@ fn add_request(edit descriptors: [Descriptor], request: Lock) -> Descriptor? {
   Descriptor { ..descriptor, locks: [Lock { ..request, file }] }
 }
 
-fn read_descriptors(thread: Pid, focus: Focus) -> Sample {
-  numbers = io.list_names("/proc/{thread}/fd") catch e { return Sample { problem: "{e}" } }
-
-  var sample = Sample {}, lock_files = List<Descriptor>(), registers = List<Descriptor>()
-  for number in numbers {
-    found = read_descriptor(thread, number.to_int() else continue) catch e {
-      // A missing descriptor was closed after we listed it.
-      if e is not io.Error { reason: :missing, .. } { sample.problem = "descriptor {number}: {e}" }
-      continue
-    }
-
-    // A lock may be brief, so it's checked as soon as both descriptors have been read.
-    descriptor = found else continue
-    if focus.is_lock_file(descriptor) {
-      for register in reverse registers {
-        check_held(edit sample.closer_looks, thread, descriptor, register, focus)
-      }
-
-      lock_files.push(descriptor)
-    } else if focus.is_register(descriptor) {
-      for held in reverse lock_files {
-        check_held(edit sample.closer_looks, thread, held, descriptor, focus)
-      }
-
-      registers.push(descriptor)
-    }
-
-    sample.descriptors.push(descriptor)
-  }
-
-  sample
-}
-
-fn check_held(
-  edit closer_looks: CloserLooks,
-  thread: Pid,
-  held: Descriptor,
-  register: Descriptor,
-  focus: Focus,
-) {
-  look_closer(edit closer_looks, thread, held, register, focus, () => read_locks(thread, held))
-}
-
 // Looks at the locks and the register by turns, and passes the locks that are there before and
 // after each look at it. A look that fails passes nothing.
 fn look_closer<E>(
-  edit closer_looks: CloserLooks,
+  edit looks: CloserLooks,
   thread: Pid,
   lock_file: Descriptor,
   register: Descriptor,
@@ -296,7 +269,7 @@ fn look_closer<E>(
 ) {
   file = register.file
   var lasting = focus.unchecked(lock_file.locks, file)
-  for lock in lasting { closer_looks.made.add(HeldWhileOpen { lock, file }) }
+  for lock in lasting { looks.made.add(HeldWhileOpen { lock, file }) }
 
   for look in 0..=register_looks {
     if lasting.is_empty() { return }
@@ -305,9 +278,11 @@ fn look_closer<E>(
     lasting.retain(lock => now.has(without_device(lock)))
   }
 
-  for lock in lasting { closer_looks.passed.add(HeldWhileOpen { lock, file }) }
+  for lock in lasting { looks.passed.add(HeldWhileOpen { lock, file }) }
 }
 
+// A descriptor's locks have the device that identifies their file, but on btrfs and overlayfs a
+// lock that's fresh from /proc may have another. So they're compared without it.
 fn without_device(lock: Lock) -> Lock { Lock { ..lock, file: FileId { ..lock.file, device: 0 } } }
 
 fn read_locks(thread: Pid, descriptor: Descriptor) -> List<Lock> {
