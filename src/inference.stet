@@ -107,8 +107,10 @@ pub fn infer(
   }
 
   own_locks = locks_by_file(history)
+  context = Context { own_locks, reliance, closer_looks: history.closer_looks }
+  by_file = gather(history, context, role)
+
   var uses = Map<FileId, FileUse>()
-  by_file = gather(history, own_locks, reliance, role)
   for file, evidence in by_file {
     invariant every done: FileId {
       uses.has(done) == (by_file.has(done) and not _rest.has(done))
@@ -146,19 +148,19 @@ fn locks_by_file(history: History) -> Map<FileId, List<Lock>> {
   group_by_file(all.keys())
 }
 
+// What the whole watch shows, which decides whether a lock file in one of its samples counts.
+data Context {
+  own_locks: read Map<FileId, List<Lock>>,  // the process's locks on each file itself
+  reliance: read Reliance,
+  closer_looks: read CloserLooks,
+}
+
 // Whether a lock on another file, which has that role, may be what protects `file`.
-spec fn may_protect(
-  lock: Lock,
-  file: FileId,
-  role: Role,
-  has_own_lock: Bool,
-  reliance: Reliance,
-  closer_looks: CloserLooks,
-) -> Bool {
-  is_relied_on = reliance.by_file.get(file) is some(guesses) and guesses.has(lock.file)
+spec fn Context.may_protect(self, lock: Lock, file: FileId, role: Role) -> Bool {
+  is_relied_on = @reliance.by_file.get(file) is some(guesses) and guesses.has(lock.file)
   lock.file != file
-    and not closer_looks.rule_out(lock, file)
-    and (role is :lock_file or (role is :either and (is_relied_on or not has_own_lock)))
+    and not @closer_looks.rule_out(lock, file)
+    and (role is :lock_file or (role is :either and (is_relied_on or not @own_locks.has(file))))
 }
 
 spec fn credits(by_file: Map<FileId, Evidence>, file: FileId, lock: Lock) -> Bool {
@@ -169,26 +171,13 @@ spec fn shows_writer(by_file: Map<FileId, Evidence>, file: FileId) -> Bool {
   by_file.get(file) is some(evidence) and evidence.writes
 }
 
-fn gather(
-  history: History,
-  own_locks: Map<FileId, List<Lock>>,
-  reliance: Reliance,
-  role: fn(FileId) -> Role,
-) -> Map<FileId, Evidence> {
+fn gather(history: History, context: Context, role: fn(FileId) -> Role) -> Map<FileId, Evidence> {
   claim every file: FileId { result.has(file) == history.saw_open(file) }
   claim every file: FileId { shows_writer(result, file) == history.saw_writing(file) }
   claim every file: FileId {
     every lock: Lock {
       credits(result, file, lock)
-        == (history.saw_both(lock, file)
-          and may_protect(
-            lock,
-            file,
-            role(lock.file),
-            own_locks.has(file),
-            reliance,
-            history.closer_looks,
-          ))
+        == (history.saw_both(lock, file) and context.may_protect(lock, file, role(lock.file)))
     }
   }
 
@@ -207,21 +196,14 @@ fn gather(
     invariant every file: FileId {
       every lock: Lock {
         credits(by_file, file, lock)
-          == (may_protect(
-            lock,
-            file,
-            role(lock.file),
-            own_locks.has(file),
-            reliance,
-            history.closer_looks,
-          )
+          == (context.may_protect(lock, file, role(lock.file))
             and any done, alike in history.sightings {
               not _rest.has(done) and alike.locks.has(lock) and lists(done, file)
             })
       }
     }
 
-    add_sightings(edit by_file, files, sightings, history.closer_looks, own_locks, reliance, role)
+    add_sightings(edit by_file, files, sightings, context, role)
   }
 
   by_file
@@ -231,9 +213,7 @@ fn add_sightings(
   edit by_file: Map<FileId, Evidence>,
   files: [OpenFile],
   sightings: Sightings,
-  closer_looks: CloserLooks,
-  own_locks: Map<FileId, List<Lock>>,
-  reliance: Reliance,
+  context: Context,
   role: fn(FileId) -> Role,
 ) {
   claim every file: FileId {
@@ -251,17 +231,11 @@ fn add_sightings(
         == (credits(old by_file, file, lock)
           or (lists(files, file)
             and sightings.locks.has(lock)
-            and may_protect(
-              lock,
-              file,
-              role(lock.file),
-              own_locks.has(file),
-              reliance,
-              closer_looks,
-            )))
+            and context.may_protect(lock, file, role(lock.file))))
     }
   }
 
+  Context { own_locks, reliance, closer_looks } = context
   possible = sightings.locks.keys().filter(lock => role(lock.file) is not :holds_data)
   sure = Set.of(possible.map(lock => lock.file).filter(file => role(file) is :lock_file))
   prove every lock: Lock {
@@ -277,14 +251,7 @@ fn add_sightings(
           == (credits(old by_file, file, lock)
             or (lists(files[..at], file)
               and sightings.locks.has(lock)
-              and may_protect(
-                lock,
-                file,
-                role(lock.file),
-                own_locks.has(file),
-                reliance,
-                closer_looks,
-              )))
+              and context.may_protect(lock, file, role(lock.file))))
       }
     }
 
@@ -311,15 +278,7 @@ fn add_sightings(
     prove every lock: Lock {
       credits(by_file, open.file, lock)
         == (credits(before, open.file, lock)
-          or (sightings.locks.has(lock)
-            and may_protect(
-              lock,
-              open.file,
-              role(lock.file),
-              own_locks.has(open.file),
-              reliance,
-              closer_looks,
-            )))
+          or (sightings.locks.has(lock) and context.may_protect(lock, open.file, role(lock.file))))
     }
 
     prove every file: FileId {
