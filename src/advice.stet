@@ -132,10 +132,7 @@ pub fn advise(file: FileId, sharers: [Sharer], catalog: Catalog, fixed: Set<Prog
   prove every option in options { candidates.has(Scheme.of_lock(option.lock)) }
   prove every option in options { option.can_be_followed(file, catalog) }
 
-  // The last tie goes to fcntl, which POSIX specifies.
-  best = copy options.min_by(each => {
-    (each.to_change.size, each.drawback(file, sharers, catalog), each.lock.kind is :flock)
-  })
+  best = copy options.min_by(each => (each.to_change.size, each.tie_rank(file, sharers, catalog)))
 
   prove every scheme: Scheme {
     every changed: List<Program> {
@@ -163,14 +160,23 @@ pub fn advise(file: FileId, sharers: [Sharer], catalog: Catalog, fixed: Set<Prog
   best
 }
 
-// Ranks the advised file, for a tie. The file itself needs no agreement on a second name. Next
-// comes a lock file that the user named, and then one that the kept programs sometimes release.
-fn Advice.drawback(self, file: FileId, sharers: [Sharer], catalog: Catalog) -> Int {
-  lock_file = @lock.file
-  if lock_file == file { return 0 }
+// What an advised lock is on, best first. The file itself needs no agreement on a second name.
+type Place = file_itself | declared_lock_file | other_lock_file
 
-  may_hang = sharers.any(each => each.never_released.has(lock_file) and @to_keep.has(each.program))
-  (if catalog.is_declared_lock_file(lock_file) { 1 } else { 3 }) + Int(may_hang)
+fn Advice.place(self, file: FileId, catalog: Catalog) -> Place {
+  if @lock.file == file { return :file_itself }
+  if catalog.is_declared_lock_file(@lock.file) { :declared_lock_file } else { :other_lock_file }
+}
+
+// Whether a kept program was never seen to release the advised lock file.
+fn Advice.may_hang(self, file: FileId, sharers: [Sharer]) -> Bool {
+  @lock.file != file
+    and sharers.any(each => each.never_released.has(@lock.file) and @to_keep.has(each.program))
+}
+
+// The lowest wins a tie. The last tie goes to fcntl, which POSIX specifies.
+fn Advice.tie_rank(self, file: FileId, sharers: [Sharer], catalog: Catalog) -> (Int, Bool, Bool) {
+  (Int(@place(file, catalog)), @may_hang(file, sharers), @lock.kind is :flock)
 }
 
 fn schemes_in_use(sharers: [Sharer]) -> List<Scheme> {

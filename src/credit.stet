@@ -7,6 +7,10 @@ import ./locks { ByteRange, FileId, Kind, Lock }
 import ./openers { Opener }
 import ./programs { Program }
 
+// One or two ranges may be fixed ones, such as a header. This is the three-range rule, which
+// `verdicts.has_three_ranges` applies to one process's own locks.
+const min_record_ranges = 3
+
 // The fcntl locks that one program's found processes took on one file.
 data Pool { ranges: Set<ByteRange> = Set(), has_exclusive: Bool = false }
 
@@ -23,7 +27,8 @@ pub fn records_of_each(openers: [Opener]) -> List<List<Records>> {
 
   openers.map(opener => Set.of(poolable(opener).map(lock => lock.file)).filter_map(file => {
     pool = pools[(opener.subject.program, file)]
-    if pool.ranges.size < 3 { none } else { Records { file, has_exclusive: pool.has_exclusive } }
+    if pool.ranges.size < min_record_ranges { return none }
+    Records { file, has_exclusive: pool.has_exclusive }
   }))
 }
 
