@@ -9,7 +9,7 @@ import ./keep
 import ./locks { Pid }
 import ./procfs
 import ./report
-import ./watch { NamedFile, Target }
+import ./watch { NamedFile, Plan, Target }
 
 // Watches running processes, and reports those that share a file but whose locks can't exclude
 // each other. Write a process as NAME=PID to say which program it runs.
@@ -79,13 +79,22 @@ fn declare(edit declared: Catalog, paths: [cli.File], role: Role) -> List<NamedF
 
 fn run(options: Options) -> findings.Outcome {
   var declared = Catalog()
-  registers = declare(edit declared, options.files, :holds_data)
-  chosen = Set.of(registers.map(each => each.file))
+  chosen_names = declare(edit declared, options.files, :holds_data)
+  chosen = Set.of(chosen_names.map(each => each.file))
   _ = declare(edit declared, options.lock_files, :lock_file)
 
   targets = parse_targets(options.processes)
   search = watch.plan_search(parse_targets(options.under), chosen)
-  seen = watch.run(targets, search, registers, declared, options.samples, options.interval)
+  plan = Plan {
+    targets,
+    search,
+    chosen,
+    chosen_names,
+    sample_count: options.samples,
+    interval: options.interval,
+  }
+
+  seen = watch.run(plan, declared)
   concluded = conclude(seen, chosen, keep.programs_named(options.keep, seen.subjects))
   unmatched = keep.unmatched(options.keep, seen.subjects)
   io.write_stdout(report.render(seen, concluded.findings, unmatched))

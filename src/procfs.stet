@@ -187,12 +187,12 @@ pub fn file_at(path: Path) -> FileId? {
 pub fn read_waiting() -> List<LockLine> { proc_text.parse_waiting(io.read("/proc/locks")) }
 
 // This is much quicker than a sample. It's also true if we can't tell.
-pub fn Process.may_have_open(self, files: Set<FileId>) -> Bool {
+pub fn Process.may_have_open(self, chosen: Set<FileId>) -> Bool {
   {
     thread = @live_thread() else return false
     io.list_names("/proc/{thread}/fd").any(number => {
       link = magic_link("/proc/{thread}/fd/{number}")
-      file_details.metadata(link, follow: true) is some(open) and files.has(file_id(open))
+      file_details.metadata(link, follow: true) is some(open) and chosen.has(file_id(open))
     })
   } catch _ {
     true

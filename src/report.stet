@@ -61,13 +61,13 @@ fn entry_name(entry: Entry) -> Text {
 }
 
 // `paths` has an entry's own paths for its lock files.
-fn shown_path(file: FileId, files: Catalog, paths: Map<FileId, Text>) -> Text? {
-  if paths.get(file) is some(path) { path } else { files.path(file) }
+fn shown_path(file: FileId, catalog: Catalog, paths: Map<FileId, Text>) -> Text? {
+  if paths.get(file) is some(path) { path } else { catalog.path(file) }
 }
 
 // A name isn't enough, since a lock file that's been replaced has the same one as its successor.
-fn file_label(file: FileId, files: Catalog, paths: Map<FileId, Text> = Map()) -> Text {
-  path = shown_path(file, files, paths) else "(deleted)"
+fn file_label(file: FileId, catalog: Catalog, paths: Map<FileId, Text> = Map()) -> Text {
+  path = shown_path(file, catalog, paths) else "(deleted)"
   "{path} (device {file.device}, inode {u64.wrap(file.inode)})"
 }
 
@@ -75,7 +75,7 @@ fn sample_count(count: Int) -> Text { count.with_noun("sample", "samples") }
 
 fn process_count(count: Int) -> Text { count.with_noun("process", "processes") }
 
-fn section_for(finding: Finding, files: Catalog) -> Section {
+fn section_for(finding: Finding, catalog: Catalog) -> Section {
   spec shown = entries_of(finding.sharers)
   claim every pair in finding.pairs {
     result.lines.has(pair_line(between_entries(pair, entry_positions(finding.sharers)), shown))
@@ -88,7 +88,7 @@ fn section_for(finding: Finding, files: Catalog) -> Section {
   }
 
   claim if finding.advice is some(advice) {
-    every line in advice_lines(advice, finding.file, shown, files) { result.lines.has(line) }
+    every line in advice_lines(advice, finding.file, shown, catalog) { result.lines.has(line) }
   }
 
   file = finding.file
@@ -96,13 +96,13 @@ fn section_for(finding: Finding, files: Catalog) -> Section {
   pairs = pair_lines(finding, entries)
   unobserved = entries.filter(entry => not entry.unobserved().is_empty())
 
-  var lines: List<Text> = [file_label(file, files)]
+  var lines: List<Text> = [file_label(file, catalog)]
   if entries.is_empty() { lines.push("  No process was seen to have it open.") }
-  for entry in entries { lines += entry_lines(entry, file, files) }
+  for entry in entries { lines += entry_lines(entry, file, catalog) }
   lines += pairs.keys()
   lines += unobserved.map(unobserved_line)
   if finding.advice is some(advice) {
-    lines += advice_lines(advice, file, entries, files)
+    lines += advice_lines(advice, file, entries, catalog)
   } else if finding.incompatible_count() > 0 {
     lines.push("  No advice: no one lock would work without changing a --keep program.")
   }
@@ -150,8 +150,8 @@ fn unobserved_name(entry: Entry) -> Text {
   "{entry.program.name}[{some_of} of {process_count(entry.members.size)}]"
 }
 
-fn advice_lines(advice: Advice, file: FileId, entries: [Entry], files: Catalog) -> List<Text> {
-  claim result.has("  ADVICE {describe_locks([advice.lock], file, files)}")
+fn advice_lines(advice: Advice, file: FileId, entries: [Entry], catalog: Catalog) -> List<Text> {
+  claim result.has("  ADVICE {describe_locks([advice.lock], file, catalog)}")
   claim result.has("    change {program_list(advice.to_change, entries)}")
   claim every line in result {
     if line.starts_with("    shared") {
@@ -160,7 +160,7 @@ fn advice_lines(advice: Advice, file: FileId, entries: [Entry], files: Catalog) 
     }
   }
 
-  var lines: List<Text> = ["  ADVICE {describe_locks([advice.lock], file, files)}"]
+  var lines: List<Text> = ["  ADVICE {describe_locks([advice.lock], file, catalog)}"]
   lines.push("    change {program_list(advice.to_change, entries)}")
   if not advice.readers.is_empty() {
     readers = program_list(advice.readers, entries)
@@ -200,13 +200,13 @@ fn program_list(chosen: [Program], entries: [Entry]) -> Text {
   "{chosen.size.with_noun("program")}: {names.join(", ")}"
 }
 
-fn entry_lines(entry: Entry, file: FileId, files: Catalog) -> List<Text> {
+fn entry_lines(entry: Entry, file: FileId, catalog: Catalog) -> List<Text> {
   convention = entry.combined()
   role = if convention.writes { "writer" } else { "reader" }
   taken = sample_count(entry.members.sum(member => member.samples_taken))
   counts = "open in {convention.open_samples} of {taken}, locking in {convention.locked_samples}"
   var lines: List<Text> = ["  {entry_name(entry)}: {role}, {counts}"]
-  for line in lock_lines(convention.locks, file, files, most_used(convention.paths)) {
+  for line in lock_lines(convention.locks, file, catalog, most_used(convention.paths)) {
     lines.push("    {line}")
   }
 
@@ -214,11 +214,11 @@ fn entry_lines(entry: Entry, file: FileId, files: Catalog) -> List<Text> {
 }
 
 // Lines that differ only in device and inode become one, if there are enough and they show a path.
-fn lock_lines(held: [Lock], file: FileId, files: Catalog, paths: Map<FileId, Text>) -> Set<Text> {
+fn lock_lines(held: [Lock], file: FileId, catalog: Catalog, paths: Map<FileId, Text>) -> Set<Text> {
   chunks = held.chunks_by(lock => (lock.file, lock.kind, lock.mode))
   by_path = chunks.map(alike => {
     if alike[0].file == file { return none }
-    "{manner(alike)} lock file {try shown_path(alike[0].file, files, paths)}"
+    "{manner(alike)} lock file {try shown_path(alike[0].file, catalog, paths)}"
   })
 
   var counts = Map<Text, Int>()
@@ -229,7 +229,7 @@ fn lock_lines(held: [Lock], file: FileId, files: Catalog, paths: Map<FileId, Tex
     if by_path[at] is some(line) and counts[line] >= min_series_size {
       lines.add("{line} ({counts[line]} different files)")
     } else {
-      lines.add(describe_locks(alike, file, files, paths))
+      lines.add(describe_locks(alike, file, catalog, paths))
     }
   }
 
@@ -240,7 +240,7 @@ fn lock_lines(held: [Lock], file: FileId, files: Catalog, paths: Map<FileId, Tex
 fn describe_locks(
   alike: [Lock],
   file: FileId,
-  files: Catalog,
+  catalog: Catalog,
   paths: Map<FileId, Text> = Map(),
 ) -> Text {
   require alike.size > 0
@@ -249,7 +249,7 @@ fn describe_locks(
   target = if lock.file == file {
     "the file"
   } else {
-    "lock file {file_label(lock.file, files, paths)}"
+    "lock file {file_label(lock.file, catalog, paths)}"
   }
 
   "{manner(alike)} {target}"

@@ -6,7 +6,7 @@ import ./proc_text { LockLine }
 import ./procfs { Listing, Refusal }
 import ./survey { Subject, Survey }
 
-pub data Search { roots: List<Root>, files: Set<FileId>, own_pid: Pid }
+pub data Search { roots: List<Root>, chosen: Set<FileId>, own_pid: Pid }
 
 pub fn Search.is_over(self) -> Bool { @roots.all(root => root.process.has_exited()) }
 
@@ -17,7 +17,7 @@ pub fn Search.look(self, listing: Listing, waiting: [LockLine], edit seen: Surve
   for each in descendants(listing.processes, @roots) {
     if watched.get(each.process) is some(at) {
       seen.subjects[at].roots.extend(each.roots)
-    } else if each.process.pid != @own_pid and each.process.may_have_open(@files) {
+    } else if each.process.pid != @own_pid and each.process.may_have_open(@chosen) {
       @consider(each, waiting, edit seen)
     }
   }
@@ -33,13 +33,13 @@ fn Search.consider(self, candidate: Descendant, waiting: [LockLine], edit seen: 
     return
   }
 
-  focus = Focus { catalog: seen.catalog, chosen: @files, earlier: CloserLooks {} }
+  focus = Focus { catalog: seen.catalog, chosen: @chosen, earlier: CloserLooks {} }
   sample = process.sample(waiting, focus) else return
 
   // A run that closed the file before its lock could be checked would wrongly be unobserved.
   was_too_late =
-    sample.closer_looks.passed != sample.closer_looks.made and not process.may_have_open(@files)
-  if not was_too_late and sample.descriptors.any(descriptor => @files.has(descriptor.file)) {
+    sample.closer_looks.passed != sample.closer_looks.made and not process.may_have_open(@chosen)
+  if not was_too_late and sample.descriptors.any(descriptor => @chosen.has(descriptor.file)) {
     seen.subjects.push(Subject { process, program, is_found: true, roots: Set.of(candidate.roots) })
     seen.record(seen.subjects.size - 1, sample)
   } else if sample.problem is not none {

@@ -1,4 +1,4 @@
-// Samples the chosen processes over a period of time.
+// Samples processes over a period of time.
 import sockets
 import ./catalog { Catalog }
 import ./closer_look { Focus }
@@ -14,6 +14,15 @@ pub data Target { pid: Pid, program_name: Text? }
 // A name as it was given with an option, and the file that had it at the start.
 pub data NamedFile { name: Text, path: Path, file: FileId }
 
+pub data Plan {
+  targets: List<Target>,
+  search: Search?,
+  chosen: Set<FileId>,            // the files that were given with --file
+  chosen_names: List<NamedFile>,  // Several of these may lead to one file.
+  sample_count: Int,
+  interval: Duration,
+}
+
 pub data CannotWatch { pid: Pid, why: Text }
 
 fn attach(target: Target) -> Subject {
@@ -25,7 +34,7 @@ fn attach(target: Target) -> Subject {
 }
 
 // Returns none if there's nothing to search under.
-pub fn plan_search(targets: [Target], files: Set<FileId>) -> Search? {
+pub fn plan_search(targets: [Target], chosen: Set<FileId>) -> Search? {
   if targets.is_empty() { return none }
   roots = targets.map(target => Root {
     process: procfs.find_process(target.pid) catch e {
@@ -34,18 +43,12 @@ pub fn plan_search(targets: [Target], files: Set<FileId>) -> Search? {
     program_name: target.program_name,
   })
 
-  Search { roots, files, own_pid: procfs.own_pid() }
+  Search { roots, chosen, own_pid: procfs.own_pid() }
 }
 
 // Stops early if every process exits, or at a signal such as Ctrl-C.
-pub fn run(
-  targets: [Target],
-  search: Search?,
-  registers: [NamedFile],
-  take declared: Catalog,
-  sample_count: Int,
-  interval: Duration,
-) -> Survey {
+pub fn run(plan: Plan, take declared: Catalog) -> Survey {
+  Plan { targets, search, chosen, chosen_names, sample_count, interval } = plan
   var seen = Survey { subjects: [], catalog: declared }
   if search is some(each) { seen.roots = each.roots.map(root => root.process.pid) }
   for target in targets {
@@ -53,11 +56,10 @@ pub fn run(
     seen.subjects.push(subject)
   }
 
-  chosen = Set.of(registers.map(each => each.file))
   sockets.receive_signals([:int, :term], signals => {
     for round in 1..=sample_count {
       take_round(search, chosen, edit seen)
-      seen.replaced.extend(replaced_names(registers))
+      seen.replaced.extend(replaced_names(chosen_names))
       if round == sample_count or is_everyone_gone(search, seen) { break }
       if signals.next(wait: jittered(interval)) is not none { break }
     }
@@ -66,9 +68,9 @@ pub fn run(
   seen
 }
 
-fn replaced_names(registers: [NamedFile]) -> List<Text> {
+fn replaced_names(chosen_names: [NamedFile]) -> List<Text> {
   var names = List<Text>()
-  for each in registers {
+  for each in chosen_names {
     if procfs.file_at(each.path) is some(now) and now != each.file { names.push(each.name) }
   }
 
