@@ -45,11 +45,15 @@ pub fn Survey.record(edit self, subject: Size, sample: Sample) {
   @subjects[subject].flock_log.record(@subjects[subject].process.pid, sample)
   @catalog.record(sample)
 
-  for other in 0..@subjects.size {
-    if other == subject or @subjects[other].has_exited { continue }
-    @subjects.edit_two(subject, other, (ours, theirs) => {
-      ours.flock_log.note_joint(edit theirs.flock_log, theirs.process.pid)
-    })
+  @subjects[subject].note_joint_flocks(edit @subjects[..subject])
+  @subjects[subject].note_joint_flocks(edit @subjects[subject + 1..])
+}
+
+fn Subject.note_joint_flocks(edit self, edit others: [Subject]) {
+  for edit other in others {
+    if not other.has_exited {
+      @flock_log.note_joint(edit other.flock_log, other.process.pid)
+    }
   }
 }
 
