@@ -102,7 +102,7 @@ fn run(options: Options) -> findings.Outcome {
 }
 
 fn main() -> u8 {
-  // Watching does no harm.
+  // It only reads files, and never starts or signals a process.
   claim never uses files except [files.read]
   claim never uses programs
 
