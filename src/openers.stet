@@ -39,6 +39,7 @@ pub fn openers_by_file(seen: Survey) -> Map<FileId, List<Opener>> {
 
   var by_file = Map<FileId, List<Opener>>()
   for at, subject in seen.subjects {
+    // Each file has just the openers from among the subjects so far.
     invariant every file: FileId {
       are_openers(by_file.get(file) else [], seen.subjects[..at], file)
     }
